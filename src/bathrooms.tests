@@ -1,0 +1,28 @@
+import test_tabs { css, open_tab }
+import server/scenarios
+import ./account { join_by_form, joined }
+import ./main { play }
+
+with scenarios
+
+test "someone joins, and adds a bathroom that only they see" with test_tabs {
+  play(() => {
+    tab = open_tab("/")
+    join_by_form(tab, "Hana")
+    tab.type("Bathroom's name", "Upstairs")
+    tab.click("Add bathroom")
+    tab.visit("/")
+    expect tab.texts(css(".bathrooms h2")) == ["Upstairs"]
+    expect joined("Mal").send(Server.bathrooms.list()).is_empty()
+  })
+}
+
+test "signing out clears every tab" with test_tabs {
+  play(() => {
+    hana = joined("Hana")
+    _ = hana.send(Server.bathrooms.add("Upstairs"))
+    tab = hana.open_tab("/")
+    hana.open_tab("/").click("Sign out")
+    expect tab.is_visible("Sign in") and not tab.is_visible("Upstairs")
+  })
+}
