@@ -14,3 +14,22 @@ fieldset[name=code] { display: contents }
 .welcome { display: grid; grid-template-columns: repeat(auto-fit, minmax(min(20rem, 100%), 1fr)); gap: 3rem; align-items: center; max-width: 64rem; min-height: 100dvh; margin-inline: auto; padding: 2rem 1.25rem }
 .account { display: flex; gap: .5rem; align-items: center; color: inherit; text-decoration: none }
 .cards { display: grid; grid-template-columns: repeat(auto-fill, minmax(min(16rem, 100%), 1fr)); gap: 1rem; padding: 0; list-style: none }
+
+.link-card { position: relative; display: grid; gap: .35rem; align-content: start }
+.link-card:hover { border-color: var(--primary) }
+.link-card :is(h2, h3) { font-size: 1.05rem }
+.link-card :is(h2, h3) a { color: inherit; text-decoration: none }
+.link-card :is(h2, h3) a::after { content: ""; position: absolute; inset: 0 }
+.inline-form { display: flex; flex-flow: row wrap; gap: .75rem; align-items: end }
+.inline-form > div { flex: 0 1 22rem }
+.invitation { border-color: var(--primary) }
+
+/* Each person's part has one color, on the drawing and beside their name. */
+.homeowner { --part: light-dark(#8a5a1e, #e0b070) }
+.plumber { --part: light-dark(#2160b4, #84b4f5) }
+.tiler { --part: light-dark(#0f766e, #5fd0c3) }
+.role-icon { display: inline-grid; flex: none; place-items: center; width: 2.25rem; height: 2.25rem; border-radius: .5rem; color: var(--part); background: color-mix(in srgb, var(--part) 13%, transparent) }
+.person { display: flex; gap: .75rem; align-items: center }
+.person > div { display: grid; line-height: 1.3 }
+.crew > li { --gap: .75rem; overflow-wrap: anywhere }
+.crew button { align-self: start; justify-self: start }

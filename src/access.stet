@@ -1,9 +1,58 @@
 // Who may see and do what. Queries and mutations get their rows from these functions, and don't
 // test the user themselves.
+import calls
 import server/backend { User }
+import ../share/roles { Action, Role, Trade }
 import ./state { Bathroom, State }
 
-// The bathrooms that the user has a part in, by id.
-pub fn bathrooms_of(db: State, user: User) -> List<(Text, Bathroom)> {
-  db.bathrooms.all_with_key(it => it.member, user.id).to_list()
+// Someone who has a part in a bathroom. Only `member` can make one.
+pub check Member {
+  pub readonly bathroom_id: Text,
+  pub readonly bathroom: Bathroom,
+  pub readonly role: Role,
+}
+
+// A stranger gets the same answer whether or not the bathroom exists.
+pub fn member(db: State, user: User, bathroom_id: Str, action: Action) -> Member {
+  claim succeeds
+    == (db.bathrooms.row(bathroom_id) is some(saved)
+      and saved.role_of(user.id) is some(part)
+      and part.may(action))
+
+  bathroom = db.bathrooms.get(bathroom_id) else fail calls.not_found(no_such_bathroom)
+  role = bathroom.role_of(user.id) else fail calls.not_found(no_such_bathroom)
+  if not role.may(action) { fail calls.forbidden(refusal(action)) }
+  Member { bathroom_id, bathroom, role }
+}
+
+const no_such_bathroom = "That bathroom has been removed, or you have no part in it."
+
+table refusal(action: Action) -> Str {
+  :look   => no_such_bathroom
+  :manage => "Only the homeowner can do that."
+}
+
+pub fn bathroom_ids(db: State, user: User) -> List<Text> {
+  db.bathrooms.all_with_key(it => it.member, user.id).keys()
+}
+
+// An address that's been invited is shown only to the homeowner, who typed it.
+pub fn Member.invited_address(self, trade: Trade) -> Text? {
+  if @role is :homeowner and @bathroom.seat(trade) is :invited(email) { email } else { none }
+}
+
+// The bathrooms that the user has been invited to, by id.
+pub fn bathrooms_inviting(db: State, user: User) -> List<(Text, Bathroom)> {
+  person = db.people.get(user.id) else return []
+  db.bathrooms.all_with_key(it => it.invited, person.email).to_list()
+}
+
+// Returns the bathroom if the user has an invitation to it that they can still answer.
+pub fn bathroom_inviting(db: State, user: User, bathroom_id: Str, trade: Trade) -> Bathroom {
+  if db.bathrooms.get(bathroom_id) is some(bathroom)
+      and db.is_invited(bathroom.seat(trade), user.id) {
+    return bathroom
+  }
+
+  fail calls.not_found("That invitation is no longer open.")
 }

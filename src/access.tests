@@ -1,7 +1,10 @@
 import server/access_test { Customer }
-import server/scenarios
+import server/scenarios { anonymous }
+import server/two_worlds
 import ./account { joined }
+import ./crew { address_of, hired, seen_place }
 import ./main { play }
+import ./bathrooms
 
 // This finds each export by itself, and fails if one lets a user see or change what's another's.
 test "each route keeps bathrooms apart" with scenarios {
@@ -12,9 +15,39 @@ test "each route keeps bathrooms apart" with scenarios {
   ])
 }
 
+// This plays a scene twice, changing only a secret, and fails if any route then sends an outsider
+// something different.
+test "only the homeowner can tell which address has been invited" with scenarios {
+  set_time_limit(5m)
+  two_worlds.run(play, worlds => {
+    hana = joined("Hana")
+    bathroom = hana.send(Server.bathrooms.add("Upstairs"))
+    pat = hired(hana, bathroom, "Pat", :plumber)
+    _ = worlds.secretly_either(
+      owner: hana,
+      outsiders: [pat, anonymous()],
+      () => hana.post_call(Server.crew.invite(bathroom, :tiler, address_of("Tom"))),
+      () => hana.post_call(Server.crew.invite(bathroom, :tiler, address_of("Tim"))),
+    )
+  })
+}
+
 // This is called for each of two homeowners, on one server.
 fn set_up_users(name: Str) -> Customer {
-  (user, signed_out) = (joined(name), joined("old-{name}"))
+  (owner, signed_out) = (joined(name), joined("old-{name}"))
   expect signed_out.post("/_calls/sign_out", "").status() == 204
-  Customer { people: [user], refused: [(signed_out, "/_calls/account/my_name")] }
+  bathroom = owner.send(Server.bathrooms.add("{name}'s bathroom"))
+  plumber = hired(owner, bathroom, "plumber-{name}", :plumber)
+  tiler = hired(owner, bathroom, "tiler-{name}", :tiler)
+
+  // A second bathroom has an invitation that's still open, and someone to remove.
+  attic = owner.send(Server.bathrooms.add("{name}'s attic"))
+  owner.send(Server.crew.invite(attic, :plumber, address_of("plumber-{name}")))
+  leaver = hired(owner, attic, "left-{name}", :tiler)
+  dismissal = owner.new_call(Server.crew.dismiss(attic, seen_place(owner, attic, :tiler)))
+  Customer {
+    people: [owner, plumber, tiler],
+    refused: [(signed_out, "/_calls/account/my_name")],
+    leavers: [(leaver, dismissal)],
+  }
 }

@@ -1,17 +1,48 @@
 // Bathrooms. Whoever adds one is its homeowner.
+import calls { Edit, Seen }
 import server/backend { Tx, User }
 import ../share/names { Name }
+import ../share/roles { Role, Trade }
 import ./access
+import ./account
+import ./crew { Place }
 import ./state { Bathroom, State }
 
-pub data ListedBathroom { key id: Text, name: Text }
+// `role` is the part of the person who is looking.
+pub data ShownBathroom { key id: Text, name: Name, role: Role, homeowner: Text, crew: List<Place> }
 
-export query list(user: User, db: State) -> List<ListedBathroom> {
-  access.bathrooms_of(db, user).map(((id, bathroom)) => ListedBathroom { id, name: bathroom.name })
+fn shown(db: State, user: User, id: Str) -> ShownBathroom {
+  member = access.member(db, user, id, :look)
+  ShownBathroom {
+    id,
+    name: member.bathroom.name,
+    role: member.role,
+    homeowner: account.name_of(db, member.bathroom.owner_id),
+    crew: Trade.all.map(trade => crew.place(db, member, trade)),
+  }
 }
+
+export query list(user: User, db: State) -> List<ShownBathroom> {
+  access.bathroom_ids(db, user).reversed().map(id => shown(db, user, id))
+}
+
+export query get(user: User, db: State, id: Text) -> ShownBathroom { shown(db, user, id) }
 
 export mutation add(user: User, edit db: State, edit tx: Tx, name: Name) -> Text {
   id = tx.new_id()
   db.bathrooms.insert(id, Bathroom { name, owner_id: user.id })
   id
+}
+
+export mutation rename(user: User, edit db: State, id: Text, name: Edit<Name>) -> Name {
+  var bathroom = copy access.member(db, user, id, :manage).bathroom
+  bathroom.name = name.over(bathroom.name)
+  db.bathrooms.put(id, bathroom)
+  bathroom.name
+}
+
+export mutation remove(user: User, edit db: State, id: Text, name: Seen<Name>) {
+  member = access.member(db, user, id, :manage)
+  name.check_unchanged(member.bathroom.name)
+  db.bathrooms.remove(id)
 }

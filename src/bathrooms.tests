@@ -1,6 +1,7 @@
 import test_tabs { css, open_tab }
 import server/scenarios
 import ./account { join_by_form, joined }
+import ./crew { Team, new_team }
 import ./main { play }
 
 with scenarios
@@ -24,5 +25,26 @@ test "signing out clears every tab" with test_tabs {
     tab = hana.open_tab("/")
     hana.open_tab("/").click("Sign out")
     expect tab.is_visible("Sign in") and not tab.is_visible("Upstairs")
+  })
+}
+
+test "the homeowner renames a bathroom and removes it, and nobody else can" with test_tabs {
+  play(() => {
+    Team { bathroom, hana, pat, .. } = new_team()
+    expect pat.send(Server.bathrooms.rename(bathroom, Edit.of("Upstairs", "Mine"))) fails e
+      and e.kind is :forbidden
+    expect pat.send(Server.bathrooms.remove(bathroom, Seen.of("Upstairs"))) fails e
+      and e.kind is :forbidden
+
+    tab = hana.open_tab("/bathrooms/{bathroom}")
+    tab.click("Edit bathroom")
+    tab.type("Name", "Attic")
+    tab.click("Save")
+    expect pat.open_tab("/", browser: "van").texts(css(".bathrooms h2")) == ["Attic"]
+
+    tab.click("Edit bathroom")
+    tab.click("Remove bathroom")
+    tab.click("Remove")
+    expect tab.address() == "/" and pat.send(Server.bathrooms.list()).is_empty()
   })
 }

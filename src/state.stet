@@ -1,20 +1,67 @@
-// What the server saves, and the rules that every change has to follow.
+// What the server saves. rules.stet has the rules that every change has to follow.
 import server/members
 import server/saved_state
 import server/store
 import ../share/names { Name }
+import ../share/roles { Role, Trade }
+import ./rules
 
 pub type UserName = Text
   where not it.is_blank() and it.char_count() <= 100, "Enter a name of up to 100 characters."
 
-pub data Person { name: UserName }
+// `email` is confirmed, and in lower case.
+pub data Person { name: UserName, email: Text }
 
-pub data Bathroom { name: Name, owner_id: Text }
+// The place for a plumber or a tiler.
+pub type Seat = open | invited(email: Text) | taken(user_id: Text)
 
-pub data BathroomIndexes { member: store.Index<Text> }
+pub fn Seat.is_held_by(self, user_id: Str) -> Bool { self is :taken(holder) and holder == user_id }
+
+pub data Bathroom { name: Name, owner_id: Text, plumber: Seat = :open, tiler: Seat = :open }
+  // Nobody has two parts in one bathroom.
+  where not plumber.is_held_by(owner_id)
+    and not tiler.is_held_by(owner_id)
+    and not (plumber is :taken(holder) and tiler.is_held_by(holder))
+
+pub fn Bathroom.role_of(self, user_id: Str) -> Role? {
+  // The rules and the mutations both call this, so only these claims would notice a mistake in it.
+  claim (result == some(:homeowner)) == (@owner_id == user_id)
+  claim (result == some(:plumber)) == (@plumber is :taken(holder) and holder == user_id)
+  claim (result == some(:tiler)) == (@tiler is :taken(holder) and holder == user_id)
+
+  if @owner_id == user_id { return Role.homeowner }
+  if @plumber.is_held_by(user_id) { return Role.plumber }
+  if @tiler.is_held_by(user_id) { return Role.tiler }
+  none
+}
+
+pub fn Bathroom.seat(self, trade: Trade) -> Seat {
+  match trade {
+    :plumber => @plumber
+    :tiler => @tiler
+  }
+}
+
+pub fn Bathroom.with_seat(self, trade: Trade, seat: Seat) -> Bathroom {
+  match trade {
+    :plumber => Bathroom { ..self, plumber: seat }
+    :tiler => Bathroom { ..self, tiler: seat }
+  }
+}
+
+pub data BathroomIndexes { member: store.Index<Text>, invited: store.Index<Text> }
 
 pub BathroomIndexes is store.Indexes<Text, Bathroom> {
-  fn add_keys(edit self, _id: Text, bathroom: Bathroom) { @member.add(bathroom.owner_id) }
+  fn add_keys(edit self, _id: Text, bathroom: Bathroom) {
+    @member.add(bathroom.owner_id)
+    for trade in Trade.all {
+      match bathroom.seat(trade) {
+        :open => {}
+        :invited(email) => @invited.add(email)
+        :taken(user_id) => @member.add(user_id)
+      }
+    }
+  }
 }
 
 pub type State {
@@ -23,6 +70,13 @@ pub type State {
 }
 
 pub State is store.Tables
+
+pub fn State.is_invited(self, seat: Seat, user_id: Str) -> Bool {
+  claim result
+    == (seat is :invited(email) and @people.row(user_id) is some(person) and person.email == email)
+
+  seat is :invited(email) and @people.get(user_id)?.email == email
+}
 
 pub const database = saved_state.Database<State>.new()
 
@@ -38,16 +92,26 @@ pub State is saved_state.Stored {
   // This runs after every change, and each rule is also proved for every mutation.
   fn rules(before: State, after: State, edit tx: saved_state.Tx) {
     State { people, bathrooms } = after
+    user_id = tx.user_id
 
-    only_own_details = people.all_changes(before.people, (id, _, _) => id == tx.user_id)
+    only_own_details = people.all_changes(before.people, (id, _, _) => id == user_id)
     kept_details = tx.keeps_rule("nobody sets someone else's details", only_own_details)
     proved require kept_details
 
-    only_own_bathrooms = bathrooms.all_changes(before.bathrooms, (_, was, now) => {
-      (was is none or was?.owner_id == tx.user_id) and (now is none or now?.owner_id == tx.user_id)
+    owner_manages = bathrooms.all_changes(before.bathrooms, (_, was, now) => {
+      rules.only_owner_manages(user_id, was, now)
     })
 
-    kept_bathrooms = tx.keeps_rule("only its homeowner changes a bathroom", only_own_bathrooms)
-    proved require kept_bathrooms
+    kept_owner =
+      tx.keeps_rule("only its homeowner adds, renames or removes a bathroom", owner_manages)
+    proved require kept_owner
+
+    by_invitation = bathrooms.all_changes(before.bathrooms, (_, was, now) => {
+      rules.joins_by_invitation(before, user_id, was, now)
+    })
+
+    kept_invitations =
+      tx.keeps_rule("nobody joins unless the homeowner invited them", by_invitation)
+    proved require kept_invitations
   }
 }

@@ -2,6 +2,7 @@
 import calls { CallError }
 import ./layout { Layout }
 import ./account_screen
+import ./bathroom_screen
 import ./home_screen
 import ./reset_screens
 import ./welcome { Welcome }

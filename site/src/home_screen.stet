@@ -1,30 +1,80 @@
-// The first screen: the bathrooms that someone has a part in.
-import ../../src/bathrooms
+// The first screen: someone's invitations, and the bathrooms that they have a part in.
+import router
+import ../../src/bathrooms { ShownBathroom }
+import ../../src/crew { Invitation }
 import ./layout { Field, Shell }
 
 view HomeScreen() at "/" in Shell {
   live mine = await Server.bathrooms.list()
+  live invitations = await Server.crew.invitations()
 
   <title>"Your bathrooms"</title>
   <main class="flow">
     <h1>"Your bathrooms"</h1>
-    if @mine.is_empty() {
-      <p class="empty">"You have no bathrooms yet."</p>
+    for invitation in @invitations key invitation.bathroom_id {
+      <InvitationCard invitation={invitation}/>
+    }
+    if @mine.is_empty() and @invitations.is_empty() {
+      <p class="empty">
+        "If it's your bathroom, add it below. If you're the plumber or the tiler, ask the homeowner to invite the address that you signed in with."
+      </p>
     }
     <ul class="bathrooms cards">
-      for bathroom in @mine {
-        <li class="card"><h2>{bathroom.name}</h2></li>
-      }
+      for bathroom in @mine { <BathroomCard bathroom={bathroom}/> }
     </ul>
-    <form
-      class="card"
-      on.submit={
-        _ = await Server.bathrooms.add(form)
-        form.reset()
-      }
-    >
-      <Field label="Bathroom's name" name="name" placeholder="Upstairs bathroom" required/>
-      <button class="primary">"Add bathroom"</button>
-    </form>
+    <section>
+      <h2>"Plan a bathroom of your own"</h2>
+      <form
+        class="inline-form"
+        on.submit={
+          id = await Server.bathrooms.add(form)
+          form.reset()
+          router.push("/bathrooms/{id}")
+        }
+      >
+        <Field label="Bathroom's name" name="name" placeholder="Upstairs bathroom" required/>
+        <button class="primary">"Add bathroom"</button>
+      </form>
+    </section>
   </main>
+}
+
+view InvitationCard(invitation: Invitation) {
+  live id = invitation.bathroom_id
+
+  <div class="invitation card row">
+    <p>
+      "{invitation.homeowner} has invited you to "
+      <strong>{invitation.bathroom}</strong>
+      " as the {invitation.trade.name}."
+    </p>
+    <div class="row end">
+      <button class="ghost" on.click={await Server.crew.decline(@id, invitation.trade)}>
+        "Decline"
+      </button>
+      <button
+        class="primary"
+        on.click={
+          bathroom_id = @id
+          await Server.crew.accept(bathroom_id, invitation.trade)
+          router.push("/bathrooms/{bathroom_id}")
+        }
+      >
+        "Accept"
+      </button>
+    </div>
+  </div>
+}
+
+view BathroomCard(bathroom: ShownBathroom) {
+  <li class="card link-card">
+    <h2><a href="/bathrooms/{bathroom.id}">{bathroom.name}</a></h2>
+    <p class="muted">
+      if bathroom.role is :homeowner {
+        "Your own"
+      } else {
+        "{bathroom.role.title()} for {bathroom.homeowner}"
+      }
+    </p>
+  </li>
 }

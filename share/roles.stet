@@ -1,0 +1,26 @@
+// The three parts that people play in a bathroom, and what each may do.
+
+pub type Role = homeowner | plumber | tiler
+
+pub table Role.title(self) -> Str {
+  :homeowner => "Homeowner"
+  :plumber   => "Plumber"
+  :tiler     => "Tiler"
+}
+
+// The parts that a homeowner invites someone to.
+pub type Trade = plumber | tiler
+
+pub table Trade.role(self) -> Role {
+  :plumber => :plumber
+  :tiler   => :tiler
+}
+
+pub type Action = look | manage
+
+// The server refuses by this table, and the page offers its buttons by it.
+pub table Role.may(self, action: Action) -> Bool {
+  _          | :look   => true
+  :homeowner | :manage => true
+  _          | _       => false
+}

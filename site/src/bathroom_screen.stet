@@ -1,0 +1,74 @@
+// One bathroom, and the people who work on it.
+import calls
+import editing { Draft }
+import router
+import widgets/dialog
+import ../../src/bathrooms { ShownBathroom }
+import ./crew_list { CrewList }
+import ./layout { Field, Shell }
+import ../../src/crew
+
+view BathroomScreen(id: Text) at "/bathrooms/{id}" in Shell {
+  live bathroom = await Server.bathrooms.get(id)
+  var is_editing = false
+
+  <title>{@bathroom.name}</title>
+  <main class="flow">
+    <header>
+      <hgroup>
+        <h1>{@bathroom.name}</h1>
+        <p>"You're the {@bathroom.role.name}."</p>
+      </hgroup>
+      if @bathroom.role.may(:manage) {
+        <button class="ghost" on.click={@is_editing = true}>"Edit bathroom"</button>
+      } else {
+        <button class="ghost" on.click={await leave(id)}>"Leave this bathroom"</button>
+      }
+    </header>
+    <CrewList bathroom={@bathroom}/>
+  </main>
+  if @is_editing {
+    <BathroomEditor bathroom={@bathroom} on.close={@is_editing = false}/>
+  }
+}
+
+fn leave(id: Text) {
+  detail = "Your work stays. To come back, you'll need a new invitation."
+  if await dialog.confirm("Leave this bathroom?", detail: detail, accept: "Leave") {
+    await Server.crew.leave(id)
+    router.push("/")
+  }
+}
+
+view BathroomEditor(bathroom: ShownBathroom, on.close) {
+  var draft = Draft.of(bathroom.name)
+  live decision = calls.deciding_on(bathroom.name)
+
+  fn remove() {
+    if await dialog.confirm("Remove {bathroom.name}?", accept: "Remove", is_destructive: true) {
+      await Server.bathrooms.remove(bathroom.id, @decision.seen)
+      router.push("/")
+    }
+  }
+
+  <dialog.Dialog aria-label="Edit bathroom" on.close={on.close()}>
+    <form
+      edits={edit @draft}
+      key={bathroom.id}
+      on.submit={
+        await Server.bathrooms.rename(bathroom.id, form)
+        on.close()
+      }
+    >
+      <h2>"Edit bathroom"</h2>
+      <Field label="Name" value={edit @draft} required/>
+      <footer>
+        <button class="primary">"Save"</button>
+        <button type="button" on.click={on.close()}>"Cancel"</button>
+        <button type="button" class="ghost danger end" on.click={await remove()}>
+          "Remove bathroom"
+        </button>
+      </footer>
+    </form>
+  </dialog.Dialog>
+}

@@ -1,0 +1,96 @@
+import email
+import test_tabs { css }
+import server/scenarios { TestClient }
+import ./account { joined }
+import ./main { play }
+import ./bathrooms
+
+with scenarios
+
+// Hana's bathroom, with Pat as its plumber and Tom as its tiler.
+pub data Team { bathroom: Text, hana: TestClient, pat: TestClient, tom: TestClient }
+
+pub fn new_team() -> Team {
+  hana = joined("Hana")
+  bathroom = hana.send(Server.bathrooms.add("Upstairs"))
+  (pat, tom) = (hired(hana, bathroom, "Pat", :plumber), hired(hana, bathroom, "Tom", :tiler))
+  Team { bathroom, hana, pat, tom }
+}
+
+pub fn hired(owner: TestClient, bathroom: Str, name: Str, trade: Trade) -> TestClient {
+  person = joined(name)
+  owner.send(Server.crew.invite(bathroom, trade, address_of(name)))
+  person.send(Server.crew.accept(bathroom, trade))
+  person
+}
+
+pub fn address_of(name: Str) -> Email {
+  Email.read("{name}@example.com") else panic("that's an address")
+}
+
+pub fn seen_place(owner: TestClient, bathroom: Str, trade: Trade) -> Seen<Place> {
+  Seen.of(owner.send(Server.bathrooms.get(bathroom)).crew[Int(trade)])
+}
+
+test "a plumber is invited before they have an account, accepts, and leaves" with test_tabs {
+  play(() => {
+    hana = joined("Hana")
+    tab = hana.open_tab("/bathrooms/{hana.send(Server.bathrooms.add("Upstairs"))}")
+    tab.type("Plumber's email", "PAT@Example.com")
+    tab.click("Invite the plumber")
+    expect tab.has_text(css(".crew"), "pat@example.com")
+
+    pat = joined("Pat").open_tab("/", browser: "van")
+    expect pat.has_text(css(".invitation"), "Hana has invited you to Upstairs as the plumber.")
+    pat.click("Accept")
+    expect pat.texts(css(".crew strong")) == ["Hana", "Pat", "Nobody yet"]
+    expect not pat.is_visible("Invite the tiler")
+
+    pat.click("Leave this bathroom")
+    pat.click("Leave")
+    expect pat.address() == "/" and not pat.is_visible("Upstairs")
+  })
+}
+
+test "only the person who was invited can answer, and only for that trade" {
+  play(() => {
+    (hana, pat, mal) = (joined("Hana"), joined("Pat"), joined("Mal"))
+    id = hana.send(Server.bathrooms.add("Upstairs"))
+    hana.send(Server.crew.invite(id, :plumber, address_of("Pat")))
+    expect mal.send(Server.crew.invitations()).is_empty()
+    expect mal.send(Server.crew.accept(id, :plumber)) fails e and e.kind is :not_found
+    expect mal.send(Server.crew.decline(id, :plumber)) fails e and e.kind is :not_found
+    expect pat.send(Server.crew.accept(id, :tiler)) fails e and e.kind is :not_found
+    expect pat.send(Server.bathrooms.get(id)) fails e and e.kind is :not_found
+
+    pat.send(Server.crew.decline(id, :plumber))
+    expect pat.send(Server.crew.accept(id, :plumber)) fails e
+      and e.message == "That invitation is no longer open."
+  })
+}
+
+test "nobody gets two parts, and no part gets two people" {
+  play(() => {
+    Team { bathroom, hana, .. } = new_team()
+    expect hana.send(Server.crew.invite(bathroom, :tiler, address_of("Di"))) fails e
+      and e.message == "Someone has already been invited as the tiler."
+    hana.send(Server.crew.dismiss(bathroom, seen_place(hana, bathroom, :tiler)))
+    expect hana.send(Server.crew.invite(bathroom, :tiler, address_of(each("Pat", "hana")))) fails e
+      and e.message == "That person already has a part in this bathroom."
+  })
+}
+
+test "someone who is removed sees nothing more, and can't come back by their invitation" {
+  play(() => {
+    Team { bathroom, hana, pat, tom } = new_team()
+    dismissal = Server.crew.dismiss(bathroom, seen_place(hana, bathroom, :plumber))
+    expect tom.send(dismissal) fails e and e.message == "Only the homeowner can do that."
+    hana.send(dismissal)
+    expect pat.send(Server.bathrooms.get(bathroom)) fails e and e.kind is :not_found
+    expect pat.send(Server.crew.accept(bathroom, :plumber)) fails e and e.kind is :not_found
+
+    // A page that still shows Pat doesn't remove the plumber who came after.
+    _ = hired(hana, bathroom, "Di", :plumber)
+    expect hana.send(dismissal) fails e and e.code == "changed_elsewhere"
+  })
+}
