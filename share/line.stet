@@ -1,0 +1,100 @@
+// One line of tiles, along a row or up a wall. All lengths are whole millimeters.
+
+pub type Length = Int where 100 <= it <= 10_000, "Enter a length from 100 to 10,000 mm."
+pub type TileSize = Int where 50 <= it <= 3_200, "Enter a size from 50 to 3,200 mm."
+pub type JointWidth = Int where 0 <= it <= 20, "Enter a width from 0 to 20 mm."
+
+// Tiles and joints repeat without end, and the wall shows the part from 0 to `length`. A tile
+// begins at `offset`.
+pub data Line { length: Length, tile: TileSize, joint: JointWidth, offset: Int }
+  where 0 <= offset < tile + joint
+
+pub type SpanKind = whole | cut | joint
+
+// A tile, a cut piece or a joint. It covers the millimeters from `from` up to `to`.
+pub data Span { kind: SpanKind, from: Int, to: Int } where 0 <= from < to <= 10_000
+
+pub fn Span.size(self) -> Int { @to - @from }
+
+// `start` is where any one of the tiles begins, and may be off the wall.
+pub fn Line.new(length: Length, tile: TileSize, joint: JointWidth, start: Int) -> Line {
+  Line { length, tile, joint, offset: start.floor_mod(tile + joint) }
+}
+
+// The distance from the start of one tile to the start of the next.
+pub fn Line.pitch(self) -> Int { @tile + @joint }
+
+// Returns the tile, cut piece or joint that covers the millimeter after `at`.
+pub fn Line.span_at(self, at: Int) -> Span {
+  require 0 <= at < @length
+  claim result.from <= at < result.to <= @length
+  claim (result.kind is :joint) == ((at - @offset).floor_mod(@tile + @joint) >= @tile)
+  claim @has_true_size(result)
+
+  tile_start = at - (at - @offset).floor_mod(@pitch())
+  tile_end = tile_start + @tile
+  if at >= tile_end {
+    return Span { kind: :joint, from: max(tile_end, 0), to: min(tile_end + @joint, @length) }
+  }
+
+  (from, to) = (max(tile_start, 0), min(tile_end, @length))
+  Span { kind: if to - from == @tile { :whole } else { :cut }, from, to }
+}
+
+// Only the end of a wall makes a tile or a joint narrower than it should be.
+pub spec fn Line.has_true_size(self, span: Span) -> Bool {
+  is_at_end = span.from == 0 or span.to == @length
+  match span.kind {
+    :whole => span.size() == @tile
+    :cut => span.size() < @tile and is_at_end
+    :joint => span.size() == @joint or (span.size() < @joint and is_at_end)
+  }
+}
+
+// Every millimeter of a span gives that same span.
+pub proof fn same_span(line: Line, at: Int, other: Int) {
+  require 0 <= at < line.length and line.span_at(at).from <= other < line.span_at(at).to
+  claim line.span_at(other) == line.span_at(at)
+
+  phase = (at - line.offset).floor_mod(line.pitch())
+  prove (other - line.offset).floor_div(line.pitch()) == (at - line.offset).floor_div(line.pitch())
+  prove (other - line.offset).floor_mod(line.pitch()) == phase + other - at
+}
+
+// Returns the tiles, cut pieces and joints, in order.
+pub fn Line.spans(self) -> List<Span> {
+  // They add up exactly to the wall, with no gap and no overlap.
+  claim result.sum(span => span.size()) == @length
+  claim not result.is_empty() and result[0].from == 0 and result[result.size - 1].to == @length
+  claim every i in 1..result.size { result[i].from == result[i - 1].to }
+  claim every span in result { @has_true_size(span) }
+  claim every span in result { span.to <= @length and span == @span_at(span.from) }
+
+  var spans = List<Span>(), at = 0
+  while at < @length {
+    invariant 0 <= at <= @length and spans.sum(span => span.size()) == at
+    invariant if spans.is_empty() {
+      at == 0
+    } else {
+      spans[0].from == 0 and spans[spans.size - 1].to == at
+    }
+
+    invariant every i in 1..spans.size { spans[i].from == spans[i - 1].to }
+    invariant every span in spans {
+      @has_true_size(span) and span.to <= @length and span == @span_at(span.from)
+    }
+
+    invariant at == @length or @span_at(at).from == at
+
+    span = @span_at(at)
+    if span.to < @length and @span_at(span.to).from < span.to {
+      proof same_span(self, at, span.to - 1)
+      proof same_span(self, span.to, span.to - 1)
+    }
+
+    spans.push(span)
+    at = span.to
+  }
+
+  spans
+}
