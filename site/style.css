@@ -33,3 +33,11 @@ fieldset[name=code] { display: contents }
 .person > div { display: grid; line-height: 1.3 }
 .crew > li { --gap: .75rem; overflow-wrap: anywhere }
 .crew button { align-self: start; justify-self: start }
+
+.pair { display: grid; grid-template-columns: 1fr 1fr; gap: .75rem }
+.pair > * { min-width: 0 }
+.wall-screen { --page-width: 90rem; max-width: 90rem }
+.wall-links { display: flex; gap: .25rem; align-items: center; overflow-x: auto; white-space: nowrap }
+.wall-links a { display: inline-flex; gap: .35rem; align-items: center; padding: .3rem .7rem; border-radius: var(--radius); color: var(--muted-foreground); text-decoration: none }
+.wall-links a:hover, .wall-links a[aria-current] { color: var(--foreground); background: var(--muted) }
+.wall-links a:first-child { margin-inline-end: .5rem; padding-inline-start: 0; color: var(--primary-text); background: none }

@@ -2,8 +2,9 @@
 // test the user themselves.
 import calls
 import server/backend { User }
+import server/private_rows
 import ../share/roles { Action, Role, Trade }
-import ./state { Bathroom, State }
+import ./state { Bathroom, State, Wall }
 
 // Someone who has a part in a bathroom. Only `member` can make one.
 pub check Member {
@@ -35,6 +36,36 @@ table refusal(action: Action) -> Str {
 pub fn bathroom_ids(db: State, user: User) -> List<Text> {
   db.bathrooms.all_with_key(it => it.member, user.id).keys()
 }
+
+pub fn wall_ids(db: State, member: Member) -> List<Text> {
+  db.walls.all_with_key(it => it.bathroom, member.bathroom_id).keys()
+}
+
+// A wall that someone has been let in to.
+pub check OpenWall {
+  pub readonly id: Text,
+  pub readonly bathroom_id: Text,
+  pub readonly wall: Wall,
+}
+
+pub fn wall(db: State, user: User, id: Str, action: Action) -> OpenWall {
+  claim succeeds
+    == (db.walls.row(id) is some(row)
+      and db.bathrooms.row(row.owner) is some(bathroom)
+      and bathroom.role_of(user.id) is some(part)
+      and part.may(action))
+
+  stored = db.walls.get(id) else fail calls.not_found(no_such_wall)
+  _ = member(db, user, stored.owner, action) catch refused {
+    if refused.kind is :not_found { fail calls.not_found(no_such_wall) }
+    fail refused
+  }
+
+  saved = stored.read(private_rows.read_as(stored.owner)) else panic("its owner may read it")
+  OpenWall { id, bathroom_id: stored.owner, wall: saved }
+}
+
+const no_such_wall = "That wall has been removed, or you have no part in its bathroom."
 
 // An address that's been invited is shown only to the homeowner, who typed it.
 pub fn Member.invited_address(self, trade: Trade) -> Text? {

@@ -1,9 +1,11 @@
+import calls { Edit }
 import server/access_test { Customer }
 import server/scenarios { anonymous }
 import server/two_worlds
 import ./account { joined }
 import ./crew { address_of, hired, seen_place }
 import ./main { play }
+import ./walls { Measurements, add_wall, usual_area }
 import ./bathrooms
 
 // This finds each export by itself, and fails if one lets a user see or change what's another's.
@@ -39,6 +41,9 @@ fn set_up_users(name: Str) -> Customer {
   bathroom = owner.send(Server.bathrooms.add("{name}'s bathroom"))
   plumber = hired(owner, bathroom, "plumber-{name}", :plumber)
   tiler = hired(owner, bathroom, "tiler-{name}", :tiler)
+  wall = add_wall(owner, bathroom, "{name}'s wall")
+  measured = Measurements { name: "{name}'s wall", area: usual_area }
+  _ = owner.send(Server.walls.measure(wall, Edit.of(measured, measured)))
 
   // A second bathroom has an invitation that's still open, and someone to remove.
   attic = owner.send(Server.bathrooms.add("{name}'s attic"))

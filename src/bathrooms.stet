@@ -44,5 +44,9 @@ export mutation rename(user: User, edit db: State, id: Text, name: Edit<Name>) -
 export mutation remove(user: User, edit db: State, id: Text, name: Seen<Name>) {
   member = access.member(db, user, id, :manage)
   name.check_unchanged(member.bathroom.name)
+  if db.walls.count_by(it => it.bathroom, id) > 0 {
+    fail calls.invalid("Remove this bathroom's walls first.")
+  }
+
   db.bathrooms.remove(id)
 }

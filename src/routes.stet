@@ -7,6 +7,7 @@ import ./bathrooms
 import ./crew
 import ./reset
 import ./state { database }
+import ./walls
 
 pub fn config() -> http.Config {
   http.Config {
@@ -20,6 +21,7 @@ pub fn add(edit router: backend.Router) {
   bathrooms.add_routes(edit router)
   crew.add_routes(edit router)
   reset.add_routes(edit router)
+  walls.add_routes(edit router)
   backend.add_sign_out(edit router, database)
   router.background(() => account_mail.send_codes(database))
   router.background(() => account_mail.send_links(database))

@@ -1,6 +1,8 @@
 // How a row may change. `State.rules` applies these to each row that a change has touched. `was` is
 // none for a row that's being added, and `now` for one that's being removed.
-import ./state { Bathroom, Seat, State }
+import server/private_rows { Private }
+import ../share/roles { Role }
+import ./state { Bathroom, Seat, State, Wall }
 
 pub fn only_owner_manages(user_id: Str, was: Bathroom?, now: Bathroom?) -> Bool {
   match (was, now) {
@@ -24,4 +26,30 @@ fn may_change_seat(db: State, user_id: Str, is_owner: Bool, was: Seat, now: Seat
     :taken(holder) => holder == user_id and db.is_invited(was, user_id)
     :open => is_owner or was.is_held_by(user_id) or db.is_invited(was, user_id)
   }
+}
+
+pub fn moves_only_own_part(
+  db: State,
+  user_id: Str,
+  was: Private<Wall>?,
+  now: Private<Wall>?,
+) -> Bool {
+  match (was, now) {
+    (some(a), some(b)) =>
+      a.owner == b.owner and may_edit(role_in(db, a, user_id), inside(a), inside(b))
+    (some(only), none) | (none, some(only)) => role_in(db, only, user_id) is some(:homeowner)
+    (none, none) => true
+  }
+}
+
+fn may_edit(role: Role?, was: Wall, now: Wall) -> Bool {
+  role is some(:homeowner) or (was.name == now.name and was.plan.area == now.plan.area)
+}
+
+fn role_in(db: State, wall: Private<Wall>, user_id: Str) -> Role? {
+  (try db.bathrooms.get(wall.owner)).role_of(user_id)
+}
+
+fn inside(wall: Private<Wall>) -> Wall {
+  wall.read(private_rows.read_as(wall.owner)) else panic("its owner may read it")
 }

@@ -1,8 +1,10 @@
 // What the server saves. rules.stet has the rules that every change has to follow.
 import server/members
+import server/private_rows { Private }
 import server/saved_state
 import server/store
 import ../share/names { Name }
+import ../share/plan { Plan }
 import ../share/roles { Role, Trade }
 import ./rules
 
@@ -64,9 +66,19 @@ pub BathroomIndexes is store.Indexes<Text, Bathroom> {
   }
 }
 
+pub data Wall { name: Name, plan: Plan }
+
+pub data WallIndexes { bathroom: store.Index<Text> }
+
+pub WallIndexes is store.Indexes<Text, Private<Wall>> {
+  fn add_keys(edit self, _id: Text, wall: Private<Wall>) { @bathroom.add(wall.owner) }
+}
+
+// A private row's owner is the id of its bathroom.
 pub type State {
   pub people: store.Table<Text, Person> = store.Table(),  // by account id
   pub bathrooms: store.Table<Text, Bathroom, store.InMemory, BathroomIndexes> = store.Table(),
+  pub walls: store.Table<Text, Private<Wall>, store.InMemory, WallIndexes> = store.Table(),
 }
 
 pub State is store.Tables
@@ -91,7 +103,7 @@ pub State is saved_state.Stored {
 
   // This runs after every change, and each rule is also proved for every mutation.
   fn rules(before: State, after: State, edit tx: saved_state.Tx) {
-    State { people, bathrooms } = after
+    State { people, bathrooms, walls } = after
     user_id = tx.user_id
 
     only_own_details = people.all_changes(before.people, (id, _, _) => id == user_id)
@@ -113,5 +125,28 @@ pub State is saved_state.Stored {
     kept_invitations =
       tx.keeps_rule("nobody joins unless the homeowner invited them", by_invitation)
     proved require kept_invitations
+
+    own_parts = walls.all_changes(before.walls, (_, was, now) => {
+      rules.moves_only_own_part(before, user_id, was, now)
+    })
+
+    kept_parts = tx.keeps_rule("each person moves only their own part", own_parts)
+    proved require kept_parts
+  }
+
+  // These are proved too, and a release tests them on the rows that it starts with.
+  fn invariants(before: State, after: State, edit checks: saved_state.Checks) {
+    State { bathrooms, walls, .. } = after
+
+    in_bathroom = walls.all_new_values(before.walls, wall => wall.owner, id => bathrooms.has(id))
+    kept_in_bathroom = checks.keeps_rule("a wall's bathroom exists", in_bathroom)
+    proved require kept_in_bathroom
+
+    none_left = bathrooms.all_changes(before.bathrooms, (id, _, now) => {
+      now is not none or walls.count_by(it => it.bathroom, id) == 0
+    })
+
+    kept_none_left = checks.keeps_rule("a bathroom that has walls isn't removed", none_left)
+    proved require kept_none_left
   }
 }

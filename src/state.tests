@@ -1,14 +1,19 @@
 // These tests break each rule in `State.rules` on purpose. The mutations never do, so nothing else
 // would notice if a rule were weakened or removed.
 
+import ../share/plan { Area }
+
 // Hana's bathroom has Pat as its plumber, and Tom is its tiler. Di is invited to her attic.
 fn sample_state() -> State {
   var db = State {}
   for id in ["hana", "pat", "tom", "di", "mal"] { db.people.put(id, person(id)) }
   db.bathrooms.put("upstairs", upstairs)
   db.bathrooms.put("attic", attic)
+  db.walls.put("north", Private("upstairs", north))
   db
 }
+
+const north = Wall { name: "North", plan: Plan { area: Area { width: 1_800, height: 2_400 } } }
 
 const upstairs = Bathroom {
   name: "Upstairs",
@@ -56,4 +61,23 @@ test "nobody joins unless the homeowner invited them" {
   expect allowed_seat("attic", :tiler, :open) == ["di", "hana"]
   expect allowed_seat("upstairs", :plumber, :open) == ["hana", "pat"]
   expect allowed(db => db.bathrooms.put("new", upstairs)).is_empty()
+}
+
+fn allowed_wall(id: Str, change: fn(edit Wall)) -> List<Text> {
+  var wall = north
+  change(edit wall)
+  allowed(db => db.walls.put(id, Private("upstairs", wall)))
+}
+
+test "only the homeowner adds, measures or removes a wall" {
+  expect allowed_wall("new", _ => {}) == ["hana"]
+  expect allowed_wall("north", wall => wall.name = "South") == ["hana"]
+  expect allowed_wall("north", wall => wall.plan.area.width = 900) == ["hana"]
+  expect allowed(db => db.walls.remove("north")) == ["hana"]
+}
+
+test "a wall stays in its bathroom, which stays too" {
+  expect allowed(db => db.walls.put("north", Private("attic", north))).is_empty()
+  expect allowed(db => db.walls.put("new", Private("nowhere", north))).is_empty()
+  expect allowed(db => db.bathrooms.remove("upstairs")).is_empty()
 }

@@ -5,6 +5,7 @@ import ./account_screen
 import ./bathroom_screen
 import ./home_screen
 import ./reset_screens
+import ./wall_screen
 import ./welcome { Welcome }
 
 // This takes a screen's place if there's no such address, or if a query that the screen awaits is

@@ -1,16 +1,20 @@
-// One bathroom, and the people who work on it.
+// One bathroom: its walls, and the people who work on it.
 import calls
 import editing { Draft }
 import router
 import widgets/dialog
 import ../../src/bathrooms { ShownBathroom }
+import ../../src/walls { ShownWall }
 import ./crew_list { CrewList }
 import ./layout { Field, Shell }
+import ./wall_forms { NewWallDialog }
 import ../../src/crew
 
 view BathroomScreen(id: Text) at "/bathrooms/{id}" in Shell {
   live bathroom = await Server.bathrooms.get(id)
+  live walls = await Server.walls.list(id)
   var is_editing = false
+  var is_adding = false
 
   <title>{@bathroom.name}</title>
   <main class="flow">
@@ -21,15 +25,38 @@ view BathroomScreen(id: Text) at "/bathrooms/{id}" in Shell {
       </hgroup>
       if @bathroom.role.may(:manage) {
         <button class="ghost" on.click={@is_editing = true}>"Edit bathroom"</button>
+        <button class="primary" on.click={@is_adding = true}>"Add a wall"</button>
       } else {
         <button class="ghost" on.click={await leave(id)}>"Leave this bathroom"</button>
       }
     </header>
+    if @walls.is_empty() {
+      <p class="empty">
+        if @bathroom.role.may(:manage) {
+          "Start by measuring a wall that's going to be tiled."
+        } else {
+          "{@bathroom.homeowner} hasn't measured any walls yet."
+        }
+      </p>
+    }
+    <ul class="walls cards">
+      for wall in @walls { <WallCard bathroom_id={id} wall={wall}/> }
+    </ul>
     <CrewList bathroom={@bathroom}/>
   </main>
+  if @is_adding {
+    <NewWallDialog bathroom_id={id} on.close={@is_adding = false}/>
+  }
   if @is_editing {
     <BathroomEditor bathroom={@bathroom} on.close={@is_editing = false}/>
   }
+}
+
+view WallCard(bathroom_id: Text, wall: ShownWall) {
+  <li class="card link-card">
+    <h2><a href="/bathrooms/{bathroom_id}/walls/{wall.id}">{wall.name}</a></h2>
+    <p class="muted">{wall.plan.area.describe()}</p>
+  </li>
 }
 
 fn leave(id: Text) {

@@ -50,3 +50,16 @@ pub view Shell(children: view()) in Layout {
 // An input and its label. If what's typed is refused, Stet puts the reason after the label, inside
 // the div.
 pub view Field(label: Str, ...input) {<div><label>{label} <input .../></label></div>}
+
+// A field for a whole number of millimeters.
+pub view MmField(label: Str, ...input) {
+  <div>
+    <label>
+      {label}
+      <span class="input">
+        <input type="number" aria-label={label} required .../>
+        <span class="muted">"mm"</span>
+      </span>
+    </label>
+  </div>
+}

@@ -1,0 +1,8 @@
+// All that's planned for one wall. Lengths are in millimeters.
+import ./line { Length }
+
+pub data Area { width: Length, height: Length }
+
+pub fn Area.describe(self) -> Text { "{@width.with_commas()} × {@height.with_commas()} mm" }
+
+pub data Plan { area: Area }

@@ -1,0 +1,45 @@
+// One wall, where all three people do their work.
+import icons { Icon }
+import ../../src/bathrooms { ShownBathroom }
+import ../../src/walls { ShownWall }
+import ./layout { Shell }
+import ./wall_forms { WallEditor }
+
+view WallScreen(bathroom_id: Text, id: Text) at "/bathrooms/{bathroom_id}/walls/{id}" in Shell {
+  live bathroom = await Server.bathrooms.get(bathroom_id)
+  live walls = await Server.walls.list(bathroom_id)
+
+  <main class="flow wall-screen">
+    <nav class="wall-links" aria-label="Walls">
+      <a href="/bathrooms/{bathroom_id}"><Icon name={icons.arrow_left}/>{@bathroom.name}</a>
+      for wall in @walls {
+        <a
+          href="/bathrooms/{bathroom_id}/walls/{wall.id}"
+          aria-current={if wall.id == id { "page" }}
+        >
+          {wall.name}
+        </a>
+      }
+    </nav>
+    if @walls.first_where(wall => wall.id == id) is some(wall) {
+      <title>"{wall.name}, {@bathroom.name}"</title>
+      <WallHeader bathroom={@bathroom} wall={wall}/>
+    } else {
+      <h1>"That wall has been removed."</h1>
+    }
+  </main>
+}
+
+view WallHeader(bathroom: ShownBathroom, wall: ShownWall) {
+  var is_editing = false
+
+  <header>
+    <hgroup><h1>{wall.name}</h1> <p>{wall.plan.area.describe()}</p></hgroup>
+    if bathroom.role.may(:manage) {
+      <button class="ghost" on.click={@is_editing = true}>"Edit wall"</button>
+    }
+  </header>
+  if @is_editing {
+    <WallEditor bathroom_id={bathroom.id} wall={wall} on.close={@is_editing = false}/>
+  }
+}

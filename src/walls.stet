@@ -1,0 +1,63 @@
+// Walls, which the homeowner names and measures.
+import calls { Edit, Seen }
+import server/backend { Tx, User }
+import server/private_rows { Private }
+import ../share/names { Name }
+import ../share/plan { Area, Plan }
+import ./access { OpenWall }
+import ./state { State, Wall }
+
+pub data ShownWall { key id: Text, name: Name, plan: Plan }
+pub data Measurements { name: Name, area: Area }
+
+const max_walls = 30
+
+pub fn shown(open: OpenWall) -> ShownWall {
+  ShownWall { id: open.id, name: open.wall.name, plan: open.wall.plan }
+}
+
+pub fn save(edit db: State, open: OpenWall, wall: Wall) {
+  db.walls.put(open.id, Private(open.bathroom_id, wall))
+}
+
+export query list(user: User, db: State, bathroom_id: Text) -> List<ShownWall> {
+  access.wall_ids(db, access.member(db, user, bathroom_id, :look))
+    .map(id => shown(access.wall(db, user, id, :look)))
+}
+
+export mutation add(
+  user: User,
+  edit db: State,
+  edit tx: Tx,
+  bathroom_id: Text,
+  measurements: Measurements,
+) -> Text {
+  member = access.member(db, user, bathroom_id, :manage)
+  if access.wall_ids(db, member).size >= max_walls {
+    fail calls.invalid("A bathroom can have up to {max_walls} walls.")
+  }
+
+  id = tx.new_id()
+  wall = Wall { name: measurements.name, plan: Plan { area: measurements.area } }
+  db.walls.insert(id, Private(bathroom_id, wall))
+  id
+}
+
+export mutation measure(
+  user: User,
+  edit db: State,
+  id: Text,
+  change: Edit<Measurements>,
+) -> Measurements {
+  open = access.wall(db, user, id, :manage)
+  wall = open.wall
+  measured = change.over(Measurements { name: wall.name, area: wall.plan.area })
+  save(edit db, open, Wall { name: measured.name, plan: Plan { area: measured.area } })
+  measured
+}
+
+export mutation remove(user: User, edit db: State, seen: Seen<ShownWall>) {
+  open = access.wall(db, user, seen.value.id, :manage)
+  seen.check_unchanged(shown(open))
+  db.walls.remove(open.id)
+}

@@ -1,0 +1,88 @@
+import test_tabs { BrowserTab, css }
+import server/scenarios { TestClient }
+import ../share/line { Length }
+import ./bathrooms
+import ./crew { Team, new_team }
+import ./main { play }
+
+with scenarios
+
+pub const usual_area = Area { width: 1_800, height: 1_200 }
+
+pub fn add_wall(owner: TestClient, bathroom: Str, name: Name = "Basin wall") -> Text {
+  owner.send(Server.walls.add(bathroom, Measurements { name, area: usual_area }))
+}
+
+// A team whose bathroom has one bare wall, of 1,800 by 1,200 mm.
+pub data Job { bathroom: Text, wall: Text, hana: TestClient, pat: TestClient, tom: TestClient }
+
+pub fn new_job() -> Job {
+  Team { bathroom, hana, pat, tom } = new_team()
+  wall = add_wall(hana, bathroom)
+  Job { bathroom, wall, hana, pat, tom }
+}
+
+pub fn Job.saved(self) -> ShownWall { @hana.send(Server.walls.list(@bathroom))[0] }
+
+pub fn Job.open_as(self, person: TestClient) -> BrowserTab {
+  person.open_tab("/bathrooms/{@bathroom}/walls/{@wall}")
+}
+
+pub fn Job.resizing(self, width: Length) -> calls.ExportCall<Measurements> {
+  was = Measurements { name: "Basin wall", area: @saved().plan.area }
+  Server.walls.measure(@wall, Edit.of(was, Measurements {
+    ..was,
+    area: Area { ..was.area, width },
+  }))
+}
+
+test "the homeowner adds a wall, measures it again, and removes it" with test_tabs {
+  play(() => {
+    Team { bathroom, hana, .. } = new_team()
+    tab = hana.open_tab("/bathrooms/{bathroom}")
+    tab.click("Add a wall")
+    tab.type("Name", "Shower wall")
+    tab.type("Width", "1.8")
+    tab.type("Height", "2400")
+    tab.click("Add wall")
+    expect tab.count(css(".field-error")) == 1
+    tab.type("Width", "18")
+    tab.click("Add wall")
+    expect tab.is_visible("Enter a length from 100 to 10,000 mm.")
+    tab.type("Width", "1800")
+    tab.click("Add wall")
+    expect tab.texts(css("hgroup")) == ["Shower wall 1,800 × 2,400 mm"]
+
+    tab.click("Edit wall")
+    tab.type("Width", "1812")
+    tab.click("Save")
+    expect tab.is_visible("1,812 × 2,400 mm")
+
+    tab.click("Edit wall")
+    tab.click("Remove wall")
+    tab.click("Remove")
+    expect tab.is_visible("Start by measuring a wall that's going to be tiled.")
+  })
+}
+
+test "the plumber and the tiler can't add, measure or remove a wall" with test_tabs {
+  play(() => {
+    job = new_job()
+    person = each(job.pat, job.tom)
+    expect not job.open_as(person).is_visible("Edit wall")
+    expect add_wall(person, job.bathroom) fails e and e.kind is :forbidden
+    expect person.send(job.resizing(900)) fails e and e.kind is :forbidden
+    expect person.send(Server.walls.remove(Seen.of(job.saved()))) fails e and e.kind is :forbidden
+  })
+}
+
+test "a bathroom isn't removed while it has walls, and has no more than 30" {
+  play(() => {
+    job = new_job()
+    expect job.hana.send(Server.bathrooms.remove(job.bathroom, Seen.of("Upstairs"))) fails e
+      and e.message == "Remove this bathroom's walls first."
+    for _ in 1..30 { _ = add_wall(job.hana, job.bathroom) }
+    expect add_wall(job.hana, job.bathroom) fails e
+      and e.message == "A bathroom can have up to 30 walls."
+  })
+}
