@@ -1,0 +1,26 @@
+// The tiler's settings for one wall. Lengths are in millimeters.
+import ./line { JointWidth, TileSize }
+
+pub type Start = Int where -10_000 <= it <= 10_000, "Enter a number from -10,000 to 10,000."
+pub type Margin = Int where 0 <= it <= 500, "Enter a number from 0 to 500."
+
+// In a brick pattern, every other row is moved along by half a tile.
+pub type Pattern = stacked | brick
+
+pub table Pattern.title(self) -> Str {
+  :stacked => "Stacked"
+  :brick   => "Brick"
+}
+
+// The starting point is the bottom left corner of one tile, measured from the wall's left end and
+// from the floor. The others are laid outward from that one.
+pub data Grid {
+  tile_width: TileSize,
+  tile_height: TileSize,
+  joint: JointWidth,
+  pattern: Pattern = :stacked,
+  start_x: Start = 0,
+  start_y: Start = 0,
+  thinnest_piece: Margin = 50,
+  hole_margin: Margin = 20,
+}
