@@ -1,5 +1,5 @@
 // The tiler's settings for one wall. Lengths are in millimeters.
-import ./line { JointWidth, TileSize }
+import ./line { JointWidth, Length, TileSize }
 
 pub type Start = Int where -10_000 <= it <= 10_000, "Enter a number from -10,000 to 10,000."
 pub type Margin = Int where 0 <= it <= 500, "Enter a number from 0 to 500."
@@ -23,4 +23,9 @@ pub data Grid {
   start_y: Start = 0,
   thinnest_piece: Margin = 50,
   hole_margin: Margin = 20,
+}
+
+// The `start_x` that puts the middle of a tile, or else of a joint, in the middle of the wall.
+pub fn Grid.centered_start(self, wall_width: Length, on_tile: Bool) -> Start {
+  if on_tile { (wall_width - @tile_width).floor_div(2) } else { (wall_width + @joint) / 2 }
 }

@@ -16,11 +16,12 @@ pub table Trade.role(self) -> Role {
   :tiler   => :tiler
 }
 
-pub type Action = look | manage
+pub type Action = look | manage | tile
 
 // The server refuses by this table, and the page offers its buttons by it.
 pub table Role.may(self, action: Action) -> Bool {
   _          | :look   => true
   :homeowner | :manage => true
+  :tiler     | :tile   => true
   _          | _       => false
 }

@@ -41,3 +41,21 @@ fieldset[name=code] { display: contents }
 .wall-links a { display: inline-flex; gap: .35rem; align-items: center; padding: .3rem .7rem; border-radius: var(--radius); color: var(--muted-foreground); text-decoration: none }
 .wall-links a:hover, .wall-links a[aria-current] { color: var(--foreground); background: var(--muted) }
 .wall-links a:first-child { margin-inline-end: .5rem; padding-inline-start: 0; color: var(--primary-text); background: none }
+
+.workbench { display: grid; grid-template: "drawing panels" auto "figures panels" 1fr / minmax(0, 1fr) 24rem; gap: 1.5rem 2rem; align-items: start }
+.workbench > aside { grid-area: panels }
+.workbench > .figures { grid-area: figures; --gap: 1.75rem }
+.workbench h2 { font-size: 1.05rem }
+.figures section { display: grid; grid-template-columns: minmax(0, 1fr); gap: .75rem }
+@media (max-width: 62rem) {
+  .workbench { grid-template: "drawing" "panels" "figures" / minmax(0, 1fr) }
+}
+
+.facts, .sums { display: grid; gap: .5rem; margin: 0 }
+.facts > div { display: flex; justify-content: space-between; gap: 1rem }
+:is(.facts, .sums) dt { color: var(--muted-foreground); font-weight: normal }
+:is(.facts, .sums) dd { margin: 0; font-variant-numeric: tabular-nums }
+.sums > div { display: flex; flex-wrap: wrap; gap: 0 1rem; align-items: baseline }
+.sums dt { width: 7rem }
+.sums dd { line-height: 2 }
+.term { padding: .2rem .5rem; border-radius: .35rem; white-space: nowrap; background: var(--muted) }

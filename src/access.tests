@@ -4,6 +4,7 @@ import server/scenarios { anonymous }
 import server/two_worlds
 import ./account { joined }
 import ./crew { address_of, hired, seen_place }
+import ./grids { square }
 import ./main { play }
 import ./walls { Measurements, add_wall, usual_area }
 import ./bathrooms
@@ -44,6 +45,7 @@ fn set_up_users(name: Str) -> Customer {
   wall = add_wall(owner, bathroom, "{name}'s wall")
   measured = Measurements { name: "{name}'s wall", area: usual_area }
   _ = owner.send(Server.walls.measure(wall, Edit.of(measured, measured)))
+  _ = tiler.send(Server.grids.set(wall, Edit.of(none, some(square))))
 
   // A second bathroom has an invitation that's still open, and someone to remove.
   attic = owner.send(Server.bathrooms.add("{name}'s attic"))

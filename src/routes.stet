@@ -5,6 +5,7 @@ import ./account
 import ./account_mail
 import ./bathrooms
 import ./crew
+import ./grids
 import ./reset
 import ./state { database }
 import ./walls
@@ -20,6 +21,7 @@ pub fn add(edit router: backend.Router) {
   account.add_routes(edit router)
   bathrooms.add_routes(edit router)
   crew.add_routes(edit router)
+  grids.add_routes(edit router)
   reset.add_routes(edit router)
   walls.add_routes(edit router)
   backend.add_sign_out(edit router, database)

@@ -37,13 +37,17 @@ pub fn moves_only_own_part(
   match (was, now) {
     (some(a), some(b)) =>
       a.owner == b.owner and may_edit(role_in(db, a, user_id), inside(a), inside(b))
-    (some(only), none) | (none, some(only)) => role_in(db, only, user_id) is some(:homeowner)
+    (none, some(added)) =>
+      role_in(db, added, user_id) is some(:homeowner) and inside(added).plan.grid is none
+    (some(removed), none) => role_in(db, removed, user_id) is some(:homeowner)
     (none, none) => true
   }
 }
 
 fn may_edit(role: Role?, was: Wall, now: Wall) -> Bool {
-  role is some(:homeowner) or (was.name == now.name and was.plan.area == now.plan.area)
+  same_wall = was.name == now.name and was.plan.area == now.plan.area
+  (same_wall or role is some(:homeowner))
+    and (was.plan.grid == now.plan.grid or role is some(:tiler))
 }
 
 fn role_in(db: State, wall: Private<Wall>, user_id: Str) -> Role? {

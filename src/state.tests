@@ -1,6 +1,7 @@
 // These tests break each rule in `State.rules` on purpose. The mutations never do, so nothing else
 // would notice if a rule were weakened or removed.
 
+import ../share/grid { Grid }
 import ../share/plan { Area }
 
 // Hana's bathroom has Pat as its plumber, and Tom is its tiler. Di is invited to her attic.
@@ -80,4 +81,11 @@ test "a wall stays in its bathroom, which stays too" {
   expect allowed(db => db.walls.put("north", Private("attic", north))).is_empty()
   expect allowed(db => db.walls.put("new", Private("nowhere", north))).is_empty()
   expect allowed(db => db.bathrooms.remove("upstairs")).is_empty()
+}
+
+const square = Grid { tile_width: 300, tile_height: 300, joint: 3 }
+
+test "only the tiler sets a grid" {
+  expect allowed_wall("north", wall => wall.plan.grid = square) == ["tom"]
+  expect allowed_wall("new", wall => wall.plan.grid = square).is_empty()
 }

@@ -16,8 +16,12 @@ pub fn shown(open: OpenWall) -> ShownWall {
   ShownWall { id: open.id, name: open.wall.name, plan: open.wall.plan }
 }
 
-pub fn save(edit db: State, open: OpenWall, wall: Wall) {
+fn save(edit db: State, open: OpenWall, wall: Wall) {
   db.walls.put(open.id, Private(open.bathroom_id, wall))
+}
+
+pub fn save_plan(edit db: State, open: OpenWall, plan: Plan) {
+  save(edit db, open, Wall { ..open.wall, plan })
 }
 
 export query list(user: User, db: State, bathroom_id: Text) -> List<ShownWall> {
@@ -52,7 +56,7 @@ export mutation measure(
   open = access.wall(db, user, id, :manage)
   wall = open.wall
   measured = change.over(Measurements { name: wall.name, area: wall.plan.area })
-  save(edit db, open, Wall { name: measured.name, plan: Plan { area: measured.area } })
+  save(edit db, open, Wall { name: measured.name, plan: Plan { ..wall.plan, area: measured.area } })
   measured
 }
 

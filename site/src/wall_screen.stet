@@ -4,10 +4,12 @@ import ../../src/bathrooms { ShownBathroom }
 import ../../src/walls { ShownWall }
 import ./layout { Shell }
 import ./wall_forms { WallEditor }
+import ./workbench { Workbench }
 
 view WallScreen(bathroom_id: Text, id: Text) at "/bathrooms/{bathroom_id}/walls/{id}" in Shell {
   live bathroom = await Server.bathrooms.get(bathroom_id)
   live walls = await Server.walls.list(bathroom_id)
+  live usual_grid = @walls.filter_map(wall => wall.plan.grid).last()
 
   <main class="flow wall-screen">
     <nav class="wall-links" aria-label="Walls">
@@ -24,6 +26,7 @@ view WallScreen(bathroom_id: Text, id: Text) at "/bathrooms/{bathroom_id}/walls/
     if @walls.first_where(wall => wall.id == id) is some(wall) {
       <title>"{wall.name}, {@bathroom.name}"</title>
       <WallHeader bathroom={@bathroom} wall={wall}/>
+      <Workbench key={id} wall={wall} role={@bathroom.role} usual_grid={@usual_grid}/>
     } else {
       <h1>"That wall has been removed."</h1>
     }

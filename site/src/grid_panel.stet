@@ -1,0 +1,98 @@
+// A wall's grid in words, and the tiler's form for it.
+import editing { Draft }
+import ../../share/grid { Grid, Pattern }
+import ../../src/grids
+import ../../src/walls { ShownWall }
+import ./layout { MmField }
+import ./sketch { Trial, sketch }
+
+// `usual` is another wall's grid. A new one starts from it, so that the rows meet in the corners.
+pub view GridPanel(wall: ShownWall, usual: Grid?, may_edit: Bool, sketch: sketch) {
+  if may_edit and sketch.editing is some(:grid) {
+    <GridForm key={wall.id} wall={wall} usual={usual else first_grid} sketch={sketch}/>
+  } else {
+    if wall.plan.grid is some(grid) {
+      <GridFacts grid={grid}/>
+    } else {
+      <p class="empty">"The tiler hasn't set this wall's grid yet."</p>
+    }
+    if may_edit {
+      <button on.click={sketch.open(:grid)}>
+        if wall.plan.grid is none { "Set the grid" } else { "Change the grid" }
+      </button>
+    }
+  }
+}
+
+const first_grid = Grid { tile_width: 300, tile_height: 300, joint: 3 }
+
+view GridFacts(grid: Grid) {
+  <dl class="facts">
+    <div><dt>"Tile"</dt> <dd>"{grid.tile_width} × {grid.tile_height} mm"</dd></div>
+    <div><dt>"Joint"</dt> <dd>"{grid.joint} mm"</dd></div>
+    <div><dt>"Pattern"</dt> <dd>{grid.pattern.title()}</dd></div>
+    <div><dt>"Start"</dt> <dd>"{grid.start_x} mm from the left, {grid.start_y} mm up"</dd></div>
+    <div><dt>"Thinnest piece"</dt> <dd>"{grid.thinnest_piece} mm"</dd></div>
+    <div><dt>"Hole to edge"</dt> <dd>"at least {grid.hole_margin} mm"</dd></div>
+  </dl>
+}
+
+view GridForm(wall: ShownWall, usual: Grid, sketch: sketch) {
+  var draft = Draft.of(wall.plan.grid).preset((edit new) => {
+    if wall.plan.grid is none { new.set(Grid { ..usual, start_x: 0 }) }
+  })
+
+  live typed: Grid? = @draft.value() else none
+
+  task preview {
+    restart on @typed
+
+    if @typed is some(grid) { sketch.try_out(Trial.grid(grid)) }
+  }
+
+  fn center(on_tile: Bool) {
+    grid = @typed else return
+    @draft.start_x.set(grid.centered_start(wall.plan.area.width, on_tile))
+  }
+
+  <form
+    aria-label="Grid"
+    edits={edit @draft}
+    key={wall.id}
+    on.submit={
+      await Server.grids.set(wall.id, form)
+      sketch.close()
+    }
+  >
+    <div class="pair">
+      <MmField label="Tile width" value={edit @draft.tile_width} autofocus/>
+      <MmField label="Tile height" value={edit @draft.tile_height}/>
+      <MmField label="Joint" value={edit @draft.joint}/>
+      <label>
+        "Pattern"
+        <select value={edit @draft.pattern}>
+          for pattern in Pattern.all { <option value={pattern.name}>{pattern.title()}</option> }
+        </select>
+      </label>
+      <MmField label="Start from left" value={edit @draft.start_x}/>
+      <MmField label="Start from floor" value={edit @draft.start_y}/>
+      <button type="button" class="small" on.click={center(true)}>"Center a tile"</button>
+      <button type="button" class="small" on.click={center(false)}>"Center a joint"</button>
+      <MmField label="Thinnest piece" value={edit @draft.thinnest_piece}/>
+      <MmField label="Hole to edge" value={edit @draft.hole_margin}/>
+    </div>
+    <small class="muted">"The start is the bottom left corner of any one tile."</small>
+    <footer>
+      <button class="primary">"Save grid"</button>
+      <button
+        type="button"
+        on.click={
+          form.reset()
+          sketch.close()
+        }
+      >
+        "Cancel"
+      </button>
+    </footer>
+  </form>
+}

@@ -1,0 +1,88 @@
+import test_tabs { css }
+import server/scenarios
+import ./main { play }
+import ./walls { Job, add_wall, new_job }
+
+with scenarios
+
+// On the usual wall, this has five tiles and a cut of 285 across, and three and one of 291 up.
+pub const square = Grid { tile_width: 300, tile_height: 300, joint: 3 }
+
+pub fn setting(job: Job, grid: Grid) -> calls.ExportCall<Grid?> {
+  Server.grids.set(job.wall, Edit.of(job.saved().plan.grid, some(grid)))
+}
+
+pub fn tiled_job(grid: Grid = square) -> Job {
+  job = new_job()
+  _ = job.tom.send(setting(job, grid))
+  job
+}
+
+test "the tiler sets a grid, and everyone sees how it adds up" with test_tabs {
+  play(() => {
+    job = new_job()
+    tab = job.open_as(job.tom)
+    tab.click("Set the grid")
+    tab.type("Tile width", "400")
+    tab.type("Tile height", "250")
+    tab.type("Joint", "2")
+    tab.type("Start from left", "100")
+    tab.click("Save grid")
+
+    sums: List<Text> = [
+      "4 × 400 tiles + 98 cut + 92 cut + 5 × 2 joints = 1,800 mm",
+      "4 × 250 tiles + 192 cut + 4 × 2 joints = 1,200 mm",
+    ]
+    expect tab.texts(css(".sums dd")) == sums
+    expect tab.texts(css(".facts dd")) == [
+      "400 × 250 mm",
+      "2 mm",
+      "Stacked",
+      "100 mm from the left, 0 mm up",
+      "50 mm",
+      "at least 20 mm",
+    ]
+    expect job.open_as(job.hana).texts(css(".sums dd")) == sums
+  })
+}
+
+test "what's typed shows at once, and Cancel takes it back" with test_tabs {
+  play(() => {
+    job = tiled_job()
+    tab = job.open_as(job.tom)
+    across = css(".sums div:first-child dd")
+    tab.click("Change the grid")
+    tab.click("Center a tile")
+    expect tab.has_text(across, "5 × 300 tiles + 2 × 141 cuts + 6 × 3 joints")
+    tab.click("Center a joint")
+    expect tab.has_text(across, "4 × 300 tiles + 292 cut + 293 cut + 5 × 3 joints")
+    tab.type("Pattern", "brick")
+    expect tab.texts(css(".sums dt")) == ["Rows 1, 3, 5…", "Rows 2, 4, 6…", "Floor to top"]
+
+    tab.click("Cancel")
+    expect tab.has_text(across, "5 × 300 tiles + 285 cut + 5 × 3 joints")
+    expect job.saved().plan.grid == square
+  })
+}
+
+test "the next wall's grid starts from the same tiles and the same rows" with test_tabs {
+  play(() => {
+    job = tiled_job(Grid { ..square, tile_width: 600, start_x: 40, start_y: 120 })
+    next = add_wall(job.hana, job.bathroom, "Door wall")
+    tab = job.tom.open_tab("/bathrooms/{job.bathroom}/walls/{next}")
+    tab.click("Set the grid")
+    tab.click("Save grid")
+    expect job.tom.send(Server.walls.list(job.bathroom))[1].plan.grid
+      == Grid { ..square, tile_width: 600, start_y: 120 }
+  })
+}
+
+test "only the tiler sets the grid" with test_tabs {
+  play(() => {
+    job = tiled_job()
+    person = each(job.hana, job.pat)
+    expect not job.open_as(person).is_visible("Change the grid")
+    expect person.send(setting(job, Grid { ..square, start_x: 10 })) fails e
+      and e.message == "Only the tiler can do that."
+  })
+}
