@@ -1,7 +1,8 @@
 @import "stet/look";
+@import "./drawing.css";
 
 /* The build works out the page's colors from this one. `stet doc PAGE-PARTS.look` has the other settings, and the classes. */
-@palette { color: #0f766e }
+@palette { color: #0f766e; gray: warm }
 
 .sign-in { width: 100%; max-width: 24rem; margin-inline: auto }
 .signed-out { visibility: hidden }

@@ -86,3 +86,19 @@ test "only the tiler sets the grid" with test_tabs {
       and e.message == "Only the tiler can do that."
   })
 }
+
+test "the drawing has each tile and cut piece where it falls" with test_tabs {
+  play(() => {
+    // Two rows of 600 and 590 mm. The upper one is moved along by half of 1,010 mm.
+    job = tiled_job(Grid { tile_width: 1_000, tile_height: 600, joint: 10, pattern: :brick })
+    tab = job.open_as(job.pat)
+    expect tab.attribute(css(".drawing .whole-tiles"), "d") == "M0 0h1000v-600h-1000z"
+    expect tab.attribute(css(".drawing .cut-tiles"), "d")
+      == "M1010 0h790v-600h-790z"
+        + "M0 -610h495v-590h-495z"
+        + "M505 -610h1000v-590h-1000z"
+        + "M1515 -610h285v-590h-285z"
+    expect tab.texts(css(".chain.across text")) == ["1 × 1000", "790", "495", "1 × 1000", "285"]
+    expect tab.texts(css(".chain.up text")) == ["1 × 600", "590"]
+  })
+}

@@ -6,6 +6,7 @@ import widgets/dialog
 import ../../src/bathrooms { ShownBathroom }
 import ../../src/walls { ShownWall }
 import ./crew_list { CrewList }
+import ./drawing { Thumbnail }
 import ./layout { Field, Shell }
 import ./wall_forms { NewWallDialog }
 import ../../src/crew
@@ -54,6 +55,7 @@ view BathroomScreen(id: Text) at "/bathrooms/{id}" in Shell {
 
 view WallCard(bathroom_id: Text, wall: ShownWall) {
   <li class="card link-card">
+    <Thumbnail plan={wall.plan}/>
     <h2><a href="/bathrooms/{bathroom_id}/walls/{wall.id}">{wall.name}</a></h2>
     <p class="muted">{wall.plan.area.describe()}</p>
   </li>

@@ -1,8 +1,8 @@
 // A wall's plan, with the panels in which each person changes their part of it.
 import ../../share/grid { Grid }
 import ../../share/roles { Role }
-import ../../share/tiling { Tiling }
 import ../../src/walls { ShownWall }
+import ./drawing { Drawing }
 import ./grid_panel { GridPanel }
 import ./sketch { sketch }
 import ./sums { Sums }
@@ -10,9 +10,17 @@ import ./sums { Sums }
 pub view Workbench(wall: ShownWall, role: Role, usual_grid: Grid?) {
   live sketched = sketch(wall.plan)
   live plan = @sketched.plan
-  live laid = @plan.grid.map(grid => Tiling(@plan.area, grid))
+  live laid = @plan.tiling()
 
   <div class="workbench">
+    <figure class="board">
+      <Drawing name={wall.name} sketch={@sketched}/>
+      <figcaption class="legend">
+        <span class="key whole">"Whole tile"</span>
+        <span class="key cut">"Cut piece"</span>
+        if @sketched.is_unsaved { <span class="badge warning end">"Not saved yet"</span> }
+      </figcaption>
+    </figure>
     <aside class="stack">
       <div class="card stack">
         <GridPanel wall={wall} usual={usual_grid} may_edit={role.may(:tile)} sketch={@sketched}/>

@@ -1,0 +1,30 @@
+/* The drawing of a wall. --unit is the size of its lettering, in the drawing's own millimeters. */
+:root {
+  --plaster: light-dark(#ebe4d8, #3b3631);
+  --grout: light-dark(#8fa8a4, #101a19);
+  --whole-tile: light-dark(#dcefeb, #2b4a47);
+  --cut-tile: light-dark(#b7dcd5, #3b6862);
+}
+
+.board { grid-area: drawing; display: grid; grid-template-columns: minmax(0, 1fr); margin: 0; overflow: hidden; border: 1px solid var(--border); border-radius: var(--radius); background: var(--card) }
+.drawing { --lettering: var(--unit); display: block; width: min(100%, max(20rem, 100dvh - 18rem) * var(--shape)); margin-inline: auto; user-select: none }
+.drawing text { font-size: var(--lettering); font-variant-numeric: tabular-nums; text-anchor: middle; dominant-baseline: central; fill: var(--foreground) }
+:is(.drawing, .thumbnail) * { vector-effect: non-scaling-stroke }
+.thumbnail { display: block; width: 100%; height: 11rem; margin-bottom: .6rem }
+@media screen and (max-width: 40rem) {
+  .drawing { --lettering: calc(var(--unit) * 1.8) }
+}
+
+.plaster { fill: var(--plaster) }
+.grout { fill: var(--grout) }
+.whole-tiles, .cut-tiles { fill: var(--whole-tile); stroke: var(--grout); stroke-width: .4px }
+.cut-tiles { fill: var(--cut-tile) }
+.chain path { fill: none; stroke: var(--muted-foreground); stroke-width: 1px }
+
+.legend { display: flex; flex-wrap: wrap; gap: .25rem 1rem; align-items: center; min-height: 2.75rem; margin: 0; padding: .5rem 1rem; border-top: 1px solid var(--border); font-size: .85rem; color: var(--muted-foreground) }
+.key::before { content: ""; display: inline-block; width: .8rem; height: .8rem; margin-inline-end: .4rem; vertical-align: -.1rem; border: 1px solid var(--grout); border-radius: 2px }
+.key.whole::before, .term.whole { background: var(--whole-tile) }
+.key.cut::before, .term.cut { background: var(--cut-tile) }
+
+/* The zoom buttons get a strip of their own, so that they never cover a measurement. */
+.board .drawing { margin-bottom: 1.75rem }
