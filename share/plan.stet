@@ -1,12 +1,28 @@
 // All that's planned for one wall. Lengths are in millimeters.
 import ./grid { Grid }
 import ./line { Length }
+import ./pipe { Pipe }
 import ./tiling { Tiling }
 
 pub data Area { width: Length, height: Length }
 
 pub fn Area.describe(self) -> Text { "{@width.with_commas()} × {@height.with_commas()} mm" }
 
-pub data Plan { area: Area, grid: Grid? = none }
+// The outlets are kept by id, in the order that they were added.
+pub data Plan { area: Area, grid: Grid? = none, pipes: Map<Text, Pipe> = Map() }
+
+// Something on a wall that one person can move.
+pub type Part = grid | pipe(id: Text)
+
+// Returns the title of something that isn't wholly on the wall, if there's any.
+pub fn Plan.misfit(self) -> Text? {
+  claim (result is none) == (every _, pipe in @pipes { pipe.fits(@area) })
+
+  for _, pipe in @pipes {
+    if not pipe.fits(@area) { return pipe.title() }
+  }
+
+  none
+}
 
 pub fn Plan.tiling(self) -> Tiling? { Tiling(@area, try @grid) }

@@ -28,3 +28,11 @@
 
 /* The zoom buttons get a strip of their own, so that they never cover a measurement. */
 .board .drawing { margin-bottom: 1.75rem }
+
+.pipe { color: light-dark(#1d62c4, #7db1ff) }
+.pipe.hot { color: light-dark(#d9600b, #ffa25e) }
+.pipe.shower { color: light-dark(#0789a8, #62d3ee) }
+.pipe.heating { color: light-dark(#8443c9, #c9a0f7) }
+.pipe.waste { color: light-dark(#4b5260, #c3c9d4) }
+.pipe .ring { fill: currentColor; fill-opacity: .14; stroke: currentColor; stroke-width: 1px }
+.pipe .bore { fill: currentColor }

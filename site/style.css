@@ -60,3 +60,8 @@ fieldset[name=code] { display: contents }
 .sums dt { width: 7rem }
 .sums dd { line-height: 2 }
 .term { padding: .2rem .5rem; border-radius: .35rem; white-space: nowrap; background: var(--muted) }
+
+.panels { display: grid; grid-template-columns: minmax(0, 1fr); gap: 1rem; padding-top: .5rem }
+.panels [role=tabpanel] { padding: 0 }
+.parts:empty { display: none }
+footer .apart { margin-inline-end: auto }

@@ -31,6 +31,7 @@ const no_such_bathroom = "That bathroom has been removed, or you have no part in
 table refusal(action: Action) -> Str {
   :look   => no_such_bathroom
   :manage => "Only the homeowner can do that."
+  :plumb  => "Only the plumber can do that."
   :tile   => "Only the tiler can do that."
 }
 

@@ -2,10 +2,12 @@ import calls { Edit }
 import server/access_test { Customer }
 import server/scenarios { anonymous }
 import server/two_worlds
+import ../share/pipe { Pipe }
 import ./account { joined }
 import ./crew { address_of, hired, seen_place }
 import ./grids { square }
 import ./main { play }
+import ./pipes { cold_feed }
 import ./walls { Measurements, add_wall, usual_area }
 import ./bathrooms
 
@@ -46,6 +48,10 @@ fn set_up_users(name: Str) -> Customer {
   measured = Measurements { name: "{name}'s wall", area: usual_area }
   _ = owner.send(Server.walls.measure(wall, Edit.of(measured, measured)))
   _ = tiler.send(Server.grids.set(wall, Edit.of(none, some(square))))
+  pipe = Pipe { ..cold_feed, label: "{name}'s tap" }
+  pipe_id = plumber.send(Server.pipes.add(wall, pipe))
+  _ = plumber.send(Server.pipes.change(wall, pipe_id, Edit.of(pipe, pipe)))
+  _ = add_wall(owner, bathroom, "{name}'s bare wall")
 
   // A second bathroom has an invitation that's still open, and someone to remove.
   attic = owner.send(Server.bathrooms.add("{name}'s attic"))

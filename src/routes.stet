@@ -6,6 +6,7 @@ import ./account_mail
 import ./bathrooms
 import ./crew
 import ./grids
+import ./pipes
 import ./reset
 import ./state { database }
 import ./walls
@@ -22,6 +23,7 @@ pub fn add(edit router: backend.Router) {
   bathrooms.add_routes(edit router)
   crew.add_routes(edit router)
   grids.add_routes(edit router)
+  pipes.add_routes(edit router)
   reset.add_routes(edit router)
   walls.add_routes(edit router)
   backend.add_sign_out(edit router, database)

@@ -1,6 +1,7 @@
 // How a row may change. `State.rules` applies these to each row that a change has touched. `was` is
 // none for a row that's being added, and `now` for one that's being removed.
 import server/private_rows { Private }
+import ../share/plan { Plan }
 import ../share/roles { Role }
 import ./state { Bathroom, Seat, State, Wall }
 
@@ -38,16 +39,23 @@ pub fn moves_only_own_part(
     (some(a), some(b)) =>
       a.owner == b.owner and may_edit(role_in(db, a, user_id), inside(a), inside(b))
     (none, some(added)) =>
-      role_in(db, added, user_id) is some(:homeowner) and inside(added).plan.grid is none
-    (some(removed), none) => role_in(db, removed, user_id) is some(:homeowner)
+      role_in(db, added, user_id) is some(:homeowner) and is_bare(inside(added))
+    (some(removed), none) =>
+      role_in(db, removed, user_id) is some(:homeowner) and inside(removed).plan.pipes.is_empty()
     (none, none) => true
   }
 }
 
+fn is_bare(wall: Wall) -> Bool { wall.plan.grid is none and wall.plan.pipes.is_empty() }
+
 fn may_edit(role: Role?, was: Wall, now: Wall) -> Bool {
-  same_wall = was.name == now.name and was.plan.area == now.plan.area
-  (same_wall or role is some(:homeowner))
-    and (was.plan.grid == now.plan.grid or role is some(:tiler))
+  // These list every field, so a new one won't compile until it's given to someone.
+  Wall { name, plan } = now
+  Plan { area, grid, pipes } = plan
+
+  (role is some(:homeowner) or (name == was.name and area == was.plan.area))
+    and (role is some(:plumber) or pipes == was.plan.pipes)
+    and (role is some(:tiler) or grid == was.plan.grid)
 }
 
 fn role_in(db: State, wall: Private<Wall>, user_id: Str) -> Role? {

@@ -66,7 +66,7 @@ pub BathroomIndexes is store.Indexes<Text, Bathroom> {
   }
 }
 
-pub data Wall { name: Name, plan: Plan }
+pub data Wall { name: Name, plan: Plan } where plan.misfit() is none
 
 pub data WallIndexes { bathroom: store.Index<Text> }
 

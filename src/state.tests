@@ -2,6 +2,7 @@
 // would notice if a rule were weakened or removed.
 
 import ../share/grid { Grid }
+import ../share/pipe { Pipe }
 import ../share/plan { Area }
 
 // Hana's bathroom has Pat as its plumber, and Tom is its tiler. Di is invited to her attic.
@@ -10,11 +11,19 @@ fn sample_state() -> State {
   for id in ["hana", "pat", "tom", "di", "mal"] { db.people.put(id, person(id)) }
   db.bathrooms.put("upstairs", upstairs)
   db.bathrooms.put("attic", attic)
-  db.walls.put("north", Private("upstairs", north))
+  db.walls.put("north", Private("upstairs", bare))
+  db.walls.put("east", Private("upstairs", plumbed()))
   db
 }
 
-const north = Wall { name: "North", plan: Plan { area: Area { width: 1_800, height: 2_400 } } }
+const bare = Wall { name: "North", plan: Plan { area: Area { width: 1_800, height: 2_400 } } }
+const waste = Pipe { kind: :waste, x: 400, y: 400, diameter: 45 }
+
+fn plumbed() -> Wall {
+  var wall = bare
+  wall.plan.pipes["waste"] = waste
+  wall
+}
 
 const upstairs = Bathroom {
   name: "Upstairs",
@@ -65,7 +74,7 @@ test "nobody joins unless the homeowner invited them" {
 }
 
 fn allowed_wall(id: Str, change: fn(edit Wall)) -> List<Text> {
-  var wall = north
+  var wall = if id == "east" { plumbed() } else { bare }
   change(edit wall)
   allowed(db => db.walls.put(id, Private("upstairs", wall)))
 }
@@ -78,8 +87,8 @@ test "only the homeowner adds, measures or removes a wall" {
 }
 
 test "a wall stays in its bathroom, which stays too" {
-  expect allowed(db => db.walls.put("north", Private("attic", north))).is_empty()
-  expect allowed(db => db.walls.put("new", Private("nowhere", north))).is_empty()
+  expect allowed(db => db.walls.put("north", Private("attic", bare))).is_empty()
+  expect allowed(db => db.walls.put("new", Private("nowhere", bare))).is_empty()
   expect allowed(db => db.bathrooms.remove("upstairs")).is_empty()
 }
 
@@ -88,4 +97,13 @@ const square = Grid { tile_width: 300, tile_height: 300, joint: 3 }
 test "only the tiler sets a grid" {
   expect allowed_wall("north", wall => wall.plan.grid = square) == ["tom"]
   expect allowed_wall("new", wall => wall.plan.grid = square).is_empty()
+}
+
+test "only the plumber adds, moves or removes an outlet" {
+  expect allowed_wall("north", wall => wall.plan.pipes["waste"] = waste) == ["pat"]
+  expect allowed_wall("east", wall => wall.plan.pipes["waste"] = Pipe { ..waste, x: 401 })
+    == ["pat"]
+  expect allowed_wall("east", wall => wall.plan.pipes.clear()) == ["pat"]
+  expect allowed_wall("new", wall => wall.plan.pipes["waste"] = waste).is_empty()
+  expect allowed(db => db.walls.remove("east")).is_empty()
 }

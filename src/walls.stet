@@ -16,12 +16,17 @@ pub fn shown(open: OpenWall) -> ShownWall {
   ShownWall { id: open.id, name: open.wall.name, plan: open.wall.plan }
 }
 
-fn save(edit db: State, open: OpenWall, wall: Wall) {
-  db.walls.put(open.id, Private(open.bathroom_id, wall))
+// Every change to a plan comes through here.
+pub fn save_plan(edit db: State, open: OpenWall, plan: Plan) {
+  save(edit db, open, open.wall.name, plan)
 }
 
-pub fn save_plan(edit db: State, open: OpenWall, plan: Plan) {
-  save(edit db, open, Wall { ..open.wall, plan })
+fn save(edit db: State, open: OpenWall, name: Name, plan: Plan) {
+  if plan.misfit() is some(title) {
+    fail calls.invalid("{title} wouldn't fit on a wall of {plan.area.describe()}.")
+  }
+
+  db.walls.put(open.id, Private(open.bathroom_id, Wall { ..open.wall, name, plan }))
 }
 
 export query list(user: User, db: State, bathroom_id: Text) -> List<ShownWall> {
@@ -56,12 +61,16 @@ export mutation measure(
   open = access.wall(db, user, id, :manage)
   wall = open.wall
   measured = change.over(Measurements { name: wall.name, area: wall.plan.area })
-  save(edit db, open, Wall { name: measured.name, plan: Plan { ..wall.plan, area: measured.area } })
+  save(edit db, open, measured.name, Plan { ..wall.plan, area: measured.area })
   measured
 }
 
 export mutation remove(user: User, edit db: State, seen: Seen<ShownWall>) {
   open = access.wall(db, user, seen.value.id, :manage)
   seen.check_unchanged(shown(open))
+  if not open.wall.plan.pipes.is_empty() {
+    fail calls.invalid("Ask the plumber to remove this wall's outlets first.")
+  }
+
   db.walls.remove(open.id)
 }

@@ -92,11 +92,11 @@ view BathroomEditor(bathroom: ShownBathroom, on.close) {
       <h2>"Edit bathroom"</h2>
       <Field label="Name" value={edit @draft} required/>
       <footer>
-        <button class="primary">"Save"</button>
-        <button type="button" on.click={on.close()}>"Cancel"</button>
-        <button type="button" class="ghost danger end" on.click={await remove()}>
+        <button type="button" class="ghost danger apart" on.click={await remove()}>
           "Remove bathroom"
         </button>
+        <button class="primary">"Save"</button>
+        <button type="button" on.click={on.close()}>"Cancel"</button>
       </footer>
     </form>
   </dialog.Dialog>

@@ -1,22 +1,36 @@
 // What someone is trying out on a wall. It's drawn and checked at once, before it's saved.
 import ../../share/grid { Grid }
-import ../../share/plan { Plan }
+import ../../share/pipe { Pipe }
+import ../../share/plan { Part, Plan }
+import ../../share/roles { Role }
+import ../../src/walls { ShownWall }
 
-// Something on a wall that has an editor.
-pub type Part = grid
+pub table Panel | title: Str {
+  grid          | "Grid"
+  pipes         | "Pipes"
+}
 
-pub type Trial = grid(Grid)
+pub type Trial = grid(Grid) | pipe(id: Text, pipe: Pipe)
 
-pub helper sketch(saved: Plan) {
+// Stands for the id of something that hasn't been added yet.
+pub const new_id = "new"
+
+pub helper sketch(wall: ShownWall, role: Role) {
+  var open_panel = own_panel(role)
   var open_part: Part? = none
   var trial: Trial? = none
 
+  pub live panel = @open_panel
   pub live editing = @open_part
-  pub live plan = if @trial is some(tried) { with_trial(saved, tried) } else { saved }
-  pub live is_unsaved = @plan != saved
+  pub live plan = if @trial is some(tried) { with_trial(wall.plan, tried) } else { wall.plan }
+  pub live is_unsaved = @plan != wall.plan
+
+  pub fn show(chosen: Panel) { (@open_panel, @open_part, @trial) = (chosen, none, none) }
 
   pub fn open(part: Part) {
-    if @open_part != some(part) { (@open_part, @trial) = (part, none) }
+    if @open_part != some(part) {
+      (@open_panel, @open_part, @trial) = (panel_of(part), part, none)
+    }
   }
 
   pub fn close() { (@open_part, @trial) = (none, none) }
@@ -24,10 +38,22 @@ pub helper sketch(saved: Plan) {
   pub fn try_out(tried: Trial?) { @trial = tried }
 }
 
+table own_panel(role: Role) -> Panel {
+  :plumber => :pipes
+  else     => :grid
+}
+
+table panel_of(part: Part) -> Panel {
+  :grid    => :grid
+  :pipe(_) => :pipes
+}
+
+// A trial of something that has been removed meanwhile doesn't bring it back.
 fn with_trial(saved: Plan, trial: Trial) -> Plan {
   var plan = copy saved
   match trial {
     :grid(grid) => plan.grid = grid
+    :pipe(id, pipe) => if id == new_id or plan.pipes.has(id) { plan.pipes[id] = pipe }
   }
 
   plan

@@ -34,7 +34,7 @@ pub view WallEditor(bathroom_id: Text, wall: ShownWall, on.close) {
   live decision = calls.deciding_on(wall)
 
   fn remove() {
-    detail = "All that's planned for it goes too."
+    detail = "Its grid and its fittings go too."
     if await dialog.confirm(
       "Remove {wall.name}?",
       detail: detail,
@@ -58,11 +58,11 @@ pub view WallEditor(bathroom_id: Text, wall: ShownWall, on.close) {
       <h2>"Edit wall"</h2>
       <MeasurementFields wall={edit @draft}/>
       <footer>
-        <button class="primary">"Save"</button>
-        <button type="button" on.click={on.close()}>"Cancel"</button>
-        <button type="button" class="ghost danger end" on.click={await remove()}>
+        <button type="button" class="ghost danger apart" on.click={await remove()}>
           "Remove wall"
         </button>
+        <button class="primary">"Save"</button>
+        <button type="button" on.click={on.close()}>"Cancel"</button>
       </footer>
     </form>
   </dialog.Dialog>

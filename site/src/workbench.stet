@@ -1,14 +1,16 @@
 // A wall's plan, with the panels in which each person changes their part of it.
+import widgets/tabs
 import ../../share/grid { Grid }
 import ../../share/roles { Role }
 import ../../src/walls { ShownWall }
 import ./drawing { Drawing }
 import ./grid_panel { GridPanel }
-import ./sketch { sketch }
+import ./pipes_panel { PipesPanel }
+import ./sketch { Panel, sketch }
 import ./sums { Sums }
 
 pub view Workbench(wall: ShownWall, role: Role, usual_grid: Grid?) {
-  live sketched = sketch(wall.plan)
+  live sketched = sketch(wall, role)
   live plan = @sketched.plan
   live laid = @plan.tiling()
 
@@ -22,12 +24,35 @@ pub view Workbench(wall: ShownWall, role: Role, usual_grid: Grid?) {
       </figcaption>
     </figure>
     <aside class="stack">
-      <div class="card stack">
-        <GridPanel wall={wall} usual={usual_grid} may_edit={role.may(:tile)} sketch={@sketched}/>
-      </div>
+      <Panels wall={wall} role={role} usual_grid={usual_grid} sketch={@sketched}/>
     </aside>
     <div class="figures stack">
       if @laid is some(tiling) { <Sums laid={tiling}/> }
     </div>
+  </div>
+}
+
+view Panels(wall: ShownWall, role: Role, usual_grid: Grid?, sketch: sketch) {
+  <div class="card panels">
+    <tabs.Tabs
+      id="parts"
+      aria-label="Parts of the plan"
+      items={Panel.all}
+      selected={sketch.panel}
+      on.select={sketch.show(value)}
+    >
+      view label(panel) { {panel.title} }
+    </tabs.Tabs>
+    <tabs.Panel id="parts" class="stack">
+      match sketch.panel {
+        :grid => <GridPanel
+          wall={wall}
+          usual={usual_grid}
+          may_edit={role.may(:tile)}
+          sketch={sketch}
+        />
+        :pipes => <PipesPanel wall={wall} may_edit={role.may(:plumb)} sketch={sketch}/>
+      }
+    </tabs.Panel>
   </div>
 }

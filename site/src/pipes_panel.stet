@@ -1,0 +1,94 @@
+// A wall's pipe outlets, and the plumber's form for each.
+import calls
+import editing { Draft }
+import ../../share/pipe { Pipe, PipeKind }
+import ../../share/plan { Area }
+import ../../src/pipes
+import ../../src/walls { ShownWall }
+import ./layout { Field, MmField }
+import ./part_row { EditorButtons, PartRow }
+import ./sketch { Trial, new_id, sketch }
+
+pub view PipesPanel(wall: ShownWall, may_edit: Bool, sketch: sketch) {
+  if sketch.editing is some(:pipe(id)) and pipe_to_edit(wall, id) is some(pipe) {
+    <PipeForm key={id} wall_id={wall.id} id={id} pipe={pipe} sketch={sketch}/>
+  } else {
+    if wall.plan.pipes.is_empty() {
+      <p class="empty">"The plumber hasn't marked any outlets on this wall."</p>
+    }
+    <ul class="list parts">
+      for id, pipe in wall.plan.pipes key id {
+        <PartRow title={pipe.title()} may_edit={may_edit} on.edit={sketch.open(:pipe(id))}>
+          "Ø{pipe.diameter} mm, {pipe.x} from the left, {pipe.y} up"
+        </PartRow>
+      }
+    </ul>
+    if may_edit {
+      <button on.click={sketch.open(:pipe(new_id))}>"Add an outlet"</button>
+    }
+  }
+}
+
+fn pipe_to_edit(wall: ShownWall, id: Str) -> Pipe? {
+  if id != new_id { return wall.plan.pipes.get(id) }
+  Area { width, height } = wall.plan.area
+  Pipe { kind: :cold, x: width / 2, y: height / 2, diameter: PipeKind.cold.usual_diameter }
+}
+
+view PipeForm(wall_id: Text, id: Text, pipe: Pipe, sketch: sketch) {
+  var draft = Draft.of(pipe)
+  live typed = @draft.value()
+  live decision = calls.deciding_on(pipe)
+
+  task preview {
+    restart on @typed, id
+
+    if @typed is some(tried) { sketch.try_out(Trial.pipe(id, tried)) }
+  }
+
+  fn use_usual_size() {
+    if id == new_id and @draft.kind.value() is some(kind) {
+      @draft.diameter.set(kind.usual_diameter)
+    }
+  }
+
+  <form
+    aria-label="Outlet"
+    edits={edit @draft}
+    key={id}
+    on.submit={
+      if id == new_id {
+        _ = await Server.pipes.add(wall_id, form)
+        form.reset()
+      } else {
+        await Server.pipes.change(wall_id, id, form)
+      }
+      sketch.close()
+    }
+  >
+    <div class="pair">
+      <label>
+        "Kind"
+        <select value={edit @draft.kind} on.change={use_usual_size()} autofocus>
+          for kind in PipeKind.all { <option value={kind.name}>{kind.title}</option> }
+        </select>
+      </label>
+      <Field label="Label" value={edit @draft.label} placeholder="Optional"/>
+      <MmField label="Center from left" value={edit @draft.x}/>
+      <MmField label="Center from floor" value={edit @draft.y}/>
+      <MmField label="Hole diameter" value={edit @draft.diameter}/>
+    </div>
+    <EditorButtons
+      title={pipe.title()}
+      is_new={id == new_id}
+      on.click={
+        form.reset()
+        sketch.close()
+      }
+      on.remove={
+        await Server.pipes.remove(wall_id, id, @decision.seen)
+        sketch.close()
+      }
+    />
+  </form>
+}

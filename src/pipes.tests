@@ -1,0 +1,79 @@
+import test_tabs { css }
+import server/scenarios
+import ./main { play }
+import ./walls { Job, new_job }
+
+with scenarios
+
+pub const cold_feed = Pipe { kind: :cold, x: 450, y: 450, diameter: 20 }
+
+pub fn add_pipe(job: Job, pipe: Pipe = cold_feed) -> Text {
+  job.pat.send(Server.pipes.add(job.wall, pipe))
+}
+
+test "the plumber marks an outlet, moves it and removes it" with test_tabs {
+  play(() => {
+    job = new_job()
+    tab = job.open_as(job.pat)
+    tab.click("Add an outlet")
+    tab.type("Kind", "waste")
+    tab.type("Center from left", "700")
+    tab.type("Center from floor", "450")
+    expect tab.attribute(css(".drawing .pipe"), "transform") == "translate(700 -450)"
+    tab.click("Add")
+    expect tab.texts(css(".parts div")) == ["Waste Ø45 mm, 700 from the left, 450 up"]
+    expect tab.attribute(css(".drawing .bore"), "r") == "22.5"
+
+    tab.click("Edit Waste")
+    tab.type("Label", "Basin trap")
+    tab.type("Center from left", "720")
+    tab.click("Save")
+    expect job.saved().plan.pipes.values()
+      == [Pipe { kind: :waste, label: "Basin trap", x: 720, y: 450, diameter: 45 }]
+
+    tab.click("Edit Basin trap")
+    tab.click("Remove")
+    tab.click("Remove it")
+    expect tab.count(css(".drawing .pipe")) == 0 and job.saved().plan.pipes.is_empty()
+  })
+}
+
+test "only the plumber marks, moves or removes an outlet" with test_tabs {
+  play(() => {
+    job = new_job()
+    (id, person) = (add_pipe(job), each(job.hana, job.tom))
+    tab = job.open_as(person)
+    tab.click("Pipes")
+    expect tab.count(css(".parts li")) == 1 and tab.count(css("[role=tabpanel] button")) == 0
+
+    move = Edit.of(cold_feed, Pipe { ..cold_feed, x: 500 })
+    expect person.send(Server.pipes.add(job.wall, cold_feed)) fails e and e.kind is :forbidden
+    expect person.send(Server.pipes.change(job.wall, id, move)) fails e and e.kind is :forbidden
+    expect person.send(Server.pipes.remove(job.wall, id, Seen.of(cold_feed))) fails e
+      and e.message == "Only the plumber can do that."
+  })
+}
+
+test "an outlet has to stay on its wall, whichever of them changes" {
+  play(() => {
+    job = new_job()
+    for (x, y) in [(9, 450), (1_791, 450), (450, 9), (450, 1_191)] {
+      expect add_pipe(job, Pipe { ..cold_feed, x, y }) fails e
+        and e.message == "Cold water wouldn't fit on a wall of 1,800 × 1,200 mm."
+    }
+
+    _ = add_pipe(job)
+    expect job.hana.send(job.resizing(459)) fails e
+      and e.message == "Cold water wouldn't fit on a wall of 459 × 1,200 mm."
+    _ = job.hana.send(job.resizing(460))
+  })
+}
+
+test "the homeowner can't remove the plumber's outlets by removing their wall" {
+  play(() => {
+    job = new_job()
+    _ = add_pipe(job)
+    expect job.hana.send(Server.walls.remove(Seen.of(job.saved()))) fails e
+      and e.message == "Ask the plumber to remove this wall's outlets first."
+  })
+}
