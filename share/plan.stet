@@ -1,4 +1,5 @@
 // All that's planned for one wall. Lengths are in millimeters.
+import ./fitting { Fitting }
 import ./grid { Grid }
 import ./line { Length }
 import ./pipe { Pipe }
@@ -8,18 +9,29 @@ pub data Area { width: Length, height: Length }
 
 pub fn Area.describe(self) -> Text { "{@width.with_commas()} × {@height.with_commas()} mm" }
 
-// The outlets are kept by id, in the order that they were added.
-pub data Plan { area: Area, grid: Grid? = none, pipes: Map<Text, Pipe> = Map() }
+// The outlets and the fittings are kept by id, in the order that they were added.
+pub data Plan {
+  area: Area,
+  grid: Grid? = none,
+  pipes: Map<Text, Pipe> = Map(),
+  fittings: Map<Text, Fitting> = Map(),
+}
 
 // Something on a wall that one person can move.
-pub type Part = grid | pipe(id: Text)
+pub type Part = grid | pipe(id: Text) | fitting(id: Text)
 
 // Returns the title of something that isn't wholly on the wall, if there's any.
 pub fn Plan.misfit(self) -> Text? {
-  claim (result is none) == (every _, pipe in @pipes { pipe.fits(@area) })
+  spec pipes_fit = every _, pipe in @pipes { pipe.fits(@area) }
+  spec fittings_fit = every _, fitting in @fittings { fitting.fits(@area) }
+  claim (result is none) == (pipes_fit and fittings_fit)
 
   for _, pipe in @pipes {
     if not pipe.fits(@area) { return pipe.title() }
+  }
+
+  for _, fitting in @fittings {
+    if not fitting.fits(@area) { return fitting.title() }
   }
 
   none

@@ -36,3 +36,9 @@
 .pipe.waste { color: light-dark(#4b5260, #c3c9d4) }
 .pipe .ring { fill: currentColor; fill-opacity: .14; stroke: currentColor; stroke-width: 1px }
 .pipe .bore { fill: currentColor }
+
+.fitting { color: light-dark(#8a5a1e, #e0b070) }
+.fitting rect { fill: light-dark(#e9c48e, #8a6634); fill-opacity: .62; stroke: currentColor; stroke-width: 1.5px }
+.fitting.mirror rect { fill: light-dark(#fff, #a9c4d6); fill-opacity: .5 }
+.fitting .screw { fill: currentColor }
+.thumbnail text { display: none }

@@ -29,10 +29,10 @@ pub fn member(db: State, user: User, bathroom_id: Str, action: Action) -> Member
 const no_such_bathroom = "That bathroom has been removed, or you have no part in it."
 
 table refusal(action: Action) -> Str {
-  :look   => no_such_bathroom
-  :manage => "Only the homeowner can do that."
-  :plumb  => "Only the plumber can do that."
-  :tile   => "Only the tiler can do that."
+  :look           => no_such_bathroom
+  :manage or :fit => "Only the homeowner can do that."
+  :plumb          => "Only the plumber can do that."
+  :tile           => "Only the tiler can do that."
 }
 
 pub fn bathroom_ids(db: State, user: User) -> List<Text> {

@@ -1,14 +1,16 @@
-import calls { Edit }
+import calls { Edit, Seen }
 import server/access_test { Customer }
 import server/scenarios { anonymous }
 import server/two_worlds
+import ../share/fitting { Fitting }
 import ../share/pipe { Pipe }
 import ./account { joined }
 import ./crew { address_of, hired, seen_place }
-import ./grids { square }
+import ./fittings { add_fitting, shelf }
+import ./grids { setting, square }
 import ./main { play }
-import ./pipes { cold_feed }
-import ./walls { Measurements, add_wall, usual_area }
+import ./pipes { add_pipe, cold_feed }
+import ./walls { Job, Measurements, add_wall, usual_area }
 import ./bathrooms
 
 // This finds each export by itself, and fails if one lets a user see or change what's another's.
@@ -44,23 +46,38 @@ fn set_up_users(name: Str) -> Customer {
   bathroom = owner.send(Server.bathrooms.add("{name}'s bathroom"))
   plumber = hired(owner, bathroom, "plumber-{name}", :plumber)
   tiler = hired(owner, bathroom, "tiler-{name}", :tiler)
-  wall = add_wall(owner, bathroom, "{name}'s wall")
-  measured = Measurements { name: "{name}'s wall", area: usual_area }
-  _ = owner.send(Server.walls.measure(wall, Edit.of(measured, measured)))
-  _ = tiler.send(Server.grids.set(wall, Edit.of(none, some(square))))
-  pipe = Pipe { ..cold_feed, label: "{name}'s tap" }
-  pipe_id = plumber.send(Server.pipes.add(wall, pipe))
-  _ = plumber.send(Server.pipes.change(wall, pipe_id, Edit.of(pipe, pipe)))
-  _ = add_wall(owner, bathroom, "{name}'s bare wall")
 
   // A second bathroom has an invitation that's still open, and someone to remove.
   attic = owner.send(Server.bathrooms.add("{name}'s attic"))
   owner.send(Server.crew.invite(attic, :plumber, address_of("plumber-{name}")))
   leaver = hired(owner, attic, "left-{name}", :tiler)
   dismissal = owner.new_call(Server.crew.dismiss(attic, seen_place(owner, attic, :tiler)))
+  _ = add_wall(owner, attic, "{name}'s gable")
+
+  wall = add_wall(owner, bathroom, "{name}'s wall")
+  plan_wall(Job { bathroom, wall, hana: owner, pat: plumber, tom: tiler }, name)
   Customer {
     people: [owner, plumber, tiler],
     refused: [(signed_out, "/_calls/account/my_name")],
     leavers: [(leaver, dismissal)],
   }
+}
+
+// Sends the calls whose arguments the test can't make up by itself.
+fn plan_wall(job: Job, name: Str) {
+  measured = Measurements { name: "{name}'s wall", area: usual_area }
+  _ = job.hana.send(Server.walls.measure(job.wall, Edit.of(measured, measured)))
+  _ = job.tom.send(setting(job, square))
+
+  pipe = Pipe { ..cold_feed, label: "{name}'s tap" }
+  _ = job.pat.send(Server.pipes.change(job.wall, add_pipe(job, pipe), Edit.of(pipe, pipe)))
+  job.pat.send(Server.pipes.remove(job.wall, add_pipe(job, pipe), Seen.of(pipe)))
+
+  fitting = Fitting { ..shelf, label: "{name}'s shelf" }
+  unchanged = Edit.of(fitting, fitting)
+  _ = job.hana.send(Server.fittings.change(job.wall, add_fitting(job, fitting), unchanged))
+  job.hana.send(Server.fittings.remove(job.wall, add_fitting(job, fitting), Seen.of(fitting)))
+
+  _ = add_wall(job.hana, job.bathroom, "{name}'s spare wall")
+  job.hana.send(Server.walls.remove(Seen.of(job.hana.send(Server.walls.list(job.bathroom))[1])))
 }

@@ -81,7 +81,9 @@ test "only the tiler sets the grid" with test_tabs {
   play(() => {
     job = tiled_job()
     person = each(job.hana, job.pat)
-    expect not job.open_as(person).is_visible("Change the grid")
+    tab = job.open_as(person)
+    tab.click("Grid")
+    expect tab.is_visible("300 × 300 mm") and not tab.is_visible("Change the grid")
     expect person.send(setting(job, Grid { ..square, start_x: 10 })) fails e
       and e.message == "Only the tiler can do that."
   })

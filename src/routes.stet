@@ -5,6 +5,7 @@ import ./account
 import ./account_mail
 import ./bathrooms
 import ./crew
+import ./fittings
 import ./grids
 import ./pipes
 import ./reset
@@ -22,6 +23,7 @@ pub fn add(edit router: backend.Router) {
   account.add_routes(edit router)
   bathrooms.add_routes(edit router)
   crew.add_routes(edit router)
+  fittings.add_routes(edit router)
   grids.add_routes(edit router)
   pipes.add_routes(edit router)
   reset.add_routes(edit router)

@@ -51,9 +51,10 @@ fn is_bare(wall: Wall) -> Bool { wall.plan.grid is none and wall.plan.pipes.is_e
 fn may_edit(role: Role?, was: Wall, now: Wall) -> Bool {
   // These list every field, so a new one won't compile until it's given to someone.
   Wall { name, plan } = now
-  Plan { area, grid, pipes } = plan
+  Plan { area, grid, pipes, fittings } = plan
 
-  (role is some(:homeowner) or (name == was.name and area == was.plan.area))
+  (role is some(:homeowner)
+      or (name == was.name and area == was.plan.area and fittings == was.plan.fittings))
     and (role is some(:plumber) or pipes == was.plan.pipes)
     and (role is some(:tiler) or grid == was.plan.grid)
 }

@@ -1,6 +1,7 @@
 // These tests break each rule in `State.rules` on purpose. The mutations never do, so nothing else
 // would notice if a rule were weakened or removed.
 
+import ../share/fitting { Fitting }
 import ../share/grid { Grid }
 import ../share/pipe { Pipe }
 import ../share/plan { Area }
@@ -106,4 +107,9 @@ test "only the plumber adds, moves or removes an outlet" {
   expect allowed_wall("east", wall => wall.plan.pipes.clear()) == ["pat"]
   expect allowed_wall("new", wall => wall.plan.pipes["waste"] = waste).is_empty()
   expect allowed(db => db.walls.remove("east")).is_empty()
+}
+
+test "only the homeowner places a fitting" {
+  hook = Fitting { kind: :hook, x: 50, y: 50, width: 50, height: 50, screws: :one }
+  expect allowed_wall("north", wall => wall.plan.fittings["hook"] = hook) == ["hana"]
 }

@@ -1,7 +1,7 @@
 // The drawing of a wall, to scale.
 import extra/zoomable { Zoomable }
 import ../../share/plan { Plan }
-import ./fixtures { PipeShape }
+import ./fixtures { FittingShape, PipeShape }
 import ./frame { Frame }
 import ./sketch { sketch }
 import ./tiles { Measurements, Tiles }
@@ -22,6 +22,7 @@ pub view Drawing(name: Str, sketch: sketch) {
     >
       <Tiles area={@plan.area} laid={@laid}/>
       if @laid is some(tiling) { <Measurements frame={@frame} laid={tiling}/> }
+      for id, fitting in @plan.fittings key id { <FittingShape frame={@frame} fitting={fitting}/> }
       for id, pipe in @plan.pipes key id { <PipeShape frame={@frame} pipe={pipe}/> }
     </svg>
   </Zoomable>
@@ -36,6 +37,9 @@ pub view Thumbnail(plan: Plan) {
     aria-hidden="true"
   >
     <Tiles area={@area} laid={plan.tiling()}/>
+    for id, fitting in plan.fittings key id {
+      <FittingShape frame={Frame(@area)} fitting={fitting}/>
+    }
     for id, pipe in plan.pipes key id { <PipeShape frame={Frame(@area)} pipe={pipe}/> }
   </svg>
 }

@@ -1,4 +1,5 @@
 // The drawing of what's on a wall.
+import ../../share/fitting { Fitting }
 import ../../share/pipe { Pipe }
 import ./frame { Frame }
 
@@ -10,5 +11,31 @@ pub view PipeShape(frame: Frame, pipe: Pipe, ...g) {
     <title>{pipe.title()}</title>
     <circle class="ring" r={@radius + F64(frame.unit) / 2.0}/>
     <circle class="bore" r={@radius}/>
+  </g>
+}
+
+// It's drawn see-through, since what matters is where its screws meet the tiles behind it.
+pub view FittingShape(frame: Frame, fitting: Fitting, ...g) {
+  live top = fitting.y + fitting.height
+  live has_room_for_title = fitting.height > frame.unit * 6
+
+  <g class="fitting {fitting.kind.name}" ...>
+    <title>{fitting.title()}</title>
+    <rect
+      x={fitting.x}
+      y={-@top}
+      width={fitting.width}
+      height={fitting.height}
+      rx={frame.unit / 5}
+    />
+    for (name, hole) in fitting.holes() key name {
+      <circle class="screw" cx={hole.x} cy={-hole.y} r={max(hole.radius(), frame.unit / 5)}/>
+    }
+    <text
+      x={fitting.x + fitting.width / 2}
+      y={if @has_room_for_title { fitting.height / 2 - @top } else { -@top - frame.unit }}
+    >
+      {fitting.title()}
+    </text>
   </g>
 }

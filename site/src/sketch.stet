@@ -1,4 +1,5 @@
 // What someone is trying out on a wall. It's drawn and checked at once, before it's saved.
+import ../../share/fitting { Fitting }
 import ../../share/grid { Grid }
 import ../../share/pipe { Pipe }
 import ../../share/plan { Part, Plan }
@@ -8,9 +9,10 @@ import ../../src/walls { ShownWall }
 pub table Panel | title: Str {
   grid          | "Grid"
   pipes         | "Pipes"
+  fittings      | "Fittings"
 }
 
-pub type Trial = grid(Grid) | pipe(id: Text, pipe: Pipe)
+pub type Trial = grid(Grid) | pipe(id: Text, pipe: Pipe) | fitting(id: Text, fitting: Fitting)
 
 // Stands for the id of something that hasn't been added yet.
 pub const new_id = "new"
@@ -39,13 +41,15 @@ pub helper sketch(wall: ShownWall, role: Role) {
 }
 
 table own_panel(role: Role) -> Panel {
-  :plumber => :pipes
-  else     => :grid
+  :homeowner => :fittings
+  :plumber   => :pipes
+  :tiler     => :grid
 }
 
 table panel_of(part: Part) -> Panel {
-  :grid    => :grid
-  :pipe(_) => :pipes
+  :grid       => :grid
+  :pipe(_)    => :pipes
+  :fitting(_) => :fittings
 }
 
 // A trial of something that has been removed meanwhile doesn't bring it back.
@@ -54,6 +58,9 @@ fn with_trial(saved: Plan, trial: Trial) -> Plan {
   match trial {
     :grid(grid) => plan.grid = grid
     :pipe(id, pipe) => if id == new_id or plan.pipes.has(id) { plan.pipes[id] = pipe }
+    :fitting(id, fitting) => if id == new_id or plan.fittings.has(id) {
+      plan.fittings[id] = fitting
+    }
   }
 
   plan

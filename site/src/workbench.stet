@@ -4,6 +4,7 @@ import ../../share/grid { Grid }
 import ../../share/roles { Role }
 import ../../src/walls { ShownWall }
 import ./drawing { Drawing }
+import ./fittings_panel { FittingsPanel }
 import ./grid_panel { GridPanel }
 import ./pipes_panel { PipesPanel }
 import ./sketch { Panel, sketch }
@@ -51,6 +52,7 @@ view Panels(wall: ShownWall, role: Role, usual_grid: Grid?, sketch: sketch) {
           may_edit={role.may(:tile)}
           sketch={sketch}
         />
+        :fittings => <FittingsPanel wall={wall} may_edit={role.may(:fit)} sketch={sketch}/>
         :pipes => <PipesPanel wall={wall} may_edit={role.may(:plumb)} sketch={sketch}/>
       }
     </tabs.Panel>

@@ -1,0 +1,108 @@
+// A wall's shelves and mirrors, and the homeowner's form for each.
+import calls
+import editing { Draft }
+import ../../share/fitting { Fitting, FittingKind, Screws }
+import ../../share/plan { Area }
+import ../../src/fittings
+import ../../src/walls { ShownWall }
+import ./layout { Field, MmField }
+import ./part_row { EditorButtons, PartRow }
+import ./sketch { Trial, new_id, sketch }
+
+pub view FittingsPanel(wall: ShownWall, may_edit: Bool, sketch: sketch) {
+  if sketch.editing is some(:fitting(id)) and fitting_to_edit(wall, id) is some(fitting) {
+    <FittingForm key={id} wall_id={wall.id} id={id} fitting={fitting} sketch={sketch}/>
+  } else {
+    if wall.plan.fittings.is_empty() {
+      <p class="empty">"The homeowner hasn't placed any shelves or mirrors on this wall."</p>
+    }
+    <ul class="list parts">
+      for id, fitting in wall.plan.fittings key id {
+        <PartRow title={fitting.title()} may_edit={may_edit} on.edit={sketch.open(:fitting(id))}>
+          "{fitting.width} × {fitting.height} mm, {fitting.x} from the left, {fitting.y} up"
+        </PartRow>
+      }
+    </ul>
+    if may_edit {
+      <button on.click={sketch.open(:fitting(new_id))}>"Add a fitting"</button>
+    }
+  }
+}
+
+fn fitting_to_edit(wall: ShownWall, id: Str) -> Fitting? {
+  if id != new_id { return wall.plan.fittings.get(id) }
+  Area { width, height } = wall.plan.area
+  kind = FittingKind.shelf
+  x = max(width - kind.width, 0) / 2
+  Fitting { kind, x, y: height / 2, width: kind.width, height: kind.height, screws: kind.screws }
+}
+
+view FittingForm(wall_id: Text, id: Text, fitting: Fitting, sketch: sketch) {
+  var draft = Draft.of(fitting)
+  live typed = @draft.value()
+  live decision = calls.deciding_on(fitting)
+
+  task preview {
+    restart on @typed, id
+
+    if @typed is some(tried) { sketch.try_out(Trial.fitting(id, tried)) }
+  }
+
+  fn use_usual_size() {
+    if id == new_id and @draft.kind.value() is some(kind) {
+      @draft.width.set(kind.width)
+      @draft.height.set(kind.height)
+      @draft.screws.set(kind.screws)
+    }
+  }
+
+  <form
+    aria-label="Fitting"
+    edits={edit @draft}
+    key={id}
+    on.submit={
+      if id == new_id {
+        _ = await Server.fittings.add(wall_id, form)
+        form.reset()
+      } else {
+        await Server.fittings.change(wall_id, id, form)
+      }
+      sketch.close()
+    }
+  >
+    <div class="pair">
+      <label>
+        "Kind"
+        <select value={edit @draft.kind} on.change={use_usual_size()} autofocus>
+          for kind in FittingKind.all { <option value={kind.name}>{kind.title}</option> }
+        </select>
+      </label>
+      <Field label="Label" value={edit @draft.label} placeholder="Optional"/>
+      <MmField label="Width" value={edit @draft.width}/>
+      <MmField label="Height" value={edit @draft.height}/>
+      <MmField label="Gap to left end" value={edit @draft.x}/>
+      <MmField label="Gap to floor" value={edit @draft.y}/>
+      <label>
+        "Screws"
+        <select value={edit @draft.screws}>
+          for screws in Screws.all { <option value={screws.name}>{screws.title}</option> }
+        </select>
+      </label>
+      if @draft.screws.value() is not some(:glued) {
+        <MmField label="Screws set in by" value={edit @draft.inset}/>
+      }
+    </div>
+    <EditorButtons
+      title={fitting.title()}
+      is_new={id == new_id}
+      on.click={
+        form.reset()
+        sketch.close()
+      }
+      on.remove={
+        await Server.fittings.remove(wall_id, id, @decision.seen)
+        sketch.close()
+      }
+    />
+  </form>
+}

@@ -1,0 +1,72 @@
+import test_tabs { css }
+import server/scenarios
+import ./main { play }
+import ./walls { Job, new_job }
+
+with scenarios
+
+// Its screws are at 1,000 and 1,420 from the left, and 765 up.
+pub const shelf = Fitting { kind: :shelf, x: 960, y: 750, width: 500, height: 30, screws: :two }
+
+pub fn add_fitting(job: Job, fitting: Fitting = shelf) -> Text {
+  job.hana.send(Server.fittings.add(job.wall, fitting))
+}
+
+test "the homeowner places a mirror, changes it and removes it" with test_tabs {
+  play(() => {
+    job = new_job()
+    tab = job.open_as(job.hana)
+    tab.click("Add a fitting")
+    tab.type("Kind", "mirror")
+    tab.click("Add")
+    expect tab.is_visible("Mirror wouldn't fit on a wall of 1,800 × 1,200 mm.")
+    tab.type("Gap to floor", "300")
+    tab.click("Add")
+    expect tab.texts(css(".parts div")) == ["Mirror 600 × 800 mm, 650 from the left, 300 up"]
+    expect ["x", "y", "width", "height"].map(
+      name => tab.attribute(css(".fitting rect"), name) else ""
+    ) == ["650", "-1100", "600", "800"]
+    expect tab.count(css(".screw")) == 4
+    expect tab.count(css(".screw[cx='1210'][cy='-340']")) == 1
+
+    tab.click("Edit Mirror")
+    tab.type("Screws set in by", "300")
+    tab.click("Save")
+    expect tab.has_text(css("form"), "The screws are set so far in that they would meet.")
+    tab.type("Screws", "glued")
+    tab.click("Save")
+    expect tab.count(css(".screw")) == 0 and job.saved().plan.fittings.values()[0].screws is :glued
+
+    tab.click("Edit Mirror")
+    tab.click("Remove")
+    tab.click("Remove it")
+    expect tab.count(css(".fitting")) == 0 and job.saved().plan.fittings.is_empty()
+  })
+}
+
+test "only the homeowner places, moves or removes a fitting" with test_tabs {
+  play(() => {
+    job = new_job()
+    (id, person) = (add_fitting(job), each(job.pat, job.tom))
+    tab = job.open_as(person)
+    tab.click("Fittings")
+    expect tab.count(css(".parts li")) == 1 and tab.count(css("[role=tabpanel] button")) == 0
+
+    move = Edit.of(shelf, Fitting { ..shelf, x: 500 })
+    expect person.send(Server.fittings.add(job.wall, shelf)) fails e and e.kind is :forbidden
+    expect person.send(Server.fittings.change(job.wall, id, move)) fails e and e.kind is :forbidden
+    expect person.send(Server.fittings.remove(job.wall, id, Seen.of(shelf))) fails e
+      and e.message == "Only the homeowner can do that."
+  })
+}
+
+test "a fitting may reach the wall's corner, but not go past it" {
+  play(() => {
+    job = new_job()
+    _ = add_fitting(job, Fitting { ..shelf, x: 1_300, y: 1_170 })
+    expect add_fitting(job, Fitting { ..shelf, x: 1_301 }) fails e and e.kind is :invalid
+    expect add_fitting(job, Fitting { ..shelf, y: 1_171 }) fails e and e.kind is :invalid
+    expect job.hana.send(job.resizing(1_799)) fails e
+      and e.message.starts_with("Shelf wouldn't fit")
+  })
+}
