@@ -1,6 +1,7 @@
 // All that's planned for one wall. Lengths are in millimeters.
 import ./fitting { Fitting }
 import ./grid { Grid }
+import ./hole { Hole }
 import ./line { Length }
 import ./pipe { Pipe }
 import ./tiling { Tiling }
@@ -19,6 +20,24 @@ pub data Plan {
 
 // Something on a wall that one person can move.
 pub type Part = grid | pipe(id: Text) | fitting(id: Text)
+
+pub data NamedHole { part: Part, name: Text, hole: Hole }
+
+// Every hole that the tiler has to make: the outlets, and then the fittings' screws.
+pub fn Plan.holes(self) -> List<NamedHole> {
+  var found = List<NamedHole>()
+  for id, pipe in @pipes {
+    found.push(NamedHole { part: :pipe(id), name: pipe.title(), hole: pipe.hole() })
+  }
+
+  for id, fitting in @fittings {
+    for (screw, hole) in fitting.holes() {
+      found.push(NamedHole { part: :fitting(id), name: "{fitting.title()}, {screw}", hole })
+    }
+  }
+
+  found
+}
 
 // Returns the title of something that isn't wholly on the wall, if there's any.
 pub fn Plan.misfit(self) -> Text? {

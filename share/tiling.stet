@@ -1,32 +1,31 @@
 // Where a grid's tiles fall on a wall.
-import ./grid { Grid, Start }
+import ./grid { Grid, Margin }
 import ./line { Line, Span, SpanKind }
 import ./plan { Area }
 
-// `up` runs from the floor to the top, through the rows. A course runs along a row. The starting
-// point's row has the `plain` one, and the rows on either side of that have the `staggered` one.
-pub data Tiling { up: Line, plain: Line, staggered: Line, start_y: Start }
-  where staggered.length == plain.length
+// `up` runs from the floor to the top, through the rows. A *course* is the line of tiles along a
+// row. Row 0 is the one that begins at `up.offset`, and the rows take the two courses in turn.
+pub data Tiling { up: Line, even: Line, odd: Line, thinnest_piece: Margin, hole_margin: Margin }
+  where odd.length == even.length
 
 pub fn Tiling.new(area: Area, grid: Grid) -> Tiling {
   claim result.width() == area.width and result.up.length == area.height
 
+  up = Line(area.height, grid.tile_height, grid.joint, grid.start_y)
   plain = Line(area.width, grid.tile_width, grid.joint, grid.start_x)
   stagger = if grid.pattern is :brick { plain.pitch() / 2 } else { 0 }
-  Tiling {
-    up: Line(area.height, grid.tile_height, grid.joint, grid.start_y),
-    plain,
-    staggered: Line(area.width, grid.tile_width, grid.joint, plain.offset + stagger),
-    start_y: grid.start_y,
-  }
+  staggered = Line(area.width, grid.tile_width, grid.joint, plain.offset + stagger)
+  starts_in_even_row = grid.start_y.floor_div(up.pitch()).floor_mod(2) == 0
+  (even, odd) = if starts_in_even_row { (plain, staggered) } else { (staggered, plain) }
+  Tiling { up, even, odd, thinnest_piece: grid.thinnest_piece, hole_margin: grid.hole_margin }
 }
 
-pub fn Tiling.width(self) -> Int { @plain.length }
+pub fn Tiling.width(self) -> Int { @even.length }
 
 // The course at this height. A joint between two rows counts as part of the lower one.
 pub fn Tiling.course_at(self, y: Int) -> Line {
-  rows_from_start = (y - @start_y).floor_div(@up.pitch())
-  if rows_from_start.floor_mod(2) == 0 { @plain } else { @staggered }
+  row = (y - @up.offset).floor_div(@up.pitch())
+  if row.floor_mod(2) == 0 { @even } else { @odd }
 }
 
 // One row of tiles: the heights that it lies between, and what's along it from left to right.
@@ -49,12 +48,15 @@ pub fn Tiling.rows(self) -> List<Row> {
 
 // The different courses that the wall has, beginning with the bottom row's.
 pub fn Tiling.courses(self) -> List<Line> {
-  lowest = @up.span_at(0)
-  bottom_row = if lowest.kind is :joint { @up.span_at(lowest.to) } else { lowest }
-  first = @course_at(bottom_row.from)
-  next_row = bottom_row.to + @up.joint
-  if next_row >= @up.length or @course_at(next_row) == first { return [first] }
-  [first, @course_at(next_row)]
+  has_cut_row_at_floor = @up.offset > @up.joint
+  (first, second) = if has_cut_row_at_floor { (@odd, @even) } else { (@even, @odd) }
+  second_row_from = if has_cut_row_at_floor { @up.offset } else { @up.offset + @up.pitch() }
+  if second_row_from >= @up.length or second == first { [first] } else { [first, second] }
+}
+
+pub proof fn courses_cover_the_rows(laid: Tiling, y: Int) {
+  require 0 <= y < laid.up.length and laid.up.span_at(y).kind is not :joint
+  claim laid.courses().has(laid.course_at(y))
 }
 
 // Part of a line's sum, such as five tiles of 300 mm.

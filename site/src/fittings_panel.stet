@@ -62,6 +62,7 @@ view FittingForm(wall_id: Text, id: Text, fitting: Fitting, sketch: sketch) {
     key={id}
     on.submit={
       if id == new_id {
+        // allow(unchecked-edit): a new fitting replaces nothing.
         _ = await Server.fittings.add(wall_id, form)
         form.reset()
       } else {

@@ -58,6 +58,7 @@ view PipeForm(wall_id: Text, id: Text, pipe: Pipe, sketch: sketch) {
     key={id}
     on.submit={
       if id == new_id {
+        // allow(unchecked-edit): a new outlet replaces nothing.
         _ = await Server.pipes.add(wall_id, form)
         form.reset()
       } else {
