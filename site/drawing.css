@@ -4,6 +4,8 @@
   --grout: light-dark(#8fa8a4, #101a19);
   --whole-tile: light-dark(#dcefeb, #2b4a47);
   --cut-tile: light-dark(#b7dcd5, #3b6862);
+  --sliver: light-dark(#f6a9a0, #a8392f);
+  --flag: light-dark(#c8281b, #ff8f84);
 }
 
 .board { grid-area: drawing; display: grid; grid-template-columns: minmax(0, 1fr); margin: 0; overflow: hidden; border: 1px solid var(--border); border-radius: var(--radius); background: var(--card) }
@@ -17,14 +19,16 @@
 
 .plaster { fill: var(--plaster) }
 .grout { fill: var(--grout) }
-.whole-tiles, .cut-tiles { fill: var(--whole-tile); stroke: var(--grout); stroke-width: .4px }
-.cut-tiles { fill: var(--cut-tile) }
+.tiles { fill: var(--whole-tile); stroke: var(--grout); stroke-width: .4px }
+.tiles.cut { fill: var(--cut-tile) }
+.tiles.thin { fill: var(--sliver); stroke: var(--flag); stroke-width: 1.2px }
 .chain path { fill: none; stroke: var(--muted-foreground); stroke-width: 1px }
 
 .legend { display: flex; flex-wrap: wrap; gap: .25rem 1rem; align-items: center; min-height: 2.75rem; margin: 0; padding: .5rem 1rem; border-top: 1px solid var(--border); font-size: .85rem; color: var(--muted-foreground) }
 .key::before { content: ""; display: inline-block; width: .8rem; height: .8rem; margin-inline-end: .4rem; vertical-align: -.1rem; border: 1px solid var(--grout); border-radius: 2px }
 .key.whole::before, .term.whole { background: var(--whole-tile) }
 .key.cut::before, .term.cut { background: var(--cut-tile) }
+.key.thin::before { border-color: var(--flag); background: var(--sliver) }
 
 /* The zoom buttons get a strip of their own, so that they never cover a measurement. */
 .board .drawing { margin-bottom: 1.75rem }
@@ -42,3 +46,9 @@
 .fitting.mirror rect { fill: light-dark(#fff, #a9c4d6); fill-opacity: .5 }
 .fitting .screw { fill: currentColor }
 .thumbnail text { display: none }
+
+.pin { pointer-events: none }
+.pin :is(path, .alarm) { fill: none; stroke: var(--flag); stroke-width: 2px }
+.pin path { stroke-width: 1px }
+.pin .head { r: calc(var(--lettering) * .8); fill: var(--flag) }
+.drawing .pin text { font-weight: 700; fill: var(--card) }

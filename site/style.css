@@ -65,3 +65,9 @@ fieldset[name=code] { display: contents }
 .panels [role=tabpanel] { padding: 0 }
 .parts:empty { display: none }
 footer .apart { margin-inline-end: auto }
+
+.flags { display: grid; gap: .5rem; margin: 0; padding: 0; list-style: none; counter-reset: flag }
+.flags li { display: flex; gap: .6rem; margin: 0; overflow-wrap: anywhere; counter-increment: flag }
+.flags li::before { content: counter(flag); flex: none; width: 1.3rem; height: 1.3rem; border-radius: 50%; font-size: .75rem; font-weight: 700; line-height: 1.3rem; text-align: center; color: var(--card); background: var(--flag) }
+.all-clear { display: flex; gap: .5rem; align-items: center }
+.all-clear svg { flex: none; color: var(--primary-text) }

@@ -1,6 +1,10 @@
 import test_tabs { css }
 import server/scenarios
+import ../share/fitting { Fitting }
+import ../share/pipe { Pipe }
+import ./fittings { add_fitting, shelf }
 import ./main { play }
+import ./pipes { add_pipe, cold_feed }
 import ./walls { Job, add_wall, new_job }
 
 with scenarios
@@ -94,13 +98,48 @@ test "the drawing has each tile and cut piece where it falls" with test_tabs {
     // Two rows of 600 and 590 mm. The upper one is moved along by half of 1,010 mm.
     job = tiled_job(Grid { tile_width: 1_000, tile_height: 600, joint: 10, pattern: :brick })
     tab = job.open_as(job.pat)
-    expect tab.attribute(css(".drawing .whole-tiles"), "d") == "M0 0h1000v-600h-1000z"
-    expect tab.attribute(css(".drawing .cut-tiles"), "d")
+    expect tab.attribute(css(".drawing .tiles.whole"), "d") == "M0 0h1000v-600h-1000z"
+    expect tab.attribute(css(".drawing .tiles.cut"), "d")
       == "M1010 0h790v-600h-790z"
         + "M0 -610h495v-590h-495z"
         + "M505 -610h1000v-590h-1000z"
         + "M1515 -610h285v-590h-285z"
     expect tab.texts(css(".chain.across text")) == ["1 × 1000", "790", "495", "1 × 1000", "285"]
     expect tab.texts(css(".chain.up text")) == ["1 × 600", "590"]
+  })
+}
+
+test "slivers and tight holes are listed, drawn and counted" with test_tabs {
+  play(() => {
+    // Tiles begin at 20, 323, 626 and 929 across, and at 0, 303 and 606 up.
+    job = tiled_job(Grid { ..square, start_x: 20 })
+    _ = add_pipe(job, Pipe { ..cold_feed, x: 340 })
+    _ = add_pipe(job, Pipe { ..cold_feed, kind: :hot, y: 600 })
+    _ = add_fitting(job, Fitting { ..shelf, x: 900 })
+    tab = job.open_as(each(job.hana, job.pat, job.tom))
+    expect tab.texts(css(".flags li")) == [
+      "17 mm sliver at the left end",
+      "Cold water is 7 mm from a tile's side",
+      "Shelf, left screw is 8 mm from a tile's side",
+      "Hot water breaks through a tile's top or bottom",
+    ]
+
+    expect tab.attribute(css(".drawing .tiles.thin"), "d")
+      == "M0 0h17v-300h-17zM0 -303h17v-300h-17zM0 -606h17v-300h-17zM0 -909h17v-291h-17z"
+    expect ["1", "2", "3", "4"].map(
+      pin => tab.attribute(css(".pin", text: pin), "transform") else ""
+    ) == ["translate(17 -400)", "translate(340 -450)", "translate(940 -765)", "translate(450 -600)"]
+
+    _ = add_wall(job.hana, job.bathroom, "Door wall")
+    tab.click("Upstairs")
+    expect tab.texts(css(".walls .badge")) == ["4 flags", "No grid yet"]
+  })
+}
+
+test "a sliver's flag says which end and which rows it's in" with test_tabs {
+  play(() => {
+    job = tiled_job(Grid { ..square, pattern: :brick, start_x: 110, start_y: 13 })
+    expect job.open_as(job.tom).texts(css(".flags li"))
+      == ["24 mm sliver at the right end of rows 1, 3, 5…", "10 mm sliver along the floor"]
   })
 }

@@ -2,6 +2,7 @@
 import extra/zoomable { Zoomable }
 import ../../share/plan { Plan }
 import ./fixtures { FittingShape, PipeShape }
+import ./flag_pins { FlagPins }
 import ./frame { Frame }
 import ./sketch { sketch }
 import ./tiles { Measurements, Tiles }
@@ -24,6 +25,7 @@ pub view Drawing(name: Str, sketch: sketch) {
       if @laid is some(tiling) { <Measurements frame={@frame} laid={tiling}/> }
       for id, fitting in @plan.fittings key id { <FittingShape frame={@frame} fitting={fitting}/> }
       for id, pipe in @plan.pipes key id { <PipeShape frame={@frame} pipe={pipe}/> }
+      <FlagPins frame={@frame} found={sketch.flags}/>
     </svg>
   </Zoomable>
 }

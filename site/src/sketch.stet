@@ -1,5 +1,6 @@
 // What someone is trying out on a wall. It's drawn and checked at once, before it's saved.
 import ../../share/fitting { Fitting }
+import ../../share/flags
 import ../../share/grid { Grid }
 import ../../share/pipe { Pipe }
 import ../../share/plan { Part, Plan }
@@ -25,6 +26,7 @@ pub helper sketch(wall: ShownWall, role: Role) {
   pub live panel = @open_panel
   pub live editing = @open_part
   pub live plan = if @trial is some(tried) { with_trial(wall.plan, tried) } else { wall.plan }
+  pub live flags = flags.of_plan(@plan)
   pub live is_unsaved = @plan != wall.plan
 
   pub fn show(chosen: Panel) { (@open_panel, @open_part, @trial) = (chosen, none, none) }

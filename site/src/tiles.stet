@@ -1,12 +1,26 @@
 // The drawing of a wall's tiles, and of the measurements around it.
+import ../../share/flags { is_thin }
+import ../../share/grid { Margin }
 import ../../share/line { Line, Span }
 import ../../share/plan { Area }
 import ../../share/tiling { Tiling }
 import ./frame { Frame }
 
-data Piece { across: Span, up: Span }
+type Shade = whole | cut | thin
 
-fn Piece.is_whole(self) -> Bool { @across.kind is :whole and @up.kind is :whole }
+data Piece { across: Span, up: Span, shade: Shade }
+
+fn Piece.new(across: Span, up: Span, thinnest: Margin) -> Piece {
+  shade: Shade = if is_thin(across, thinnest) or is_thin(up, thinnest) {
+    :thin
+  } else if across.kind is :whole and up.kind is :whole {
+    :whole
+  } else {
+    :cut
+  }
+
+  Piece { across, up, shade }
+}
 
 fn Piece.outline(self) -> Text {
   "M{@across.from} {-@up.from}h{@across.size()}v{-@up.size()}h{-@across.size()}z"
@@ -16,11 +30,11 @@ fn pieces(laid: Tiling) -> List<Piece> {
   laid.rows().flat_map(row => {
     row.spans
       .filter(span => span.kind is not :joint)
-      .map(span => Piece { across: span, up: row.band })
+      .map(span => Piece(span, row.band, laid.thinnest_piece))
   })
 }
 
-// A wall may have thousands of tiles, so all those of one kind are a single path.
+// A wall may have thousands of tiles, so all those of one shade are a single path.
 pub view Tiles(area: Area, laid: Tiling?) {
   live all = laid.map(tiling => pieces(tiling)) else []
 
@@ -30,11 +44,12 @@ pub view Tiles(area: Area, laid: Tiling?) {
     width={area.width}
     height={area.height}
   />
-  <path class="whole-tiles" d={@all.filter(Piece.is_whole).map(Piece.outline).join("")}/>
-  <path
-    class="cut-tiles"
-    d={@all.filter(piece => not piece.is_whole()).map(Piece.outline).join("")}
-  />
+  for shade in Shade.all key shade {
+    <path
+      class="tiles {shade.name}"
+      d={@all.filter(it => it.shade == shade).map(Piece.outline).join("")}
+    />
+  }
 }
 
 // The bottom row is measured below the wall. In a brick pattern, the next is measured above it.

@@ -5,6 +5,7 @@ import ../../share/roles { Role }
 import ../../src/walls { ShownWall }
 import ./drawing { Drawing }
 import ./fittings_panel { FittingsPanel }
+import ./flag_list { FlagBadge, FlagList }
 import ./grid_panel { GridPanel }
 import ./pipes_panel { PipesPanel }
 import ./sketch { Panel, sketch }
@@ -21,11 +22,18 @@ pub view Workbench(wall: ShownWall, role: Role, usual_grid: Grid?) {
       <figcaption class="legend">
         <span class="key whole">"Whole tile"</span>
         <span class="key cut">"Cut piece"</span>
+        <span class="key thin">"Sliver"</span>
         if @sketched.is_unsaved { <span class="badge warning end">"Not saved yet"</span> }
       </figcaption>
     </figure>
     <aside class="stack">
       <Panels wall={wall} role={role} usual_grid={usual_grid} sketch={@sketched}/>
+      if @laid is some(tiling) {
+        <div class="card stack">
+          <div class="row"><h2>"Flags"</h2> <FlagBadge plan={@plan}/></div>
+          <FlagList found={@sketched.flags} course_count={tiling.courses().size}/>
+        </div>
+      }
     </aside>
     <div class="figures stack">
       if @laid is some(tiling) { <Sums laid={tiling}/> }
