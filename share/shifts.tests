@@ -1,0 +1,119 @@
+import ./grid { Pattern }
+import ./hole { Hole }
+
+const square = Grid { tile_width: 300, tile_height: 300, joint: 3 }
+
+fn holes_at(centers: [(Int, Int)], diameter: Int = 20) -> List<NamedHole> {
+  centers.map(((x, y)) => NamedHole { part: :grid, name: "", hole: Hole { x, y, diameter } })
+}
+
+fn sideways(width: Int, grid: Grid, centers: [(Int, Int)] = []) -> Shift? {
+  smallest(Area { width, height: 900 }, grid, holes_at(centers), :sideways)
+}
+
+test "a wall with no flags needs no shift" { expect sideways(1_000, square) == 0 }
+
+test "a sliver is either widened or pushed off the wall, whichever is nearer" {
+  expect sideways(343, square) == -10
+  expect sideways(1_100, Grid { ..square, start_x: 13 }) == -10
+  expect sideways(1_100, Grid { ..square, start_x: 43 }) == 10
+}
+
+test "a shift doesn't trade one flag for another" {
+  // Moving 10 left would widen the sliver, but would leave the hole 15 mm from its tile's edge.
+  expect sideways(343, square, [(265, 150)]) == 53
+}
+
+test "of two shifts that are as small, the one to the left is chosen" {
+  expect sideways(1_100, Grid { ..square, start_x: 28 }) == -25
+}
+
+test "the search reaches half a tile, in both directions" {
+  grid = Grid { tile_width: 100, tile_height: 300, joint: 0, thinnest_piece: 0, hole_margin: 40 }
+  expect sideways(1_000, grid, [(500, 150)]) == -50
+  expect sideways(1_000, grid, [(501, 150)]) == -49
+  expect sideways(1_000, grid, [(499, 150)]) == 49
+}
+
+test "there may be no shift that works" {
+  expect sideways(1_000, square, [(20, 150)]) is none
+
+  // Five holes leave one place for a joint, with no room to spare, and a sixth takes that.
+  row_of = List.filled_by(6, i => (300 + 60 * i, 150))
+  expect sideways(1_000, square, row_of[..5]) == -33
+  expect sideways(1_000, square, row_of) is none
+}
+
+test "a start at its limit can still be shifted" {
+  (area, grid) = (Area { width: 900, height: 900 }, Grid { ..square, pattern: :brick })
+  (far, same) = (Grid { ..grid, start_y: 10_000 }, Grid { ..grid, start_y: 10_007 - 606 })
+  expect Tiling(area, shifted(far, :vertical, 7)) == Tiling(area, same)
+}
+
+// ## A slow, plain model
+// This lays every tile as a rectangle, and shares no code with what it checks.
+
+data Tile { left: Int, right: Int, bottom: Int, top: Int }
+
+fn lay(area: Area, grid: Grid, dx: Int, dy: Int) -> List<Tile> {
+  (across, up) = (grid.tile_width + grid.joint, grid.tile_height + grid.joint)
+  var tiles = List<Tile>()
+  for row in -8..10 {
+    for column in -8..10 {
+      stagger = if grid.pattern is :brick and row % 2 != 0 { across / 2 } else { 0 }
+      (x, y) = (grid.start_x + dx + column * across + stagger, grid.start_y + dy + row * up)
+      (left, right) = (max(x, 0), min(x + grid.tile_width, area.width))
+      (bottom, top) = (max(y, 0), min(y + grid.tile_height, area.height))
+      if left < right and bottom < top { tiles.push(Tile { left, right, bottom, top }) }
+    }
+  }
+
+  tiles
+}
+
+// Lengths are doubled here, so that half of a diameter is exact.
+fn is_clear_in_model(area: Area, grid: Grid, holes: [NamedHole], axis: Axis, by: Int) -> Bool {
+  if axis is :vertical {
+    tiles = lay(area, grid, 0, by)
+    return tiles.all(it => it.top - it.bottom >= min(grid.thinnest_piece, grid.tile_height))
+      and holes.all(named => tiles.any(it => {
+        2 * min(named.hole.y - it.bottom, it.top - named.hole.y)
+          >= named.hole.diameter + 2 * grid.hole_margin
+      }))
+  }
+
+  tiles = lay(area, grid, by, 0)
+  tiles.all(it => it.right - it.left >= min(grid.thinnest_piece, grid.tile_width))
+    and holes.all(named => tiles.any(it => {
+      it.bottom <= named.hole.y < it.top + grid.joint
+        and 2 * min(named.hole.x - it.left, it.right - named.hole.x)
+          >= named.hole.diameter + 2 * grid.hole_margin
+    }))
+}
+
+test "suggestions match a model that lays every tile" (
+  sizes: [u8; 9],
+  pattern: Pattern,
+  axis: Axis,
+  centers: List<(u8, u8)>,
+) {
+  n = sizes.map(size => Int(size))
+  area = Area { width: 100 + n[0], height: 100 + n[1] }
+  grid = Grid {
+    tile_width: 70 + n[2] % 60,
+    tile_height: 70 + n[3] % 60,
+    joint: n[4] % 6,
+    pattern,
+    start_x: n[5] - 128,
+    start_y: n[6] - 128,
+    thinnest_piece: n[7] % 40,
+    hole_margin: n[8] % 12,
+  }
+
+  // The holes are above the floor's joint, so that each belongs to a row.
+  few = centers[..min(centers.size, 3)].map(((x, y)) => (Int(x) % area.width, 5 + Int(y) % 95))
+  holes = holes_at(few, diameter: 5 + n[0] % 10)
+  by_size = List.filled_by(140, i => i).flat_map(distance => [-distance, distance])
+  expected = by_size.first_where(by => is_clear_in_model(area, grid, holes, axis, by))
+  expect smallest(area, grid, holes, axis).map(by => Int(by)) == expected
+}
