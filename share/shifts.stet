@@ -1,7 +1,7 @@
 // The smallest shift of a grid that clears its flags.
 import ./flags { Axis, is_clear }
 import ./grid { Grid, Start }
-import ./plan { Area, NamedHole }
+import ./plan { Area, NamedHole, Plan }
 import ./tiling { Tiling }
 
 // Millimeters to the right or up. A negative one is to the left or down.
@@ -52,6 +52,25 @@ pub fn smallest(area: Area, grid: Grid, holes: [NamedHole], axis: Axis) -> Shift
 
   none
 }
+
+pub fn suggested(plan: Plan, axis: Axis) -> Shift? {
+  smallest(plan.area, try plan.grid, plan.holes(), axis)
+}
+
+pub fn applied(plan: Plan, axis: Axis, by: Shift) -> Plan {
+  Plan { ..plan, grid: plan.grid.map(grid => shifted(grid, axis, by)) }
+}
+
+pub fn describe(axis: Axis, by: Shift) -> Text { "{by.abs()} mm {direction(axis, by < 0)}" }
+
+table direction(axis: Axis, is_negative: Bool) -> Str {
+  :sideways | true  => "left"
+  :sideways | false => "right"
+  :vertical | true  => "down"
+  :vertical | false => "up"
+}
+
+// ## What follows
 
 // If no sideways shift is suggested, then no starting point at all would clear those flags.
 pub proof fn none_is_overlooked(area: Area, grid: Grid, holes: [NamedHole], start_x: Start) {

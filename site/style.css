@@ -71,3 +71,7 @@ footer .apart { margin-inline-end: auto }
 .flags li::before { content: counter(flag); flex: none; width: 1.3rem; height: 1.3rem; border-radius: 50%; font-size: .75rem; font-weight: 700; line-height: 1.3rem; text-align: center; color: var(--card); background: var(--flag) }
 .all-clear { display: flex; gap: .5rem; align-items: center }
 .all-clear svg { flex: none; color: var(--primary-text) }
+.advice { --gap: .6rem; padding-top: .85rem; border-top: 1px solid var(--border) }
+.advice .row { --gap: .5rem; padding-inline-start: 1.9rem }
+.suggestion { display: flex; gap: .6rem }
+.suggestion svg { flex: none; width: 1.3rem; height: 1.3rem; color: var(--primary-text) }

@@ -68,6 +68,7 @@ fn plan_wall(job: Job, name: Str) {
   measured = Measurements { name: "{name}'s wall", area: usual_area }
   _ = job.hana.send(Server.walls.measure(job.wall, Edit.of(measured, measured)))
   _ = job.tom.send(setting(job, square))
+  job.tom.send(Server.grids.take_suggestion(Seen.of(job.saved()), :sideways))
 
   pipe = Pipe { ..cold_feed, label: "{name}'s tap" }
   _ = job.pat.send(Server.pipes.change(job.wall, add_pipe(job, pipe), Edit.of(pipe, pipe)))

@@ -1,5 +1,5 @@
 import test_tabs { css }
-import server/scenarios
+import server/scenarios { becomes_true, wait }
 import ../share/fitting { Fitting }
 import ../share/pipe { Pipe }
 import ./fittings { add_fitting, shelf }
@@ -141,5 +141,61 @@ test "a sliver's flag says which end and which rows it's in" with test_tabs {
     job = tiled_job(Grid { ..square, pattern: :brick, start_x: 110, start_y: 13 })
     expect job.open_as(job.tom).texts(css(".flags li"))
       == ["24 mm sliver at the right end of rows 1, 3, 5…", "10 mm sliver along the floor"]
+  })
+}
+
+// The outlet's rim is 7 mm from its tile's left side, and that tile begins at 303.
+pub fn flagged_job() -> Job {
+  job = tiled_job()
+  _ = add_pipe(job, Pipe { ..cold_feed, x: 320 })
+  job
+}
+
+test "anyone can preview the suggested shift, and only the tiler can take it" with test_tabs {
+  play(() => {
+    job = flagged_job()
+    hana = job.open_as(job.hana)
+    expect hana.texts(css(".suggestion")) == ["Shift the grid 13 mm left. That clears every flag."]
+    expect not hana.is_visible("Shift 13 mm left")
+    hana.click("Preview the sideways shift")
+    expect hana.is_visible("All clear") and hana.is_visible("Preview, not saved")
+    expect hana.texts(css(".chain.across text")) == ["287", "4 × 300", "298"]
+    hana.click("Preview the sideways shift")
+    expect hana.is_visible("1 flag") and job.saved().plan.grid == square
+
+    taking = Server.grids.take_suggestion(Seen.of(job.saved()), :sideways)
+    expect each(job.hana, job.pat).send(taking) fails e and e.kind is :forbidden
+    job.open_as(job.tom).click("Shift 13 mm left")
+    expect job.saved().plan.grid == Grid { ..square, start_x: -13 }
+    expect becomes_true(15s, () => hana.is_visible("All clear")) and hana.count(css(".advice")) == 0
+  })
+}
+
+test "a flag that no sideways shift can clear gets a suggestion of its own" with test_tabs {
+  play(() => {
+    job = flagged_job()
+    _ = add_pipe(job, Pipe { ..cold_feed, kind: :hot, y: 580 })
+
+    // Going up by 7 would clear that hole, but would bring a sliver along the floor.
+    tab = job.open_as(job.tom)
+    expect tab.texts(css(".suggestion")) == [
+      "Shift the grid 13 mm left. That clears all the flags on left and right edges, and leaves 1 other.",
+      "Shift the grid 53 mm up. That clears all the flags on top and bottom edges, and leaves 1 other.",
+    ]
+
+    tab.click("Shift 13 mm left")
+    wait(1s)
+    tab.click("Shift 53 mm up")
+    expect tab.is_visible("All clear")
+  })
+}
+
+test "the page says so if no shift will do" with test_tabs {
+  play(() => {
+    job = tiled_job()
+    _ = add_pipe(job, Pipe { ..cold_feed, x: 25 })
+    expect job.open_as(job.tom).has_text(css(".advice"), "No sideways shift clears")
+    expect job.tom.send(Server.grids.take_suggestion(Seen.of(job.saved()), :sideways)) fails e
+      and e.message == "No shift would clear those flags."
   })
 }

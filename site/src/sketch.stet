@@ -1,10 +1,11 @@
 // What someone is trying out on a wall. It's drawn and checked at once, before it's saved.
 import ../../share/fitting { Fitting }
-import ../../share/flags
+import ../../share/flags { Axis }
 import ../../share/grid { Grid }
 import ../../share/pipe { Pipe }
 import ../../share/plan { Part, Plan }
 import ../../share/roles { Role }
+import ../../share/shifts
 import ../../src/walls { ShownWall }
 
 pub table Panel | title: Str {
@@ -22,24 +23,41 @@ pub helper sketch(wall: ShownWall, role: Role) {
   var open_panel = own_panel(role)
   var open_part: Part? = none
   var trial: Trial? = none
+  var shift_axis: Axis? = none
 
   pub live panel = @open_panel
   pub live editing = @open_part
-  pub live plan = if @trial is some(tried) { with_trial(wall.plan, tried) } else { wall.plan }
+  pub live unshifted = if @trial is some(tried) { with_trial(wall.plan, tried) } else { wall.plan }
+
+  // A preview is of the saved wall's suggestion, so it ends when there's none left.
+  pub live previewed = if @shift is some(by) and by != 0 { @shift_axis } else { none }
+  live shift = if @shift_axis is some(axis) { shifts.suggested(wall.plan, axis) } else { none }
+
+  pub live plan = if @previewed is some(axis) and @shift is some(by) {
+    shifts.applied(wall.plan, axis, by)
+  } else {
+    @unshifted
+  }
+
   pub live flags = flags.of_plan(@plan)
   pub live is_unsaved = @plan != wall.plan
 
-  pub fn show(chosen: Panel) { (@open_panel, @open_part, @trial) = (chosen, none, none) }
-
-  pub fn open(part: Part) {
-    if @open_part != some(part) {
-      (@open_panel, @open_part, @trial) = (panel_of(part), part, none)
-    }
+  pub fn show(chosen: Panel) {
+    close()
+    @open_panel = chosen
   }
 
-  pub fn close() { (@open_part, @trial) = (none, none) }
+  pub fn open(part: Part) {
+    if @open_part == some(part) { return }
+    show(panel_of(part))
+    @open_part = part
+  }
 
-  pub fn try_out(tried: Trial?) { @trial = tried }
+  pub fn close() { (@open_part, @trial, @shift_axis) = (none, none, none) }
+
+  pub fn try_out(tried: Trial?) { (@trial, @shift_axis) = (tried, none) }
+
+  pub fn preview(axis: Axis?) { @shift_axis = axis }
 }
 
 table own_panel(role: Role) -> Panel {

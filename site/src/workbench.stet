@@ -1,8 +1,10 @@
 // A wall's plan, with the panels in which each person changes their part of it.
 import widgets/tabs
+import ../../share/flags { Axis }
 import ../../share/grid { Grid }
 import ../../share/roles { Role }
 import ../../src/walls { ShownWall }
+import ./advice { Advice }
 import ./drawing { Drawing }
 import ./fittings_panel { FittingsPanel }
 import ./flag_list { FlagBadge, FlagList }
@@ -23,7 +25,7 @@ pub view Workbench(wall: ShownWall, role: Role, usual_grid: Grid?) {
         <span class="key whole">"Whole tile"</span>
         <span class="key cut">"Cut piece"</span>
         <span class="key thin">"Sliver"</span>
-        if @sketched.is_unsaved { <span class="badge warning end">"Not saved yet"</span> }
+        if @sketched.is_unsaved { <span class="badge warning end">"Preview, not saved"</span> }
       </figcaption>
     </figure>
     <aside class="stack">
@@ -32,6 +34,9 @@ pub view Workbench(wall: ShownWall, role: Role, usual_grid: Grid?) {
         <div class="card stack">
           <div class="row"><h2>"Flags"</h2> <FlagBadge plan={@plan}/></div>
           <FlagList found={@sketched.flags} course_count={tiling.courses().size}/>
+          for axis in Axis.all key axis {
+            <Advice wall={wall} axis={axis} may_shift={role.may(:tile)} sketch={@sketched}/>
+          }
         </div>
       }
     </aside>

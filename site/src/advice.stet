@@ -1,0 +1,73 @@
+// The suggested shifts of a wall's grid. Anyone can preview one, and the tiler can take it.
+import calls
+import icons { Icon }
+import ../../share/flags { Axis }
+import ../../share/plan { Plan }
+import ../../share/shifts { Shift }
+import ../../src/grids
+import ../../src/walls { ShownWall }
+import ./sketch { sketch }
+
+pub view Advice(wall: ShownWall, axis: Axis, may_shift: Bool, sketch: sketch) {
+  live plan = sketch.unshifted
+  live shift = shifts.suggested(@plan, axis)
+
+  if @shift is none {
+    <p class="advice muted">
+      "No {axis.name} shift clears {subject(axis)}. Try moving a hole, or another size of tile."
+    </p>
+  } else if @shift is some(by) and by != 0 {
+    <div class="advice stack">
+      <p class="suggestion">
+        <Icon name={if axis is :sideways { icons.move_horizontal } else { icons.move_vertical }}/>
+        <span>
+          <strong>"Shift the grid {shifts.describe(axis, by)}."</strong>
+          " {outcome(@plan, axis, by)}"
+        </span>
+      </p>
+      // While something else is being tried out, this shift isn't the saved wall's.
+      if @plan == wall.plan {
+        <ShiftButtons wall={wall} axis={axis} by={by} may_shift={may_shift} sketch={sketch}/>
+      }
+    </div>
+  }
+}
+
+table subject(axis: Axis) -> Str {
+  :sideways => "all the flags on left and right edges"
+  :vertical => "all the flags on top and bottom edges"
+}
+
+fn outcome(plan: Plan, axis: Axis, by: Shift) -> Text {
+  left = flags.of_plan(shifts.applied(plan, axis, by)).size
+  if left == 0 { return "That clears every flag." }
+  "That clears {subject(axis)}, and leaves {left.with_noun("other", "others")}."
+}
+
+view ShiftButtons(wall: ShownWall, axis: Axis, by: Shift, may_shift: Bool, sketch: sketch) {
+  live decision = calls.deciding_on(wall)
+  live is_previewed = sketch.previewed == some(axis)
+
+  <div class="row">
+    if may_shift {
+      <button
+        class="small"
+        on.click={
+          await Server.grids.take_suggestion(@decision.seen, axis)
+          sketch.close()
+        }
+      >
+        "Shift {shifts.describe(axis, by)}"
+      </button>
+    }
+    <button
+      class="ghost small"
+      aria-label="Preview the {axis.name} shift"
+      aria-pressed={@is_previewed}
+      on.click={sketch.preview(if @is_previewed { none } else { some(axis) })}
+    >
+      <Icon name={icons.eye}/>
+      "Preview"
+    </button>
+  </div>
+}
