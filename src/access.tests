@@ -81,4 +81,8 @@ fn plan_wall(job: Job, name: Str) {
 
   _ = add_wall(job.hana, job.bathroom, "{name}'s spare wall")
   job.hana.send(Server.walls.remove(Seen.of(job.hana.send(Server.walls.list(job.bathroom))[1])))
+
+  started = add_wall(job.hana, job.bathroom, "{name}'s started wall")
+  _ = job.tom.send(Server.grids.set(started, Edit.of(none, some(square))))
+  job.tom.send(Server.grids.mark_started(Seen.of(job.tom.send(Server.walls.list(job.bathroom))[1])))
 }

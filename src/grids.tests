@@ -1,7 +1,8 @@
 import test_tabs { css }
-import server/scenarios { becomes_true, wait }
+import server/scenarios { becomes_true, kill, start, wait }
 import ../share/fitting { Fitting }
 import ../share/pipe { Pipe }
+import ./crew { hired, seen_place }
 import ./fittings { add_fitting, shelf }
 import ./main { play }
 import ./pipes { add_pipe, cold_feed }
@@ -197,5 +198,68 @@ test "the page says so if no shift will do" with test_tabs {
     expect job.open_as(job.tom).has_text(css(".advice"), "No sideways shift clears")
     expect job.tom.send(Server.grids.take_suggestion(Seen.of(job.saved()), :sideways)) fails e
       and e.message == "No shift would clear those flags."
+  })
+}
+
+pub fn starting(job: Job) -> calls.ExportCall<()> {
+  Server.grids.mark_started(Seen.of(job.saved()))
+}
+
+test "the tiler is warned of flags, starts the wall, and has no more buttons for its grid"
+    with test_tabs {
+  play(() => {
+    job = flagged_job()
+    tab = job.open_as(job.tom)
+    tab.click("Mark as started")
+    expect tab.has_text(css("dialog"), "It still has 1 flag.")
+    tab.click("Start tiling")
+    expect tab.is_visible("Started on Mar 1, 2027") and tab.count(css(".flags li")) == 1
+    for button in ["Mark as started", "Change the grid", "Shift 13 mm left"] {
+      expect not tab.is_visible(button)
+    }
+  })
+}
+
+test "nothing shifts a started wall's grid, even after a restart or for a new tiler" {
+  play(() => {
+    job = flagged_job()
+    job.tom.send(starting(job))
+    kill()
+    start([])
+    job.hana.send(Server.crew.dismiss(job.bathroom, seen_place(job.hana, job.bathroom, :tiler)))
+    tiler = hired(job.hana, job.bathroom, "Tess", :tiler)
+
+    fixed = "Tiling has started on Basin wall, so its grid is fixed."
+    seen = Seen.of(job.saved())
+    expect tiler.send(setting(job, Grid { ..square, start_x: 1 })) fails e and e.message == fixed
+    expect tiler.send(Server.grids.take_suggestion(seen, :sideways)) fails e and e.message == fixed
+    expect tiler.send(starting(job)) fails e and e.message == fixed
+    expect job.hana.send(job.resizing(1_801)) fails e
+      and e.message.contains("size can't be changed")
+    expect job.hana.send(Server.walls.remove(seen)) fails e
+      and e.message.contains("can't be removed")
+    expect job.saved() == seen.value
+  })
+}
+
+test "outlets and fittings can still be placed on a started wall" {
+  play(() => {
+    job = tiled_job()
+    job.tom.send(starting(job))
+    _ = (add_pipe(job), add_fitting(job))
+    expect job.saved().plan.holes().size == 3
+  })
+}
+
+test "only the tiler starts a wall, and only one that has a grid" with test_tabs {
+  play(() => {
+    job = new_job()
+    expect not job.open_as(job.tom).is_visible("Mark as started")
+    expect job.tom.send(starting(job)) fails e
+      and e.message == "Set the grid before you start this wall."
+    _ = job.tom.send(setting(job, square))
+    person = each(job.hana, job.pat)
+    expect not job.open_as(person).is_visible("Mark as started")
+    expect person.send(starting(job)) fails e and e.kind is :forbidden
   })
 }

@@ -50,13 +50,24 @@ fn is_bare(wall: Wall) -> Bool { wall.plan.grid is none and wall.plan.pipes.is_e
 
 fn may_edit(role: Role?, was: Wall, now: Wall) -> Bool {
   // These list every field, so a new one won't compile until it's given to someone.
-  Wall { name, plan } = now
+  Wall { name, plan, started_at } = now
   Plan { area, grid, pipes, fittings } = plan
 
   (role is some(:homeowner)
       or (name == was.name and area == was.plan.area and fittings == was.plan.fittings))
     and (role is some(:plumber) or pipes == was.plan.pipes)
-    and (role is some(:tiler) or grid == was.plan.grid)
+    and (role is some(:tiler) or (grid == was.plan.grid and started_at == was.started_at))
+}
+
+// Resizing the wall, unmarking it, or removing it and adding it again would each be a way to shift
+// the grid, so they're ruled out too.
+pub fn started_grid_stays(was: Private<Wall>?, now: Private<Wall>?) -> Bool {
+  started = inside(was else return true)
+  if started.started_at is none { return true }
+  wall = inside(now else return false)
+  wall.plan.grid == started.plan.grid
+    and wall.plan.area == started.plan.area
+    and wall.started_at == started.started_at
 }
 
 fn role_in(db: State, wall: Private<Wall>, user_id: Str) -> Role? {

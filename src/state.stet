@@ -66,7 +66,8 @@ pub BathroomIndexes is store.Indexes<Text, Bathroom> {
   }
 }
 
-pub data Wall { name: Name, plan: Plan } where plan.misfit() is none
+pub data Wall { name: Name, plan: Plan, started_at: Moment? = none }
+  where plan.misfit() is none and (started_at is none or plan.grid is not none)
 
 pub data WallIndexes { bathroom: store.Index<Text> }
 
@@ -132,6 +133,10 @@ pub State is saved_state.Stored {
 
     kept_parts = tx.keeps_rule("each person moves only their own part", own_parts)
     proved require kept_parts
+
+    stays_put = walls.all_changes(before.walls, (_, was, now) => rules.started_grid_stays(was, now))
+    kept_grids = tx.keeps_rule("nobody shifts the grid of a wall that's been started", stays_put)
+    proved require kept_grids
   }
 
   // These are proved too, and a release tests them on the rows that it starts with.

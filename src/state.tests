@@ -14,11 +14,18 @@ fn sample_state() -> State {
   db.bathrooms.put("attic", attic)
   db.walls.put("north", Private("upstairs", bare))
   db.walls.put("east", Private("upstairs", plumbed()))
+  db.walls.put("west", Private("upstairs", started))
   db
 }
 
 const bare = Wall { name: "North", plan: Plan { area: Area { width: 1_800, height: 2_400 } } }
 const waste = Pipe { kind: :waste, x: 400, y: 400, diameter: 45 }
+
+const started = Wall {
+  ..bare,
+  plan: Plan { ..bare.plan, grid: square },
+  started_at: Moment.epoch(),
+}
 
 fn plumbed() -> Wall {
   var wall = bare
@@ -38,8 +45,9 @@ const attic = Bathroom { name: "Attic", owner_id: "hana", tiler: :invited("di@ex
 fn person(id: Str) -> Person { Person { name: "Someone", email: "{id}@example.com" } }
 
 // Returns those of the five people whom the rules would let make this edit.
-fn allowed(make_edit: fn(edit State)) -> List<Text> {
-  before = sample_state()
+fn allowed(make_edit: fn(edit State)) -> List<Text> { allowed_from(sample_state(), make_edit) }
+
+fn allowed_from(before: State, make_edit: fn(edit State)) -> List<Text> {
   var after = copy before
   make_edit(edit after)
   before.people.all().keys().filter(user_id => {
@@ -75,7 +83,12 @@ test "nobody joins unless the homeowner invited them" {
 }
 
 fn allowed_wall(id: Str, change: fn(edit Wall)) -> List<Text> {
-  var wall = if id == "east" { plumbed() } else { bare }
+  var wall = match id {
+    "east" => plumbed()
+    "west" => started
+    else => bare
+  }
+
   change(edit wall)
   allowed(db => db.walls.put(id, Private("upstairs", wall)))
 }
@@ -112,4 +125,19 @@ test "only the plumber adds, moves or removes an outlet" {
 test "only the homeowner places a fitting" {
   hook = Fitting { kind: :hook, x: 50, y: 50, width: 50, height: 50, screws: :one }
   expect allowed_wall("north", wall => wall.plan.fittings["hook"] = hook) == ["hana"]
+}
+
+test "only the tiler marks a wall as started" {
+  var db = sample_state()
+  db.walls.put("north", Private("upstairs", Wall { ..started, started_at: none }))
+  expect allowed_from(db, next => next.walls.put("north", Private("upstairs", started))) == ["tom"]
+}
+
+test "nobody shifts the grid of a wall that's been started" {
+  expect allowed_wall("west", wall => wall.plan.grid = Grid { ..square, start_x: 1 }).is_empty()
+  expect allowed_wall("west", wall => wall.plan.grid = Grid { ..square, joint: 2 }).is_empty()
+  expect allowed_wall("west", wall => wall.plan.area.width = 1_801).is_empty()
+  expect allowed_wall("west", wall => wall.started_at = none).is_empty()
+  expect allowed(db => db.walls.remove("west")).is_empty()
+  expect allowed_wall("west", wall => wall.plan.pipes["waste"] = waste) == ["pat"]
 }

@@ -7,13 +7,20 @@ import ../share/plan { Area, Plan }
 import ./access { OpenWall }
 import ./state { State, Wall }
 
-pub data ShownWall { key id: Text, name: Name, plan: Plan }
+pub data ShownWall { key id: Text, name: Name, plan: Plan, started_at: Moment? }
 pub data Measurements { name: Name, area: Area }
 
 const max_walls = 30
 
 pub fn shown(open: OpenWall) -> ShownWall {
-  ShownWall { id: open.id, name: open.wall.name, plan: open.wall.plan }
+  Wall { name, plan, started_at } = open.wall
+  ShownWall { id: open.id, name, plan, started_at }
+}
+
+pub fn check_not_started(wall: Wall, consequence: Str) {
+  if wall.started_at is not none {
+    fail calls.invalid("Tiling has started on {wall.name}, so {consequence}.")
+  }
 }
 
 // Every change to a plan comes through here.
@@ -61,12 +68,14 @@ export mutation measure(
   open = access.wall(db, user, id, :manage)
   wall = open.wall
   measured = change.over(Measurements { name: wall.name, area: wall.plan.area })
+  if measured.area != wall.plan.area { check_not_started(wall, "its size can't be changed") }
   save(edit db, open, measured.name, Plan { ..wall.plan, area: measured.area })
   measured
 }
 
 export mutation remove(user: User, edit db: State, seen: Seen<ShownWall>) {
   open = access.wall(db, user, seen.value.id, :manage)
+  check_not_started(open.wall, "it can't be removed")
   seen.check_unchanged(shown(open))
   if not open.wall.plan.pipes.is_empty() {
     fail calls.invalid("Ask the plumber to remove this wall's outlets first.")

@@ -9,6 +9,7 @@ import ./crew_list { CrewList }
 import ./drawing { Thumbnail }
 import ./flag_list { FlagBadge }
 import ./layout { Field, Shell }
+import ./starting { StartedBadge }
 import ./wall_forms { NewWallDialog }
 import ../../src/crew
 
@@ -59,7 +60,7 @@ view WallCard(bathroom_id: Text, wall: ShownWall) {
     <Thumbnail plan={wall.plan}/>
     <h2><a href="/bathrooms/{bathroom_id}/walls/{wall.id}">{wall.name}</a></h2>
     <p class="muted">{wall.plan.area.describe()}</p>
-    <div class="row"><FlagBadge plan={wall.plan}/></div>
+    <div class="row"><FlagBadge plan={wall.plan}/> <StartedBadge wall={wall}/></div>
   </li>
 }
 

@@ -8,7 +8,9 @@ import ./sketch { Trial, sketch }
 
 // `usual` is another wall's grid. A new one starts from it, so that the rows meet in the corners.
 pub view GridPanel(wall: ShownWall, usual: Grid?, may_edit: Bool, sketch: sketch) {
-  if may_edit and sketch.editing is some(:grid) {
+  live is_open = may_edit and wall.started_at is none
+
+  if @is_open and sketch.editing is some(:grid) {
     <GridForm key={wall.id} wall={wall} usual={usual else first_grid} sketch={sketch}/>
   } else {
     if wall.plan.grid is some(grid) {
@@ -16,7 +18,10 @@ pub view GridPanel(wall: ShownWall, usual: Grid?, may_edit: Bool, sketch: sketch
     } else {
       <p class="empty">"The tiler hasn't set this wall's grid yet."</p>
     }
-    if may_edit {
+    if wall.started_at is not none {
+      <p class="muted">"Tiling has started, so nobody can change this grid."</p>
+    }
+    if @is_open {
       <button on.click={sketch.open(:grid)}>
         if wall.plan.grid is none { "Set the grid" } else { "Change the grid" }
       </button>

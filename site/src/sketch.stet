@@ -27,11 +27,16 @@ pub helper sketch(wall: ShownWall, role: Role) {
 
   pub live panel = @open_panel
   pub live editing = @open_part
-  pub live unshifted = if @trial is some(tried) { with_trial(wall.plan, tried) } else { wall.plan }
+  pub live unshifted = if @trial is some(tried) { with_trial(wall, tried) } else { wall.plan }
 
   // A preview is of the saved wall's suggestion, so it ends when there's none left.
   pub live previewed = if @shift is some(by) and by != 0 { @shift_axis } else { none }
-  live shift = if @shift_axis is some(axis) { shifts.suggested(wall.plan, axis) } else { none }
+
+  live shift = if @shift_axis is some(axis) and wall.started_at is none {
+    shifts.suggested(wall.plan, axis)
+  } else {
+    none
+  }
 
   pub live plan = if @previewed is some(axis) and @shift is some(by) {
     shifts.applied(wall.plan, axis, by)
@@ -72,11 +77,11 @@ table panel_of(part: Part) -> Panel {
   :fitting(_) => :fittings
 }
 
-// A trial of something that has been removed meanwhile doesn't bring it back.
-fn with_trial(saved: Plan, trial: Trial) -> Plan {
-  var plan = copy saved
+// A trial counts for nothing if its part has been removed meanwhile, or its grid has been fixed.
+fn with_trial(wall: ShownWall, trial: Trial) -> Plan {
+  var plan = copy wall.plan
   match trial {
-    :grid(grid) => plan.grid = grid
+    :grid(grid) => if wall.started_at is none { plan.grid = grid }
     :pipe(id, pipe) => if id == new_id or plan.pipes.has(id) { plan.pipes[id] = pipe }
     :fitting(id, fitting) => if id == new_id or plan.fittings.has(id) {
       plan.fittings[id] = fitting

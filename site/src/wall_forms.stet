@@ -33,6 +33,13 @@ pub view WallEditor(bathroom_id: Text, wall: ShownWall, on.close) {
   var draft = Draft.of(Measurements { name: wall.name, area: wall.plan.area })
   live decision = calls.deciding_on(wall)
 
+  // If the tiler starts meanwhile, a size that's been typed could be neither saved nor corrected.
+  task keep_started_size {
+    restart on wall.started_at, wall.plan.area
+
+    if wall.started_at is not none { @draft.area.set(wall.plan.area) }
+  }
+
   fn remove() {
     detail = "Its grid and its fittings go too."
     if await dialog.confirm(
@@ -56,11 +63,13 @@ pub view WallEditor(bathroom_id: Text, wall: ShownWall, on.close) {
       }
     >
       <h2>"Edit wall"</h2>
-      <MeasurementFields wall={edit @draft}/>
+      <MeasurementFields wall={edit @draft} is_started={wall.started_at is not none}/>
       <footer>
-        <button type="button" class="ghost danger apart" on.click={await remove()}>
-          "Remove wall"
-        </button>
+        if wall.started_at is none {
+          <button type="button" class="ghost danger apart" on.click={await remove()}>
+            "Remove wall"
+          </button>
+        }
         <button class="primary">"Save"</button>
         <button type="button" on.click={on.close()}>"Cancel"</button>
       </footer>
@@ -68,13 +77,17 @@ pub view WallEditor(bathroom_id: Text, wall: ShownWall, on.close) {
   </dialog.Dialog>
 }
 
-view MeasurementFields(edit wall: Draft<Measurements>) {
+view MeasurementFields(edit wall: Draft<Measurements>, is_started: Bool = false) {
   <Field label="Name" value={edit @wall.name} placeholder="Basin wall" required/>
   <div class="pair">
-    <MmField label="Width" value={edit @wall.area.width}/>
-    <MmField label="Height" value={edit @wall.area.height}/>
+    <MmField label="Width" value={edit @wall.area.width} readonly={is_started}/>
+    <MmField label="Height" value={edit @wall.area.height} readonly={is_started}/>
   </div>
   <p class="muted">
-    "Measure from corner to corner, and from the floor to where the tiles will end."
+    if is_started {
+      "Tiling has started, so this wall's size is fixed."
+    } else {
+      "Measure from corner to corner, and from the floor to where the tiles will end."
+    }
   </p>
 }

@@ -3,6 +3,7 @@ import icons { Icon }
 import ../../src/bathrooms { ShownBathroom }
 import ../../src/walls { ShownWall }
 import ./layout { Shell }
+import ./starting { StartButton, StartedBadge }
 import ./wall_forms { WallEditor }
 import ./workbench { Workbench }
 
@@ -38,8 +39,12 @@ view WallHeader(bathroom: ShownBathroom, wall: ShownWall) {
 
   <header>
     <hgroup><h1>{wall.name}</h1> <p>{wall.plan.area.describe()}</p></hgroup>
+    <StartedBadge wall={wall}/>
     if bathroom.role.may(:manage) {
       <button class="ghost" on.click={@is_editing = true}>"Edit wall"</button>
+    }
+    if bathroom.role.may(:tile) and wall.plan.grid is not none and wall.started_at is none {
+      <StartButton wall={wall}/>
     }
   </header>
   if @is_editing {

@@ -34,8 +34,14 @@ pub view Workbench(wall: ShownWall, role: Role, usual_grid: Grid?) {
         <div class="card stack">
           <div class="row"><h2>"Flags"</h2> <FlagBadge plan={@plan}/></div>
           <FlagList found={@sketched.flags} course_count={tiling.courses().size}/>
-          for axis in Axis.all key axis {
-            <Advice wall={wall} axis={axis} may_shift={role.may(:tile)} sketch={@sketched}/>
+          if wall.started_at is none {
+            for axis in Axis.all key axis {
+              <Advice wall={wall} axis={axis} may_shift={role.may(:tile)} sketch={@sketched}/>
+            }
+          } else if not @sketched.flags.is_empty() {
+            <p class="advice muted">
+              "The grid is fixed now, but outlets and fittings can still move."
+            </p>
           }
         </div>
       }
