@@ -21,6 +21,33 @@ pub data Plan {
 // Something on a wall that one person can move.
 pub type Part = grid | pipe(id: Text) | fitting(id: Text)
 
+// Measured from the wall's left end, and from the floor.
+pub data Point { x: Int, y: Int }
+
+// The point by which a part is placed: a grid's start, an outlet's center or a fitting's corner.
+pub fn Plan.place_of(self, part: Part) -> Point? {
+  match part {
+    :grid => @grid.map(grid => Point { x: grid.start_x, y: grid.start_y })
+    :pipe(id) => @pipes.get(id).map(pipe => Point { x: pipe.x, y: pipe.y })
+    :fitting(id) => @fittings.get(id).map(fitting => Point { x: fitting.x, y: fitting.y })
+  }
+}
+
+// The place that's nearest to `wanted`, of those that keep the part on the wall.
+pub fn Plan.nearest_place(self, part: Part, wanted: Point) -> Point {
+  (low, right, top) = match part {
+    :pipe(id) if @pipes.get(id) is some(pipe) => {
+      radius = pipe.hole().radius()
+      (radius, @area.width - radius, @area.height - radius)
+    }
+    :fitting(id) if @fittings.get(id) is some(fitting) =>
+      (0, @area.width - fitting.width, @area.height - fitting.height)
+    else => (-10_000, 10_000, 10_000)
+  }
+
+  Point { x: max(low, min(wanted.x, right)), y: max(low, min(wanted.y, top)) }
+}
+
 pub data NamedHole { part: Part, name: Text, hole: Hole }
 
 // Every hole that the tiler has to make: the outlets, and then the fittings' screws.

@@ -52,3 +52,10 @@
 .pin path { stroke-width: 1px }
 .pin .head { r: calc(var(--lettering) * .8); fill: var(--flag) }
 .drawing .pin text { font-weight: 700; fill: var(--card) }
+
+.movable { cursor: grab; touch-action: none }
+.movable:active { cursor: grabbing }
+.picked :is(.fitting rect, .pipe .ring), .movable:hover :is(.fitting rect, .pipe .ring) { stroke-width: 3px }
+.start-mark { pointer-events: none }
+.start-mark path { fill: none; stroke: var(--primary-text); stroke-width: 3px }
+.start-mark circle { fill: var(--primary-text) }

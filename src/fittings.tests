@@ -1,7 +1,7 @@
 import test_tabs { css }
 import server/scenarios
 import ./main { play }
-import ./walls { Job, new_job }
+import ./walls { Job, drag, new_job }
 
 with scenarios
 
@@ -68,5 +68,20 @@ test "a fitting may reach the wall's corner, but not go past it" {
     expect add_fitting(job, Fitting { ..shelf, y: 1_171 }) fails e and e.kind is :invalid
     expect job.hana.send(job.resizing(1_799)) fails e
       and e.message.starts_with("Shelf wouldn't fit")
+  })
+}
+
+test "a fitting can be dragged by the homeowner, and by nobody else" with test_tabs {
+  play(() => {
+    job = new_job()
+    id = add_fitting(job)
+    other = job.open_as(each(job.pat, job.tom))
+    drag(other, (1_200, 765), (900, 965))
+    expect other.count(css("form")) == 0 and other.attribute(css(".fitting rect"), "x") == "960"
+
+    tab = job.open_as(job.hana)
+    drag(tab, (1_200, 765), (900, 965))
+    tab.click("Save")
+    expect job.saved().plan.fittings.get(id) == Fitting { ..shelf, x: 660, y: 950 }
   })
 }

@@ -6,7 +6,7 @@ import ./crew { hired, seen_place }
 import ./fittings { add_fitting, shelf }
 import ./main { play }
 import ./pipes { add_pipe, cold_feed }
-import ./walls { Job, add_wall, new_job }
+import ./walls { Job, add_wall, drag, new_job }
 
 with scenarios
 
@@ -261,5 +261,17 @@ test "only the tiler starts a wall, and only one that has a grid" with test_tabs
     person = each(job.hana, job.pat)
     expect not job.open_as(person).is_visible("Mark as started")
     expect person.send(starting(job)) fails e and e.kind is :forbidden
+  })
+}
+
+test "the tiler drags the tiles while the grid's form is open" with test_tabs {
+  play(() => {
+    job = tiled_job()
+    tab = job.open_as(job.tom)
+    tab.click("Change the grid")
+    drag(tab, (900, 600), (1_000, 550))
+    expect tab.attribute(css(".start-mark"), "transform") == "translate(100 50)"
+    tab.click("Save grid")
+    expect job.saved().plan.grid == Grid { ..square, start_x: 100, start_y: -50 }
   })
 }

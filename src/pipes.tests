@@ -1,7 +1,8 @@
 import test_tabs { css }
-import server/scenarios
+import server/scenarios { wait }
+import ../share/plan { Point }
 import ./main { play }
-import ./walls { Job, new_job }
+import ./walls { Job, drag, new_job }
 
 with scenarios
 
@@ -75,5 +76,43 @@ test "the homeowner can't remove the plumber's outlets by removing their wall" {
     _ = add_pipe(job)
     expect job.hana.send(Server.walls.remove(Seen.of(job.saved()))) fails e
       and e.message == "Ask the plumber to remove this wall's outlets first."
+  })
+}
+
+test "a dragged outlet stays on the wall, and is only moved once that's saved" with test_tabs {
+  play(() => {
+    job = new_job()
+    id = add_pipe(job, Pipe { ..cold_feed, y: 452 })
+    tab = job.open_as(job.pat)
+    drag(tab, (450, 452), (700, 452))
+    expect tab.value("Center from left") == "700" and tab.value("Center from floor") == "452"
+    drag(tab, (700, 452), (1_850, 900))
+    expect job.saved().plan.place_of(:pipe(id)) == Point { x: 450, y: 452 }
+    tab.click("Save")
+    expect job.saved().plan.place_of(:pipe(id)) == Point { x: 1_790, y: 900 }
+  })
+}
+
+test "a drag follows the pointer while the drawing is zoomed in" with test_tabs {
+  play(() => {
+    job = new_job()
+    _ = add_pipe(job, Pipe { ..cold_feed, x: 900, y: 600 })
+    tab = job.open_as(job.pat)
+    tab.click("Zoom in")
+    wait(1s)
+    drag(tab, (900, 600), (1_000, 650))
+    expect tab.value("Center from left") == "1000" and tab.value("Center from floor") == "650"
+  })
+}
+
+test "picking up a second outlet doesn't lose the first one's move" with test_tabs {
+  play(() => {
+    job = new_job()
+    _ = (add_pipe(job), add_pipe(job, Pipe { ..cold_feed, kind: :hot, x: 900 }))
+    tab = job.open_as(job.pat)
+    drag(tab, (450, 450), (600, 450))
+    drag(tab, (900, 450), (1_200, 450))
+    expect tab.is_visible("Save or cancel your other change first.")
+    expect tab.value("Kind") == "cold" and tab.value("Center from left") == "600"
   })
 }

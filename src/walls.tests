@@ -86,3 +86,11 @@ test "a bathroom isn't removed while it has walls, and has no more than 30" {
       and e.message == "A bathroom can have up to 30 walls."
   })
 }
+
+// Drags between two points of the wall, which are in millimeters from its bottom left corner.
+pub fn drag(tab: BrowserTab, from: (Int, Int), to: (Int, Int)) {
+  tab.point_at(css(".drawing"), F64(from.0), F64(-from.1))
+  tab.pointer_down()
+  tab.point_at(css(".drawing"), F64(to.0), F64(-to.1))
+  tab.pointer_up()
+}

@@ -1,6 +1,7 @@
 // The drawing of a wall, to scale.
 import extra/zoomable { Zoomable }
-import ../../share/plan { Plan }
+import ../../share/plan { Part, Plan, Point }
+import ./dragging { dragging }
 import ./fixtures { FittingShape, PipeShape }
 import ./flag_pins { FlagPins }
 import ./frame { Frame }
@@ -11,6 +12,7 @@ pub view Drawing(name: Str, sketch: sketch) {
   live plan = sketch.plan
   live frame = Frame(@plan.area)
   live laid = @plan.tiling()
+  live drag = dragging(sketch, @frame)
 
   <Zoomable label="Drawing of {name}">
     <svg
@@ -20,14 +22,49 @@ pub view Drawing(name: Str, sketch: sketch) {
       aria-label={name}
       style.--unit="{@frame.unit}px"
       style.--shape={F64(@frame.width()) / F64(@frame.height())}
+      on.pointermove={@drag.follow(event)}
+      on.pointerup={@drag.let_go()}
+      on.pointercancel={@drag.let_go()}
     >
-      <Tiles area={@plan.area} laid={@laid}/>
+      <Movable part={:grid} sketch={sketch} drag={@drag}>
+        <Tiles area={@plan.area} laid={@laid}/>
+      </Movable>
       if @laid is some(tiling) { <Measurements frame={@frame} laid={tiling}/> }
-      for id, fitting in @plan.fittings key id { <FittingShape frame={@frame} fitting={fitting}/> }
-      for id, pipe in @plan.pipes key id { <PipeShape frame={@frame} pipe={pipe}/> }
+      if sketch.panel is :grid and @plan.place_of(:grid) is some(start) {
+        <StartMark frame={@frame} at={start}/>
+      }
+      for id, fitting in @plan.fittings key id {
+        <Movable part={:fitting(id)} sketch={sketch} drag={@drag}>
+          <FittingShape frame={@frame} fitting={fitting}/>
+        </Movable>
+      }
+      for id, pipe in @plan.pipes key id {
+        <Movable part={:pipe(id)} sketch={sketch} drag={@drag}>
+          <PipeShape frame={@frame} pipe={pipe}/>
+        </Movable>
+      }
       <FlagPins frame={@frame} found={sketch.flags}/>
     </svg>
   </Zoomable>
+}
+
+// The empty handler makes this follow the pointer, whose moves then bubble to the drawing.
+view Movable(part: Part, sketch: sketch, drag: dragging, children: view()) {
+  <g
+    class.movable={sketch.may_move(part)}
+    class.picked={sketch.editing == some(part)}
+    on.pointerdown={drag.grab(part, event)}
+    on.pointermove={}
+  >
+    children()
+  </g>
+}
+
+view StartMark(frame: Frame, at: Point) {
+  <g class="start-mark" transform="translate({at.x} {-at.y})">
+    <path d="M0 {-2 * frame.unit}V0H{2 * frame.unit}"/>
+    <circle r={frame.unit / 3}/>
+  </g>
 }
 
 pub view Thumbnail(plan: Plan) {

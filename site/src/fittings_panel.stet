@@ -42,6 +42,15 @@ view FittingForm(wall_id: Text, id: Text, fitting: Fitting, sketch: sketch) {
   live typed = @draft.value()
   live decision = calls.deciding_on(fitting)
 
+  task follow_drag {
+    restart on sketch.destination
+
+    place = sketch.destination else return
+    @draft.x.set(place.x)
+    @draft.y.set(place.y)
+    sketch.move_to(none)
+  }
+
   task preview {
     restart on @typed, id
 
@@ -74,7 +83,11 @@ view FittingForm(wall_id: Text, id: Text, fitting: Fitting, sketch: sketch) {
     <div class="pair">
       <label>
         "Kind"
-        <select value={edit @draft.kind} on.change={use_usual_size()} autofocus>
+        <select
+          value={edit @draft.kind}
+          on.change={use_usual_size()}
+          autofocus={sketch.wants_focus}
+        >
           for kind in FittingKind.all { <option value={kind.name}>{kind.title}</option> }
         </select>
       </label>

@@ -4,10 +4,10 @@ import ../../share/pipe { Pipe }
 import ./frame { Frame }
 
 // A ring around the hole makes it easy to find, since most are tiny at this scale.
-pub view PipeShape(frame: Frame, pipe: Pipe, ...g) {
+pub view PipeShape(frame: Frame, pipe: Pipe) {
   live radius = F64(pipe.diameter) / 2.0
 
-  <g class="pipe {pipe.kind.name}" transform="translate({pipe.x} {-pipe.y})" ...>
+  <g class="pipe {pipe.kind.name}" transform="translate({pipe.x} {-pipe.y})">
     <title>{pipe.title()}</title>
     <circle class="ring" r={@radius + F64(frame.unit) / 2.0}/>
     <circle class="bore" r={@radius}/>
@@ -15,11 +15,11 @@ pub view PipeShape(frame: Frame, pipe: Pipe, ...g) {
 }
 
 // It's drawn see-through, since what matters is where its screws meet the tiles behind it.
-pub view FittingShape(frame: Frame, fitting: Fitting, ...g) {
+pub view FittingShape(frame: Frame, fitting: Fitting) {
   live top = fitting.y + fitting.height
   live has_room_for_title = fitting.height > frame.unit * 6
 
-  <g class="fitting {fitting.kind.name}" ...>
+  <g class="fitting {fitting.kind.name}">
     <title>{fitting.title()}</title>
     <rect
       x={fitting.x}

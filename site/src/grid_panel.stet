@@ -49,6 +49,15 @@ view GridForm(wall: ShownWall, usual: Grid, sketch: sketch) {
 
   live typed: Grid? = @draft.value() else none
 
+  task follow_drag {
+    restart on sketch.destination
+
+    place = sketch.destination else return
+    @draft.start_x.set(place.x)
+    @draft.start_y.set(place.y)
+    sketch.move_to(none)
+  }
+
   task preview {
     restart on @typed
 

@@ -40,6 +40,15 @@ view PipeForm(wall_id: Text, id: Text, pipe: Pipe, sketch: sketch) {
   live typed = @draft.value()
   live decision = calls.deciding_on(pipe)
 
+  task follow_drag {
+    restart on sketch.destination
+
+    place = sketch.destination else return
+    @draft.x.set(place.x)
+    @draft.y.set(place.y)
+    sketch.move_to(none)
+  }
+
   task preview {
     restart on @typed, id
 
@@ -70,7 +79,11 @@ view PipeForm(wall_id: Text, id: Text, pipe: Pipe, sketch: sketch) {
     <div class="pair">
       <label>
         "Kind"
-        <select value={edit @draft.kind} on.change={use_usual_size()} autofocus>
+        <select
+          value={edit @draft.kind}
+          on.change={use_usual_size()}
+          autofocus={sketch.wants_focus}
+        >
           for kind in PipeKind.all { <option value={kind.name}>{kind.title}</option> }
         </select>
       </label>

@@ -3,7 +3,7 @@ import ../../share/fitting { Fitting }
 import ../../share/flags { Axis }
 import ../../share/grid { Grid }
 import ../../share/pipe { Pipe }
-import ../../share/plan { Part, Plan }
+import ../../share/plan { Part, Plan, Point }
 import ../../share/roles { Role }
 import ../../share/shifts
 import ../../src/walls { ShownWall }
@@ -24,9 +24,18 @@ pub helper sketch(wall: ShownWall, role: Role) {
   var open_part: Part? = none
   var trial: Trial? = none
   var shift_axis: Axis? = none
+  var wanted_place: Point? = none
+  var is_picked_up = false
 
   pub live panel = @open_panel
   pub live editing = @open_part
+
+  // The open form puts this in its fields, and then calls `move_to(none)`.
+  pub live destination = @wanted_place
+
+  // A form that's opened from the drawing leaves the focus alone, so that the page doesn't scroll.
+  pub live wants_focus = not @is_picked_up
+
   pub live unshifted = if @trial is some(tried) { with_trial(wall, tried) } else { wall.plan }
 
   // A preview is of the saved wall's suggestion, so it ends when there's none left.
@@ -53,12 +62,33 @@ pub helper sketch(wall: ShownWall, role: Role) {
   }
 
   pub fn open(part: Part) {
-    if @open_part == some(part) { return }
     show(panel_of(part))
-    @open_part = part
+    (@open_part, @is_picked_up) = (part, false)
   }
 
-  pub fn close() { (@open_part, @trial, @shift_axis) = (none, none, none) }
+  // Opens a part's form, unless that would lose a change to another.
+  pub fn pick_up(part: Part) -> Bool {
+    if @open_part == some(part) { return true }
+    if @unshifted != wall.plan { return false }
+    open(part)
+    @is_picked_up = true
+    true
+  }
+
+  // The tiles cover the wall, so they're only dragged while the grid's form is open.
+  pub fn may_move(part: Part) -> Bool {
+    match part {
+      :grid => @open_part is some(:grid) and wall.started_at is none
+      :pipe(_) => role.may(:plumb)
+      :fitting(_) => role.may(:fit)
+    }
+  }
+
+  pub fn move_to(place: Point?) { @wanted_place = place }
+
+  pub fn close() {
+    (@open_part, @trial, @shift_axis, @wanted_place) = (none, none, none, none)
+  }
 
   pub fn try_out(tried: Trial?) { (@trial, @shift_axis) = (tried, none) }
 

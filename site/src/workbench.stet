@@ -25,7 +25,11 @@ pub view Workbench(wall: ShownWall, role: Role, usual_grid: Grid?) {
         <span class="key whole">"Whole tile"</span>
         <span class="key cut">"Cut piece"</span>
         <span class="key thin">"Sliver"</span>
-        if @sketched.is_unsaved { <span class="badge warning end">"Preview, not saved"</span> }
+        if @sketched.is_unsaved {
+          <span class="badge warning end">"Preview, not saved"</span>
+        } else if role is not :tiler or @sketched.may_move(:grid) {
+          <span class="end hint">{hint(role)}</span>
+        }
       </figcaption>
     </figure>
     <aside class="stack">
@@ -50,6 +54,12 @@ pub view Workbench(wall: ShownWall, role: Role, usual_grid: Grid?) {
       if @laid is some(tiling) { <Sums laid={tiling}/> }
     </div>
   </div>
+}
+
+table hint(role: Role) -> Str {
+  :homeowner => "Drag a fitting to move it."
+  :plumber   => "Drag an outlet to move it."
+  :tiler     => "Drag the tiles to move the grid."
 }
 
 view Panels(wall: ShownWall, role: Role, usual_grid: Grid?, sketch: sketch) {
