@@ -8,7 +8,7 @@ import ./tiling { Tiling }
 
 pub data Area { width: Length, height: Length }
 
-pub fn Area.describe(self) -> Text { "{@width.with_commas()} × {@height.with_commas()} mm" }
+pub fn Area.describe(self) -> Text { "{@width} × {@height} mm" }
 
 // The outlets and the fittings are kept by id, in the order that they were added.
 pub data Plan {

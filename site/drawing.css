@@ -9,12 +9,14 @@
 }
 
 .board { grid-area: drawing; display: grid; grid-template-columns: minmax(0, 1fr); margin: 0; overflow: hidden; border: 1px solid var(--border); border-radius: var(--radius); background: var(--card) }
-.drawing { --lettering: var(--unit); display: block; width: min(100%, max(20rem, 100dvh - 18rem) * var(--shape)); margin-inline: auto; user-select: none }
+
+/* The margin below is for the zoom buttons, so that they never cover a measurement. */
+.drawing { --lettering: var(--unit); display: block; width: min(100%, max(20rem, 100dvh - 15.5rem) * var(--shape)); margin: 0 auto 1.25rem; user-select: none }
 .drawing text { font-size: var(--lettering); font-variant-numeric: tabular-nums; text-anchor: middle; dominant-baseline: central; fill: var(--foreground) }
 :is(.drawing, .thumbnail) * { vector-effect: non-scaling-stroke }
-.thumbnail { display: block; width: 100%; height: 11rem; margin-bottom: .6rem }
+.thumbnail { display: block; width: 100%; height: 13rem }
 @media screen and (max-width: 40rem) {
-  .drawing { --lettering: calc(var(--unit) * 1.8) }
+  .drawing { --lettering: calc(var(--unit) * 1.7); margin-bottom: 2.5rem }
 }
 
 .plaster { fill: var(--plaster) }
@@ -30,8 +32,6 @@
 .key.cut::before, .term.cut { background: var(--cut-tile) }
 .key.thin::before { border-color: var(--flag); background: var(--sliver) }
 
-/* The zoom buttons get a strip of their own, so that they never cover a measurement. */
-.board .drawing { margin-bottom: 1.75rem }
 
 .pipe { color: light-dark(#1d62c4, #7db1ff) }
 .pipe.hot { color: light-dark(#d9600b, #ffa25e) }

@@ -14,10 +14,12 @@ fieldset[name=code] { display: contents }
 
 .welcome { display: grid; grid-template-columns: repeat(auto-fit, minmax(min(20rem, 100%), 1fr)); gap: 3rem; align-items: center; max-width: 64rem; min-height: 100dvh; margin-inline: auto; padding: 2rem 1.25rem }
 .account { display: flex; gap: .5rem; align-items: center; color: inherit; text-decoration: none }
-.cards { display: grid; grid-template-columns: repeat(auto-fill, minmax(min(16rem, 100%), 1fr)); gap: 1rem; padding: 0; list-style: none }
+.cards { display: grid; grid-template-columns: repeat(auto-fill, minmax(min(19rem, 100%), 1fr)); gap: 1rem; padding: 0; list-style: none }
 
 .link-card { position: relative; display: grid; gap: .35rem; align-content: start }
 .link-card:hover { border-color: var(--primary) }
+.link-card > * { margin-block: 0 }
+.link-card > .thumbnail { margin-bottom: .75rem }
 .link-card :is(h2, h3) { font-size: 1.05rem }
 .link-card :is(h2, h3) a { color: inherit; text-decoration: none }
 .link-card :is(h2, h3) a::after { content: ""; position: absolute; inset: 0 }
@@ -37,7 +39,10 @@ fieldset[name=code] { display: contents }
 
 .pair { display: grid; grid-template-columns: 1fr 1fr; gap: .75rem }
 .pair > * { min-width: 0 }
-.wall-screen { --page-width: 90rem; max-width: 90rem }
+.wall-screen { padding-top: 1rem }
+.wall-screen > header { margin-block: .5rem 0 }
+.wall-screen > .workbench { margin-top: 1rem }
+.wall-screen hgroup { display: flex; flex-wrap: wrap; gap: 0 1rem; align-items: baseline }
 .wall-links { display: flex; gap: .25rem; align-items: center; overflow-x: auto; white-space: nowrap }
 .wall-links a { display: inline-flex; gap: .35rem; align-items: center; padding: .3rem .7rem; border-radius: var(--radius); color: var(--muted-foreground); text-decoration: none }
 .wall-links a:hover, .wall-links a[aria-current] { color: var(--foreground); background: var(--muted) }
@@ -53,12 +58,13 @@ fieldset[name=code] { display: contents }
 }
 
 .facts, .sums { display: grid; gap: .5rem; margin: 0 }
-.facts > div { display: flex; justify-content: space-between; gap: 1rem }
+.facts { grid-template-columns: repeat(3, auto); gap: .6rem 1rem }
 :is(.facts, .sums) dt { color: var(--muted-foreground); font-weight: normal }
 :is(.facts, .sums) dd { margin: 0; font-variant-numeric: tabular-nums }
 .sums > div { display: flex; flex-wrap: wrap; gap: 0 1rem; align-items: baseline }
 .sums dt { width: 7rem }
 .sums dd { line-height: 2 }
+.sums strong { white-space: nowrap }
 .term { padding: .2rem .5rem; border-radius: .35rem; white-space: nowrap; background: var(--muted) }
 
 .panels { display: grid; grid-template-columns: minmax(0, 1fr); gap: 1rem; padding-top: .5rem }
@@ -71,7 +77,13 @@ footer .apart { margin-inline-end: auto }
 .flags li::before { content: counter(flag); flex: none; width: 1.3rem; height: 1.3rem; border-radius: 50%; font-size: .75rem; font-weight: 700; line-height: 1.3rem; text-align: center; color: var(--card); background: var(--flag) }
 .all-clear { display: flex; gap: .5rem; align-items: center }
 .all-clear svg { flex: none; color: var(--primary-text) }
-.advice { --gap: .6rem; padding-top: .85rem; border-top: 1px solid var(--border) }
+.advice { --gap: .5rem; padding: .75rem; border-radius: var(--radius); background: color-mix(in srgb, var(--primary) 8%, transparent) }
 .advice .row { --gap: .5rem; padding-inline-start: 1.9rem }
 .suggestion { display: flex; gap: .6rem }
 .suggestion svg { flex: none; width: 1.3rem; height: 1.3rem; color: var(--primary-text) }
+
+/* A drawing needs more of a large screen than the look gives a page. */
+@media screen and (min-width: 62rem) {
+  .shell > header { padding-inline: max(2.5rem, 50% - 42.5rem) }
+  .shell > .flow:not(.narrow) { max-width: 90rem; padding-inline: 2.5rem }
+}

@@ -19,7 +19,7 @@ test "the homeowner places a mirror, changes it and removes it" with test_tabs {
     tab.click("Add a fitting")
     tab.type("Kind", "mirror")
     tab.click("Add")
-    expect tab.is_visible("Mirror wouldn't fit on a wall of 1,800 × 1,200 mm.")
+    expect tab.is_visible("Mirror wouldn't fit on a wall of 1800 × 1200 mm.")
     tab.type("Gap to floor", "300")
     tab.click("Add")
     expect tab.texts(css(".parts div")) == ["Mirror 600 × 800 mm, 650 from the left, 300 up"]

@@ -35,17 +35,17 @@ test "the tiler sets a grid, and everyone sees how it adds up" with test_tabs {
     tab.click("Save grid")
 
     sums: List<Text> = [
-      "4 × 400 tiles + 98 cut + 92 cut + 5 × 2 joints = 1,800 mm",
-      "4 × 250 tiles + 192 cut + 4 × 2 joints = 1,200 mm",
+      "4 × 400 tiles + 98 cut + 92 cut + 5 × 2 joints = 1800 mm",
+      "4 × 250 tiles + 192 cut + 4 × 2 joints = 1200 mm",
     ]
     expect tab.texts(css(".sums dd")) == sums
     expect tab.texts(css(".facts dd")) == [
       "400 × 250 mm",
       "2 mm",
       "Stacked",
-      "100 mm from the left, 0 mm up",
+      "100 across, 0 up",
       "50 mm",
-      "at least 20 mm",
+      "20 mm",
     ]
     expect job.open_as(job.hana).texts(css(".sums dd")) == sums
   })
@@ -129,7 +129,7 @@ test "slivers and tight holes are listed, drawn and counted" with test_tabs {
       == "M0 0h17v-300h-17zM0 -303h17v-300h-17zM0 -606h17v-300h-17zM0 -909h17v-291h-17z"
     expect ["1", "2", "3", "4"].map(
       pin => tab.attribute(css(".pin", text: pin), "transform") else ""
-    ) == ["translate(17 -400)", "translate(340 -450)", "translate(940 -765)", "translate(450 -600)"]
+    ) == ["translate(17 -150)", "translate(340 -450)", "translate(940 -765)", "translate(450 -600)"]
 
     _ = add_wall(job.hana, job.bathroom, "Door wall")
     tab.click("Upstairs")
@@ -140,8 +140,10 @@ test "slivers and tight holes are listed, drawn and counted" with test_tabs {
 test "a sliver's flag says which end and which rows it's in" with test_tabs {
   play(() => {
     job = tiled_job(Grid { ..square, pattern: :brick, start_x: 110, start_y: 13 })
-    expect job.open_as(job.tom).texts(css(".flags li"))
+    tab = job.open_as(job.tom)
+    expect tab.texts(css(".flags li"))
       == ["24 mm sliver at the right end of rows 1, 3, 5…", "10 mm sliver along the floor"]
+    expect tab.attribute(css(".pin", text: "1"), "transform") == "translate(1776 -5)"
   })
 }
 

@@ -60,12 +60,12 @@ test "an outlet has to stay on its wall, whichever of them changes" {
     job = new_job()
     for (x, y) in [(9, 450), (1_791, 450), (450, 9), (450, 1_191)] {
       expect add_pipe(job, Pipe { ..cold_feed, x, y }) fails e
-        and e.message == "Cold water wouldn't fit on a wall of 1,800 × 1,200 mm."
+        and e.message == "Cold water wouldn't fit on a wall of 1800 × 1200 mm."
     }
 
     _ = add_pipe(job)
     expect job.hana.send(job.resizing(459)) fails e
-      and e.message == "Cold water wouldn't fit on a wall of 459 × 1,200 mm."
+      and e.message == "Cold water wouldn't fit on a wall of 459 × 1200 mm."
     _ = job.hana.send(job.resizing(460))
   })
 }

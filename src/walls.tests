@@ -51,12 +51,12 @@ test "the homeowner adds a wall, measures it again, and removes it" with test_ta
     expect tab.is_visible("Enter a length from 100 to 10,000 mm.")
     tab.type("Width", "1800")
     tab.click("Add wall")
-    expect tab.texts(css("hgroup")) == ["Shower wall 1,800 × 2,400 mm"]
+    expect tab.texts(css("hgroup")) == ["Shower wall 1800 × 2400 mm"]
 
     tab.click("Edit wall")
     tab.type("Width", "1812")
     tab.click("Save")
-    expect tab.is_visible("1,812 × 2,400 mm")
+    expect tab.is_visible("1812 × 2400 mm")
 
     tab.click("Edit wall")
     tab.click("Remove wall")

@@ -13,7 +13,7 @@ pub view Advice(wall: ShownWall, axis: Axis, may_shift: Bool, sketch: sketch) {
   live shift = shifts.suggested(@plan, axis)
 
   if @shift is none {
-    <p class="advice muted">
+    <p class="advice">
       "No {axis.name} shift clears {subject(axis)}. Try moving a hole, or another size of tile."
     </p>
   } else if @shift is some(by) and by != 0 {
@@ -51,7 +51,7 @@ view ShiftButtons(wall: ShownWall, axis: Axis, by: Shift, may_shift: Bool, sketc
   <div class="row">
     if may_shift {
       <button
-        class="small"
+        class="small primary"
         on.click={
           await Server.grids.take_suggestion(@decision.seen, axis)
           sketch.close()
@@ -61,7 +61,7 @@ view ShiftButtons(wall: ShownWall, axis: Axis, by: Shift, may_shift: Bool, sketc
       </button>
     }
     <button
-      class="ghost small"
+      class="small"
       aria-label="Preview the {axis.name} shift"
       aria-pressed={@is_previewed}
       on.click={sketch.preview(if @is_previewed { none } else { some(axis) })}

@@ -43,7 +43,7 @@ pub view Drawing(name: Str, sketch: sketch) {
           <PipeShape frame={@frame} pipe={pipe}/>
         </Movable>
       }
-      <FlagPins frame={@frame} found={sketch.flags}/>
+      if @laid is some(tiling) { <FlagPins frame={@frame} laid={tiling} holes={@plan.holes()} found={sketch.flags}/> }
     </svg>
   </Zoomable>
 }

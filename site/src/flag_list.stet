@@ -2,6 +2,10 @@
 import icons { Icon }
 import ../../share/flags { Axis, End, Flag }
 import ../../share/plan { Plan }
+import ../../share/roles { Role }
+import ../../src/walls { ShownWall }
+import ./advice { Advice }
+import ./sketch { sketch }
 
 pub view FlagBadge(plan: Plan) {
   live count = flags.of_plan(plan).size
@@ -15,7 +19,21 @@ pub view FlagBadge(plan: Plan) {
   }
 }
 
-pub view FlagList(found: List<Flag>, course_count: Int) {
+pub view FlagsCard(wall: ShownWall, role: Role, sketch: sketch) {
+  <div class="card stack">
+    <div class="row"><h2>"Flags"</h2> <FlagBadge plan={sketch.plan}/></div>
+    if wall.started_at is none {
+      for axis in Axis.all key axis {
+        <Advice wall={wall} axis={axis} may_shift={role.may(:tile)} sketch={sketch}/>
+      }
+    } else if sketch.flags.any(flag => flag is :tight(_, _, _)) {
+      <p class="advice">"The grid is fixed now, but outlets and fittings can still move."</p>
+    }
+    <FlagList found={sketch.flags} course_count={sketch.plan.tiling()?.courses().size else 0}/>
+  </div>
+}
+
+view FlagList(found: List<Flag>, course_count: Int) {
   if found.is_empty() {
     <p class="all-clear">
       <Icon name={icons.circle_check}/>

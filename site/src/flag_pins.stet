@@ -1,44 +1,75 @@
 // A wall's flags on its drawing, each with its number.
 import ../../share/flags { Flag }
+import ../../share/plan { NamedHole, Point }
+import ../../share/tiling { Tiling }
 import ./frame { Frame }
 
-pub view FlagPins(frame: Frame, found: List<Flag>) {
-  for i, flag in found key i {
-    (x, y) = spot(frame, flag)
-    (dx, dy) = pin_offset(frame, flag)
-    <g class="pin" transform="translate({x} {-y})">
-      if flag is :tight(_, named, _) {
-        <circle class="alarm" r={named.hole.radius() + frame.unit * 2 / 3}/>
-      }
-      <path d="M0 0L{dx} {-dy}"/>
-      <circle class="head" cx={dx} cy={-dy}/>
-      <text x={dx} y={-dy}>"{i + 1}"</text>
+// `spot` is the point that a flag is about, and `head` is where its number is drawn.
+data Pin { spot: Point, head: Point, ring: Int }
+
+pub view FlagPins(frame: Frame, laid: Tiling, holes: List<NamedHole>, found: List<Flag>) {
+  for i, pin in pins(frame, laid, holes, found) key i {
+    (dx, dy) = (pin.head.x - pin.spot.x, pin.spot.y - pin.head.y)
+    <g class="pin" transform="translate({pin.spot.x} {-pin.spot.y})">
+      <circle class="alarm" r={pin.ring}/>
+      <path d="M0 0L{dx} {dy}"/>
+      <circle class="head" cx={dx} cy={dy}/>
+      <text x={dx} y={dy}>"{i + 1}"</text>
     </g>
   }
 }
 
-// The point on the wall that a flag is about. A sliver runs along a whole edge, so its pin is put
-// partway along that, with each course's in a different place.
-fn spot(frame: Frame, flag: Flag) -> (Int, Int) {
-  (width, height) = (frame.area.width, frame.area.height)
+// In tenths, around the compass.
+const directions: List<(Int, Int)> = [
+  (7, -7), (-7, -7), (7, 7), (-7, 7), (10, 0), (-10, 0), (0, -10), (0, 10),
+]
+
+// Outlets come in clusters, so each head goes on whichever side of its spot has the most room.
+fn pins(frame: Frame, laid: Tiling, holes: [NamedHole], found: [Flag]) -> List<Pin> {
+  var taken = holes.map(named => Point { x: named.hole.x, y: named.hole.y })
+  var placed = List<Pin>()
+  for flag in found {
+    spot = spot_of(laid, flag)
+    ring = if flag is :tight(_, named, _) { named.hole.radius() + frame.unit * 2 / 3 } else { 0 }
+    reach = ring + frame.unit * 2
+    choices =
+      directions.map(((x, y)) => Point { x: spot.x + reach * x / 10, y: spot.y + reach * y / 10 })
+    others = taken.filter(other => other != spot)
+    head = choices.min_by(choice => crowding(frame, choice, others)) else panic("there are eight")
+    taken.push(head)
+    placed.push(Pin { spot, head, ring })
+  }
+
+  placed
+}
+
+// This is 0 for a point on the wall that has nothing near it. The measurements are off the wall.
+fn crowding(frame: Frame, at: Point, taken: [Point]) -> Int {
+  room = frame.unit * 3
+  is_on_wall = 0 <= at.x <= frame.area.width and 0 <= at.y <= frame.area.height
+  overlap = taken.sum(other => max(0, room - max((other.x - at.x).abs(), (other.y - at.y).abs())))
+  if is_on_wall { overlap } else { overlap + room }
+}
+
+// A sliver runs along a whole edge, so its spot is partway along that.
+fn spot_of(laid: Tiling, flag: Flag) -> Point {
+  (width, height) = (laid.width(), laid.up.length)
   match flag {
-    :thin(:sideways, line, end, size) =>
-      (if end is :near { size } else { width - size }, height * (line + 1) / 3)
-    :thin(:vertical, _, end, size) => (width / 3, if end is :near { size } else { height - size })
-    :tight(_, named, _) => (named.hole.x, named.hole.y)
+    :thin(:sideways, line, end, size) => Point {
+      x: if end is :near { size } else { width - size },
+      y: height_in_course(laid, line),
+    }
+    :thin(:vertical, _, end, size) => Point {
+      x: width / 3,
+      y: if end is :near { size } else { height - size },
+    }
+    :tight(_, named, _) => Point { x: named.hole.x, y: named.hole.y }
   }
 }
 
-// A pin points toward the middle of the wall. One hole may have two, so each axis has its own side.
-fn pin_offset(frame: Frame, flag: Flag) -> (Int, Int) {
-  (x, y) = spot(frame, flag)
-  (axis, reach) = match flag {
-    :thin(axis, _, _, _) => (axis, frame.unit * 2)
-    :tight(axis, named, _) => (axis, frame.unit * 2 + named.hole.radius())
-  }
-
-  match axis {
-    :sideways => (if x < frame.area.width / 2 { reach } else { -reach }, 0)
-    :vertical => (0, if y < frame.area.height / 2 { reach } else { -reach })
-  }
+// The middle of a row that's about a third of the way up, and has this course.
+fn height_in_course(laid: Tiling, course: Int) -> Int {
+  rows = laid.up.spans().filter(span => span.kind is not :joint)
+  row = rows[rows.size / 6 * 2 + course]
+  (row.from + row.to) / 2
 }

@@ -6,7 +6,7 @@ import ../../share/plan { Area }
 pub data Frame { area: Area, unit: Int, margin: Int }
 
 pub fn Frame.new(area: Area) -> Frame {
-  unit = max(area.width, area.height * 4 / 3).ceil_div(58)
+  unit = max(area.width, area.height * 4 / 3).ceil_div(54)
   Frame { area, unit, margin: unit * 4 }
 }
 

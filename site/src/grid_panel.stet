@@ -36,9 +36,9 @@ view GridFacts(grid: Grid) {
     <div><dt>"Tile"</dt> <dd>"{grid.tile_width} × {grid.tile_height} mm"</dd></div>
     <div><dt>"Joint"</dt> <dd>"{grid.joint} mm"</dd></div>
     <div><dt>"Pattern"</dt> <dd>{grid.pattern.title()}</dd></div>
-    <div><dt>"Start"</dt> <dd>"{grid.start_x} mm from the left, {grid.start_y} mm up"</dd></div>
+    <div><dt>"Start"</dt> <dd>"{grid.start_x} across, {grid.start_y} up"</dd></div>
     <div><dt>"Thinnest piece"</dt> <dd>"{grid.thinnest_piece} mm"</dd></div>
-    <div><dt>"Hole to edge"</dt> <dd>"at least {grid.hole_margin} mm"</dd></div>
+    <div><dt>"Hole to edge"</dt> <dd>"{grid.hole_margin} mm"</dd></div>
   </dl>
 }
 

@@ -32,8 +32,8 @@ view Sum(label: Str, line: Line) {
         if i > 0 { " + " }
         <span class="term {term.kind.name}">{describe(term)}</span>
       }
-      " = "
-      <strong>"{@terms.sum(term => term.count * term.size).with_commas()} mm"</strong>
+      " "
+      <strong>"= {@terms.sum(term => term.count * term.size)} mm"</strong>
     </dd>
   </div>
 }

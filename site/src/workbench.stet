@@ -1,13 +1,11 @@
 // A wall's plan, with the panels in which each person changes their part of it.
 import widgets/tabs
-import ../../share/flags { Axis }
 import ../../share/grid { Grid }
 import ../../share/roles { Role }
 import ../../src/walls { ShownWall }
-import ./advice { Advice }
 import ./drawing { Drawing }
 import ./fittings_panel { FittingsPanel }
-import ./flag_list { FlagBadge, FlagList }
+import ./flag_list { FlagsCard }
 import ./grid_panel { GridPanel }
 import ./pipes_panel { PipesPanel }
 import ./sketch { Panel, sketch }
@@ -34,20 +32,8 @@ pub view Workbench(wall: ShownWall, role: Role, usual_grid: Grid?) {
     </figure>
     <aside class="stack">
       <Panels wall={wall} role={role} usual_grid={usual_grid} sketch={@sketched}/>
-      if @laid is some(tiling) {
-        <div class="card stack">
-          <div class="row"><h2>"Flags"</h2> <FlagBadge plan={@plan}/></div>
-          <FlagList found={@sketched.flags} course_count={tiling.courses().size}/>
-          if wall.started_at is none {
-            for axis in Axis.all key axis {
-              <Advice wall={wall} axis={axis} may_shift={role.may(:tile)} sketch={@sketched}/>
-            }
-          } else if not @sketched.flags.is_empty() {
-            <p class="advice muted">
-              "The grid is fixed now, but outlets and fittings can still move."
-            </p>
-          }
-        </div>
+      if @laid is not none {
+        <FlagsCard wall={wall} role={role} sketch={@sketched}/>
       }
     </aside>
     <div class="figures stack">
