@@ -61,7 +61,7 @@ pub fn applied(plan: Plan, axis: Axis, by: Shift) -> Plan {
   Plan { ..plan, grid: plan.grid.map(grid => shifted(grid, axis, by)) }
 }
 
-pub fn describe(axis: Axis, by: Shift) -> Text { "{by.abs()} mm {direction(axis, by < 0)}" }
+pub fn describe(axis: Axis, by: Int) -> Text { "{by.abs()} mm {direction(axis, by < 0)}" }
 
 table direction(axis: Axis, is_negative: Bool) -> Str {
   :sideways | true  => "left"

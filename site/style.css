@@ -87,3 +87,5 @@ footer .apart { margin-inline-end: auto }
   .shell > header { padding-inline: max(2.5rem, 50% - 42.5rem) }
   .shell > .flow:not(.narrow) { max-width: 90rem; padding-inline: 2.5rem }
 }
+.nudge, .nudge .link { font-size: .8rem }
+.nudge .link { min-height: 0; padding: 0 }

@@ -118,7 +118,7 @@ test "slivers and tight holes are listed, drawn and counted" with test_tabs {
     _ = add_pipe(job, Pipe { ..cold_feed, kind: :hot, y: 600 })
     _ = add_fitting(job, Fitting { ..shelf, x: 900 })
     tab = job.open_as(each(job.hana, job.pat, job.tom))
-    expect tab.texts(css(".flags li")) == [
+    expect tab.texts(css(".flags p")) == [
       "17 mm sliver at the left end",
       "Cold water is 7 mm from a tile's side",
       "Shelf, left screw is 8 mm from a tile's side",
@@ -141,7 +141,7 @@ test "a sliver's flag says which end and which rows it's in" with test_tabs {
   play(() => {
     job = tiled_job(Grid { ..square, pattern: :brick, start_x: 110, start_y: 13 })
     tab = job.open_as(job.tom)
-    expect tab.texts(css(".flags li"))
+    expect tab.texts(css(".flags p"))
       == ["24 mm sliver at the right end of rows 1, 3, 5…", "10 mm sliver along the floor"]
     expect tab.attribute(css(".pin", text: "1"), "transform") == "translate(1776 -5)"
   })
@@ -215,7 +215,7 @@ test "the tiler is warned of flags, starts the wall, and has no more buttons for
     tab.click("Mark as started")
     expect tab.has_text(css("dialog"), "It still has 1 flag.")
     tab.click("Start tiling")
-    expect tab.is_visible("Started on Mar 1, 2027") and tab.count(css(".flags li")) == 1
+    expect tab.is_visible("Started on Mar 1, 2027") and tab.count(css(".flags p")) == 1
     for button in ["Mark as started", "Change the grid", "Shift 13 mm left"] {
       expect not tab.is_visible(button)
     }
@@ -275,5 +275,22 @@ test "the tiler drags the tiles while the grid's form is open" with test_tabs {
     expect tab.attribute(css(".start-mark"), "transform") == "translate(100 50)"
     tab.click("Save grid")
     expect job.saved().plan.grid == Grid { ..square, start_x: 100, start_y: -50 }
+  })
+}
+
+test "on a started wall, everyone sees how to move an outlet clear, and the plumber does it"
+    with test_tabs {
+  play(() => {
+    job = tiled_job()
+    id = add_pipe(job, Pipe { ..cold_feed, x: 320, y: 580 })
+    job.tom.send(starting(job))
+    expect job.open_as(job.hana).texts(css(".nudge"))
+      == ["Moving it 13 mm right and 7 mm down would clear it."]
+
+    tab = job.open_as(job.pat)
+    tab.click("Try it 13 mm right and 7 mm down")
+    tab.click("Save")
+    expect job.saved().plan.pipes.get(id) == Pipe { ..cold_feed, x: 333, y: 573 }
+    expect tab.is_visible("All clear")
   })
 }

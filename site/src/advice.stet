@@ -1,13 +1,15 @@
-// The suggested shifts of a wall's grid. Anyone can preview one, and the tiler can take it.
+// The ways to clear a wall's flags: a shift of its grid, or a nudge of one outlet or fitting.
 import calls
 import icons { Icon }
 import ../../share/flags { Axis }
-import ../../share/plan { Plan }
+import ../../share/nudges
+import ../../share/plan { Part, Plan, Point }
 import ../../share/shifts { Shift }
 import ../../src/grids
 import ../../src/walls { ShownWall }
 import ./sketch { sketch }
 
+// Anyone can preview a shift, and the tiler can take it.
 pub view Advice(wall: ShownWall, axis: Axis, may_shift: Bool, sketch: sketch) {
   live plan = sketch.unshifted
   live shift = shifts.suggested(@plan, axis)
@@ -70,4 +72,30 @@ view ShiftButtons(wall: ShownWall, axis: Axis, by: Shift, may_shift: Bool, sketc
       "Preview"
     </button>
   </div>
+}
+
+pub view Nudge(part: Part, sketch: sketch) {
+  live place = nudges.clear_place(sketch.plan, part)
+
+  if @place is some(to) and sketch.plan.place_of(part) is some(from) {
+    <small class="nudge muted">
+      "Moving it {describe_move(from, to)} would clear it. "
+      if sketch.may_move(part) {
+        <button
+          class="link"
+          aria-label="Try it {describe_move(from, to)}"
+          on.click={if sketch.pick_up(part) { sketch.move_to(to) }}
+        >
+          "Try it"
+        </button>
+      }
+    </small>
+  }
+}
+
+fn describe_move(from: Point, to: Point) -> Text {
+  [(Axis.sideways, to.x - from.x), (Axis.vertical, to.y - from.y)]
+    .filter(((_, by)) => by != 0)
+    .map(((axis, by)) => shifts.describe(axis, by))
+    .join(" and ")
 }

@@ -1,6 +1,5 @@
 // Dragging a part across the drawing. That opens its form and fills in the new place, so nothing is
 // saved by a slip of the finger.
-import widgets/toasts
 import ../../share/plan { Part, Point }
 import ./frame { Frame }
 import ./sketch { sketch }
@@ -21,10 +20,7 @@ pub helper dragging(sketch: sketch, frame: Frame) {
     if event.button != 0 or not sketch.may_move(part) { return }
     origin = sketch.plan.place_of(part) else return
     event.stop_propagation()  // Otherwise the drawing would be panned too.
-    if not sketch.pick_up(part) {
-      return toasts.show("Save or cancel your other change first.")
-    }
-
+    if not sketch.pick_up(part) { return }
     @held = Grip { part, origin, pointer_x: event.client_x, pointer_y: event.client_y }
   }
 

@@ -43,7 +43,9 @@ pub view Drawing(name: Str, sketch: sketch) {
           <PipeShape frame={@frame} pipe={pipe}/>
         </Movable>
       }
-      if @laid is some(tiling) { <FlagPins frame={@frame} laid={tiling} holes={@plan.holes()} found={sketch.flags}/> }
+      if @laid is some(tiling) {
+        <FlagPins frame={@frame} laid={tiling} holes={@plan.holes()} found={sketch.flags}/>
+      }
     </svg>
   </Zoomable>
 }

@@ -1,10 +1,10 @@
 // A wall's flags in words. Their numbers match the pins on the drawing.
 import icons { Icon }
 import ../../share/flags { Axis, End, Flag }
-import ../../share/plan { Plan }
+import ../../share/plan { Part, Plan }
 import ../../share/roles { Role }
 import ../../src/walls { ShownWall }
-import ./advice { Advice }
+import ./advice { Advice, Nudge }
 import ./sketch { sketch }
 
 pub view FlagBadge(plan: Plan) {
@@ -29,21 +29,39 @@ pub view FlagsCard(wall: ShownWall, role: Role, sketch: sketch) {
     } else if sketch.flags.any(flag => flag is :tight(_, _, _)) {
       <p class="advice">"The grid is fixed now, but outlets and fittings can still move."</p>
     }
-    <FlagList found={sketch.flags} course_count={sketch.plan.tiling()?.courses().size else 0}/>
+    <FlagList is_started={wall.started_at is not none} sketch={sketch}/>
   </div>
 }
 
-view FlagList(found: List<Flag>, course_count: Int) {
-  if found.is_empty() {
+view FlagList(is_started: Bool, sketch: sketch) {
+  live found = sketch.flags
+  live course_count = sketch.plan.tiling()?.courses().size else 0
+
+  if @found.is_empty() {
     <p class="all-clear">
       <Icon name={icons.circle_check}/>
       "No slivers, and no holes too close to an edge."
     </p>
   } else {
     <ol class="flags">
-      for i, flag in found key i { <li>{describe(flag, course_count)}</li> }
+      for i, flag in @found key i {
+        <li>
+          <div>
+            <p>{describe(flag, @course_count)}</p>
+            if part_of(flag) is some(part)
+                and @found.find_where(other => part_of(other) == part) == i
+                and (is_started or sketch.may_move(part)) {
+              <Nudge part={part} sketch={sketch}/>
+            }
+          </div>
+        </li>
+      }
     </ol>
   }
+}
+
+fn part_of(flag: Flag) -> Part? {
+  if flag is :tight(_, named, _) { named.part } else { none }
 }
 
 fn describe(flag: Flag, course_count: Int) -> Text {

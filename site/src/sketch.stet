@@ -1,4 +1,5 @@
 // What someone is trying out on a wall. It's drawn and checked at once, before it's saved.
+import widgets/toasts
 import ../../share/fitting { Fitting }
 import ../../share/flags { Axis }
 import ../../share/grid { Grid }
@@ -69,7 +70,11 @@ pub helper sketch(wall: ShownWall, role: Role) {
   // Opens a part's form, unless that would lose a change to another.
   pub fn pick_up(part: Part) -> Bool {
     if @open_part == some(part) { return true }
-    if @unshifted != wall.plan { return false }
+    if @unshifted != wall.plan {
+      toasts.show("Save or cancel your other change first.")
+      return false
+    }
+
     open(part)
     @is_picked_up = true
     true

@@ -1,0 +1,43 @@
+// A small move of one outlet or fitting that clears its flags. It's the only cure once a wall has
+// been started.
+import ./flags { Axis }
+import ./hole { Hole }
+import ./plan { Part, Plan, Point }
+import ./tiling { Tiling }
+
+// Returns where to put the part. The height is settled first, since in a brick pattern that decides
+// where the joints are.
+pub fn clear_place(plan: Plan, part: Part) -> Point? {
+  laid = try plan.tiling()
+  origin = try plan.place_of(part)
+  holes = plan.holes().filter(named => named.part == part).map(named => named.hole)
+  search = Search { plan, laid, part, origin, holes }
+  search.nearest(try search.nearest(origin, :vertical), :sideways)
+}
+
+data Search { plan: Plan, laid: Tiling, part: Part, origin: Point, holes: List<Hole> }
+
+// This looks a whole tile each way, since the end of the wall may block one side.
+fn Search.nearest(self, from: Point, axis: Axis) -> Point? {
+  reach = if axis is :sideways { @laid.even.pitch() } else { @laid.up.pitch() }
+  for distance in 0..=reach {
+    for by in [-distance, distance] {
+      place = if axis is :sideways {
+        Point { ..from, x: from.x + by }
+      } else {
+        Point { ..from, y: from.y + by }
+      }
+
+      if @is_clear_at(place, axis) { return place }
+    }
+  }
+
+  none
+}
+
+fn Search.is_clear_at(self, place: Point, axis: Axis) -> Bool {
+  @plan.nearest_place(@part, place) == place and @holes.all(hole => {
+    moved = Hole { ..hole, x: hole.x + place.x - @origin.x, y: hole.y + place.y - @origin.y }
+    flags.gap(@laid, moved, axis) >= @laid.hole_margin
+  })
+}

@@ -1,0 +1,35 @@
+import ./fitting { Fitting }
+import ./grid { Grid }
+import ./pipe { Pipe }
+import ./plan { Area }
+
+const square = Grid { tile_width: 300, tile_height: 300, joint: 3 }
+
+fn place_for(x: Int, y: Int, diameter: Int = 20, grid: Grid = square) -> Point? {
+  var plan = Plan { area: Area { width: 1_000, height: 1_000 }, grid }
+  plan.pipes["a"] = Pipe { kind: :cold, x, y, diameter }
+  clear_place(plan, :pipe("a"))
+}
+
+test "an outlet moves to the nearer side of a joint, each way" {
+  expect place_for(450, 450) == Point { x: 450, y: 450 }
+  expect place_for(310, 595) == Point { x: 333, y: 573 }
+  expect place_for(12, 450) == Point { x: 30, y: 450 }
+}
+
+test "in a brick pattern, it clears the joints of the row that it moves into" {
+  expect place_for(150, 302, grid: Grid { ..square, pattern: :brick }) == Point { x: 181, y: 333 }
+}
+
+test "a hole that's too large for the tiles has nowhere to go" {
+  expect place_for(450, 450, diameter: 80, grid: Grid { ..square, tile_height: 100 }) is none
+}
+
+test "a fitting that's moved as suggested is on the wall, with no flag" (grid: Grid, x: u8, y: u8) {
+  var plan = Plan { area: Area { width: 900, height: 900 }, grid }
+  mirror = Fitting { kind: :mirror, x, y, width: 600, height: 500, screws: :four }
+  plan.fittings["a"] = mirror
+  place = clear_place(plan, :fitting("a")) else return
+  plan.fittings["a"] = Fitting { ..mirror, x: place.x, y: place.y }
+  expect plan.misfit() is none and flags.of_plan(plan).all(flag => flag is :thin(_, _, _, _))
+}
