@@ -16,13 +16,13 @@ pub table Trade.role(self) -> Role {
   :tiler   => :tiler
 }
 
-pub type Action = look | manage | fit | plumb | tile
+pub type Action = look | write_note | manage | fit | plumb | tile
 
 // The server refuses by this table, and the page offers its buttons by it.
 pub table Role.may(self, action: Action) -> Bool {
-  _          | :look           => true
-  :homeowner | :manage or :fit => true
-  :plumber   | :plumb          => true
-  :tiler     | :tile           => true
-  _          | _               => false
+  _          | :look or :write_note => true
+  :homeowner | :manage or :fit      => true
+  :plumber   | :plumb               => true
+  :tiler     | :tile                => true
+  _          | _                    => false
 }

@@ -1,7 +1,7 @@
 // The smallest shift of a grid that clears its flags.
 import ./flags { Axis, is_clear }
 import ./grid { Grid, Start }
-import ./plan { Area, NamedHole, Plan }
+import ./plan { Area, NamedHole, Plan, Point }
 import ./tiling { Tiling }
 
 // Millimeters to the right or up. A negative one is to the left or down.
@@ -62,6 +62,13 @@ pub fn applied(plan: Plan, axis: Axis, by: Shift) -> Plan {
 }
 
 pub fn describe(axis: Axis, by: Int) -> Text { "{by.abs()} mm {direction(axis, by < 0)}" }
+
+pub fn describe_move(from: Point, to: Point) -> Text {
+  [(Axis.sideways, to.x - from.x), (Axis.vertical, to.y - from.y)]
+    .filter(((_, by)) => by != 0)
+    .map(((axis, by)) => describe(axis, by))
+    .join(" and ")
+}
 
 table direction(axis: Axis, is_negative: Bool) -> Str {
   :sideways | true  => "left"

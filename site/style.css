@@ -89,3 +89,11 @@ footer .apart { margin-inline-end: auto }
 }
 .nudge, .nudge .link { font-size: .8rem }
 .nudge .link { min-height: 0; padding: 0 }
+
+.history form { gap: .5rem }
+.history form button { justify-self: end }
+.history .row:empty { display: none }
+.entries { display: grid; gap: .75rem; margin: 0; padding: 0; list-style: none }
+.entries li { margin: 0; padding: 0 .75rem; border-inline-start: 3px solid var(--part); overflow-wrap: anywhere }
+.entries .note { padding-block: .5rem; border-radius: 0 var(--radius) var(--radius) 0; background: color-mix(in srgb, var(--part) 9%, transparent) }
+.entries p { margin: 0; white-space: pre-line }

@@ -3,8 +3,9 @@
 import calls
 import server/backend { User }
 import server/private_rows
+import server/store
 import ../share/roles { Action, Role, Trade }
-import ./state { Bathroom, State, Wall }
+import ./state { Bathroom, Entry, State, Wall }
 
 // Someone who has a part in a bathroom. Only `member` can make one.
 pub check Member {
@@ -29,10 +30,10 @@ pub fn member(db: State, user: User, bathroom_id: Str, action: Action) -> Member
 const no_such_bathroom = "That bathroom has been removed, or you have no part in it."
 
 table refusal(action: Action) -> Str {
-  :look           => no_such_bathroom
-  :manage or :fit => "Only the homeowner can do that."
-  :plumb          => "Only the plumber can do that."
-  :tile           => "Only the tiler can do that."
+  :look or :write_note => no_such_bathroom
+  :manage or :fit      => "Only the homeowner can do that."
+  :plumb               => "Only the plumber can do that."
+  :tile                => "Only the tiler can do that."
 }
 
 pub fn bathroom_ids(db: State, user: User) -> List<Text> {
@@ -47,6 +48,7 @@ pub fn wall_ids(db: State, member: Member) -> List<Text> {
 pub check OpenWall {
   pub readonly id: Text,
   pub readonly bathroom_id: Text,
+  pub readonly role: Role,
   pub readonly wall: Wall,
 }
 
@@ -58,13 +60,22 @@ pub fn wall(db: State, user: User, id: Str, action: Action) -> OpenWall {
       and part.may(action))
 
   stored = db.walls.get(id) else fail calls.not_found(no_such_wall)
-  _ = member(db, user, stored.owner, action) catch refused {
+  found = member(db, user, stored.owner, action) catch refused {
     if refused.kind is :not_found { fail calls.not_found(no_such_wall) }
     fail refused
   }
 
   saved = stored.read(private_rows.read_as(stored.owner)) else panic("its owner may read it")
-  OpenWall { id, bathroom_id: stored.owner, wall: saved }
+  OpenWall { id, bathroom_id: stored.owner, role: found.role, wall: saved }
+}
+
+// A page of a wall's history, newest first, with each entry's id.
+pub fn history(db: State, open: OpenWall, cursor: Str, size: Int) -> store.Page<(Text, Entry)> {
+  reader = private_rows.read_as(open.bathroom_id)
+  db.history.all()
+    .under(open.id)
+    .reversed()
+    .page(cursor, size, (key, row) => { (key.1, try row.read(reader)) })
 }
 
 const no_such_wall = "That wall has been removed, or you have no part in its bathroom."

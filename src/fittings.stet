@@ -2,7 +2,9 @@
 import calls { Edit, Seen }
 import server/backend { Tx, User }
 import ../share/fitting { Fitting }
+import ../share/plan { Plan, Point }
 import ./access { OpenWall }
+import ./history
 import ./state { State }
 import ./walls
 
@@ -12,10 +14,10 @@ fn saved_fitting(open: OpenWall, id: Str) -> Fitting {
   open.wall.plan.fittings.get(id) else fail calls.not_found("That fitting has been removed.")
 }
 
-fn put(edit db: State, open: OpenWall, id: Str, fitting: Fitting) {
+fn with_fitting(open: OpenWall, id: Str, fitting: Fitting) -> Plan {
   var plan = copy open.wall.plan
   plan.fittings[id] = fitting
-  walls.save_plan(edit db, open, plan)
+  plan
 }
 
 export mutation add(
@@ -31,27 +33,53 @@ export mutation add(
   }
 
   id = tx.new_id()
-  put(edit db, open, id, fitting)
+  walls.save_plan(
+    edit db,
+    edit tx,
+    open,
+    with_fitting(open, id, fitting),
+    "added {fitting.title()}",
+  )
   id
 }
 
 export mutation change(
   user: User,
   edit db: State,
+  edit tx: Tx,
   wall_id: Text,
   id: Text,
   fitting: Edit<Fitting>,
 ) -> Fitting {
   open = access.wall(db, user, wall_id, :fit)
-  changed = fitting.over(saved_fitting(open, id))
-  put(edit db, open, id, changed)
+  was = saved_fitting(open, id)
+  changed = fitting.over(was)
+  walls.save_plan(
+    edit db,
+    edit tx,
+    open,
+    with_fitting(open, id, changed),
+    describe_change(was, changed),
+  )
   changed
 }
 
-export mutation remove(user: User, edit db: State, wall_id: Text, id: Text, seen: Seen<Fitting>) {
+fn describe_change(was: Fitting, now: Fitting) -> Text {
+  (from, to) = (Point { x: was.x, y: was.y }, Point { x: now.x, y: now.y })
+  history.describe_edit(now.title(), from, to, now == Fitting { ..was, x: now.x, y: now.y })
+}
+
+export mutation remove(
+  user: User,
+  edit db: State,
+  edit tx: Tx,
+  wall_id: Text,
+  id: Text,
+  seen: Seen<Fitting>,
+) {
   open = access.wall(db, user, wall_id, :fit)
   seen.check_unchanged(saved_fitting(open, id))
   var plan = copy open.wall.plan
   plan.fittings.retain((other, _) => other != id)
-  walls.save_plan(edit db, open, plan)
+  walls.save_plan(edit db, edit tx, open, plan, "removed {seen.value.title()}")
 }

@@ -32,7 +32,7 @@ test "the homeowner places a mirror, changes it and removes it" with test_tabs {
     tab.click("Edit Mirror")
     tab.type("Screws set in by", "300")
     tab.click("Save")
-    expect tab.has_text(css("form"), "The screws are set so far in that they would meet.")
+    expect tab.has_text(css(".panels form"), "The screws are set so far in that they would meet.")
     tab.type("Screws", "glued")
     tab.click("Save")
     expect tab.count(css(".screw")) == 0 and job.saved().plan.fittings.values()[0].screws is :glued
@@ -77,7 +77,8 @@ test "a fitting can be dragged by the homeowner, and by nobody else" with test_t
     id = add_fitting(job)
     other = job.open_as(each(job.pat, job.tom))
     drag(other, (1_200, 765), (900, 965))
-    expect other.count(css("form")) == 0 and other.attribute(css(".fitting rect"), "x") == "960"
+    expect other.count(css(".panels form")) == 0
+      and other.attribute(css(".fitting rect"), "x") == "960"
 
     tab = job.open_as(job.hana)
     drag(tab, (1_200, 765), (900, 965))

@@ -1,12 +1,12 @@
 // The tiler's part of a wall.
 import calls { Edit, Seen }
 import server/backend { Tx, User }
-import server/private_rows { Private }
 import ../share/flags { Axis }
 import ../share/grid { Grid }
-import ../share/plan { Plan }
+import ../share/plan { Plan, Point }
 import ../share/shifts
 import ./access { OpenWall }
+import ./history
 import ./state { State, Wall }
 import ./walls { ShownWall }
 
@@ -17,20 +17,52 @@ fn unstarted_wall(db: State, user: User, id: Str) -> OpenWall {
 }
 
 // A wall has no grid until the first is set.
-export mutation set(user: User, edit db: State, wall_id: Text, change: Edit<Grid?>) -> Grid? {
+export mutation set(
+  user: User,
+  edit db: State,
+  edit tx: Tx,
+  wall_id: Text,
+  change: Edit<Grid?>,
+) -> Grid? {
   open = unstarted_wall(db, user, wall_id)
   grid = change.over(open.wall.plan.grid) else fail calls.invalid("Enter the grid's sizes.")
-  walls.save_plan(edit db, open, Plan { ..open.wall.plan, grid })
+  walls.save_plan(
+    edit db,
+    edit tx,
+    open,
+    Plan { ..open.wall.plan, grid },
+    describe_change(open.wall.plan.grid, grid),
+  )
   grid
 }
 
+fn describe_change(saved: Grid?, grid: Grid) -> Text {
+  was = saved else return "set the grid"
+  (from, to) =
+    (Point { x: was.start_x, y: was.start_y }, Point { x: grid.start_x, y: grid.start_y })
+  is_alike = grid == Grid { ..was, start_x: grid.start_x, start_y: grid.start_y }
+  history.describe_edit("the grid", from, to, is_alike)
+}
+
 // A suggestion depends on every hole, so this is refused if anything has changed since it was seen.
-export mutation take_suggestion(user: User, edit db: State, seen: Seen<ShownWall>, axis: Axis) {
+export mutation take_suggestion(
+  user: User,
+  edit db: State,
+  edit tx: Tx,
+  seen: Seen<ShownWall>,
+  axis: Axis,
+) {
   open = unstarted_wall(db, user, seen.value.id)
   seen.check_unchanged(walls.shown(open))
   plan = open.wall.plan
   by = shifts.suggested(plan, axis) else fail calls.invalid("No shift would clear those flags.")
-  walls.save_plan(edit db, open, shifts.applied(plan, axis, by))
+  walls.save_plan(
+    edit db,
+    edit tx,
+    open,
+    shifts.applied(plan, axis, by),
+    "moved the grid {shifts.describe(axis, by)}",
+  )
 }
 
 // This can't be undone, so it's refused if the plan isn't the one that the tiler was looking at.
@@ -41,5 +73,6 @@ export mutation mark_started(user: User, edit db: State, edit tx: Tx, seen: Seen
     fail calls.invalid("Set the grid before you start this wall.")
   }
 
-  db.walls.put(open.id, Private(open.bathroom_id, Wall { ..open.wall, started_at: tx.now }))
+  started = Wall { ..open.wall, started_at: tx.now }
+  walls.save(edit db, edit tx, open, started, "marked the wall as started")
 }

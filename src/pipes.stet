@@ -2,7 +2,9 @@
 import calls { Edit, Seen }
 import server/backend { Tx, User }
 import ../share/pipe { Pipe }
+import ../share/plan { Plan, Point }
 import ./access { OpenWall }
+import ./history
 import ./state { State }
 import ./walls
 
@@ -12,10 +14,10 @@ fn saved_pipe(open: OpenWall, id: Str) -> Pipe {
   open.wall.plan.pipes.get(id) else fail calls.not_found("That outlet has been removed.")
 }
 
-fn put(edit db: State, open: OpenWall, id: Str, pipe: Pipe) {
+fn with_pipe(open: OpenWall, id: Str, pipe: Pipe) -> Plan {
   var plan = copy open.wall.plan
   plan.pipes[id] = pipe
-  walls.save_plan(edit db, open, plan)
+  plan
 }
 
 export mutation add(user: User, edit db: State, edit tx: Tx, wall_id: Text, pipe: Pipe) -> Text {
@@ -25,27 +27,47 @@ export mutation add(user: User, edit db: State, edit tx: Tx, wall_id: Text, pipe
   }
 
   id = tx.new_id()
-  put(edit db, open, id, pipe)
+  walls.save_plan(edit db, edit tx, open, with_pipe(open, id, pipe), "added {pipe.title()}")
   id
 }
 
 export mutation change(
   user: User,
   edit db: State,
+  edit tx: Tx,
   wall_id: Text,
   id: Text,
   pipe: Edit<Pipe>,
 ) -> Pipe {
   open = access.wall(db, user, wall_id, :plumb)
-  changed = pipe.over(saved_pipe(open, id))
-  put(edit db, open, id, changed)
+  was = saved_pipe(open, id)
+  changed = pipe.over(was)
+  walls.save_plan(
+    edit db,
+    edit tx,
+    open,
+    with_pipe(open, id, changed),
+    describe_change(was, changed),
+  )
   changed
 }
 
-export mutation remove(user: User, edit db: State, wall_id: Text, id: Text, seen: Seen<Pipe>) {
+fn describe_change(was: Pipe, now: Pipe) -> Text {
+  (from, to) = (Point { x: was.x, y: was.y }, Point { x: now.x, y: now.y })
+  history.describe_edit(now.title(), from, to, now == Pipe { ..was, x: now.x, y: now.y })
+}
+
+export mutation remove(
+  user: User,
+  edit db: State,
+  edit tx: Tx,
+  wall_id: Text,
+  id: Text,
+  seen: Seen<Pipe>,
+) {
   open = access.wall(db, user, wall_id, :plumb)
   seen.check_unchanged(saved_pipe(open, id))
   var plan = copy open.wall.plan
   plan.pipes.retain((other, _) => other != id)
-  walls.save_plan(edit db, open, plan)
+  walls.save_plan(edit db, edit tx, open, plan, "removed {seen.value.title()}")
 }

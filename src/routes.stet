@@ -7,6 +7,7 @@ import ./bathrooms
 import ./crew
 import ./fittings
 import ./grids
+import ./history
 import ./pipes
 import ./reset
 import ./state { database }
@@ -25,6 +26,7 @@ pub fn add(edit router: backend.Router) {
   crew.add_routes(edit router)
   fittings.add_routes(edit router)
   grids.add_routes(edit router)
+  history.add_routes(edit router)
   pipes.add_routes(edit router)
   reset.add_routes(edit router)
   walls.add_routes(edit router)

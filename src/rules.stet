@@ -3,7 +3,7 @@
 import server/private_rows { Private }
 import ../share/plan { Plan }
 import ../share/roles { Role }
-import ./state { Bathroom, Seat, State, Wall }
+import ./state { Bathroom, Entry, Seat, State, Wall }
 
 pub fn only_owner_manages(user_id: Str, was: Bathroom?, now: Bathroom?) -> Bool {
   match (was, now) {
@@ -70,10 +70,15 @@ pub fn started_grid_stays(was: Private<Wall>?, now: Private<Wall>?) -> Bool {
     and wall.started_at == started.started_at
 }
 
-fn role_in(db: State, wall: Private<Wall>, user_id: Str) -> Role? {
-  (try db.bathrooms.get(wall.owner)).role_of(user_id)
+pub fn is_own_entry(db: State, user_id: Str, row: Private<Entry>) -> Bool {
+  entry = inside(row)
+  entry.author_id == user_id and role_in(db, row, user_id) == entry.role
 }
 
-fn inside(wall: Private<Wall>) -> Wall {
-  wall.read(private_rows.read_as(wall.owner)) else panic("its owner may read it")
+fn role_in<T>(db: State, row: Private<T>, user_id: Str) -> Role? {
+  (try db.bathrooms.get(row.owner)).role_of(user_id)
+}
+
+fn inside<T: Copy>(row: Private<T>) -> T {
+  row.read(private_rows.read_as(row.owner)) else panic("its owner may read it")
 }

@@ -75,11 +75,15 @@ pub WallIndexes is store.Indexes<Text, Private<Wall>> {
   fn add_keys(edit self, _id: Text, wall: Private<Wall>) { @bathroom.add(wall.owner) }
 }
 
+// `role` is the part that its author had at the time.
+pub data Entry { author_id: Text, role: Role, at: Moment, text: Text, is_note: Bool }
+
 // A private row's owner is the id of its bathroom.
 pub type State {
   pub people: store.Table<Text, Person> = store.Table(),  // by account id
   pub bathrooms: store.Table<Text, Bathroom, store.InMemory, BathroomIndexes> = store.Table(),
   pub walls: store.Table<Text, Private<Wall>, store.InMemory, WallIndexes> = store.Table(),
+  pub history: store.Table<(Text, Text), Private<Entry>> = store.Table(),  // by wall and id
 }
 
 pub State is store.Tables
@@ -104,7 +108,7 @@ pub State is saved_state.Stored {
 
   // This runs after every change, and each rule is also proved for every mutation.
   fn rules(before: State, after: State, edit tx: saved_state.Tx) {
-    State { people, bathrooms, walls } = after
+    State { people, bathrooms, walls, history } = after
     user_id = tx.user_id
 
     only_own_details = people.all_changes(before.people, (id, _, _) => id == user_id)
@@ -137,6 +141,18 @@ pub State is saved_state.Stored {
     stays_put = walls.all_changes(before.walls, (_, was, now) => rules.started_grid_stays(was, now))
     kept_grids = tx.keeps_rule("nobody shifts the grid of a wall that's been started", stays_put)
     proved require kept_grids
+
+    is_truthful = history.all_changes(before.history, (key, was, now) => {
+      if now is some(entry) {
+        was is none and rules.is_own_entry(before, user_id, entry)
+      } else {
+        not walls.has(key.0)
+      }
+    })
+
+    kept_history =
+      tx.keeps_rule("nobody rewrites history, or writes in another's name", is_truthful)
+    proved require kept_history
   }
 
   // These are proved too, and a release tests them on the rows that it starts with.

@@ -15,6 +15,7 @@ fn sample_state() -> State {
   db.walls.put("north", Private("upstairs", bare))
   db.walls.put("east", Private("upstairs", plumbed()))
   db.walls.put("west", Private("upstairs", started))
+  db.history.put(("north", "1"), entry_by("pat", :plumber))
   db
 }
 
@@ -140,4 +141,16 @@ test "nobody shifts the grid of a wall that's been started" {
   expect allowed_wall("west", wall => wall.started_at = none).is_empty()
   expect allowed(db => db.walls.remove("west")).is_empty()
   expect allowed_wall("west", wall => wall.plan.pipes["waste"] = waste) == ["pat"]
+}
+
+fn entry_by(author_id: Str, role: Role, text: Str = "Hello") -> Private<Entry> {
+  Private("upstairs", Entry { author_id, role, at: Moment.epoch(), text, is_note: true })
+}
+
+test "nobody rewrites history, or writes in another's name" {
+  expect allowed(db => db.history.put(("north", "2"), entry_by("tom", :tiler))) == ["tom"]
+  expect allowed(db => db.history.put(("north", "2"), entry_by(each("tom", "mal"), :plumber)))
+    .is_empty()
+  expect allowed(db => db.history.put(("north", "1"), entry_by("pat", :plumber, "Bye"))).is_empty()
+  expect allowed(db => db.history.remove(("north", "1"))).is_empty()
 }

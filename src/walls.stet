@@ -5,6 +5,7 @@ import server/private_rows { Private }
 import ../share/names { Name }
 import ../share/plan { Area, Plan }
 import ./access { OpenWall }
+import ./history
 import ./state { State, Wall }
 
 pub data ShownWall { key id: Text, name: Name, plan: Plan, started_at: Moment? }
@@ -23,18 +24,25 @@ pub fn check_not_started(wall: Wall, consequence: Str) {
   }
 }
 
-// Every change to a plan comes through here.
-pub fn save_plan(edit db: State, open: OpenWall, plan: Plan) {
-  save(edit db, open, open.wall.name, plan)
+pub fn save_plan(edit db: State, edit tx: Tx, open: OpenWall, plan: Plan, change: Str) {
+  check_fit(plan)
+  save(edit db, edit tx, open, Wall { ..open.wall, plan }, change)
 }
 
-fn save(edit db: State, open: OpenWall, name: Name, plan: Plan) {
+// Every edit of a wall comes through here. `change` is what its history will say.
+pub fn save(edit db: State, edit tx: Tx, open: OpenWall, wall: Wall, change: Str) {
+  if wall == open.wall { return }
+  db.walls.put(open.id, Private(open.bathroom_id, wall))
+  history.record(edit db, edit tx, open, change)
+}
+
+fn check_fit(plan: Plan) {
   if plan.misfit() is some(title) {
     fail calls.invalid("{title} wouldn't fit on a wall of {plan.area.describe()}.")
   }
-
-  db.walls.put(open.id, Private(open.bathroom_id, Wall { ..open.wall, name, plan }))
 }
+
+fn describe_size(area: Area) -> Text { "measured the wall as {area.describe()}" }
 
 export query list(user: User, db: State, bathroom_id: Text) -> List<ShownWall> {
   access.wall_ids(db, access.member(db, user, bathroom_id, :look))
@@ -56,20 +64,31 @@ export mutation add(
   id = tx.new_id()
   wall = Wall { name: measurements.name, plan: Plan { area: measurements.area } }
   db.walls.insert(id, Private(bathroom_id, wall))
+  history.record(
+    edit db,
+    edit tx,
+    access.wall(db, user, id, :look),
+    describe_size(measurements.area),
+  )
   id
 }
 
 export mutation measure(
   user: User,
   edit db: State,
+  edit tx: Tx,
   id: Text,
   change: Edit<Measurements>,
 ) -> Measurements {
   open = access.wall(db, user, id, :manage)
   wall = open.wall
   measured = change.over(Measurements { name: wall.name, area: wall.plan.area })
-  if measured.area != wall.plan.area { check_not_started(wall, "its size can't be changed") }
-  save(edit db, open, measured.name, Plan { ..wall.plan, area: measured.area })
+  is_resized = measured.area != wall.plan.area
+  if is_resized { check_not_started(wall, "its size can't be changed") }
+  plan = Plan { ..wall.plan, area: measured.area }
+  check_fit(plan)
+  text = if is_resized { describe_size(plan.area) } else { "renamed the wall {measured.name}" }
+  save(edit db, edit tx, open, Wall { ..wall, name: measured.name, plan }, text)
   measured
 }
 
@@ -82,4 +101,5 @@ export mutation remove(user: User, edit db: State, seen: Seen<ShownWall>) {
   }
 
   db.walls.remove(open.id)
+  _ = db.history.remove_range(:under(open.id))
 }

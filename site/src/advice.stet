@@ -3,7 +3,7 @@ import calls
 import icons { Icon }
 import ../../share/flags { Axis }
 import ../../share/nudges
-import ../../share/plan { Part, Plan, Point }
+import ../../share/plan { Part, Plan }
 import ../../share/shifts { Shift }
 import ../../src/grids
 import ../../src/walls { ShownWall }
@@ -79,11 +79,11 @@ pub view Nudge(part: Part, sketch: sketch) {
 
   if @place is some(to) and sketch.plan.place_of(part) is some(from) {
     <small class="nudge muted">
-      "Moving it {describe_move(from, to)} would clear it. "
+      "Moving it {shifts.describe_move(from, to)} would clear it. "
       if sketch.may_move(part) {
         <button
           class="link"
-          aria-label="Try it {describe_move(from, to)}"
+          aria-label="Try it {shifts.describe_move(from, to)}"
           on.click={if sketch.pick_up(part) { sketch.move_to(to) }}
         >
           "Try it"
@@ -91,11 +91,4 @@ pub view Nudge(part: Part, sketch: sketch) {
       }
     </small>
   }
-}
-
-fn describe_move(from: Point, to: Point) -> Text {
-  [(Axis.sideways, to.x - from.x), (Axis.vertical, to.y - from.y)]
-    .filter(((_, by)) => by != 0)
-    .map(((axis, by)) => shifts.describe(axis, by))
-    .join(" and ")
 }

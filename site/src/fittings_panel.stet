@@ -46,6 +46,7 @@ view FittingForm(wall_id: Text, id: Text, fitting: Fitting, sketch: sketch) {
     restart on sketch.destination
 
     place = sketch.destination else return
+    await next_draw()  // A form that has just appeared is about to start its draft afresh.
     @draft.x.set(place.x)
     @draft.y.set(place.y)
     sketch.move_to(none)

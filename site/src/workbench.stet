@@ -7,6 +7,7 @@ import ./drawing { Drawing }
 import ./fittings_panel { FittingsPanel }
 import ./flag_list { FlagsCard }
 import ./grid_panel { GridPanel }
+import ./history_card { HistoryCard }
 import ./pipes_panel { PipesPanel }
 import ./sketch { Panel, sketch }
 import ./sums { Sums }
@@ -35,6 +36,7 @@ pub view Workbench(wall: ShownWall, role: Role, usual_grid: Grid?) {
       if @laid is not none {
         <FlagsCard wall={wall} role={role} sketch={@sketched}/>
       }
+      <HistoryCard wall_id={wall.id}/>
     </aside>
     <div class="figures stack">
       if @laid is some(tiling) { <Sums laid={tiling}/> }

@@ -1,0 +1,73 @@
+import calls { Edit, Seen }
+import test_tabs { css }
+import server/scenarios { stored_rows }
+import ../share/fitting { Fitting }
+import ../share/grid { Grid }
+import ../share/pipe { Pipe }
+import ./fittings { add_fitting, shelf }
+import ./grids { setting, square, starting, tiled_job }
+import ./main { play }
+import ./pipes { add_pipe, cold_feed }
+import ./walls { new_job }
+
+with scenarios
+
+test "each change is listed with whoever made it, newest first" with test_tabs {
+  play(() => {
+    job = tiled_job()
+    (pipe, fitting) = (add_pipe(job), add_fitting(job))
+    moved = Pipe { ..cold_feed, x: 320, y: 440 }
+    _ = job.pat.send(Server.pipes.change(job.wall, pipe, Edit.of(cold_feed, moved)))
+    _ = job.pat.send(Server.pipes.change(job.wall, pipe, Edit.of(moved, moved)))
+    wider = Fitting { ..shelf, width: 520 }
+    _ = job.hana.send(Server.fittings.change(job.wall, fitting, Edit.of(shelf, wider)))
+    job.hana.send(Server.fittings.remove(job.wall, fitting, Seen.of(wider)))
+    job.tom.send(Server.grids.take_suggestion(Seen.of(job.saved()), :sideways))
+    _ = job.tom.send(setting(job, Grid { ..square, joint: 2 }))
+    _ = job.hana.send(job.resizing(1_790))
+    job.tom.send(starting(job))
+
+    expect job.open_as(job.pat).texts(css(".entries p")) == [
+      "Tom marked the wall as started.",
+      "Hana measured the wall as 1790 × 1200 mm.",
+      "Tom changed the grid, and moved it 13 mm right.",
+      "Tom moved the grid 13 mm left.",
+      "Hana removed Shelf.",
+      "Hana changed Shelf.",
+      "Pat moved Cold water 130 mm left and 10 mm down.",
+      "Hana added Shelf.",
+      "Pat added Cold water.",
+      "Tom set the grid.",
+      "Hana measured the wall as 1800 × 1200 mm.",
+    ]
+  })
+}
+
+test "a note reaches the others while they watch, and older entries are a page away"
+    with test_tabs {
+  play(() => {
+    job = new_job()
+    (tom, pat) = (job.open_as(job.tom), job.open_as(job.pat))
+    tom.type("Note", "Can the waste go 20 mm left?")
+    tom.click("Add note")
+    expect tom.value("Note") == ""
+    expect test_tabs.becomes_true(15s, () => pat.is_visible("Tom: Can the waste go 20 mm left?"))
+    expect pat.texts(css(".note small")) == ["Tiler, now"]
+
+    for number in 1..=15 { job.hana.send(Server.history.add_note(job.wall, "{number}")) }
+    pat.reload()
+    pat.click("Older")
+    expect pat.texts(css(".entries p"))
+      == ["Tom: Can the waste go 20 mm left?", "Hana measured the wall as 1800 × 1200 mm."]
+  })
+}
+
+test "a wall's history goes with it" {
+  play(() => {
+    job = new_job()
+    job.tom.send(Server.history.add_note(job.wall, "Mind the plaster"))
+    expect stored_rows("history").size == 2
+    job.hana.send(Server.walls.remove(Seen.of(job.saved())))
+    expect stored_rows("history").is_empty()
+  })
+}
