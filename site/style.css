@@ -87,6 +87,7 @@ footer .apart { margin-inline-end: auto }
   .shell > header { padding-inline: max(2.5rem, 50% - 42.5rem) }
   .shell > .flow:not(.narrow) { max-width: 90rem; padding-inline: 2.5rem }
 }
+.flags p, .figures section > * { margin-block: 0 }
 .nudge, .nudge .link { font-size: .8rem }
 .nudge .link { min-height: 0; padding: 0 }
 
@@ -97,3 +98,15 @@ footer .apart { margin-inline-end: auto }
 .entries li { margin: 0; padding: 0 .75rem; border-inline-start: 3px solid var(--part); overflow-wrap: anywhere }
 .entries .note { padding-block: .5rem; border-radius: 0 var(--radius) var(--radius) 0; background: color-mix(in srgb, var(--part) 9%, transparent) }
 .entries p { margin: 0; white-space: pre-line }
+
+.order-list > :last-child { max-width: 40rem }
+
+/* On paper, a wall is the sheet that the tiler takes to the cutter. */
+@media print {
+  .workbench { display: block }
+  .workbench > aside { margin-block: 1.5rem }
+  .workbench .card, .figures section { break-inside: avoid }
+  .shell > header, .wall-links a:not(:first-child), .wall-screen :is(.history, .advice, .nudge, .hint, [role=tablist], .board button, .card button), .wall-screen > header button { display: none }
+  .board, .term, .flags { print-color-adjust: exact }
+  .drawing { width: min(100%, 13cm * var(--shape)) }
+}

@@ -294,3 +294,48 @@ test "on a started wall, everyone sees how to move an outlet clear, and the plum
     expect tab.is_visible("All clear")
   })
 }
+
+test "the pieces and the holes are listed for cutting and drilling" with test_tabs {
+  play(() => {
+    // Across: 97, five tiles from 100, and 185. Up: 57, three tiles from 60, and 231.
+    job = tiled_job(Grid { ..square, start_x: 100, start_y: 60 })
+    _ = (add_pipe(job), add_pipe(job, Pipe { ..cold_feed, kind: :hot, x: 401 }))
+    _ = add_fitting(job, Fitting { ..shelf, x: 10 })
+    tab = job.open_as(job.tom)
+    expect tab.texts(css(".cut-list tbody tr")) == [
+      "Whole tile 300 300 15",
+      "Cut piece 300 231 5",
+      "Cut piece 185 300 3",
+      "Cut piece 185 231 1",
+      "Cut piece 97 300 3",
+      "Cut piece 97 231 1",
+      "Cut piece 300 57 5",
+      "Cut piece 185 57 1",
+      "Cut piece 97 57 1",
+    ]
+
+    expect tab.texts(css(".drill-list tbody tr")) == [
+      "Cold water Row 3, piece 3 20 47 87",
+      "Hot water In a joint 20",
+      "Shelf, left screw Row 4, piece 1 6 50 99",
+      "Shelf, right screw Row 4, piece 3 6 67 99",
+    ]
+  })
+}
+
+test "the tiles to buy are added up by size, whichever way they're laid" with test_tabs {
+  play(() => {
+    // The first wall has 6 whole and 6 cut, and the second has 5 and 7.
+    job = tiled_job(Grid { ..square, tile_width: 600 })
+    for grid in [Grid { ..square, tile_height: 600 }, square] {
+      wall = add_wall(job.hana, job.bathroom)
+      _ = job.tom.send(Server.grids.set(wall, Edit.of(none, some(grid))))
+    }
+
+    _ = add_wall(job.hana, job.bathroom)
+    tab = job.hana.open_tab("/bathrooms/{job.bathroom}")
+    expect tab.texts(css(".order-list tbody tr"))
+      == ["600 × 300 mm 11 13 27", "300 × 300 mm 15 9 27"]
+    expect tab.has_text(css(".order-list"), "It leaves out 1 wall with no grid yet.")
+  })
+}

@@ -6,6 +6,7 @@ import widgets/dialog
 import ../../src/bathrooms { ShownBathroom }
 import ../../src/walls { ShownWall }
 import ./crew_list { CrewList }
+import ./cut_lists { OrderList }
 import ./drawing { Thumbnail }
 import ./flag_list { FlagBadge }
 import ./layout { Field, Shell }
@@ -45,6 +46,7 @@ view BathroomScreen(id: Text) at "/bathrooms/{id}" in Shell {
     <ul class="walls cards">
       for wall in @walls { <WallCard bathroom_id={id} wall={wall}/> }
     </ul>
+    <OrderList plans={@walls.map(wall => wall.plan)}/>
     <CrewList bathroom={@bathroom}/>
   </main>
   if @is_adding {

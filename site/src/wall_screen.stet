@@ -40,6 +40,9 @@ view WallHeader(bathroom: ShownBathroom, wall: ShownWall) {
   <header>
     <hgroup><h1>{wall.name}</h1> <p>{wall.plan.area.describe()}</p></hgroup>
     <StartedBadge wall={wall}/>
+    <button class="ghost wide-only" on.click={Window.print()}>
+      <Icon name={icons.printer}/>"Print"
+    </button>
     if bathroom.role.may(:manage) {
       <button class="ghost" on.click={@is_editing = true}>"Edit wall"</button>
     }

@@ -3,6 +3,7 @@ import widgets/tabs
 import ../../share/grid { Grid }
 import ../../share/roles { Role }
 import ../../src/walls { ShownWall }
+import ./cut_lists { CutList, DrillList }
 import ./drawing { Drawing }
 import ./fittings_panel { FittingsPanel }
 import ./flag_list { FlagsCard }
@@ -15,6 +16,7 @@ import ./sums { Sums }
 pub view Workbench(wall: ShownWall, role: Role, usual_grid: Grid?) {
   live sketched = sketch(wall, role)
   live plan = @sketched.plan
+  live holes = @plan.holes()
   live laid = @plan.tiling()
 
   <div class="workbench">
@@ -39,7 +41,11 @@ pub view Workbench(wall: ShownWall, role: Role, usual_grid: Grid?) {
       <HistoryCard wall_id={wall.id}/>
     </aside>
     <div class="figures stack">
-      if @laid is some(tiling) { <Sums laid={tiling}/> }
+      if @laid is some(tiling) {
+        <Sums laid={tiling}/>
+        <CutList laid={tiling}/>
+        if not @holes.is_empty() { <DrillList laid={tiling} holes={@holes}/> }
+      }
     </div>
   </div>
 }

@@ -1,0 +1,115 @@
+// The tables that the tiler works from, and the one that the homeowner buys from.
+import fields
+import extra/data_table
+import ../../share/plan { NamedHole, Plan }
+import ../../share/takeoff
+import ../../share/tiling { Tiling }
+
+// A wall has at most 200 holes. They're all on one page, so that they're all printed.
+const one_page = data_table.Query { page_size: 200 }
+
+data PieceRow { kind: Text, width: Int, height: Int, count: Int }
+PieceRow is fields.Fields
+
+pub view CutList(laid: Tiling) {
+  live rows = takeoff.batches(laid).map(batch => PieceRow {
+    kind: if batch.is_whole { "Whole tile" } else { "Cut piece" },
+    width: batch.width,
+    height: batch.height,
+    count: batch.count,
+  })
+
+  live columns = [
+    data_table.column("kind", "Piece"),
+    data_table.column("width", "Width (mm)"),
+    data_table.column("height", "Height (mm)"),
+    data_table.column("count", "How many"),
+  ]
+  live table = data_table.table(@rows, row => "{row.width} {row.height}", @columns)
+
+  <section class="cut-list">
+    <h2>"Pieces"</h2>
+    <data_table.Table table={@table} label="Pieces" cards={false}/>
+  </section>
+}
+
+data HoleRow {
+  position: Int,
+  name: Text,
+  diameter: Int,
+  place: Text,
+  from_left: Int?,
+  from_bottom: Int?,
+}
+
+HoleRow is fields.Fields
+
+fn HoleRow.new(laid: Tiling, position: Int, named: NamedHole) -> HoleRow {
+  mark = takeoff.mark(laid, named.hole)
+  HoleRow {
+    position,
+    name: named.name,
+    diameter: named.hole.diameter,
+    place: mark.map(it => "Row {it.row}, piece {it.piece}") else "In a joint",
+    from_left: mark?.from_left,
+    from_bottom: mark?.from_bottom,
+  }
+}
+
+pub view DrillList(laid: Tiling, holes: List<NamedHole>) {
+  live rows = List.filled_by(holes.size, i => HoleRow(laid, i, holes[i]))
+  live columns = [
+    data_table.column("name", "Hole"),
+    data_table.column("place", "Where"),
+    data_table.column("diameter", "Ø"),
+    data_table.column("from_left", "From left"),
+    data_table.column("from_bottom", "From bottom"),
+  ]
+
+  var query = one_page
+  live table =
+    data_table.table(@rows, row => "{row.position}", @columns, @query, on.query: @query = value)
+
+  <section class="drill-list">
+    <h2>"Holes to drill"</h2>
+    <p class="muted">
+      "Rows count from the floor, and pieces from the left. Each center is measured on its own piece, in millimeters."
+    </p>
+    <data_table.Table table={@table} label="Holes to drill"/>
+  </section>
+}
+
+data OrderRow { size: Text, whole: Int, cut: Int, to_buy: Int }
+OrderRow is fields.Fields
+
+pub view OrderList(plans: List<Plan>) {
+  live rows = takeoff.orders(plans).map(order => OrderRow {
+    size: "{order.long_side} × {order.short_side} mm",
+    whole: order.whole,
+    cut: order.cut,
+    to_buy: order.with_spares(),
+  })
+
+  live columns = [
+    data_table.column("size", "Tile"),
+    data_table.column("whole", "Whole"),
+    data_table.column("cut", "Cut"),
+    data_table.column("to_buy", "To buy"),
+  ]
+  var query = one_page
+  live table = data_table.table(@rows, row => row.size, @columns, @query, on.query: @query = value)
+  live left_out = plans.count(plan => plan.grid is none)
+
+  if not @rows.is_empty() {
+    <section class="order-list">
+      <h2>"Tiles to buy"</h2>
+      <p class="muted">
+        "That's a tile for each piece, and a tenth more for spares."
+        if @left_out > 0 {
+          " It leaves out {@left_out.with_noun("wall", "walls")} with no grid yet."
+        }
+      </p>
+      <data_table.Table table={@table} label="Tiles to buy" cards={false}/>
+    </section>
+  }
+}
