@@ -8,9 +8,10 @@ import ./account { joined }
 import ./crew { address_of, hired, seen_place }
 import ./fittings { add_fitting, shelf }
 import ./grids { setting, square }
+import ./history
 import ./main { play }
 import ./pipes { add_pipe, cold_feed }
-import ./walls { Job, Measurements, add_wall, usual_area }
+import ./walls { Job, Measurements, add_wall, new_job, usual_area }
 import ./bathrooms
 
 // This finds each export by itself, and fails if one lets a user see or change what's another's.
@@ -36,6 +37,18 @@ test "only the homeowner can tell which address has been invited" with scenarios
       () => hana.post_call(Server.crew.invite(bathroom, :tiler, address_of("Tom"))),
       () => hana.post_call(Server.crew.invite(bathroom, :tiler, address_of("Tim"))),
     )
+  })
+}
+
+test "a stranger can't tell what's planned for a wall, or what's been said about it"
+    with scenarios {
+  set_time_limit(5m)
+  two_worlds.run(play, worlds => {
+    (job, stranger) = (new_job(), joined("Mal"))
+    _ = worlds.secretly(owner: job.pat, outsiders: [stranger, anonymous()], () => {
+      _ = add_pipe(job)
+      job.pat.post_call(Server.history.add_note(job.wall, "The key is under the mat."))
+    })
   })
 }
 
