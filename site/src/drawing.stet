@@ -72,12 +72,20 @@ view StartMark(frame: Frame, at: Point) {
 pub view Thumbnail(plan: Plan) {
   live area = plan.area
 
+  // At this size, thousands of tiles would be slow to draw and too small to see.
+  live is_mosaic = plan.grid is some(grid)
+    and @area.width * @area.height > 3_000 * grid.tile_width * grid.tile_height
+
   <svg
     class="thumbnail"
     viewBox="0 {-@area.height} {@area.width} {@area.height}"
     aria-hidden="true"
   >
-    <Tiles area={@area} laid={plan.tiling()}/>
+    if @is_mosaic {
+      <rect class="tiles" y={-@area.height} width={@area.width} height={@area.height}/>
+    } else {
+      <Tiles area={@area} laid={plan.tiling()}/>
+    }
     for id, fitting in plan.fittings key id {
       <FittingShape frame={Frame(@area)} fitting={fitting}/>
     }

@@ -1,0 +1,100 @@
+#!/usr/bin/env python3
+"""Starts the built server with no data, and gives it the largest bathroom that it
+accepts: 30 walls of 10 by 10 m, in the smallest tiles, one of which has every hole that it can."""
+import http.cookiejar
+import json
+import os
+import re
+import subprocess
+import time
+import urllib.error
+import urllib.request
+import uuid
+
+URL = os.environ["URL"]
+SECONDS_ALLOWED = 10
+
+
+class Person:
+    def __init__(self, name):
+        self.email = f"{name}@example.com"
+        cookies = urllib.request.HTTPCookieProcessor(http.cookiejar.CookieJar())
+        self.browser = urllib.request.build_opener(cookies)
+        details = dict(name=name, email=self.email, password="a-long-password")
+        self.call("account/join", **details, code=None)
+        self.call("account/join", **details, code=wait_for(lambda: mailed_code(self.email)))
+
+    def fetch(self, path, body=None):
+        headers = {"Content-Type": "application/json", "Idempotency-Key": str(uuid.uuid4())}
+        request = urllib.request.Request(URL + path, body, headers if body else {})
+        return self.browser.open(request, timeout=SECONDS_ALLOWED).read()
+
+    def call(self, export, **arguments):
+        return json.loads(self.fetch(f"/_calls/{export}", json.dumps(arguments).encode()) or "null")
+
+
+def wait_for(find):
+    for _ in range(200):
+        if found := find():
+            return found
+        time.sleep(0.1)
+    raise TimeoutError(open("server.log").read())
+
+
+def is_serving():
+    try:
+        return urllib.request.urlopen(URL + "/healthz").status == 200
+    except urllib.error.URLError:
+        return False
+
+
+def mailed_code(email):
+    """With SMTP=log, the server prints each mail."""
+    found = re.search(rf'to "{email}": .*\n.*mail: +(\S+)\n', open("server.log").read())
+    return found and found[1]
+
+
+def timed(what, work):
+    start = time.monotonic()
+    result = work()
+    print(f"{what}: {time.monotonic() - start:.2f} s")
+    return result
+
+
+def plan_largest_bathroom():
+    hana, pat, tom = Person("hana"), Person("pat"), Person("tom")
+    bathroom = hana.call("bathrooms/add", name="Baths")
+    for person, trade in [(pat, "plumber"), (tom, "tiler")]:
+        hana.call("crew/invite", bathroom_id=bathroom, trade=trade, email=person.email)
+        person.call("crew/accept", bathroom_id=bathroom, trade=trade)
+
+    size = dict(name="Wall", area=dict(width=10_000, height=10_000))
+    grid = dict(tile_width=50, tile_height=50, joint=0, pattern="brick")
+    for _ in range(30):
+        wall = hana.call("walls/add", bathroom_id=bathroom, measurements=size)
+        tom.call("grids/set", wall_id=wall, change=dict(was=None, now=grid))
+
+    for at in range(100, 8_100, 200):
+        pat.call("pipes/add", wall_id=wall, pipe=dict(kind="cold", x=at, y=at, diameter=25))
+        mirror = dict(kind="mirror", x=at, y=100, width=600, height=800, screws="four")
+        hana.call("fittings/add", wall_id=wall, fitting=mirror)
+
+    walls = timed("listing", lambda: tom.call("walls/list", bathroom_id=bathroom))
+    assert len(walls) == 30 and len(walls[-1]["plan"]["fittings"]) == 40
+
+    overview = timed("bathroom's screen", lambda: tom.fetch(f"/bathrooms/{bathroom}"))
+    assert b"1323300" in overview.replace(b",", b""), "30 walls of 40,100 pieces, and a tenth more"
+
+    # This one is too large for the server to draw, so it has to be left to the browser in good time.
+    timed("wall's screen", lambda: tom.fetch(f"/bathrooms/{bathroom}/walls/{wall}"))
+
+
+settings = {**os.environ, "SMTP": "log"}
+with open("server.log", "w") as log:
+    server = subprocess.Popen([os.environ["PROGRAM"]], stdout=log, stderr=log, env=settings)
+try:
+    wait_for(is_serving)
+    plan_largest_bathroom()
+finally:
+    server.terminate()
+    server.wait()
