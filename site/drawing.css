@@ -15,6 +15,8 @@
 .drawing text { font-size: var(--lettering); font-variant-numeric: tabular-nums; text-anchor: middle; dominant-baseline: central; fill: var(--foreground) }
 :is(.drawing, .thumbnail) * { vector-effect: non-scaling-stroke }
 .thumbnail { display: block; width: 100%; height: 13rem }
+.thumbnail.blank { display: grid; place-items: center; border: 1px dashed var(--border); border-radius: var(--radius); background: var(--muted) }
+.example .thumbnail { height: auto }
 @media screen and (max-width: 40rem) {
   .drawing { --lettering: calc(var(--unit) * 1.7); margin-bottom: 2.5rem }
 }
@@ -47,9 +49,8 @@
 .fitting .screw { fill: currentColor }
 .thumbnail text { display: none }
 
-.pin { pointer-events: none }
-.pin :is(path, .alarm) { fill: none; stroke: var(--flag); stroke-width: 2px }
-.pin path { stroke-width: 1px }
+.pin, .alarm { pointer-events: none }
+.pin path, .alarm { fill: none; stroke: var(--flag); stroke-width: 2px }
 .pin .head { r: calc(var(--lettering) * .8); fill: var(--flag) }
 .drawing .pin text { font-weight: 700; fill: var(--card) }
 

@@ -13,6 +13,8 @@
 fieldset[name=code] { display: contents }
 
 .welcome { display: grid; grid-template-columns: repeat(auto-fit, minmax(min(20rem, 100%), 1fr)); gap: 3rem; align-items: center; max-width: 64rem; min-height: 100dvh; margin-inline: auto; padding: 2rem 1.25rem }
+.welcome h1 { font-size: 2.4rem }
+.example { --gap: .6rem; margin-top: .75rem }
 .account { display: flex; gap: .5rem; align-items: center; color: inherit; text-decoration: none }
 .cards { display: grid; grid-template-columns: repeat(auto-fill, minmax(min(19rem, 100%), 1fr)); gap: 1rem; padding: 0; list-style: none }
 
@@ -24,6 +26,8 @@ fieldset[name=code] { display: contents }
 .link-card :is(h2, h3) a { color: inherit; text-decoration: none }
 .link-card :is(h2, h3) a::after { content: ""; position: absolute; inset: 0 }
 .inline-form { display: flex; flex-flow: row wrap; gap: .75rem; align-items: end }
+.inline-form > button { align-self: end }
+.cards:empty { display: none }
 .inline-form > div { flex: 0 1 22rem }
 .invitation { border-color: var(--primary) }
 

@@ -1,12 +1,15 @@
 // Bathrooms. Whoever adds one is its homeowner.
 import calls { Edit, Seen }
 import server/backend { Tx, User }
+import ../share/flags
 import ../share/names { Name }
+import ../share/plan { Plan }
 import ../share/roles { Role, Trade }
 import ./access
 import ./account
 import ./crew { Place }
 import ./state { Bathroom, State }
+import ./walls
 
 // `role` is the part of the person who is looking.
 pub data ShownBathroom { key id: Text, name: Name, role: Role, homeowner: Text, crew: List<Place> }
@@ -22,8 +25,27 @@ fn shown(db: State, user: User, id: Str) -> ShownBathroom {
   }
 }
 
-export query list(user: User, db: State) -> List<ShownBathroom> {
-  access.bathroom_ids(db, user).reversed().map(id => shown(db, user, id))
+// `cover` is its first wall.
+pub data ListedBathroom {
+  bathroom: ShownBathroom,
+  cover: Plan?,
+  walls: Int,
+  started: Int,
+  flags: Int,
+}
+
+// The newest come first.
+export query list(user: User, db: State) -> List<ListedBathroom> {
+  access.bathroom_ids(db, user).reversed().map(id => {
+    its_walls = walls.of_bathroom(db, user, id)
+    ListedBathroom {
+      bathroom: shown(db, user, id),
+      cover: its_walls.first()?.plan,
+      walls: its_walls.size,
+      started: its_walls.count(wall => wall.started_at is not none),
+      flags: its_walls.sum(wall => flags.of_plan(wall.plan).size),
+    }
+  })
 }
 
 export query get(user: User, db: State, id: Text) -> ShownBathroom { shown(db, user, id) }

@@ -2,7 +2,9 @@ import test_tabs { css, open_tab }
 import server/scenarios
 import ./account { join_by_form, joined }
 import ./crew { Team, new_team }
+import ./grids { flagged_job, starting }
 import ./main { play }
+import ./walls { add_wall }
 
 with scenarios
 
@@ -46,5 +48,26 @@ test "the homeowner renames a bathroom and removes it, and nobody else can" with
     tab.click("Remove bathroom")
     tab.click("Remove")
     expect tab.address() == "/" and pat.send(Server.bathrooms.list()).is_empty()
+  })
+}
+
+test "the first screen counts each bathroom's walls and flags" with test_tabs {
+  play(() => {
+    job = flagged_job()
+    job.tom.send(starting(job))
+    _ = (add_wall(job.hana, job.bathroom), job.tom.send(Server.bathrooms.add("Tom's own")))
+    expect job.tom.open_tab("/").texts(css(".bathrooms :is(h2, p, .badge)")) == [
+      "Tom's own", "Your own", "0 walls", "Upstairs", "Tiler for Hana", "2 walls", "1 started",
+      "1 flag",
+    ]
+  })
+}
+
+test "a visitor can try a shift on the example" with test_tabs {
+  play(() => {
+    tab = open_tab("/")
+    expect tab.is_visible("4 flags") and tab.count(css(".alarm")) == 3
+    tab.click("Shift the grid 40 mm left")
+    expect tab.is_visible("All clear") and tab.count(css(".alarm")) == 0
   })
 }

@@ -44,9 +44,13 @@ fn check_fit(plan: Plan) {
 
 fn describe_size(area: Area) -> Text { "measured the wall as {area.describe()}" }
 
-export query list(user: User, db: State, bathroom_id: Text) -> List<ShownWall> {
+pub fn of_bathroom(db: State, user: User, bathroom_id: Str) -> List<ShownWall> {
   access.wall_ids(db, access.member(db, user, bathroom_id, :look))
     .map(id => shown(access.wall(db, user, id, :look)))
+}
+
+export query list(user: User, db: State, bathroom_id: Text) -> List<ShownWall> {
+  of_bathroom(db, user, bathroom_id)
 }
 
 export mutation add(

@@ -72,7 +72,7 @@ view PlaceCard(bathroom_id: Text, place: Place, may_manage: Bool) {
         :nobody => <InviteForm bathroom_id={bathroom_id} trade={place.trade}/>
         :invited(address) => {
           <p>
-            "Send them this site's address. The invitation is waiting for them to sign in as {address else ""}."
+            "No email is sent, so tell them this site's address. They'll find the invitation when they sign in as {address else ""}."
           </p>
           <button class="small" on.click={await Server.crew.dismiss(bathroom_id, @decision.seen)}>
             "Withdraw the {place.trade.name}'s invitation"

@@ -1,9 +1,10 @@
 // The drawing of a wall, to scale.
 import extra/zoomable { Zoomable }
+import ../../share/flags
 import ../../share/plan { Part, Plan, Point }
 import ./dragging { dragging }
 import ./fixtures { FittingShape, PipeShape }
-import ./flag_pins { FlagPins }
+import ./flag_pins { FlagPins, HoleAlarms }
 import ./frame { Frame }
 import ./sketch { sketch }
 import ./tiles { Measurements, Tiles }
@@ -43,6 +44,7 @@ pub view Drawing(name: Str, sketch: sketch) {
           <PipeShape frame={@frame} pipe={pipe}/>
         </Movable>
       }
+      <HoleAlarms frame={@frame} found={sketch.flags}/>
       if @laid is some(tiling) {
         <FlagPins frame={@frame} laid={tiling} holes={@plan.holes()} found={sketch.flags}/>
       }
@@ -90,5 +92,6 @@ pub view Thumbnail(plan: Plan) {
       <FittingShape frame={Frame(@area)} fitting={fitting}/>
     }
     for id, pipe in plan.pipes key id { <PipeShape frame={Frame(@area)} pipe={pipe}/> }
+    <HoleAlarms frame={Frame(@area)} found={flags.of_plan(plan)}/>
   </svg>
 }

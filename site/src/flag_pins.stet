@@ -5,19 +5,29 @@ import ../../share/tiling { Tiling }
 import ./frame { Frame }
 
 // `spot` is the point that a flag is about, and `head` is where its number is drawn.
-data Pin { spot: Point, head: Point, ring: Int }
+data Pin { spot: Point, head: Point }
 
 pub view FlagPins(frame: Frame, laid: Tiling, holes: List<NamedHole>, found: List<Flag>) {
   for i, pin in pins(frame, laid, holes, found) key i {
     (dx, dy) = (pin.head.x - pin.spot.x, pin.spot.y - pin.head.y)
     <g class="pin" transform="translate({pin.spot.x} {-pin.spot.y})">
-      <circle class="alarm" r={pin.ring}/>
       <path d="M0 0L{dx} {dy}"/>
       <circle class="head" cx={dx} cy={dy}/>
       <text x={dx} y={dy}>"{i + 1}"</text>
     </g>
   }
 }
+
+// A ring around each hole that's flagged.
+pub view HoleAlarms(frame: Frame, found: List<Flag>) {
+  for i, flag in found key i {
+    if flag is :tight(_, named, _) {
+      <circle class="alarm" cx={named.hole.x} cy={-named.hole.y} r={alarm_radius(frame, named)}/>
+    }
+  }
+}
+
+fn alarm_radius(frame: Frame, named: NamedHole) -> Int { named.hole.radius() + frame.unit * 2 / 3 }
 
 // In tenths, around the compass.
 const directions: List<(Int, Int)> = [
@@ -30,14 +40,14 @@ fn pins(frame: Frame, laid: Tiling, holes: [NamedHole], found: [Flag]) -> List<P
   var placed = List<Pin>()
   for flag in found {
     spot = spot_of(laid, flag)
-    ring = if flag is :tight(_, named, _) { named.hole.radius() + frame.unit * 2 / 3 } else { 0 }
+    ring = if flag is :tight(_, named, _) { alarm_radius(frame, named) } else { 0 }
     reach = ring + frame.unit * 2
     choices =
       directions.map(((x, y)) => Point { x: spot.x + reach * x / 10, y: spot.y + reach * y / 10 })
     others = taken.filter(other => other != spot)
     head = choices.min_by(choice => crowding(frame, choice, others)) else panic("there are eight")
     taken.push(head)
-    placed.push(Pin { spot, head, ring })
+    placed.push(Pin { spot, head })
   }
 
   placed

@@ -1,7 +1,8 @@
 // The first screen: someone's invitations, and the bathrooms that they have a part in.
 import router
-import ../../src/bathrooms { ShownBathroom }
+import ../../src/bathrooms { ListedBathroom }
 import ../../src/crew { Invitation }
+import ./drawing { Thumbnail }
 import ./layout { Field, Shell }
 
 view HomeScreen() at "/" in Shell {
@@ -20,7 +21,7 @@ view HomeScreen() at "/" in Shell {
       </p>
     }
     <ul class="bathrooms cards">
-      for bathroom in @mine { <BathroomCard bathroom={bathroom}/> }
+      for listed in @mine key listed.bathroom.id { <BathroomCard listed={listed}/> }
     </ul>
     <section>
       <h2>"Plan a bathroom of your own"</h2>
@@ -66,15 +67,31 @@ view InvitationCard(invitation: Invitation) {
   </div>
 }
 
-view BathroomCard(bathroom: ShownBathroom) {
+view BathroomCard(listed: ListedBathroom) {
+  live bathroom = listed.bathroom
+
   <li class="card link-card">
-    <h2><a href="/bathrooms/{bathroom.id}">{bathroom.name}</a></h2>
+    if listed.cover is some(plan) {
+      <Thumbnail plan={plan}/>
+    } else {
+      <div class="thumbnail blank muted">"No walls measured yet"</div>
+    }
+    <h2><a href="/bathrooms/{@bathroom.id}">{@bathroom.name}</a></h2>
     <p class="muted">
-      if bathroom.role is :homeowner {
+      if @bathroom.role is :homeowner {
         "Your own"
       } else {
-        "{bathroom.role.title()} for {bathroom.homeowner}"
+        "{@bathroom.role.title()} for {@bathroom.homeowner}"
       }
     </p>
+    <div class="row">
+      <span class="badge">{listed.walls.with_noun("wall", "walls")}</span>
+      if listed.started > 0 {
+        <span class="badge primary">"{listed.started} started"</span>
+      }
+      if listed.flags > 0 {
+        <span class="badge danger">{listed.flags.with_noun("flag", "flags")}</span>
+      }
+    </div>
   </li>
 }
