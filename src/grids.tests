@@ -339,3 +339,14 @@ test "the tiles to buy are added up by size, whichever way they're laid" with te
     expect tab.has_text(css(".order-list"), "It leaves out 1 wall with no grid yet.")
   })
 }
+
+test "no nudge is offered for a grid that's only being previewed" with test_tabs {
+  play(() => {
+    job = flagged_job()
+    _ = add_pipe(job, Pipe { ..cold_feed, kind: :hot, y: 580 })
+    tab = job.open_as(job.pat)
+    expect tab.count(css(".nudge")) == 2
+    tab.click("Preview the sideways shift")
+    expect tab.count(css(".flags li")) == 1 and tab.count(css(".nudge")) == 0
+  })
+}

@@ -74,12 +74,13 @@ view ShiftButtons(wall: ShownWall, axis: Axis, by: Shift, may_shift: Bool, sketc
   </div>
 }
 
+// A nudge is for the grid where it is, so none is offered while a shift is previewed.
 pub view Nudge(part: Part, sketch: sketch) {
   live place = nudges.clear_place(sketch.plan, part)
 
-  if @place is some(to) and sketch.plan.place_of(part) is some(from) {
+  if sketch.previewed is none and @place is some(to) and sketch.plan.place_of(part) is some(from) {
     <small class="nudge muted">
-      "Moving it {shifts.describe_move(from, to)} would clear it. "
+      "Moving {if part is :pipe(_) { "it" } else { "the fitting" }} {shifts.describe_move(from, to)} would clear it. "
       if sketch.may_move(part) {
         <button
           class="link"
