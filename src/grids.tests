@@ -110,6 +110,20 @@ test "the drawing has each tile and cut piece where it falls" with test_tabs {
   })
 }
 
+test "the tiler drags the tiles while the grid's form is open" with test_tabs {
+  play(() => {
+    job = tiled_job()
+    tab = job.open_as(job.tom)
+    tab.click("Change the grid")
+    drag(tab, (900, 600), (1_000, 550))
+    expect tab.attribute(css(".start-mark"), "transform") == "translate(100 50)"
+    tab.click("Save grid")
+    expect job.saved().plan.grid == Grid { ..square, start_x: 100, start_y: -50 }
+  })
+}
+
+// ## Flags and suggestions
+
 test "slivers and tight holes are listed, drawn and counted" with test_tabs {
   play(() => {
     // Tiles begin at 20, 323, 626 and 929 across, and at 0, 303 and 606 up.
@@ -203,6 +217,19 @@ test "the page says so if no shift will do" with test_tabs {
   })
 }
 
+test "no nudge is offered for a grid that's only being previewed" with test_tabs {
+  play(() => {
+    job = flagged_job()
+    _ = add_pipe(job, Pipe { ..cold_feed, kind: :hot, y: 580 })
+    tab = job.open_as(job.pat)
+    expect tab.count(css(".nudge")) == 2
+    tab.click("Preview the sideways shift")
+    expect tab.count(css(".flags li")) == 1 and tab.count(css(".nudge")) == 0
+  })
+}
+
+// ## Starting a wall
+
 pub fn starting(job: Job) -> calls.ExportCall<()> {
   Server.grids.mark_started(Seen.of(job.saved()))
 }
@@ -219,6 +246,16 @@ test "the tiler is warned of flags, starts the wall, and has no more buttons for
     for button in ["Mark as started", "Change the grid", "Shift 13 mm left"] {
       expect not tab.is_visible(button)
     }
+  })
+}
+
+test "a wall isn't started while the drawing shows a grid that isn't saved" with test_tabs {
+  play(() => {
+    job = flagged_job()
+    tab = job.open_as(job.tom)
+    tab.click("Preview the sideways shift")
+    tab.click("Mark as started")
+    expect tab.has_text(css(".toasts"), "isn't saved") and not tab.is_visible("Start tiling")
   })
 }
 
@@ -266,18 +303,6 @@ test "only the tiler starts a wall, and only one that has a grid" with test_tabs
   })
 }
 
-test "the tiler drags the tiles while the grid's form is open" with test_tabs {
-  play(() => {
-    job = tiled_job()
-    tab = job.open_as(job.tom)
-    tab.click("Change the grid")
-    drag(tab, (900, 600), (1_000, 550))
-    expect tab.attribute(css(".start-mark"), "transform") == "translate(100 50)"
-    tab.click("Save grid")
-    expect job.saved().plan.grid == Grid { ..square, start_x: 100, start_y: -50 }
-  })
-}
-
 test "on a started wall, everyone sees how to move an outlet clear, and the plumber does it"
     with test_tabs {
   play(() => {
@@ -294,6 +319,8 @@ test "on a started wall, everyone sees how to move an outlet clear, and the plum
     expect tab.is_visible("All clear")
   })
 }
+
+// ## Cutting and buying
 
 test "the pieces and the holes are listed for cutting and drilling" with test_tabs {
   play(() => {
@@ -337,16 +364,5 @@ test "the tiles to buy are added up by size, whichever way they're laid" with te
     expect tab.texts(css(".order-list tbody tr"))
       == ["600 × 300 mm 11 13 27", "300 × 300 mm 15 9 27"]
     expect tab.has_text(css(".order-list"), "It leaves out 1 wall with no grid yet.")
-  })
-}
-
-test "no nudge is offered for a grid that's only being previewed" with test_tabs {
-  play(() => {
-    job = flagged_job()
-    _ = add_pipe(job, Pipe { ..cold_feed, kind: :hot, y: 580 })
-    tab = job.open_as(job.pat)
-    expect tab.count(css(".nudge")) == 2
-    tab.click("Preview the sideways shift")
-    expect tab.count(css(".flags li")) == 1 and tab.count(css(".nudge")) == 0
   })
 }

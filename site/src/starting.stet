@@ -3,6 +3,7 @@ import calls
 import icons { Icon }
 import locale
 import widgets/dialog
+import widgets/toasts
 import ../../share/flags
 import ../../src/grids
 import ../../src/walls { ShownWall }
@@ -13,10 +14,16 @@ pub view StartedBadge(wall: ShownWall) {
   }
 }
 
-pub view StartButton(wall: ShownWall) {
+pub view StartButton(wall: ShownWall, is_unsaved: Bool) {
   live decision = calls.deciding_on(wall)
 
   fn start() {
+    // Otherwise the grid that's fixed wouldn't be the one on the screen.
+    if is_unsaved {
+      toasts.show("The drawing shows a change that isn't saved. Save it or put it back first.")
+      return
+    }
+
     count = flags.of_plan(wall.plan).size
     warning = if count == 0 { "" } else { "It still has {count.with_noun("flag", "flags")}. " }
     detail = "{warning}Once it's started, nobody can shift its grid or change its size. This can't be undone."

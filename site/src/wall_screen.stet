@@ -1,8 +1,10 @@
 // One wall, where all three people do their work.
 import icons { Icon }
+import ../../share/grid { Grid }
 import ../../src/bathrooms { ShownBathroom }
 import ../../src/walls { ShownWall }
 import ./layout { Shell }
+import ./sketch { sketch }
 import ./starting { StartButton, StartedBadge }
 import ./wall_forms { WallEditor }
 import ./workbench { Workbench }
@@ -26,15 +28,21 @@ view WallScreen(bathroom_id: Text, id: Text) at "/bathrooms/{bathroom_id}/walls/
     </nav>
     if @walls.first_where(wall => wall.id == id) is some(wall) {
       <title>"{wall.name}, {@bathroom.name}"</title>
-      <WallHeader bathroom={@bathroom} wall={wall}/>
-      <Workbench key={id} wall={wall} role={@bathroom.role} usual_grid={@usual_grid}/>
+      <OpenWall key={id} bathroom={@bathroom} wall={wall} usual_grid={@usual_grid}/>
     } else {
       <h1>"That wall has been removed."</h1>
     }
   </main>
 }
 
-view WallHeader(bathroom: ShownBathroom, wall: ShownWall) {
+view OpenWall(bathroom: ShownBathroom, wall: ShownWall, usual_grid: Grid?) {
+  live sketched = sketch(wall, bathroom.role)
+
+  <WallHeader bathroom={bathroom} wall={wall} is_unsaved={@sketched.is_unsaved}/>
+  <Workbench wall={wall} role={bathroom.role} usual_grid={usual_grid} sketch={@sketched}/>
+}
+
+view WallHeader(bathroom: ShownBathroom, wall: ShownWall, is_unsaved: Bool) {
   var is_editing = false
 
   <header>
@@ -47,7 +55,7 @@ view WallHeader(bathroom: ShownBathroom, wall: ShownWall) {
       <button class="ghost" on.click={@is_editing = true}>"Edit wall"</button>
     }
     if bathroom.role.may(:tile) and wall.plan.grid is not none and wall.started_at is none {
-      <StartButton wall={wall}/>
+      <StartButton wall={wall} is_unsaved={is_unsaved}/>
     }
   </header>
   if @is_editing {

@@ -13,30 +13,29 @@ import ./pipes_panel { PipesPanel }
 import ./sketch { Panel, sketch }
 import ./sums { Sums }
 
-pub view Workbench(wall: ShownWall, role: Role, usual_grid: Grid?) {
-  live sketched = sketch(wall, role)
-  live plan = @sketched.plan
+pub view Workbench(wall: ShownWall, role: Role, usual_grid: Grid?, sketch: sketch) {
+  live plan = sketch.plan
   live holes = @plan.holes()
   live laid = @plan.tiling()
 
   <div class="workbench">
     <figure class="board">
-      <Drawing name={wall.name} sketch={@sketched}/>
+      <Drawing name={wall.name} sketch={sketch}/>
       <figcaption class="legend">
         <span class="key whole">"Whole tile"</span>
         <span class="key cut">"Cut piece"</span>
         <span class="key thin">"Sliver"</span>
-        if @sketched.is_unsaved {
+        if sketch.is_unsaved {
           <span class="badge warning end">"Preview, not saved"</span>
-        } else if role is not :tiler or @sketched.may_move(:grid) {
+        } else if role is not :tiler or sketch.may_move(:grid) {
           <span class="end hint">{hint(role)}</span>
         }
       </figcaption>
     </figure>
     <aside class="stack">
-      <Panels wall={wall} role={role} usual_grid={usual_grid} sketch={@sketched}/>
+      <Panels wall={wall} role={role} usual_grid={usual_grid} sketch={sketch}/>
       if @laid is not none {
-        <FlagsCard wall={wall} role={role} sketch={@sketched}/>
+        <FlagsCard wall={wall} role={role} sketch={sketch}/>
       }
       <HistoryCard wall_id={wall.id}/>
     </aside>
