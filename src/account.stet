@@ -1,5 +1,4 @@
 // Joining, signing in, and a user's own account.
-import unicode
 import server/backend { Password, Session, User }
 import ./account_mail
 import ./state { database, Person, State }
@@ -23,7 +22,7 @@ export mutation join(
 
   account_mail.check_can_send()
   backend.sign_up_with_code(edit session, email, password, code, database, (draft, user) => {
-    draft.state.people.insert(user.id, Person { name, email: unicode.lower(user.name) })
+    draft.state.people.insert(user.id, Person { name, email: user.name.lower_ascii() })
   })
 }
 

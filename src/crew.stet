@@ -2,7 +2,6 @@
 // can accept.
 import calls { Seen }
 import email { Email }
-import unicode
 import server/backend { User }
 import ../share/roles { Role, Trade }
 import ./access { Member }
@@ -32,7 +31,7 @@ export mutation invite(user: User, edit db: State, bathroom_id: Text, trade: Tra
     fail calls.invalid("Someone has already been invited as the {trade.name}.")
   }
 
-  address = unicode.lower("{email}")
+  address: Text = "{email}"
   if has_part(db, bathroom, address) {
     fail calls.invalid("That person already has a part in this bathroom.", field: "email")
   }

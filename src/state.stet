@@ -11,7 +11,8 @@ import ./rules
 pub type UserName = Text
   where not it.is_blank() and it.char_count() <= 100, "Enter a name of up to 100 characters."
 
-// `email` is confirmed, and in lower case.
+// `email` is confirmed. Only its ASCII letters are put in lower case, since some others would turn
+// into ASCII ones, and so into someone else's address.
 pub data Person { name: UserName, email: Text }
 
 // The place for a plumber or a tiler.
