@@ -161,6 +161,24 @@ test "a sliver's flag says which end and which rows it's in" with test_tabs {
   })
 }
 
+test "in a brick pattern, pins and holes are placed by their own row's joints" with test_tabs {
+  play(() => {
+    // The second row is from 273 to 573 up, and its tiles begin at 18 and 321.
+    job = tiled_job(Grid { ..square, pattern: :brick, start_x: 170, start_y: -30 })
+    _ = add_pipe(job, Pipe { ..cold_feed, x: 340 })
+    tab = job.open_as(job.tom)
+    expect tab.texts(css(".flags p")) == [
+      "15 mm sliver at the left end of rows 2, 4, 6…",
+      "Cold water is 9 mm from a tile's side",
+      "18 mm sliver along the top",
+    ]
+    expect tab.attribute(css(".pin", text: "1"), "transform") == "translate(15 -423)"
+    expect tab.attribute(css(".pin", text: "3"), "transform") == "translate(600 -1182)"
+    expect tab.count(css(".alarm")) == 1 and tab.count(css(".alarm[cx='340'][cy='-450']")) == 1
+    expect tab.texts(css(".drill-list tbody tr")) == ["Cold water Row 2, piece 3 20 19 177"]
+  })
+}
+
 // The outlet's rim is 7 mm from its tile's left side, and that tile begins at 303.
 pub fn flagged_job() -> Job {
   job = tiled_job()
