@@ -12,7 +12,7 @@ pub type Axis = sideways | vertical
 pub type End = near | far
 
 pub type Flag =
-  // `line` is a position in `Tiling.lines`, which has two courses if the pattern is brick.
+  // `line` is a position in `lines`, which has two courses if the pattern is brick.
   | thin(axis: Axis, line: Int, end: End, size: Int)
   // `gap` is from the hole's rim to the tile's edge. It's negative if the hole breaks that edge.
   | tight(axis: Axis, hole: NamedHole, gap: Int)

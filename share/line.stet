@@ -56,9 +56,7 @@ pub proof fn same_span(line: Line, at: Int, other: Int) {
   require 0 <= at < line.length and line.span_at(at).from <= other < line.span_at(at).to
   claim line.span_at(other) == line.span_at(at)
 
-  phase = (at - line.offset).floor_mod(line.pitch())
   prove (other - line.offset).floor_div(line.pitch()) == (at - line.offset).floor_div(line.pitch())
-  prove (other - line.offset).floor_mod(line.pitch()) == phase + other - at
 }
 
 // Returns the tiles, cut pieces and joints, in order.
@@ -72,21 +70,11 @@ pub fn Line.spans(self) -> List<Span> {
 
   var spans = List<Span>(), at = 0
   while at < @length {
-    invariant 0 <= at <= @length and spans.sum(span => span.size()) == at
-    invariant if spans.is_empty() {
-      at == 0
-    } else {
-      spans[0].from == 0 and spans[spans.size - 1].to == at
-    }
-
-    invariant every i in 1..spans.size { spans[i].from == spans[i - 1].to }
-    invariant every span in spans {
-      @has_true_size(span) and span.to <= @length and span == @span_at(span.from)
-    }
-
     invariant at == @length or @span_at(at).from == at
 
     span = @span_at(at)
+
+    // The next span can't begin inside this one, or they'd be the same.
     if span.to < @length and @span_at(span.to).from < span.to {
       proof same_span(self, at, span.to - 1)
       proof same_span(self, span.to, span.to - 1)

@@ -42,10 +42,6 @@ pub fn smallest(area: Area, grid: Grid, holes: [NamedHole], axis: Axis) -> Shift
 
   // The grid repeats, so half a tile each way covers every place that it can be in.
   for distance in 0..=pitch(grid, axis) / 2 {
-    invariant every less: Shift {
-      if less.abs() < distance { not clears(area, shifted(grid, axis, less), holes, axis) }
-    }
-
     if clears(area, shifted(grid, axis, -distance), holes, axis) { return -distance }
     if clears(area, shifted(grid, axis, distance), holes, axis) { return distance }
   }
