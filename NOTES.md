@@ -26,3 +26,21 @@ Each bathroom has one homeowner, and at most one plumber and one tiler.
 6. Nobody joins a bathroom unless its homeowner invited them, and nobody has two parts in one bathroom.
 7. Every outlet and fitting is wholly on its wall.
 8. Nobody's change silently overwrites one that they haven't seen.
+9. A wall's history is never edited, and each entry is in its author's name.
+
+## Other rules
+- Anyone can create an account, and whoever adds a bathroom is its homeowner. Nobody is in charge of the site.
+- An invitation isn't mailed. It waits on the first screen of whoever signs in with that address, until it's answered or withdrawn.
+- A plumber or a tiler can leave, or be removed by the homeowner. Their work stays for the next one.
+- All three can write notes on a wall, before and after it's started.
+- A wall can't be removed while it has outlets, and a bathroom can't while it has walls. A wall's grid, fittings and history go with it.
+- A wall can't be made so small that something would be off it.
+- The starting point is the bottom left corner of any one tile, and may be off the wall. In a brick pattern, the rows above and below its row are moved right by half of a tile and a joint, rounded down.
+- A wall's first grid starts from the last grid in that bathroom's list, with the same rows.
+- A piece or a gap that's exactly at its limit isn't flagged. A whole tile is never a sliver, and nor is part of a joint in a corner.
+- A cut edge counts as a tile's edge. A hole on a joint is flagged. Its sides are measured in the row that its center is in, and an odd diameter's radius is rounded up.
+- Of two shifts that are as small, the one to the left or down is suggested. In a brick pattern, a vertical shift may change the flags on left and right edges.
+- A wall can be started while it has flags, after a warning, but not while the drawing shows something that isn't saved.
+- A screw hole is 6 mm across. Screws are set in equally from a fitting's edges, but are halfway up one that's too shallow for that.
+- Dragging fills in a part's form, to the nearest 5 mm. Nothing changes for the others until that's saved.
+- A wall is 100 to 10,000 mm each way, a tile 50 to 3,200, a joint up to 20, and an outlet's hole 5 to 200. A bathroom has up to 30 walls, and a wall up to 40 outlets and 40 fittings.
