@@ -15,7 +15,7 @@ NOTES.md has the rules and the open questions. share/ has the geometry, which bo
 - **Each person moves only their own part,** whichever mutation is called. The one exception is that a homeowner who removes an unstarted wall removes its grid too.
 - **A started wall** keeps its grid and its size, and can't be unmarked or removed.
 - **Nobody joins a bathroom** unless its homeowner invited their address. Nobody edits a wall's history, or writes in it under another's name.
-- **No problem goes unflagged.** If a wall has no flags, it has no thin piece anywhere, and each hole that was checked has its margin of tile to the left, the right, above and below. Finding a fitting's screw holes is only tested, and so is that nothing is flagged without cause.
+- **No problem goes unflagged.** If a wall has no flags, it has no thin piece anywhere, and each hole that was checked has its margin of tile to the left, the right, above and below. Listing the holes of its outlets and fittings is only tested, and so is that nothing is flagged without cause.
 - **A suggested shift** clears the flags on its axis, and no smaller one does. If no sideways shift is suggested, no starting point would clear them. A sideways shift never brings a flag on a top or bottom edge.
 
 Two rules are checked at every save: that each outlet and fitting is on its wall, and that nobody has two parts in a bathroom. The compiler checks that only src/access.stet and the rules can look inside a saved wall or its history.

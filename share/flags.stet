@@ -82,6 +82,11 @@ fn tight_holes(laid: Tiling, holes: [NamedHole], axis: Axis) -> List<Flag> {
 
 // A wall that has no grid yet has no flags.
 pub fn of_plan(plan: Plan) -> List<Flag> {
+  claim if plan.tiling() is some(tiles) {
+    result.is_empty()
+      == (is_clear(tiles, plan.holes(), :sideways) and is_clear(tiles, plan.holes(), :vertical))
+  }
+
   laid = plan.tiling() else return []
   holes = plan.holes()
   on_axis(laid, holes, :sideways) + on_axis(laid, holes, :vertical)
