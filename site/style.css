@@ -57,8 +57,10 @@ fieldset[name=code] { display: contents }
 .workbench > .figures { grid-area: figures; --gap: 1.75rem }
 .workbench h2 { font-size: 1.05rem }
 .figures section { display: grid; grid-template-columns: minmax(0, 1fr); gap: .75rem }
-@media (max-width: 62rem) {
-  .workbench { grid-template: "drawing" "panels" "figures" / minmax(0, 1fr) }
+@media screen and (max-width: 62rem) {
+  .workbench { display: flex; flex-direction: column; align-items: stretch }
+  .workbench > aside { display: contents }
+  .workbench .history { order: 1 }
 }
 
 .facts, .sums { display: grid; gap: .5rem; margin: 0 }

@@ -21,14 +21,14 @@ pub view CutList(laid: Tiling) {
 
   live columns = [
     data_table.column("kind", "Piece"),
-    data_table.column("width", "Width (mm)"),
-    data_table.column("height", "Height (mm)"),
-    data_table.column("count", "How many"),
+    data_table.column("width", "Width"),
+    data_table.column("height", "Height"),
+    data_table.column("count", "Count"),
   ]
   live table = data_table.table(@rows, row => "{row.width} {row.height}", @columns)
 
   <section class="cut-list">
-    <h2>"Pieces"</h2>
+    <h2>"Pieces, in millimeters"</h2>
     <data_table.Table table={@table} label="Pieces" cards={false}/>
   </section>
 }

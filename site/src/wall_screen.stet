@@ -52,7 +52,7 @@ view WallHeader(bathroom: ShownBathroom, wall: ShownWall, is_unsaved: Bool) {
       <Icon name={icons.printer}/>"Print"
     </button>
     if bathroom.role.may(:manage) {
-      <button class="ghost" on.click={@is_editing = true}>"Edit wall"</button>
+      <button on.click={@is_editing = true}>"Edit wall"</button>
     }
     if bathroom.role.may(:tile) and wall.plan.grid is not none and wall.started_at is none {
       <StartButton wall={wall} is_unsaved={is_unsaved}/>
