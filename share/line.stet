@@ -18,7 +18,18 @@ pub fn Span.size(self) -> Int { @to - @from }
 
 // `start` is where any one of the tiles begins, and may be off the wall.
 pub fn Line.new(length: Length, tile: TileSize, joint: JointWidth, start: Int) -> Line {
+  claim result.has_sizes(length, tile, joint) and result.has_tile_at(start)
+
   Line { length, tile, joint, offset: start.floor_mod(tile + joint) }
+}
+
+pub spec fn Line.has_sizes(self, length: Int, tile: Int, joint: Int) -> Bool {
+  @length == length and @tile == tile and @joint == joint
+}
+
+// Whether one of its tiles begins at `start`, on the wall or off it.
+pub spec fn Line.has_tile_at(self, start: Int) -> Bool {
+  start.floor_mod(@tile + @joint) == @offset
 }
 
 // The distance from the start of one tile to the start of the next.
@@ -48,6 +59,19 @@ pub spec fn Line.has_true_size(self, span: Span) -> Bool {
     :whole => span.size() == @tile
     :cut => span.size() < @tile and is_at_end
     :joint => span.size() == @joint or (span.size() < @joint and is_at_end)
+  }
+}
+
+// A piece is as much of its tile as is on the wall, and a joint follows each tile.
+pub proof fn spans_are_the_tiles(line: Line, start: Int, at: Int) {
+  spec end = start + line.tile
+
+  require line.has_tile_at(start) and start <= at < end + line.joint and 0 <= at < line.length
+
+  spec span = line.span_at(at)
+  claim (span.kind is :joint) == (at >= end)
+  claim if at < end {
+    span.from == max(start, 0) and span.to == min(end, line.length)
   }
 }
 
@@ -85,4 +109,11 @@ pub fn Line.spans(self) -> List<Span> {
   }
 
   spans
+}
+
+// Going on by whole tiles changes which tile a place is in, but not where in that tile.
+pub proof fn whole_steps(at: Int, count: Int, pitch: Int) {
+  require pitch > 0
+  claim (at + count * pitch).floor_div(pitch) == at.floor_div(pitch) + count
+  claim (at + count * pitch).floor_mod(pitch) == at.floor_mod(pitch)
 }

@@ -9,7 +9,17 @@ pub data Tiling { up: Line, even: Line, odd: Line, thinnest_piece: Margin, hole_
   where odd.length == even.length
 
 pub fn Tiling.new(area: Area, grid: Grid) -> Tiling {
+  // The tiles and the limits are the tiler's. All that's proved of flags and shifts rests on this.
   claim result.width() == area.width and result.up.length == area.height
+  claim result.thinnest_piece == grid.thinnest_piece and result.hole_margin == grid.hole_margin
+  claim result.up.has_sizes(area.height, grid.tile_height, grid.joint)
+  claim result.up.has_tile_at(grid.start_y)
+
+  // That's every height that a row or a hole can be at.
+  claim every y in 0..=20_000 {
+    result.course_at(y).has_sizes(area.width, grid.tile_width, grid.joint)
+      and result.course_at(y).has_tile_at(row_start(grid, y))
+  }
 
   up = Line(area.height, grid.tile_height, grid.joint, grid.start_y)
   plain = Line(area.width, grid.tile_width, grid.joint, grid.start_x)
@@ -17,13 +27,32 @@ pub fn Tiling.new(area: Area, grid: Grid) -> Tiling {
   staggered = Line(area.width, grid.tile_width, grid.joint, plain.offset + stagger)
   starts_in_even_row = grid.start_y.floor_div(up.pitch()).floor_mod(2) == 0
   (even, odd) = if starts_in_even_row { (plain, staggered) } else { (staggered, plain) }
+  prove staggered.has_tile_at(grid.start_x + stagger)
+  prove every y in 0..=20_000 {
+    (y - up.offset).floor_div(up.pitch())
+      == (y - grid.start_y).floor_div(up.pitch()) + grid.start_y.floor_div(up.pitch())
+  } by {
+    line.whole_steps(y - grid.start_y, grid.start_y.floor_div(up.pitch()), up.pitch())
+  }
+
   Tiling { up, even, odd, thinnest_piece: grid.thinnest_piece, hole_margin: grid.hole_margin }
+}
+
+// Where a tile begins in the row at this height. In a brick pattern, every other row from the
+// starting point's is moved right by half of a tile and a joint.
+pub spec fn row_start(grid: Grid, y: Int) -> Int {
+  rows_above_start = (y - grid.start_y).floor_div(grid.tile_height + grid.joint)
+  is_moved = grid.pattern is :brick and rows_above_start.floor_mod(2) == 1
+  if is_moved { grid.start_x + (grid.tile_width + grid.joint) / 2 } else { grid.start_x }
 }
 
 pub fn Tiling.width(self) -> Int { @even.length }
 
 // The course at this height. A joint between two rows counts as part of the lower one.
 pub fn Tiling.course_at(self, y: Int) -> Line {
+  require y >= 0
+  claim never panics
+
   row = (y - @up.offset).floor_div(@up.pitch())
   if row.floor_mod(2) == 0 { @even } else { @odd }
 }
