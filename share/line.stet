@@ -14,7 +14,12 @@ pub type SpanKind = whole | cut | joint
 // A tile, a cut piece or a joint. It covers the millimeters from `from` up to `to`.
 pub data Span { kind: SpanKind, from: Int, to: Int } where 0 <= from < to <= 10_000
 
-pub fn Span.size(self) -> Int { @to - @from }
+pub fn Span.size(self) -> Int {
+  // The sums and their claims both call this.
+  claim @from + result == @to
+
+  @to - @from
+}
 
 // `start` is where any one of the tiles begins, and may be off the wall.
 pub fn Line.new(length: Length, tile: TileSize, joint: JointWidth, start: Int) -> Line {

@@ -65,6 +65,10 @@ pub fn Tiling.rows(self) -> List<Row> {
   // Across every wall, the tiles, cut pieces and joints add up exactly to its width.
   claim every row in result { row.spans.sum(span => span.size()) == @width() }
 
+  // No row is left out, and each has its own course.
+  claim result.map(row => row.band) == @up.spans().filter(band => band.kind is not :joint)
+  claim every row in result { row.spans == @course_at(row.band.from).spans() }
+
   var rows = List<Row>()
   for band in @up.spans() {
     if band.kind is not :joint {
@@ -77,6 +81,8 @@ pub fn Tiling.rows(self) -> List<Row> {
 
 // The different courses that the wall has, beginning with the bottom row's.
 pub fn Tiling.courses(self) -> List<Line> {
+  claim every course in result { course.length == @width() }
+
   has_cut_row_at_floor = @up.offset > @up.joint
   (first, second) = if has_cut_row_at_floor { (@odd, @even) } else { (@even, @odd) }
   second_row_from = if has_cut_row_at_floor { @up.offset } else { @up.offset + @up.pitch() }
@@ -95,10 +101,22 @@ pub data Term { kind: SpanKind, size: Int, count: Int }
 pub fn terms(line: Line) -> List<Term> {
   claim result.sum(term => term.count * term.size) == line.length
 
+  // The right total isn't enough. They count just what the line has of each kind and size.
+  claim every kind: SpanKind {
+    every size: Int {
+      in_terms(result, kind, size) == in_spans(line.spans(), kind, size)
+    }
+  }
+
   spans = line.spans()
   var found = List<Term>()
   for done, span in spans {
     invariant found.sum(term => term.count * term.size) == spans[..done].sum(it => it.size())
+    invariant every kind: SpanKind {
+      every size: Int {
+        in_terms(found, kind, size) == in_spans(spans[..done], kind, size)
+      }
+    }
 
     if found.find_where(term => term.kind == span.kind and term.size == span.size()) is some(i) {
       found[i].count += 1
@@ -109,4 +127,12 @@ pub fn terms(line: Line) -> List<Term> {
 
   found.sort_by(term => Int(term.kind))
   found
+}
+
+spec fn in_terms(found: [Term], kind: SpanKind, size: Int) -> Int {
+  found.sum(term => if term.kind == kind and term.size == size { term.count } else { 0 })
+}
+
+spec fn in_spans(spans: [Span], kind: SpanKind, size: Int) -> Int {
+  spans.count(span => span.kind == kind and span.to - span.from == size)
 }
