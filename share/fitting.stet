@@ -45,11 +45,28 @@ pub fn Fitting.title(self) -> Text {
 }
 
 pub fn Fitting.fits(self, area: Area) -> Bool {
+  // A saved wall's check and the mutations both call this, so they'd share a mistake in it.
+  claim result == (@width <= area.width - @x and @height <= area.height - @y)
+
   @x + @width <= area.width and @y + @height <= area.height
 }
 
 // Its screw holes, each with a name. On something shallow, such as a shelf, they're halfway up.
 pub fn Fitting.holes(self) -> List<(Text, Hole)> {
+  claim result.size == @screws.count()
+  claim every screw in result {
+    screw.1.diameter == 6 and @has_screw_at(screw.1.x, screw.1.y)
+  }
+
+  claim every i in 0..result.size {
+    every j in 0..i { result[i].1 != result[j].1 }
+  }
+
+  // No hole shows past the fitting's edge, so none is off a wall that the fitting is on.
+  claim every screw in result {
+    @x + 3 <= screw.1.x <= @x + @width - 3 and @y + 3 <= screw.1.y <= @y + @height - 3
+  }
+
   (left, right) = (@x + @inset, @x + @width - @inset)
   (bottom, top) = (@y + @inset, @y + @height - min(@inset, @height / 2))
   match @screws {
@@ -66,3 +83,25 @@ pub fn Fitting.holes(self) -> List<(Text, Hole)> {
 }
 
 fn screw(name: Str, x: Int, y: Int) -> (Text, Hole) { (name, Hole { x, y, diameter: screw_hole }) }
+
+pub spec fn Screws.count(self) -> Int {
+  match self {
+    :glued => 0
+    :one => 1
+    :two => 2
+    :four => 4
+  }
+}
+
+pub spec fn Fitting.has_screw_at(self, x: Int, y: Int) -> Bool {
+  (to_left, to_right) = (x - @x, @x + @width - x)
+  (to_bottom, to_top) = (y - @y, @y + @height - y)
+  is_at_side = to_left == @inset or to_right == @inset
+  is_at_top = to_top == if 2 * @inset <= @height { @inset } else { @height / 2 }
+  match @screws {
+    :glued => false
+    :one => to_left == @width / 2 and is_at_top
+    :two => is_at_side and is_at_top
+    :four => is_at_side and (to_top == @inset or to_bottom == @inset)
+  }
+}

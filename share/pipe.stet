@@ -18,7 +18,11 @@ pub fn Pipe.title(self) -> Text {
   if @label.is_blank() { @kind.title } else { @label.trim() }
 }
 
-pub fn Pipe.hole(self) -> Hole { Hole { x: @x, y: @y, diameter: @diameter } }
+pub fn Pipe.hole(self) -> Hole {
+  claim result.x == @x and result.y == @y and result.diameter == @diameter
+
+  Hole { x: @x, y: @y, diameter: @diameter }
+}
 
 pub fn Pipe.fits(self, area: Area) -> Bool {
   claim result

@@ -52,6 +52,15 @@ pub data NamedHole { part: Part, name: Text, hole: Hole }
 
 // Every hole that the tiler has to make: the outlets, and then the fittings' screws.
 pub fn Plan.holes(self) -> List<NamedHole> {
+  claim every id, pipe in @pipes { lists(result, :pipe(id), pipe.hole()) }
+  claim every id, fitting in @fittings {
+    every screw in fitting.holes() { lists(result, :fitting(id), screw.1) }
+  }
+
+  // There are no others, and none is listed twice.
+  claim every named in result { @has_hole(named.part, named.hole) }
+  claim result.size == @pipes.size + @fittings.values().sum(fitting => fitting.screws.count())
+
   var found = List<NamedHole>()
   for id, pipe in @pipes {
     found.push(NamedHole { part: :pipe(id), name: pipe.title(), hole: pipe.hole() })
@@ -64,6 +73,20 @@ pub fn Plan.holes(self) -> List<NamedHole> {
   }
 
   found
+}
+
+pub spec fn lists(holes: [NamedHole], part: Part, hole: Hole) -> Bool {
+  any named in holes { named.part == part and named.hole == hole }
+}
+
+// Whether the part is on this wall, and needs this hole.
+pub spec fn Plan.has_hole(self, part: Part, hole: Hole) -> Bool {
+  match part {
+    :grid => false
+    :pipe(id) => @pipes.get(id) is some(pipe) and pipe.hole() == hole
+    :fitting(id) => @fittings.get(id) is some(fitting)
+      and any screw in fitting.holes() { screw.1 == hole }
+  }
 }
 
 // Returns the title of something that isn't wholly on the wall, if there's any.
@@ -83,4 +106,8 @@ pub fn Plan.misfit(self) -> Text? {
   none
 }
 
-pub fn Plan.tiling(self) -> Tiling? { Tiling(@area, try @grid) }
+pub fn Plan.tiling(self) -> Tiling? {
+  claim if @grid is some(grid) { result == Tiling(@area, grid) } else { result is none }
+
+  Tiling(@area, try @grid)
+}
