@@ -2,7 +2,7 @@
 import ./grid { Margin }
 import ./hole { Hole }
 import ./line { Line, Span, same_span }
-import ./plan { NamedHole, Plan }
+import ./plan { NamedHole, Part, Plan }
 import ./tiling { Tiling }
 
 // The way that the grid has to move to clear a flag.
@@ -34,6 +34,8 @@ fn has_thin_piece(line: Line, thinnest: Margin) -> Bool {
 
 // How much tile is left between a hole's rim and the nearer of two opposite edges.
 pub fn gap(laid: Tiling, hole: Hole, axis: Axis) -> Int {
+  claim every margin: Size { (result >= margin) == has_room(laid, hole, axis, margin) }
+
   (line, center) = if axis is :sideways {
     (laid.course_at(hole.y), hole.x)
   } else {
@@ -46,6 +48,23 @@ pub fn gap(laid: Tiling, hole: Hole, axis: Axis) -> Int {
   min(center - span.from, span.to - center) - hole.radius()
 }
 
+// Whether the hole is on one piece, with this much of that piece on both sides of it.
+pub spec fn has_room(laid: Tiling, hole: Hole, axis: Axis, margin: Int) -> Bool {
+  match axis {
+    :sideways => fits_on_a_piece(laid.course_at(hole.y), hole.x, hole.diameter + 2 * margin)
+    :vertical => fits_on_a_piece(laid.up, hole.y, hole.diameter + 2 * margin)
+  }
+}
+
+// Lengths are doubled here, so that half of an odd size is exact.
+spec fn fits_on_a_piece(line: Line, center: Int, size: Int) -> Bool {
+  if not 0 <= center < line.length { return false }
+  piece = line.span_at(center)
+  piece.kind is not :joint
+    and 2 * piece.from <= 2 * center - size
+    and 2 * center + size <= 2 * piece.to
+}
+
 // This stops at the first problem, since a search for a shift asks thousands of times.
 pub fn is_clear(laid: Tiling, holes: [NamedHole], axis: Axis) -> Bool {
   lines(laid, axis).all(line => not has_thin_piece(line, laid.thinnest_piece))
@@ -54,6 +73,9 @@ pub fn is_clear(laid: Tiling, holes: [NamedHole], axis: Axis) -> Bool {
 
 pub fn on_axis(laid: Tiling, holes: [NamedHole], axis: Axis) -> List<Flag> {
   claim result.is_empty() == is_clear(laid, holes, axis)
+  claim every flag: Flag {
+    result.has(flag) == (flag.axis() == axis and is_due(laid, holes, flag))
+  }
 
   thin_pieces(laid, axis) + tight_holes(laid, holes, axis)
 }
@@ -61,6 +83,9 @@ pub fn on_axis(laid: Tiling, holes: [NamedHole], axis: Axis) -> List<Flag> {
 fn thin_pieces(laid: Tiling, axis: Axis) -> List<Flag> {
   claim result.is_empty()
     == lines(laid, axis).all(line => not has_thin_piece(line, laid.thinnest_piece))
+  claim every flag: Flag {
+    result.has(flag) == (flag.axis() == axis and is_due(laid, [], flag))
+  }
 
   var found = List<Flag>()
   for i, line in lines(laid, axis) {
@@ -87,9 +112,44 @@ pub fn of_plan(plan: Plan) -> List<Flag> {
       == (is_clear(tiles, plan.holes(), :sideways) and is_clear(tiles, plan.holes(), :vertical))
   }
 
+  // It lists every flag that's due, and no other.
+  claim every flag: Flag {
+    result.has(flag) == (plan.tiling() is some(tiles) and is_due(tiles, plan.holes(), flag))
+  }
+
   laid = plan.tiling() else return []
   holes = plan.holes()
   on_axis(laid, holes, :sideways) + on_axis(laid, holes, :vertical)
+}
+
+// Whether the wall has the problem that this flag tells of, at that place and of that size.
+pub spec fn is_due(laid: Tiling, holes: [NamedHole], flag: Flag) -> Bool {
+  match flag {
+    :thin(:sideways, i, end, size) => laid.courses().get(i) is some(course)
+      and has_cut(course, end, size)
+      and size < laid.thinnest_piece
+    :thin(:vertical, i, end, size) =>
+      i == 0 and has_cut(laid.up, end, size) and size < laid.thinnest_piece
+    :tight(axis, named, left) => holes.has(named)
+      and not has_room(laid, named.hole, axis, laid.hole_margin)
+      and left == gap(laid, named.hole, axis)
+  }
+}
+
+spec fn has_cut(line: Line, end: End, size: Int) -> Bool {
+  piece = if end is :near { line.span_at(0) } else { line.span_at(line.length - 1) }
+  piece.kind is :cut and piece.to - piece.from == size and end_of(piece) == end
+}
+
+// A piece that reaches both ends counts as the near one.
+spec fn end_of(piece: Span) -> End {
+  if piece.from == 0 { :near } else { :far }
+}
+
+pub spec fn Flag.axis(self) -> Axis {
+  match self {
+    :thin(axis, _, _, _) | :tight(axis, _, _) => axis
+  }
 }
 
 // ## Nothing is missed
@@ -140,4 +200,53 @@ spec fn is_on_same_piece(line: Line, a: Int, b: Int) -> Bool {
     and 0 <= b < line.length
     and line.span_at(a).kind is not :joint
     and line.span_at(a) == line.span_at(b)
+}
+
+// ## Each problem has a flag of its own
+// These start from the plan, and don't rely on `is_due` or on the list of holes.
+
+pub proof fn every_narrow_piece_is_flagged(plan: Plan, laid: Tiling, x: Int, y: Int) {
+  require plan.tiling() == laid and 0 <= x < plan.area.width and 0 <= y < plan.area.height
+  require laid.up.span_at(y).kind is not :joint
+
+  spec course = laid.course_at(y)
+  spec piece = course.span_at(x)
+
+  require plan.grid is some(grid) and piece.kind is :cut and piece.size() < grid.thinnest_piece
+
+  claim laid.courses().find(course) is some(i)
+    and of_plan(plan).has(:thin(:sideways, i, end_of(piece), piece.size()))
+
+  tiling.courses_cover_the_rows(laid, y)
+  same_span(course, x, if piece.from == 0 { 0 } else { course.length - 1 })
+}
+
+pub proof fn every_shallow_row_is_flagged(plan: Plan, laid: Tiling, y: Int) {
+  require plan.tiling() == laid and 0 <= y < plan.area.height
+
+  spec band = laid.up.span_at(y)
+
+  require plan.grid is some(grid) and band.kind is :cut and band.size() < grid.thinnest_piece
+
+  claim of_plan(plan).has(:thin(:vertical, 0, end_of(band), band.size()))
+
+  same_span(laid.up, y, if band.from == 0 { 0 } else { laid.up.length - 1 })
+}
+
+pub proof fn every_tight_hole_is_flagged(plan: Plan, part: Part, hole: Hole, axis: Axis) {
+  require plan.has_hole(part, hole) and plan.holes() returns _
+  require plan.grid is some(grid)
+    and not has_room(Tiling(plan.area, grid), hole, axis, grid.hole_margin)
+
+  claim any flag in of_plan(plan) {
+    flag is :tight(its_axis, named, _)
+      and its_axis == axis
+      and named.part == part
+      and named.hole == hole
+  }
+
+  if plan.tiling() is some(laid)
+      and plan.holes().first_where(it => it.part == part and it.hole == hole) is some(named) {
+    prove of_plan(plan).has(:tight(axis, named, gap(laid, hole, axis)))
+  }
 }

@@ -1,6 +1,8 @@
-import ./grid { Grid }
+import ./fitting { Fitting }
+import ./grid { Grid, Pattern }
 import ./pipe { Pipe }
 import ./plan { Area }
+import ./shifts { Tile, lay, small_wall }
 
 // Joints run at 300 to 303, 603 to 606 and so on, both ways.
 const square = Grid { tile_width: 300, tile_height: 300, joint: 3 }
@@ -52,4 +54,59 @@ test "half a millimeter too close is too close" {
 test "a cut edge is an edge too, and a hole that's off the wall is flagged" {
   expect gaps(980, 450) == [(:sideways, 10)]
   expect gaps(1_000, 450) == [(:sideways, -10)]
+}
+
+test "two outlets in one place, and each screw of a fitting, are flagged once each" {
+  var plan = Plan { area: Area { width: 1_000, height: 1_000 }, grid: square }
+  for id in ["a", "b"] {
+    plan.pipes[id] = Pipe { kind: :cold, x: 320, y: 450, diameter: 20 }
+  }
+
+  plan.fittings["a"] = Fitting {
+    kind: :mirror,
+    x: 250,
+    y: 100,
+    width: 410,
+    height: 500,
+    screws: :four,
+  }
+
+  found = of_plan(plan).map(flag => match flag {
+    :tight(axis, named, left) => "{named.name}: {axis.name} {left}"
+    :thin(_, _, _, size) => "sliver: {size}"
+  })
+
+  expect found == [
+    "Cold water: sideways 7",
+    "Cold water: sideways 7",
+    "Mirror, top left screw: sideways 7",
+    "Mirror, top right screw: sideways 11",
+    "Mirror, bottom left screw: sideways 7",
+    "Mirror, bottom right screw: sideways 11",
+  ]
+}
+
+// The page tells people that a sliver is in rows 1, 3, 5 or in rows 2, 4, 6, by its flag's `line`.
+test "each sliver is listed once, with its rows, as in a model that lays every tile" (
+  sizes: [u8; 9],
+  pattern: Pattern,
+) {
+  (area, grid) = small_wall(sizes, pattern)
+  tiles = lay(area, grid, 0, 0)
+  var rows = List<Tile>(), expected = List<Flag>()
+  for tile in tiles {
+    if rows.last()?.bottom != tile.bottom { rows.push(tile) }
+    course = if pattern is :brick { (rows.size - 1) % 2 } else { 0 }
+    width = tile.right - tile.left
+    flag = Flag.thin(:sideways, course, if tile.left == 0 { :near } else { :far }, width)
+    if width < grid.thinnest_piece and not expected.has(flag) { expected.push(flag) }
+  }
+
+  for row in rows {
+    height = row.top - row.bottom
+    flag = Flag.thin(:vertical, 0, if row.bottom == 0 { :near } else { :far }, height)
+    if height < grid.thinnest_piece { expected.push(flag) }
+  }
+
+  expect of_plan(Plan { area, grid }) == expected
 }

@@ -53,9 +53,9 @@ test "a start at its limit can still be shifted" {
 // ## A slow, plain model
 // This lays every tile as a rectangle, and shares no code with what it checks.
 
-data Tile { left: Int, right: Int, bottom: Int, top: Int }
+pub data Tile { left: Int, right: Int, bottom: Int, top: Int }
 
-fn lay(area: Area, grid: Grid, dx: Int, dy: Int) -> List<Tile> {
+pub fn lay(area: Area, grid: Grid, dx: Int, dy: Int) -> List<Tile> {
   (across, up) = (grid.tile_width + grid.joint, grid.tile_height + grid.joint)
   var tiles = List<Tile>()
   for row in -8..10 {
@@ -91,12 +91,8 @@ fn is_clear_in_model(area: Area, grid: Grid, holes: [NamedHole], axis: Axis, by:
     }))
 }
 
-test "suggestions match a model that lays every tile" (
-  sizes: [u8; 9],
-  pattern: Pattern,
-  axis: Axis,
-  centers: List<(u8, u8)>,
-) {
+// Makes a wall that's small enough for the model out of any nine numbers.
+pub fn small_wall(sizes: [u8; 9], pattern: Pattern) -> (Area, Grid) {
   n = sizes.map(size => Int(size))
   area = Area { width: 100 + n[0], height: 100 + n[1] }
   grid = Grid {
@@ -110,9 +106,20 @@ test "suggestions match a model that lays every tile" (
     hole_margin: n[8] % 12,
   }
 
+  (area, grid)
+}
+
+test "suggestions match a model that lays every tile" (
+  sizes: [u8; 9],
+  pattern: Pattern,
+  axis: Axis,
+  centers: List<(u8, u8)>,
+) {
+  (area, grid) = small_wall(sizes, pattern)
+
   // The holes are above the floor's joint, so that each belongs to a row.
   few = centers[..min(centers.size, 3)].map(((x, y)) => (Int(x) % area.width, 5 + Int(y) % 95))
-  holes = holes_at(few, diameter: 5 + n[0] % 10)
+  holes = holes_at(few, diameter: 5 + Int(sizes[0]) % 10)
   by_size = List.filled_by(140, i => i).flat_map(distance => [-distance, distance])
   expected = by_size.first_where(by => is_clear_in_model(area, grid, holes, axis, by))
   expect smallest(area, grid, holes, axis).map(by => Int(by)) == expected
