@@ -112,6 +112,12 @@ pub fn of_plan(plan: Plan) -> List<Flag> {
       == (is_clear(tiles, plan.holes(), :sideways) and is_clear(tiles, plan.holes(), :vertical))
   }
 
+  claim if plan.tiling() is some(tiles) {
+    every axis: Axis {
+      is_clear(tiles, plan.holes(), axis) == (count_on(result, axis) == 0)
+    }
+  }
+
   // It lists every flag that's due, and no other.
   claim every flag: Flag {
     result.has(flag) == (plan.tiling() is some(tiles) and is_due(tiles, plan.holes(), flag))
@@ -119,7 +125,12 @@ pub fn of_plan(plan: Plan) -> List<Flag> {
 
   laid = plan.tiling() else return []
   holes = plan.holes()
-  on_axis(laid, holes, :sideways) + on_axis(laid, holes, :vertical)
+  (sideways, vertical) = (on_axis(laid, holes, :sideways), on_axis(laid, holes, :vertical))
+  prove every flag in sideways { flag.axis() is :sideways }
+  prove every flag in vertical { flag.axis() is :vertical }
+  prove count_on(sideways, :sideways) == sideways.size and count_on(sideways, :vertical) == 0
+  prove count_on(vertical, :vertical) == vertical.size and count_on(vertical, :sideways) == 0
+  sideways + vertical
 }
 
 // Whether the wall has the problem that this flag tells of, at that place and of that size.
@@ -145,6 +156,8 @@ spec fn has_cut(line: Line, end: End, size: Int) -> Bool {
 spec fn end_of(piece: Span) -> End {
   if piece.from == 0 { :near } else { :far }
 }
+
+pub spec fn count_on(found: [Flag], axis: Axis) -> Int { found.count(flag => flag.axis() == axis) }
 
 pub spec fn Flag.axis(self) -> Axis {
   match self {

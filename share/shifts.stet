@@ -1,6 +1,7 @@
 // The smallest shift of a grid that clears its flags.
-import ./flags { Axis, is_clear }
+import ./flags { Axis, count_on, is_clear }
 import ./grid { Grid, Start }
+import ./line
 import ./plan { Area, NamedHole, Plan, Point }
 import ./tiling { Tiling }
 
@@ -20,11 +21,28 @@ fn starting_at(grid: Grid, axis: Axis, at: Start) -> Grid {
 }
 
 pub fn shifted(grid: Grid, axis: Axis, by: Shift) -> Grid {
+  claim is_shift_of(result, grid, axis, by)
+
   at = start(grid, axis) + by
 
   // A start that would be out of range moves to another tile. Even a brick pattern repeats after
   // two, so the tiles fall in the same places.
   starting_at(grid, axis, Start.of(at) else at.floor_mod(2 * pitch(grid, axis)))
+}
+
+// Whether `moved` is `grid` with its starting point moved by that much, and nothing else changed.
+pub spec fn is_shift_of(moved: Grid, grid: Grid, axis: Axis, by: Int) -> Bool {
+  match axis {
+    :sideways => moved == Grid { ..grid, start_x: moved.start_x }
+      and stands_for(moved.start_x, grid.start_x + by, grid.tile_width + grid.joint)
+    :vertical => moved == Grid { ..grid, start_y: moved.start_y }
+      and stands_for(moved.start_y, grid.start_y + by, grid.tile_height + grid.joint)
+  }
+}
+
+spec fn stands_for(at: Int, wanted: Int, step: Int) -> Bool {
+  if -10_000 <= wanted <= 10_000 { return at == wanted }
+  at.floor_mod(2 * step) == wanted.floor_mod(2 * step)
 }
 
 fn clears(area: Area, grid: Grid, holes: [NamedHole], axis: Axis) -> Bool {
@@ -40,6 +58,8 @@ pub fn smallest(area: Area, grid: Grid, holes: [NamedHole], axis: Axis) -> Shift
     if less.abs() < limit { not clears(area, shifted(grid, axis, less), holes, axis) }
   }
 
+  claim if result is some(by) and by > 0 { not clears(area, shifted(grid, axis, -by), holes, axis) }
+
   // The grid repeats, so half a tile each way covers every place that it can be in.
   for distance in 0..=pitch(grid, axis) / 2 {
     if clears(area, shifted(grid, axis, -distance), holes, axis) { return -distance }
@@ -50,10 +70,34 @@ pub fn smallest(area: Area, grid: Grid, holes: [NamedHole], axis: Axis) -> Shift
 }
 
 pub fn suggested(plan: Plan, axis: Axis) -> Shift? {
+  claim if plan.grid is none { result is none }
+  claim if result is some(by) { count_on(flags.of_plan(applied(plan, axis, by)), axis) == 0 }
+
+  // Any better shift leaves a flag. If there's no suggestion, every shift does.
+  claim every other: Shift {
+    if plan.grid is not none and is_better(other, result) {
+      count_on(flags.of_plan(applied(plan, axis, other)), axis) > 0
+    }
+  } by {
+    if plan.grid is some(grid) { none_is_better(plan.area, grid, plan.holes(), axis, other) }
+  }
+
   smallest(plan.area, try plan.grid, plan.holes(), axis)
 }
 
+// Whether it's smaller, or as small and to the left or down.
+pub spec fn is_better(other: Shift, suggestion: Shift?) -> Bool {
+  by = suggestion else return true
+  other.abs() < by.abs() or (other.abs() == by.abs() and other < by)
+}
+
 pub fn applied(plan: Plan, axis: Axis, by: Shift) -> Plan {
+  claim identical(result, Plan { ..plan, grid: result.grid })
+  claim (result.grid is none) == (plan.grid is none)
+  claim if plan.grid is some(grid) and result.grid is some(moved) {
+    is_shift_of(moved, grid, axis, by)
+  }
+
   Plan { ..plan, grid: plan.grid.map(grid => shifted(grid, axis, by)) }
 }
 
@@ -75,17 +119,38 @@ table direction(axis: Axis, is_negative: Bool) -> Str {
 
 // ## What follows
 
-// If no sideways shift is suggested, then no starting point at all would clear those flags.
-pub proof fn none_is_overlooked(area: Area, grid: Grid, holes: [NamedHole], start_x: Start) {
-  require smallest(area, grid, holes, :sideways) is none
-  claim not is_clear(Tiling(area, Grid { ..grid, start_x }), holes, :sideways)
+// If no shift is suggested, then no starting point at all would clear those flags.
+pub proof fn none_is_overlooked(area: Area, grid: Grid, holes: [NamedHole], axis: Axis, at: Start) {
+  require smallest(area, grid, holes, axis) is none
 
-  step = pitch(grid, :sideways)
-  ahead = (start_x - grid.start_x).floor_mod(step)
+  spec other = if axis is :sideways {
+    Grid { ..grid, start_x: at }
+  } else {
+    Grid { ..grid, start_y: at }
+  }
+
+  claim not is_clear(Tiling(area, other), holes, axis)
+
+  step = pitch(grid, axis)
+  ahead = (at - start(grid, axis)).floor_mod(step)
   by = if ahead <= step / 2 { ahead } else { ahead - step }
   moves_the_tiles(grid, by)
-  prove (grid.start_x + by).floor_mod(step) == start_x.floor_mod(step)
-  prove Tiling(area, shifted(grid, :sideways, by)) == Tiling(area, Grid { ..grid, start_x })
+  moves_the_rows(grid, by, 0)
+  prove (start(grid, axis) + by).floor_mod(step) == at.floor_mod(step)
+  if axis is :sideways {
+    prove Tiling(area, shifted(grid, axis, by)) == Tiling(area, other)
+  } else {
+    prove Tiling(area, shifted(grid, axis, by)).up == Tiling(area, other).up
+  }
+}
+
+proof fn none_is_better(area: Area, grid: Grid, holes: [NamedHole], axis: Axis, other: Shift) {
+  require is_better(other, smallest(area, grid, holes, axis))
+  claim not clears(area, shifted(grid, axis, other), holes, axis)
+
+  if smallest(area, grid, holes, axis) is none {
+    none_is_overlooked(area, grid, holes, axis, start(shifted(grid, axis, other), axis))
+  }
 }
 
 // A sideways shift moves the tiles by just that much, and changes nothing else.
@@ -94,6 +159,18 @@ pub proof fn moves_the_tiles(grid: Grid, by: Shift) {
   spec step = grid.tile_width + grid.joint
   claim moved.start_x.floor_mod(step) == (grid.start_x + by).floor_mod(step)
   claim moved == Grid { ..grid, start_x: moved.start_x }
+}
+
+// A vertical shift moves the rows by just that much, and each row takes its own tiles with it.
+pub proof fn moves_the_rows(grid: Grid, by: Shift, y: Int) {
+  spec moved = shifted(grid, :vertical, by)
+  spec step = grid.tile_height + grid.joint
+  claim moved.start_y.floor_mod(step) == (grid.start_y + by).floor_mod(step)
+  claim tiling.row_start(moved, y + by) == tiling.row_start(grid, y)
+
+  skipped = 2 * (grid.start_y + by).floor_div(2 * step)
+  line.whole_steps(moved.start_y, skipped, step)
+  line.whole_steps(y - grid.start_y, skipped, step)
 }
 
 // Following a sideways suggestion never brings a flag on the top or the bottom of a tile.
