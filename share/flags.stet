@@ -107,6 +107,7 @@ fn tight_holes(laid: Tiling, holes: [NamedHole], axis: Axis) -> List<Flag> {
 
 // A wall that has no grid yet has no flags.
 pub fn of_plan(plan: Plan) -> List<Flag> {
+  claim never panics
   claim if plan.tiling() is some(tiles) {
     result.is_empty()
       == (is_clear(tiles, plan.holes(), :sideways) and is_clear(tiles, plan.holes(), :vertical))

@@ -8,6 +8,19 @@ import ./tiling { Tiling }
 // Returns where to put the part. The height is settled first, since in a brick pattern that decides
 // where the joints are.
 pub fn clear_place(plan: Plan, part: Part) -> Point? {
+  claim never panics
+
+  // Each of its holes then has its margin, both ways.
+  claim if result is some(to) {
+    plan.tiling() is some(tiles)
+      and plan.place_of(part) is some(from)
+      and every named in plan.holes() {
+        named.part != part or every axis: Axis {
+          flags.has_room(tiles, moved(named.hole, from, to), axis, tiles.hole_margin)
+        }
+      }
+  }
+
   laid = try plan.tiling()
   origin = try plan.place_of(part)
   holes = plan.holes().filter(named => named.part == part).map(named => named.hole)
@@ -19,6 +32,10 @@ data Search { plan: Plan, laid: Tiling, part: Part, origin: Point, holes: List<H
 
 // This looks a whole tile each way, since the end of the wall may block one side.
 fn Search.nearest(self, from: Point, axis: Axis) -> Point? {
+  claim if result is some(to) {
+    @is_clear_at(to, axis) and (axis is :vertical or to.y == from.y)
+  }
+
   reach = if axis is :sideways { @laid.even.pitch() } else { @laid.up.pitch() }
   for distance in 0..=reach {
     for by in [-distance, distance] {
@@ -36,8 +53,10 @@ fn Search.nearest(self, from: Point, axis: Axis) -> Point? {
 }
 
 fn Search.is_clear_at(self, place: Point, axis: Axis) -> Bool {
-  @plan.nearest_place(@part, place) == place and @holes.all(hole => {
-    moved = Hole { ..hole, x: hole.x + place.x - @origin.x, y: hole.y + place.y - @origin.y }
-    flags.gap(@laid, moved, axis) >= @laid.hole_margin
-  })
+  @plan.nearest_place(@part, place) == place
+    and @holes.all(hole => flags.gap(@laid, moved(hole, @origin, place), axis) >= @laid.hole_margin)
+}
+
+fn moved(hole: Hole, from: Point, to: Point) -> Hole {
+  Hole { ..hole, x: hole.x + to.x - from.x, y: hole.y + to.y - from.y }
 }

@@ -70,6 +70,7 @@ pub fn smallest(area: Area, grid: Grid, holes: [NamedHole], axis: Axis) -> Shift
 }
 
 pub fn suggested(plan: Plan, axis: Axis) -> Shift? {
+  claim never panics
   claim if plan.grid is none { result is none }
   claim if result is some(by) { count_on(flags.of_plan(applied(plan, axis, by)), axis) == 0 }
 
@@ -92,6 +93,7 @@ pub spec fn is_better(other: Shift, suggestion: Shift?) -> Bool {
 }
 
 pub fn applied(plan: Plan, axis: Axis, by: Shift) -> Plan {
+  claim never panics
   claim identical(result, Plan { ..plan, grid: result.grid })
   claim (result.grid is none) == (plan.grid is none)
   claim if plan.grid is some(grid) and result.grid is some(moved) {

@@ -62,6 +62,8 @@ pub data Row { band: Span, spans: List<Span> }
 
 // The rows from the floor up.
 pub fn Tiling.rows(self) -> List<Row> {
+  claim never panics
+
   // Across every wall, the tiles, cut pieces and joints add up exactly to its width.
   claim every row in result { row.spans.sum(span => span.size()) == @width() }
 
@@ -99,6 +101,7 @@ pub data Term { kind: SpanKind, size: Int, count: Int }
 
 // Groups what's along a line by its kind and size, with the tiles first and the joints last.
 pub fn terms(line: Line) -> List<Term> {
+  claim never panics
   claim result.sum(term => term.count * term.size) == line.length
 
   // The right total isn't enough. They count just what the line has of each kind and size.
@@ -112,6 +115,7 @@ pub fn terms(line: Line) -> List<Term> {
   var found = List<Term>()
   for done, span in spans {
     invariant found.sum(term => term.count * term.size) == spans[..done].sum(it => it.size())
+    invariant every term in found { term.count <= done }
     invariant every kind: SpanKind {
       every size: Int {
         in_terms(found, kind, size) == in_spans(spans[..done], kind, size)
