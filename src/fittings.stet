@@ -20,6 +20,18 @@ fn with_fitting(open: OpenWall, id: Str, fitting: Fitting) -> Plan {
   plan
 }
 
+fn without(plan: Plan, id: Str) -> Plan {
+  claim identical(result, Plan { ..plan, fittings: result.fittings })
+    and not result.fittings.has(id)
+  claim every other: Text {
+    other == id or result.fittings.get(other) == plan.fittings.get(other)
+  }
+
+  var rest = copy plan
+  rest.fittings.retain((other, _) => other != id)
+  rest
+}
+
 export mutation add(
   user: User,
   edit db: State,
@@ -79,7 +91,11 @@ export mutation remove(
 ) {
   open = access.wall(db, user, wall_id, :fit)
   seen.check_unchanged(saved_fitting(open, id))
-  var plan = copy open.wall.plan
-  plan.fittings.retain((other, _) => other != id)
-  walls.save_plan(edit db, edit tx, open, plan, "removed {seen.value.title()}")
+  walls.save_plan(
+    edit db,
+    edit tx,
+    open,
+    without(open.wall.plan, id),
+    "removed {seen.value.title()}",
+  )
 }

@@ -14,6 +14,7 @@ import server/private_rows
 import server/saved_state
 import ./access
 import ./routes
+import ./saving_proofs
 import ./state { database }
 
 // Only these can look inside a private row.

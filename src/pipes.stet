@@ -20,6 +20,17 @@ fn with_pipe(open: OpenWall, id: Str, pipe: Pipe) -> Plan {
   plan
 }
 
+fn without(plan: Plan, id: Str) -> Plan {
+  claim identical(result, Plan { ..plan, pipes: result.pipes }) and not result.pipes.has(id)
+  claim every other: Text {
+    other == id or result.pipes.get(other) == plan.pipes.get(other)
+  }
+
+  var rest = copy plan
+  rest.pipes.retain((other, _) => other != id)
+  rest
+}
+
 export mutation add(user: User, edit db: State, edit tx: Tx, wall_id: Text, pipe: Pipe) -> Text {
   open = access.wall(db, user, wall_id, :plumb)
   if open.wall.plan.pipes.size >= max_pipes {
@@ -67,7 +78,11 @@ export mutation remove(
 ) {
   open = access.wall(db, user, wall_id, :plumb)
   seen.check_unchanged(saved_pipe(open, id))
-  var plan = copy open.wall.plan
-  plan.pipes.retain((other, _) => other != id)
-  walls.save_plan(edit db, edit tx, open, plan, "removed {seen.value.title()}")
+  walls.save_plan(
+    edit db,
+    edit tx,
+    open,
+    without(open.wall.plan, id),
+    "removed {seen.value.title()}",
+  )
 }

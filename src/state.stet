@@ -96,6 +96,12 @@ pub fn State.is_invited(self, seat: Seat, user_id: Str) -> Bool {
   seat is :invited(email) and @people.get(user_id)?.email == email
 }
 
+// The wall that's saved under this id, for claims to speak of.
+pub spec fn State.wall(self, id: Str) -> Wall? {
+  row = try @walls.row(id)
+  try row.read(private_rows.read_as(row.owner))
+}
+
 pub const database = saved_state.Database<State>.new()
 
 // Users sign in with an email address that they've shown is theirs. Their session is in a cookie.
