@@ -81,8 +81,13 @@ pub fn history(db: State, open: OpenWall, cursor: Str, size: Int) -> store.Page<
 const no_such_wall = "That wall has been removed, or you have no part in its bathroom."
 
 // An address that's been invited is shown only to the homeowner, who typed it.
-pub fn Member.invited_address(self, trade: Trade) -> Text? {
-  if @role is :homeowner and @bathroom.seat(trade) is :invited(email) { email } else { none }
+pub fn Member.invited_address(self, db: State, trade: Trade) -> Text? {
+  if @role is not :homeowner { return none }
+  match @bathroom.seat(trade) {
+    :open => none
+    :invited(email) => email
+    :taken(user_id) => db.people.get(user_id)?.email
+  }
 }
 
 // The bathrooms that the user has been invited to, by id.

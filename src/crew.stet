@@ -8,17 +8,18 @@ import ./access { Member }
 import ./account
 import ./state { State }
 
-// `address` is none for everyone but the homeowner.
-pub type Holder = nobody | invited(address: Text?) | person(name: Text)
+// `address` is none for everyone but the homeowner. It's how `dismiss` tells namesakes apart.
+pub type Holder = nobody | invited(address: Text?) | person(name: Text, address: Text?)
 
 pub data Place { key trade: Trade, holder: Holder }
 pub data Invitation { bathroom_id: Text, bathroom: Text, homeowner: Text, trade: Trade }
 
 pub fn place(db: State, member: Member, trade: Trade) -> Place {
+  address = member.invited_address(db, trade)
   holder: Holder = match member.bathroom.seat(trade) {
     :open => :nobody
-    :invited(_) => :invited(member.invited_address(trade))
-    :taken(user_id) => :person(account.name_of(db, user_id))
+    :invited(_) => :invited(address)
+    :taken(user_id) => :person(account.name_of(db, user_id), address)
   }
 
   Place { trade, holder }

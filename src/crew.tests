@@ -94,3 +94,25 @@ test "someone who is removed sees nothing more, and can't come back by their inv
     expect hana.send(dismissal) fails e and e.code == "changed_elsewhere"
   })
 }
+
+test "a page that still shows Pat doesn't remove another Pat who came after" {
+  play(() => {
+    Team { bathroom, hana, .. } = new_team()
+    dismissal = Server.crew.dismiss(bathroom, seen_place(hana, bathroom, :plumber))
+    hana.send(dismissal)
+    namesake = joined("other-pat", known_as: "Pat")
+    hana.send(Server.crew.invite(bathroom, :plumber, address_of("other-pat")))
+    namesake.send(Server.crew.accept(bathroom, :plumber))
+
+    expect hana.send(dismissal) fails e and e.code == "changed_elsewhere"
+    expect namesake.send(Server.bathrooms.get(bathroom)).role is :plumber
+  })
+}
+
+test "only the homeowner is sent the address of someone who has accepted" {
+  play(() => {
+    Team { bathroom, hana, tom, .. } = new_team()
+    expect seen_place(hana, bathroom, :plumber).value.holder == :person("Pat", "pat@example.com")
+    expect seen_place(tom, bathroom, :plumber).value.holder == :person("Pat", none)
+  })
+}

@@ -51,7 +51,7 @@ view PlaceCard(bathroom_id: Text, place: Place, may_manage: Bool) {
   live name = match place.holder {
     :nobody => "Nobody yet"
     :invited(_) => "Invited"
-    :person(known_as) => known_as
+    :person(known_as, _) => known_as
   }
 
   fn remove() {
@@ -78,7 +78,7 @@ view PlaceCard(bathroom_id: Text, place: Place, may_manage: Bool) {
             "Withdraw the {place.trade.name}'s invitation"
           </button>
         }
-        :person(_) => <button class="small" on.click={await remove()}>"Remove {@name}"</button>
+        :person(_, _) => <button class="small" on.click={await remove()}>"Remove {@name}"</button>
       }
     }
   </PersonCard>
