@@ -82,3 +82,22 @@ fn role_in<T>(db: State, row: Private<T>, user_id: Str) -> Role? {
 fn inside<T: Copy>(row: Private<T>) -> T {
   row.read(private_rows.read_as(row.owner)) else panic("its owner may read it")
 }
+
+// ## Rules about one row
+// A `where` on each type checks these at run time. They're claimed here so that it can't be
+// loosened unnoticed.
+
+pub proof fn nobody_has_two_parts(bathroom: Bathroom, user_id: Text) {
+  spec parts = [
+    bathroom.owner_id == user_id,
+    bathroom.plumber == :taken(user_id),
+    bathroom.tiler == :taken(user_id),
+  ]
+
+  claim parts.count(is_theirs => is_theirs) <= 1
+}
+
+pub proof fn all_is_on_its_wall(wall: Wall) {
+  claim every _, pipe in wall.plan.pipes { pipe.fits(wall.plan.area) }
+  claim every _, fitting in wall.plan.fittings { fitting.fits(wall.plan.area) }
+}

@@ -122,6 +122,14 @@ pub State is saved_state.Stored {
     kept_details = tx.keeps_rule("nobody sets someone else's details", only_own_details)
     proved require kept_details
 
+    // An invitation is to an address, so changing one's own would be a way to join uninvited.
+    same_address = people.all_changes(before.people, (_, was, now) => {
+      was is none or now?.email == was?.email
+    })
+
+    kept_address = tx.keeps_rule("nobody changes the address that they joined with", same_address)
+    proved require kept_address
+
     owner_manages = bathrooms.all_changes(before.bathrooms, (_, was, now) => {
       rules.only_owner_manages(user_id, was, now)
     })
@@ -160,6 +168,14 @@ pub State is saved_state.Stored {
     kept_history =
       tx.keeps_rule("nobody rewrites history, or writes in another's name", is_truthful)
     proved require kept_history
+
+    // An author's part is looked up in the entry's bathroom, so that has to be its wall's.
+    is_on_own_wall = history.all_changes(before.history, (key, _, now) => {
+      now is none or walls.get(key.0)?.owner == now?.owner
+    })
+
+    kept_own_wall = tx.keeps_rule("nobody writes in another bathroom's history", is_on_own_wall)
+    proved require kept_own_wall
   }
 
   // These are proved too, and a release tests them on the rows that it starts with.

@@ -59,7 +59,12 @@ fn allowed_from(before: State, make_edit: fn(edit State)) -> List<Text> {
 }
 
 test "nobody sets someone else's details" {
-  expect allowed(db => db.people.put("di", person("mal"))) == ["di"]
+  expect allowed(db => db.people.put("di", Person { ..person("di"), name: "Diana" })) == ["di"]
+}
+
+test "nobody takes an invitation by changing their address" {
+  expect allowed(db => db.people.put("mal", person("di"))).is_empty()
+  expect allowed(db => db.people.remove("mal")).is_empty()
 }
 
 test "only its homeowner adds, renames or removes a bathroom" {
@@ -153,4 +158,18 @@ test "nobody rewrites history, or writes in another's name" {
     .is_empty()
   expect allowed(db => db.history.put(("north", "1"), entry_by("pat", :plumber, "Bye"))).is_empty()
   expect allowed(db => db.history.remove(("north", "1"))).is_empty()
+}
+
+test "nobody writes in another bathroom's history" {
+  entry = Entry {
+    author_id: "hana",
+    role: :homeowner,
+    at: Moment.epoch(),
+    text: "Hi",
+    is_note: true,
+  }
+
+  expect allowed(db => db.history.put(("north", "2"), Private("upstairs", entry))) == ["hana"]
+  expect allowed(db => db.history.put(("north", "2"), Private("attic", entry))).is_empty()
+  expect allowed(db => db.history.put(("nowhere", "2"), Private("upstairs", entry))).is_empty()
 }
