@@ -7,7 +7,7 @@ import ../share/pipe { Pipe }
 import ./account { joined }
 import ./crew { address_of, hired, seen_place }
 import ./fittings { add_fitting, shelf }
-import ./grids { setting, square }
+import ./grids { setting, square, starting }
 import ./history
 import ./main { play }
 import ./pipes { add_pipe, cold_feed }
@@ -50,6 +50,28 @@ test "a stranger can't tell what's planned for a wall, or what's been said about
       job.pat.post_call(Server.history.add_note(job.wall, "The key is under the mat."))
     })
   })
+}
+
+// Accepting the invitation is meant to show them.
+test "a plumber who has been removed, or only invited, can't tell what's planned" with scenarios {
+  set_time_limit(5m)
+  two_worlds.run(
+    play,
+    worlds => {
+      (job, invited) = (new_job(), joined("Di"))
+      job.hana.send(Server.crew.dismiss(job.bathroom, seen_place(job.hana, job.bathroom, :plumber)))
+      job.hana.send(Server.crew.invite(job.bathroom, :plumber, address_of("Di")))
+      _ = worlds.secretly(owner: job.tom, outsiders: [job.pat, invited], () => {
+        _ = (add_fitting(job), job.tom.send(setting(job, square)))
+        job.tom.post_call(starting(job))
+      })
+
+      // The test can't make this call up, and its refusal might say that the wall has been started.
+      guess = Server.grids.set(job.wall, Edit.of(some(square), some(square)))
+      _ = (job.pat.post_call(guess), invited.post_call(guess))
+    },
+    except: ["POST /_calls/crew/accept"],
+  )
 }
 
 // This is called for each of two homeowners, on one server.
