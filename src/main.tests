@@ -1,19 +1,24 @@
 // Scenes run the real main on a simulated network, disk and clock. Those in this file are about
 // what happens between people.
 import calls { Edit, Seen }
+import json
 import tasks
 import test_tabs { css }
-import server/scenarios { anonymous, becomes_true, wait }
+import server/scenarios { Reply, TestClient, anonymous, becomes_true, kill, wait }
 import ../share/fitting { Fitting }
 import ../share/grid { Grid }
+import ../share/hole { Position }
+import ../share/line { Length }
 import ../share/pipe { Pipe }
+import ../share/plan { Area, Plan }
+import ../share/roles { Role }
 import ./account { joined }
 import ./crew { seen_place }
 import ./fittings { add_fitting, shelf }
 import ./grids { flagged_job, setting, square, starting, tiled_job }
 import ./history
 import ./pipes { add_pipe, cold_feed }
-import ./walls { new_job }
+import ./walls { Job, Measurements, ShownWall, new_job }
 import ./bathrooms
 
 with scenarios
@@ -220,5 +225,149 @@ test "a wall takes no more than 40 outlets and 40 fittings" {
     for _ in 0..40 { _ = (add_pipe(job), add_fitting(job)) }
     expect add_pipe(job) fails e and e.message == "A wall can have up to 40 outlets."
     expect add_fitting(job) fails e and e.message == "A wall can have up to 40 fittings."
+  })
+}
+
+// ## A plain model of one wall
+// This follows NOTES.md, and shares no code with the server.
+
+// The middle outlet and shelf just fit the middle wall, and the high ones are a millimeter too far.
+table Choice | width: Length | pipe_x: Position | shelf_x: Position {
+  low        | 1_000         | 320              | 0
+  middle     | 1_460         | 1_450            | 960
+  high       | 1_800         | 1_451            | 961
+}
+
+type Act =
+  | resize(Choice)
+  | add_shelf(Choice)
+  | move_shelf(Choice)
+  | remove_shelf
+  | add_outlet(Choice)
+  | move_outlet(Choice)
+  | remove_outlet
+  | set_grid(Choice)
+  | mark_started
+
+table Act.owner(self) -> Role {
+  :add_outlet(_) or :move_outlet(_) or :remove_outlet => :plumber
+  :set_grid(_) or :mark_started => :tiler
+  else                          => :homeowner
+}
+
+// An old screen shows the wall as it was before its latest change.
+type Step = own(Act) | from_old_screen(Act) | by(Role, Act) | restart
+
+data Model { plan: Plan, is_started: Bool = false }
+
+// A move or a removal is of the newest outlet or fitting on the screen.
+fn newest<T: Copy>(parts: Map<Text, T>, usual: T) -> (Text, T) {
+  id = parts.keys().last() else return ("missing", usual)
+  (id, parts[id])
+}
+
+fn send(job: Job, person: TestClient, act: Act, screen: ShownWall) -> Reply {
+  (pipe_id, pipe) = newest(screen.plan.pipes, cold_feed)
+  (shelf_id, fitting) = newest(screen.plan.fittings, shelf)
+  measured = Measurements { name: screen.name, area: screen.plan.area }
+  match act {
+    :resize(to) => {
+      resized = Measurements { ..measured, area: Area { ..measured.area, width: to.width } }
+      person.post_call(Server.walls.measure(job.wall, Edit.of(measured, resized)))
+    }
+    :add_shelf(at) => person.post_call(Server.fittings.add(job.wall, shelf_at(at)))
+    :move_shelf(to) =>
+      person.post_call(Server.fittings.change(job.wall, shelf_id, Edit.of(fitting, shelf_at(to))))
+    :remove_shelf => person.post_call(Server.fittings.remove(job.wall, shelf_id, Seen.of(fitting)))
+    :add_outlet(at) => person.post_call(Server.pipes.add(job.wall, outlet_at(at)))
+    :move_outlet(to) =>
+      person.post_call(Server.pipes.change(job.wall, pipe_id, Edit.of(pipe, outlet_at(to))))
+    :remove_outlet => person.post_call(Server.pipes.remove(job.wall, pipe_id, Seen.of(pipe)))
+    :set_grid(to) =>
+      person.post_call(Server.grids.set(job.wall, Edit.of(screen.plan.grid, some(grid_at(to)))))
+    :mark_started => person.post_call(Server.grids.mark_started(Seen.of(screen)))
+  }
+}
+
+fn shelf_at(at: Choice) -> Fitting { Fitting { ..shelf, x: at.shelf_x } }
+fn outlet_at(at: Choice) -> Pipe { Pipe { ..cold_feed, x: at.pipe_x } }
+fn grid_at(at: Choice) -> Grid { Grid { ..square, start_x: at.shelf_x } }
+
+// Returns none if the act should be refused. `new_id` is for whatever it adds.
+fn Model.after(self, act: Act, screen: Plan, new_id: Str) -> Model? {
+  (pipe_id, pipe) = newest(screen.pipes, cold_feed)
+  (shelf_id, fitting) = newest(screen.fittings, shelf)
+  is_allowed = match act {
+    :resize(to) => screen.area == @plan.area and (not @is_started or to.width == @plan.area.width)
+    :add_shelf(_) | :add_outlet(_) => true
+    :move_shelf(_) | :remove_shelf => @plan.fittings.get(shelf_id) == fitting
+    :move_outlet(_) | :remove_outlet => @plan.pipes.get(pipe_id) == pipe
+    :set_grid(_) => screen.grid == @plan.grid and not @is_started
+    :mark_started => screen == @plan and not @is_started
+  }
+
+  var plan = copy @plan
+  match act {
+    :resize(to) => plan.area.width = to.width
+    :add_shelf(at) => plan.fittings[new_id] = shelf_at(at)
+    :move_shelf(to) => plan.fittings[shelf_id] = shelf_at(to)
+    :remove_shelf => _ = plan.fittings.swap_remove(shelf_id)
+    :add_outlet(at) => plan.pipes[new_id] = outlet_at(at)
+    :move_outlet(to) => plan.pipes[pipe_id] = outlet_at(to)
+    :remove_outlet => _ = plan.pipes.swap_remove(pipe_id)
+    :set_grid(to) => plan.grid = grid_at(to)
+    :mark_started => {}
+  }
+
+  all_fit = plan.pipes.all((_, it) => it.x + 10 <= plan.area.width)
+    and plan.fittings.all((_, it) => it.x + 500 <= plan.area.width)
+
+  if not (is_allowed and all_fit) { return none }
+  Model { plan, is_started: @is_started or act is :mark_started }
+}
+
+// With eleven steps, the history still fits on its first page.
+test "the server accepts, refuses, saves and records just as a plain model does" (
+  steps: [Step; 11],
+) {
+  set_time_limit(5m)
+  play(() => {
+    job = tiled_job()
+    _ = (add_pipe(job), add_fitting(job))
+    var model = Model { plan: job.saved().plan }, old_screen = job.saved()
+    var authors: List<Role> = [:homeowner, :tiler, :plumber, :homeowner]
+    for step in steps {
+      current = job.saved()
+      (role, act, screen) = match step {
+        :own(it) => (it.owner(), it, current)
+        :from_old_screen(it) => (it.owner(), it, old_screen)
+        :by(who, it) => (who, it, current)
+        :restart => {
+          kill()
+          scenarios.start([])
+          continue
+        }
+      }
+
+      reply = send(job, [job.hana, job.pat, job.tom][Int(role)], act, screen)
+      expected = model.after(act, screen.plan, json.try_decode<Text>(reply.body) else "")
+      if role != act.owner() {
+        expect reply.status() == 403
+      } else if expected is some(next) {
+        expect reply.status() == 200
+        if next != model {
+          authors.push(role)
+          (model, old_screen) = (next, current)
+        }
+      } else {
+        expect reply.status() is 400 | 404 | 409
+      }
+
+      saved = job.saved()
+      expect Model { plan: saved.plan, is_started: saved.started_at is not none } == model
+    }
+
+    entries = job.pat.send(Server.history.of_wall(job.wall, none)).entries
+    expect entries.map(entry => entry.role) == authors.reversed()
   })
 }
