@@ -58,5 +58,9 @@ fn Search.is_clear_at(self, place: Point, axis: Axis) -> Bool {
 }
 
 fn moved(hole: Hole, from: Point, to: Point) -> Hole {
+  // The search and its claim both call this. A hole keeps its place on its part.
+  claim result.x - to.x == hole.x - from.x and result.y - to.y == hole.y - from.y
+  claim result.diameter == hole.diameter
+
   Hole { ..hole, x: hole.x + to.x - from.x, y: hole.y + to.y - from.y }
 }

@@ -96,6 +96,17 @@ pub proof fn courses_cover_the_rows(laid: Tiling, y: Int) {
   claim laid.courses().has(laid.course_at(y))
 }
 
+// Otherwise a sliver could be flagged in a row that the wall doesn't have.
+pub proof fn each_course_has_a_row(laid: Tiling, i: Int) {
+  require 0 <= i < laid.courses().size
+
+  spec bottom_row = if laid.up.span_at(0).kind is :joint { laid.up.offset } else { 0 }
+  spec y = if i == 0 { bottom_row } else { laid.up.span_at(bottom_row).to + laid.up.joint }
+  claim y < laid.up.length
+    and laid.up.span_at(y).kind is not :joint
+    and laid.course_at(y) == laid.courses()[i]
+}
+
 // Part of a line's sum, such as five tiles of 300 mm.
 pub data Term { kind: SpanKind, size: Int, count: Int }
 
