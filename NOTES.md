@@ -6,6 +6,7 @@
 - **Who marks a wall as started, and can that be undone?** The tiler does, and nobody can undo it, since undoing it would be a way to shift the grid.
 - **Can pipes and fittings move once a wall is started?** Yes. The spec fixes only the grid, and moving a hole is then the only way to clear its flag.
 - **Who measures the walls?** The homeowner. A wall is a plain rectangle, with no window, door or lean.
+- **Should a note that hasn't been read stop a wall from being started or removed?** It doesn't. Rule 8 compares the wall's name, its plan and whether it's started, so removing a wall can take a new note with it. Likewise, removing a bathroom that has no walls compares only its name.
 
 ## Rules that must always hold
 Each bathroom has one homeowner, and at most one plumber and one tiler.
@@ -31,6 +32,7 @@ Each bathroom has one homeowner, and at most one plumber and one tiler.
 ## Other rules
 - Anyone can create an account, and whoever adds a bathroom is its homeowner. Nobody is in charge of the site.
 - An invitation isn't mailed. It waits on the first screen of whoever signs in with that address, until it's answered or withdrawn.
+- An account's address never changes, since invitations go by it.
 - A plumber or a tiler can leave, or be removed by the homeowner. Their work stays for the next one.
 - All three can write notes on a wall, before and after it's started.
 - A wall can't be removed while it has outlets, and a bathroom can't while it has walls. A wall's grid, fittings and history go with it.
@@ -38,7 +40,7 @@ Each bathroom has one homeowner, and at most one plumber and one tiler.
 - The starting point is the bottom left corner of any one tile, and may be off the wall. In a brick pattern, the rows above and below its row are moved right by half of a tile and a joint, rounded down.
 - A wall's first grid starts from the last grid in that bathroom's list, with the same rows.
 - A piece or a gap that's exactly at its limit isn't flagged. A whole tile is never a sliver, and nor is part of a joint in a corner.
-- A cut edge counts as a tile's edge. A hole on a joint is flagged. Its sides are measured in the row that its center is in, and an odd diameter's radius is rounded up.
+- A cut edge counts as a tile's edge. A hole on a joint is flagged. Its sides are measured in the row that its center is in, or the one below if that's in a joint, and an odd diameter's radius is rounded up.
 - Of two shifts that are as small, the one to the left or down is suggested. In a brick pattern, a vertical shift may change the flags on left and right edges.
 - A wall can be started while it has flags, after a warning, but not while the drawing shows something that isn't saved.
 - A screw hole is 6 mm across. Screws are set in equally from a fitting's edges, but are halfway up one that's too shallow for that.

@@ -11,20 +11,35 @@ Create an account with the code that `stet run` prints, add a bathroom, and invi
 NOTES.md has the rules and the open questions. share/ has the geometry, which both sides use, and starts at line.stet. src/ is the server, where state.stet and rules.stet say what may be saved, and access.stet who may see it. site/ is the page.
 
 ## What's proved
-- **The sum.** In every row, the tiles, cut pieces and joints add up exactly to the wall's width, and so do the terms of the sum that's shown. They have no gap or overlap, and only the wall's ends make one narrower than it should be.
-- **Each person moves only their own part,** whichever mutation is called. The one exception is that a homeowner who removes an unstarted wall removes its grid too.
-- **A started wall** keeps its grid and its size, and can't be unmarked or removed.
-- **Nobody joins a bathroom** unless its homeowner invited their address. Nobody edits a wall's history, or writes in it under another's name.
-- **No problem goes unflagged.** If a wall has no flags, it has no thin piece anywhere, and each hole that was checked has its margin of tile to the left, the right, above and below. Listing the holes of its outlets and fittings is only tested, and so is that nothing is flagged without cause.
-- **A suggested shift** clears the flags on its axis, and no smaller one does. If no sideways shift is suggested, no starting point would clear them. A sideways shift never brings a flag on a top or bottom edge.
+Of the geometry, for every plan. These proofs stop at the functions that the page calls, so drawing and wording their answers is only tested.
+- **The tiles fall where the tiler says.** Their sizes, the joint, the starting point, the pattern and both limits are the grid's.
+- **The sum.** In every row, the tiles, cut pieces and joints add up exactly to the wall's width, and no row is left out. They have no gap or overlap, and only the wall's ends make one narrower than it should be. The terms of a row's sum count just what's in that row.
+- **Every hole is listed,** each outlet's and each screw's, at its place and size, and there are no others.
+- **Every sliver and every tight hole has its flag, and no flag lacks a cause.** A sliver's flag has its end and its size, and one flag covers all the rows that are alike. A hole's has its part, and says whether it's near a side or a top or bottom. That no flag is listed twice is only tested, as are the flags' order, the holes' names and the numbers of a sliver's rows.
+- **A suggested shift,** sideways or vertical, leaves no flag on its axis, and every smaller one leaves some. A tie goes left or down. If there's no suggestion, no starting point on that axis would do. A shift moves the tiles by just that much, and changes nothing else in the plan. A sideways one never brings a flag on a top or bottom edge.
+- **A nudge** gives each of its part's holes its margin. That one is found, is small and keeps the part on the wall is only tested.
+- **No plan causes a panic** in working out its rows, sums, flags, shifts or nudges.
 
-Two rules are checked at every save: that each outlet and fitting is on its wall, and that nobody has two parts in a bathroom. The compiler checks that only src/access.stet and the rules can look inside a saved wall or its history.
+Of the server, whichever mutation is called, including one that's added later (src/state.stet):
+- **Each person moves only their own part.** The one exception is that a homeowner who removes an unstarted wall removes its grid too.
+- **A started wall** keeps its grid and its size, and can't be unmarked or removed.
+- **Nobody joins a bathroom** unless its homeowner invited their address, and nobody changes the address that they joined with. That it's really theirs is only tested.
+- **Nobody edits a wall's history,** writes in it under another's name, or writes in one where they have no part.
+
+Of the exports that are named in src/saving_proofs.stet and src/privacy_proofs.stet. A new one isn't covered until it's added there.
+- **Nothing is overwritten unseen.** An edit or a removal of a grid, an outlet, a fitting or a wall only goes through if that's still as its caller saw it. It then saves what they asked for, and changes nothing else on any wall. The same goes for starting a wall, and for taking a suggestion, which saves just the suggested shift. Renaming or removing a bathroom checks its name, and removing a plumber or a tiler checks what's shown of them. That this is enough to tell two people apart is only tested.
+- **An outsider sees nothing.** If they ask for a bathroom, its walls or a wall's history, they get the refusal that an empty server would give. Their lists have only their own bathrooms and invitations.
+- **A bathroom's query doesn't depend on which addresses were invited,** except for its homeowner.
+
+The server's proofs take Stet's store and sign-in on trust. They say nothing of how long a reply takes, or of what an id gives away about when it was made.
+
+## What's checked in other ways
+Two rules are checked at run time, by the saved types: that each outlet and fitting is on its wall, and that nobody has two parts in a bathroom. It's proved that those checks are strict enough. The compiler checks that only src/access.stet and the rules can look inside a saved wall or its history.
 
 ## What's only tested
-- That the tiles fall where the starting point and the pattern say. Suggestions are compared with a slow model that lays every tile.
-- That a mutation saves what was asked for, and refuses with a reason. That includes races, old screens, lost replies and crashes.
-- That no query shows a stranger anything, or shows an invited address to anyone but the homeowner.
-- The nudges for one outlet or fitting, the lists of pieces and holes, and the tiles to buy.
+- That a valid request is accepted, that something new is saved as it was given, that each change is put in the history, and that a refusal gives its reason. One wall is compared with a plain model over generated steps, and scenes cover races, old screens, lost replies and crashes.
+- That no mutation's reply, and nothing else in the two lists, gives a wall or an address away. That's tried for a stranger, a visitor, and a plumber who has been removed or only invited. `stet test -v` lists the few calls that those tests can't make up.
+- The lists of pieces to cut and holes to drill, and the tiles to buy.
 - Everything that the page draws. Its tests read back the figures and the shapes. The printout and dark mode have only been looked at.
 
 ## Stet's parts

@@ -1,5 +1,5 @@
-// Proves that each mutation which changes or removes something has checked it against what its
-// caller saw, and saves just what they asked for. Nothing calls this code.
+// Proves that each mutation which takes an `Edit` or a `Seen` only replaces what its caller saw,
+// and saves just what they asked for. Nothing calls this code.
 //
 // These aren't claims on the mutations, since those would hide their bodies from the proofs of
 // `State.rules`. A mutation that's refused saves nothing, so each claim is about one that succeeds.
