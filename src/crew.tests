@@ -114,5 +114,6 @@ test "only the homeowner is sent the address of someone who has accepted" {
     Team { bathroom, hana, tom, .. } = new_team()
     expect seen_place(hana, bathroom, :plumber).value.holder == :person("Pat", "pat@example.com")
     expect seen_place(tom, bathroom, :plumber).value.holder == :person("Pat", none)
+    expect tom.send(Server.bathrooms.list())[0].bathroom.crew[0].holder == :person("Pat", none)
   })
 }
