@@ -246,6 +246,22 @@ test "no nudge is offered for a grid that's only being previewed" with test_tabs
   })
 }
 
+test "a preview that ended with the tiler's shift doesn't come back to hide a new flag"
+    with test_tabs {
+  play(() => {
+    job = flagged_job()
+    hana = job.open_as(job.hana)
+    hana.click("Preview the sideways shift")
+    job.tom.send(Server.grids.take_suggestion(Seen.of(job.saved()), :sideways))
+    expect becomes_true(15s, () => not hana.is_visible("Preview, not saved"))
+
+    // A tile now begins at 593.
+    _ = add_pipe(job, Pipe { ..cold_feed, kind: :hot, x: 615 })
+    expect becomes_true(15s, () => hana.count(css(".drawing .pipe")) == 2)
+    expect hana.texts(css(".flags p")) == ["Hot water is 12 mm from a tile's side"]
+  })
+}
+
 // ## Starting a wall
 
 pub fn starting(job: Job) -> calls.ExportCall<()> {
