@@ -6,6 +6,7 @@ import tasks
 import test_tabs { css }
 import server/scenarios { Reply, TestClient, anonymous, becomes_true, kill, wait }
 import ../share/fitting { Fitting }
+import ../share/flags
 import ../share/grid { Grid }
 import ../share/hole { Position }
 import ../share/line { Length }
@@ -169,6 +170,41 @@ test "a screen says so when its wall is removed, or its viewer is" with test_tab
     expect becomes_true(15s, () => pat.has_text(css("h1"), "you have no part in it"))
     job.hana.send(Server.walls.remove(Seen.of(job.saved())))
     expect becomes_true(15s, () => tom.is_visible("That wall has been removed."))
+  })
+}
+
+type Event = press_preview | take_shift | add_outlet
+
+// Each new outlet is too near a joint of the grid as it then is.
+test "a screen shows the saved wall, unless a preview was asked for since that last changed" (
+  events: [Event; 6],
+) with test_tabs {
+  set_time_limit(5m)
+  play(() => {
+    job = flagged_job()
+    tab = job.open_as(job.hana)
+    var is_previewing = false
+    for event in events {
+      before = job.saved()
+      match event {
+        :press_preview => if tab.is_visible("Preview the sideways shift") {
+          tab.click("Preview the sideways shift")
+          is_previewing = not is_previewing
+        }
+        :take_shift =>
+          _ = job.tom.post_call(Server.grids.take_suggestion(Seen.of(before), :sideways))
+        :add_outlet => {
+          joint = (before.plan.grid else square).start_x + 606
+          _ = add_pipe(job, Pipe { ..cold_feed, x: Position(joint + 20) })
+        }
+      }
+
+      wait(2s)
+      saved = job.saved()
+      if saved.plan != before.plan { is_previewing = false }
+      expect tab.is_visible("Preview, not saved") == is_previewing
+      expect is_previewing or tab.count(css(".flags li")) == flags.of_plan(saved.plan).size
+    }
   })
 }
 
