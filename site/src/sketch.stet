@@ -39,7 +39,13 @@ pub helper sketch(wall: ShownWall, role: Role) {
 
   pub live unshifted = if @trial is some(tried) { with_trial(wall, tried) } else { wall.plan }
 
-  // A preview is of the saved wall's suggestion, so it ends when there's none left.
+  // A preview is of one plan's suggestion. If it followed the next, it would hide the new flags.
+  task end_preview {
+    restart on wall.plan
+
+    @shift_axis = none
+  }
+
   pub live previewed = if @shift is some(by) and by != 0 { @shift_axis } else { none }
 
   live shift = if @shift_axis is some(axis) and wall.started_at is none {
