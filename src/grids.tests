@@ -293,6 +293,17 @@ test "a wall isn't started while the drawing shows a grid that isn't saved" with
   })
 }
 
+test "a wall isn't started while its form has a joint that can't be drawn" with test_tabs {
+  play(() => {
+    job = tiled_job()
+    tab = job.open_as(job.tom)
+    tab.click("Change the grid")
+    tab.type("Joint", "3.5")
+    tab.click("Mark as started")
+    expect not tab.is_visible("Start tiling")
+  })
+}
+
 test "nothing shifts a started wall's grid, even after a restart or for a new tiler" {
   play(() => {
     job = flagged_job()

@@ -116,3 +116,15 @@ test "picking up a second outlet doesn't lose the first one's move" with test_ta
     expect tab.value("Kind") == "cold" and tab.value("Center from left") == "600"
   })
 }
+
+test "a look at another panel doesn't lose an outlet that's being typed" with test_tabs {
+  play(() => {
+    job = new_job()
+    tab = job.open_as(job.pat)
+    tab.click("Add an outlet")
+    tab.type("Center from left", "777")
+    tab.click("Grid")
+    tab.click("Pipes")
+    expect tab.count(css(".panels form")) == 1 and tab.value("Center from left") == "777"
+  })
+}
