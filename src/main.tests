@@ -208,6 +208,43 @@ test "a screen shows the saved wall, unless a preview was asked for since that l
   })
 }
 
+// ## Work that isn't saved
+
+// `fits` and `misfit` are entries for `field`.
+table Editor | role: Role | opener: Str       | field: Str         | fits: Str | misfit: Str {
+  grid       | :tiler     | "Change the grid" | "Joint"            | "4"       | "3.5"
+  outlet     | :plumber   | "Edit Hot water"  | "Center from left" | "455"     | "450.5"
+  fitting    | :homeowner | "Edit Shelf"      | "Gap to floor"     | "760"     | "750.5"
+}
+
+// Each person has another part that's flagged, and so a button that would pick that up.
+test "nothing outside a form drops its change, or starts the wall without it" with test_tabs {
+  set_time_limit(5m)
+  play(() => {
+    job = flagged_job()
+    _ = (add_pipe(job, Pipe { ..cold_feed, kind: :hot }), add_fitting(job))
+    _ = add_fitting(job, Fitting { ..shelf, kind: :rail, x: 880 })
+    editor = each(Editor.grid, Editor.outlet, Editor.fitting)
+    (tab, before) = (job.open_as([job.hana, job.pat, job.tom][Int(editor.role)]), job.saved())
+    entry = each(editor.fits, editor.misfit)
+    tab.click(editor.opener)
+    tab.type(editor.field, entry)
+
+    for kind in ["[role=tab]", ".flags button", ".advice button", "header button", "nav a"] {
+      for text in tab.texts(css(kind)) {
+        tab.click(css(kind, text: text))
+        expect not tab.is_visible("Start tiling")
+        if tab.count(css("dialog[open]")) > 0 { tab.press("escape") }
+        wait(1s)
+        expect tab.count(css(".panels form")) == 1
+        expect tab.value(editor.field) == entry
+      }
+    }
+
+    expect job.saved() == before
+  })
+}
+
 // ## Faults and strangers
 
 test "an outlet is added once, whatever the network does" with test_tabs {
