@@ -42,8 +42,9 @@ Each bathroom has one homeowner, and at most one plumber and one tiler.
 - A piece or a gap that's exactly at its limit isn't flagged. A whole tile is never a sliver, and nor is part of a joint in a corner.
 - A cut edge counts as a tile's edge. A hole on a joint is flagged. Its sides are measured in the row that its center is in, or the one below if that's in a joint, and an odd diameter's radius is rounded up.
 - Of two shifts that are as small, the one to the left or down is suggested. In a brick pattern, a vertical shift may change the flags on left and right edges.
-- A wall can be started while it has flags, after a warning, but not while the drawing shows something that isn't saved.
+- A wall can be started while it has flags, after a warning, but not while the drawing or a form shows something that isn't saved.
 - A screw hole is 6 mm across. Screws are set in equally from a fitting's edges, but are halfway up one that's too shallow for that.
 - A preview of a shift ends when anyone changes the wall's plan.
 - Dragging fills in a part's form, to the nearest 5 mm. Nothing changes for the others until that's saved.
+- While a part's form has a change, the other tabs and parts can't be opened, and leaving the screen asks first.
 - A wall is 100 to 10,000 mm each way, a tile 50 to 3,200, a joint up to 20, and an outlet's hole 5 to 200. A bathroom has up to 30 walls, and a wall up to 40 outlets and 40 fittings.

@@ -245,6 +245,33 @@ test "nothing outside a form drops its change, or starts the wall without it" wi
   })
 }
 
+test "the screen can be left once a change has been saved or canceled" with test_tabs {
+  play(() => {
+    job = flagged_job()
+    _ = (add_pipe(job, Pipe { ..cold_feed, kind: :hot }), add_fitting(job))
+    editor = each(Editor.grid, Editor.outlet, Editor.fitting)
+    tab = job.open_as([job.hana, job.pat, job.tom][Int(editor.role)])
+    tab.click(editor.opener)
+    tab.type(editor.field, editor.fits)
+    tab.click(css(".panels footer > {each(".primary", ":last-child")}"))
+    tab.click("Upstairs")
+    expect tab.address() == "/bathrooms/{job.bathroom}"
+  })
+}
+
+test "a shift that's slow to save doesn't close a form that was opened meanwhile" with test_tabs {
+  play(() => {
+    job = flagged_job()
+    tab = job.open_as(job.tom)
+    tab.set_network(:late_request(5s), only: "/_calls/grids/take_suggestion")
+    tab.click("Shift 13 mm left")
+    tab.click("Change the grid")
+    tab.type("Joint", "4")
+    wait(15s)
+    expect tab.value("Joint") == "4" and tab.value("Start from left") == "-13"
+  })
+}
+
 // ## Faults and strangers
 
 test "an outlet is added once, whatever the network does" with test_tabs {

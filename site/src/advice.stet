@@ -28,7 +28,7 @@ pub view Advice(wall: ShownWall, axis: Axis, may_shift: Bool, sketch: sketch) {
         </span>
       </p>
       // While something else is being tried out, this shift isn't the saved wall's.
-      if @plan == wall.plan {
+      if not sketch.has_change {
         <ShiftButtons wall={wall} axis={axis} by={by} may_shift={may_shift} sketch={sketch}/>
       }
     </div>
@@ -54,10 +54,7 @@ view ShiftButtons(wall: ShownWall, axis: Axis, by: Shift, may_shift: Bool, sketc
     if may_shift {
       <button
         class="small primary"
-        on.click={
-          await Server.grids.take_suggestion(@decision.seen, axis)
-          sketch.close()
-        }
+        on.click={await Server.grids.take_suggestion(@decision.seen, axis)}
       >
         "Shift {shifts.describe(axis, by)}"
       </button>

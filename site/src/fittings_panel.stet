@@ -7,7 +7,7 @@ import ../../src/fittings
 import ../../src/walls { ShownWall }
 import ./layout { Field, MmField }
 import ./part_row { EditorButtons, PartRow }
-import ./sketch { Trial, new_id, sketch }
+import ./sketch { Trial, form_id, new_id, sketch }
 
 pub view FittingsPanel(wall: ShownWall, may_edit: Bool, sketch: sketch) {
   if sketch.editing is some(:fitting(id)) and fitting_to_edit(wall, id) is some(fitting) {
@@ -67,6 +67,7 @@ view FittingForm(wall_id: Text, id: Text, fitting: Fitting, sketch: sketch) {
   }
 
   <form
+    id={form_id}
     aria-label="Fitting"
     edits={edit @draft}
     key={id}

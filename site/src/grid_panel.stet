@@ -4,7 +4,7 @@ import ../../share/grid { Grid, Pattern }
 import ../../src/grids
 import ../../src/walls { ShownWall }
 import ./layout { MmField }
-import ./sketch { Trial, sketch }
+import ./sketch { Trial, form_id, sketch }
 
 // `usual` is another wall's grid. A new one starts from it, so that the rows meet in the corners.
 pub view GridPanel(wall: ShownWall, usual: Grid?, may_edit: Bool, sketch: sketch) {
@@ -70,6 +70,7 @@ view GridForm(wall: ShownWall, usual: Grid, sketch: sketch) {
   }
 
   <form
+    id={form_id}
     aria-label="Grid"
     edits={edit @draft}
     key={wall.id}

@@ -7,7 +7,7 @@ import ../../src/pipes
 import ../../src/walls { ShownWall }
 import ./layout { Field, MmField }
 import ./part_row { EditorButtons, PartRow }
-import ./sketch { Trial, new_id, sketch }
+import ./sketch { Trial, form_id, new_id, sketch }
 
 pub view PipesPanel(wall: ShownWall, may_edit: Bool, sketch: sketch) {
   if sketch.editing is some(:pipe(id)) and pipe_to_edit(wall, id) is some(pipe) {
@@ -63,6 +63,7 @@ view PipeForm(wall_id: Text, id: Text, pipe: Pipe, sketch: sketch) {
   }
 
   <form
+    id={form_id}
     aria-label="Outlet"
     edits={edit @draft}
     key={id}

@@ -1,4 +1,6 @@
 // What someone is trying out on a wall. It's drawn and checked at once, before it's saved.
+import form_state
+import router
 import widgets/toasts
 import ../../share/fitting { Fitting }
 import ../../share/flags { Axis }
@@ -19,6 +21,9 @@ pub type Trial = grid(Grid) | pipe(id: Text, pipe: Pipe) | fitting(id: Text, fit
 
 // Stands for the id of something that hasn't been added yet.
 pub const new_id = "new"
+
+// The id of whichever part's form is open.
+pub const form_id = "part-form"
 
 pub helper sketch(wall: ShownWall, role: Role) {
   var open_panel = own_panel(role)
@@ -63,26 +68,41 @@ pub helper sketch(wall: ShownWall, role: Role) {
   pub live flags = flags.of_plan(@plan)
   pub live is_unsaved = @plan != wall.plan
 
-  pub fn show(chosen: Panel) {
-    close()
-    @open_panel = chosen
+  // Whether closing the form would lose something. An entry that isn't valid is never drawn.
+  pub live has_change = @unshifted != wall.plan or form_state.is_dirty(form_id)
+
+  task guard_change {
+    run while @has_change
+
+    await router.ask_before_leaving("Leave without saving your change?")
   }
 
-  pub fn open(part: Part) {
-    show(panel_of(part))
-    (@open_part, @is_picked_up) = (part, false)
-  }
-
-  // Opens a part's form, unless that would lose a change to another.
-  pub fn pick_up(part: Part) -> Bool {
-    if @open_part == some(part) { return true }
-    if @unshifted != wall.plan {
+  // Closes the open form, unless that would lose a change.
+  fn make_way() -> Bool {
+    if @has_change {
       toasts.show("Save or cancel your other change first.")
       return false
     }
 
-    open(part)
-    @is_picked_up = true
+    close()
+    true
+  }
+
+  pub fn show(chosen: Panel) {
+    if chosen != @open_panel and make_way() { @open_panel = chosen }
+  }
+
+  pub fn open(part: Part) {
+    if make_way() {
+      (@open_panel, @open_part, @is_picked_up) = (panel_of(part), part, false)
+    }
+  }
+
+  // Returns whether the part's form is now open.
+  pub fn pick_up(part: Part) -> Bool {
+    if @open_part == some(part) { return true }
+    if not make_way() { return false }
+    (@open_panel, @open_part, @is_picked_up) = (panel_of(part), part, true)
     true
   }
 

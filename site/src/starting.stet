@@ -20,7 +20,7 @@ pub view StartButton(wall: ShownWall, is_unsaved: Bool) {
   fn start() {
     // Otherwise the grid that's fixed wouldn't be the one on the screen.
     if is_unsaved {
-      toasts.show("The drawing shows a change that isn't saved. Save it or put it back first.")
+      toasts.show("There's a change that isn't saved. Save it or put it back first.")
       return
     }
 

@@ -28,7 +28,13 @@ view WallScreen(bathroom_id: Text, id: Text) at "/bathrooms/{bathroom_id}/walls/
     </nav>
     if @walls.first_where(wall => wall.id == id) is some(wall) {
       <title>"{wall.name}, {@bathroom.name}"</title>
-      <OpenWall key={id} bathroom={@bathroom} wall={wall} usual_grid={@usual_grid}/>
+      // A change that was begun in another role would have no form to finish it in.
+      <OpenWall
+        key="{id} {@bathroom.role.name}"
+        bathroom={@bathroom}
+        wall={wall}
+        usual_grid={@usual_grid}
+      />
     } else {
       <h1>"That wall has been removed."</h1>
     }
@@ -38,7 +44,11 @@ view WallScreen(bathroom_id: Text, id: Text) at "/bathrooms/{bathroom_id}/walls/
 view OpenWall(bathroom: ShownBathroom, wall: ShownWall, usual_grid: Grid?) {
   live sketched = sketch(wall, bathroom.role)
 
-  <WallHeader bathroom={bathroom} wall={wall} is_unsaved={@sketched.is_unsaved}/>
+  <WallHeader
+    bathroom={bathroom}
+    wall={wall}
+    is_unsaved={@sketched.is_unsaved or @sketched.has_change}
+  />
   <Workbench wall={wall} role={bathroom.role} usual_grid={usual_grid} sketch={@sketched}/>
 }
 
