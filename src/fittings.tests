@@ -44,6 +44,18 @@ test "the homeowner places a mirror, changes it and removes it" with test_tabs {
   })
 }
 
+test "a glued fitting is added, though its screws' distance was cleared first" with test_tabs {
+  play(() => {
+    job = new_job()
+    tab = job.open_as(job.hana)
+    tab.click("Add a fitting")
+    tab.type("Screws set in by", "")
+    tab.type("Screws", "glued")
+    tab.click("Add")
+    expect job.saved().plan.fittings.size == 1
+  })
+}
+
 test "only the homeowner places, moves or removes a fitting" with test_tabs {
   play(() => {
     job = new_job()
