@@ -1,5 +1,6 @@
 import test_tabs { css }
 import server/scenarios
+import ../share/fitting { Screws }
 import ./main { play }
 import ./walls { Job, drag, new_job }
 
@@ -53,6 +54,21 @@ test "a glued fitting is added, though its screws' distance was cleared first" w
     tab.type("Screws", "glued")
     tab.click("Add")
     expect job.saved().plan.fittings.size == 1
+  })
+}
+
+test "a fitting's form is only stopped by a field that's shown" with test_tabs {
+  play(() => {
+    job = new_job()
+    tab = job.open_as(job.hana)
+    tab.click("Add a fitting")
+    tab.type("Height", "200")
+    field = each("Width", "Height", "Gap to left end", "Gap to floor", "Screws set in by")
+    tab.type(field, each("", "-1"))
+    tab.type("Screws", Screws.all[each(0..Screws.all.size)].name)
+    is_shown = tab.is_visible(field)
+    tab.click("Add")
+    expect job.saved().plan.fittings.is_empty() == is_shown
   })
 }
 
