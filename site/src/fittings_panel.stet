@@ -66,6 +66,13 @@ view FittingForm(wall_id: Text, id: Text, fitting: Fitting, sketch: sketch) {
     }
   }
 
+  // Glue hides that field, so a mistake in it would stop the form and couldn't be corrected.
+  fn mend_hidden_inset() {
+    if @draft.screws.value() is some(:glued) and @draft.inset.value() is none {
+      @draft.inset.set(fitting.inset)
+    }
+  }
+
   <form
     id={form_id}
     aria-label="Fitting"
@@ -100,7 +107,7 @@ view FittingForm(wall_id: Text, id: Text, fitting: Fitting, sketch: sketch) {
       <MmField label="Gap to floor" value={edit @draft.y}/>
       <label>
         "Screws"
-        <select value={edit @draft.screws}>
+        <select value={edit @draft.screws} on.change={mend_hidden_inset()}>
           for screws in Screws.all { <option value={screws.name}>{screws.title}</option> }
         </select>
       </label>
