@@ -4,11 +4,12 @@ import server/scenarios { stored_rows }
 import ../share/fitting { Fitting }
 import ../share/grid { Grid }
 import ../share/pipe { Pipe }
+import ../share/plan { Area }
 import ./fittings { add_fitting, shelf }
 import ./grids { setting, square, starting, tiled_job }
 import ./main { play }
 import ./pipes { add_pipe, cold_feed }
-import ./walls { new_job }
+import ./walls { Job, Measurements, new_job, usual_area }
 
 with scenarios
 
@@ -40,6 +41,20 @@ test "each change is listed with whoever made it, newest first" with test_tabs {
       "Tom set the grid.",
       "Hana measured the wall as 1800 × 1200 mm.",
     ]
+  })
+}
+
+fn entry_for(job: Job, measured: Measurements) -> Text {
+  was = Measurements { name: "Basin wall", area: usual_area }
+  _ = job.hana.send(Server.walls.measure(job.wall, Edit.of(was, measured)))
+  job.hana.send(Server.history.of_wall(job.wall, none)).entries[0].text
+}
+
+test "a wall that's renamed and measured at once has both in its history" {
+  play(() => {
+    measured = Measurements { name: "Door wall", area: Area { width: 900, height: 1_200 } }
+    expect entry_for(new_job(), measured)
+      == "renamed the wall Door wall, and measured it as 900 × 1200 mm"
   })
 }
 
