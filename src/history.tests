@@ -3,6 +3,7 @@ import test_tabs { css }
 import server/scenarios { stored_rows }
 import ../share/fitting { Fitting }
 import ../share/grid { Grid }
+import ../share/names { Name }
 import ../share/pipe { Pipe }
 import ../share/plan { Area }
 import ./fittings { add_fitting, shelf }
@@ -55,6 +56,17 @@ test "a wall that's renamed and measured at once has both in its history" {
     measured = Measurements { name: "Door wall", area: Area { width: 900, height: 1_200 } }
     expect entry_for(new_job(), measured)
       == "renamed the wall Door wall, and measured it as 900 × 1200 mm"
+  })
+}
+
+test "a wall's entry tells of each thing that changed, and of nothing else" {
+  play(() => {
+    name: Name = each("Basin wall", "Door wall")
+    area = Area { width: each(1_800, 900), height: each(1_200, 2_400) }
+    if name == "Basin wall" and area == usual_area { return }
+    text = entry_for(new_job(), Measurements { name, area })
+    expect text.contains(name) == (name != "Basin wall")
+    expect text.contains("{area.width} × {area.height}") == (area != usual_area)
   })
 }
 
