@@ -44,6 +44,12 @@ fn check_fit(plan: Plan) {
 
 fn describe_size(area: Area) -> Text { "measured the wall as {area.describe()}" }
 
+fn describe_change(was: Measurements, now: Measurements) -> Text {
+  if now.name == was.name { return describe_size(now.area) }
+  renamed = "renamed the wall {now.name}"
+  if now.area == was.area { renamed } else { "{renamed}, and measured it as {now.area.describe()}" }
+}
+
 pub fn of_bathroom(db: State, user: User, bathroom_id: Str) -> List<ShownWall> {
   access.wall_ids(db, access.member(db, user, bathroom_id, :look))
     .map(id => shown(access.wall(db, user, id, :look)))
@@ -86,12 +92,12 @@ export mutation measure(
 ) -> Measurements {
   open = access.wall(db, user, id, :manage)
   wall = open.wall
-  measured = change.over(Measurements { name: wall.name, area: wall.plan.area })
-  is_resized = measured.area != wall.plan.area
-  if is_resized { check_not_started(wall, "its size can't be changed") }
+  was = Measurements { name: wall.name, area: wall.plan.area }
+  measured = change.over(was)
+  if measured.area != was.area { check_not_started(wall, "its size can't be changed") }
   plan = Plan { ..wall.plan, area: measured.area }
   check_fit(plan)
-  text = if is_resized { describe_size(plan.area) } else { "renamed the wall {measured.name}" }
+  text = describe_change(was, measured)
   save(edit db, edit tx, open, Wall { ..wall, name: measured.name, plan }, text)
   measured
 }
