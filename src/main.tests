@@ -14,7 +14,7 @@ import ../share/pipe { Pipe }
 import ../share/plan { Area, Plan }
 import ../share/roles { Role }
 import ./account { joined }
-import ./crew { seen_place }
+import ./crew { address_of, seen_place }
 import ./fittings { add_fitting, shelf }
 import ./grids { flagged_job, setting, square, starting, tiled_job }
 import ./history
@@ -98,6 +98,39 @@ test "a tiler who is asked to confirm doesn't start a plan that changed meanwhil
     wait(15s)
     tab.click("Start tiling")
     expect tab.has_text(css("body"), "has changed since") and job.saved().started_at is none
+  })
+}
+
+test "a note that comes while the homeowner is confirming isn't removed with its wall"
+    with test_tabs {
+  play(() => {
+    job = new_job()
+    tab = job.open_as(job.hana)
+    tab.click("Edit wall")
+    tab.click("Remove wall")
+    job.pat.send(Server.history.add_note(job.wall, "There's a live cable behind this one."))
+    wait(15s)
+    tab.click("Remove")
+    expect job.pat.send(Server.walls.list(job.bathroom)).size == 1
+
+    tab.click("Remove wall")
+    tab.click("Remove")
+    expect job.pat.send(Server.walls.list(job.bathroom)).is_empty()
+  })
+}
+
+test "a bathroom isn't removed from under a plumber who has just accepted" with test_tabs {
+  play(() => {
+    (hana, pat) = (joined("Hana"), joined("Pat"))
+    id = hana.send(Server.bathrooms.add("Upstairs"))
+    hana.send(Server.crew.invite(id, :plumber, address_of("Pat")))
+    tab = hana.open_tab("/bathrooms/{id}")
+    tab.click("Edit bathroom")
+    tab.click("Remove bathroom")
+    pat.send(Server.crew.accept(id, :plumber))
+    wait(15s)
+    tab.click("Remove")
+    expect pat.send(Server.bathrooms.list()).size == 1
   })
 }
 
