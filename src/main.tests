@@ -89,6 +89,24 @@ test "a suggestion isn't taken, nor a wall started, if a hole has been added sin
   })
 }
 
+test "a wall isn't removed or started if anyone has done anything to it since it was seen" {
+  play(() => {
+    job = tiled_job()
+    seen = Seen.of(job.saved())
+    match each(0..6) {
+      0 => each(job.hana, job.pat, job.tom).send(Server.history.add_note(job.wall, "Wait!"))
+      1 => _ = job.hana.send(job.resizing(1_700))
+      2 => _ = add_fitting(job)
+      3 => _ = add_pipe(job)
+      4 => job.pat.send(Server.pipes.remove(job.wall, add_pipe(job), Seen.of(cold_feed)))
+      else => _ = job.tom.send(setting(job, Grid { ..square, joint: 2 }))
+    }
+
+    expect job.hana.send(Server.walls.remove(seen)) fails e and e.code == "changed_elsewhere"
+    expect job.tom.send(Server.grids.mark_started(seen)) fails e and e.code == "changed_elsewhere"
+  })
+}
+
 test "a tiler who is asked to confirm doesn't start a plan that changed meanwhile" with test_tabs {
   play(() => {
     job = tiled_job()
