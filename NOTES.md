@@ -6,7 +6,7 @@
 - **Who marks a wall as started, and can that be undone?** The tiler does, and nobody can undo it, since undoing it would be a way to shift the grid.
 - **Can pipes and fittings move once a wall is started?** Yes. The spec fixes only the grid, and moving a hole is then the only way to clear its flag.
 - **Who measures the walls?** The homeowner. A wall is a plain rectangle, with no window, door or lean.
-- **Should a note that hasn't been read stop a wall from being started or removed?** It doesn't. Rule 8 compares the wall's name, its plan and whether it's started, so removing a wall can take a new note with it. Likewise, removing a bathroom that has no walls compares only its name.
+- **Should a new note stop a wall from being started?** It stops the first press, as any other change does, since a start can't be undone. The same goes for removing the wall, and for taking a suggestion. Nothing checks that the note was read.
 
 ## Rules that must always hold
 Each bathroom has one homeowner, and at most one plumber and one tiler.

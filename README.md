@@ -27,7 +27,7 @@ Of the server, whichever mutation is called, including one that's added later (s
 - **Nobody edits a wall's history,** writes in it under another's name, or writes in one where they have no part.
 
 Of the exports that are named in src/saving_proofs.stet and src/privacy_proofs.stet. A new one isn't covered until it's added there.
-- **Nothing is overwritten unseen.** An edit or a removal of a grid, an outlet, a fitting or a wall only goes through if that's still as its caller saw it. It then saves what they asked for, and changes nothing else on any wall. The same goes for starting a wall, and for taking a suggestion, which saves just the suggested shift. Renaming or removing a bathroom checks its name, and removing a plumber or a tiler checks what's shown of them. That this is enough to tell two people apart is only tested.
+- **Nothing is overwritten unseen.** An edit or a removal of a grid, an outlet, a fitting or a wall only goes through if that's still as its caller saw it. It then saves what they asked for, and changes nothing else on any wall. The same goes for starting a wall, and for taking a suggestion, which saves just the suggested shift. Those two, and removing a wall, also need its history to have no new entry. Renaming a bathroom checks its name, and removing one, or a plumber or a tiler, checks all that's shown of them. That this is enough to tell two people apart is only tested.
 - **An outsider sees nothing.** If they ask for a bathroom, its walls or a wall's history, they get the refusal that an empty server would give. Their lists have only their own bathrooms and invitations.
 - **A bathroom's query doesn't depend on which addresses were invited,** except for its homeowner.
 

@@ -63,9 +63,10 @@ export mutation rename(user: User, edit db: State, id: Text, name: Edit<Name>) -
   bathroom.name
 }
 
-export mutation remove(user: User, edit db: State, id: Text, name: Seen<Name>) {
-  member = access.member(db, user, id, :manage)
-  name.check_unchanged(member.bathroom.name)
+export mutation remove(user: User, edit db: State, seen: Seen<ShownBathroom>) {
+  id = seen.value.id
+  _ = access.member(db, user, id, :manage)
+  seen.check_unchanged(shown(db, user, id))
   if db.walls.count_by(it => it.bathroom, id) > 0 {
     fail calls.invalid("Remove this bathroom's walls first.")
   }

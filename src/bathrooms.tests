@@ -35,8 +35,8 @@ test "the homeowner renames a bathroom and removes it, and nobody else can" with
     Team { bathroom, hana, pat, .. } = new_team()
     expect pat.send(Server.bathrooms.rename(bathroom, Edit.of("Upstairs", "Mine"))) fails e
       and e.kind is :forbidden
-    expect pat.send(Server.bathrooms.remove(bathroom, Seen.of("Upstairs"))) fails e
-      and e.kind is :forbidden
+    seen = Seen.of(pat.send(Server.bathrooms.get(bathroom)))
+    expect pat.send(Server.bathrooms.remove(seen)) fails e and e.kind is :forbidden
 
     tab = hana.open_tab("/bathrooms/{bathroom}")
     tab.click("Edit bathroom")

@@ -53,7 +53,7 @@ export mutation take_suggestion(
   axis: Axis,
 ) {
   open = unstarted_wall(db, user, seen.value.id)
-  seen.check_unchanged(walls.shown(open))
+  seen.check_unchanged(walls.shown(db, open))
   plan = open.wall.plan
   by = shifts.suggested(plan, axis) else fail calls.invalid("No shift would clear those flags.")
   walls.save_plan(
@@ -68,7 +68,7 @@ export mutation take_suggestion(
 // This can't be undone, so it's refused if the plan isn't the one that the tiler was looking at.
 export mutation mark_started(user: User, edit db: State, edit tx: Tx, seen: Seen<ShownWall>) {
   open = unstarted_wall(db, user, seen.value.id)
-  seen.check_unchanged(walls.shown(open))
+  seen.check_unchanged(walls.shown(db, open))
   if open.wall.plan.grid is none {
     fail calls.invalid("Set the grid before you start this wall.")
   }

@@ -13,7 +13,7 @@ import ../share/pipe { Pipe }
 import ../share/plan { Plan }
 import ../share/shifts
 import ./access
-import ./bathrooms
+import ./bathrooms { ShownBathroom }
 import ./crew { Place }
 import ./fittings
 import ./grids
@@ -21,8 +21,13 @@ import ./pipes
 import ./state { Bathroom, State, Wall }
 import ./walls { Measurements, ShownWall }
 
-spec fn is_as_seen(wall: Wall, seen: ShownWall) -> Bool {
-  seen.name == wall.name and seen.plan == wall.plan and seen.started_at == wall.started_at
+// A wall's history is never edited, so it's the same as long as its size is.
+spec fn is_as_seen(db: State, seen: ShownWall) -> Bool {
+  db.wall(seen.id) is some(wall)
+    and seen.name == wall.name
+    and seen.plan == wall.plan
+    and seen.started_at == wall.started_at
+    and seen.entries == db.history.count_under(seen.id)
 }
 
 // Whether this wall is the only one that changed, and its plan is all that did.
@@ -67,7 +72,7 @@ pub fn taking_a_suggestion(
   proof_only(
     only_plan_changed(old db, db, id)
       and (old db).wall(id) is some(was)
-      and is_as_seen(was, seen.value)
+      and is_as_seen(old db, seen.value)
       and shifts.suggested(was.plan, axis) is some(by)
       and db.wall(id)?.plan == shifts.applied(was.plan, axis, by)
   )
@@ -86,7 +91,7 @@ pub fn starting_a_wall(
   proof_only(
     db.walls.differs_only_at((old db).walls, id)
       and (old db).wall(id) is some(was)
-      and is_as_seen(was, seen.value)
+      and is_as_seen(old db, seen.value)
       and db.wall(id) == Wall { ..was, started_at: (old tx).now }
   )
 }
@@ -228,8 +233,7 @@ pub fn removing_a_wall(user: User, edit db: State, seen: Seen<ShownWall>) -> Pro
   walls.remove(user, edit db, seen)
   proof_only(
     db.walls.differs_only_at((old db).walls, id)
-      and (old db).wall(id) is some(was)
-      and is_as_seen(was, seen.value)
+      and is_as_seen(old db, seen.value)
       and db.wall(id) is none
   )
 }
@@ -254,15 +258,17 @@ pub fn renaming_a_bathroom(
 pub fn removing_a_bathroom(
   user: User,
   edit db: State,
-  id: Text,
-  seen: Seen<Name>,
+  seen: Seen<ShownBathroom>,
 ) -> ProofOnly<Bool> {
   claim if succeeds { result }
 
-  bathrooms.remove(user, edit db, id, seen)
+  id = seen.value.id
+  bathrooms.remove(user, edit db, seen)
   proof_only(
     db.bathrooms.differs_only_at((old db).bathrooms, id)
-      and (old db).bathrooms.row(id)?.name == seen.value
+      and (old db).bathrooms.row(id)?.name == seen.value.name
+      and bathrooms.get(user, old db, id) returns shown
+      and seen.value == shown
       and db.bathrooms.row(id) is none
   )
 }

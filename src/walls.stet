@@ -8,14 +8,17 @@ import ./access { OpenWall }
 import ./history
 import ./state { State, Wall }
 
-pub data ShownWall { key id: Text, name: Name, plan: Plan, started_at: Moment? }
+// `entries` is the size of its history. That only grows, so a `Seen` of this notices a new note
+// too.
+pub data ShownWall { key id: Text, name: Name, plan: Plan, started_at: Moment?, entries: Int }
+
 pub data Measurements { name: Name, area: Area }
 
 const max_walls = 30
 
-pub fn shown(open: OpenWall) -> ShownWall {
+pub fn shown(db: State, open: OpenWall) -> ShownWall {
   Wall { name, plan, started_at } = open.wall
-  ShownWall { id: open.id, name, plan, started_at }
+  ShownWall { id: open.id, name, plan, started_at, entries: db.history.count_under(open.id) }
 }
 
 pub fn check_not_started(wall: Wall, consequence: Str) {
@@ -52,7 +55,7 @@ fn describe_change(was: Measurements, now: Measurements) -> Text {
 
 pub fn of_bathroom(db: State, user: User, bathroom_id: Str) -> List<ShownWall> {
   access.wall_ids(db, access.member(db, user, bathroom_id, :look))
-    .map(id => shown(access.wall(db, user, id, :look)))
+    .map(id => shown(db, access.wall(db, user, id, :look)))
 }
 
 export query list(user: User, db: State, bathroom_id: Text) -> List<ShownWall> {
@@ -105,7 +108,7 @@ export mutation measure(
 export mutation remove(user: User, edit db: State, seen: Seen<ShownWall>) {
   open = access.wall(db, user, seen.value.id, :manage)
   check_not_started(open.wall, "it can't be removed")
-  seen.check_unchanged(shown(open))
+  seen.check_unchanged(shown(db, open))
   if not open.wall.plan.pipes.is_empty() {
     fail calls.invalid("Ask the plumber to remove this wall's outlets first.")
   }

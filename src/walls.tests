@@ -79,7 +79,8 @@ test "the plumber and the tiler can't add, measure or remove a wall" with test_t
 test "a bathroom isn't removed while it has walls, and has no more than 30" {
   play(() => {
     job = new_job()
-    expect job.hana.send(Server.bathrooms.remove(job.bathroom, Seen.of("Upstairs"))) fails e
+    seen = Seen.of(job.hana.send(Server.bathrooms.get(job.bathroom)))
+    expect job.hana.send(Server.bathrooms.remove(seen)) fails e
       and e.message == "Remove this bathroom's walls first."
     for _ in 1..30 { _ = add_wall(job.hana, job.bathroom) }
     expect add_wall(job.hana, job.bathroom) fails e

@@ -76,11 +76,11 @@ fn leave(id: Text) {
 
 view BathroomEditor(bathroom: ShownBathroom, on.close) {
   var draft = Draft.of(bathroom.name)
-  live decision = calls.deciding_on(bathroom.name)
+  live decision = calls.deciding_on(bathroom)
 
   fn remove() {
     if await dialog.confirm("Remove {bathroom.name}?", accept: "Remove", is_destructive: true) {
-      await Server.bathrooms.remove(bathroom.id, @decision.seen)
+      await Server.bathrooms.remove(@decision.seen)
       router.push("/")
     }
   }
