@@ -1,7 +1,7 @@
 import test_tabs { css, open_tab }
 import server/scenarios
 import ./account { join_by_form, joined }
-import ./crew { Team, new_team }
+import ./crew { Team, address_of, new_team }
 import ./grids { flagged_job, starting }
 import ./main { play }
 import ./walls { add_wall }
@@ -60,6 +60,21 @@ test "the first screen counts each bathroom's walls and flags" with test_tabs {
       "Tom's own", "Your own", "0 walls", "Upstairs", "Tiler for Hana", "2 walls", "1 started",
       "1 flag",
     ]
+  })
+}
+
+test "someone can be the homeowner of 50 bathrooms, and can still work on others" {
+  play(() => {
+    Team { hana, pat, .. } = new_team()
+    own = List.filled_by(50, _ => pat.send(Server.bathrooms.add("Flat")))
+    expect pat.send(Server.bathrooms.add("Flat")) fails e
+      and e.message == "You can have up to 50 bathrooms of your own."
+
+    attic = hana.send(Server.bathrooms.add("Attic"))
+    hana.send(Server.crew.invite(attic, :tiler, address_of("Pat")))
+    pat.send(Server.crew.accept(attic, :tiler))
+    pat.send(Server.bathrooms.remove(Seen.of(pat.send(Server.bathrooms.get(own[0])))))
+    _ = pat.send(Server.bathrooms.add("Flat"))
   })
 }
 

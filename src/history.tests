@@ -1,6 +1,6 @@
 import calls { Edit, Seen }
 import test_tabs { css }
-import server/scenarios { stored_rows }
+import server/scenarios { kill, start, stored_rows, wait }
 import ../share/fitting { Fitting }
 import ../share/grid { Grid }
 import ../share/names { Name }
@@ -96,5 +96,23 @@ test "a wall's history goes with it" {
     expect stored_rows("history").size == 2
     job.hana.send(Server.walls.remove(Seen.of(job.saved())))
     expect stored_rows("history").is_empty()
+  })
+}
+
+// The largest bathroom takes 1,230 of these from its homeowner.
+test "someone can add 2,000 notes and changes in a day, and no more" {
+  set_time_limit(5m)
+  play(() => {
+    job = new_job()
+    noting = Server.history.add_note(job.wall, "Again")
+    for _ in 0..2_000 { job.pat.send(noting) }
+    kill()
+    start([])
+    expect job.pat.send(noting) fails e and e.message.contains("2,000 changes and notes")
+    expect add_pipe(job) fails e and e.message.contains("2,000 changes and notes")
+
+    job.tom.send(noting)
+    wait(15h)
+    _ = add_pipe(job)
   })
 }
