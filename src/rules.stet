@@ -70,9 +70,9 @@ pub fn started_grid_stays(was: Private<Wall>?, now: Private<Wall>?) -> Bool {
     and wall.started_at == started.started_at
 }
 
-pub fn is_own_entry(db: State, user_id: Str, row: Private<Entry>) -> Bool {
+pub fn is_own_entry(db: State, user_id: Str, now: Moment, row: Private<Entry>) -> Bool {
   entry = inside(row)
-  entry.author_id == user_id and role_in(db, row, user_id) == entry.role
+  entry.author_id == user_id and entry.at == now and role_in(db, row, user_id) == entry.role
 }
 
 fn role_in<T>(db: State, row: Private<T>, user_id: Str) -> Role? {

@@ -1,4 +1,5 @@
 // What the server saves. rules.stet has the rules that every change has to follow.
+import time
 import server/members
 import server/private_rows { Private }
 import server/saved_state
@@ -52,10 +53,15 @@ pub fn Bathroom.with_seat(self, trade: Trade, seat: Seat) -> Bathroom {
   }
 }
 
-pub data BathroomIndexes { member: store.Index<Text>, invited: store.Index<Text> }
+pub data BathroomIndexes {
+  owner: store.Index<Text>,
+  member: store.Index<Text>,
+  invited: store.Index<Text>,
+}
 
 pub BathroomIndexes is store.Indexes<Text, Bathroom> {
   fn add_keys(edit self, _id: Text, bathroom: Bathroom) {
+    @owner.add(bathroom.owner_id)
     @member.add(bathroom.owner_id)
     for trade in Trade.all {
       match bathroom.seat(trade) {
@@ -79,12 +85,30 @@ pub WallIndexes is store.Indexes<Text, Private<Wall>> {
 // `role` is the part that its author had at the time.
 pub data Entry { author_id: Text, role: Role, at: Moment, text: Text, is_note: Bool }
 
+pub fn Entry.author_and_day(self) -> (Text, time.Date) { (@author_id, time.date(@at)) }
+
+pub data EntryIndexes { author_and_day: store.Index<(Text, time.Date)> }
+
+pub EntryIndexes is store.Indexes<(Text, Text), Private<Entry>> {
+  fn add_keys(edit self, _key: (Text, Text), row: Private<Entry>) {
+    key = row.read_for_index(@author_and_day).author_and_day()
+    @author_and_day.add(key)
+  }
+}
+
+// Anyone can join, so these keep one account from filling the server, or a stranger's first screen.
+pub const max_own_bathrooms = 50
+pub const max_entries_a_day = 2_000
+
 // A private row's owner is the id of its bathroom.
 pub type State {
   pub people: store.Table<Text, Person> = store.Table(),  // by account id
   pub bathrooms: store.Table<Text, Bathroom, store.InMemory, BathroomIndexes> = store.Table(),
   pub walls: store.Table<Text, Private<Wall>, store.InMemory, WallIndexes> = store.Table(),
-  pub history: store.Table<(Text, Text), Private<Entry>> = store.Table(),  // by wall and id
+
+  // by wall and id
+  pub history: store.Table<(Text, Text), Private<Entry>, store.InMemory, EntryIndexes> =
+    store.Table(),
 }
 
 pub State is store.Tables
@@ -159,7 +183,7 @@ pub State is saved_state.Stored {
 
     is_truthful = history.all_changes(before.history, (key, was, now) => {
       if now is some(entry) {
-        was is none and rules.is_own_entry(before, user_id, entry)
+        was is none and rules.is_own_entry(before, user_id, tx.now, entry)
       } else {
         not walls.has(key.0)
       }
@@ -176,6 +200,23 @@ pub State is saved_state.Stored {
 
     kept_own_wall = tx.keeps_rule("nobody writes in another bathroom's history", is_on_own_wall)
     proved require kept_own_wall
+
+    has_few = bathrooms.all_new_values(
+      before.bathrooms,
+      bathroom => bathroom.owner_id,
+      id => { bathrooms.count_by(it => it.owner, id) <= max_own_bathrooms },
+    )
+
+    kept_few = tx.keeps_rule("nobody has too many bathrooms of their own", has_few)
+    proved require kept_few
+
+    today = (user_id, time.date(tx.now))
+    adds_few = history.all_changes(before.history, (_, _, now) => {
+      now is none or history.count_by(it => it.author_and_day, today) <= max_entries_a_day
+    })
+
+    kept_adding_few = tx.keeps_rule("nobody adds too much history in one day", adds_few)
+    proved require kept_adding_few
   }
 
   // These are proved too, and a release tests them on the rows that it starts with.

@@ -173,3 +173,32 @@ test "nobody writes in another bathroom's history" {
   expect allowed(db => db.history.put(("north", "2"), Private("attic", entry))).is_empty()
   expect allowed(db => db.history.put(("nowhere", "2"), Private("upstairs", entry))).is_empty()
 }
+
+test "nobody gives an entry another time" {
+  entry = Entry {
+    author_id: "tom",
+    role: :tiler,
+    at: Moment.epoch() - 24h,
+    text: "Hi",
+    is_note: true,
+  }
+
+  expect allowed(db => db.history.put(("north", "2"), Private("upstairs", entry))).is_empty()
+}
+
+test "nobody has too many bathrooms of their own" {
+  var db = sample_state()
+  for i in 2..49 { db.bathrooms.put("{i}", attic) }
+  expect allowed_from(db, next => next.bathrooms.put("last", attic)) == ["hana"]
+  db.bathrooms.put("last", attic)
+  expect allowed_from(db, next => next.bathrooms.put("more", attic)).is_empty()
+}
+
+test "nobody adds too much history in one day" {
+  var db = sample_state()
+  entry = entry_by("tom", :tiler)
+  for i in 0..1_999 { db.history.put(("east", "{i}"), entry) }
+  expect allowed_from(db, next => next.history.put(("north", "2"), entry)) == ["tom"]
+  db.history.put(("west", "1"), entry)
+  expect allowed_from(db, next => next.history.put(("north", "2"), entry)).is_empty()
+}
