@@ -6,6 +6,7 @@
 - **Who marks a wall as started, and can that be undone?** The tiler does, and nobody can undo it, since undoing it would be a way to shift the grid.
 - **Can pipes and fittings move once a wall is started?** Yes. The spec fixes only the grid, and moving a hole is then the only way to clear its flag.
 - **Who measures the walls?** The homeowner. A wall is a plain rectangle, with no window, door or lean.
+- **May anyone create an account?** Yes, and nobody is in charge of the site. Each account can only add so much (see the last rule below), but someone with many addresses could still fill the server, or a stranger's first screen with invitations. The alternative is to let people join only by invitation.
 - **Should a new note stop a wall from being started?** It stops the first press, as any other change does, since a start can't be undone. The same goes for removing the wall, and for taking a suggestion. Nothing checks that the note was read.
 
 ## Rules that must always hold
@@ -27,10 +28,10 @@ Each bathroom has one homeowner, and at most one plumber and one tiler.
 6. Nobody joins a bathroom unless its homeowner invited them, and nobody has two parts in one bathroom.
 7. Every outlet and fitting is wholly on its wall.
 8. Nobody's change silently overwrites one that they haven't seen.
-9. A wall's history is never edited, and each entry is in its author's name.
+9. A wall's history is never edited, and each entry has its author's name and its true time.
 
 ## Other rules
-- Anyone can create an account, and whoever adds a bathroom is its homeowner. Nobody is in charge of the site.
+- Whoever adds a bathroom is its homeowner.
 - An invitation isn't mailed. It waits on the first screen of whoever signs in with that address, until it's answered or withdrawn.
 - An account's address never changes, since invitations go by it.
 - A plumber or a tiler can leave, or be removed by the homeowner. Their work stays for the next one.
@@ -48,3 +49,4 @@ Each bathroom has one homeowner, and at most one plumber and one tiler.
 - Dragging fills in a part's form, to the nearest 5 mm. Nothing changes for the others until that's saved.
 - While a part's form has a change, the other tabs and parts can't be opened, and leaving the screen asks first.
 - A wall is 100 to 10,000 mm each way, a tile 50 to 3,200, a joint up to 20, and an outlet's hole 5 to 200. A bathroom has up to 30 walls, and a wall up to 40 outlets and 40 fittings.
+- One person can be the homeowner of up to 50 bathrooms, and add up to 2,000 changes and notes to walls in a day, which ends at midnight UTC.

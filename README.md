@@ -24,7 +24,8 @@ Of the server, whichever mutation is called, including one that's added later (s
 - **Each person moves only their own part.** The one exception is that a homeowner who removes an unstarted wall removes its grid too.
 - **A started wall** keeps its grid and its size, and can't be unmarked or removed.
 - **Nobody joins a bathroom** unless its homeowner invited their address, and nobody changes the address that they joined with. That it's really theirs is only tested.
-- **Nobody edits a wall's history,** writes in it under another's name, or writes in one where they have no part.
+- **Nobody edits a wall's history,** writes in it under another's name or another time, or writes in one where they have no part.
+- **Nobody adds a bathroom** once they have 50 of their own.
 
 Of the exports that are named in src/saving_proofs.stet and src/privacy_proofs.stet. A new one isn't covered until it's added there.
 - **Nothing is overwritten unseen.** An edit or a removal of a grid, an outlet, a fitting or a wall only goes through if that's still as its caller saw it. It then saves what they asked for, and changes nothing else on any wall. The same goes for starting a wall, and for taking a suggestion, which saves just the suggested shift. Those two, and removing a wall, also need its history to have no new entry. Renaming a bathroom checks its name, and removing one, or a plumber or a tiler, checks all that's shown of them. That this is enough to tell two people apart is only tested.
@@ -34,7 +35,7 @@ Of the exports that are named in src/saving_proofs.stet and src/privacy_proofs.s
 The server's proofs take Stet's store and sign-in on trust. They say nothing of how long a reply takes, or of what an id gives away about when it was made.
 
 ## What's checked in other ways
-Two rules are checked at run time, by the saved types: that each outlet and fitting is on its wall, and that nobody has two parts in a bathroom. It's proved that those checks are strict enough. The compiler checks that only src/access.stet and the rules can look inside a saved wall or its history.
+Two rules are checked at run time, by the saved types: that each outlet and fitting is on its wall, and that nobody has two parts in a bathroom. It's proved that those checks are strict enough. The limit on one person's changes and notes in a day is checked on every save. The compiler checks that only src/access.stet, the rules and the indexes can look inside a saved wall or its history.
 
 ## What's only tested
 - That a valid request is accepted, that something new is saved as it was given, that each change is put in the history, and that a refusal gives its reason. One wall is compared with a plain model over generated steps, and scenes cover races, old screens, lost replies and crashes.
@@ -46,7 +47,7 @@ Two rules are checked at run time, by the saved types: that each outlet and fitt
 The page uses the starter's look, extra/data_table, extra/zoomable, icons, avatar, and the widgets for dialogs, toasts, tabs and relative times. It leaves out extra/panes, since the wall's screen scrolls as one page and is printed that way, and extra/undo, since a change is only a preview until it's saved. It has too few commands for menus or shortcuts.
 
 ## Putting it online
-Stet's pages are experimental. Anyone who can reach the server can join, and nothing limits how many bathrooms or notes they add.
+Stet's pages are experimental. Anyone who can reach the server can join, and each account can add about 15 MB a day.
 
 For a hosting service, run `stet release --verify --target x86_64-linux-gnu` and then `stet deploy docker`, which adds a Dockerfile and out/backup. Ship everything in out/, and give it these settings. `stet doc DEPLOY BACKUPS` has the rest.
 - HOST=0.0.0.0 serves other machines, and PORT is 8080 by default. HOSTS lists the names that people call it by, separated by commas, such as notes.example.com or a router's nas.lan or nas.fritz.box. The server refuses any other, apart from an address or a local name such as localhost.

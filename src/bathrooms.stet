@@ -8,7 +8,7 @@ import ../share/roles { Role, Trade }
 import ./access
 import ./account
 import ./crew { Place }
-import ./state { Bathroom, State }
+import ./state { Bathroom, State, max_own_bathrooms }
 import ./walls
 
 // `role` is the part of the person who is looking.
@@ -51,6 +51,10 @@ export query list(user: User, db: State) -> List<ListedBathroom> {
 export query get(user: User, db: State, id: Text) -> ShownBathroom { shown(db, user, id) }
 
 export mutation add(user: User, edit db: State, edit tx: Tx, name: Name) -> Text {
+  if db.bathrooms.count_by(it => it.owner, user.id) >= max_own_bathrooms {
+    fail calls.invalid("You can have up to {max_own_bathrooms} bathrooms of your own.")
+  }
+
   id = tx.new_id()
   db.bathrooms.insert(id, Bathroom { name, owner_id: user.id })
   id

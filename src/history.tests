@@ -100,7 +100,7 @@ test "a wall's history goes with it" {
 }
 
 // The largest bathroom takes 1,230 of these from its homeowner.
-test "someone can add 2,000 notes and changes in a day, and no more" {
+test "someone can add 2,000 notes and changes in a day, and no more" with test_tabs {
   set_time_limit(5m)
   play(() => {
     job = new_job()
@@ -110,6 +110,11 @@ test "someone can add 2,000 notes and changes in a day, and no more" {
     start([])
     expect job.pat.send(noting) fails e and e.message.contains("2,000 changes and notes")
     expect add_pipe(job) fails e and e.message.contains("2,000 changes and notes")
+    tab = job.open_as(job.pat)
+    tab.click("Add an outlet")
+    tab.click("Add")
+    expect tab.has_text(css(".panels form"), "Try again tomorrow.")
+    expect job.saved().plan.pipes.is_empty()
 
     job.tom.send(noting)
     wait(15h)

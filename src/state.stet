@@ -98,7 +98,8 @@ pub EntryIndexes is store.Indexes<(Text, Text), Private<Entry>> {
 
 // Anyone can join, so these keep one account from filling the server, or a stranger's first screen.
 pub const max_own_bathrooms = 50
-pub const max_entries_a_day = 2_000
+const max_entries_a_day = 2_000
+const too_many_entries = "You can add up to 2,000 changes and notes in a day. Try again tomorrow."
 
 // A private row's owner is the id of its bathroom.
 pub type State {
@@ -137,7 +138,7 @@ pub State is saved_state.Stored {
   keeps_members = true
   keeps_jobs = true
 
-  // This runs after every change, and each rule is also proved for every mutation.
+  // This runs after every change, and all but the last rule are also proved for every mutation.
   fn rules(before: State, after: State, edit tx: saved_state.Tx) {
     State { people, bathrooms, walls, history } = after
     user_id = tx.user_id
@@ -210,13 +211,13 @@ pub State is saved_state.Stored {
     kept_few = tx.keeps_rule("nobody has too many bathrooms of their own", has_few)
     proved require kept_few
 
+    // The mutations leave this one to be checked here, so it has a message and no proof.
     today = (user_id, time.date(tx.now))
     adds_few = history.all_changes(before.history, (_, _, now) => {
       now is none or history.count_by(it => it.author_and_day, today) <= max_entries_a_day
     })
 
-    kept_adding_few = tx.keeps_rule("nobody adds too much history in one day", adds_few)
-    proved require kept_adding_few
+    tx.guard_rule("nobody adds too much history in one day", adds_few, message: too_many_entries)
   }
 
   // These are proved too, and a release tests them on the rows that it starts with.
