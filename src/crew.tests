@@ -1,7 +1,7 @@
 import email
 import test_tabs { css }
-import server/scenarios { TestClient }
-import ./account { joined }
+import server/scenarios { TestClient, anonymous, as_user, checkpoint }
+import ./account { code_mailed_to, joined }
 import ./main { play }
 import ./bathrooms
 
@@ -115,5 +115,22 @@ test "only the homeowner is sent the address of someone who has accepted" {
     expect seen_place(hana, bathroom, :plumber).value.holder == :person("Pat", "pat@example.com")
     expect seen_place(tom, bathroom, :plumber).value.holder == :person("Pat", none)
     expect tom.send(Server.bathrooms.list())[0].bathroom.crew[0].holder == :person("Pat", none)
+  })
+}
+
+// A browser may send either spelling of such a domain, and mail goes to the one in ASCII.
+test "someone who joined with an accent in their domain gets their invitation" {
+  play(() => {
+    typed = each("pat@bücher.example", "Pat@BÜCHER.example", "pat@xn--bcher-kva.example")
+    (mailbox, since) = ("pat@xn--bcher-kva.example", checkpoint())
+    _ = anonymous().post_call(Server.account.join("Pat", typed, "a-password", none))
+    code = code_mailed_to(mailbox, since)
+    reply = anonymous().post_call(Server.account.join("Pat", typed, "a-password", code))
+    (hana, pat) = (joined("Hana"), as_user("Pat").with_login(reply))
+
+    id = hana.send(Server.bathrooms.add("Upstairs"))
+    hana.send(Server.crew.invite(id, :plumber, Email.read(mailbox) else panic("that's an address")))
+    expect pat.send(Server.crew.invitations()).size == 1
+    pat.send(Server.crew.accept(id, :plumber))
   })
 }
