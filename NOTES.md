@@ -33,7 +33,7 @@ Each bathroom has one homeowner, and at most one plumber and one tiler.
 ## Other rules
 - Whoever adds a bathroom is its homeowner.
 - An invitation isn't mailed. It waits on the first screen of whoever signs in with that address, until it's answered or withdrawn.
-- An account's address never changes, since invitations go by it.
+- An account's address never changes, since invitations go by it. A domain with an accent is invited in its xn-- spelling, and an address with an accent before the @ can't be invited.
 - A plumber or a tiler can leave, or be removed by the homeowner. Their work stays for the next one.
 - All three can write notes on a wall, before and after it's started.
 - A wall can't be removed while it has outlets, and a bathroom can't while it has walls. A wall's grid, fittings and history go with it.

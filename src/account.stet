@@ -1,4 +1,5 @@
 // Joining, signing in, and a user's own account.
+import smtp
 import server/backend { Password, Session, User }
 import ./account_mail
 import ./state { database, Person, State }
@@ -22,8 +23,14 @@ export mutation join(
 
   account_mail.check_can_send()
   backend.sign_up_with_code(edit session, email, password, code, database, (draft, user) => {
-    draft.state.people.insert(user.id, Person { name, email: user.name.lower_ascii() })
+    draft.state.people.insert(user.id, Person { name, email: mailbox(user.name) })
   })
+}
+
+// The address that their code was mailed to, as an invitation would spell it.
+fn mailbox(typed: Str) -> Text {
+  address = smtp.Address.parse_international(typed) else return typed.lower_ascii()
+  address.with_ascii_domain().as_str().lower_ascii()
 }
 
 export mutation sign_in(edit session: Session, email: Text, password: Password) by anyone {

@@ -118,19 +118,45 @@ test "only the homeowner is sent the address of someone who has accepted" {
   })
 }
 
+// Joins as `typed`, with the code that's mailed to `mailbox`.
+fn joined_at(typed: Str, mailbox: Str) -> TestClient {
+  since = checkpoint()
+  _ = anonymous().post_call(Server.account.join("Pat", typed, "a-password", none))
+  joining = Server.account.join("Pat", typed, "a-password", code_mailed_to(mailbox, since))
+  as_user("Pat").with_login(anonymous().post_call(joining))
+}
+
+fn invite_as_plumber(address: Str) -> Text {
+  hana = joined("Hana")
+  id = hana.send(Server.bathrooms.add("Upstairs"))
+  hana.send(Server.crew.invite(id, :plumber, Email.read(address) else panic("that's an address")))
+  id
+}
+
 // A browser may send either spelling of such a domain, and mail goes to the one in ASCII.
 test "someone who joined with an accent in their domain gets their invitation" {
   play(() => {
-    typed = each("pat@bücher.example", "Pat@BÜCHER.example", "pat@xn--bcher-kva.example")
-    (mailbox, since) = ("pat@xn--bcher-kva.example", checkpoint())
-    _ = anonymous().post_call(Server.account.join("Pat", typed, "a-password", none))
-    code = code_mailed_to(mailbox, since)
-    reply = anonymous().post_call(Server.account.join("Pat", typed, "a-password", code))
-    (hana, pat) = (joined("Hana"), as_user("Pat").with_login(reply))
-
-    id = hana.send(Server.bathrooms.add("Upstairs"))
-    hana.send(Server.crew.invite(id, :plumber, Email.read(mailbox) else panic("that's an address")))
+    mailbox = "pat@xn--bcher-kva.example"
+    pat = joined_at(each("pat@bücher.example", "Pat@BÜCHER.example", mailbox), mailbox)
+    id = invite_as_plumber(mailbox)
     expect pat.send(Server.crew.invitations()).size == 1
     pat.send(Server.crew.accept(id, :plumber))
+  })
+}
+
+// These have a full-width e, and the Kelvin sign for a K.
+test "an address that only looks like the invited one doesn't get its invitation" {
+  play(() => {
+    lookalike = each("kim@\u{ff45}xample.com", "\u{212a}im@example.com")
+    mal = joined_at(lookalike, lookalike)
+    expect mal.send(Server.crew.accept(invite_as_plumber("kim@example.com"), :plumber)) fails e
+      and e.kind is :not_found
+  })
+}
+
+test "a domain that's stored as another is mailed its code as that one too" {
+  play(() => {
+    pat = joined_at("pat@wor\u{212a}.example", "pat@work.example")
+    pat.send(Server.crew.accept(invite_as_plumber("pat@work.example"), :plumber))
   })
 }
