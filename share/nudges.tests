@@ -17,6 +17,12 @@ test "an outlet moves to the nearer side of a joint, each way" {
   expect place_for(12, 450) == Point { x: 30, y: 450 }
 }
 
+test "an outlet in a corner is moved past a cut piece that's too narrow for it" {
+  // The cut piece ends at 62, and the next tile begins at 65.
+  grid = Grid { ..square, tile_width: 75, start_x: 65 }
+  expect place_for(15, 450, diameter: 25, grid: grid) == Point { x: 98, y: 450 }
+}
+
 test "in a brick pattern, it clears the joints of the row that it moves into" {
   expect place_for(150, 302, grid: Grid { ..square, pattern: :brick }) == Point { x: 181, y: 333 }
 }
