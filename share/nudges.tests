@@ -1,7 +1,8 @@
 import ./fitting { Fitting }
-import ./grid { Grid }
+import ./grid { Grid, Pattern }
 import ./pipe { Pipe }
 import ./plan { Area }
+import ./shifts
 
 const square = Grid { tile_width: 300, tile_height: 300, joint: 3 }
 
@@ -38,4 +39,40 @@ test "a fitting that's moved as suggested is on the wall, with no flag" (grid: G
   place = clear_place(plan, :fitting("a")) else return
   plan.fittings["a"] = Fitting { ..mirror, x: place.x, y: place.y }
   expect plan.misfit() is none and flags.of_plan(plan).all(flag => flag is :thin(_, _, _, _))
+}
+
+// Tries every place along the wall, nearest first.
+fn slid(plan: Plan, pipe: Pipe, axis: Axis) -> Pipe? {
+  for by in List.filled_by(400, i => i).flat_map(distance => [-distance, distance]) {
+    (x, y) = if axis is :sideways { (pipe.x + by, pipe.y) } else { (pipe.x, pipe.y + by) }
+    if x < 0 or y < 0 { continue }
+    var tried = copy plan
+    tried.pipes["a"] = Pipe { ..pipe, x, y }
+    is_tight = flags.of_plan(tried).any(flag => flag is :tight(its, _, _) and its == axis)
+    if tried.misfit() is none and not is_tight { return Pipe { ..pipe, x, y } }
+  }
+
+  none
+}
+
+// The margins leave only a few millimeters of each tile, and the outlet is often in a corner.
+test "a nudge is to the nearest clear height, and then the nearest clear place along that" (
+  sizes: [u8; 9],
+  pattern: Pattern,
+  at: (u8, u8),
+) {
+  (area, usual) = shifts.small_wall(sizes, pattern)
+  grid = Grid { ..usual, tile_width: 75, tile_height: 72, hole_margin: 20 + usual.hole_margin % 6 }
+  (x, y) = (min(10 + Int(at.0), area.width - 10), min(10 + Int(at.1), area.height - 10))
+  pipe = Pipe { kind: :cold, x, y, diameter: 20 }
+  var plan = Plan { area, grid }
+  plan.pipes["a"] = pipe
+
+  expected = if slid(plan, pipe, :vertical) is some(level) {
+    slid(plan, level, :sideways)
+  } else {
+    none
+  }
+
+  expect clear_place(plan, :pipe("a")) == expected.map(it => Point { x: it.x, y: it.y })
 }
