@@ -44,6 +44,7 @@ Each bathroom has one homeowner, and at most one plumber and one tiler.
 - A cut edge counts as a tile's edge. A hole on a joint is flagged. Its sides are measured in the row that its center is in, or the one below if that's in a joint, and an odd diameter's radius is rounded up.
 - Of two shifts that are as small, the one to the left or down is suggested. In a brick pattern, a vertical shift may change the flags on left and right edges.
 - A wall can be started while it has flags, after a warning, but not while the drawing or a form shows something that isn't saved.
+- A nudge for a flagged outlet or fitting is to the nearest clear height, and then the nearest clear place along that. In a brick pattern, none is offered if only another row has room.
 - A screw hole is 6 mm across. Screws are set in equally from a fitting's edges, but are halfway up one that's too shallow for that.
 - A preview of a shift ends when anyone changes the wall's plan.
 - Dragging fills in a part's form, to the nearest 5 mm. Nothing changes for the others until that's saved.

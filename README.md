@@ -17,7 +17,7 @@ Of the geometry, for every plan. These proofs stop at the functions that the pag
 - **Every hole is listed,** each outlet's and each screw's, at its place and size, and there are no others.
 - **Every sliver and every tight hole has its flag, and no flag lacks a cause.** A sliver's flag has its end and its size, and one flag covers all the rows that are alike. A hole's has its part, and says whether it's near a side or a top or bottom. That no flag is listed twice is only tested, as are the flags' order, the holes' names and the numbers of a sliver's rows.
 - **A suggested shift,** sideways or vertical, leaves no flag on its axis, and every smaller one leaves some. A tie goes left or down. If there's no suggestion, no starting point on that axis would do. A shift moves the tiles by just that much, and changes nothing else in the plan. A sideways one never brings a flag on a top or bottom edge.
-- **A nudge** gives each of its part's holes its margin. That one is found, is small and keeps the part on the wall is only tested.
+- **A nudge** gives each of its part's holes its margin. That one is found, is the nearest and keeps the part on the wall is only tested.
 - **No plan causes a panic** in working out its rows, sums, flags, shifts or nudges.
 
 Of the server, whichever mutation is called, including one that's added later (src/state.stet):

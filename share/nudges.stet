@@ -30,14 +30,15 @@ pub fn clear_place(plan: Plan, part: Part) -> Point? {
 
 data Search { plan: Plan, laid: Tiling, part: Part, origin: Point, holes: List<Hole> }
 
-// This looks a whole tile each way, since the end of the wall may block one side.
+// This looks a whole tile each way, since the end of the wall may block one side. A hole at that
+// end needs up to its margin first, just to get clear of it.
 fn Search.nearest(self, from: Point, axis: Axis) -> Point? {
   claim if result is some(to) {
     @is_clear_at(to, axis) and (axis is :vertical or to.y == from.y)
   }
 
-  reach = if axis is :sideways { @laid.even.pitch() } else { @laid.up.pitch() }
-  for distance in 0..=reach {
+  pitch = if axis is :sideways { @laid.even.pitch() } else { @laid.up.pitch() }
+  for distance in 0..=pitch + @laid.hole_margin {
     for by in [-distance, distance] {
       place = if axis is :sideways {
         Point { ..from, x: from.x + by }
