@@ -86,3 +86,15 @@ test "a visitor can try a shift on the example" with test_tabs {
     expect tab.is_visible("All clear") and tab.count(css(".alarm")) == 0
   })
 }
+
+test "a stranger's long name doesn't push an invitation off a phone" with test_tabs {
+  play(() => {
+    (pat, mal) = (joined("Pat"), joined("Mal", known_as: "W".repeat(100)))
+    id = mal.send(Server.bathrooms.add("Upstairs"))
+    mal.send(Server.crew.invite(id, :plumber, address_of("Pat")))
+    tab = pat.open_tab("/")
+    tab.resize(390, 800)
+    box = tab.bounding_box(css(".invitation p"))
+    expect box.x + box.width <= 390.0
+  })
+}
