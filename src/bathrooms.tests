@@ -5,6 +5,7 @@ import ./crew { Team, address_of, new_team }
 import ./grids { flagged_job, starting }
 import ./main { play }
 import ./walls { add_wall }
+import ./history
 
 with scenarios
 
@@ -96,5 +97,27 @@ test "a stranger's long name doesn't push an invitation off a phone" with test_t
     tab.resize(390, 800)
     box = tab.bounding_box(css(".invitation p"))
     expect box.x + box.width <= 390.0
+  })
+}
+
+test "every screen fits a phone, with the longest names and notes" with test_tabs {
+  play(() => {
+    long = "W".repeat(60)
+    (hana, pat) = (joined("Hana", known_as: "W".repeat(100)), joined("Pat", known_as: long))
+    (id, other) = (hana.send(Server.bathrooms.add(long)), hana.send(Server.bathrooms.add(long)))
+    for invited_to in [id, other] {
+      hana.send(Server.crew.invite(invited_to, :plumber, address_of("Pat")))
+    }
+
+    pat.send(Server.crew.accept(id, :plumber))
+    wall = add_wall(hana, id, long)
+    pat.send(Server.history.add_note(wall, "W".repeat(1_000)))
+    tab = each(hana, pat).open_tab("/")
+    tab.resize(390, 800)
+    for path in ["/", "/bathrooms/{id}", "/bathrooms/{id}/walls/{wall}"] {
+      tab.visit(path)
+      boxes = tab.bounding_boxes(css("main :is(h1, h2, p, button, .thumbnail)"))
+      expect boxes.all(box => box.x + box.width <= 390.0)
+    }
   })
 }
