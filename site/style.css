@@ -4,6 +4,9 @@
 /* The build works out the page's colors from this one. `stet doc PAGE-PARTS.look` has the other settings, and the classes. */
 @palette { color: #0f766e; gray: warm }
 
+/* People choose these words, and one may be wider than the screen. */
+:is(h1, h2, p) { overflow-wrap: anywhere }
+
 .sign-in { width: 100%; max-width: 24rem; margin-inline: auto }
 .signed-out { visibility: hidden }
 .sign-in-again { width: 26rem; border: 0; background: none; box-shadow: none }
@@ -39,7 +42,7 @@ fieldset[name=code] { display: contents }
 .person { display: flex; gap: .75rem; align-items: center }
 .person > div { display: grid; line-height: 1.3 }
 .crew > li { --gap: .75rem; overflow-wrap: anywhere }
-.crew button { align-self: start; justify-self: start }
+.crew button { align-self: start; justify-self: start; white-space: normal }
 
 .pair { display: grid; grid-template-columns: 1fr 1fr; gap: .75rem }
 .pair > * { min-width: 0 }
