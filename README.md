@@ -16,7 +16,7 @@ Of the geometry, for every plan. These proofs stop at the functions that the pag
 - **The sum.** In every row, the tiles, cut pieces and joints add up exactly to the wall's width, and no row is left out. They have no gap or overlap, and only the wall's ends make one narrower than it should be. The terms of a row's sum count just what's in that row.
 - **Every hole is listed,** each outlet's and each screw's, at its place and size, and there are no others.
 - **Every sliver and every tight hole has its flag, and no flag lacks a cause.** A sliver's flag has its end and its size, and one flag covers all the rows that are alike. A hole's has its part, and says whether it's near a side or a top or bottom. That no flag is listed twice is only tested, as are the flags' order, the holes' names and the numbers of a sliver's rows.
-- **A suggested shift,** sideways or vertical, leaves no flag on its axis, and every smaller one leaves some. A tie goes left or down. If there's no suggestion, no starting point on that axis would do. A shift moves the tiles by just that much, and changes nothing else in the plan. A sideways one never brings a flag on a top or bottom edge.
+- **A suggested shift,** sideways or vertical, leaves no flag on its axis, and every smaller one leaves some. A tie goes left or down. If there's no suggestion, no starting point on that axis would do. A shift moves the tiles by just that much, and changes nothing else in the plan. A sideways one leaves the flags on top and bottom edges just as they were.
 - **A nudge** gives each of its part's holes its margin. That one is found, is the nearest and keeps the part on the wall is only tested.
 - **No plan causes a panic** in working out its rows, sums, flags, shifts or nudges.
 
@@ -35,12 +35,12 @@ Of the exports that are named in src/saving_proofs.stet and src/privacy_proofs.s
 The server's proofs take Stet's store and sign-in on trust. They say nothing of how long a reply takes, or of what an id gives away about when it was made.
 
 ## What's checked in other ways
-Two rules are checked at run time, by the saved types: that each outlet and fitting is on its wall, and that nobody has two parts in a bathroom. It's proved that those checks are strict enough. The limit on one person's changes and notes in a day is checked on every save. The compiler checks that only src/access.stet, the rules and the indexes can look inside a saved wall or its history.
+Two rules are checked at run time, by the saved types: that each outlet and fitting is on its wall, and that nobody has two parts in a bathroom. It's proved that those checks are strict enough. The limit on one person's changes and notes in a day is checked on every save. The compiler checks that only src/access.stet, the rules and the history's index can look inside a saved wall or its history.
 
 ## What's only tested
 - That a valid request is accepted, that something new is saved as it was given, that each change is put in the history, and that a refusal gives its reason. One wall is compared with a plain model over generated steps, and scenes cover races, old screens, lost replies and crashes.
 - That no mutation's reply, and nothing else in the two lists, gives a wall or an address away. That's tried for a stranger, a visitor, and a plumber who has been removed or only invited. `stet test -v` lists the few calls that those tests can't make up.
-- The lists of pieces to cut and holes to drill, and the tiles to buy.
+- The lists of pieces to cut and holes to drill, and the tiles to buy. They're compared with a model that lays every tile.
 - Everything that the page draws. Its tests read back the figures and the shapes. The printout and dark mode have only been looked at.
 
 ## Stet's parts

@@ -1,5 +1,5 @@
 // The smallest shift of a grid that clears its flags.
-import ./flags { Axis, count_on, is_clear }
+import ./flags { Axis, Flag, count_on, is_clear }
 import ./grid { Grid, Start }
 import ./line
 import ./plan { Area, NamedHole, Plan, Point }
@@ -175,8 +175,8 @@ pub proof fn moves_the_rows(grid: Grid, by: Shift, y: Int) {
   line.whole_steps(y - grid.start_y, skipped, step)
 }
 
-// Following a sideways suggestion never brings a flag on the top or the bottom of a tile.
-pub proof fn brings_no_other_flag(area: Area, grid: Grid, holes: [NamedHole], by: Shift) {
-  claim clears(area, shifted(grid, :sideways, by), holes, :vertical)
-    == clears(area, grid, holes, :vertical)
+// A sideways shift neither brings a flag on the top or the bottom of a tile, nor clears one.
+pub proof fn brings_no_other_flag(plan: Plan, by: Shift, flag: Flag) {
+  require flag.axis() is :vertical
+  claim flags.of_plan(applied(plan, :sideways, by)).has(flag) == flags.of_plan(plan).has(flag)
 }

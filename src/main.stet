@@ -20,6 +20,7 @@ import ./state { database }
 
 // Only these can look inside a private row.
 claim never uses private_rows.read_as except [access.wall, access.history, state.State.rules]
+claim never uses private_rows.Private.read_for_index except [state.EntryIndexes.add_keys]
 
 fn main() {
   system.private_file_modes()  // so that this machine's other users can't read what it saves
