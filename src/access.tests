@@ -1,6 +1,6 @@
 import calls { Edit, Seen }
 import server/access_test { Customer }
-import server/scenarios { anonymous }
+import server/scenarios { TestClient, anonymous }
 import server/two_worlds
 import ../share/fitting { Fitting }
 import ../share/pipe { Pipe }
@@ -30,13 +30,19 @@ test "only the homeowner can tell which address has been invited" with scenarios
   two_worlds.run(play, worlds => {
     hana = joined("Hana")
     bathroom = hana.send(Server.bathrooms.add("Upstairs"))
-    pat = hired(hana, bathroom, "Pat", :plumber)
+    (pat, wall) = (hired(hana, bathroom, "Pat", :plumber), add_wall(hana, bathroom))
     _ = worlds.secretly_either(
       owner: hana,
       outsiders: [pat, anonymous()],
       () => hana.post_call(Server.crew.invite(bathroom, :tiler, address_of("Tom"))),
       () => hana.post_call(Server.crew.invite(bathroom, :tiler, address_of("Tim"))),
     )
+
+    // Only what the homeowner is shown has the address, so a match with that would give it away.
+    var guess = pat.send(Server.bathrooms.get(bathroom))
+    guess.crew[1].holder = :invited("tom@example.com")
+    _ = pat.post_call(Server.bathrooms.remove(Seen.of(guess)))
+    send_guesses(pat, wall)
   })
 }
 
@@ -49,6 +55,8 @@ test "a stranger can't tell what's planned for a wall, or what's been said about
       _ = add_pipe(job)
       job.pat.post_call(Server.history.add_note(job.wall, "The key is under the mat."))
     })
+
+    send_guesses(stranger, job.wall)
   })
 }
 
@@ -66,11 +74,20 @@ test "a plumber who has been removed, or only invited, can't tell what's planned
         job.tom.post_call(starting(job))
       })
 
-      // The test can't make this call up, and its refusal might say that the wall has been started.
-      guess = Server.grids.set(job.wall, Edit.of(some(square), some(square)))
-      _ = (job.pat.post_call(guess), invited.post_call(guess))
+      for outsider in [job.pat, invited] { send_guesses(outsider, job.wall) }
     },
     except: ["POST /_calls/crew/accept"],
+  )
+}
+
+// The test can't make these calls up, and a refusal might say what's on the wall.
+fn send_guesses(outsider: TestClient, wall: Str) {
+  _ = (
+    outsider.post_call(Server.grids.set(wall, Edit.of(some(square), some(square)))),
+    outsider.post_call(Server.pipes.add(wall, cold_feed)),
+    outsider.post_call(Server.pipes.change(wall, "any", Edit.of(cold_feed, cold_feed))),
+    outsider.post_call(Server.pipes.remove(wall, "any", Seen.of(cold_feed))),
+    outsider.post_call(Server.fittings.change(wall, "any", Edit.of(shelf, shelf))),
   )
 }
 
