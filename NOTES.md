@@ -1,11 +1,13 @@
 # Notes
 
 ## Open questions about the spec
-- **How thin is "thin", and how close is "too close"?** It depends on the tile, so the tiler sets both with each wall's grid. They start at 50 mm for a cut piece, and 20 mm from a hole's rim to a tile's edge.
+- **How thin is "thin", and how close is "too close"?** It depends on the tile, so the tiler sets both with each wall's grid. They start at 50 mm for a cut piece, and 20 mm from a hole's rim to a tile's edge. A tiler who sets the first to 0 turns off the flags for slivers, for all three people.
 - **What about a flag that no sideways shift can touch,** such as a thin top row? The sideways suggestion clears every flag on a left or right edge, and says how many others it leaves. Those get a suggestion of their own, up or down.
-- **Who marks a wall as started, and can that be undone?** The tiler does, and nobody can undo it, since undoing it would be a way to shift the grid.
+- **Who marks a wall as started, and can that be undone?** The tiler does, and nobody can undo it, since undoing it would be a way to shift the grid. So a wall that's started by mistake stays for good, and its bathroom does too, as one of its homeowner's 50. The alternative is to let the homeowner remove a whole bathroom.
 - **Can pipes and fittings move once a wall is started?** Yes. The spec fixes only the grid, and moving a hole is then the only way to clear its flag.
 - **Who measures the walls?** The homeowner. A wall is a plain rectangle, with no window, door or lean.
+- **May the homeowner remove a wall that has a grid?** Yes, until it's started, though the grid is the tiler's part. The alternative is to wait for the tiler, as it does for the plumber's outlets.
+- **Are half millimeters needed?** Every length is whole, so a joint of 1.5 or 2.5 mm is refused. Rounding one puts each further tile out by another half millimeter.
 - **May anyone create an account?** Yes, and nobody is in charge of the site. Each account can only add so much (see the last rule below), but someone with many addresses could still fill the server, or a stranger's first screen with invitations. The alternative is to let people join only by invitation.
 - **Should a new note stop a wall from being started?** It stops the first press, as any other change does, since a start can't be undone. The same goes for removing the wall, and for taking a suggestion. Nothing checks that the note was read.
 

@@ -25,7 +25,7 @@ Of the server, whichever mutation is called, including one that's added later (s
 - **A started wall** keeps its grid and its size, and can't be unmarked or removed.
 - **Nobody joins a bathroom** unless its homeowner invited their address, and nobody changes the address that they joined with. That it's really theirs is only tested.
 - **Nobody edits a wall's history,** writes in it under another's name or another time, or writes in one where they have no part.
-- **Nobody adds a bathroom** once they have 50 of their own.
+- **Nobody adds a bathroom** once they have 50 of their own. The index that counts them is only tested.
 
 Of the exports that are named in src/saving_proofs.stet and src/privacy_proofs.stet. A new one isn't covered until it's added there.
 - **Nothing is overwritten unseen.** An edit or a removal of a grid, an outlet, a fitting or a wall only goes through if that's still as its caller saw it. It then saves what they asked for, and changes nothing else on any wall. The same goes for starting a wall, and for taking a suggestion, which saves just the suggested shift. Those two, and removing a wall, also need its history to have no new entry. Renaming a bathroom checks its name, and removing one, or a plumber or a tiler, checks all that's shown of them. That this is enough to tell two people apart is only tested.
@@ -39,7 +39,7 @@ Two rules are checked at run time, by the saved types: that each outlet and fitt
 
 ## What's only tested
 - That a valid request is accepted, that something new is saved as it was given, that each change is put in the history, and that a refusal gives its reason. One wall is compared with a plain model over generated steps, and scenes cover races, old screens, lost replies and crashes.
-- That no mutation's reply, and nothing else in the two lists, gives a wall or an address away. That's tried for a stranger, a visitor, and a plumber who has been removed or only invited. `stet test -v` lists the few calls that those tests can't make up.
+- That no mutation's reply, and nothing else in the two lists, gives a wall or an address away. That's tried for a stranger, a visitor, and a plumber who has been removed or only invited. Those tests can't make up a call to reset a password.
 - The lists of pieces to cut and holes to drill, and the tiles to buy. They're compared with a model that lays every tile.
 - Everything that the page draws. Its tests read back the figures and the shapes. The printout and dark mode have only been looked at.
 
@@ -47,7 +47,7 @@ Two rules are checked at run time, by the saved types: that each outlet and fitt
 The page uses the starter's look, extra/data_table, extra/zoomable, icons, avatar, and the widgets for dialogs, toasts, tabs and relative times. It leaves out extra/panes, since the wall's screen scrolls as one page and is printed that way, and extra/undo, since a change is only a preview until it's saved. It has too few commands for menus or shortcuts.
 
 ## Putting it online
-Stet's pages are experimental. Anyone who can reach the server can join, and each account can add about 15 MB a day.
+Stet's pages are experimental. Anyone who can reach the server can join, and one account's notes can take up about 15 MB more each day.
 
 For a hosting service, run `stet release --verify --target x86_64-linux-gnu` and then `stet deploy docker`, which adds a Dockerfile and out/backup. Ship everything in out/, and give it these settings. `stet doc DEPLOY BACKUPS` has the rest.
 - HOST=0.0.0.0 serves other machines, and PORT is 8080 by default. HOSTS lists the names that people call it by, separated by commas, such as notes.example.com or a router's nas.lan or nas.fritz.box. The server refuses any other, apart from an address or a local name such as localhost.
