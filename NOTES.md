@@ -1,55 +1,58 @@
 # Notes
 
 ## Open questions about the spec
-- **How thin is "thin", and how close is "too close"?** It depends on the tile, so the tiler sets both with each wall's grid. They start at 50 mm for a cut piece, and 20 mm from a hole's rim to a tile's edge. A tiler who sets the first to 0 turns off the flags for slivers, for all three people.
-- **What about a flag that no sideways shift can touch,** such as a thin top row? The sideways suggestion clears every flag on a left or right edge, and says how many others it leaves. Those get a suggestion of their own, up or down.
-- **Who marks a wall as started, and can that be undone?** The tiler does, and nobody can undo it, since undoing it would be a way to shift the grid. So a wall that's started by mistake stays for good, and its bathroom does too, as one of its homeowner's 50. The alternative is to let the homeowner remove a whole bathroom.
-- **Can pipes and fittings move once a wall is started?** Yes. The spec fixes only the grid, and moving a hole is then the only way to clear its flag.
-- **Who measures the walls?** The homeowner. A wall is a plain rectangle, with no window, door or lean.
-- **May the homeowner remove a wall that has a grid?** Yes, until it's started, though the grid is the tiler's part. The alternative is to wait for the tiler, as it does for the plumber's outlets.
-- **Are half millimeters needed?** Every length is whole, so a joint of 1.5 or 2.5 mm is refused. Rounding one puts each further tile out by another half millimeter.
-- **May anyone create an account?** Yes, and nobody is in charge of the site. Each account can only add so much (see the last rule below), but someone with many addresses could still fill the server, or a stranger's first screen with invitations. The alternative is to let people join only by invitation.
-- **Should a new note stop a wall from being started?** It stops the first press, as any other change does, since a start can't be undone. The same goes for removing the wall, and for taking a suggestion. Nothing checks that the note was read.
+- **Is a sliver between an opening and the wall's end flagged twice?** It's flagged at the opening's side, as in the ticket's case 5. The wall's end only gets its own flag if, at some height, its sliver doesn't touch an opening.
+- **How many flags does a hole get if it's near two openings?** One, for the nearer. Its nudge clears both.
+- **Does a row that's wholly behind an opening keep its number?** Yes, so that "rows 1, 3, 5…" stays true in a brick pattern. Only pieces are renumbered.
 
 ## Rules that must always hold
 Each bathroom has one homeowner, and at most one plumber and one tiler.
 
 | | May see | May change |
 |-|-|-|
-| The homeowner | The whole bathroom, and the addresses that they've invited | Its name, who is invited, the walls' names and sizes, and the fittings |
+| The homeowner | The whole bathroom, and the addresses that they've invited | Its name, who is invited, the walls' names, sizes and openings, and the fittings |
 | The plumber | The whole bathroom | The pipe outlets |
 | The tiler | The whole bathroom | Each wall's grid, and whether it's started |
 | Someone who is invited | The bathroom's name, and its homeowner's | Whether they accept |
 | Anyone else | Nothing | Nothing |
 
-1. Across every wall, the tiles, cut pieces and joints add up exactly to its width in millimeters.
+1. Across every wall, at every height of every row, the tiles, cut pieces, joints and openings add up exactly to its width in millimeters.
 2. Each person moves only their own part.
-3. Nobody can shift the grid once that wall is marked as started. Nor can they resize that wall, remove it or unmark it.
-4. Every thin edge piece is flagged, and so is every hole that's too close to a tile's edge.
-5. A suggested sideways shift clears the flags on left and right edges, and no smaller one does. If none is suggested, there is none.
+3. Nobody can shift the grid once that wall is marked as started. Nor can they resize that wall, change its openings, remove it or unmark it.
+4. Every sliver is flagged, at a wall's edge or beside an opening, and so is every hole that's too close to a tile's edge or to an opening.
+5. A suggested sideways shift clears the flags on left and right edges, and no smaller one does. A next best shift is never offered when some shift would clear that direction's flags.
 6. Nobody joins a bathroom unless its homeowner invited them, and nobody has two parts in one bathroom.
-7. Every outlet and fitting is wholly on its wall.
+7. Every outlet, fitting and opening is wholly on its wall. No tile, outlet, fitting or other opening is ever inside an opening.
 8. Nobody's change silently overwrites one that they haven't seen.
 9. A wall's history is never edited, and each entry has its author's name and its true time.
 
 ## Other rules
-- Whoever adds a bathroom is its homeowner.
+- Anyone may create an account, and nobody is in charge of the site. Whoever adds a bathroom is its homeowner.
 - An invitation isn't mailed. It waits on the first screen of whoever signs in with that address, until it's answered or withdrawn.
 - An account's address never changes, since invitations go by it. A domain with an accent is invited in its xn-- spelling, and an address with an accent before the @ can't be invited.
 - A plumber or a tiler can leave, or be removed by the homeowner. Their work stays for the next one.
-- All three can write notes on a wall, before and after it's started.
-- A wall can't be removed while it has outlets, and a bathroom can't while it has walls. A wall's grid, fittings and history go with it.
-- A wall can't be made so small that something would be off it.
+- All three can write notes on a wall, before and after it's started. A new note stops the first press that would start the wall, remove it or take a suggestion.
+- A wall can't be removed while it has outlets, and a bathroom can't while it has walls. A wall's grid, openings, fittings and history go with it.
+- A wall is a rectangle with no lean, and can't be made so small that something would be off it. Every length is a whole number of millimeters.
+- An opening is a window or a door, and a door stands on the floor. It may touch another opening, a fitting or the square around an outlet's hole. A change that would make them overlap is refused, and names both.
+- The grid runs on behind an opening, and reveals aren't planned. What's left of a tile is one piece and one tile to buy, even if it's in two parts. A tile with nothing left isn't counted or numbered.
+- A piece that isn't a rectangle is listed by itself, with a cut-out for each opening that reaches into it. Its cut-outs and holes are measured from the left and the bottom of what's left.
+- "How it adds up" has a line for each different way across the wall. "Floor to top" leaves openings out, as do the measurements up the drawing's side. Those along the drawing take them in.
 - The starting point is the bottom left corner of any one tile, and may be off the wall. In a brick pattern, the rows above and below its row are moved right by half of a tile and a joint, rounded down.
 - A wall's first grid starts from the last grid in that bathroom's list, with the same rows.
+- The tiler sets the thinnest piece and the limit for holes with each grid. They start at 50 and 20 mm, and a thinnest piece of 0 turns off the flags for slivers.
+- A sliver is any stretch of tile, along a level or an upright line, that's cut to less than the thinnest piece. Upright joints are ignored for heights. Each side of an opening gets one flag, for the narrowest that ends there.
+- A hole's distance from an opening is from the square around it, and is the larger of the gaps across and up. No shift changes that flag, so it counts for neither direction.
 - A piece or a gap that's exactly at its limit isn't flagged. A whole tile is never a sliver, and nor is part of a joint in a corner.
 - A cut edge counts as a tile's edge. A hole on a joint is flagged. Its sides are measured in the row that its center is in, or the one below if that's in a joint, and an odd diameter's radius is rounded up.
-- Of two shifts that are as small, the one to the left or down is suggested. In a brick pattern, a vertical shift may change the flags on left and right edges.
+- Flags on top and bottom edges get a suggestion of their own, up or down. Of two shifts that are as small, the one to the left or down is suggested. In a brick pattern, or beside openings, a vertical shift may change the flags on left and right edges.
+- If no shift clears a direction's flags, the next best is offered. Of those flags, it leaves the fewest for slivers, and then the fewest for holes. Among equals its narrowest sliver is the widest, and then it's the smallest. None is offered if staying put is best.
+- The tiler starts a wall, and nobody can undo that. Its outlets and fittings can still move.
 - A wall can be started while it has flags, after a warning, but not while the drawing or a form shows something that isn't saved.
-- A nudge for a flagged outlet or fitting is to the nearest clear height, and then the nearest clear place along that. In a brick pattern, none is offered if only another row has room.
+- A nudge for a flagged outlet or fitting is to the nearest clear height, and then the nearest clear place along that. In a brick pattern, none is offered if only another row has room. If that place is in an opening or too near one, the nudge is the shortest move that clears everything, adding up its two directions.
 - A screw hole is 6 mm across. Screws are set in equally from a fitting's edges, but are halfway up one that's too shallow for that.
 - A preview of a shift ends when anyone changes the wall's plan.
 - Dragging fills in a part's form, to the nearest 5 mm. Nothing changes for the others until that's saved.
 - While a part's form has a change, the other tabs and parts can't be opened, and leaving the screen asks first.
-- A wall is 100 to 10,000 mm each way, a tile 50 to 3,200, a joint up to 20, and an outlet's hole 5 to 200. A bathroom has up to 30 walls, and a wall up to 40 outlets and 40 fittings.
+- A wall is 100 to 10,000 mm each way, a tile 50 to 3,200, a joint up to 20, and an outlet's hole 5 to 200. A bathroom has up to 30 walls, and a wall up to 40 outlets, 40 fittings and 10 openings, which are at least 100 mm each way.
 - One person can be the homeowner of up to 50 bathrooms, and add up to 2,000 changes and notes to walls in a day, which ends at midnight UTC.
