@@ -3,6 +3,7 @@
 import ./hole { Diameter, Hole, Position }
 import ./names { Label }
 import ./plan { Area }
+import ./rect { Rect }
 
 pub type FittingSize = Int where 10 <= it <= 10_000, "Enter a size from 10 to 10,000 mm."
 pub type Inset = Int where 5 <= it <= 1_000, "Enter a distance from 5 to 1,000 mm."
@@ -42,6 +43,13 @@ const screw_hole: Diameter = 6
 
 pub fn Fitting.title(self) -> Text {
   if @label.is_blank() { @kind.title } else { @label.trim() }
+}
+
+pub fn Fitting.rect(self) -> Rect {
+  claim result.left == @x and result.right - result.left == @width
+  claim result.bottom == @y and result.top - result.bottom == @height
+
+  Rect { left: @x, right: @x + @width, bottom: @y, top: @y + @height }
 }
 
 pub fn Fitting.fits(self, area: Area) -> Bool {

@@ -1,4 +1,5 @@
 // A round hole in the tiles, for a pipe or a screw. Lengths are in millimeters.
+import ./rect { Rect }
 
 // A distance from the wall's left end, or from the floor.
 pub type Position = Int where 0 <= it <= 10_000, "Enter a distance from 0 to 10,000 mm."
@@ -9,3 +10,13 @@ pub data Hole { x: Int, y: Int, diameter: Diameter } where 0 <= x <= 20_000 and 
 
 // This is rounded up, so that a hole is never taken for smaller than it is.
 pub fn Hole.radius(self) -> Int { @diameter.ceil_div(2) }
+
+// The square around it, by which it's measured from an opening.
+pub fn Hole.square(self) -> Rect {
+  claim result.left + result.right == 2 * @x and result.bottom + result.top == 2 * @y
+  claim result.top - result.bottom == result.right - result.left
+  claim @diameter <= result.right - result.left <= @diameter + 1
+
+  radius = @radius()
+  Rect { left: @x - radius, right: @x + radius, bottom: @y - radius, top: @y + radius }
+}

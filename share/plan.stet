@@ -3,19 +3,22 @@ import ./fitting { Fitting }
 import ./grid { Grid }
 import ./hole { Hole }
 import ./line { Length }
+import ./opening { Opening }
 import ./pipe { Pipe }
+import ./rect { Rect }
 import ./tiling { Tiling }
 
 pub data Area { width: Length, height: Length }
 
 pub fn Area.describe(self) -> Text { "{@width} × {@height} mm" }
 
-// The outlets and the fittings are kept by id, in the order that they were added.
+// The outlets, the fittings and the openings are kept by id, in the order that they were added.
 pub data Plan {
   area: Area,
   grid: Grid? = none,
   pipes: Map<Text, Pipe> = Map(),
   fittings: Map<Text, Fitting> = Map(),
+  openings: Map<Text, Opening> = Map(),
 }
 
 // Something on a wall that one person can move.
@@ -93,7 +96,8 @@ pub spec fn Plan.has_hole(self, part: Part, hole: Hole) -> Bool {
 pub fn Plan.misfit(self) -> Text? {
   spec pipes_fit = every _, pipe in @pipes { pipe.fits(@area) }
   spec fittings_fit = every _, fitting in @fittings { fitting.fits(@area) }
-  claim (result is none) == (pipes_fit and fittings_fit)
+  spec openings_fit = every _, opening in @openings { opening.fits(@area) }
+  claim (result is none) == (pipes_fit and fittings_fit and openings_fit)
 
   for _, pipe in @pipes {
     if not pipe.fits(@area) { return pipe.title() }
@@ -103,7 +107,46 @@ pub fn Plan.misfit(self) -> Text? {
     if not fitting.fits(@area) { return fitting.title() }
   }
 
+  for _, opening in @openings {
+    if not opening.fits(@area) { return opening.title() }
+  }
+
   none
+}
+
+// Returns the titles of something that's partly in an opening, and of that opening.
+pub fn Plan.overlap(self) -> (Text, Text)? {
+  claim (result is none) == every id, opening in @openings { @keeps_out_of(id, opening.rect()) }
+
+  for id, opening in @openings {
+    if @intruder(id, opening.rect()) is some(title) { return (title, opening.title()) }
+  }
+
+  none
+}
+
+fn Plan.intruder(self, opening_id: Str, space: Rect) -> Text? {
+  claim (result is none) == @keeps_out_of(opening_id, space)
+
+  for _, pipe in @pipes {
+    if pipe.hole().square().overlaps(space) { return pipe.title() }
+  }
+
+  for _, fitting in @fittings {
+    if fitting.rect().overlaps(space) { return fitting.title() }
+  }
+
+  for id, other in @openings {
+    if id != opening_id and other.rect().overlaps(space) { return other.title() }
+  }
+
+  none
+}
+
+spec fn Plan.keeps_out_of(self, opening_id: Str, space: Rect) -> Bool {
+  (every _, pipe in @pipes { pipe.hole().square().is_apart_from(space, 0) })
+    and (every _, fitting in @fittings { fitting.rect().is_apart_from(space, 0) })
+    and every id, other in @openings { id == opening_id or other.rect().is_apart_from(space, 0) }
 }
 
 pub fn Plan.tiling(self) -> Tiling? {

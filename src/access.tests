@@ -3,6 +3,7 @@ import server/access_test { Customer }
 import server/scenarios { TestClient, anonymous }
 import server/two_worlds
 import ../share/fitting { Fitting }
+import ../share/opening { Opening }
 import ../share/pipe { Pipe }
 import ./account { joined }
 import ./crew { address_of, hired, seen_place }
@@ -10,6 +11,7 @@ import ./fittings { add_fitting, shelf }
 import ./grids { setting, square, starting }
 import ./history
 import ./main { play }
+import ./openings { add_opening, window }
 import ./pipes { add_pipe, cold_feed }
 import ./walls { Job, Measurements, add_wall, new_job, usual_area }
 import ./bathrooms
@@ -70,7 +72,8 @@ test "a plumber who has been removed, or only invited, can't tell what's planned
       job.hana.send(Server.crew.dismiss(job.bathroom, seen_place(job.hana, job.bathroom, :plumber)))
       job.hana.send(Server.crew.invite(job.bathroom, :plumber, address_of("Di")))
       _ = worlds.secretly(owner: job.tom, outsiders: [job.pat, invited], () => {
-        _ = (add_fitting(job), job.tom.send(setting(job, square)))
+        _ = (add_fitting(job), add_opening(job, Opening { ..window, x: 0 }))
+        _ = job.tom.send(setting(job, square))
         job.tom.post_call(starting(job))
       })
 
@@ -88,6 +91,9 @@ fn send_guesses(outsider: TestClient, wall: Str) {
     outsider.post_call(Server.pipes.change(wall, "any", Edit.of(cold_feed, cold_feed))),
     outsider.post_call(Server.pipes.remove(wall, "any", Seen.of(cold_feed))),
     outsider.post_call(Server.fittings.change(wall, "any", Edit.of(shelf, shelf))),
+    outsider.post_call(Server.openings.add(wall, window)),
+    outsider.post_call(Server.openings.change(wall, "any", Edit.of(window, window))),
+    outsider.post_call(Server.openings.remove(wall, "any", Seen.of(window))),
   )
 }
 
@@ -130,6 +136,12 @@ fn plan_wall(job: Job, name: Str) {
   unchanged = Edit.of(fitting, fitting)
   _ = job.hana.send(Server.fittings.change(job.wall, add_fitting(job, fitting), unchanged))
   job.hana.send(Server.fittings.remove(job.wall, add_fitting(job, fitting), Seen.of(fitting)))
+
+  opening = Opening { ..window, label: "{name}'s window", x: 0 }
+  id = add_opening(job, opening)
+  _ = job.hana.send(Server.openings.change(job.wall, id, Edit.of(opening, opening)))
+  job.hana.send(Server.openings.remove(job.wall, id, Seen.of(opening)))
+  _ = add_opening(job, opening)
 
   _ = add_wall(job.hana, job.bathroom, "{name}'s spare wall")
   job.hana.send(Server.walls.remove(Seen.of(job.hana.send(Server.walls.list(job.bathroom))[1])))

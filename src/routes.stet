@@ -8,6 +8,7 @@ import ./crew
 import ./fittings
 import ./grids
 import ./history
+import ./openings
 import ./pipes
 import ./reset
 import ./state { database }
@@ -27,6 +28,7 @@ pub fn add(edit router: backend.Router) {
   fittings.add_routes(edit router)
   grids.add_routes(edit router)
   history.add_routes(edit router)
+  openings.add_routes(edit router)
   pipes.add_routes(edit router)
   reset.add_routes(edit router)
   walls.add_routes(edit router)

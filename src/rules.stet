@@ -51,22 +51,24 @@ fn is_bare(wall: Wall) -> Bool { wall.plan.grid is none and wall.plan.pipes.is_e
 fn may_edit(role: Role?, was: Wall, now: Wall) -> Bool {
   // These list every field, so a new one won't compile until it's given to someone.
   Wall { name, plan, started_at } = now
-  Plan { area, grid, pipes, fittings } = plan
+  Plan { area, grid, pipes, fittings, openings } = plan
 
   (role is some(:homeowner)
       or (name == was.name and area == was.plan.area and fittings == was.plan.fittings))
+    and (role is some(:homeowner) or openings == was.plan.openings)
     and (role is some(:plumber) or pipes == was.plan.pipes)
     and (role is some(:tiler) or (grid == was.plan.grid and started_at == was.started_at))
 }
 
 // Resizing the wall, unmarking it, or removing it and adding it again would each be a way to shift
-// the grid, so they're ruled out too.
+// the grid, so they're ruled out too. Its openings are fixed like its size.
 pub fn started_grid_stays(was: Private<Wall>?, now: Private<Wall>?) -> Bool {
   started = inside(was else return true)
   if started.started_at is none { return true }
   wall = inside(now else return false)
   wall.plan.grid == started.plan.grid
     and wall.plan.area == started.plan.area
+    and wall.plan.openings == started.plan.openings
     and wall.started_at == started.started_at
 }
 
@@ -100,4 +102,16 @@ pub proof fn nobody_has_two_parts(bathroom: Bathroom, user_id: Text) {
 pub proof fn all_is_on_its_wall(wall: Wall) {
   claim every _, pipe in wall.plan.pipes { pipe.fits(wall.plan.area) }
   claim every _, fitting in wall.plan.fittings { fitting.fits(wall.plan.area) }
+  claim every _, opening in wall.plan.openings { opening.fits(wall.plan.area) }
+}
+
+// This looks at each square millimeter of an opening.
+pub proof fn nothing_is_in_an_opening(wall: Wall, id: Text, x: Int, y: Int) {
+  require wall.plan.openings.get(id) is some(opening) and opening.rect().covers(x, y)
+
+  claim every _, pipe in wall.plan.pipes { not pipe.hole().square().covers(x, y) }
+  claim every _, fitting in wall.plan.fittings { not fitting.rect().covers(x, y) }
+  claim every other_id, other in wall.plan.openings {
+    other_id == id or not other.rect().covers(x, y)
+  }
 }

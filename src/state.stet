@@ -74,7 +74,9 @@ pub BathroomIndexes is store.Indexes<Text, Bathroom> {
 }
 
 pub data Wall { name: Name, plan: Plan, started_at: Moment? = none }
-  where plan.misfit() is none and (started_at is none or plan.grid is not none)
+  where plan.misfit() is none
+    and plan.overlap() is none
+    and (started_at is none or plan.grid is not none)
 
 pub data WallIndexes { bathroom: store.Index<Text> }
 

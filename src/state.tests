@@ -3,6 +3,7 @@
 
 import ../share/fitting { Fitting }
 import ../share/grid { Grid }
+import ../share/opening { Opening }
 import ../share/pipe { Pipe }
 import ../share/plan { Area }
 
@@ -131,6 +132,12 @@ test "only the plumber adds, moves or removes an outlet" {
 test "only the homeowner places a fitting" {
   hook = Fitting { kind: :hook, x: 50, y: 50, width: 50, height: 50, screws: :one }
   expect allowed_wall("north", wall => wall.plan.fittings["hook"] = hook) == ["hana"]
+}
+
+test "only the homeowner adds an opening, and not to a wall that's been started" {
+  door = Opening { kind: :door, x: 900, y: 0, width: 760, height: 2_000 }
+  expect allowed_wall("north", wall => wall.plan.openings["door"] = door) == ["hana"]
+  expect allowed_wall("west", wall => wall.plan.openings["door"] = door).is_empty()
 }
 
 test "only the tiler marks a wall as started" {

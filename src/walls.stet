@@ -43,6 +43,10 @@ fn check_fit(plan: Plan) {
   if plan.misfit() is some(title) {
     fail calls.invalid("{title} wouldn't fit on a wall of {plan.area.describe()}.")
   }
+
+  if plan.overlap() is some((title, opening)) {
+    fail calls.invalid("{title} would overlap {opening}.")
+  }
 }
 
 fn describe_size(area: Area) -> Text { "measured the wall as {area.describe()}" }

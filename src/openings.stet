@@ -1,0 +1,94 @@
+// A wall's windows and doors, which are the homeowner's, like its size.
+import calls { Edit, Seen }
+import server/backend { Tx, User }
+import ../share/opening { Opening }
+import ../share/plan { Plan, Point }
+import ./access { OpenWall }
+import ./history
+import ./state { State }
+import ./walls
+
+const max_openings = 10
+
+fn unstarted_wall(db: State, user: User, id: Str) -> OpenWall {
+  open = access.wall(db, user, id, :manage)
+  walls.check_not_started(open.wall, "its openings are fixed")
+  open
+}
+
+fn saved_opening(open: OpenWall, id: Str) -> Opening {
+  open.wall.plan.openings.get(id) else fail calls.not_found("That opening has been removed.")
+}
+
+fn with_opening(open: OpenWall, id: Str, opening: Opening) -> Plan {
+  var plan = copy open.wall.plan
+  plan.openings[id] = opening
+  plan
+}
+
+fn without(plan: Plan, id: Str) -> Plan {
+  claim identical(result, Plan { ..plan, openings: result.openings })
+    and not result.openings.has(id)
+  claim every other: Text {
+    other == id or result.openings.get(other) == plan.openings.get(other)
+  }
+
+  var rest = copy plan
+  rest.openings.retain((other, _) => other != id)
+  rest
+}
+
+export mutation add(
+  user: User,
+  edit db: State,
+  edit tx: Tx,
+  wall_id: Text,
+  opening: Opening,
+) -> Text {
+  open = unstarted_wall(db, user, wall_id)
+  if open.wall.plan.openings.size >= max_openings {
+    fail calls.invalid("A wall can have up to {max_openings} openings.")
+  }
+
+  id = tx.new_id()
+  plan = with_opening(open, id, opening)
+  walls.save_plan(edit db, edit tx, open, plan, "added {opening.title()}")
+  id
+}
+
+export mutation change(
+  user: User,
+  edit db: State,
+  edit tx: Tx,
+  wall_id: Text,
+  id: Text,
+  opening: Edit<Opening>,
+) -> Opening {
+  open = unstarted_wall(db, user, wall_id)
+  was = saved_opening(open, id)
+  changed = opening.over(was)
+  plan = with_opening(open, id, changed)
+  walls.save_plan(edit db, edit tx, open, plan, describe_change(was, changed))
+  changed
+}
+
+// Moving `was` to compare the two could lift a door off the floor, so they're both put in a corner.
+fn describe_change(was: Opening, now: Opening) -> Text {
+  (from, to) = (Point { x: was.x, y: was.y }, Point { x: now.x, y: now.y })
+  is_alike = Opening { ..was, x: 0, y: 0 } == Opening { ..now, x: 0, y: 0 }
+  history.describe_edit(now.title(), from, to, is_alike)
+}
+
+export mutation remove(
+  user: User,
+  edit db: State,
+  edit tx: Tx,
+  wall_id: Text,
+  id: Text,
+  seen: Seen<Opening>,
+) {
+  open = unstarted_wall(db, user, wall_id)
+  seen.check_unchanged(saved_opening(open, id))
+  plan = without(open.wall.plan, id)
+  walls.save_plan(edit db, edit tx, open, plan, "removed {seen.value.title()}")
+}

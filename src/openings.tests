@@ -1,0 +1,162 @@
+import tasks
+import server/scenarios
+import ../share/fitting { Fitting }
+import ../share/pipe { Pipe }
+import ./fittings { add_fitting, shelf }
+import ./grids { starting, tiled_job }
+import ./main { play }
+import ./pipes { add_pipe }
+import ./walls { Job, new_job }
+
+with scenarios
+
+pub const window = Opening { kind: :window, x: 620, y: 500, width: 600, height: 500 }
+const vent = Opening { kind: :window, label: "Vent", x: 1_220, y: 500, width: 100, height: 100 }
+const outlet = Pipe { kind: :hot, x: 1_050, y: 465, diameter: 30 }
+
+pub fn add_opening(job: Job, opening: Opening = window) -> Text {
+  job.hana.send(Server.openings.add(job.wall, opening))
+}
+
+fn moving(job: Job, id: Str, from: Opening, to: Opening) -> calls.ExportCall<Opening> {
+  Server.openings.change(job.wall, id, Edit.of(from, to))
+}
+
+test "each change to an opening is saved, and goes in the history" {
+  play(() => {
+    job = new_job()
+    id = add_opening(job)
+    moved = Opening { ..window, x: 600, y: 510 }
+    door = Opening { ..moved, kind: :door, y: 0 }
+    _ = job.hana.send(moving(job, id, window, moved))
+    expect job.saved().plan.openings.values() == [moved]
+    _ = job.hana.send(moving(job, id, moved, door))
+    _ = job.hana.send(moving(job, id, door, window))
+    job.hana.send(Server.openings.remove(job.wall, id, Seen.of(window)))
+    expect job.saved().plan.openings.is_empty()
+    expect job.tom.send(Server.history.of_wall(job.wall, none)).entries[..5].map(it => it.text) == [
+      "removed Window",
+      "changed Window, and moved it 20 mm right and 500 mm up",
+      "changed Door, and moved it 510 mm down",
+      "moved Window 20 mm left and 10 mm up",
+      "added Window",
+    ]
+  })
+}
+
+test "only the homeowner adds, moves or removes an opening, and only until the wall is started" {
+  play(() => {
+    job = tiled_job()
+    id = add_opening(job)
+    (person, reason) = each(
+      (job.pat, "Only the homeowner can do that."),
+      (job.tom, "Only the homeowner can do that."),
+      (job.hana, "Tiling has started on Basin wall, so its openings are fixed."),
+    )
+
+    if reason.starts_with("Tiling") { job.tom.send(starting(job)) }
+    before = job.saved()
+    move = moving(job, id, window, Opening { ..window, x: 600 })
+    expect person.send(Server.openings.add(job.wall, vent)) fails e and e.message == reason
+    expect person.send(move) fails e and e.message == reason
+    expect person.send(Server.openings.remove(job.wall, id, Seen.of(window))) fails e
+      and e.message == reason
+    expect job.saved() == before
+  })
+}
+
+test "an opening may touch another, a fitting or the wall's edge, but not go over it" {
+  play(() => {
+    job = new_job()
+    _ = add_opening(job)
+    before = job.saved()
+    expect add_opening(job, Opening { ..vent, x: 1_219 }) fails e
+      and e.message == "Vent would overlap Window."
+    expect add_opening(job, window) fails e and e.message == "Window would overlap Window."
+    expect add_fitting(job, Fitting { ..shelf, x: 400, y: 700 }) fails e
+      and e.message == "Shelf would overlap Window."
+    expect job.hana.send(job.resizing(1_219)) fails e
+      and e.message == "Window wouldn't fit on a wall of 1219 × 1200 mm."
+    expect add_opening(job, Opening { ..vent, y: 1_101 }) fails e
+      and e.message == "Vent wouldn't fit on a wall of 1800 × 1200 mm."
+    expect job.saved() == before
+
+    _ = (add_opening(job, vent), add_fitting(job, Fitting { ..shelf, x: 120, y: 700 }))
+    _ = (add_opening(job, Opening { ..vent, y: 1_100 }), job.hana.send(job.resizing(1_320)))
+  })
+}
+
+test "an opening may touch the square around an outlet's hole, whichever of them moves" {
+  play(() => {
+    job = new_job()
+    was = Opening { ..window, x: 700 }
+    id = add_opening(job, was)
+    for pipe in [
+      Pipe { ..outlet, y: 486 },
+      Pipe { ..outlet, y: 485, diameter: 31 },
+      Pipe { ..outlet, x: 1_314, y: 486 },
+    ] {
+      expect add_pipe(job, pipe) fails e and e.message == "Hot water would overlap Window."
+    }
+
+    _ = add_pipe(job, outlet)
+    expect job.hana.send(moving(job, id, was, Opening { ..was, y: 479 })) fails e
+      and e.message == "Hot water would overlap Window."
+    _ = job.hana.send(moving(job, id, was, Opening { ..was, y: 480 }))
+  })
+}
+
+test "an old screen doesn't move or remove an opening that has moved since" {
+  play(() => {
+    job = new_job()
+    id = add_opening(job)
+    _ = job.hana.send(moving(job, id, window, Opening { ..window, x: 600 }))
+    before = job.saved()
+    expect job.hana.send(moving(job, id, window, Opening { ..window, y: 400 })) fails e
+      and e.code == "changed_elsewhere"
+    expect job.hana.send(Server.openings.remove(job.wall, id, Seen.of(window))) fails e
+      and e.code == "changed_elsewhere"
+    expect job.saved() == before
+  })
+}
+
+test "a door stands on the floor, and no opening is under 100 mm" {
+  play(() => {
+    job = new_job()
+    (fields, status) = each(
+      (`"kind": "door", "y": 0, "width": 100, "height": 100`, 200),
+      (`"kind": "door", "y": 1, "width": 100, "height": 100`, 400),
+      (`"kind": "window", "y": 1, "width": 99, "height": 100`, 400),
+      (`"kind": "window", "y": 1, "width": 100, "height": 99`, 400),
+    )
+
+    body = "\{\"wall_id\": \"{job.wall}\", \"opening\": \{\"x\": 0, {fields}}}"
+    expect job.hana.post("/_calls/openings/add", body).status() == status
+  })
+}
+
+test "a wall takes no more than 10 openings" {
+  play(() => {
+    job = new_job()
+    for i in 0..10 { _ = add_opening(job, Opening { ..vent, x: 100 * i }) }
+    expect add_opening(job, vent) fails e and e.message == "A wall can have up to 10 openings."
+  })
+}
+
+test "if a window races an outlet for its place, or a start, just one of the two gets in" {
+  play(() => {
+    job = tiled_job()
+    (start, is_start) = (starting(job), each(true, false))
+    went_through = simulate(only: [], () => {
+      tasks.map_index(2, i => match i {
+        0 => job.hana.post_call(Server.openings.add(job.wall, window)).status() == 200
+        _ if is_start => job.tom.post_call(start).status() == 200
+        else =>
+          job.pat.post_call(Server.pipes.add(job.wall, Pipe { ..outlet, y: 700 })).status() == 200
+      })
+    })
+
+    expect went_through[0] != went_through[1]
+    expect job.saved().plan.openings.is_empty() == went_through[1]
+  })
+}
