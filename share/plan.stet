@@ -22,21 +22,23 @@ pub data Plan {
 }
 
 // Something on a wall that one person can move.
-pub type Part = grid | pipe(id: Text) | fitting(id: Text)
+pub type Part = grid | pipe(id: Text) | fitting(id: Text) | opening(id: Text)
 
 // Measured from the wall's left end, and from the floor.
 pub data Point { x: Int, y: Int }
 
-// The point by which a part is placed: a grid's start, an outlet's center or a fitting's corner.
+// The point by which a part is placed: a grid's start, an outlet's center, or else its corner.
 pub fn Plan.place_of(self, part: Part) -> Point? {
   match part {
     :grid => @grid.map(grid => Point { x: grid.start_x, y: grid.start_y })
     :pipe(id) => @pipes.get(id).map(pipe => Point { x: pipe.x, y: pipe.y })
     :fitting(id) => @fittings.get(id).map(fitting => Point { x: fitting.x, y: fitting.y })
+    :opening(id) => @openings.get(id).map(opening => Point { x: opening.x, y: opening.y })
   }
 }
 
-// The place that's nearest to `wanted`, of those that keep the part on the wall.
+// The place that's nearest to `wanted`, of those that keep the part on the wall, and a door on
+// the floor.
 pub fn Plan.nearest_place(self, part: Part, wanted: Point) -> Point {
   (low, right, top) = match part {
     :pipe(id) if @pipes.get(id) is some(pipe) => {
@@ -45,6 +47,10 @@ pub fn Plan.nearest_place(self, part: Part, wanted: Point) -> Point {
     }
     :fitting(id) if @fittings.get(id) is some(fitting) =>
       (0, @area.width - fitting.width, @area.height - fitting.height)
+    :opening(id) if @openings.get(id) is some(opening) => {
+      highest = if opening.kind is :door { 0 } else { @area.height - opening.height }
+      (0, @area.width - opening.width, highest)
+    }
     else => (-10_000, 10_000, 10_000)
   }
 
@@ -85,7 +91,7 @@ pub spec fn lists(holes: [NamedHole], part: Part, hole: Hole) -> Bool {
 // Whether the part is on this wall, and needs this hole.
 pub spec fn Plan.has_hole(self, part: Part, hole: Hole) -> Bool {
   match part {
-    :grid => false
+    :grid | :opening(_) => false
     :pipe(id) => @pipes.get(id) is some(pipe) and pipe.hole() == hole
     :fitting(id) => @fittings.get(id) is some(fitting)
       and any screw in fitting.holes() { screw.1 == hole }

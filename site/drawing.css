@@ -5,6 +5,7 @@
   --whole-tile: light-dark(#dcefeb, #2b4a47);
   --cut-tile: light-dark(#b7dcd5, #3b6862);
   --sliver: light-dark(#f6a9a0, #a8392f);
+  --opening: light-dark(#f7f4ee, #22262b);
   --flag: light-dark(#c8281b, #ff8f84);
 }
 
@@ -47,6 +48,8 @@
 .fitting rect { fill: light-dark(#e9c48e, #8a6634); fill-opacity: .62; stroke: currentColor; stroke-width: 1.5px }
 .fitting.mirror rect { fill: light-dark(#fff, #a9c4d6); fill-opacity: .5 }
 .fitting .screw { fill: currentColor }
+
+.opening rect { fill: var(--opening); stroke: var(--muted-foreground); stroke-width: 1.5px }
 .thumbnail text { display: none }
 
 .pin, .alarm { pointer-events: none }
@@ -56,7 +59,7 @@
 
 .movable { cursor: grab; touch-action: none }
 .movable:active { cursor: grabbing }
-.picked :is(.fitting rect, .pipe .ring), .movable:hover :is(.fitting rect, .pipe .ring) { stroke-width: 3px }
+:is(.picked, .movable:hover) :is(.fitting rect, .opening rect, .pipe .ring) { stroke-width: 3px }
 .start-mark { pointer-events: none }
 .start-mark path { fill: none; stroke: var(--primary-text); stroke-width: 3px }
 .start-mark circle { fill: var(--primary-text) }

@@ -1,12 +1,13 @@
 import tasks
-import server/scenarios
+import test_tabs { css }
+import server/scenarios { becomes_true }
 import ../share/fitting { Fitting }
 import ../share/pipe { Pipe }
 import ./fittings { add_fitting, shelf }
 import ./grids { starting, tiled_job }
 import ./main { play }
 import ./pipes { add_pipe }
-import ./walls { Job, new_job }
+import ./walls { Job, drag, new_job }
 
 with scenarios
 
@@ -158,5 +159,82 @@ test "if a window races an outlet for its place, or a start, just one of the two
 
     expect went_through[0] != went_through[1]
     expect job.saved().plan.openings.is_empty() == went_through[1]
+  })
+}
+
+// ## On the page
+
+test "the homeowner enters a window, makes it a door and removes it" with test_tabs {
+  play(() => {
+    job = new_job()
+    tab = job.open_as(job.hana)
+    tab.click("Openings")
+    tab.click("Add an opening")
+    tab.type("Gap to left end", "620")
+    tab.type("Gap to floor", "500")
+    tab.click("Add")
+    expect job.saved().plan.openings.values() == [window]
+    expect tab.texts(css(".parts div")) == ["Window 600 × 500 mm, 620 from the left, 500 up"]
+    expect ["x", "y", "width", "height"].map(
+      name => tab.attribute(css(".opening rect"), name) else ""
+    ) == ["620", "-1000", "600", "500"]
+
+    tab.click("Edit Window")
+    tab.type("Kind", "door")
+    tab.type("Name", "Hatch")
+    expect tab.value("Gap to floor") == "0"
+    tab.type("Gap to floor", "20")
+    tab.click("Save")
+    expect tab.has_text(css(".panels form"), "A door stands on the floor.")
+    tab.type("Gap to floor", "0")
+    tab.click("Save")
+    expect job.saved().plan.openings.values()
+      == [Opening { ..window, kind: :door, label: "Hatch", y: 0 }]
+
+    tab.click("Edit Hatch")
+    tab.click("Remove")
+    tab.click("Remove it")
+    expect tab.count(css(".opening")) == 0 and job.saved().plan.openings.is_empty()
+  })
+}
+
+test "the plumber and the tiler see the openings by name, and have no buttons for them"
+    with test_tabs {
+  play(() => {
+    job = new_job()
+    _ = (add_opening(job), add_opening(job, vent))
+    tab = job.open_as(each(job.pat, job.tom))
+    expect tab.texts(css(".drawing .opening text")) == ["Window", "Vent"]
+    tab.click("Openings")
+    expect tab.count(css(".parts li")) == 2 and tab.count(css("[role=tabpanel] button")) == 0
+    expect tab.count(css(".movable .opening")) == 0
+  })
+}
+
+test "an opening's form and its preview go when the wall is started" with test_tabs {
+  play(() => {
+    job = tiled_job()
+    _ = add_opening(job)
+    tab = job.open_as(job.hana)
+    tab.click("Openings")
+    tab.click("Edit Window")
+    tab.type("Gap to left end", "100")
+    job.tom.send(starting(job))
+    expect becomes_true(15s, () => tab.count(css("[role=tabpanel] button")) == 0)
+    expect tab.attribute(css(".opening rect"), "x") == "620"
+    tab.click("Fittings")
+    expect tab.is_visible("Add a fitting")
+  })
+}
+
+test "a dragged door stays on the floor" with test_tabs {
+  play(() => {
+    job = new_job()
+    door = Opening { ..window, kind: :door, y: 0 }
+    _ = add_opening(job, door)
+    tab = job.open_as(job.hana)
+    drag(tab, (700, 100), (900, 400))
+    tab.click("Save")
+    expect job.saved().plan.openings.values() == [Opening { ..door, x: 820 }]
   })
 }

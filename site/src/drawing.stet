@@ -3,7 +3,7 @@ import extra/zoomable { Zoomable }
 import ../../share/flags
 import ../../share/plan { Part, Plan, Point }
 import ./dragging { dragging }
-import ./fixtures { FittingShape, PipeShape }
+import ./fixtures { FittingShape, OpeningShape, PipeShape }
 import ./flag_pins { FlagPins, HoleAlarms }
 import ./frame { Frame }
 import ./sketch { sketch }
@@ -31,6 +31,11 @@ pub view Drawing(name: Str, sketch: sketch) {
         <Tiles area={@plan.area} laid={@laid}/>
       </Movable>
       if @laid is some(tiling) { <Measurements frame={@frame} laid={tiling}/> }
+      for id, opening in @plan.openings key id {
+        <Movable part={:opening(id)} sketch={sketch} drag={@drag}>
+          <OpeningShape opening={opening}/>
+        </Movable>
+      }
       if sketch.panel is :grid and @plan.place_of(:grid) is some(start) {
         <StartMark frame={@frame} at={start}/>
       }
@@ -88,6 +93,7 @@ pub view Thumbnail(plan: Plan) {
     } else {
       <Tiles area={@area} laid={plan.tiling()}/>
     }
+    for id, opening in plan.openings key id { <OpeningShape opening={opening}/> }
     for id, fitting in plan.fittings key id {
       <FittingShape frame={Frame(@area)} fitting={fitting}/>
     }

@@ -1,5 +1,6 @@
 // The drawing of what's on a wall.
 import ../../share/fitting { Fitting }
+import ../../share/opening { Opening }
 import ../../share/pipe { Pipe }
 import ./frame { Frame }
 
@@ -37,5 +38,15 @@ pub view FittingShape(frame: Frame, fitting: Fitting) {
     >
       {fitting.title()}
     </text>
+  </g>
+}
+
+pub view OpeningShape(opening: Opening) {
+  live top = opening.y + opening.height
+
+  <g class="opening {opening.kind.name}">
+    <title>{opening.title()}</title>
+    <rect x={opening.x} y={-@top} width={opening.width} height={opening.height}/>
+    <text x={opening.x + opening.width / 2} y={opening.height / 2 - @top}>{opening.title()}</text>
   </g>
 }

@@ -1,4 +1,4 @@
-// What the lists and forms of outlets and fittings share.
+// What the lists and forms of outlets, fittings and openings share.
 import widgets/dialog
 
 pub view PartRow(title: Str, may_edit: Bool, on.edit, children: view()) {

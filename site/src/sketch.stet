@@ -5,6 +5,7 @@ import widgets/toasts
 import ../../share/fitting { Fitting }
 import ../../share/flags { Axis }
 import ../../share/grid { Grid }
+import ../../share/opening { Opening }
 import ../../share/pipe { Pipe }
 import ../../share/plan { Part, Plan, Point }
 import ../../share/roles { Role }
@@ -15,9 +16,14 @@ pub table Panel | title: Str {
   grid          | "Grid"
   pipes         | "Pipes"
   fittings      | "Fittings"
+  openings      | "Openings"
 }
 
-pub type Trial = grid(Grid) | pipe(id: Text, pipe: Pipe) | fitting(id: Text, fitting: Fitting)
+pub type Trial =
+  | grid(Grid)
+  | pipe(id: Text, pipe: Pipe)
+  | fitting(id: Text, fitting: Fitting)
+  | opening(id: Text, opening: Opening)
 
 // Stands for the id of something that hasn't been added yet.
 pub const new_id = "new"
@@ -112,6 +118,7 @@ pub helper sketch(wall: ShownWall, role: Role) {
       :grid => @open_part is some(:grid) and wall.started_at is none
       :pipe(_) => role.may(:plumb)
       :fitting(_) => role.may(:fit)
+      :opening(_) => role.may(:manage) and wall.started_at is none
     }
   }
 
@@ -136,9 +143,10 @@ table panel_of(part: Part) -> Panel {
   :grid       => :grid
   :pipe(_)    => :pipes
   :fitting(_) => :fittings
+  :opening(_) => :openings
 }
 
-// A trial counts for nothing if its part has been removed meanwhile, or its grid has been fixed.
+// A trial counts for nothing if its part has been removed meanwhile, or fixed by a start.
 fn with_trial(wall: ShownWall, trial: Trial) -> Plan {
   var plan = copy wall.plan
   match trial {
@@ -147,6 +155,10 @@ fn with_trial(wall: ShownWall, trial: Trial) -> Plan {
     :fitting(id, fitting) => if id == new_id or plan.fittings.has(id) {
       plan.fittings[id] = fitting
     }
+    :opening(id, opening) =>
+      if wall.started_at is none and (id == new_id or plan.openings.has(id)) {
+        plan.openings[id] = opening
+      }
   }
 
   plan

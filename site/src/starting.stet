@@ -26,7 +26,7 @@ pub view StartButton(wall: ShownWall, is_unsaved: Bool) {
 
     count = flags.of_plan(wall.plan).size
     warning = if count == 0 { "" } else { "It still has {count.with_noun("flag", "flags")}. " }
-    detail = "{warning}Once it's started, nobody can shift its grid or change its size. This can't be undone."
+    detail = "{warning}Once it's started, nobody can shift its grid, or change its size or its openings. This can't be undone."
     if await dialog.confirm("Start tiling {wall.name}?", detail: detail, accept: "Start tiling") {
       await Server.grids.mark_started(@decision.seen)
     }

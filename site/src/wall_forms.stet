@@ -41,7 +41,7 @@ pub view WallEditor(bathroom_id: Text, wall: ShownWall, on.close) {
   }
 
   fn remove() {
-    detail = "Its grid, its fittings and everyone's notes go too."
+    detail = "Its grid, its openings, its fittings and everyone's notes go too."
     if await dialog.confirm(
       "Remove {wall.name}?",
       detail: detail,

@@ -9,6 +9,7 @@ import ./fittings_panel { FittingsPanel }
 import ./flag_list { FlagsCard }
 import ./grid_panel { GridPanel }
 import ./history_card { HistoryCard }
+import ./openings_panel { OpeningsPanel }
 import ./pipes_panel { PipesPanel }
 import ./sketch { Panel, sketch }
 import ./sums { Sums }
@@ -75,6 +76,7 @@ view Panels(wall: ShownWall, role: Role, usual_grid: Grid?, sketch: sketch) {
           sketch={sketch}
         />
         :fittings => <FittingsPanel wall={wall} may_edit={role.may(:fit)} sketch={sketch}/>
+        :openings => <OpeningsPanel wall={wall} may_edit={role.may(:manage)} sketch={sketch}/>
         :pipes => <PipesPanel wall={wall} may_edit={role.may(:plumb)} sketch={sketch}/>
       }
     </tabs.Panel>

@@ -1,0 +1,125 @@
+// A wall's windows and doors, and the homeowner's form for each.
+import calls
+import editing { Draft }
+import ../../share/opening { Opening, OpeningKind }
+import ../../share/plan { Area }
+import ../../src/openings
+import ../../src/walls { ShownWall }
+import ./layout { Field, MmField }
+import ./part_row { EditorButtons, PartRow }
+import ./sketch { Trial, form_id, new_id, sketch }
+
+pub view OpeningsPanel(wall: ShownWall, may_edit: Bool, sketch: sketch) {
+  live is_open = may_edit and wall.started_at is none
+
+  if @is_open
+      and sketch.editing is some(:opening(id))
+      and opening_to_edit(wall, id) is some(opening) {
+    <OpeningForm key={id} wall={wall} id={id} opening={opening} sketch={sketch}/>
+  } else {
+    if wall.plan.openings.is_empty() {
+      <p class="empty">"This wall has no windows or doors."</p>
+    }
+    <ul class="list parts">
+      for id, opening in wall.plan.openings key id {
+        <PartRow title={opening.title()} may_edit={@is_open} on.edit={sketch.open(:opening(id))}>
+          "{opening.width} × {opening.height} mm, {opening.x} from the left, {opening.y} up"
+        </PartRow>
+      }
+    </ul>
+    if wall.started_at is not none {
+      <p class="muted">"Tiling has started, so nobody can change this wall's openings."</p>
+    }
+    if @is_open {
+      <button on.click={sketch.open(:opening(new_id))}>"Add an opening"</button>
+    }
+  }
+}
+
+fn opening_to_edit(wall: ShownWall, id: Str) -> Opening? {
+  if id != new_id { return wall.plan.openings.get(id) }
+  area = wall.plan.area
+  Area { width, height } = usual_size(:window, area)
+  (x, y) = ((area.width - width) / 2, (area.height - height) / 2)
+  Opening { kind: :window, x, y, width, height }
+}
+
+// Tiles often end below the top of a door.
+fn usual_size(kind: OpeningKind, wall: Area) -> Area {
+  Area { width: min(kind.width, wall.width), height: min(kind.height, wall.height) }
+}
+
+view OpeningForm(wall: ShownWall, id: Text, opening: Opening, sketch: sketch) {
+  var draft = Draft.of(opening)
+  live typed = @draft.value()
+  live decision = calls.deciding_on(opening)
+
+  task follow_drag {
+    restart on sketch.destination
+
+    place = sketch.destination else return
+    await next_draw()  // A form that has just appeared is about to start its draft afresh.
+    @draft.x.set(place.x)
+    @draft.y.set(place.y)
+    sketch.move_to(none)
+  }
+
+  task preview {
+    restart on @typed, id
+
+    if @typed is some(tried) { sketch.try_out(Trial.opening(id, tried)) }
+  }
+
+  fn suit_kind() {
+    kind = @draft.kind.value() else return
+    if kind is :door { @draft.y.set(0) }
+    if id == new_id {
+      size = usual_size(kind, wall.plan.area)
+      @draft.width.set(size.width)
+      @draft.height.set(size.height)
+    }
+  }
+
+  <form
+    id={form_id}
+    aria-label="Opening"
+    edits={edit @draft}
+    key={id}
+    on.submit={
+      if id == new_id {
+        // allow(unchecked-edit): a new opening replaces nothing.
+        _ = await Server.openings.add(wall.id, form)
+        form.reset()
+      } else {
+        await Server.openings.change(wall.id, id, form)
+      }
+      sketch.close()
+    }
+  >
+    <div class="pair">
+      <label>
+        "Kind"
+        <select value={edit @draft.kind} on.change={suit_kind()} autofocus={sketch.wants_focus}>
+          for kind in OpeningKind.all { <option value={kind.name}>{kind.title}</option> }
+        </select>
+      </label>
+      <Field label="Name" value={edit @draft.label} placeholder="Optional"/>
+      <MmField label="Width" value={edit @draft.width}/>
+      <MmField label="Height" value={edit @draft.height}/>
+      <MmField label="Gap to left end" value={edit @draft.x}/>
+      <MmField label="Gap to floor" value={edit @draft.y}/>
+    </div>
+    <EditorButtons
+      title={opening.title()}
+      is_new={id == new_id}
+      on.click={
+        form.reset()
+        sketch.close()
+      }
+      on.remove={
+        await Server.openings.remove(wall.id, id, @decision.seen)
+        sketch.close()
+      }
+    />
+  </form>
+}
