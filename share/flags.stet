@@ -8,6 +8,11 @@ import ./tiling { Tiling }
 // The way that the grid has to move to clear a flag.
 pub type Axis = sideways | vertical
 
+pub table Axis.other(self) -> Axis {
+  :sideways => :vertical
+  :vertical => :sideways
+}
+
 // The left end or the floor, and the right end or the top.
 pub type End = near | far
 
@@ -250,7 +255,7 @@ pub proof fn every_shallow_row_is_flagged(plan: Plan, laid: Tiling, y: Int) {
 pub proof fn every_tight_hole_is_flagged(plan: Plan, part: Part, hole: Hole, axis: Axis) {
   require plan.has_hole(part, hole) and plan.holes() returns _
   require plan.grid is some(grid)
-    and not has_room(Tiling(plan.area, grid), hole, axis, grid.hole_margin)
+    and not has_room(Tiling(plan.area, grid, plan.openings.values()), hole, axis, grid.hole_margin)
 
   claim any flag in of_plan(plan) {
     flag is :tight(its_axis, named, _)

@@ -9,9 +9,10 @@ pub type JointWidth = Int where 0 <= it <= 20, "Enter a width from 0 to 20 mm."
 pub data Line { length: Length, tile: TileSize, joint: JointWidth, offset: Int }
   where 0 <= offset < tile + joint
 
-pub type SpanKind = whole | cut | joint
+// A line has no windows or doors of its own. ways.stet cuts those out of it.
+pub type SpanKind = whole | cut | joint | window | door
 
-// A tile, a cut piece or a joint. It covers the millimeters from `from` up to `to`.
+// A tile, a cut piece, a joint or an opening. It covers the millimeters from `from` up to `to`.
 pub data Span { kind: SpanKind, from: Int, to: Int } where 0 <= from < to <= 10_000
 
 pub fn Span.size(self) -> Int {
@@ -64,6 +65,7 @@ pub spec fn Line.has_true_size(self, span: Span) -> Bool {
     :whole => span.size() == @tile
     :cut => span.size() < @tile and is_at_end
     :joint => span.size() == @joint or (span.size() < @joint and is_at_end)
+    :window | :door => false
   }
 }
 

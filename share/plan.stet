@@ -156,7 +156,11 @@ spec fn Plan.keeps_out_of(self, opening_id: Str, space: Rect) -> Bool {
 }
 
 pub fn Plan.tiling(self) -> Tiling? {
-  claim if @grid is some(grid) { result == Tiling(@area, grid) } else { result is none }
+  claim if @grid is some(grid) {
+    result == Tiling(@area, grid, @openings.values())
+  } else {
+    result is none
+  }
 
-  Tiling(@area, try @grid)
+  Tiling(@area, try @grid, @openings.values())
 }

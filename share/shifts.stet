@@ -2,6 +2,7 @@
 import ./flags { Axis, Flag, count_on, is_clear }
 import ./grid { Grid, Start }
 import ./line
+import ./opening { Opening }
 import ./plan { Area, NamedHole, Plan, Point }
 import ./tiling { Tiling }
 
@@ -45,25 +46,35 @@ spec fn stands_for(at: Int, wanted: Int, step: Int) -> Bool {
   at.floor_mod(2 * step) == wanted.floor_mod(2 * step)
 }
 
-fn clears(area: Area, grid: Grid, holes: [NamedHole], axis: Axis) -> Bool {
-  is_clear(Tiling(area, grid), holes, axis)
+fn clears(area: Area, grid: Grid, openings: [Opening], holes: [NamedHole], axis: Axis) -> Bool {
+  is_clear(Tiling(area, grid, openings), holes, axis)
 }
 
 // Returns the smallest shift along `axis` that clears all the flags on that axis, or none if there
 // isn't one. It's 0 if there are no such flags. Of two that are as small, it's the negative one.
-pub fn smallest(area: Area, grid: Grid, holes: [NamedHole], axis: Axis) -> Shift? {
-  claim if result is some(by) { clears(area, shifted(grid, axis, by), holes, axis) }
+pub fn smallest(
+  area: Area,
+  grid: Grid,
+  openings: [Opening],
+  holes: [NamedHole],
+  axis: Axis,
+) -> Shift? {
+  claim if result is some(by) { clears(area, shifted(grid, axis, by), openings, holes, axis) }
   spec limit = if result is some(by) { by.abs() } else { pitch(grid, axis) / 2 + 1 }
   claim every less: Shift {
-    if less.abs() < limit { not clears(area, shifted(grid, axis, less), holes, axis) }
+    if less.abs() < limit {
+      not clears(area, shifted(grid, axis, less), openings, holes, axis)
+    }
   }
 
-  claim if result is some(by) and by > 0 { not clears(area, shifted(grid, axis, -by), holes, axis) }
+  claim if result is some(by) and by > 0 {
+    not clears(area, shifted(grid, axis, -by), openings, holes, axis)
+  }
 
   // The grid repeats, so half a tile each way covers every place that it can be in.
   for distance in 0..=pitch(grid, axis) / 2 {
-    if clears(area, shifted(grid, axis, -distance), holes, axis) { return -distance }
-    if clears(area, shifted(grid, axis, distance), holes, axis) { return distance }
+    if clears(area, shifted(grid, axis, -distance), openings, holes, axis) { return -distance }
+    if clears(area, shifted(grid, axis, distance), openings, holes, axis) { return distance }
   }
 
   none
@@ -80,10 +91,12 @@ pub fn suggested(plan: Plan, axis: Axis) -> Shift? {
       count_on(flags.of_plan(applied(plan, axis, other)), axis) > 0
     }
   } by {
-    if plan.grid is some(grid) { none_is_better(plan.area, grid, plan.holes(), axis, other) }
+    if plan.grid is some(grid) {
+      none_is_better(plan.area, grid, plan.openings.values(), plan.holes(), axis, other)
+    }
   }
 
-  smallest(plan.area, try plan.grid, plan.holes(), axis)
+  smallest(plan.area, try plan.grid, plan.openings.values(), plan.holes(), axis)
 }
 
 // Whether it's smaller, or as small and to the left or down.
@@ -122,8 +135,15 @@ table direction(axis: Axis, is_negative: Bool) -> Str {
 // ## What follows
 
 // If no shift is suggested, then no starting point at all would clear those flags.
-pub proof fn none_is_overlooked(area: Area, grid: Grid, holes: [NamedHole], axis: Axis, at: Start) {
-  require smallest(area, grid, holes, axis) is none
+pub proof fn none_is_overlooked(
+  area: Area,
+  grid: Grid,
+  openings: [Opening],
+  holes: [NamedHole],
+  axis: Axis,
+  at: Start,
+) {
+  require smallest(area, grid, openings, holes, axis) is none
 
   spec other = if axis is :sideways {
     Grid { ..grid, start_x: at }
@@ -131,7 +151,7 @@ pub proof fn none_is_overlooked(area: Area, grid: Grid, holes: [NamedHole], axis
     Grid { ..grid, start_y: at }
   }
 
-  claim not is_clear(Tiling(area, other), holes, axis)
+  claim not is_clear(Tiling(area, other, openings), holes, axis)
 
   step = pitch(grid, axis)
   ahead = (at - start(grid, axis)).floor_mod(step)
@@ -140,18 +160,25 @@ pub proof fn none_is_overlooked(area: Area, grid: Grid, holes: [NamedHole], axis
   moves_the_rows(grid, by, 0)
   prove (start(grid, axis) + by).floor_mod(step) == at.floor_mod(step)
   if axis is :sideways {
-    prove Tiling(area, shifted(grid, axis, by)) == Tiling(area, other)
+    prove Tiling(area, shifted(grid, axis, by), openings) == Tiling(area, other, openings)
   } else {
-    prove Tiling(area, shifted(grid, axis, by)).up == Tiling(area, other).up
+    prove Tiling(area, shifted(grid, axis, by), openings).up == Tiling(area, other, openings).up
   }
 }
 
-proof fn none_is_better(area: Area, grid: Grid, holes: [NamedHole], axis: Axis, other: Shift) {
-  require is_better(other, smallest(area, grid, holes, axis))
-  claim not clears(area, shifted(grid, axis, other), holes, axis)
+proof fn none_is_better(
+  area: Area,
+  grid: Grid,
+  openings: [Opening],
+  holes: [NamedHole],
+  axis: Axis,
+  other: Shift,
+) {
+  require is_better(other, smallest(area, grid, openings, holes, axis))
+  claim not clears(area, shifted(grid, axis, other), openings, holes, axis)
 
-  if smallest(area, grid, holes, axis) is none {
-    none_is_overlooked(area, grid, holes, axis, start(shifted(grid, axis, other), axis))
+  if smallest(area, grid, openings, holes, axis) is none {
+    none_is_overlooked(area, grid, openings, holes, axis, start(shifted(grid, axis, other), axis))
   }
 }
 

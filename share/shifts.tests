@@ -8,7 +8,7 @@ fn holes_at(centers: [(Int, Int)], diameter: Int = 20) -> List<NamedHole> {
 }
 
 fn sideways(width: Int, grid: Grid, centers: [(Int, Int)] = []) -> Shift? {
-  smallest(Area { width, height: 900 }, grid, holes_at(centers), :sideways)
+  smallest(Area { width, height: 900 }, grid, [], holes_at(centers), :sideways)
 }
 
 test "a wall with no flags needs no shift" { expect sideways(1_000, square) == 0 }
@@ -47,7 +47,7 @@ test "there may be no shift that works" {
 test "a start at its limit can still be shifted" {
   (area, grid) = (Area { width: 900, height: 900 }, Grid { ..square, pattern: :brick })
   (far, same) = (Grid { ..grid, start_y: 10_000 }, Grid { ..grid, start_y: 10_007 - 606 })
-  expect Tiling(area, shifted(far, :vertical, 7)) == Tiling(area, same)
+  expect Tiling(area, shifted(far, :vertical, 7), []) == Tiling(area, same, [])
 }
 
 // ## A slow, plain model
@@ -122,5 +122,5 @@ test "suggestions match a model that lays every tile" (
   holes = holes_at(few, diameter: 5 + Int(sizes[0]) % 10)
   by_size = List.filled_by(140, i => i).flat_map(distance => [-distance, distance])
   expected = by_size.first_where(by => is_clear_in_model(area, grid, holes, axis, by))
-  expect smallest(area, grid, holes, axis).map(by => Int(by)) == expected
+  expect smallest(area, grid, [], holes, axis).map(by => Int(by)) == expected
 }

@@ -51,7 +51,7 @@ pub fn orders(plans: [Plan]) -> List<Order> {
     (long_side, short_side) =
       (max(grid.tile_width, grid.tile_height), min(grid.tile_width, grid.tile_height))
     edit order = found.get_or_insert((long_side, short_side), Order { long_side, short_side })
-    for batch in batches(Tiling(plan.area, grid)) {
+    for batch in batches(Tiling(plan.area, grid, plan.openings.values())) {
       if batch.is_whole { order.whole += batch.count } else { order.cut += batch.count }
     }
   }

@@ -7,7 +7,7 @@ test "the pieces to cut and the tiles to buy match a model that lays every tile"
 ) {
   (area, grid) = small_wall(sizes, pattern)
   expected = lay(area, grid, 0, 0).map(tile => (tile.right - tile.left, tile.top - tile.bottom))
-  found = batches(Tiling(area, grid))
+  found = batches(Tiling(area, grid, []))
   listed = found.flat_map(batch => List.filled(batch.count, (batch.width, batch.height)))
   expect listed.sorted() == expected.sorted()
 
@@ -36,5 +36,5 @@ test "a hole is marked on the piece that a model finds under it" (
     from_bottom: Int(y) - tile.bottom,
   })
 
-  expect mark(Tiling(area, grid), Hole { x, y, diameter: 6 }) == expected
+  expect mark(Tiling(area, grid, []), Hole { x, y, diameter: 6 }) == expected
 }

@@ -1,19 +1,29 @@
 // Where a grid's tiles fall on a wall.
 import ./grid { Grid, Margin }
 import ./line { Line, Span, SpanKind }
+import ./opening { Opening }
 import ./plan { Area }
+import ./ways { Way }
 
 // `up` runs from the floor to the top, through the rows. A *course* is the line of tiles along a
 // row. Row 0 is the one that begins at `up.offset`, and the rows take the two courses in turn.
-pub data Tiling { up: Line, even: Line, odd: Line, thinnest_piece: Margin, hole_margin: Margin }
-  where odd.length == even.length
+// These lines run on behind the openings.
+pub data Tiling {
+  up: Line,
+  even: Line,
+  odd: Line,
+  openings: List<Opening>,
+  thinnest_piece: Margin,
+  hole_margin: Margin,
+} where odd.length == even.length
 
-pub fn Tiling.new(area: Area, grid: Grid) -> Tiling {
+pub fn Tiling.new(area: Area, grid: Grid, openings: [Opening]) -> Tiling {
   // The tiles and the limits are the tiler's. All that's proved of flags and shifts rests on this.
   claim result.width() == area.width and result.up.length == area.height
   claim result.thinnest_piece == grid.thinnest_piece and result.hole_margin == grid.hole_margin
   claim result.up.has_sizes(area.height, grid.tile_height, grid.joint)
   claim result.up.has_tile_at(grid.start_y)
+  claim result.openings == openings
 
   // That's every height that a row or a hole can be at.
   claim every y in 0..=20_000 {
@@ -35,7 +45,8 @@ pub fn Tiling.new(area: Area, grid: Grid) -> Tiling {
     line.whole_steps(y - grid.start_y, grid.start_y.floor_div(up.pitch()), up.pitch())
   }
 
-  Tiling { up, even, odd, thinnest_piece: grid.thinnest_piece, hole_margin: grid.hole_margin }
+  Grid { thinnest_piece, hole_margin, .. } = grid
+  Tiling { up, even, odd, openings, thinnest_piece, hole_margin }
 }
 
 // Where a tile begins in the row at this height. In a brick pattern, every other row from the
@@ -107,22 +118,22 @@ pub proof fn each_course_has_a_row(laid: Tiling, i: Int) {
     and laid.course_at(y) == laid.courses()[i]
 }
 
-// Part of a line's sum, such as five tiles of 300 mm.
+// Part of a way's sum, such as five tiles of 300 mm.
 pub data Term { kind: SpanKind, size: Int, count: Int }
 
-// Groups what's along a line by its kind and size, with the tiles first and the joints last.
-pub fn terms(line: Line) -> List<Term> {
+// Groups what's along a way by its kind and size: tiles, cut pieces, joints and then openings.
+pub fn terms(way: Way) -> List<Term> {
   claim never panics
-  claim result.sum(term => term.count * term.size) == line.length
+  claim result.sum(term => term.count * term.size) == way.line.length
 
-  // The right total isn't enough. They count just what the line has of each kind and size.
+  // The right total isn't enough. They count just what the way has of each kind and size.
   claim every kind: SpanKind {
     every size: Int {
-      in_terms(result, kind, size) == in_spans(line.spans(), kind, size)
+      in_terms(result, kind, size) == in_spans(way.spans(), kind, size)
     }
   }
 
-  spans = line.spans()
+  spans = way.spans()
   var found = List<Term>()
   for done, span in spans {
     invariant found.sum(term => term.count * term.size) == spans[..done].sum(it => it.size())

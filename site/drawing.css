@@ -33,6 +33,7 @@
 .key::before { content: ""; display: inline-block; width: .8rem; height: .8rem; margin-inline-end: .4rem; vertical-align: -.1rem; border: 1px solid var(--grout); border-radius: 2px }
 .key.whole::before, .term.whole { background: var(--whole-tile) }
 .key.cut::before, .term.cut { background: var(--cut-tile) }
+.term:is(.window, .door) { background: var(--opening); box-shadow: inset 0 0 0 1px var(--border) }
 .key.thin::before { border-color: var(--flag); background: var(--sliver) }
 
 

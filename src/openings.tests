@@ -2,9 +2,10 @@ import tasks
 import test_tabs { css }
 import server/scenarios { becomes_true }
 import ../share/fitting { Fitting }
+import ../share/grid { Grid }
 import ../share/pipe { Pipe }
 import ./fittings { add_fitting, shelf }
-import ./grids { starting, tiled_job }
+import ./grids { square, starting, tiled_job }
 import ./main { play }
 import ./pipes { add_pipe }
 import ./walls { Job, drag, new_job }
@@ -236,5 +237,37 @@ test "a dragged door stays on the floor" with test_tabs {
     drag(tab, (700, 100), (900, 400))
     tab.click("Save")
     expect job.saved().plan.openings.values() == [Opening { ..door, x: 820 }]
+  })
+}
+
+// ## Sums and pieces
+
+test "there's a sum for each different way across the wall" with test_tabs {
+  play(() => {
+    job = tiled_job()
+    _ = add_opening(job)
+    tab = job.open_as(job.tom)
+    expect tab.texts(css(".sums dt")) == ["Clear of openings", "Across Window", "Floor to top"]
+    expect tab.texts(css(".sums dd")) == [
+      "5 × 300 tiles + 285 cut + 5 × 3 joints = 1800 mm",
+      "2 × 300 tiles + 14 cut + 292 cut + 285 cut + 3 × 3 joints + 600 window = 1800 mm",
+      "3 × 300 tiles + 291 cut + 3 × 3 joints = 1200 mm",
+    ]
+  })
+}
+
+test "in a brick pattern, a sum says which rows it's for" with test_tabs {
+  play(() => {
+    // The door is as high as the first row, and the vent is in the second.
+    job = tiled_job(Grid { ..square, pattern: :brick })
+    _ = add_opening(job, Opening { kind: :door, x: 0, y: 0, width: 700, height: 300 })
+    _ = add_opening(job, vent)
+    expect job.open_as(job.tom).texts(css(".sums dt")) == [
+      "Across Door, rows 1, 3, 5…",
+      "Clear of openings, rows 2, 4, 6…",
+      "Across Vent, rows 2, 4, 6…",
+      "Clear of openings, rows 1, 3, 5…",
+      "Floor to top",
+    ]
   })
 }

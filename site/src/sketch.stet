@@ -155,10 +155,10 @@ fn with_trial(wall: ShownWall, trial: Trial) -> Plan {
     :fitting(id, fitting) => if id == new_id or plan.fittings.has(id) {
       plan.fittings[id] = fitting
     }
-    :opening(id, opening) =>
-      if wall.started_at is none and (id == new_id or plan.openings.has(id)) {
-        plan.openings[id] = opening
-      }
+    :opening(id, opening) => if wall.started_at is none
+        and (id == new_id or plan.openings.has(id)) {
+      plan.openings[id] = opening
+    }
   }
 
   plan
