@@ -1,41 +1,31 @@
 // What a plan comes to in practice: the pieces to cut, where to drill them, and the tiles to buy.
 import ./hole { Hole }
-import ./line { Line, Span }
+import ./pieces { Piece }
 import ./plan { Plan }
 import ./tiling { Tiling }
 
 pub data Batch { width: Int, height: Int, is_whole: Bool, count: Int }
 
-// The wall's pieces, grouped by size. Whole tiles come first, and then cuts from the largest down.
-pub fn batches(laid: Tiling) -> List<Batch> {
+// The pieces that are rectangles, grouped by size. Whole tiles come first, and then cuts from the
+// largest down.
+pub fn batches(all: [Piece]) -> List<Batch> {
   var found = Map<(Int, Int), Batch>()
-  for row in laid.rows() {
-    for span in row.spans {
-      if span.kind is :joint { continue }
-      (width, height) = (span.size(), row.band.size())
-      is_whole = span.kind is :whole and row.band.kind is :whole
-      found.get_or_insert((width, height), Batch { width, height, is_whole, count: 0 }).count += 1
-    }
+  for piece in all {
+    if not piece.cut_outs.is_empty() { continue }
+    (width, height, is_whole) = (piece.bounds.width(), piece.bounds.height(), piece.is_whole)
+    found.get_or_insert((width, height), Batch { width, height, is_whole, count: 0 }).count += 1
   }
 
   found.values().sorted_by(batch => -batch.width * batch.height)
 }
 
-// A hole's center, on the piece that it's drilled in. Rows and pieces count from 1, from the floor
-// and from the left.
+// A hole's center, on the piece that it's drilled in.
 pub data Mark { row: Int, piece: Int, from_left: Int, from_bottom: Int }
 
-// Returns none if the center is in a joint, or off the wall.
+// Returns none if the center is in a joint or an opening, or off the wall.
 pub fn mark(laid: Tiling, hole: Hole) -> Mark? {
-  (row, band) = try numbered_piece(laid.up, hole.y)
-  (piece, span) = try numbered_piece(laid.course_at(hole.y), hole.x)
-  Mark { row, piece, from_left: hole.x - span.from, from_bottom: hole.y - band.from }
-}
-
-fn numbered_piece(line: Line, at: Int) -> (Int, Span)? {
-  pieces = line.spans().filter(span => span.kind is not :joint)
-  i = try pieces.find_where(span => span.from <= at < span.to)
-  (i + 1, pieces[i])
+  Piece { row, number, bounds, .. } = try pieces.at(laid, hole.x, hole.y)
+  Mark { row, piece: number, from_left: hole.x - bounds.left, from_bottom: hole.y - bounds.bottom }
 }
 
 // The tiles of one size, whichever way up they're laid. Each cut piece is taken to use up a tile.
@@ -51,8 +41,8 @@ pub fn orders(plans: [Plan]) -> List<Order> {
     (long_side, short_side) =
       (max(grid.tile_width, grid.tile_height), min(grid.tile_width, grid.tile_height))
     edit order = found.get_or_insert((long_side, short_side), Order { long_side, short_side })
-    for batch in batches(Tiling(plan.area, grid, plan.openings.values())) {
-      if batch.is_whole { order.whole += batch.count } else { order.cut += batch.count }
+    for piece in pieces.all(Tiling(plan.area, grid, plan.openings.values())) {
+      if piece.is_whole { order.whole += 1 } else { order.cut += 1 }
     }
   }
 

@@ -7,7 +7,7 @@ test "the pieces to cut and the tiles to buy match a model that lays every tile"
 ) {
   (area, grid) = small_wall(sizes, pattern)
   expected = lay(area, grid, 0, 0).map(tile => (tile.right - tile.left, tile.top - tile.bottom))
-  found = batches(Tiling(area, grid, []))
+  found = batches(pieces.all(Tiling(area, grid, [])))
   listed = found.flat_map(batch => List.filled(batch.count, (batch.width, batch.height)))
   expect listed.sorted() == expected.sorted()
 

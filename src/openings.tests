@@ -4,11 +4,12 @@ import server/scenarios { becomes_true }
 import ../share/fitting { Fitting }
 import ../share/grid { Grid }
 import ../share/pipe { Pipe }
+import ../share/plan { Area }
 import ./fittings { add_fitting, shelf }
 import ./grids { square, starting, tiled_job }
 import ./main { play }
 import ./pipes { add_pipe }
-import ./walls { Job, drag, new_job }
+import ./walls { Job, Measurements, drag, new_job, usual_area }
 
 with scenarios
 
@@ -269,5 +270,57 @@ test "in a brick pattern, a sum says which rows it's for" with test_tabs {
       "Clear of openings, rows 1, 3, 5…",
       "Floor to top",
     ]
+  })
+}
+
+test "rectangles are listed by size, and shaped pieces one by one" with test_tabs {
+  play(() => {
+    job = tiled_job()
+    _ = add_opening(job)
+    _ = add_pipe(job, Pipe { ..outlet, x: 1_400, y: 750 })
+    _ = add_pipe(job, Pipe { ..outlet, kind: :cold, x: 700, y: 1_100 })
+    _ = add_pipe(job, Pipe { ..outlet, kind: :waste, y: 1_100 })
+    tab = job.open_as(job.tom)
+    expect tab.texts(css(".cut-list tbody tr")) == [
+      "Whole tile 300 300 9",
+      "Cut piece 292 300 1",
+      "Cut piece 300 291 2",
+      "Cut piece 285 300 3",
+      "Cut piece 285 291 1",
+      "Cut piece 300 200 1",
+      "Cut piece 300 197 1",
+      "Cut piece 14 300 1",
+    ]
+
+    expect tab.texts(css(".shape-list tbody tr")) == [
+      "Row 2, piece 3 300 300 286 × 103 at 14, 197",
+      "Row 2, piece 5 300 300 8 × 103 at 0, 197",
+      "Row 4, piece 3 300 291 286 × 91 at 14, 0",
+      "Row 4, piece 5 300 291 8 × 91 at 0, 0",
+    ]
+
+    expect tab.texts(css(".drill-list tbody tr")) == [
+      "Hot water Row 3, piece 4 30 180 144",
+      "Cold water Row 4, piece 3 30 94 191",
+      "Waste Row 4, piece 4 30 141 100",
+    ]
+
+    tab.click("Upstairs")
+    expect tab.texts(css(".order-list tbody tr")) == ["300 × 300 mm 9 14 26"]
+  })
+}
+
+test "the longest list of shaped pieces is all on the page" with test_tabs {
+  set_time_limit(2m)
+  play(() => {
+    job = tiled_job(Grid { tile_width: 1_000, tile_height: 50, joint: 0 })
+    was = Measurements { name: "Basin wall", area: usual_area }
+    largest = Measurements { ..was, area: Area { width: 10_000, height: 10_000 } }
+    _ = job.hana.send(Server.walls.measure(job.wall, Edit.of(was, largest)))
+    for i in 0..10 {
+      _ = add_opening(job, Opening { ..vent, x: 1_000 * i + 400, y: 0, height: 10_000 })
+    }
+
+    expect job.open_as(job.tom).count(css(".shape-list tbody tr")) == 2_000
   })
 }

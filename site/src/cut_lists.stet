@@ -1,18 +1,22 @@
 // The tables that the tiler works from, and the one that the homeowner buys from.
 import fields
 import extra/data_table
+import ../../share/pieces { Piece }
 import ../../share/plan { NamedHole, Plan }
 import ../../share/takeoff
 import ../../share/tiling { Tiling }
 
-// A wall has at most 200 holes. They're all on one page, so that they're all printed.
-const one_page = data_table.Query { page_size: 200 }
+// A list is all on one page, so that it's all printed. The longest is of shaped pieces: each of ten
+// openings may cut into as many as 201 tiles.
+const one_page = data_table.Query { page_size: 5_000 }
 
 data PieceRow { kind: Text, width: Int, height: Int, count: Int }
 PieceRow is fields.Fields
 
 pub view CutList(laid: Tiling) {
-  live rows = takeoff.batches(laid).map(batch => PieceRow {
+  live all = pieces.all(laid)
+  live shaped = @all.filter(piece => not piece.cut_outs.is_empty())
+  live rows = takeoff.batches(@all).map(batch => PieceRow {
     kind: if batch.is_whole { "Whole tile" } else { "Cut piece" },
     width: batch.width,
     height: batch.height,
@@ -25,11 +29,51 @@ pub view CutList(laid: Tiling) {
     data_table.column("height", "Height"),
     data_table.column("count", "Count"),
   ]
-  live table = data_table.table(@rows, row => "{row.width} {row.height}", @columns)
+  var query = one_page
+  live table = data_table.table(@rows, row => "{row.width} {row.height}", @columns, @query, on.query: @query = value)
 
   <section class="cut-list">
     <h2>"Pieces, in millimeters"</h2>
     <data_table.Table table={@table} label="Pieces" cards={false}/>
+  </section>
+  if not @shaped.is_empty() { <ShapeList shaped={@shaped}/> }
+}
+
+data ShapeRow { place: Text, width: Int, height: Int, cut_outs: Text }
+ShapeRow is fields.Fields
+
+fn ShapeRow.new(piece: Piece) -> ShapeRow {
+  bounds = piece.bounds
+  cut_outs = piece.cut_outs.map(it => {
+    "{it.width()} × {it.height()} at {it.left - bounds.left}, {it.bottom - bounds.bottom}"
+  })
+
+  ShapeRow {
+    place: "Row {piece.row}, piece {piece.number}",
+    width: bounds.width(),
+    height: bounds.height(),
+    cut_outs: cut_outs.join(" and "),
+  }
+}
+
+view ShapeList(shaped: List<Piece>) {
+  live rows = shaped.map(piece => ShapeRow(piece))
+  live columns = [
+    data_table.column("place", "Where"),
+    data_table.column("width", "Width"),
+    data_table.column("height", "Height"),
+    data_table.column("cut_outs", "Cut out"),
+  ]
+
+  var query = one_page
+  live table = data_table.table(@rows, row => row.place, @columns, @query, on.query: @query = value)
+
+  <section class="shape-list">
+    <h2>"Shaped pieces, in millimeters"</h2>
+    <p class="muted">
+      "Rows count from the floor, and pieces from the left. Each cut-out has its size, and then its distance from the piece's left and bottom."
+    </p>
+    <data_table.Table table={@table} label="Shaped pieces"/>
   </section>
 }
 
@@ -46,11 +90,12 @@ HoleRow is fields.Fields
 
 fn HoleRow.new(laid: Tiling, position: Int, named: NamedHole) -> HoleRow {
   mark = takeoff.mark(laid, named.hole)
+  is_in_opening = laid.openings.any(it => it.rect().covers(named.hole.x, named.hole.y))
   HoleRow {
     position,
     name: named.name,
     diameter: named.hole.diameter,
-    place: mark.map(it => "Row {it.row}, piece {it.piece}") else "In a joint",
+    place: mark.map(it => "Row {it.row}, piece {it.piece}") else (if is_in_opening { "In an opening" } else { "In a joint" }),
     from_left: mark?.from_left,
     from_bottom: mark?.from_bottom,
   }

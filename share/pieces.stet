@@ -1,0 +1,77 @@
+// What's left of each tile, once the wall's edges and its openings have cut it.
+import ./line { Span }
+import ./rect { Rect }
+import ./tiling { Tiling }
+
+// Rows and pieces count from 1, from the floor and from the left. `bounds` is the smallest
+// rectangle around what's left, and has a cut-out for each opening that reaches into it.
+pub data Piece { row: Int, number: Int, bounds: Rect, cut_outs: List<Rect>, is_whole: Bool }
+
+pub fn Piece.covers(self, x: Int, y: Int) -> Bool {
+  @bounds.covers(x, y) and not @cut_outs.any(cut_out => cut_out.covers(x, y))
+}
+
+// The wall's pieces, row by row.
+pub fn all(laid: Tiling) -> List<Piece> {
+  var found = List<Piece>()
+  for i, row in laid.rows() { found.append(in_row(laid, i + 1, row.band, row.spans)) }
+  found
+}
+
+// The piece that has the square millimeter whose bottom left corner is here.
+pub fn at(laid: Tiling, x: Int, y: Int) -> Piece? {
+  bands = laid.up.spans().filter(band => band.kind is not :joint)
+  i = try bands.find_where(band => band.from <= y < band.to)
+  in_row(laid, i + 1, bands[i], laid.course_at(y).spans()).first_where(piece => piece.covers(x, y))
+}
+
+fn in_row(laid: Tiling, row: Int, band: Span, spans: [Span]) -> List<Piece> {
+  spaces = laid.openings
+    .map(opening => opening.rect())
+    .filter(space => space.bottom < band.to and band.from < space.top)
+
+  var found = List<Piece>()
+  for span in spans {
+    if span.kind is :joint { continue }
+    tile = Rect { left: span.from, right: span.to, bottom: band.from, top: band.to }
+    bounds = what_is_left(tile, spaces) else continue
+    cut_outs = spaces.filter_map(space => space.within(bounds))
+    is_whole =
+      span.kind is :whole and band.kind is :whole and bounds == tile and cut_outs.is_empty()
+    found.push(Piece { row, number: found.size + 1, bounds, cut_outs, is_whole })
+  }
+
+  found
+}
+
+// The smallest rectangle around the parts of a tile that aren't in any of the spaces.
+fn what_is_left(tile: Rect, spaces: [Rect]) -> Rect? {
+  // These two settle most tiles, and a wall may have 40,000.
+  if not spaces.any(space => space.overlaps(tile)) { return tile }
+  if spaces.any(space => space.within(tile) == tile) { return none }
+
+  var bounds: Rect? = none
+  for cell in cells(tile, spaces.filter_map(space => space.within(tile))) {
+    bounds = cell.around(bounds else cell)
+  }
+
+  bounds
+}
+
+// Divides a rectangle along each edge of its cut-outs, and returns the parts that are left.
+pub fn cells(whole: Rect, cut_outs: [Rect]) -> List<Rect> {
+  outlines = [whole] + cut_outs
+  xs = outlines.flat_map(it => [it.left, it.right]).sorted()
+  ys = outlines.flat_map(it => [it.bottom, it.top]).sorted()
+  var found = List<Rect>()
+  for j in 1..ys.size {
+    for i in 1..xs.size {
+      (left, right, bottom, top) = (xs[i - 1], xs[i], ys[j - 1], ys[j])
+      if left < right and bottom < top and not cut_outs.any(it => it.covers(left, bottom)) {
+        found.push(Rect { left, right, bottom, top })
+      }
+    }
+  }
+
+  found
+}
