@@ -2,8 +2,10 @@
 import ./grid { Margin }
 import ./hole { Hole }
 import ./line { Line, Span, same_span }
+import ./opening { Opening }
 import ./plan { NamedHole, Part, Plan }
 import ./tiling { Tiling }
+import ./ways { Way }
 
 // The way that the grid has to move to clear a flag.
 pub type Axis = sideways | vertical
@@ -13,12 +15,14 @@ pub table Axis.other(self) -> Axis {
   :vertical => :sideways
 }
 
-// The left end or the floor, and the right end or the top.
+// The left or the bottom, and the right or the top, of a wall or an opening.
 pub type End = near | far
 
 pub type Flag =
   // `line` is a position in `lines`, which has two courses if the pattern is brick.
   | thin(axis: Axis, line: Int, end: End, size: Int)
+  // The narrowest sliver that ends at this side of an opening.
+  | beside(axis: Axis, opening: Opening, end: End, size: Int)
   // `gap` is from the hole's rim to the tile's edge. It's negative if the hole breaks that edge.
   | tight(axis: Axis, hole: NamedHole, gap: Int)
 
@@ -32,9 +36,36 @@ pub fn lines(laid: Tiling, axis: Axis) -> List<Line> {
   if axis is :sideways { laid.courses() } else { [laid.up] }
 }
 
-// Only the pieces at the two ends can be cut.
-fn has_thin_piece(line: Line, thinnest: Margin) -> Bool {
-  is_thin(line.span_at(0), thinnest) or is_thin(line.span_at(line.length - 1), thinnest)
+// The size of the sliver at this end of a way. One that an opening touches is that opening's.
+pub fn sliver_at_end(way: Way, end: End, thinnest: Margin) -> Int? {
+  piece = way.line.span_at(if end is :near { 0 } else { way.line.length - 1 })
+  is_touched = way.openings.any(it => {
+    ways.from_of(it, way.axis) <= piece.to and piece.from <= ways.to_of(it, way.axis)
+  })
+
+  if is_thin(piece, thinnest) and end_of(piece) == end and not is_touched {
+    piece.size()
+  } else {
+    none
+  }
+}
+
+// A piece that reaches both ends counts as the near one.
+fn end_of(piece: Span) -> End {
+  if piece.from == 0 { :near } else { :far }
+}
+
+// The size of the sliver that ends at this side of an opening, along this way.
+pub fn sliver_beside(way: Way, opening: Opening, end: End, thinnest: Margin) -> Int? {
+  at = if end is :near {
+    ways.from_of(opening, way.axis) - 1
+  } else {
+    ways.to_of(opening, way.axis)
+  }
+
+  if not (0 <= at < way.line.length and way.openings.has(opening)) { return none }
+  stretch = way.span_at(at)
+  if is_thin(stretch, thinnest) { stretch.size() } else { none }
 }
 
 // How much tile is left between a hole's rim and the nearer of two opposite edges.
@@ -70,10 +101,10 @@ spec fn fits_on_a_piece(line: Line, center: Int, size: Int) -> Bool {
     and 2 * center + size <= 2 * piece.to
 }
 
-// This stops at the first problem, since a search for a shift asks thousands of times.
+// This stops at the first tight hole, since a search for a shift asks thousands of times.
 pub fn is_clear(laid: Tiling, holes: [NamedHole], axis: Axis) -> Bool {
-  lines(laid, axis).all(line => not has_thin_piece(line, laid.thinnest_piece))
-    and holes.all(named => gap(laid, named.hole, axis) >= laid.hole_margin)
+  holes.all(named => gap(laid, named.hole, axis) >= laid.hole_margin)
+    and slivers(laid, axis).is_empty()
 }
 
 pub fn on_axis(laid: Tiling, holes: [NamedHole], axis: Axis) -> List<Flag> {
@@ -82,22 +113,41 @@ pub fn on_axis(laid: Tiling, holes: [NamedHole], axis: Axis) -> List<Flag> {
     result.has(flag) == (flag.axis() == axis and is_due(laid, holes, flag))
   }
 
-  thin_pieces(laid, axis) + tight_holes(laid, holes, axis)
+  slivers(laid, axis) + tight_holes(laid, holes, axis)
 }
 
-fn thin_pieces(laid: Tiling, axis: Axis) -> List<Flag> {
-  claim result.is_empty()
-    == lines(laid, axis).all(line => not has_thin_piece(line, laid.thinnest_piece))
+fn slivers(laid: Tiling, axis: Axis) -> List<Flag> {
   claim every flag: Flag {
     result.has(flag) == (flag.axis() == axis and is_due(laid, [], flag))
   }
 
+  (all, thinnest) = (ways.all(laid, axis), laid.thinnest_piece)
+  at_ends(all, lines(laid, axis), axis, thinnest) + at_openings(all, laid.openings, axis, thinnest)
+}
+
+fn at_ends(all: [Way], courses: [Line], axis: Axis, thinnest: Margin) -> List<Flag> {
   var found = List<Flag>()
-  for i, line in lines(laid, axis) {
-    (first, last) = (line.span_at(0), line.span_at(line.length - 1))
-    if is_thin(first, laid.thinnest_piece) { found.push(:thin(axis, i, :near, first.size())) }
-    if is_thin(last, laid.thinnest_piece) and last != first {
-      found.push(:thin(axis, i, :far, last.size()))
+  for i, line in courses {
+    for end in End.all {
+      sizes = all.filter_map(way => if way.line == line {
+        sliver_at_end(way, end, thinnest)
+      } else {
+        none
+      })
+
+      if sizes.first() is some(size) { found.push(:thin(axis, i, end, size)) }
+    }
+  }
+
+  found
+}
+
+fn at_openings(all: [Way], openings: [Opening], axis: Axis, thinnest: Margin) -> List<Flag> {
+  var found = List<Flag>()
+  for opening in openings {
+    for end in End.all {
+      sizes = all.filter_map(way => sliver_beside(way, opening, end, thinnest))
+      if sizes.min() is some(size) { found.push(:beside(axis, opening, end, size)) }
     }
   }
 
@@ -142,58 +192,53 @@ pub fn of_plan(plan: Plan) -> List<Flag> {
 // Whether the wall has the problem that this flag tells of, at that place and of that size.
 pub spec fn is_due(laid: Tiling, holes: [NamedHole], flag: Flag) -> Bool {
   match flag {
-    :thin(:sideways, i, end, size) => laid.courses().get(i) is some(course)
-      and has_cut(course, end, size)
-      and size < laid.thinnest_piece
-    :thin(:vertical, i, end, size) =>
-      i == 0 and has_cut(laid.up, end, size) and size < laid.thinnest_piece
+    :thin(axis, i, end, size) => lines(laid, axis).get(i) is some(line) and any level in 0..10_000 {
+      ways.is_level(laid, axis, level)
+        and Way(laid, axis, level).line == line
+        and sliver_at_end(Way(laid, axis, level), end, laid.thinnest_piece) == size
+    }
+    :beside(axis, opening, end, size) => (any level in 0..10_000 {
+      beside_at(laid, axis, level, opening, end) == size
+    })
+      and every level in 0..10_000 {
+        (beside_at(laid, axis, level, opening, end) else size) >= size
+      }
     :tight(axis, named, left) => holes.has(named)
       and not has_room(laid, named.hole, axis, laid.hole_margin)
       and left == gap(laid, named.hole, axis)
   }
 }
 
-spec fn has_cut(line: Line, end: End, size: Int) -> Bool {
-  piece = if end is :near { line.span_at(0) } else { line.span_at(line.length - 1) }
-  piece.kind is :cut and piece.to - piece.from == size and end_of(piece) == end
-}
-
-// A piece that reaches both ends counts as the near one.
-spec fn end_of(piece: Span) -> End {
-  if piece.from == 0 { :near } else { :far }
+spec fn beside_at(laid: Tiling, axis: Axis, level: Int, opening: Opening, end: End) -> Int? {
+  if not ways.is_level(laid, axis, level) { return none }
+  sliver_beside(Way(laid, axis, level), opening, end, laid.thinnest_piece)
 }
 
 pub spec fn count_on(found: [Flag], axis: Axis) -> Int { found.count(flag => flag.axis() == axis) }
 
 pub spec fn Flag.axis(self) -> Axis {
   match self {
-    :thin(axis, _, _, _) | :tight(axis, _, _) => axis
+    :thin(axis, _, _, _) | :beside(axis, _, _, _) | :tight(axis, _, _) => axis
   }
 }
 
 // ## Nothing is missed
 // These two look at every millimeter of the wall, and not just where the code above does.
 
-pub proof fn no_thin_piece_is_missed(laid: Tiling, holes: [NamedHole], x: Int, y: Int) {
-  require 0 <= x < laid.width() and 0 <= y < laid.up.length
-  require laid.up.span_at(y).kind is not :joint
-  claim if is_thin(laid.course_at(y).span_at(x), laid.thinnest_piece) {
-    not is_clear(laid, holes, :sideways)
-  }
+pub proof fn no_thin_piece_is_missed(
+  laid: Tiling,
+  holes: [NamedHole],
+  axis: Axis,
+  level: Int,
+  at: Int,
+) {
+  require ways.is_level(laid, axis, level)
 
-  claim if is_thin(laid.up.span_at(y), laid.thinnest_piece) { not is_clear(laid, holes, :vertical) }
+  spec way = Way(laid, axis, level)
 
-  thin_piece_is_at_an_end(laid.course_at(y), x, laid.thinnest_piece)
-  thin_piece_is_at_an_end(laid.up, y, laid.thinnest_piece)
-  tiling.courses_cover_the_rows(laid, y)
-}
+  require 0 <= at < way.line.length and is_thin(way.span_at(at), laid.thinnest_piece)
 
-proof fn thin_piece_is_at_an_end(line: Line, at: Int, thinnest: Margin) {
-  require 0 <= at < line.length
-  claim if is_thin(line.span_at(at), thinnest) { has_thin_piece(line, thinnest) }
-
-  if line.span_at(at).from == 0 { same_span(line, at, 0) }
-  if line.span_at(at).to == line.length { same_span(line, at, line.length - 1) }
+  claim not is_clear(laid, holes, axis)
 }
 
 // If nothing is flagged, then the hole and its margin are all on the wall, and on one piece.
@@ -224,32 +269,41 @@ spec fn is_on_same_piece(line: Line, a: Int, b: Int) -> Bool {
 // ## Each problem has a flag of its own
 // These start from the plan, and don't rely on `is_due` or on the list of holes.
 
-pub proof fn every_narrow_piece_is_flagged(plan: Plan, laid: Tiling, x: Int, y: Int) {
-  require plan.tiling() == laid and 0 <= x < plan.area.width and 0 <= y < plan.area.height
-  require laid.up.span_at(y).kind is not :joint
+// A sliver that ends at an opening has a flag on that side of it, for one that's no wider. Any
+// other has a flag at its end of the wall.
+pub proof fn every_sliver_is_flagged(plan: Plan, laid: Tiling, axis: Axis, level: Int, at: Int) {
+  require plan.tiling() == laid and ways.is_level(laid, axis, level)
 
-  spec course = laid.course_at(y)
-  spec piece = course.span_at(x)
+  spec way = Way(laid, axis, level)
 
-  require plan.grid is some(grid) and piece.kind is :cut and piece.size() < grid.thinnest_piece
+  require 0 <= at < way.line.length
 
-  claim laid.courses().find(course) is some(i)
-    and of_plan(plan).has(:thin(:sideways, i, end_of(piece), piece.size()))
+  spec stretch = way.span_at(at)
 
-  tiling.courses_cover_the_rows(laid, y)
-  same_span(course, x, if piece.from == 0 { 0 } else { course.length - 1 })
+  require plan.grid is some(grid) and stretch.kind is :cut and stretch.size() < grid.thinnest_piece
+
+  claim every _, opening in plan.openings {
+    every end: End {
+      not ends_at(stretch, axis, level, opening, end)
+        or any size in 1..=stretch.size() { of_plan(plan).has(:beside(axis, opening, end, size)) }
+    }
+  }
+
+  claim (any opening in laid.openings {
+    any end: End { ends_at(stretch, axis, level, opening, end) }
+  })
+    or (lines(laid, axis).find(way.line) is some(i)
+      and of_plan(plan).has(:thin(axis, i, end_of(stretch), stretch.size())))
 }
 
-pub proof fn every_shallow_row_is_flagged(plan: Plan, laid: Tiling, y: Int) {
-  require plan.tiling() == laid and 0 <= y < plan.area.height
-
-  spec band = laid.up.span_at(y)
-
-  require plan.grid is some(grid) and band.kind is :cut and band.size() < grid.thinnest_piece
-
-  claim of_plan(plan).has(:thin(:vertical, 0, end_of(band), band.size()))
-
-  same_span(laid.up, y, if band.from == 0 { 0 } else { laid.up.length - 1 })
+spec fn ends_at(stretch: Span, axis: Axis, level: Int, opening: Opening, end: End) -> Bool {
+  space = opening.rect()
+  match (axis, end) {
+    (:sideways, :near) => stretch.to == space.left and space.bottom <= level < space.top
+    (:sideways, :far) => stretch.from == space.right and space.bottom <= level < space.top
+    (:vertical, :near) => stretch.to == space.bottom and space.left <= level < space.right
+    (:vertical, :far) => stretch.from == space.top and space.left <= level < space.right
+  }
 }
 
 pub proof fn every_tight_hole_is_flagged(plan: Plan, part: Part, hole: Hole, axis: Axis) {

@@ -1,8 +1,10 @@
 import ./fitting { Fitting }
 import ./grid { Grid, Pattern }
+import ./opening { Opening }
 import ./pipe { Pipe }
 import ./plan { Area }
 import ./shifts { Tile, lay, small_wall }
+import ./ways { Painted, painted }
 
 // Joints run at 300 to 303, 603 to 606 and so on, both ways.
 const square = Grid { tile_width: 300, tile_height: 300, joint: 3 }
@@ -73,7 +75,7 @@ test "two outlets in one place, and each screw of a fitting, are flagged once ea
 
   found = of_plan(plan).map(flag => match flag {
     :tight(axis, named, left) => "{named.name}: {axis.name} {left}"
-    :thin(_, _, _, size) => "sliver: {size}"
+    else => "something else"
   })
 
   expect found == [
@@ -109,4 +111,91 @@ test "each sliver is listed once, with its rows, as in a model that lays every t
   }
 
   expect of_plan(Plan { area, grid }) == expected
+}
+
+// ## Beside openings
+
+pub const window = Opening { kind: :window, x: 620, y: 500, width: 600, height: 500 }
+
+pub fn with_openings(width: Int, height: Int, openings: [Opening], grid: Grid = square) -> Plan {
+  Painted { area: Area { width, height }, grid, openings }.plan()
+}
+
+test "a window has a flag for each side at which a sliver ends" {
+  expect of_plan(with_openings(1_800, 1_200, [window])) == [:beside(:sideways, window, :near, 14)]
+
+  tall = Opening { ..window, x: 700, y: 320, height: 560 }
+  expect of_plan(with_openings(1_800, 1_200, [tall]))
+    == [:beside(:vertical, tall, :near, 17), :beside(:vertical, tall, :far, 26)]
+}
+
+test "the leg of a notched piece is a sliver, in the rows that have it" {
+  (brick, low) =
+    (Grid { ..square, pattern: :brick }, Opening { ..window, x: 770, y: 400, height: 150 })
+  expect of_plan(with_openings(1_800, 1_200, [low], brick)) == [:beside(:sideways, low, :near, 13)]
+  expect of_plan(with_openings(1_800, 1_200, [Opening { ..low, y: 700 }], brick)).is_empty()
+}
+
+test "the sliver at a wall's end goes only if an opening takes all of it" {
+  door = Opening { kind: :door, x: 1_100, y: 0, width: 730, height: 1_200 }
+  expect of_plan(with_openings(1_830, 1_200, [door])).is_empty()
+  expect of_plan(with_openings(1_830, 1_200, [Opening { ..door, height: 1_100 }]))
+    == [:thin(:sideways, 0, :far, 12)]
+
+  short = Opening { ..door, width: 725 }
+  expect of_plan(with_openings(1_830, 1_200, [short])) == [:beside(:sideways, short, :far, 5)]
+}
+
+test "a sliver between two openings is flagged at both" {
+  (left, right) = (Opening { ..window, x: 100, width: 300 }, Opening { ..window, x: 430 })
+  expect of_plan(with_openings(1_800, 1_200, [left, right]))
+    == [:beside(:sideways, left, :far, 30), :beside(:sideways, right, :near, 30)]
+}
+
+// Walks along every level line, or every upright one.
+pub fn slivers_in_model(wall: Painted, axis: Axis) -> Set<Flag> {
+  is_sideways = axis is :sideways
+  levels = if is_sideways { wall.heights() } else { List.filled_by(wall.area.width, x => x) }
+  tile = if is_sideways { wall.grid.tile_width } else { wall.grid.tile_height }
+  row_of = List.filled_by(wall.area.height, y => {
+    (y - wall.grid.start_y).floor_div(wall.grid.tile_height + wall.grid.joint)
+  })
+
+  var found = Set<Flag>(), narrowest = Map<(Int, End), Int>()
+  for level in levels {
+    runs = wall.runs(axis, level)
+    for i, run in runs {
+      size = run.to - run.from
+      if run.paint is not :tile(_, _) or size >= min(tile, wall.grid.thinnest_piece) { continue }
+      var is_at_opening = false
+      for (next, end) in [(i + 1, End.near), (i - 1, End.far)] {
+        if runs.get(next)?.paint is some(:opening(n)) {
+          narrowest[(n, end)] = min(size, narrowest.get((n, end)) else size)
+          is_at_opening = true
+        }
+      }
+
+      if is_at_opening { continue }
+      alternates = is_sideways and wall.grid.pattern is :brick
+      course = if alternates { (row_of[level] - row_of[levels[0]]) % 2 } else { 0 }
+      found.add(:thin(axis, course, if run.from == 0 { :near } else { :far }, size))
+    }
+  }
+
+  for side, size in narrowest {
+    found.add(:beside(axis, wall.openings[side.0], side.1, size))
+  }
+
+  found
+}
+
+test "each sliver is listed once, as in a model that paints every millimeter" (
+  seed: u64,
+  pattern: Pattern,
+  axis: Axis,
+) {
+  set_time_limit(2m)
+  wall = painted(seed, pattern)
+  (found, expected) = (on_axis(wall.laid(), [], axis), slivers_in_model(wall, axis))
+  expect Set.of(found) == expected and found.size == expected.size
 }

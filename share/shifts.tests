@@ -1,3 +1,4 @@
+import ./flags { window, with_openings }
 import ./grid { Pattern }
 import ./hole { Hole }
 
@@ -48,6 +49,14 @@ test "a start at its limit can still be shifted" {
   (area, grid) = (Area { width: 900, height: 900 }, Grid { ..square, pattern: :brick })
   (far, same) = (Grid { ..grid, start_y: 10_000 }, Grid { ..grid, start_y: 10_007 - 606 })
   expect Tiling(area, shifted(far, :vertical, 7), []) == Tiling(area, same, [])
+}
+
+test "a suggestion clears the slivers beside a window" {
+  plan = with_openings(1_800, 1_200, [window])
+  expect suggested(plan, :sideways) == 61 and suggested(plan, :vertical) == 0
+
+  tall = with_openings(1_800, 1_200, [Opening { ..window, x: 700, y: 320, height: 560 }])
+  expect suggested(tall, :sideways) == 0 and suggested(tall, :vertical) == 53
 }
 
 // ## A slow, plain model

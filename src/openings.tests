@@ -324,3 +324,41 @@ test "the longest list of shaped pieces is all on the page" with test_tabs {
     expect job.open_as(job.tom).count(css(".shape-list tbody tr")) == 2_000
   })
 }
+
+// ## Flags and suggestions
+
+test "a sliver beside a window is flagged and pinned, and the suggestion clears it" with test_tabs {
+  play(() => {
+    job = tiled_job()
+    _ = add_opening(job)
+    tab = job.open_as(job.tom)
+    expect tab.texts(css(".flags p")) == ["14 mm sliver at the left of Window"]
+    expect tab.attribute(css(".pin"), "transform") == "translate(620 -750)"
+    expect tab.texts(css(".advice p")) == ["Shift the grid 61 mm right. That clears every flag."]
+    tab.click("Shift 61 mm right")
+    expect tab.is_visible("All clear") and job.saved().plan.grid == Grid { ..square, start_x: 61 }
+  })
+}
+
+test "slivers below and above a window get a vertical suggestion, and no other" with test_tabs {
+  play(() => {
+    job = tiled_job()
+    _ = add_opening(job, Opening { ..window, label: "Skylight", x: 700, y: 320, height: 560 })
+    tab = job.open_as(job.pat)
+    expect tab.texts(css(".flags p"))
+      == ["17 mm sliver below Skylight", "26 mm sliver above Skylight"]
+    expect tab.attribute(css(".pin", text: "2"), "transform") == "translate(1000 -880)"
+    expect tab.texts(css(".advice p")) == ["Shift the grid 53 mm up. That clears every flag."]
+  })
+}
+
+test "a pin is on what's left of its sliver, and not in a door" with test_tabs {
+  play(() => {
+    job = tiled_job()
+    _ = job.hana.send(job.resizing(1_830))
+    _ = add_opening(job, Opening { kind: :door, x: 1_100, y: 0, width: 730, height: 1_100 })
+    tab = job.open_as(job.tom)
+    expect tab.texts(css(".flags p")) == ["12 mm sliver at the right end"]
+    expect tab.attribute(css(".pin"), "transform") == "translate(1818 -1149)"
+  })
+}

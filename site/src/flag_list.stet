@@ -70,6 +70,7 @@ fn describe(flag: Flag, course_count: Int) -> Text {
       rows = if axis is :sideways and course_count > 1 { rows_of(line) } else { "" }
       "{size} mm sliver {place(axis, end)}{rows}"
     }
+    :beside(axis, opening, end, size) => "{size} mm sliver {side(axis, end)} {opening.title()}"
     :tight(axis, named, gap) if gap < 0 => "{named.name} breaks through {edge(axis)}"
     :tight(axis, named, gap) => "{named.name} is {gap} mm from {edge(axis)}"
   }
@@ -80,6 +81,13 @@ table place(axis: Axis, end: End) -> Str {
   :sideways | :far  => "at the right end"
   :vertical | :near => "along the floor"
   :vertical | :far  => "along the top"
+}
+
+table side(axis: Axis, end: End) -> Str {
+  :sideways | :near => "at the left of"
+  :sideways | :far  => "at the right of"
+  :vertical | :near => "below"
+  :vertical | :far  => "above"
 }
 
 table rows_of(course: Int) -> Str {

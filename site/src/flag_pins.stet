@@ -1,7 +1,8 @@
 // A wall's flags on its drawing, each with its number.
-import ../../share/flags { Flag }
+import ../../share/flags { Axis, Flag }
 import ../../share/plan { NamedHole, Point }
 import ../../share/tiling { Tiling }
+import ../../share/ways { Way }
 import ./frame { Frame }
 
 // `spot` is the point that a flag is about, and `head` is where its number is drawn.
@@ -61,20 +62,45 @@ fn crowding(frame: Frame, at: Point, taken: [Point]) -> Int {
   if is_on_wall { overlap } else { overlap + room }
 }
 
-// A sliver runs along a whole edge, so its spot is partway along that.
+// A sliver runs along an edge, so its spot is partway along that.
 fn spot_of(laid: Tiling, flag: Flag) -> Point {
-  (width, height) = (laid.width(), laid.up.length)
+  thinnest = laid.thinnest_piece
   match flag {
-    :thin(:sideways, line, end, size) => Point {
-      x: if end is :near { size } else { width - size },
-      y: height_in_course(laid, line),
+    :thin(axis, i, end, size) => {
+      line = flags.lines(laid, axis)[i]
+      usual = if axis is :sideways { height_in_course(laid, i) } else { laid.width() / 3 }
+      level = level_showing(laid, axis, usual, way => {
+        way.line == line and flags.sliver_at_end(way, end, thinnest) == size
+      })
+
+      point_on(axis, level, if end is :near { size } else { line.length - size })
     }
-    :thin(:vertical, _, end, size) => Point {
-      x: width / 3,
-      y: if end is :near { size } else { height - size },
+    :beside(axis, opening, end, size) => {
+      middle = (ways.from_of(opening, axis.other()) + ways.to_of(opening, axis.other())) / 2
+      level = level_showing(laid, axis, middle, way => {
+        flags.sliver_beside(way, opening, end, thinnest) == size
+      })
+
+      edge = if end is :near { ways.from_of(opening, axis) } else { ways.to_of(opening, axis) }
+      point_on(axis, level, edge)
     }
     :tight(_, named, _) => Point { x: named.hole.x, y: named.hole.y }
   }
+}
+
+fn point_on(axis: Axis, level: Int, at: Int) -> Point {
+  if axis is :sideways { Point { x: at, y: level } } else { Point { x: level, y: at } }
+}
+
+// Returns `usual` if the sliver is there, and else the middle of a run of levels that have it.
+fn level_showing(laid: Tiling, axis: Axis, usual: Int, has_sliver: fn(Way) -> Bool) -> Int {
+  if ways.is_level(laid, axis, usual) and has_sliver(Way(laid, axis, usual)) { return usual }
+  first = ways.levels(laid, axis).first_where(level => has_sliver(Way(laid, axis, level)))
+    else panic("a flag has a sliver")
+
+  var last = first
+  while ways.is_level(laid, axis, last + 1) and has_sliver(Way(laid, axis, last + 1)) { last += 1 }
+  (first + last) / 2
 }
 
 // The middle of a row that's about a third of the way up, and has this course.
