@@ -25,7 +25,7 @@
 .plaster { fill: var(--plaster) }
 .grout { fill: var(--grout) }
 .tiles { fill: var(--whole-tile); stroke: var(--grout); stroke-width: .4px }
-.tiles.cut { fill: var(--cut-tile) }
+.tiles.cut { fill: var(--cut-tile); fill-rule: evenodd }
 .tiles.thin { fill: var(--sliver); stroke: var(--flag); stroke-width: 1.2px }
 .chain path { fill: none; stroke: var(--muted-foreground); stroke-width: 1px }
 

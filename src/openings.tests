@@ -310,6 +310,41 @@ test "rectangles are listed by size, and shaped pieces one by one" with test_tab
   })
 }
 
+test "the drawing leaves out what's cut away, and shades only a piece's thin leg" with test_tabs {
+  play(() => {
+    job = tiled_job()
+    _ = add_opening(job)
+    tab = job.open_as(job.tom)
+    expect tab.attribute(css(".drawing .tiles.thin"), "d")
+      == "M606 -500h14v-103h-14zM606 -606h14v-300h-14zM606 -909h14v-91h-14z"
+
+    cuts = tab.attribute(css(".drawing .tiles.cut"), "d") else ""
+    expect cuts.contains("M606 -303h300v-300h-300zM620 -500h286v-103h-286z")
+    expect cuts.contains("M1220 -606h292v-300h-292z") and not cuts.contains("M909 -606")
+  })
+}
+
+test "a door that takes a wall's sliver leaves it all clear, and is measured" with test_tabs {
+  play(() => {
+    job = tiled_job()
+    _ = job.hana.send(job.resizing(1_830))
+    tab = job.open_as(job.tom)
+    expect tab.texts(css(".flags p")) == ["12 mm sliver at the right end"]
+    _ = add_opening(job, Opening { kind: :door, x: 1_100, y: 0, width: 730, height: 1_200 })
+    expect becomes_true(15s, () => tab.is_visible("All clear"))
+    expect tab.texts(css(".cut-list tbody tr")) == [
+      "Whole tile 300 300 9",
+      "Cut piece 300 291 3",
+      "Cut piece 191 300 3",
+      "Cut piece 191 291 1",
+    ]
+
+    expect tab.count(css(".shape-list")) == 0
+    expect tab.texts(css(".sums dt")) == ["Across Door", "Floor to top"]
+    expect tab.texts(css(".chain.across text")) == ["3 × 300", "191", "730"]
+  })
+}
+
 test "the longest list of shaped pieces is all on the page" with test_tabs {
   set_time_limit(2m)
   play(() => {

@@ -1,42 +1,53 @@
 // The drawing of a wall's tiles, and of the measurements around it.
 import ../../share/flags { is_thin }
-import ../../share/grid { Margin }
-import ../../share/line { Line, Span }
+import ../../share/line { Line }
+import ../../share/pieces { Piece }
 import ../../share/plan { Area }
+import ../../share/rect { Rect }
 import ../../share/tiling { Tiling }
+import ../../share/ways { Way }
 import ./frame { Frame }
 
 type Shade = whole | cut | thin
 
-data Piece { across: Span, up: Span, shade: Shade }
+data Patch { shade: Shade, outline: Text }
 
-fn Piece.new(across: Span, up: Span, thinnest: Margin) -> Piece {
-  shade: Shade = if is_thin(across, thinnest) or is_thin(up, thinnest) {
-    :thin
-  } else if across.kind is :whole and up.kind is :whole {
-    :whole
-  } else {
-    :cut
+fn outline(rect: Rect) -> Text {
+  "M{rect.left} {-rect.bottom}h{rect.width()}v{-rect.height()}h{-rect.width()}z"
+}
+
+// Only the thin parts of a shaped piece are drawn as slivers, over the rest of it.
+fn patches(laid: Tiling) -> List<Patch> {
+  var found = List<Patch>()
+  for piece in pieces.all(laid) {
+    if piece.cut_outs.is_empty() {
+      found.push(Patch { shade: shade_of(laid, piece), outline: outline(piece.bounds) })
+      continue
+    }
+
+    edges = outline(piece.bounds) + piece.cut_outs.map(outline).join("")
+    found.push(Patch { shade: :cut, outline: edges })
+    for cell in pieces.cells(piece.bounds, piece.cut_outs) {
+      if is_in_sliver(laid, cell) { found.push(Patch { shade: :thin, outline: outline(cell) }) }
+    }
   }
 
-  Piece { across, up, shade }
+  found
 }
 
-fn Piece.outline(self) -> Text {
-  "M{@across.from} {-@up.from}h{@across.size()}v{-@up.size()}h{-@across.size()}z"
+fn shade_of(laid: Tiling, rectangle: Piece) -> Shade {
+  if rectangle.is_whole { return :whole }
+  if is_in_sliver(laid, rectangle.bounds) { :thin } else { :cut }
 }
 
-fn pieces(laid: Tiling) -> List<Piece> {
-  laid.rows().flat_map(row => {
-    row.spans
-      .filter(span => span.kind is not :joint)
-      .map(span => Piece(span, row.band, laid.thinnest_piece))
-  })
+fn is_in_sliver(laid: Tiling, cell: Rect) -> Bool {
+  is_thin(Way(laid, :sideways, cell.bottom).span_at(cell.left), laid.thinnest_piece)
+    or is_thin(Way(laid, :vertical, cell.left).span_at(cell.bottom), laid.thinnest_piece)
 }
 
 // A wall may have thousands of tiles, so all those of one shade are a single path.
 pub view Tiles(area: Area, laid: Tiling?) {
-  live all = laid.map(tiling => pieces(tiling)) else []
+  live all = laid.map(tiling => patches(tiling)) else []
 
   <rect
     class={if laid is none { "plaster" } else { "grout" }}
@@ -47,12 +58,13 @@ pub view Tiles(area: Area, laid: Tiling?) {
   for shade in Shade.all key shade {
     <path
       class="tiles {shade.name}"
-      d={@all.filter(it => it.shade == shade).map(Piece.outline).join("")}
+      d={@all.filter(it => it.shade == shade).map(it => it.outline).join("")}
     />
   }
 }
 
-// The bottom row is measured below the wall. In a brick pattern, the next is measured above it.
+// The bottom row is measured below the wall. In a brick pattern, the other course is measured above
+// it, in the highest row that has it.
 pub view Measurements(frame: Frame, laid: Tiling) {
   live gap = frame.unit
 
@@ -61,33 +73,37 @@ pub view Measurements(frame: Frame, laid: Tiling) {
       class="chain across"
       transform="translate(0 {if i == 0 { @gap } else { -frame.area.height - @gap }})"
     >
-      <Chain line={course} unit={frame.unit} is_above={i > 0}/>
+      <Chain way={outermost(laid, course, i > 0)} unit={frame.unit} is_above={i > 0}/>
     </g>
   }
   <g class="chain up" transform="translate({-@gap} 0) rotate(-90)">
-    <Chain line={laid.up} unit={frame.unit} is_above={true}/>
+    <Chain way={ways.floor_to_top(laid)} unit={frame.unit} is_above={true}/>
   </g>
 }
 
-// A stretch of a line that gets one label: a cut piece, or the run of whole tiles.
-data Stretch { from: Int, to: Int, label: Text }
-
-fn stretches(line: Line) -> List<Stretch> {
-  spans = line.spans()
-  var found = spans
-    .filter(span => span.kind is :cut)
-    .map(span => Stretch { from: span.from, to: span.to, label: "{span.size()}" })
-
-  whole = spans.filter(span => span.kind is :whole)
-  if whole.first() is some(first) and whole.last() is some(last) {
-    found.push(Stretch { from: first.from, to: last.to, label: "{whole.size} × {line.tile}" })
-  }
-
-  found.sorted_by(stretch => stretch.from)
+fn outermost(laid: Tiling, course: Line, is_top: Bool) -> Way {
+  rows = laid.up.spans().filter(it => it.kind is not :joint and laid.course_at(it.from) == course)
+  Way(laid, :sideways, if is_top { rows[rows.size - 1].to - 1 } else { rows[0].from })
 }
 
-view Chain(line: Line, unit: Int, is_above: Bool) {
-  for i, stretch in stretches(line) key i {
+// A stretch of a way that gets one label: a cut piece, an opening, or a run of whole tiles.
+data Stretch { from: Int, to: Int, label: Text }
+
+fn stretches(way: Way) -> List<Stretch> {
+  var found = List<Stretch>(), run = 0
+  for span in way.spans() {
+    if span.kind is :joint { continue }
+    run = if span.kind is :whole { run + 1 } else { 0 }
+    from = if run > 1 { found.remove(found.size - 1).from } else { span.from }
+    label = if run > 0 { "{run} × {span.size()}" } else { "{span.size()}" }
+    found.push(Stretch { from, to: span.to, label })
+  }
+
+  found
+}
+
+view Chain(way: Way, unit: Int, is_above: Bool) {
+  for i, stretch in stretches(way) key i {
     (from, to) = (stretch.from, stretch.to)
     <path d="M{from} {-unit / 3}v{unit * 2 / 3}M{from} 0H{to}M{to} {-unit / 3}v{unit * 2 / 3}"/>
     <text x={(from + to) / 2} y={if is_above { -unit * 6 / 5 } else { unit * 6 / 5 }}>
