@@ -49,7 +49,7 @@ Each bathroom has one homeowner, and at most one plumber and one tiler.
 - If no shift clears a direction's flags, the next best is offered. Of those flags, it leaves the fewest for slivers, and then the fewest for holes. Among equals its narrowest sliver is the widest, and then it's the smallest. None is offered if staying put is best.
 - The tiler starts a wall, and nobody can undo that. Its outlets and fittings can still move.
 - A wall can be started while it has flags, after a warning, but not while the drawing or a form shows something that isn't saved.
-- A nudge for a flagged outlet or fitting is to the nearest clear height, and then the nearest clear place along that. In a brick pattern, none is offered if only another row has room. If that place is in an opening or too near one, the nudge is the shortest move that clears everything, adding up its two directions.
+- A nudge for a flagged outlet or fitting is to the nearest clear height, and then the nearest clear place along that. In a brick pattern, none is offered if only another row has room. If that place is in an opening or too near one, the nudge is the shortest move that clears everything, adding up its two directions, of up to a tile, a joint and the limit for holes each way.
 - A screw hole is 6 mm across. Screws are set in equally from a fitting's edges, but are halfway up one that's too shallow for that.
 - A preview of a shift ends when anyone changes the wall's plan.
 - Dragging fills in a part's form, to the nearest 5 mm. Nothing changes for the others until that's saved.

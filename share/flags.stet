@@ -25,6 +25,12 @@ pub type Flag =
   | beside(axis: Axis, opening: Opening, end: End, size: Int)
   // `gap` is from the hole's rim to the tile's edge. It's negative if the hole breaks that edge.
   | tight(axis: Axis, hole: NamedHole, gap: Int)
+  // `gap` is from the square around the hole to the nearest opening. No shift changes it.
+  | crowded(hole: NamedHole, opening: Opening, gap: Int)
+
+pub fn Flag.hole(self) -> NamedHole? {
+  if self is :tight(_, named, _) | :crowded(named, _, _) { named } else { none }
+}
 
 pub fn is_thin(span: Span, thinnest: Margin) -> Bool {
   claim result == (span.kind is :cut and span.to - span.from < thinnest)
@@ -160,12 +166,29 @@ fn tight_holes(laid: Tiling, holes: [NamedHole], axis: Axis) -> List<Flag> {
     .map(named => Flag.tight(axis, named, gap(laid, named.hole, axis)))
 }
 
+fn crowded_holes(laid: Tiling, holes: [NamedHole]) -> List<Flag> {
+  claim every flag: Flag {
+    result.has(flag) == (flag.axis() is none and is_due(laid, holes, flag))
+  }
+
+  holes.filter_map(named => crowding(laid, named))
+}
+
+fn crowding(laid: Tiling, named: NamedHole) -> Flag? {
+  square = named.hole.square()
+  nearest = try laid.openings.min_by(opening => square.gap_to(opening.rect()))
+  left = square.gap_to(nearest.rect())
+  if left < laid.hole_margin { Flag.crowded(named, nearest, left) } else { none }
+}
+
 // A wall that has no grid yet has no flags.
 pub fn of_plan(plan: Plan) -> List<Flag> {
   claim never panics
   claim if plan.tiling() is some(tiles) {
     result.is_empty()
-      == (is_clear(tiles, plan.holes(), :sideways) and is_clear(tiles, plan.holes(), :vertical))
+      == (is_clear(tiles, plan.holes(), :sideways)
+        and is_clear(tiles, plan.holes(), :vertical)
+        and every named in plan.holes() { is_clear_of_openings(tiles, named.hole) })
   }
 
   claim if plan.tiling() is some(tiles) {
@@ -182,11 +205,11 @@ pub fn of_plan(plan: Plan) -> List<Flag> {
   laid = plan.tiling() else return []
   holes = plan.holes()
   (sideways, vertical) = (on_axis(laid, holes, :sideways), on_axis(laid, holes, :vertical))
-  prove every flag in sideways { flag.axis() is :sideways }
-  prove every flag in vertical { flag.axis() is :vertical }
+  prove every flag in sideways { flag.axis() is some(:sideways) }
+  prove every flag in vertical { flag.axis() is some(:vertical) }
   prove count_on(sideways, :sideways) == sideways.size and count_on(sideways, :vertical) == 0
   prove count_on(vertical, :vertical) == vertical.size and count_on(vertical, :sideways) == 0
-  sideways + vertical
+  sideways + vertical + crowded_holes(laid, holes)
 }
 
 // Whether the wall has the problem that this flag tells of, at that place and of that size.
@@ -206,6 +229,16 @@ pub spec fn is_due(laid: Tiling, holes: [NamedHole], flag: Flag) -> Bool {
     :tight(axis, named, left) => holes.has(named)
       and not has_room(laid, named.hole, axis, laid.hole_margin)
       and left == gap(laid, named.hole, axis)
+    :crowded(named, opening, left) => holes.has(named)
+      and not is_clear_of_openings(laid, named.hole)
+      and laid.openings.min_by(it => named.hole.square().gap_to(it.rect())) == opening
+      and left == named.hole.square().gap_to(opening.rect())
+  }
+}
+
+pub spec fn is_clear_of_openings(laid: Tiling, hole: Hole) -> Bool {
+  every opening in laid.openings {
+    hole.square().is_apart_from(opening.rect(), laid.hole_margin)
   }
 }
 
@@ -216,9 +249,11 @@ spec fn beside_at(laid: Tiling, axis: Axis, level: Int, opening: Opening, end: E
 
 pub spec fn count_on(found: [Flag], axis: Axis) -> Int { found.count(flag => flag.axis() == axis) }
 
-pub spec fn Flag.axis(self) -> Axis {
+// The way that a shift could clear it, if any could.
+pub fn Flag.axis(self) -> Axis? {
   match self {
     :thin(axis, _, _, _) | :beside(axis, _, _, _) | :tight(axis, _, _) => axis
+    :crowded(_, _, _) => none
   }
 }
 
@@ -321,5 +356,16 @@ pub proof fn every_tight_hole_is_flagged(plan: Plan, part: Part, hole: Hole, axi
   if plan.tiling() is some(laid)
       and plan.holes().first_where(it => it.part == part and it.hole == hole) is some(named) {
     prove of_plan(plan).has(:tight(axis, named, gap(laid, hole, axis)))
+  }
+}
+
+pub proof fn every_crowded_hole_is_flagged(plan: Plan, part: Part, hole: Hole, id: Text) {
+  require plan.has_hole(part, hole) and plan.holes() returns _
+  require plan.grid is some(grid)
+    and plan.openings.get(id) is some(opening)
+    and not hole.square().is_apart_from(opening.rect(), grid.hole_margin)
+
+  claim any flag in of_plan(plan) {
+    flag is :crowded(named, _, _) and named.part == part and named.hole == hole
   }
 }

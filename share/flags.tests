@@ -199,3 +199,32 @@ test "each sliver is listed once, as in a model that paints every millimeter" (
   (found, expected) = (on_axis(wall.laid(), [], axis), slivers_in_model(wall, axis))
   expect Set.of(found) == expected and found.size == expected.size
 }
+
+// The window's bottom right corner is at 1,300, 500.
+pub fn by_window(x: Int, y: Int, diameter: Int = 30) -> Plan {
+  var plan = with_openings(1_800, 1_200, [Opening { ..window, x: 700 }])
+  plan.pipes["a"] = Pipe { kind: :cold, x, y, diameter }
+  plan
+}
+
+fn crowdings(plan: Plan) -> List<Text> {
+  of_plan(plan).map(flag => match flag {
+    :crowded(named, opening, left) => "{named.name}: {left} from {opening.title()}"
+    else => "something else"
+  })
+}
+
+test "a hole is measured from its square to an opening, by the larger of the two gaps" {
+  expect crowdings(by_window(1_050, 465)).is_empty() and crowdings(by_window(1_335, 484)).is_empty()
+  expect crowdings(by_window(each(1_050, 1_325), 475)) == ["Cold water: 10 from Window"]
+  expect crowdings(by_window(1_050, 485)) == ["Cold water: 0 from Window"]
+  expect crowdings(by_window(1_334, 466)) == ["Cold water: 19 from Window"]
+  expect crowdings(by_window(1_050, 465, diameter: 31)) == ["Cold water: 19 from Window"]
+}
+
+test "a screw's hole is flagged too, and only for the nearest opening" {
+  vent = Opening { ..window, label: "Vent", x: 1_010, y: 400, width: 100, height: 100 }
+  var plan = with_openings(1_800, 1_200, [Opening { ..window, x: 700 }, vent])
+  plan.fittings["a"] = Fitting { kind: :hook, x: 990, y: 470, width: 20, height: 20, screws: :one }
+  expect crowdings(plan) == ["Hook, screw: 7 from Vent"]
+}

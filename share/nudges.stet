@@ -1,8 +1,10 @@
 // A small move of one outlet or fitting that clears its flags. It's the only cure once a wall has
 // been started.
+import ./fitting { Fitting }
 import ./flags { Axis }
 import ./hole { Hole }
 import ./plan { Part, Plan, Point }
+import ./rect { Rect }
 import ./tiling { Tiling }
 
 // Returns where to put the part. The height is settled first, since in a brick pattern that decides
@@ -21,24 +23,43 @@ pub fn clear_place(plan: Plan, part: Part) -> Point? {
       }
   }
 
+  // Its holes have their margin from each opening too, and no part of a fitting is in one.
+  claim if result is some(to)
+      and plan.tiling() is some(tiles)
+      and plan.place_of(part) is some(from) {
+    every named in plan.holes() {
+      named.part != part or flags.is_clear_of_openings(tiles, moved(named.hole, from, to))
+    }
+  }
+
+  claim if result is some(to) and part is :fitting(id) and plan.fittings.get(id) is some(fitting) {
+    every _, opening in plan.openings { placed(fitting, to).is_apart_from(opening.rect(), 0) }
+  }
+
   laid = try plan.tiling()
   origin = try plan.place_of(part)
   holes = plan.holes().filter(named => named.part == part).map(named => named.hole)
   search = Search { plan, laid, part, origin, holes }
-  search.nearest(try search.nearest(origin, :vertical), :sideways)
+  usual = try search.nearest(try search.nearest(origin, :vertical), :sideways)
+  if search.avoids_openings(usual) { usual } else { search.around_openings() }
 }
 
 data Search { plan: Plan, laid: Tiling, part: Part, origin: Point, holes: List<Hole> }
 
-// This looks a whole tile each way, since the end of the wall may block one side. A hole at that
-// end needs up to its margin first, just to get clear of it.
-fn Search.nearest(self, from: Point, axis: Axis) -> Point? {
+// A search looks a whole tile each way, since the end of the wall or an opening may block one side.
+// A hole there needs up to its margin first, just to get clear of it.
+fn Search.reach(self, axis: Axis) -> Int {
+  @laid.hole_margin + if axis is :sideways { @laid.even.pitch() } else { @laid.up.pitch() }
+}
+
+fn Search.nearest(self, from: Point, axis: Axis, minds_openings: Bool = false) -> Point? {
   claim if result is some(to) {
-    @is_clear_at(to, axis) and (axis is :vertical or to.y == from.y)
+    @is_clear_at(to, axis)
+      and (axis is :vertical or to.y == from.y)
+      and (not minds_openings or @avoids_openings(to))
   }
 
-  pitch = if axis is :sideways { @laid.even.pitch() } else { @laid.up.pitch() }
-  for distance in 0..=pitch + @laid.hole_margin {
+  for distance in 0..=@reach(axis) {
     for by in [-distance, distance] {
       place = if axis is :sideways {
         Point { ..from, x: from.x + by }
@@ -46,12 +67,67 @@ fn Search.nearest(self, from: Point, axis: Axis) -> Point? {
         Point { ..from, y: from.y + by }
       }
 
-      if @is_clear_at(place, axis) { return place }
+      if @is_clear_at(place, axis) and (not minds_openings or @avoids_openings(place)) {
+        return place
+      }
     }
   }
 
   none
 }
+
+// The way out from beside an opening may be along either axis, so this takes the shortest of all.
+fn Search.around_openings(self) -> Point? {
+  claim if result is some(to) {
+    @is_clear_at(to, :vertical) and @is_clear_at(to, :sideways) and @avoids_openings(to)
+  }
+
+  var best: Point? = none, tried = Set<List<Bool>>()
+  for distance in 0..=@reach(:vertical) {
+    for by in [-distance, distance] {
+      start = Point { ..@origin, y: @origin.y + by }
+      if not @is_clear_at(start, :vertical) or not tried.add(@outlook(start)) { continue }
+      place = @nearest(start, :sideways, minds_openings: true) else continue
+      if best is some(other) and @distance_to(other) <= @distance_to(place) { continue }
+      best = place
+    }
+
+    if best is some(found) and @distance_to(found) <= distance { break }
+  }
+
+  best
+}
+
+fn Search.distance_to(self, place: Point) -> Int {
+  (place.x - @origin.x).abs() + (place.y - @origin.y).abs()
+}
+
+// Two heights have the same clear places along them if they put each hole in the same course, and
+// have the same openings in the way. So only the nearer is searched.
+fn Search.outlook(self, place: Point) -> List<Bool> {
+  courses = @holes.map(hole => @laid.course_at(moved(hole, @origin, place).y) == @laid.even)
+  courses + @outlines(place).flat_map(((outline, margin)) => {
+    @laid.openings.map(opening => outline.gap_up_to(opening.rect()) < margin)
+  })
+}
+
+fn Search.avoids_openings(self, place: Point) -> Bool {
+  @outlines(place).all(((outline, margin)) => {
+    @laid.openings.all(opening => outline.gap_to(opening.rect()) >= margin)
+  })
+}
+
+// What has to be kept from the openings, and how far.
+fn Search.outlines(self, place: Point) -> List<(Rect, Int)> {
+  var found = @holes.map(hole => (moved(hole, @origin, place).square(), Int(@laid.hole_margin)))
+  if @part is :fitting(id) and @plan.fittings.get(id) is some(fitting) {
+    found.push((placed(fitting, place), 0))
+  }
+
+  found
+}
+
+fn placed(fitting: Fitting, at: Point) -> Rect { Fitting { ..fitting, x: at.x, y: at.y }.rect() }
 
 fn Search.is_clear_at(self, place: Point, axis: Axis) -> Bool {
   @plan.nearest_place(@part, place) == place

@@ -1,8 +1,10 @@
-import ./fitting { Fitting }
+import ./flags { by_window, with_openings }
 import ./grid { Grid, Pattern }
+import ./opening { Opening }
 import ./pipe { Pipe }
 import ./plan { Area }
 import ./shifts
+import ./ways { painted }
 
 const square = Grid { tile_width: 300, tile_height: 300, joint: 3 }
 
@@ -75,4 +77,68 @@ test "a nudge is to the nearest clear height, and then the nearest clear place a
   }
 
   expect clear_place(plan, :pipe("a")) == expected.map(it => Point { x: it.x, y: it.y })
+}
+
+// ## Near openings
+
+test "an outlet leaves an opening by the shortest way" {
+  expect clear_place(by_window(1_050, 475), :pipe("a")) == Point { x: 1_050, y: 465 }
+  expect clear_place(by_window(1_320, 750), :pipe("a")) == Point { x: 1_335, y: 750 }
+  expect clear_place(by_window(1_320, 470), :pipe("a")) == Point { x: 1_320, y: 465 }
+}
+
+test "an outlet in the corner between two openings moves both ways" {
+  var plan = by_window(1_050, 475)
+  plan.openings["door"] = Opening { kind: :door, x: 1_070, y: 0, width: 700, height: 500 }
+  expect clear_place(plan, :pipe("a")) == Point { x: 1_035, y: 465 }
+}
+
+test "a shelf isn't nudged into a window, though its screws would be clear of it" {
+  shelf = Fitting { kind: :shelf, x: 275, y: 750, width: 425, height: 30, screws: :two }
+  var plan = with_openings(1_800, 1_200, [])
+  plan.fittings["a"] = shelf
+  expect clear_place(plan, :fitting("a")) == Point { x: 286, y: 750 }
+  plan.openings["a"] = Opening { kind: :window, x: 700, y: 500, width: 600, height: 500 }
+
+  // Its left screw is clear from 237 down, and its right one from 195.
+  expect clear_place(plan, :fitting("a")) == Point { x: 195, y: 750 }
+}
+
+// Whether the server would take the fitting there, and none of its holes would be flagged.
+fn is_fine_at(plan: Plan, fitting: Fitting, x: Int, y: Int) -> Bool {
+  if x < 0 or y < 0 { return false }
+  var tried = copy plan
+  tried.fittings["a"] = Fitting { ..fitting, x, y }
+  tried.misfit() is none
+    and tried.overlap() is none
+    and flags.of_plan(tried).all(flag => flag.hole() is none)
+}
+
+test "if an opening is in the way, a nudge is the shortest move that a plain search finds" (
+  seed: u64,
+  pattern: Pattern,
+  at: (u8, u8),
+) {
+  set_time_limit(2m)
+  var plan = painted(seed, pattern).plan()
+  (x, y) = (Int(at.0) % (plan.area.width - 40), Int(at.1) % (plan.area.height - 30))
+  rail = Fitting { kind: :rail, x, y, width: 40, height: 30, screws: :four, inset: 8 }
+  plan.fittings["a"] = rail
+  found = clear_place(plan, :fitting("a"))
+  if found is some(place) { expect is_fine_at(plan, rail, place.x, place.y) }
+
+  usual = clear_place(Plan { ..plan, openings: Map() }, :fitting("a"))
+  if usual is none or (usual is some(place) and is_fine_at(plan, rail, place.x, place.y)) {
+    expect found == usual
+    return
+  }
+
+  shortest = found.map(place => (place.x - x).abs() + (place.y - y).abs()) else 60
+  for dx in -60..=60 {
+    for dy in -60..=60 {
+      if dx.abs() + dy.abs() < min(shortest, 60) {
+        expect not is_fine_at(plan, rail, x + dx, y + dy)
+      }
+    }
+  }
 }

@@ -202,8 +202,9 @@ pub proof fn moves_the_rows(grid: Grid, by: Shift, y: Int) {
   line.whole_steps(y - grid.start_y, skipped, step)
 }
 
-// A sideways shift neither brings a flag on the top or the bottom of a tile, nor clears one.
+// A sideways shift neither brings nor clears a flag on a top or a bottom edge, or for a hole near
+// an opening.
 pub proof fn brings_no_other_flag(plan: Plan, by: Shift, flag: Flag) {
-  require flag.axis() is :vertical
+  require flag.axis() is not some(:sideways)
   claim flags.of_plan(applied(plan, :sideways, by)).has(flag) == flags.of_plan(plan).has(flag)
 }

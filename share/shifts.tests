@@ -1,4 +1,4 @@
-import ./flags { window, with_openings }
+import ./flags { by_window, window, with_openings }
 import ./grid { Pattern }
 import ./hole { Hole }
 
@@ -57,6 +57,13 @@ test "a suggestion clears the slivers beside a window" {
 
   tall = with_openings(1_800, 1_200, [Opening { ..window, x: 700, y: 320, height: 560 }])
   expect suggested(tall, :sideways) == 0 and suggested(tall, :vertical) == 53
+}
+
+test "a hole that's near an opening doesn't stop a suggestion" {
+  var plan = by_window(1_050, 475)
+  expect suggested(plan, each(Axis.sideways, Axis.vertical)) == 0
+  plan.area.width = 1_830
+  expect suggested(plan, :sideways) == -38
 }
 
 // ## A slow, plain model

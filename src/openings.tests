@@ -397,3 +397,25 @@ test "a pin is on what's left of its sliver, and not in a door" with test_tabs {
     expect tab.attribute(css(".pin"), "transform") == "translate(1818 -1149)"
   })
 }
+
+test "an outlet that's too near a window is flagged, and the plumber nudges it clear"
+    with test_tabs {
+  play(() => {
+    job = tiled_job()
+    _ = add_opening(job, Opening { ..window, x: 700 })
+    id = add_pipe(job, Pipe { ..outlet, y: 485 })
+    tab = job.open_as(job.pat)
+    expect tab.texts(css(".flags p")) == ["Hot water is 0 mm from Window"]
+    expect tab.count(css(".advice")) == 0 and tab.count(css(".alarm[cx='1050'][cy='-485']")) == 1
+
+    tab.click("Edit Hot water")
+    tab.type("Center from floor", "560")
+    expect tab.texts(css(".flags p")) == ["Hot water overlaps Window"]
+    expect tab.texts(css(".drill-list tbody tr")) == ["Hot water In an opening 30"]
+    tab.type("Center from floor", "475")
+    expect tab.texts(css(".flags p")) == ["Hot water is 10 mm from Window"]
+    tab.click("Try it 10 mm down")
+    tab.click("Save")
+    expect job.saved().plan.pipes.get(id) == outlet and tab.is_visible("All clear")
+  })
+}

@@ -26,7 +26,7 @@ pub view FlagsCard(wall: ShownWall, role: Role, sketch: sketch) {
       for axis in Axis.all key axis {
         <Advice wall={wall} axis={axis} may_shift={role.may(:tile)} sketch={sketch}/>
       }
-    } else if sketch.flags.any(flag => flag is :tight(_, _, _)) {
+    } else if sketch.flags.any(flag => flag.hole() is not none) {
       <p class="advice">"The grid is fixed now, but outlets and fittings can still move."</p>
     }
     <FlagList is_started={wall.started_at is not none} sketch={sketch}/>
@@ -60,9 +60,7 @@ view FlagList(is_started: Bool, sketch: sketch) {
   }
 }
 
-fn part_of(flag: Flag) -> Part? {
-  if flag is :tight(_, named, _) { named.part } else { none }
-}
+fn part_of(flag: Flag) -> Part? { flag.hole()?.part }
 
 fn describe(flag: Flag, course_count: Int) -> Text {
   match flag {
@@ -73,6 +71,8 @@ fn describe(flag: Flag, course_count: Int) -> Text {
     :beside(axis, opening, end, size) => "{size} mm sliver {side(axis, end)} {opening.title()}"
     :tight(axis, named, gap) if gap < 0 => "{named.name} breaks through {edge(axis)}"
     :tight(axis, named, gap) => "{named.name} is {gap} mm from {edge(axis)}"
+    :crowded(named, opening, gap) if gap < 0 => "{named.name} overlaps {opening.title()}"
+    :crowded(named, opening, gap) => "{named.name} is {gap} mm from {opening.title()}"
   }
 }
 

@@ -22,7 +22,7 @@ pub view FlagPins(frame: Frame, laid: Tiling, holes: List<NamedHole>, found: Lis
 // A ring around each hole that's flagged.
 pub view HoleAlarms(frame: Frame, found: List<Flag>) {
   for i, flag in found key i {
-    if flag is :tight(_, named, _) {
+    if flag.hole() is some(named) {
       <circle class="alarm" cx={named.hole.x} cy={-named.hole.y} r={alarm_radius(frame, named)}/>
     }
   }
@@ -41,7 +41,7 @@ fn pins(frame: Frame, laid: Tiling, holes: [NamedHole], found: [Flag]) -> List<P
   var placed = List<Pin>()
   for flag in found {
     spot = spot_of(laid, flag)
-    ring = if flag is :tight(_, named, _) { alarm_radius(frame, named) } else { 0 }
+    ring = if flag.hole() is some(named) { alarm_radius(frame, named) } else { 0 }
     reach = ring + frame.unit * 2
     choices =
       directions.map(((x, y)) => Point { x: spot.x + reach * x / 10, y: spot.y + reach * y / 10 })
@@ -84,7 +84,7 @@ fn spot_of(laid: Tiling, flag: Flag) -> Point {
       edge = if end is :near { ways.from_of(opening, axis) } else { ways.to_of(opening, axis) }
       point_on(axis, level, edge)
     }
-    :tight(_, named, _) => Point { x: named.hole.x, y: named.hole.y }
+    :tight(_, named, _) | :crowded(named, _, _) => Point { x: named.hole.x, y: named.hole.y }
   }
 }
 
