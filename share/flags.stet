@@ -32,6 +32,10 @@ pub fn Flag.hole(self) -> NamedHole? {
   if self is :tight(_, named, _) | :crowded(named, _, _) { named } else { none }
 }
 
+pub fn Flag.sliver(self) -> Int? {
+  if self is :thin(_, _, _, size) | :beside(_, _, _, size) { size } else { none }
+}
+
 pub fn is_thin(span: Span, thinnest: Margin) -> Bool {
   claim result == (span.kind is :cut and span.to - span.from < thinnest)
 

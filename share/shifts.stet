@@ -1,4 +1,4 @@
-// The smallest shift of a grid that clears its flags.
+// The smallest shift of a grid that clears its flags, or else the next best.
 import ./flags { Axis, Flag, count_on, is_clear }
 import ./grid { Grid, Start }
 import ./line
@@ -103,6 +103,57 @@ pub fn suggested(plan: Plan, axis: Axis) -> Shift? {
 pub spec fn is_better(other: Shift, suggestion: Shift?) -> Bool {
   by = suggestion else return true
   other.abs() < by.abs() or (other.abs() == by.abs() and other < by)
+}
+
+// How bad one direction's flags are: how many are for slivers, how many for holes, and then how
+// narrow the narrowest sliver is. Less is better.
+fn badness(found: [Flag]) -> (Int, Int, Int) {
+  sizes = found.filter_map(flag => flag.sliver())
+  (sizes.size, found.size - sizes.size, -(sizes.min() else 0))
+}
+
+// Returns the smallest of the shifts that leave the least bad flags on this axis.
+fn least_bad(area: Area, grid: Grid, openings: [Opening], holes: [NamedHole], axis: Axis) -> Shift {
+  var best: Shift = 0, least = badness_after(area, grid, openings, holes, axis, 0)
+  for distance in 1..=pitch(grid, axis) / 2 {
+    for by in [-distance, distance] {
+      left = badness_after(area, grid, openings, holes, axis, by)
+      if left < least { (best, least) = (by, left) }
+    }
+  }
+
+  best
+}
+
+fn badness_after(
+  area: Area,
+  grid: Grid,
+  openings: [Opening],
+  holes: [NamedHole],
+  axis: Axis,
+  by: Shift,
+) -> (Int, Int, Int) {
+  badness(flags.on_axis(Tiling(area, shifted(grid, axis, by), openings), holes, axis))
+}
+
+// A shift to preview or take. It's 0 if there are no flags on its axis.
+pub data Offer { by: Shift, is_next_best: Bool }
+
+// Returns none if there's no grid, or if no shift clears these flags and staying put is best.
+pub fn offer(plan: Plan, axis: Axis) -> Offer? {
+  claim never panics
+  claim if suggested(plan, axis) is some(by) { result == Offer { by, is_next_best: false } }
+
+  // A next best shift is never offered when some shift would clear that direction's flags.
+  claim if result is some(offered) and offered.is_next_best {
+    offered.by != 0 and every other: Shift {
+      count_on(flags.of_plan(applied(plan, axis, other)), axis) > 0
+    }
+  }
+
+  if suggested(plan, axis) is some(by) { return Offer { by, is_next_best: false } }
+  by = least_bad(plan.area, try plan.grid, plan.openings.values(), plan.holes(), axis)
+  if by == 0 { none } else { Offer { by, is_next_best: true } }
 }
 
 pub fn applied(plan: Plan, axis: Axis, by: Shift) -> Plan {

@@ -1,6 +1,8 @@
 import ./flags { by_window, window, with_openings }
 import ./grid { Pattern }
 import ./hole { Hole }
+import ./pipe { Pipe }
+import ./ways { painted }
 
 const square = Grid { tile_width: 300, tile_height: 300, joint: 3 }
 
@@ -64,6 +66,65 @@ test "a hole that's near an opening doesn't stop a suggestion" {
   expect suggested(plan, each(Axis.sideways, Axis.vertical)) == 0
   plan.area.width = 1_830
   expect suggested(plan, :sideways) == -38
+}
+
+// ## The next best
+
+test "if no shift clears everything, the next best leaves the widest sliver" {
+  plan =
+    with_openings(1_830, 2_400, [Opening { kind: :door, x: 30, y: 0, width: 760, height: 2_000 }])
+  expect offer(plan, :sideways) == Offer { by: -38, is_next_best: true }
+  expect offer(applied(plan, :sideways, -38), :sideways) is none
+}
+
+test "the next best would rather leave a hole's flag than a sliver's" {
+  var plan = with_openings(1_830, 1_200, [])
+  for x in 300..=540 by 60 {
+    plan.pipes["{x}"] = Pipe { kind: :cold, x, y: 450, diameter: 30 }
+  }
+
+  expect offer(plan, :sideways) == Offer { by: -38, is_next_best: true }
+  [:tight(:sideways, named, 10)] =
+    flags.of_plan(applied(plan, :sideways, -38)) else panic("one hole is left")
+  expect named.hole.x == 540
+}
+
+// Ranks each shift of up to a whole tile by the ticket's words. flags.tests checks the flags.
+test "the shift that's offered is the first of all, when they're sorted" (
+  seed: u64,
+  pattern: Pattern,
+  axis: Axis,
+  centers: [(u8, u8); 3],
+) {
+  set_time_limit(2m)
+  wall = painted(seed, pattern)
+  var plan = wall.plan()
+  for i, (x, y) in centers {
+    plan.pipes["{i}"] = Pipe { kind: :cold, x: Int(x) % 100, y: Int(y) % 100, diameter: 10 }
+  }
+
+  ranked = List.filled_by(521, i => i - 260).map(by => {
+    var moved = copy plan, sizes = List<Int>(), holes = 0
+    moved.grid = match axis {
+      :sideways => Grid { ..wall.grid, start_x: wall.grid.start_x + by }
+      :vertical => Grid { ..wall.grid, start_y: wall.grid.start_y + by }
+    }
+
+    for flag in flags.of_plan(moved) {
+      match flag {
+        :thin(its, _, _, size) | :beside(its, _, _, size) => if its == axis { sizes.push(size) }
+        :tight(its, _, _) => if its == axis { holes += 1 }
+        :crowded(_, _, _) => {}
+      }
+    }
+
+    (Int(sizes.size), holes, -(sizes.min() else 0), by.abs(), by)
+  })
+
+  (slivers, holes, _, _, by) = ranked.sorted()[0]
+  is_next_best = slivers + holes > 0
+  expect offer(plan, axis)
+    == if is_next_best and by == 0 { none } else { Offer { by, is_next_best } }
 }
 
 // ## A slow, plain model

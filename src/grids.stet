@@ -55,7 +55,7 @@ export mutation take_suggestion(
   open = unstarted_wall(db, user, seen.value.id)
   seen.check_unchanged(walls.shown(db, open))
   plan = open.wall.plan
-  by = shifts.suggested(plan, axis) else fail calls.invalid("No shift would clear those flags.")
+  by = shifts.offer(plan, axis)?.by else fail calls.invalid("No shift would clear those flags.")
   walls.save_plan(
     edit db,
     edit tx,

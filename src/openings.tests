@@ -419,3 +419,52 @@ test "an outlet that's too near a window is flagged, and the plumber nudges it c
     expect job.saved().plan.pipes.get(id) == outlet and tab.is_visible("All clear")
   })
 }
+
+test "the next best shift is previewed and taken like any other, and then none is offered"
+    with test_tabs {
+  play(() => {
+    job = tiled_job()
+    was = Measurements { name: "Basin wall", area: usual_area }
+    larger = Measurements { ..was, area: Area { width: 1_830, height: 2_400 } }
+    _ = job.hana.send(Server.walls.measure(job.wall, Edit.of(was, larger)))
+    _ = add_opening(job, Opening { kind: :door, x: 30, y: 0, width: 760, height: 2_000 })
+    tab = job.open_as(job.tom)
+    expect tab.texts(css(".flags p"))
+      == ["12 mm sliver at the right end", "30 mm sliver at the left of Door"]
+
+    none_clears: Text = "No sideways shift clears all the flags on left and right edges. Try moving a hole, or another size of tile."
+    expect tab.texts(css(".advice:not(.stack), .suggestion"))
+      == [none_clears, "The next best is 38 mm left. That leaves 1 flag."]
+
+    tab.click("Preview the sideways shift")
+    expect tab.texts(css(".flags p")) == ["30 mm sliver at the left of Door"]
+    expect tab.is_visible("Preview, not saved") and job.saved().plan.grid == square
+
+    tab.click("Shift 38 mm left")
+    expect job.saved().plan.grid == Grid { ..square, start_x: -38 }
+    expect tab.texts(css(".flags p")) == ["30 mm sliver at the left of Door"]
+    expect tab.texts(css(".advice")) == [none_clears]
+    expect job.tom.send(Server.grids.take_suggestion(Seen.of(job.saved()), :sideways)) fails e
+      and e.message == "No shift would clear those flags."
+  })
+}
+
+test "a bare wall gets a next best too, which counts its own direction's flags apart"
+    with test_tabs {
+  play(() => {
+    job = tiled_job()
+    _ = job.hana.send(job.resizing(1_830))
+    for x in 300..=540 by 60 {
+      _ = add_pipe(job, Pipe { ..outlet, label: "At {x}", x, y: 450 })
+    }
+
+    tab = job.open_as(job.hana)
+    expect tab.texts(css(".suggestion")) == ["The next best is 38 mm left. That leaves 1 flag."]
+    tab.click("Preview the sideways shift")
+    expect tab.texts(css(".flags p")) == ["At 540 is 10 mm from a tile's side"]
+
+    _ = add_pipe(job, Pipe { ..outlet, y: 600 })
+    expect job.open_as(job.pat).texts(css(".suggestion"))[0]
+      == "The next best is 38 mm left. That leaves 1 flag on left and right edges, and 1 other."
+  })
+}

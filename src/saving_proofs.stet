@@ -73,8 +73,8 @@ pub fn taking_a_suggestion(
     only_plan_changed(old db, db, id)
       and (old db).wall(id) is some(was)
       and is_as_seen(old db, seen.value)
-      and shifts.suggested(was.plan, axis) is some(by)
-      and db.wall(id)?.plan == shifts.applied(was.plan, axis, by)
+      and shifts.offer(was.plan, axis) is some(offer)
+      and db.wall(id)?.plan == shifts.applied(was.plan, axis, offer.by)
   )
 }
 

@@ -12,18 +12,23 @@ import ./sketch { sketch }
 // Anyone can preview a shift, and the tiler can take it.
 pub view Advice(wall: ShownWall, axis: Axis, may_shift: Bool, sketch: sketch) {
   live plan = sketch.unshifted
-  live shift = shifts.suggested(@plan, axis)
+  live offer = shifts.offer(@plan, axis)
 
-  if @shift is none {
+  if @offer?.is_next_best != false {
     <p class="advice">
-      "No {axis.name} shift clears {subject(axis)}. Try moving a hole, or another size of tile."
+      "No {axis.name} shift clears all the flags on {edges(axis)}. Try moving a hole, or another size of tile."
     </p>
-  } else if @shift is some(by) and by != 0 {
+  }
+  if @offer is some(offer) and offer.by != 0 {
+    by = offer.by
     <div class="advice stack">
       <p class="suggestion">
         <Icon name={if axis is :sideways { icons.move_horizontal } else { icons.move_vertical }}/>
         <span>
-          <strong>"Shift the grid {shifts.describe(axis, by)}."</strong>
+          <strong>
+            if offer.is_next_best { "The next best is" } else { "Shift the grid" }
+            " {shifts.describe(axis, by)}."
+          </strong>
           " {outcome(@plan, axis, by)}"
         </span>
       </p>
@@ -35,15 +40,19 @@ pub view Advice(wall: ShownWall, axis: Axis, may_shift: Bool, sketch: sketch) {
   }
 }
 
-table subject(axis: Axis) -> Str {
-  :sideways => "all the flags on left and right edges"
-  :vertical => "all the flags on top and bottom edges"
+table edges(axis: Axis) -> Str {
+  :sideways => "left and right edges"
+  :vertical => "top and bottom edges"
 }
 
 fn outcome(plan: Plan, axis: Axis, by: Shift) -> Text {
-  left = flags.of_plan(shifts.applied(plan, axis, by)).size
-  if left == 0 { return "That clears every flag." }
-  "That clears {subject(axis)}, and leaves {left.with_noun("other", "others")}."
+  left = flags.of_plan(shifts.applied(plan, axis, by))
+  if left.is_empty() { return "That clears every flag." }
+  own = left.count(flag => flag.axis() == axis)
+  others = (left.size - own).with_noun("other", "others")
+  if own == 0 { return "That clears all the flags on {edges(axis)}, and leaves {others}." }
+  if own == left.size { return "That leaves {own.with_noun("flag", "flags")}." }
+  "That leaves {own.with_noun("flag", "flags")} on {edges(axis)}, and {others}."
 }
 
 view ShiftButtons(wall: ShownWall, axis: Axis, by: Shift, may_shift: Bool, sketch: sketch) {

@@ -60,7 +60,7 @@ pub helper sketch(wall: ShownWall, role: Role) {
   pub live previewed = if @shift is some(by) and by != 0 { @shift_axis } else { none }
 
   live shift = if @shift_axis is some(axis) and wall.started_at is none {
-    shifts.suggested(wall.plan, axis)
+    shifts.offer(wall.plan, axis)?.by
   } else {
     none
   }
