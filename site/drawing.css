@@ -12,14 +12,14 @@
 .board { grid-area: drawing; display: grid; grid-template-columns: minmax(0, 1fr); margin: 0; overflow: hidden; border: 1px solid var(--border); border-radius: var(--radius); background: var(--card) }
 
 /* The margin below is for the zoom buttons, so that they never cover a measurement. */
-.drawing { --lettering: var(--unit); display: block; width: min(100%, max(20rem, 100dvh - 15.5rem) * var(--shape)); margin: 0 auto 1.25rem; user-select: none }
+.drawing { --lettering: var(--unit); display: block; width: min(100%, max(20rem, 100dvh - 16.75rem) * var(--shape)); margin: 0 auto 2.5rem; user-select: none }
 .drawing text { font-size: var(--lettering); font-variant-numeric: tabular-nums; text-anchor: middle; dominant-baseline: central; fill: var(--foreground) }
 :is(.drawing, .thumbnail) * { vector-effect: non-scaling-stroke }
 .thumbnail { display: block; width: 100%; height: 13rem }
 .thumbnail.blank { display: grid; place-items: center; border: 1px dashed var(--border); border-radius: var(--radius); background: var(--muted) }
 .example .thumbnail { height: auto }
 @media screen and (max-width: 40rem) {
-  .drawing { --lettering: calc(var(--unit) * 1.7); margin-bottom: 2.5rem }
+  .drawing { --lettering: calc(var(--unit) * 1.7) }
 }
 
 .plaster { fill: var(--plaster) }

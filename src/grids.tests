@@ -110,6 +110,23 @@ test "the drawing has each tile and cut piece where it falls" with test_tabs {
   })
 }
 
+test "the zoom buttons don't cover a measurement" with test_tabs {
+  set_time_limit(2m)
+  play(() => {
+    job = tiled_job()
+    _ = job.hana.send(job.resizing(each(1_800, 1_830, 4_000)))
+    tab = job.open_as(job.tom)
+    for (width, height) in [(1_280, 800), (1_024, 768), (390, 800)] {
+      tab.resize(width, height)
+      buttons = tab.bounding_boxes(css(".board button"))
+      expect buttons.size == 3
+      for measurement in tab.bounding_boxes(css(".chain text")) {
+        expect not buttons.any(button => button.overlaps(measurement))
+      }
+    }
+  })
+}
+
 test "the tiler drags the tiles while the grid's form is open" with test_tabs {
   play(() => {
     job = tiled_job()
