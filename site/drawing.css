@@ -53,7 +53,10 @@
 .opening rect { fill: var(--opening); stroke: var(--muted-foreground); stroke-width: 1.5px }
 .thumbnail text { display: none }
 
-.pin, .alarm { pointer-events: none }
+.names path { stroke: var(--foreground); stroke-width: .75px }
+.drawing .names text { font-size: min(var(--lettering), var(--unit) * 1.3); paint-order: stroke; stroke: var(--card); stroke-width: 3px; stroke-linejoin: round }
+
+.names, .pin, .alarm { pointer-events: none }
 .pin path, .alarm { fill: none; stroke: var(--flag); stroke-width: 2px }
 .pin .head { r: calc(var(--lettering) * .8); fill: var(--flag) }
 .drawing .pin text { font-weight: 700; fill: var(--card) }

@@ -206,7 +206,7 @@ test "the plumber and the tiler see the openings by name, and have no buttons fo
     job = new_job()
     _ = (add_opening(job), add_opening(job, vent))
     tab = job.open_as(each(job.pat, job.tom))
-    expect tab.texts(css(".drawing .opening text")) == ["Window", "Vent"]
+    expect tab.texts(css(".names text")) == ["Window", "Vent"]
     tab.click("Openings")
     expect tab.count(css(".parts li")) == 2 and tab.count(css("[role=tabpanel] button")) == 0
     expect tab.count(css(".movable .opening")) == 0

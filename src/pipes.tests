@@ -39,6 +39,27 @@ test "the plumber marks an outlet, moves it and removes it" with test_tabs {
   })
 }
 
+test "outlets are named on the drawing and on paper, and no name covers another" with test_tabs {
+  play(() => {
+    job = new_job()
+    for x in 20..=200 by 60 { _ = add_pipe(job, Pipe { ..cold_feed, x }) }
+    _ = add_pipe(job, Pipe { ..cold_feed, kind: :hot, label: "Basin", x: 260 })
+    tab = job.open_as(job.tom)
+    tab.resize(each(1_280, 390), 800)
+    tab.set_printing(each(false, true))
+    expect tab.texts(css(".names text"))
+      == ["Cold water", "Cold water", "Cold water", "Cold water", "Basin (hot water)"]
+
+    (names, rings) =
+      (tab.bounding_boxes(css(".names text")), tab.bounding_boxes(css(".pipe .ring")))
+    expect names.size == 5
+    for i, name in names {
+      expect not (names[..i] + rings).any(other => other.overlaps(name))
+      expect name.x >= tab.bounding_box(css(".plaster")).x
+    }
+  })
+}
+
 test "only the plumber marks, moves or removes an outlet" with test_tabs {
   play(() => {
     job = new_job()

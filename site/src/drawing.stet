@@ -6,6 +6,7 @@ import ./dragging { dragging }
 import ./fixtures { FittingShape, OpeningShape, PipeShape }
 import ./flag_pins { FlagPins, HoleAlarms }
 import ./frame { Frame }
+import ./name_tags { NameTags }
 import ./sketch { sketch }
 import ./tiles { Measurements, Tiles }
 
@@ -13,6 +14,7 @@ pub view Drawing(name: Str, sketch: sketch) {
   live plan = sketch.plan
   live frame = Frame(@plan.area)
   live laid = @plan.tiling()
+  live tags = name_tags.tags(@frame, @plan)
   live drag = dragging(sketch, @frame)
 
   <Zoomable label="Drawing of {name}">
@@ -49,9 +51,10 @@ pub view Drawing(name: Str, sketch: sketch) {
           <PipeShape frame={@frame} pipe={pipe}/>
         </Movable>
       }
+      <NameTags tags={@tags}/>
       <HoleAlarms frame={@frame} found={sketch.flags}/>
       if @laid is some(tiling) {
-        <FlagPins frame={@frame} laid={tiling} holes={@plan.holes()} found={sketch.flags}/>
+        <FlagPins frame={@frame} laid={tiling} holes={@plan.holes()} tags={@tags} found={sketch.flags}/>
       }
     </svg>
   </Zoomable>

@@ -2,6 +2,7 @@
 import ../../share/fitting { Fitting }
 import ../../share/opening { Opening }
 import ../../share/pipe { Pipe }
+import ../../share/plan { Point }
 import ./frame { Frame }
 
 // A ring around the hole makes it easy to find, since most are tiny at this scale.
@@ -18,7 +19,7 @@ pub view PipeShape(frame: Frame, pipe: Pipe) {
 // It's drawn see-through, since what matters is where its screws meet the tiles behind it.
 pub view FittingShape(frame: Frame, fitting: Fitting) {
   live top = fitting.y + fitting.height
-  live has_room_for_title = fitting.height > frame.unit * 6
+  live title_at = title_place(frame, fitting)
 
   <g class="fitting {fitting.kind.name}">
     <title>{fitting.title()}</title>
@@ -32,13 +33,17 @@ pub view FittingShape(frame: Frame, fitting: Fitting) {
     for (name, hole) in fitting.holes() key name {
       <circle class="screw" cx={hole.x} cy={-hole.y} r={max(hole.radius(), frame.unit / 5)}/>
     }
-    <text
-      x={fitting.x + fitting.width / 2}
-      y={if @has_room_for_title { fitting.height / 2 - @top } else { -@top - frame.unit }}
-    >
-      {fitting.title()}
-    </text>
+    <text x={@title_at.x} y={-@title_at.y}>{fitting.title()}</text>
   </g>
+}
+
+pub fn title_place(frame: Frame, fitting: Fitting) -> Point {
+  top = fitting.y + fitting.height
+  has_room = fitting.height > frame.unit * 6
+  Point {
+    x: fitting.x + fitting.width / 2,
+    y: if has_room { top - fitting.height / 2 } else { top + frame.unit },
+  }
 }
 
 pub view OpeningShape(opening: Opening) {
@@ -47,6 +52,5 @@ pub view OpeningShape(opening: Opening) {
   <g class="opening {opening.kind.name}">
     <title>{opening.title()}</title>
     <rect x={opening.x} y={-@top} width={opening.width} height={opening.height}/>
-    <text x={opening.x + opening.width / 2} y={opening.height / 2 - @top}>{opening.title()}</text>
   </g>
 }

@@ -4,12 +4,13 @@ import ../../share/plan { NamedHole, Point }
 import ../../share/tiling { Tiling }
 import ../../share/ways { Way }
 import ./frame { Frame }
+import ./name_tags { Tag }
 
 // `spot` is the point that a flag is about, and `head` is where its number is drawn.
 data Pin { spot: Point, head: Point }
 
-pub view FlagPins(frame: Frame, laid: Tiling, holes: List<NamedHole>, found: List<Flag>) {
-  for i, pin in pins(frame, laid, holes, found) key i {
+pub view FlagPins(frame: Frame, laid: Tiling, holes: List<NamedHole>, tags: List<Tag>, found: List<Flag>) {
+  for i, pin in pins(frame, laid, holes, tags, found) key i {
     (dx, dy) = (pin.head.x - pin.spot.x, pin.spot.y - pin.head.y)
     <g class="pin" transform="translate({pin.spot.x} {-pin.spot.y})">
       <path d="M0 0L{dx} {dy}"/>
@@ -36,8 +37,9 @@ const directions: List<(Int, Int)> = [
 ]
 
 // Outlets come in clusters, so each head goes on whichever side of its spot has the most room.
-fn pins(frame: Frame, laid: Tiling, holes: [NamedHole], found: [Flag]) -> List<Pin> {
+fn pins(frame: Frame, laid: Tiling, holes: [NamedHole], tags: [Tag], found: [Flag]) -> List<Pin> {
   var taken = holes.map(named => Point { x: named.hole.x, y: named.hole.y })
+    + tags.flat_map(tag => tag.points())
   var placed = List<Pin>()
   for flag in found {
     spot = spot_of(laid, flag)
