@@ -72,7 +72,7 @@ fieldset[name=code] { display: contents }
 :is(.facts, .sums) dd { margin: 0; font-variant-numeric: tabular-nums }
 .sums > div { display: flex; flex-wrap: wrap; gap: 0 1rem; align-items: baseline }
 .sums dt { width: 8.5rem; overflow-wrap: anywhere }
-.sums dd { line-height: 2 }
+.sums dd { flex: 1 1 20rem; line-height: 2 }
 .sums strong { white-space: nowrap }
 .term { padding: .2rem .5rem; border-radius: .35rem; white-space: nowrap; background: var(--muted) }
 

@@ -1,11 +1,14 @@
 import test_tabs { css, open_tab }
 import server/scenarios
+import ../share/opening { Opening }
 import ./account { join_by_form, joined }
-import ./crew { Team, address_of, new_team }
+import ./crew { Team, address_of, new_team, hired }
 import ./grids { flagged_job, starting }
+import ./grids { square }
 import ./main { play }
 import ./walls { add_wall }
 import ./history
+import ./openings
 
 with scenarios
 
@@ -111,12 +114,16 @@ test "every screen fits a phone, with the longest names and notes" with test_tab
 
     pat.send(Server.crew.accept(id, :plumber))
     wall = add_wall(hana, id, long)
+    door = Opening { kind: :door, label: long, x: 30, y: 0, width: 760, height: 1_000 }
+    _ = hana.send(Server.openings.add(wall, door))
+    tom = hired(hana, id, "Tom", :tiler)
+    _ = tom.send(Server.grids.set(wall, Edit.of(none, some(square))))
     pat.send(Server.history.add_note(wall, "W".repeat(1_000)))
     tab = each(hana, pat).open_tab("/")
     tab.resize(390, 800)
     for path in ["/", "/bathrooms/{id}", "/bathrooms/{id}/walls/{wall}"] {
       tab.visit(path)
-      boxes = tab.bounding_boxes(css("main :is(h1, h2, p, button, .thumbnail)"))
+      boxes = tab.bounding_boxes(css("main :is(h1, h2, p, dt, button, .thumbnail)"))
       expect boxes.all(box => box.x + box.width <= 390.0)
     }
   })

@@ -345,6 +345,21 @@ test "a door that takes a wall's sliver leaves it all clear, and is measured" wi
   })
 }
 
+test "the measurements of two narrow cuts beside a door don't cover each other" with test_tabs {
+  play(() => {
+    job = tiled_job()
+    _ = job.hana.send(job.resizing(1_830))
+    _ = add_opening(job, Opening { kind: :door, x: 1_400, y: 0, width: 400, height: 1_100 })
+    tab = job.open_as(job.tom)
+    tab.resize(each(1_280, 390), 800)
+    expect tab.texts(css(".chain.across text")) == ["4 × 300", "188", "400", "15", "12"]
+    (labels, drawing) =
+      (tab.bounding_boxes(css(".chain.across text")), tab.bounding_box(css(".drawing")))
+    for i in 1..labels.size { expect labels[i - 1].x + labels[i - 1].width < labels[i].x }
+    expect labels[4].x + labels[4].width < drawing.x + drawing.width
+  })
+}
+
 test "the longest list of shaped pieces is all on the page" with test_tabs {
   set_time_limit(2m)
   play(() => {

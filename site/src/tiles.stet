@@ -102,11 +102,36 @@ fn stretches(way: Way) -> List<Stretch> {
   found
 }
 
+// The middle of each label. Beside a door two narrow cuts may be neighbors, so labels push each
+// other aside, as far as the drawing's margin. On a phone, a digit is about a unit wide.
+fn label_places(all: [Stretch], length: Int, unit: Int) -> List<Int> {
+  (first_edge, last_edge) = (-3 * unit, length + 3 * unit)
+  letters = all.map(stretch => stretch.label.char_count() + 1)
+  letter_width = min(unit, (last_edge - first_edge) / max(letters.sum(), 1))
+  halves = letters.map(count => count * letter_width / 2)
+  var places = all.map(stretch => (stretch.from + stretch.to) / 2), edge = first_edge
+  for i, half in halves {
+    places[i] = max(places[i], edge + half)
+    edge = places[i] + half
+  }
+
+  edge = last_edge
+  for i, half in reverse halves {
+    places[i] = min(places[i], edge - half)
+    edge = places[i] - half
+  }
+
+  places
+}
+
 view Chain(way: Way, unit: Int, is_above: Bool) {
-  for i, stretch in stretches(way) key i {
+  live all = stretches(way)
+  live places = label_places(@all, way.line.length, unit)
+
+  for i, stretch in @all key i {
     (from, to) = (stretch.from, stretch.to)
     <path d="M{from} {-unit / 3}v{unit * 2 / 3}M{from} 0H{to}M{to} {-unit / 3}v{unit * 2 / 3}"/>
-    <text x={(from + to) / 2} y={if is_above { -unit * 6 / 5 } else { unit * 6 / 5 }}>
+    <text x={@places[i]} y={if is_above { -unit * 6 / 5 } else { unit * 6 / 5 }}>
       {stretch.label}
     </text>
   }
