@@ -1,6 +1,7 @@
 #!/usr/bin/env python3
 """Starts the built server with no data, and gives it the largest bathroom that it
-accepts: 30 walls of 10 by 10 m, in the smallest tiles, one of which has every hole that it can."""
+accepts: 30 walls of 10 by 10 m, in the smallest tiles, each with ten windows, and one with
+every hole that it can have. It then takes the shift that's slowest to find."""
 import http.cookiejar
 import json
 import os
@@ -73,6 +74,10 @@ def plan_largest_bathroom():
     for _ in range(30):
         wall = hana.call("walls/add", bathroom_id=bathroom, measurements=size)
         tom.call("grids/set", wall_id=wall, change=dict(was=None, now=grid))
+        for i in range(10):
+            # Each hides two tiles in one of its rows, and one in the other.
+            window = dict(kind="window", x=200 + 900 * i, y=9_000 + 50 * i, width=100, height=100)
+            hana.call("openings/add", wall_id=wall, opening=window)
 
     for at in range(100, 8_100, 200):
         pat.call("pipes/add", wall_id=wall, pipe=dict(kind="cold", x=at, y=at, diameter=25))
@@ -83,10 +88,18 @@ def plan_largest_bathroom():
     assert len(walls) == 30 and len(walls[-1]["plan"]["fittings"]) == 40
 
     overview = timed("bathroom's screen", lambda: tom.fetch(f"/bathrooms/{bathroom}"))
-    assert b"1323300" in overview.replace(b",", b""), "30 walls of 40,100 pieces, and a tenth more"
+    assert b"1322310" in overview.replace(b",", b""), "30 walls of 40,070 pieces, and a tenth more"
 
     # This one is too large for the server to draw, so it has to be left to the browser in good time.
     timed("wall's screen", lambda: tom.fetch(f"/bathrooms/{bathroom}/walls/{wall}"))
+
+    # The largest tiles have the most shifts to try, and with these limits none clears every flag.
+    large = dict(grid, tile_width=3_200, tile_height=3_200, thinnest_piece=500, hole_margin=500)
+    tom.call("grids/set", wall_id=wall, change=dict(was=grid, now=large))
+    for axis in ["sideways", "vertical"]:
+        seen = tom.call("walls/list", bathroom_id=bathroom)[-1]
+        timed(f"next best {axis} shift", lambda: tom.call("grids/take_suggestion", seen=seen, axis=axis))
+        assert tom.call("walls/list", bathroom_id=bathroom)[-1]["plan"]["grid"] != seen["plan"]["grid"]
 
 
 settings = {**os.environ, "SMTP": "log"}
