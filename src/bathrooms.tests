@@ -2,9 +2,8 @@ import test_tabs { css, open_tab }
 import server/scenarios
 import ../share/opening { Opening }
 import ./account { join_by_form, joined }
-import ./crew { Team, address_of, new_team, hired }
-import ./grids { flagged_job, starting }
-import ./grids { square }
+import ./crew { Team, address_of, hired, new_team }
+import ./grids { flagged_job, square, starting }
 import ./main { play }
 import ./walls { add_wall }
 import ./history
