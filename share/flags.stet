@@ -20,9 +20,9 @@ pub type End = near | far
 
 pub type Flag =
   // `line` is a position in `lines`, which has two courses if the pattern is brick.
-  | thin(axis: Axis, line: Int, end: End, size: Int)
+  | thin(axis: Axis, line: Int, end: End, size: Size)
   // The narrowest sliver that ends at this side of an opening.
-  | beside(axis: Axis, opening: Opening, end: End, size: Int)
+  | beside(axis: Axis, opening: Opening, end: End, size: Size)
   // `gap` is from the hole's rim to the tile's edge. It's negative if the hole breaks that edge.
   | tight(axis: Axis, hole: NamedHole, gap: Int)
   // `gap` is from the square around the hole to the nearest opening. No shift changes it.
@@ -32,7 +32,7 @@ pub fn Flag.hole(self) -> NamedHole? {
   if self is :tight(_, named, _) | :crowded(named, _, _) { named } else { none }
 }
 
-pub fn Flag.sliver(self) -> Int? {
+pub fn Flag.sliver(self) -> Size? {
   if self is :thin(_, _, _, size) | :beside(_, _, _, size) { size } else { none }
 }
 
@@ -47,7 +47,7 @@ pub fn lines(laid: Tiling, axis: Axis) -> List<Line> {
 }
 
 // The size of the sliver at this end of a way. One that an opening touches is that opening's.
-pub fn sliver_at_end(way: Way, end: End, thinnest: Margin) -> Int? {
+pub fn sliver_at_end(way: Way, end: End, thinnest: Margin) -> Size? {
   piece = way.line.span_at(if end is :near { 0 } else { way.line.length - 1 })
   is_touched = way.openings.any(it => {
     ways.from_of(it, way.axis) <= piece.to and piece.from <= ways.to_of(it, way.axis)
@@ -66,7 +66,7 @@ fn end_of(piece: Span) -> End {
 }
 
 // The size of the sliver that ends at this side of an opening, along this way.
-pub fn sliver_beside(way: Way, opening: Opening, end: End, thinnest: Margin) -> Int? {
+pub fn sliver_beside(way: Way, opening: Opening, end: End, thinnest: Margin) -> Size? {
   at = if end is :near {
     ways.from_of(opening, way.axis) - 1
   } else {
@@ -117,51 +117,94 @@ pub fn is_clear(laid: Tiling, holes: [NamedHole], axis: Axis) -> Bool {
     and slivers(laid, axis).is_empty()
 }
 
+// `on_axis_is_exact` has what's claimed of this.
 pub fn on_axis(laid: Tiling, holes: [NamedHole], axis: Axis) -> List<Flag> {
-  claim result.is_empty() == is_clear(laid, holes, axis)
-  claim every flag: Flag {
-    result.has(flag) == (flag.axis() == axis and is_due(laid, holes, flag))
-  }
-
   slivers(laid, axis) + tight_holes(laid, holes, axis)
 }
 
 fn slivers(laid: Tiling, axis: Axis) -> List<Flag> {
-  claim every flag: Flag {
-    result.has(flag) == (flag.axis() == axis and is_due(laid, [], flag))
-  }
-
   (all, thinnest) = (ways.all(laid, axis), laid.thinnest_piece)
   at_ends(all, lines(laid, axis), axis, thinnest) + at_openings(all, laid.openings, axis, thinnest)
 }
 
 fn at_ends(all: [Way], courses: [Line], axis: Axis, thinnest: Margin) -> List<Flag> {
+  claim every flag: Flag {
+    result.has(flag)
+      == (flag is :thin(its_axis, i, end, size)
+        and its_axis == axis
+        and courses.get(i) is some(line)
+        and in_course(all, line, end, thinnest) == size)
+  }
+
   var found = List<Flag>()
   for i, line in courses {
-    for end in End.all {
-      sizes = all.filter_map(way => if way.line == line {
-        sliver_at_end(way, end, thinnest)
-      } else {
-        none
-      })
+    if in_course(all, line, :near, thinnest) is some(size) {
+      found.push(:thin(axis, i, :near, size))
+    }
 
-      if sizes.first() is some(size) { found.push(:thin(axis, i, end, size)) }
+    if in_course(all, line, :far, thinnest) is some(size) { found.push(:thin(axis, i, :far, size)) }
+  }
+
+  found
+}
+
+// It's the same size along every way that has it.
+fn in_course(all: [Way], line: Line, end: End, thinnest: Margin) -> Size? {
+  claim every size: Int {
+    (result == size) == any way in all {
+      way.line == line and sliver_at_end(way, end, thinnest) == size
+    }
+  }
+
+  for way in all {
+    if way.line == line and sliver_at_end(way, end, thinnest) is some(size) { return size }
+  }
+
+  none
+}
+
+fn at_openings(all: [Way], openings: [Opening], axis: Axis, thinnest: Margin) -> List<Flag> {
+  claim every flag: Flag {
+    result.has(flag)
+      == (flag is :beside(its_axis, opening, end, size)
+        and its_axis == axis
+        and openings.has(opening)
+        and narrowest(all, opening, end, thinnest) == size)
+  }
+
+  var found = List<Flag>()
+  for opening in openings {
+    if narrowest(all, opening, :near, thinnest) is some(size) {
+      found.push(:beside(axis, opening, :near, size))
+    }
+
+    if narrowest(all, opening, :far, thinnest) is some(size) {
+      found.push(:beside(axis, opening, :far, size))
     }
   }
 
   found
 }
 
-fn at_openings(all: [Way], openings: [Opening], axis: Axis, thinnest: Margin) -> List<Flag> {
-  var found = List<Flag>()
-  for opening in openings {
-    for end in End.all {
-      sizes = all.filter_map(way => sliver_beside(way, opening, end, thinnest))
-      if sizes.min() is some(size) { found.push(:beside(axis, opening, end, size)) }
+fn narrowest(all: [Way], opening: Opening, end: End, thinnest: Margin) -> Size? {
+  claim if result is some(size) {
+    any way in all { sliver_beside(way, opening, end, thinnest) == size }
+  }
+
+  claim every way in all {
+    if sliver_beside(way, opening, end, thinnest) is some(size) {
+      result is some(least) and least <= size
     }
   }
 
-  found
+  var least: Size? = none
+  for way in all {
+    if sliver_beside(way, opening, end, thinnest) is some(size) {
+      least = min(size, least else size)
+    }
+  }
+
+  least
 }
 
 fn tight_holes(laid: Tiling, holes: [NamedHole], axis: Axis) -> List<Flag> {
@@ -171,6 +214,7 @@ fn tight_holes(laid: Tiling, holes: [NamedHole], axis: Axis) -> List<Flag> {
 }
 
 fn crowded_holes(laid: Tiling, holes: [NamedHole]) -> List<Flag> {
+  claim result.is_empty() == every named in holes { is_clear_of_openings(laid, named.hole) }
   claim every flag: Flag {
     result.has(flag) == (flag.axis() is none and is_due(laid, holes, flag))
   }
@@ -197,7 +241,8 @@ pub fn of_plan(plan: Plan) -> List<Flag> {
 
   claim if plan.tiling() is some(tiles) {
     every axis: Axis {
-      is_clear(tiles, plan.holes(), axis) == (count_on(result, axis) == 0)
+      is_clear(tiles, plan.holes(), axis) returns _
+        and is_clear(tiles, plan.holes(), axis) == (count_on(result, axis) == 0)
     }
   }
 
@@ -209,11 +254,16 @@ pub fn of_plan(plan: Plan) -> List<Flag> {
   laid = plan.tiling() else return []
   holes = plan.holes()
   (sideways, vertical) = (on_axis(laid, holes, :sideways), on_axis(laid, holes, :vertical))
+  proof on_axis_is_exact(laid, holes, :sideways)
+  proof on_axis_is_exact(laid, holes, :vertical)
   prove every flag in sideways { flag.axis() is some(:sideways) }
   prove every flag in vertical { flag.axis() is some(:vertical) }
   prove count_on(sideways, :sideways) == sideways.size and count_on(sideways, :vertical) == 0
   prove count_on(vertical, :vertical) == vertical.size and count_on(vertical, :sideways) == 0
-  sideways + vertical + crowded_holes(laid, holes)
+  crowded = crowded_holes(laid, holes)
+  prove every flag in crowded { flag.axis() is none }
+  prove count_on(crowded, :sideways) == 0 and count_on(crowded, :vertical) == 0
+  sideways + vertical + crowded
 }
 
 // Whether the wall has the problem that this flag tells of, at that place and of that size.
@@ -261,6 +311,93 @@ pub fn Flag.axis(self) -> Axis? {
   }
 }
 
+// These aren't claims on `on_axis` and `slivers`, which would hide their bodies from
+// `same_vertical_flags`.
+pub proof fn on_axis_is_exact(laid: Tiling, holes: [NamedHole], axis: Axis) {
+  require on_axis(laid, holes, axis) returns _
+
+  spec found = on_axis(laid, holes, axis)
+  claim is_clear(laid, holes, axis) returns _
+  claim found.is_empty() == is_clear(laid, holes, axis)
+  claim every flag: Flag {
+    found.has(flag) == (flag.axis() == axis and is_due(laid, holes, flag))
+  }
+
+  slivers_are_due(laid, axis)
+}
+
+proof fn slivers_are_due(laid: Tiling, axis: Axis) {
+  require slivers(laid, axis) returns _
+  claim every flag: Flag {
+    slivers(laid, axis).has(flag) == (flag.axis() == axis and is_due(laid, [], flag))
+  }
+
+  (all, thinnest) = (ways.all(laid, axis), laid.thinnest_piece)
+  prove every flag: Flag {
+    if flag is :beside(its_axis, opening, end, size) and its_axis == axis {
+      is_due(laid, [], flag)
+        == (laid.openings.has(opening) and narrowest(all, opening, end, thinnest) == size)
+    }
+  } by {
+    if flag is :beside(_, opening, end, size) {
+      narrowest_is_due(laid, all, axis, opening, end, size)
+    }
+  }
+
+  prove every flag: Flag {
+    if flag is :thin(its_axis, i, end, size) and its_axis == axis and is_due(laid, [], flag) {
+      lines(laid, axis).get(i) is some(line) and in_course(all, line, end, thinnest) == size
+    }
+  }
+
+  ends = at_ends(all, lines(laid, axis), axis, thinnest)
+  sides = at_openings(all, laid.openings, axis, thinnest)
+  prove every flag: Flag {
+    if flag is :thin(_, _, _, _) {
+      ends.has(flag) == (flag.axis() == axis and is_due(laid, [], flag))
+    }
+  }
+
+  prove every flag: Flag {
+    if flag is :beside(_, _, _, _) {
+      sides.has(flag) == (flag.axis() == axis and is_due(laid, [], flag))
+    }
+  }
+}
+
+proof fn narrowest_is_due(
+  laid: Tiling,
+  all: [Way],
+  axis: Axis,
+  opening: Opening,
+  end: End,
+  size: Size,
+) {
+  require every level in 0..10_000 {
+    not ways.is_level(laid, axis, level) or all.has(Way(laid, axis, level))
+  }
+
+  require every way in all {
+    any level in 0..10_000 {
+      ways.is_level(laid, axis, level) and way == Way(laid, axis, level)
+    }
+  }
+
+  spec found = narrowest(all, opening, end, laid.thinnest_piece)
+  claim is_due(laid, [], :beside(axis, opening, end, size))
+    == (laid.openings.has(opening) and found == size)
+
+  prove every level in 0..10_000 {
+    if beside_at(laid, axis, level, opening, end) is some(other) {
+      laid.openings.has(opening) and found is some(least) and least <= other
+    }
+  }
+
+  prove if found is some(least) {
+    any level in 0..10_000 { beside_at(laid, axis, level, opening, end) == least }
+  }
+}
+
 // ## Nothing is missed
 // These two look at every millimeter of the wall, and not just where the code above does.
 
@@ -278,6 +415,85 @@ pub proof fn no_thin_piece_is_missed(
   require 0 <= at < way.line.length and is_thin(way.span_at(at), laid.thinnest_piece)
 
   claim not is_clear(laid, holes, axis)
+
+  if slivers(laid, axis) returns _ { slivers_are_due(laid, axis) }
+  stretch = way.span_at(at)
+  if laid.openings.first_where(it => ends_at(stretch, axis, level, it, :near)) is some(opening) {
+    is_due_beside(laid, axis, level, at, opening, :near)
+  } else if laid.openings.first_where(it => ends_at(stretch, axis, level, it, :far))
+      is some(opening) {
+    is_due_beside(laid, axis, level, at, opening, :far)
+  } else {
+    is_due_at_end(laid, axis, level, at)
+  }
+}
+
+proof fn is_due_beside(laid: Tiling, axis: Axis, level: Int, at: Int, opening: Opening, end: End) {
+  require ways.is_level(laid, axis, level)
+
+  spec way = Way(laid, axis, level)
+
+  require 0 <= at < way.line.length
+
+  spec stretch = way.span_at(at)
+
+  require is_thin(stretch, laid.thinnest_piece)
+  require laid.openings.has(opening) and ends_at(stretch, axis, level, opening, end)
+
+  claim least_beside(laid, axis, 10_000, opening, end) is some(size)
+    and 1 <= size <= stretch.size()
+    and is_due(laid, [], :beside(axis, opening, end, size))
+
+  ways.same_span(way, at, if end is :near { stretch.to - 1 } else { stretch.from })
+  prove way.openings.has(opening)
+  prove beside_at(laid, axis, level, opening, end) == stretch.size()
+}
+
+// The narrowest sliver at this side of an opening, at any level that's less than `limit`.
+spec fn least_beside(laid: Tiling, axis: Axis, limit: Int, opening: Opening, end: End) -> Int? {
+  require 0 <= limit <= 10_000
+  claim if result is some(size) {
+    1 <= size <= 10_000
+      and any level in 0..limit { beside_at(laid, axis, level, opening, end) == size }
+  }
+
+  claim every level in 0..limit {
+    if beside_at(laid, axis, level, opening, end) is some(size) {
+      result is some(least) and least <= size
+    }
+  }
+
+  if limit == 0 { return none }
+  earlier = least_beside(laid, axis, limit - 1, opening, end)
+  size = beside_at(laid, axis, limit - 1, opening, end) else return earlier
+  min(size, earlier else size)
+}
+
+proof fn is_due_at_end(laid: Tiling, axis: Axis, level: Int, at: Int) {
+  require ways.is_level(laid, axis, level)
+
+  spec way = Way(laid, axis, level)
+
+  require 0 <= at < way.line.length
+
+  spec stretch = way.span_at(at)
+
+  require is_thin(stretch, laid.thinnest_piece)
+  require every it in laid.openings {
+    not ends_at(stretch, axis, level, it, :near) and not ends_at(stretch, axis, level, it, :far)
+  }
+
+  claim lines(laid, axis).find(way.line) is some(i)
+    and is_due(laid, [], :thin(axis, i, end_of(stretch), stretch.size()))
+
+  prove every it in way.openings {
+    ways.from_of(it, axis) > stretch.to or ways.to_of(it, axis) < stretch.from
+  }
+
+  prove stretch == way.line.span_at(at)
+  same_span(way.line, at, if stretch.from == 0 { 0 } else { way.line.length - 1 })
+  prove sliver_at_end(way, end_of(stretch), laid.thinnest_piece) == stretch.size()
+  if axis is :sideways { tiling.courses_cover_the_rows(laid, level) }
 }
 
 // If nothing is flagged, then the hole and its margin are all on the wall, and on one piece.
@@ -321,18 +537,36 @@ pub proof fn every_sliver_is_flagged(plan: Plan, laid: Tiling, axis: Axis, level
 
   require plan.grid is some(grid) and stretch.kind is :cut and stretch.size() < grid.thinnest_piece
 
-  claim every _, opening in plan.openings {
+  claim every opening in laid.openings {
     every end: End {
       not ends_at(stretch, axis, level, opening, end)
-        or any size in 1..=stretch.size() { of_plan(plan).has(:beside(axis, opening, end, size)) }
+        or any flag in of_plan(plan) { covers_side(flag, axis, opening, end, stretch.size()) }
+    }
+  } by {
+    if ends_at(stretch, axis, level, opening, end) {
+      is_due_beside(laid, axis, level, at, opening, end)
+      if least_beside(laid, axis, 10_000, opening, end) is some(size) {
+        prove of_plan(plan).has(:beside(axis, opening, end, size))
+      }
     }
   }
 
-  claim (any opening in laid.openings {
-    any end: End { ends_at(stretch, axis, level, opening, end) }
-  })
-    or (lines(laid, axis).find(way.line) is some(i)
-      and of_plan(plan).has(:thin(axis, i, end_of(stretch), stretch.size())))
+  spec is_apart = every it in laid.openings {
+    not ends_at(stretch, axis, level, it, :near) and not ends_at(stretch, axis, level, it, :far)
+  }
+
+  claim if is_apart {
+    lines(laid, axis).find(way.line) is some(i)
+      and of_plan(plan).has(:thin(axis, i, end_of(stretch), stretch.size()))
+  } by {
+    is_due_at_end(laid, axis, level, at)
+  }
+}
+
+spec fn covers_side(flag: Flag, axis: Axis, opening: Opening, end: End, most: Int) -> Bool {
+  flag is :beside(its_axis, its_opening, its_end, size)
+    and (its_axis, its_opening, its_end) == (axis, opening, end)
+    and size <= most
 }
 
 spec fn ends_at(stretch: Span, axis: Axis, level: Int, opening: Opening, end: End) -> Bool {
@@ -372,4 +606,109 @@ pub proof fn every_crowded_hole_is_flagged(plan: Plan, part: Part, hole: Hole, i
   claim any flag in of_plan(plan) {
     flag is :crowded(named, _, _) and named.part == part and named.hole == hole
   }
+
+  if plan.tiling() is some(laid)
+      and plan.holes().first_where(it => it.part == part and it.hole == hole) is some(named) {
+    prove plan.openings.get(id) is some(near) and laid.openings.has(near)
+    prove not is_clear_of_openings(laid, hole)
+    prove crowding(laid, named) is some(flag) and of_plan(plan).has(flag)
+  }
+}
+
+// ## No sliver's flag lacks a cause
+// `is_due` calls the same two functions as the code, so these say what those find.
+
+pub proof fn a_sliver_at_an_end_is_there(way: Way, end: End, thinnest: Margin) {
+  spec stretch = way.span_at(if end is :near { 0 } else { way.line.length - 1 })
+  claim if sliver_at_end(way, end, thinnest) is some(size) {
+    stretch.kind is :cut
+      and stretch.to - stretch.from == size
+      and size < thinnest
+      and (stretch.from == 0) == (end is :near)
+  }
+}
+
+pub proof fn a_sliver_beside_is_there(
+  laid: Tiling,
+  axis: Axis,
+  level: Int,
+  opening: Opening,
+  end: End,
+) {
+  require ways.is_level(laid, axis, level)
+
+  spec way = Way(laid, axis, level)
+  spec at = if end is :near { ways.from_of(opening, axis) - 1 } else { ways.to_of(opening, axis) }
+  claim if sliver_beside(way, opening, end, laid.thinnest_piece) is some(size) {
+    laid.openings.has(opening)
+      and ends_at(way.span_at(at), axis, level, opening, end)
+      and way.span_at(at).kind is :cut
+      and way.span_at(at).size() == size
+      and size < laid.thinnest_piece
+  }
+}
+
+// ## What a shift can't change
+
+// Whether two tilings differ only in where their upright joints fall.
+pub spec fn has_same_rows(a: Tiling, b: Tiling) -> Bool {
+  a.width() == b.width()
+    and b == Tiling {
+      ..b,
+      up: a.up,
+      openings: a.openings,
+      thinnest_piece: a.thinnest_piece,
+      hole_margin: a.hole_margin,
+    }
+}
+
+pub proof fn same_flags_are_due(a: Tiling, b: Tiling, holes: [NamedHole], flag: Flag) {
+  require has_same_rows(a, b) and flag.axis() is not some(:sideways)
+  claim is_due(a, holes, flag) == is_due(b, holes, flag)
+
+  prove every level in 0..10_000 { Way(a, :vertical, level) == Way(b, :vertical, level) }
+}
+
+pub proof fn same_vertical_flags(a: Tiling, b: Tiling, holes: [NamedHole]) {
+  require has_same_rows(a, b)
+  claim on_axis(a, holes, :vertical) == on_axis(b, holes, :vertical)
+  claim is_clear(a, holes, :vertical) == is_clear(b, holes, :vertical)
+
+  same_slivers(a, b)
+  same_tight_holes(a, b, holes)
+}
+
+proof fn same_tight_holes(a: Tiling, b: Tiling, holes: [NamedHole]) {
+  require has_same_rows(a, b)
+  claim every named in holes {
+    gap(a, named.hole, :vertical) == gap(b, named.hole, :vertical)
+  }
+
+  claim tight_holes(a, holes, :vertical) == tight_holes(b, holes, :vertical)
+
+  prove every hole: Hole { gap(a, hole, :vertical) == gap(b, hole, :vertical) }
+
+  filter_same(
+    holes,
+    named => gap(a, named.hole, :vertical) < a.hole_margin,
+    named => gap(b, named.hole, :vertical) < b.hole_margin,
+  )
+}
+
+proof fn same_slivers(a: Tiling, b: Tiling) {
+  require has_same_rows(a, b)
+  claim slivers(a, :vertical) == slivers(b, :vertical)
+
+  unfold slivers(a, :vertical)
+  unfold slivers(b, :vertical)
+  same_ways_up(a, b)
+}
+
+proof fn same_ways_up(a: Tiling, b: Tiling) {
+  require has_same_rows(a, b)
+  claim identical(ways.all(a, :vertical), ways.all(b, :vertical))
+
+  unfold ways.all
+  unfold ways.levels
+  prove ways.levels(a, :vertical) == ways.levels(b, :vertical)
 }

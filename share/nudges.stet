@@ -44,7 +44,9 @@ pub fn clear_place(plan: Plan, part: Part) -> Point? {
   if search.avoids_openings(usual) { usual } else { search.around_openings() }
 }
 
-data Search { plan: Plan, laid: Tiling, part: Part, origin: Point, holes: List<Hole> }
+type Search { plan: Plan, laid: Tiling, part: Part, origin: Point, holes: List<Hole> }
+  claim @plan.place_of(@part) == @origin
+  claim every hole in @holes { @plan.has_hole(@part, hole) }
 
 // A search looks a whole tile each way, since the end of the wall or an opening may block one side.
 // A hole there needs up to its margin first, just to get clear of it.
@@ -53,6 +55,8 @@ fn Search.reach(self, axis: Axis) -> Int {
 }
 
 fn Search.nearest(self, from: Point, axis: Axis, minds_openings: Bool = false) -> Point? {
+  require -20_000 <= from.x <= 20_000 and -20_000 <= from.y <= 20_000
+  claim never panics
   claim if result is some(to) {
     @is_clear_at(to, axis)
       and (axis is :vertical or to.y == from.y)
@@ -78,16 +82,20 @@ fn Search.nearest(self, from: Point, axis: Axis, minds_openings: Bool = false) -
 
 // The way out from beside an opening may be along either axis, so this takes the shortest of all.
 fn Search.around_openings(self) -> Point? {
-  claim if result is some(to) {
-    @is_clear_at(to, :vertical) and @is_clear_at(to, :sideways) and @avoids_openings(to)
-  }
+  claim never panics
+  claim if result is some(to) { @is_good(to) }
 
   var best: Point? = none, tried = Set<List<Bool>>()
   for distance in 0..=@reach(:vertical) {
+    invariant if best is some(to) { @is_good(to) }
+
     for by in [-distance, distance] {
+      invariant if best is some(to) { @is_good(to) }
+
       start = Point { ..@origin, y: @origin.y + by }
       if not @is_clear_at(start, :vertical) or not tried.add(@outlook(start)) { continue }
       place = @nearest(start, :sideways, minds_openings: true) else continue
+      proof keeps_its_height(self, start, place)
       if best is some(other) and @distance_to(other) <= @distance_to(place) { continue }
       best = place
     }
@@ -98,6 +106,17 @@ fn Search.around_openings(self) -> Point? {
   best
 }
 
+spec fn Search.is_good(self, place: Point) -> Bool {
+  @is_clear_at(place, :vertical) and @is_clear_at(place, :sideways) and @avoids_openings(place)
+}
+
+proof fn keeps_its_height(search: Search, from: Point, to: Point) {
+  require search.is_clear_at(from, :vertical)
+    and search.is_clear_at(to, :sideways)
+    and to.y == from.y
+  claim search.is_clear_at(to, :vertical)
+}
+
 fn Search.distance_to(self, place: Point) -> Int {
   (place.x - @origin.x).abs() + (place.y - @origin.y).abs()
 }
@@ -105,6 +124,9 @@ fn Search.distance_to(self, place: Point) -> Int {
 // Two heights have the same clear places along them if they put each hole in the same course, and
 // have the same openings in the way. So only the nearer is searched.
 fn Search.outlook(self, place: Point) -> List<Bool> {
+  require @keeps_on_wall(place)
+  claim never panics
+
   courses = @holes.map(hole => @laid.course_at(moved(hole, @origin, place).y) == @laid.even)
   courses + @outlines(place).flat_map(((outline, margin)) => {
     @laid.openings.map(opening => outline.gap_up_to(opening.rect()) < margin)
@@ -112,6 +134,18 @@ fn Search.outlook(self, place: Point) -> List<Bool> {
 }
 
 fn Search.avoids_openings(self, place: Point) -> Bool {
+  require @keeps_on_wall(place)
+  claim never panics
+  claim if result {
+    every hole in @holes {
+      flags.is_clear_of_openings(@laid, moved(hole, @origin, place))
+    }
+  }
+
+  claim if result and @part is :fitting(id) and @plan.fittings.get(id) is some(fitting) {
+    every opening in @laid.openings { placed(fitting, place).is_apart_from(opening.rect(), 0) }
+  }
+
   @outlines(place).all(((outline, margin)) => {
     @laid.openings.all(opening => outline.gap_to(opening.rect()) >= margin)
   })
@@ -119,6 +153,8 @@ fn Search.avoids_openings(self, place: Point) -> Bool {
 
 // What has to be kept from the openings, and how far.
 fn Search.outlines(self, place: Point) -> List<(Rect, Int)> {
+  require @keeps_on_wall(place)
+
   var found = @holes.map(hole => (moved(hole, @origin, place).square(), Int(@laid.hole_margin)))
   if @part is :fitting(id) and @plan.fittings.get(id) is some(fitting) {
     found.push((placed(fitting, place), 0))
@@ -129,8 +165,10 @@ fn Search.outlines(self, place: Point) -> List<(Rect, Int)> {
 
 fn placed(fitting: Fitting, at: Point) -> Rect { Fitting { ..fitting, x: at.x, y: at.y }.rect() }
 
+fn Search.keeps_on_wall(self, place: Point) -> Bool { @plan.nearest_place(@part, place) == place }
+
 fn Search.is_clear_at(self, place: Point, axis: Axis) -> Bool {
-  @plan.nearest_place(@part, place) == place
+  @keeps_on_wall(place)
     and @holes.all(hole => flags.gap(@laid, moved(hole, @origin, place), axis) >= @laid.hole_margin)
 }
 

@@ -1,5 +1,6 @@
 // What's left of each tile, once the wall's edges and its openings have cut it.
 import ./line { Span }
+import ./opening { Opening }
 import ./rect { Rect }
 import ./tiling { Tiling }
 
@@ -11,8 +12,17 @@ pub fn Piece.covers(self, x: Int, y: Int) -> Bool {
   @bounds.covers(x, y) and not @cut_outs.any(cut_out => cut_out.covers(x, y))
 }
 
+// Whatever of an opening is within a piece's bounds is one of its cut-outs.
+spec fn keeps_out_of_openings(laid: Tiling, piece: Piece) -> Bool {
+  every opening in laid.openings {
+    if opening.rect().within(piece.bounds) is some(part) { piece.cut_outs.has(part) }
+  }
+}
+
 // The wall's pieces, row by row.
 pub fn all(laid: Tiling) -> List<Piece> {
+  claim every piece in result { keeps_out_of_openings(laid, piece) }
+
   var found = List<Piece>()
   for i, row in laid.rows() { found.append(in_row(laid, i + 1, row.band, row.spans)) }
   found
@@ -26,6 +36,8 @@ pub fn at(laid: Tiling, x: Int, y: Int) -> Piece? {
 }
 
 fn in_row(laid: Tiling, row: Int, band: Span, spans: [Span]) -> List<Piece> {
+  claim every piece in result { keeps_out_of_openings(laid, piece) }
+
   spaces = laid.openings
     .map(opening => opening.rect())
     .filter(space => space.bottom < band.to and band.from < space.top)
@@ -46,9 +58,11 @@ fn in_row(laid: Tiling, row: Int, band: Span, spans: [Span]) -> List<Piece> {
 
 // The smallest rectangle around the parts of a tile that aren't in any of the spaces.
 fn what_is_left(tile: Rect, spaces: [Rect]) -> Rect? {
+  claim if result is some(left) { left.is_inside(tile) }
+
   // These two settle most tiles, and a wall may have 40,000.
   if not spaces.any(space => space.overlaps(tile)) { return tile }
-  if spaces.any(space => space.within(tile) == tile) { return none }
+  if spaces.any(space => tile.is_inside(space)) { return none }
 
   var bounds: Rect? = none
   for cell in cells(tile, spaces.filter_map(space => space.within(tile))) {
@@ -60,9 +74,14 @@ fn what_is_left(tile: Rect, spaces: [Rect]) -> Rect? {
 
 // Divides a rectangle along each edge of its cut-outs, and returns the parts that are left.
 pub fn cells(whole: Rect, cut_outs: [Rect]) -> List<Rect> {
+  require cut_outs.all(it => it.is_inside(whole))
+  claim every cell in result { cell.is_inside(whole) }
+
   outlines = [whole] + cut_outs
   xs = outlines.flat_map(it => [it.left, it.right]).sorted()
   ys = outlines.flat_map(it => [it.bottom, it.top]).sorted()
+  prove every x in xs { whole.left <= x <= whole.right }
+  prove every y in ys { whole.bottom <= y <= whole.top }
   var found = List<Rect>()
   for j in 1..ys.size {
     for i in 1..xs.size {
@@ -74,4 +93,11 @@ pub fn cells(whole: Rect, cut_outs: [Rect]) -> List<Rect> {
   }
 
   found
+}
+
+// ## What follows
+
+pub proof fn no_piece_is_in_an_opening(laid: Tiling, i: Int, opening: Opening, x: Int, y: Int) {
+  require laid.openings.has(opening) and opening.rect().covers(x, y)
+  claim if all(laid) returns found and found.get(i) is some(piece) { not piece.covers(x, y) }
 }

@@ -100,10 +100,7 @@ pub spec fn Plan.has_hole(self, part: Part, hole: Hole) -> Bool {
 
 // Returns the title of something that isn't wholly on the wall, if there's any.
 pub fn Plan.misfit(self) -> Text? {
-  spec pipes_fit = every _, pipe in @pipes { pipe.fits(@area) }
-  spec fittings_fit = every _, fitting in @fittings { fitting.fits(@area) }
-  spec openings_fit = every _, opening in @openings { opening.fits(@area) }
-  claim (result is none) == (pipes_fit and fittings_fit and openings_fit)
+  claim (result is none) == @has_all_on_wall()
 
   for _, pipe in @pipes {
     if not pipe.fits(@area) { return pipe.title() }
@@ -120,9 +117,17 @@ pub fn Plan.misfit(self) -> Text? {
   none
 }
 
+spec fn Plan.has_all_on_wall(self) -> Bool {
+  opaque
+
+  (every _, pipe in @pipes { pipe.fits(@area) })
+    and (every _, fitting in @fittings { fitting.fits(@area) })
+    and every _, opening in @openings { opening.fits(@area) }
+}
+
 // Returns the titles of something that's partly in an opening, and of that opening.
 pub fn Plan.overlap(self) -> (Text, Text)? {
-  claim (result is none) == every id, opening in @openings { @keeps_out_of(id, opening.rect()) }
+  claim (result is none) == @has_empty_openings()
 
   for id, opening in @openings {
     if @intruder(id, opening.rect()) is some(title) { return (title, opening.title()) }
@@ -147,6 +152,13 @@ fn Plan.intruder(self, opening_id: Str, space: Rect) -> Text? {
   }
 
   none
+}
+
+// It's opaque to keep it out of the way of the store's proofs, which meet it in every saved wall.
+spec fn Plan.has_empty_openings(self) -> Bool {
+  opaque
+
+  every id, opening in @openings { @keeps_out_of(id, opening.rect()) }
 }
 
 spec fn Plan.keeps_out_of(self, opening_id: Str, space: Rect) -> Bool {

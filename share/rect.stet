@@ -52,3 +52,7 @@ pub fn Rect.around(self, other: Rect) -> Rect {
     top: max(@top, other.top),
   }
 }
+
+pub fn Rect.is_inside(self, other: Rect) -> Bool {
+  other.left <= @left and @right <= other.right and other.bottom <= @bottom and @top <= other.top
+}

@@ -114,15 +114,52 @@ fn badness(found: [Flag]) -> (Int, Int, Int) {
 
 // Returns the smallest of the shifts that leave the least bad flags on this axis.
 fn least_bad(area: Area, grid: Grid, openings: [Opening], holes: [NamedHole], axis: Axis) -> Shift {
-  var best: Shift = 0, least = badness_after(area, grid, openings, holes, axis, 0)
-  for distance in 1..=pitch(grid, axis) / 2 {
-    for by in [-distance, distance] {
-      left = badness_after(area, grid, openings, holes, axis, by)
-      if left < least { (best, least) = (by, left) }
+  claim result.abs() <= pitch(grid, axis) / 2
+  claim every other: Shift {
+    if other.abs() <= pitch(grid, axis) / 2 {
+      badness_after(area, grid, openings, holes, axis, other) returns _
+        and is_no_worse(
+          badness_after(area, grid, openings, holes, axis, result),
+          result,
+          badness_after(area, grid, openings, holes, axis, other),
+          other,
+        )
     }
   }
 
+  var best: Shift = 0, least = badness_after(area, grid, openings, holes, axis, 0)
+  for distance in 1..pitch(grid, axis) / 2 + 1 {
+    invariant best.abs() < distance
+      and least == badness_after(area, grid, openings, holes, axis, best)
+    invariant every other: Shift {
+      if other.abs() < distance {
+        badness_after(area, grid, openings, holes, axis, other) returns _
+          and is_no_worse(
+            least,
+            best,
+            badness_after(area, grid, openings, holes, axis, other),
+            other,
+          )
+      }
+    }
+
+    back = badness_after(area, grid, openings, holes, axis, -distance)
+    if back < least { (best, least) = (-distance, back) }
+    ahead = badness_after(area, grid, openings, holes, axis, distance)
+    if ahead < least { (best, least) = (distance, ahead) }
+  }
+
   best
+}
+
+// Whether shifting `by` leaves less bad flags than `other` does, or as bad and isn't a worse shift.
+spec fn is_no_worse(
+  left: (Int, Int, Int),
+  by: Shift,
+  others: (Int, Int, Int),
+  other: Shift,
+) -> Bool {
+  left < others or (left == others and not is_better(other, by))
 }
 
 fn badness_after(
@@ -149,6 +186,12 @@ pub fn offer(plan: Plan, axis: Axis) -> Offer? {
     offered.by != 0 and every other: Shift {
       count_on(flags.of_plan(applied(plan, axis, other)), axis) > 0
     }
+  }
+
+  // No shift is better than the next best, or than staying put if none is offered.
+  claim if suggested(plan, axis) is none and plan.grid is some(grid) {
+    (result?.by else 0) == least_bad(plan.area, grid, plan.openings.values(), plan.holes(), axis)
+      and result?.is_next_best != false
   }
 
   if suggested(plan, axis) is some(by) { return Offer { by, is_next_best: false } }
@@ -214,6 +257,11 @@ pub proof fn none_is_overlooked(
     prove Tiling(area, shifted(grid, axis, by), openings) == Tiling(area, other, openings)
   } else {
     prove Tiling(area, shifted(grid, axis, by), openings).up == Tiling(area, other, openings).up
+    flags.same_vertical_flags(
+      Tiling(area, other, openings),
+      Tiling(area, shifted(grid, axis, by), openings),
+      holes,
+    )
   }
 }
 
@@ -231,6 +279,64 @@ proof fn none_is_better(
   if smallest(area, grid, openings, holes, axis) is none {
     none_is_overlooked(area, grid, openings, holes, axis, start(shifted(grid, axis, other), axis))
   }
+}
+
+// `least_bad` looks half a tile each way, and no shift beyond that is any better.
+pub proof fn none_is_less_bad(
+  area: Area,
+  grid: Grid,
+  openings: [Opening],
+  holes: [NamedHole],
+  axis: Axis,
+  other: Shift,
+) {
+  spec best = least_bad(area, grid, openings, holes, axis)
+  claim is_no_worse(
+    badness_after(area, grid, openings, holes, axis, best),
+    best,
+    badness_after(area, grid, openings, holes, axis, other),
+    other,
+  )
+
+  step = pitch(grid, axis)
+  if other.abs() > step / 2 {
+    ahead = other.floor_mod(step)
+    by = if ahead <= step / 2 { ahead } else { ahead - step }
+    (near, far) = (shifted(grid, axis, by), shifted(grid, axis, other))
+    falls_alike(area, grid, openings, axis, by, other)
+    if axis is :vertical {
+      flags.same_vertical_flags(Tiling(area, near, openings), Tiling(area, far, openings), holes)
+    }
+
+    prove badness_after(area, grid, openings, holes, axis, by)
+      == badness_after(area, grid, openings, holes, axis, other)
+  }
+}
+
+// Two shifts that differ by whole tiles give the same tiling, or going up, the same rows.
+proof fn falls_alike(
+  area: Area,
+  grid: Grid,
+  openings: [Opening],
+  axis: Axis,
+  by: Shift,
+  other: Shift,
+) {
+  require by.floor_mod(pitch(grid, axis)) == other.floor_mod(pitch(grid, axis))
+
+  spec near = Tiling(area, shifted(grid, axis, by), openings)
+  spec far = Tiling(area, shifted(grid, axis, other), openings)
+  claim if axis is :sideways { identical(near, far) } else { flags.has_same_rows(near, far) }
+
+  step = pitch(grid, axis)
+  moves_the_tiles(grid, by)
+  moves_the_tiles(grid, other)
+  moves_the_rows(grid, by, 0)
+  moves_the_rows(grid, other, 0)
+  prove (start(grid, axis) + by).floor_mod(step) == (start(grid, axis) + other).floor_mod(step)
+  prove start(shifted(grid, axis, by), axis).floor_mod(step)
+    == start(shifted(grid, axis, other), axis).floor_mod(step)
+  unfold Tiling.new
 }
 
 // A sideways shift moves the tiles by just that much, and changes nothing else.
@@ -258,4 +364,8 @@ pub proof fn moves_the_rows(grid: Grid, by: Shift, y: Int) {
 pub proof fn brings_no_other_flag(plan: Plan, by: Shift, flag: Flag) {
   require flag.axis() is not some(:sideways)
   claim flags.of_plan(applied(plan, :sideways, by)).has(flag) == flags.of_plan(plan).has(flag)
+
+  if plan.tiling() is some(was) and applied(plan, :sideways, by).tiling() is some(now) {
+    flags.same_flags_are_due(was, now, plan.holes(), flag)
+  }
 }

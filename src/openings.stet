@@ -21,6 +21,12 @@ fn saved_opening(open: OpenWall, id: Str) -> Opening {
 }
 
 fn with_opening(open: OpenWall, id: Str, opening: Opening) -> Plan {
+  claim identical(result, Plan { ..open.wall.plan, openings: result.openings })
+    and result.openings.get(id) == opening
+  claim every other: Text {
+    other == id or result.openings.get(other) == open.wall.plan.openings.get(other)
+  }
+
   var plan = copy open.wall.plan
   plan.openings[id] = opening
   plan

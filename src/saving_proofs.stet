@@ -9,6 +9,7 @@ import ../share/fitting { Fitting }
 import ../share/flags { Axis }
 import ../share/grid { Grid }
 import ../share/names { Name }
+import ../share/opening { Opening }
 import ../share/pipe { Pipe }
 import ../share/plan { Plan }
 import ../share/shifts
@@ -17,6 +18,7 @@ import ./bathrooms { ShownBathroom }
 import ./crew { Place }
 import ./fittings
 import ./grids
+import ./openings
 import ./pipes
 import ./state { Bathroom, State, Wall }
 import ./walls { Measurements, ShownWall }
@@ -205,6 +207,61 @@ pub fn removing_a_fitting(
     (old db).wall(wall_id) is some(wall)
       and wall.plan.fittings.get(id) == seen.value
       and only_fitting_changed(old db, db, wall_id, id, none)
+  )
+}
+
+// Whether this one became `now`, and nothing else on any wall changed.
+spec fn only_opening_changed(
+  before: State,
+  after: State,
+  wall_id: Str,
+  id: Str,
+  now: Opening?,
+) -> Bool {
+  only_plan_changed(before, after, wall_id)
+    and before.wall(wall_id)?.plan is some(a)
+    and after.wall(wall_id)?.plan is some(b)
+    and b == Plan { ..a, openings: b.openings }
+    and b.openings.get(id) == now
+    and every other: Text {
+      other == id or b.openings.get(other) == a.openings.get(other)
+    }
+}
+
+pub fn changing_an_opening(
+  user: User,
+  edit db: State,
+  edit tx: Tx,
+  wall_id: Text,
+  id: Text,
+  change: Edit<Opening>,
+) -> ProofOnly<Bool> {
+  claim if succeeds { result }
+
+  _ = openings.change(user, edit db, edit tx, wall_id, id, change)
+  proof_only(
+    (old db).wall(wall_id) is some(wall)
+      and wall.plan.openings.get(id) is some(was)
+      and change.over(was) returns now
+      and only_opening_changed(old db, db, wall_id, id, now)
+  )
+}
+
+pub fn removing_an_opening(
+  user: User,
+  edit db: State,
+  edit tx: Tx,
+  wall_id: Text,
+  id: Text,
+  seen: Seen<Opening>,
+) -> ProofOnly<Bool> {
+  claim if succeeds { result }
+
+  openings.remove(user, edit db, edit tx, wall_id, id, seen)
+  proof_only(
+    (old db).wall(wall_id) is some(wall)
+      and wall.plan.openings.get(id) == seen.value
+      and only_opening_changed(old db, db, wall_id, id, none)
   )
 }
 

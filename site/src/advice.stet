@@ -50,7 +50,10 @@ fn outcome(plan: Plan, axis: Axis, by: Shift) -> Text {
   if left.is_empty() { return "That clears every flag." }
   own = left.count(flag => flag.axis() == axis)
   others = (left.size - own).with_noun("other", "others")
-  if own == 0 { return "That clears all the flags on {edges(axis)}, and leaves {others}." }
+  if own == 0 {
+    return "That clears all the flags on {edges(axis)}, and leaves {others}."
+  }
+
   if own == left.size { return "That leaves {own.with_noun("flag", "flags")}." }
   "That leaves {own.with_noun("flag", "flags")} on {edges(axis)}, and {others}."
 }

@@ -30,7 +30,13 @@ pub view CutList(laid: Tiling) {
     data_table.column("count", "Count"),
   ]
   var query = one_page
-  live table = data_table.table(@rows, row => "{row.width} {row.height}", @columns, @query, on.query: @query = value)
+  live table = data_table.table(
+    @rows,
+    row => "{row.width} {row.height}",
+    @columns,
+    @query,
+    on.query: @query = value,
+  )
 
   <section class="cut-list">
     <h2>"Pieces, in millimeters"</h2>
@@ -95,7 +101,8 @@ fn HoleRow.new(laid: Tiling, position: Int, named: NamedHole) -> HoleRow {
     position,
     name: named.name,
     diameter: named.hole.diameter,
-    place: mark.map(it => "Row {it.row}, piece {it.piece}") else (if is_in_opening { "In an opening" } else { "In a joint" }),
+    place: mark.map(it => "Row {it.row}, piece {it.piece}")
+      else (if is_in_opening { "In an opening" } else { "In a joint" }),
     from_left: mark?.from_left,
     from_bottom: mark?.from_bottom,
   }

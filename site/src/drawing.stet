@@ -54,7 +54,13 @@ pub view Drawing(name: Str, sketch: sketch) {
       <NameTags tags={@tags}/>
       <HoleAlarms frame={@frame} found={sketch.flags}/>
       if @laid is some(tiling) {
-        <FlagPins frame={@frame} laid={tiling} holes={@plan.holes()} tags={@tags} found={sketch.flags}/>
+        <FlagPins
+          frame={@frame}
+          laid={tiling}
+          holes={@plan.holes()}
+          tags={@tags}
+          found={sketch.flags}
+        />
       }
     </svg>
   </Zoomable>

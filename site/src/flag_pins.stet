@@ -9,7 +9,13 @@ import ./name_tags { Tag }
 // `spot` is the point that a flag is about, and `head` is where its number is drawn.
 data Pin { spot: Point, head: Point }
 
-pub view FlagPins(frame: Frame, laid: Tiling, holes: List<NamedHole>, tags: List<Tag>, found: List<Flag>) {
+pub view FlagPins(
+  frame: Frame,
+  laid: Tiling,
+  holes: List<NamedHole>,
+  tags: List<Tag>,
+  found: List<Flag>,
+) {
   for i, pin in pins(frame, laid, holes, tags, found) key i {
     (dx, dy) = (pin.head.x - pin.spot.x, pin.spot.y - pin.head.y)
     <g class="pin" transform="translate({pin.spot.x} {-pin.spot.y})">

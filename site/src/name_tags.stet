@@ -69,8 +69,8 @@ fn place(frame: Frame, text: Str, spot: Point, radius: Int, edit taken: List<Box
   }
 
   box = moves
-    .map(((dx, dy)) => Box { ..centered, x: spot.x + dx, y: spot.y + dy }.kept_on(frame))
-    .min_by(choice => taken.sum(other => choice.overlap_with(other)))
+      .map(((dx, dy)) => Box { ..centered, x: spot.x + dx, y: spot.y + dy }.kept_on(frame))
+      .min_by(choice => taken.sum(other => choice.overlap_with(other)))
     else panic("there's always a move")
 
   taken.push(box)
