@@ -52,6 +52,7 @@ Each bathroom has one homeowner, and at most one plumber and one tiler.
 - A nudge for a flagged outlet or fitting is to the nearest clear height, and then the nearest clear place along that. In a brick pattern, none is offered if only another row has room. If that place is in an opening or too near one, the nudge is the shortest move that clears everything, adding up its two directions, of up to a tile, a joint and the limit for holes each way.
 - A screw hole is 6 mm across. Screws are set in equally from a fitting's edges, but are halfway up one that's too shallow for that.
 - A preview of a shift ends when anyone changes the wall's plan.
+- The drawing names each opening and outlet. An outlet that has a label gets its kind too, as in "Basin (hot water)".
 - Dragging fills in a part's form, to the nearest 5 mm. Nothing changes for the others until that's saved.
 - While a part's form has a change, the other tabs and parts can't be opened, and leaving the screen asks first.
 - A wall is 100 to 10,000 mm each way, a tile 50 to 3,200, a joint up to 20, and an outlet's hole 5 to 200. A bathroom has up to 30 walls, and a wall up to 40 outlets, 40 fittings and 10 openings, which are at least 100 mm each way.

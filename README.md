@@ -1,6 +1,6 @@
 # Where the Tiles Fall
 
-A homeowner, a plumber and a tiler plan a bathroom's walls on one drawing. The homeowner measures the walls and places shelves and mirrors, the plumber marks the pipe outlets, and the tiler sets the grid. The app flags slivers and holes that are too close to a tile's edge, and suggests the smallest shift of the grid that clears them. Each wall also has a list of pieces to cut and holes to drill, which can be printed, and a history with everyone's notes.
+A homeowner, a plumber and a tiler plan a bathroom's walls on one drawing. The homeowner measures the walls with their windows and doors, and places shelves and mirrors, the plumber marks the pipe outlets, and the tiler sets the grid. The app flags slivers and holes that are too close to a tile's edge or an opening, and suggests the smallest shift of the grid that clears them, or else the next best. Each wall also has a list of pieces to cut and holes to drill, which can be printed, and a history with everyone's notes.
 
     stet run --watch    # serves it at http://127.0.0.1:8081, and needs Node 22.15 or later
     stet test           # checks the code and runs its tests
@@ -8,40 +8,42 @@ A homeowner, a plumber and a tiler plan a bathroom's walls on one drawing. The h
 
 Create an account with the code that `stet run` prints, add a bathroom, and invite two more addresses. Each person has one part, so trying all three takes three accounts.
 
-NOTES.md has the rules and the open questions. share/ has the geometry, which both sides use, and starts at line.stet. src/ is the server, where state.stet and rules.stet say what may be saved, and access.stet who may see it. site/ is the page.
+NOTES.md has the rules and the open questions. share/ has the geometry, which both sides use, and starts at line.stet. ways.stet cuts the openings out of those lines, and pieces.stet out of the tiles. src/ is the server, where state.stet and rules.stet say what may be saved, and access.stet who may see it. site/ is the page.
 
 ## What's proved
 Of the geometry, for every plan. These proofs stop at the functions that the page calls, so drawing and wording their answers is only tested.
 - **The tiles fall where the tiler says.** Their sizes, the joint, the starting point, the pattern and both limits are the grid's.
-- **The sum.** In every row, the tiles, cut pieces and joints add up exactly to the wall's width, and no row is left out. They have no gap or overlap, and only the wall's ends make one narrower than it should be. The terms of a row's sum count just what's in that row.
+- **The sum.** At every height of every row, the tiles, cut pieces, joints and openings add up exactly to the wall's width, and are those of one of the sums that are listed. They have no gap or overlap, and only the wall's ends and its openings make one narrower than it should be. The terms of a sum count just what's along it. Which openings it calls doors is only tested.
+- **No tile is in an opening,** either in a sum or among the pieces to cut.
 - **Every hole is listed,** each outlet's and each screw's, at its place and size, and there are no others.
-- **Every sliver and every tight hole has its flag, and no flag lacks a cause.** A sliver's flag has its end and its size, and one flag covers all the rows that are alike. A hole's has its part, and says whether it's near a side or a top or bottom. That no flag is listed twice is only tested, as are the flags' order, the holes' names and the numbers of a sliver's rows.
-- **A suggested shift,** sideways or vertical, leaves no flag on its axis, and every smaller one leaves some. A tie goes left or down. If there's no suggestion, no starting point on that axis would do. A shift moves the tiles by just that much, and changes nothing else in the plan. A sideways one leaves the flags on top and bottom edges just as they were.
-- **A nudge** gives each of its part's holes its margin. That one is found, is the nearest and keeps the part on the wall is only tested.
+- **Every sliver and every tight hole has its flag, and no flag lacks a cause.** That goes for every level line in a row, and every upright line. A side of an opening has a flag for the narrowest sliver that ends there. Any other sliver's flag has its end of the wall and its size, and one covers all the rows that are alike. A hole's has its part, and says whether it's near a side, a top or bottom, or an opening. That no flag is listed twice is only tested, as are the flags' order, the holes' names and the numbers of a sliver's rows.
+- **A suggested shift,** sideways or vertical, leaves no flag on its axis, and every smaller one leaves some. A tie goes left or down. If there's no suggestion, no starting point on that axis would do. A shift moves the tiles by just that much, and changes nothing else in the plan. A sideways one leaves the flags on top and bottom edges, and those for holes near an opening, just as they were.
+- **A next best shift** is only offered when no shift at all would clear that direction's flags. No shift ranks above it, or above staying put if none is offered. That the ranking counts the flags as NOTES.md says is only tested.
+- **A nudge** gives each of its part's holes its margin, from the tiles' edges and from every opening, and puts no part of a fitting in one. That one is found, is the nearest and keeps the part on the wall is only tested.
 - **No plan causes a panic** in working out its rows, sums, flags, shifts or nudges.
 
 Of the server, whichever mutation is called, including one that's added later (src/state.stet):
-- **Each person moves only their own part.** The one exception is that a homeowner who removes an unstarted wall removes its grid too.
-- **A started wall** keeps its grid and its size, and can't be unmarked or removed.
+- **Each person moves only their own part,** and the openings are the homeowner's. The one exception is that a homeowner who removes an unstarted wall removes its grid too.
+- **A started wall** keeps its grid, its size and its openings, and can't be unmarked or removed.
 - **Nobody joins a bathroom** unless its homeowner invited their address, and nobody changes the address that they joined with. That it's really theirs is only tested.
 - **Nobody edits a wall's history,** writes in it under another's name or another time, or writes in one where they have no part.
 - **Nobody adds a bathroom** once they have 50 of their own. The index that counts them is only tested.
 
 Of the exports that are named in src/saving_proofs.stet and src/privacy_proofs.stet. A new one isn't covered until it's added there.
-- **Nothing is overwritten unseen.** An edit or a removal of a grid, an outlet, a fitting or a wall only goes through if that's still as its caller saw it. It then saves what they asked for, and changes nothing else on any wall. The same goes for starting a wall, and for taking a suggestion, which saves just the suggested shift. Those two, and removing a wall, also need its history to have no new entry. Renaming a bathroom checks its name, and removing one, or a plumber or a tiler, checks all that's shown of them. That this is enough to tell two people apart is only tested.
+- **Nothing is overwritten unseen.** An edit or a removal of a grid, an outlet, a fitting, an opening or a wall only goes through if that's still as its caller saw it. It then saves what they asked for, and changes nothing else on any wall. The same goes for starting a wall, and for taking a suggestion, which saves just the shift that's offered. Those two, and removing a wall, also need its history to have no new entry. Renaming a bathroom checks its name, and removing one, or a plumber or a tiler, checks all that's shown of them. That this is enough to tell two people apart is only tested.
 - **An outsider sees nothing.** If they ask for a bathroom, its walls or a wall's history, they get the refusal that an empty server would give. Their lists have only their own bathrooms and invitations.
 - **A bathroom's query doesn't depend on which addresses were invited,** except for its homeowner.
 
 The server's proofs take Stet's store and sign-in on trust. They say nothing of how long a reply takes, or of what an id gives away about when it was made.
 
 ## What's checked in other ways
-Two rules are checked at run time, by the saved types: that each outlet and fitting is on its wall, and that nobody has two parts in a bathroom. It's proved that those checks are strict enough. The limit on one person's changes and notes in a day is checked on every save. The compiler checks that only src/access.stet, the rules and the history's index can look inside a saved wall or its history.
+Three rules are checked at run time, by the saved types: that each outlet, fitting and opening is on its wall, that nothing else is in an opening, and that nobody has two parts in a bathroom. It's proved that those checks are strict enough. The limit on one person's changes and notes in a day is checked on every save. The compiler checks that only src/access.stet, the rules and the history's index can look inside a saved wall or its history.
 
 ## What's only tested
-- That a valid request is accepted, that something new is saved as it was given, that each change is put in the history, and that a refusal gives its reason. One wall is compared with a plain model over generated steps, and scenes cover races, old screens, lost replies and crashes.
+- That a valid request is accepted, that something new is saved as it was given, that a wall takes only 10 openings, that each change is put in the history, and that a refusal gives its reason. One wall is compared with a plain model over generated steps, and scenes cover races, old screens, lost replies and crashes.
 - That no mutation's reply, and nothing else in the two lists, gives a wall or an address away. That's tried for a stranger, a visitor, and a plumber who has been removed or only invited. Those tests can't make up a call to reset a password.
-- The lists of pieces to cut and holes to drill, and the tiles to buy. They're compared with a model that lays every tile.
-- Everything that the page draws. Its tests read back the figures and the shapes. The printout and dark mode have only been looked at.
+- The lists of pieces to cut and holes to drill, and the tiles to buy. They're compared with a model that lays every tile, and the pieces around openings with one that paints every millimeter.
+- Everything that the page draws. Its tests read back the figures and the shapes. They also check that the zoom buttons are off the measurements, and that a row of outlets' names don't cover each other, on a screen or on paper. The rest of the printout, and dark mode, have only been looked at.
 
 ## Stet's parts
 The page uses the starter's look, extra/data_table, extra/zoomable, icons, avatar, and the widgets for dialogs, toasts, tabs and relative times. It leaves out extra/panes, since the wall's screen scrolls as one page and is printed that way, and extra/undo, since a change is only a preview until it's saved. It has too few commands for menus or shortcuts.
