@@ -1,9 +1,8 @@
 # Notes
 
 ## Open questions about the spec
-- **Is a sliver between an opening and the wall's end flagged twice?** It's flagged at the opening's side, as in the ticket's case 5. The wall's end only gets its own flag if, at some height, its sliver doesn't touch an opening.
-- **How many flags does a hole get if it's near two openings?** One, for the nearer. Its nudge clears both.
-- **Does a row that's wholly behind an opening keep its number?** Yes, so that "rows 1, 3, 5…" stays true in a brick pattern. Only pieces are renumbered.
+- **Does "Use these rows on all walls" change a wall that's been started?** No. The ticket gives the rows to "the bathroom's other walls", but rule 3 fixes a started wall's grid. So that wall is left out, the others still change, and the tiler is told beforehand that its rows may not meet theirs. A started wall's own rows can be used on the rest.
+- **Does a wall "already have" a starting height that's a whole number of rows away?** No, the number has to be the same. A wall that starts at 356 is changed to 53, even if its level joints then stay where they were.
 
 ## Rules that must always hold
 Each bathroom has one homeowner, and at most one plumber and one tiler.
@@ -25,6 +24,7 @@ Each bathroom has one homeowner, and at most one plumber and one tiler.
 7. Every outlet, fitting and opening is wholly on its wall. No tile, outlet, fitting or other opening is ever inside an opening.
 8. Nobody's change silently overwrites one that they haven't seen.
 9. A wall's history is never edited, and each entry has its author's name and its true time.
+10. Every wall that "Use these rows on all walls" changes has its level joints at the same heights from the floor as the wall it was used on, as far up as both go. It changes nothing but grids and their histories, and nothing in another bathroom.
 
 ## Other rules
 - Anyone may create an account, and nobody is in charge of the site. Whoever adds a bathroom is its homeowner.
@@ -35,18 +35,20 @@ Each bathroom has one homeowner, and at most one plumber and one tiler.
 - A wall can't be removed while it has outlets, and a bathroom can't while it has walls. A wall's grid, openings, fittings and history go with it.
 - A wall is a rectangle with no lean, and can't be made so small that something would be off it. Every length is a whole number of millimeters.
 - An opening is a window or a door, and a door stands on the floor. It may touch another opening, a fitting or the square around an outlet's hole. A change that would make them overlap is refused, and names both.
-- The grid runs on behind an opening, and reveals aren't planned. What's left of a tile is one piece and one tile to buy, even if it's in two parts. A tile with nothing left isn't counted or numbered.
+- The grid runs on behind an opening, and reveals aren't planned. What's left of a tile is one piece and one tile to buy, even if it's in two parts. A tile with nothing left isn't counted or numbered, but a row that's wholly behind an opening keeps its number.
 - A piece that isn't a rectangle is listed by itself, with a cut-out for each opening that reaches into it. Its cut-outs and holes are measured from the left and the bottom of what's left.
 - "How it adds up" has a line for each different way across the wall. "Floor to top" leaves openings out, as do the measurements up the drawing's side. Those along the drawing take them in.
 - The starting point is the bottom left corner of any one tile, and may be off the wall. In a brick pattern, the rows above and below its row are moved right by half of a tile and a joint, rounded down.
 - A wall's first grid starts from the last grid in that bathroom's list, with the same rows.
+- "Use these rows on all walls" copies a wall's saved tile size, joint, pattern and starting height to the bathroom's other walls, once. Each keeps its start from the left and its two limits. One with no grid gets a start of 0 from the left, and this wall's limits. One that has all four settings already is left alone.
+- It first lists each wall that would change, with its flags now and after, or says that none would. More flags don't stop it. If those rows, that list or a listed wall's grid changes meanwhile, the first press is stopped. Either all of the listed walls change or none does, and each gets one entry in its history, which names the wall that its rows came from.
 - The tiler sets the thinnest piece and the limit for holes with each grid. They start at 50 and 20 mm, and a thinnest piece of 0 turns off the flags for slivers.
-- A sliver is any stretch of tile, along a level or an upright line, that's cut to less than the thinnest piece. Upright joints are ignored for heights. Each side of an opening gets one flag, for the narrowest that ends there.
-- A hole's distance from an opening is from the square around it, and is the larger of the gaps across and up. No shift changes that flag, so it counts for neither direction.
+- A sliver is any stretch of tile, along a level or an upright line, that's cut to less than the thinnest piece. Upright joints are ignored for heights. Each side of an opening gets one flag, for the narrowest that ends there. A sliver between an opening and the wall's end is flagged at the opening, and the end only gets its own flag if, at some height, its sliver touches no opening.
+- A hole's distance from an opening is from the square around it, and is the larger of the gaps across and up. No shift changes that flag, so it counts for neither direction. A hole that's near two openings gets one flag, for the nearer, and its nudge clears both.
 - A piece or a gap that's exactly at its limit isn't flagged. A whole tile is never a sliver, and nor is part of a joint in a corner.
 - A cut edge counts as a tile's edge. A hole on a joint is flagged. Its sides are measured in the row that its center is in, or the one below if that's in a joint, and an odd diameter's radius is rounded up.
 - Flags on top and bottom edges get a suggestion of their own, up or down. Of two shifts that are as small, the one to the left or down is suggested. In a brick pattern, or beside openings, a vertical shift may change the flags on left and right edges.
-- If no shift clears a direction's flags, the next best is offered. Of those flags, it leaves the fewest for slivers, and then the fewest for holes. Among equals its narrowest sliver is the widest, and then it's the smallest. None is offered if staying put is best.
+- If no shift clears a direction's flags, the next best is offered. Of those flags, it leaves the fewest for slivers, and then the fewest for holes. Among equals its narrowest sliver is the widest, and then it's the smallest. None is offered if staying put is best. "Try moving a hole" is only said of a wall that has an outlet or a screw.
 - The tiler starts a wall, and nobody can undo that. Its outlets and fittings can still move.
 - A wall can be started while it has flags, after a warning, but not while the drawing or a form shows something that isn't saved.
 - A nudge for a flagged outlet or fitting is to the nearest clear height, and then the nearest clear place along that. In a brick pattern, none is offered if only another row has room. If that place is in an opening or too near one, the nudge is the shortest move that clears everything, adding up its two directions, of up to a tile, a joint and the limit for holes each way.
