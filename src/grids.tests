@@ -252,6 +252,28 @@ test "the page says so if no shift will do" with test_tabs {
   })
 }
 
+test "moving a hole is only advised on a wall that has one" with test_tabs {
+  play(() => {
+    // The wall is narrower than the thinnest piece, wherever the tiles fall.
+    job = tiled_job(Grid { ..square, thinnest_piece: 200 })
+    _ = job.hana.send(job.resizing(150))
+    hook = Fitting { kind: :hook, x: 50, y: 450, width: 50, height: 50, screws: :glued }
+    _ = add_fitting(job, hook)
+    none_clears = "No sideways shift clears all the flags on left and right edges."
+    advice = css("p.advice")
+    expect job.open_as(job.tom).texts(advice) == ["{none_clears} Try another size of tile."]
+
+    if each(true, false) {
+      _ = add_pipe(job, Pipe { ..cold_feed, x: 75 })
+    } else {
+      _ = add_fitting(job, Fitting { ..hook, screws: :one })
+    }
+
+    expect job.open_as(job.tom).texts(advice)
+      == ["{none_clears} Try moving a hole, or another size of tile."]
+  })
+}
+
 test "no nudge is offered for a grid that's only being previewed" with test_tabs {
   play(() => {
     job = flagged_job()

@@ -447,7 +447,8 @@ test "the next best shift is previewed and taken like any other, and then none i
     expect tab.texts(css(".flags p"))
       == ["12 mm sliver at the right end", "30 mm sliver at the left of Door"]
 
-    none_clears: Text = "No sideways shift clears all the flags on left and right edges. Try moving a hole, or another size of tile."
+    none_clears: Text =
+      "No sideways shift clears all the flags on left and right edges. Try another size of tile."
     expect tab.texts(css(".advice:not(.stack), .suggestion"))
       == [none_clears, "The next best is 38 mm left. That leaves 1 flag."]
 

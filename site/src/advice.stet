@@ -16,7 +16,12 @@ pub view Advice(wall: ShownWall, axis: Axis, may_shift: Bool, sketch: sketch) {
 
   if @offer?.is_next_best != false {
     <p class="advice">
-      "No {axis.name} shift clears all the flags on {edges(axis)}. Try moving a hole, or another size of tile."
+      "No {axis.name} shift clears all the flags on {edges(axis)}. "
+      if @plan.holes().is_empty() {
+        "Try another size of tile."
+      } else {
+        "Try moving a hole, or another size of tile."
+      }
     </p>
   }
   if @offer is some(offer) and offer.by != 0 {
