@@ -29,3 +29,9 @@ pub data Grid {
 pub fn Grid.centered_start(self, wall_width: Length, on_tile: Bool) -> Start {
   if on_tile { (wall_width - @tile_width).floor_div(2) } else { (wall_width + @joint) / 2 }
 }
+
+// The grid that a wall gets when this one's rows are used on it. `own` is the grid that it has.
+pub fn Grid.rows_on(self, own: Grid?) -> Grid {
+  Grid { start_x, thinnest_piece, hole_margin, .. } = own else return Grid { ..self, start_x: 0 }
+  Grid { ..self, start_x, thinnest_piece, hole_margin }
+}

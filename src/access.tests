@@ -6,6 +6,7 @@ import ../share/fitting { Fitting }
 import ../share/opening { Opening }
 import ../share/pipe { Pipe }
 import ./account { joined }
+import ./corners { Proposal, using_rows }
 import ./crew { address_of, hired, seen_place }
 import ./fittings { add_fitting, shelf }
 import ./grids { setting, square, starting }
@@ -85,7 +86,9 @@ test "a plumber who has been removed, or only invited, can't tell what's planned
 
 // The test can't make these calls up, and a refusal might say what's on the wall.
 fn send_guesses(outsider: TestClient, wall: Str) {
+  proposal = Proposal { wall_id: wall, name: "Basin wall", grid: square, changes: [], started: [] }
   _ = (
+    outsider.post_call(Server.corners.use_rows(Seen.of(proposal))),
     outsider.post_call(Server.grids.set(wall, Edit.of(some(square), some(square)))),
     outsider.post_call(Server.pipes.add(wall, cold_feed)),
     outsider.post_call(Server.pipes.change(wall, "any", Edit.of(cold_feed, cold_feed))),
@@ -144,6 +147,7 @@ fn plan_wall(job: Job, name: Str) {
   _ = add_opening(job, opening)
 
   _ = add_wall(job.hana, job.bathroom, "{name}'s spare wall")
+  _ = job.tom.send(using_rows(job))
   job.hana.send(Server.walls.remove(Seen.of(job.hana.send(Server.walls.list(job.bathroom))[1])))
 
   started = add_wall(job.hana, job.bathroom, "{name}'s started wall")

@@ -4,6 +4,7 @@ import server/http
 import ./account
 import ./account_mail
 import ./bathrooms
+import ./corners
 import ./crew
 import ./fittings
 import ./grids
@@ -24,6 +25,7 @@ pub fn config() -> http.Config {
 pub fn add(edit router: backend.Router) {
   account.add_routes(edit router)
   bathrooms.add_routes(edit router)
+  corners.add_routes(edit router)
   crew.add_routes(edit router)
   fittings.add_routes(edit router)
   grids.add_routes(edit router)

@@ -22,7 +22,10 @@ pub fn new_job() -> Job {
   Job { bathroom, wall, hana, pat, tom }
 }
 
-pub fn Job.saved(self) -> ShownWall { @hana.send(Server.walls.list(@bathroom))[0] }
+pub fn Job.saved(self) -> ShownWall {
+  walls = @hana.send(Server.walls.list(@bathroom))
+  walls.first_where(wall => wall.id == @wall) else panic("the job's wall has been removed")
+}
 
 pub fn Job.open_as(self, person: TestClient) -> BrowserTab {
   person.open_tab("/bathrooms/{@bathroom}/walls/{@wall}")
