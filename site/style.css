@@ -5,7 +5,8 @@
 @palette { color: #0f766e; gray: warm }
 
 /* People choose these words, and one may be wider than the screen. */
-:is(h1, h2, p) { overflow-wrap: anywhere }
+:is(h1, h2, p, .toasts) { overflow-wrap: anywhere }
+.wall-name { overflow-wrap: anywhere; white-space: normal }
 
 .sign-in { width: 100%; max-width: 24rem; margin-inline: auto }
 .signed-out { visibility: hidden }
@@ -107,6 +108,8 @@ footer .apart { margin-inline-end: auto }
 .entries li { margin: 0; padding: 0 .75rem; border-inline-start: 3px solid var(--part); overflow-wrap: anywhere }
 .entries .note { padding-block: .5rem; border-radius: 0 var(--radius) var(--radius) 0; background: color-mix(in srgb, var(--part) 9%, transparent) }
 .entries p { margin: 0; white-space: pre-line }
+
+.rows-question h2 { outline: none }
 
 .order-list > :last-child { max-width: 40rem }
 

@@ -1,11 +1,14 @@
 import calls { Edit }
-import server/scenarios
+import test_tabs { BrowserTab, css }
+import server/scenarios { wait }
+import ../share/pipe { Pipe }
 import ../share/plan { Area }
 import ./bathrooms
 import ./crew { address_of }
 import ./grids { setting, square, starting, tiled_job }
 import ./history
 import ./main { play }
+import ./pipes { add_pipe, cold_feed }
 import ./walls { Job, Measurements, new_job }
 
 with scenarios
@@ -161,5 +164,112 @@ test "a wall in the tiler's other bathroom isn't changed, even if the request li
       and e.code == "changed_elsewhere"
     expect basin.tom.send(using_rows(basin)) == ["Bath wall"]
     expect gable.saved() == before
+  })
+}
+
+// ## On the page
+
+const button = "Use these rows on all walls"
+
+fn asking(job: Job) -> BrowserTab {
+  tab = job.open_as(job.tom)
+  tab.click(button)
+  tab
+}
+
+fn shown_changes(tab: BrowserTab) -> List<Text> { tab.texts(css("dialog tbody tr")) }
+
+test "the tiler is shown a new flag, cancels, and then goes ahead" with test_tabs {
+  play(() => {
+    basin = tiled_job(basin_grid)
+    bath = next_wall(basin, "Bath wall", Grid { ..square, start_x: 100 })
+    outlet = Pipe { ..cold_feed, x: 450, y: 350, diameter: 30 }
+    _ = add_pipe(bath, outlet)
+    (before, tab) = (all_walls(basin), asking(basin))
+    expect shown_changes(tab) == ["Bath wall 0 1"] and tab.is_focused(css("dialog h2"))
+    tab.click("Cancel")
+    expect tab.count(css("dialog[open]")) == 0 and all_walls(basin) == before
+
+    tab.click(button)
+    tab.click("Change 1 wall")
+    expect tab.count(css("dialog[open]")) == 0 and bath.saved().plan.pipes.values() == [outlet]
+    tab.click("Bath wall")
+    expect tab.texts(css(".flags p")) == ["Cold water breaks through a tile's top or bottom"]
+    expect tab.texts(css(".entries p"))[0] == "Tom copied the rows from Basin wall."
+  })
+}
+
+test "the tiler is told which walls changed, and then that no more would" with test_tabs {
+  play(() => {
+    basin = tiled_job(basin_grid)
+    _ = next_wall(basin, "Bath wall", bath_grid)
+    _ = next_wall(basin, "Door wall", none, height: 2_400)
+    _ = next_wall(basin, "Shower wall", Grid { ..basin_grid, start_x: 200 })
+    tab = asking(basin)
+    expect shown_changes(tab) == ["Bath wall 0 0", "Door wall 0 0"]
+    tab.click("Change 2 walls")
+    expect tab.has_text(css(".toasts"), "Changed the rows on Bath wall and Door wall.")
+
+    matched = all_walls(basin)
+    tab.click(button)
+    expect tab.is_visible("No wall would change") and tab.texts(css("dialog footer")) == ["Close"]
+    tab.click("Close")
+    expect tab.count(css("dialog[open]")) == 0 and all_walls(basin) == matched
+  })
+}
+
+test "the button is the tiler's, on a wall that has a grid" with test_tabs {
+  play(() => {
+    basin = tiled_job(basin_grid)
+    expect not basin.open_as(each(basin.hana, basin.pat)).is_visible(button)
+    expect not next_wall(basin, "Door wall", none).open_as(basin.tom).is_visible(button)
+  })
+}
+
+test "a started wall has the button too, and one that's left out is named" with test_tabs {
+  play(() => {
+    basin = tiled_job(basin_grid)
+    bath = next_wall(basin, "Bath wall", bath_grid)
+    _ = next_wall(basin, "Door wall", none)
+    for job in [basin, bath] { job.tom.send(starting(job)) }
+    warning: Text =
+      "Tiling has started on Bath wall, so the rows there stay as they are, and may not meet these."
+    tab = asking(basin)
+    expect shown_changes(tab) == ["Door wall 0 0"] and tab.is_visible(warning)
+    tab.click("Change 1 wall")
+    tab.click(button)
+    expect tab.is_visible("No wall would change") and tab.texts(css("dialog p")) == [warning]
+  })
+}
+
+test "the saved rows are used, and what's typed in the grid's form stays there" with test_tabs {
+  play(() => {
+    basin = tiled_job(basin_grid)
+    door = next_wall(basin, "Door wall", none)
+    tab = basin.open_as(basin.tom)
+    tab.click("Change the grid")
+    tab.type("Start from floor", "90")
+    tab.click(button)
+    expect tab.texts(css("dialog p")) == [
+      "They get its saved rows: 300 × 300 mm tiles in a stacked pattern, a 3 mm joint, and a start of 53 mm from the floor.",
+    ]
+    tab.click("Change 1 wall")
+    expect door.saved().plan.grid == basin_grid and tab.value("Start from floor") == "90"
+  })
+}
+
+test "the first press is stopped if the list changes while the tiler is being asked"
+    with test_tabs {
+  play(() => {
+    basin = tiled_job(basin_grid)
+    bath = next_wall(basin, "Bath wall", bath_grid)
+    tab = asking(basin)
+    _ = add_pipe(bath, Pipe { ..cold_feed, x: 450, y: 350 })
+    wait(each(0s, 15s))
+    tab.click("Change 1 wall")
+    expect tab.has_text(css("dialog"), "has changed since") and bath.saved().plan.grid == bath_grid
+    expect shown_changes(tab) == ["Bath wall 0 1"]
+    tab.click("Change 1 wall")
+    expect bath.saved().plan.grid?.start_y == 53
   })
 }

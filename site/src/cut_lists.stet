@@ -8,7 +8,7 @@ import ../../share/tiling { Tiling }
 
 // A list is all on one page, so that it's all printed. The longest is of shaped pieces: each of ten
 // openings may cut into as many as 201 tiles.
-const one_page = data_table.Query { page_size: 5_000 }
+pub const one_page = data_table.Query { page_size: 5_000 }
 
 data PieceRow { kind: Text, width: Int, height: Int, count: Int }
 PieceRow is fields.Fields

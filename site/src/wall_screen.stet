@@ -6,6 +6,7 @@ import ../../src/walls { ShownWall }
 import ./layout { Shell }
 import ./sketch { sketch }
 import ./starting { StartButton, StartedBadge }
+import ./using_rows { UseRowsButton }
 import ./wall_forms { WallEditor }
 import ./workbench { Workbench }
 
@@ -64,8 +65,9 @@ view WallHeader(bathroom: ShownBathroom, wall: ShownWall, is_unsaved: Bool) {
     if bathroom.role.may(:manage) {
       <button on.click={@is_editing = true}>"Edit wall"</button>
     }
-    if bathroom.role.may(:tile) and wall.plan.grid is not none and wall.started_at is none {
-      <StartButton wall={wall} is_unsaved={is_unsaved}/>
+    if bathroom.role.may(:tile) and wall.plan.grid is not none {
+      <UseRowsButton wall_id={wall.id}/>
+      if wall.started_at is none { <StartButton wall={wall} is_unsaved={is_unsaved}/> }
     }
   </header>
   if @is_editing {
