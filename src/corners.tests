@@ -1,13 +1,17 @@
 import calls { Edit }
+import tasks
 import test_tabs { BrowserTab, css }
 import server/scenarios { wait }
+import ../share/fitting { Fitting }
 import ../share/pipe { Pipe }
 import ../share/plan { Area }
 import ./bathrooms
 import ./crew { address_of }
+import ./fittings { add_fitting, shelf }
 import ./grids { setting, square, starting, tiled_job }
 import ./history
 import ./main { play }
+import ./openings { add_opening }
 import ./pipes { add_pipe, cold_feed }
 import ./walls { Job, Measurements, new_job }
 
@@ -164,6 +168,116 @@ test "a wall in the tiler's other bathroom isn't changed, even if the request li
       and e.code == "changed_elsewhere"
     expect basin.tom.send(using_rows(basin)) == ["Bath wall"]
     expect gable.saved() == before
+  })
+}
+
+// These are the heights of the millimeters that are in a level joint, up to `top`.
+fn level_joints(wall: ShownWall, top: Int) -> List<Int> {
+  up = wall.plan.tiling()?.up else panic("it has a grid")
+  List.filled_by(top, y => y).filter(y => up.span_at(y).kind is :joint)
+}
+
+test "whatever the grids were, the level joints meet, and nothing but grids has changed" (
+  source: Grid,
+  others: [(Grid?, Bool); 3],
+) {
+  set_time_limit(5m)
+  play(() => {
+    basin = tiled_job(source)
+    for i, (grid, is_started) in others {
+      other = next_wall(basin, "Other wall", grid, height: 1_000 + 200 * i)
+      _ = (add_pipe(other), add_fitting(other, Fitting { ..shelf, x: 0 }), add_opening(other))
+      if is_started and grid is not none { basin.tom.send(starting(other)) }
+    }
+
+    before = all_walls(basin)
+    _ = basin.tom.send(using_rows(basin))
+    for i, now in all_walls(basin) {
+      was = before[i]
+      if was.id == basin.wall or was.started_at is not none {
+        expect now == was
+        continue
+      }
+
+      top = min(was.plan.area.height, 1_200)
+      expect level_joints(now, top) == level_joints(before[0], top)
+      added = if now.plan.grid == was.plan.grid { 0 } else { 1 }
+      plan = Plan { ..was.plan, grid: now.plan.grid }
+      expect now == ShownWall { ..was, plan, entries: was.entries + added }
+    }
+  })
+}
+
+// ## Old screens, races and faults
+
+test "nothing is changed if what the tiler agreed to is out of date" {
+  play(() => {
+    basin = tiled_job(basin_grid)
+    bath = next_wall(basin, "Bath wall", bath_grid)
+    shower = next_wall(basin, "Shower wall", basin_grid)
+    _ = next_wall(basin, "Door wall", none)
+    agreed = using_rows(basin)
+    match each(0..7) {
+      0 => _ = basin.tom.send(setting(basin, Grid { ..basin_grid, start_y: 60 }))
+      1 => _ = basin.tom.send(setting(bath, Grid { ..bath_grid, start_y: 100 }))
+      2 => _ = basin.tom.send(setting(shower, square))
+      3 => basin.tom.send(starting(bath))
+      4 => _ = add_pipe(bath, Pipe { ..cold_feed, x: 450, y: 350 })
+      5 => _ = next_wall(basin, "Window wall", none)
+      else => basin.hana.send(Server.walls.remove(Seen.of(bath.saved())))
+    }
+
+    before = all_walls(basin)
+    expect basin.tom.send(agreed) fails e and e.code == "changed_elsewhere"
+    expect all_walls(basin) == before
+  })
+}
+
+test "if the rows race a start and a new outlet, all walls change or none, and the outlet stays" {
+  play(() => {
+    basin = tiled_job(basin_grid)
+    (door, bath) = (next_wall(basin, "Door wall", none), next_wall(basin, "Bath wall", bath_grid))
+    (copying, start) = (using_rows(basin), starting(bath))
+    went_through = simulate(only: [], () => {
+      tasks.map_index(3, i => match i {
+        0 => basin.tom.post_call(copying).status() == 200
+        1 => basin.tom.post_call(start).status() == 200
+        else => basin.pat.post_call(Server.pipes.add(door.wall, cold_feed)).status() == 200
+      })
+    })
+
+    is_started = bath.saved().started_at is not none
+    expect went_through == [not is_started, is_started, true]
+    expect (bath.saved().plan.grid == bath_grid) == is_started
+    expect (door.saved().plan.grid is none) == is_started
+    expect door.saved().plan.pipes.values() == [cold_feed]
+  })
+}
+
+test "each wall is changed and recorded once, even if the server crashes or its disk fails" {
+  play(() => {
+    basin = tiled_job(basin_grid)
+    others = [next_wall(basin, "Bath wall", bath_grid), next_wall(basin, "Door wall", none)]
+    (copying, same_call) = (using_rows(basin), basin.tom.with_header("idempotency-key", "rows"))
+    _ = simulate(() => same_call.post_call(copying))
+    expect same_call.send(copying) == ["Bath wall", "Door wall"]
+    for other in others {
+      expect other.saved().plan.grid?.start_y == 53
+      expect entries(other).count(text => text.contains("Basin wall")) == 1
+    }
+  })
+}
+
+test "no wall is changed if the day's limit on changes has room for only some" {
+  set_time_limit(5m)
+  play(() => {
+    basin = tiled_job(basin_grid)
+    _ = (next_wall(basin, "Bath wall", none), next_wall(basin, "Door wall", none))
+    for _ in 1..1_999 { basin.tom.send(Server.history.add_note(basin.wall, "Again")) }
+    before = all_walls(basin)
+    expect basin.tom.send(using_rows(basin)) fails e and e.message.contains("2,000 changes")
+    expect all_walls(basin) == before
+    basin.tom.send(Server.history.add_note(basin.wall, "There's room for one."))
   })
 }
 

@@ -1,7 +1,8 @@
 #!/usr/bin/env python3
 """Starts the built server with no data, and gives it the largest bathroom that it
 accepts: 30 walls of 10 by 10 m, in the smallest tiles, each with ten windows, and one with
-every hole that it can have. It then takes the shift that's slowest to find."""
+every hole that it can have. It takes the shift that's slowest to find. It then gives the other
+walls as many holes, and uses one wall's rows on them all."""
 import http.cookiejar
 import json
 import os
@@ -79,11 +80,13 @@ def plan_largest_bathroom():
             window = dict(kind="window", x=200 + 900 * i, y=9_000 + 50 * i, width=100, height=100)
             hana.call("openings/add", wall_id=wall, opening=window)
 
-    for at in range(100, 8_100, 200):
-        pat.call("pipes/add", wall_id=wall, pipe=dict(kind="cold", x=at, y=at, diameter=25))
-        mirror = dict(kind="mirror", x=at, y=100, width=600, height=800, screws="four")
-        hana.call("fittings/add", wall_id=wall, fitting=mirror)
+    def add_holes(wall):
+        for at in range(100, 8_100, 200):
+            pat.call("pipes/add", wall_id=wall, pipe=dict(kind="cold", x=at, y=at, diameter=25))
+            mirror = dict(kind="mirror", x=at, y=100, width=600, height=800, screws="four")
+            hana.call("fittings/add", wall_id=wall, fitting=mirror)
 
+    add_holes(wall)
     walls = timed("listing", lambda: tom.call("walls/list", bathroom_id=bathroom))
     assert len(walls) == 30 and len(walls[-1]["plan"]["fittings"]) == 40
 
@@ -100,6 +103,15 @@ def plan_largest_bathroom():
         seen = tom.call("walls/list", bathroom_id=bathroom)[-1]
         timed(f"next best {axis} shift", lambda: tom.call("grids/take_suggestion", seen=seen, axis=axis))
         assert tom.call("walls/list", bathroom_id=bathroom)[-1]["plan"]["grid"] != seen["plan"]["grid"]
+
+    for other in walls[:-1]:
+        add_holes(other["id"])
+
+    # The smallest tiles are on every wall, both before and after.
+    tom.call("grids/set", wall_id=walls[0]["id"], change=dict(was=grid, now=dict(grid, start_y=7)))
+    proposal = timed("proposing rows", lambda: tom.call("corners/proposal", wall_id=walls[0]["id"]))
+    assert len(timed("using rows", lambda: tom.call("corners/use_rows", seen=proposal))) == 29
+    assert all(it["plan"]["grid"]["start_y"] == 7 for it in tom.call("walls/list", bathroom_id=bathroom))
 
 
 settings = {**os.environ, "SMTP": "log"}
