@@ -32,6 +32,12 @@ pub fn Grid.centered_start(self, wall_width: Length, on_tile: Bool) -> Start {
 
 // The grid that a wall gets when this one's rows are used on it. `own` is the grid that it has.
 pub fn Grid.rows_on(self, own: Grid?) -> Grid {
+  claim result.tile_width == @tile_width and result.tile_height == @tile_height
+  claim result.joint == @joint and result.pattern == @pattern and result.start_y == @start_y
+  claim result.start_x == (own?.start_x else 0)
+  claim result.thinnest_piece == (own?.thinnest_piece else @thinnest_piece)
+  claim result.hole_margin == (own?.hole_margin else @hole_margin)
+
   Grid { start_x, thinnest_piece, hole_margin, .. } = own else return Grid { ..self, start_x: 0 }
   Grid { ..self, start_x, thinnest_piece, hole_margin }
 }

@@ -176,3 +176,14 @@ pub fn Plan.tiling(self) -> Tiling? {
 
   Tiling(@area, try @grid, @openings.values())
 }
+
+// A wall that's given another's rows doesn't step at their corner, whatever grid it had.
+pub proof fn level_joints_meet(source: Plan, other: Plan, y: Int) {
+  require 0 <= y < min(source.area.height, other.area.height)
+
+  claim if source.grid is some(given) {
+    source.tiling() is some(here)
+      and Plan { ..other, grid: given.rows_on(other.grid) }.tiling() is some(there)
+      and (here.up.span_at(y).kind is :joint) == (there.up.span_at(y).kind is :joint)
+  }
+}

@@ -13,7 +13,7 @@ import ./history
 import ./main { play }
 import ./openings { add_opening }
 import ./pipes { add_pipe, cold_feed }
-import ./walls { Job, Measurements, new_job }
+import ./walls { Job, Measurements, ShownWall, new_job }
 
 with scenarios
 

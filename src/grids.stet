@@ -10,7 +10,7 @@ import ./history
 import ./state { State, Wall }
 import ./walls { ShownWall }
 
-fn unstarted_wall(db: State, user: User, id: Str) -> OpenWall {
+pub fn unstarted_wall(db: State, user: User, id: Str) -> OpenWall {
   open = access.wall(db, user, id, :tile)
   walls.check_not_started(open.wall, "its grid is fixed")
   open

@@ -5,6 +5,7 @@ import error
 import server/backend { User }
 import ../share/roles { Trade }
 import ./bathrooms
+import ./corners
 import ./crew
 import ./history
 import ./state { Person, State }
@@ -51,6 +52,16 @@ pub fn outsider_sees_no_history(db: State, user: User, id: Text, before: Text?) 
 
   real = outcome(() => history.of_wall(user, db, id, before))
   blank = outcome(() => history.of_wall(user, State {}, id, before))
+  proof_only(
+    (db.walls.row(id) is some(wall) and has_part(db, user, wall.owner)) or identical(real, blank)
+  )
+}
+
+pub fn outsider_sees_no_proposal(db: State, user: User, id: Text) -> ProofOnly<Bool> fails nothing {
+  claim result
+
+  real = outcome(() => corners.proposal(user, db, id))
+  blank = outcome(() => corners.proposal(user, State {}, id))
   proof_only(
     (db.walls.row(id) is some(wall) and has_part(db, user, wall.owner)) or identical(real, blank)
   )

@@ -15,6 +15,7 @@ import ../share/plan { Plan }
 import ../share/shifts
 import ./access
 import ./bathrooms { ShownBathroom }
+import ./corners { Proposal }
 import ./crew { Place }
 import ./fittings
 import ./grids
@@ -77,6 +78,22 @@ pub fn taking_a_suggestion(
       and is_as_seen(old db, seen.value)
       and shifts.offer(was.plan, axis) is some(offer)
       and db.wall(id)?.plan == shifts.applied(was.plan, axis, offer.by)
+  )
+}
+
+pub fn using_a_walls_rows(
+  user: User,
+  edit db: State,
+  edit tx: Tx,
+  seen: Seen<Proposal>,
+) -> ProofOnly<Bool> {
+  claim if succeeds { result }
+
+  agreed = seen.value
+  _ = corners.use_rows(user, edit db, edit tx, seen)
+  proof_only(
+    corners.is_true_of(old db, agreed)
+      and corners.are_done(old db, db, user, old tx, agreed.changes, agreed.grid)
   )
 }
 

@@ -15,7 +15,9 @@ pub view UseRowsButton(wall_id: Text) {
   <button on.click={@is_asking = true}>
     <Icon name={icons.rows_3}/>"Use these rows on all walls"
   </button>
-  if @is_asking { <UseRowsDialog wall_id={wall_id} on.close={@is_asking = false}/> }
+  if @is_asking {
+    <UseRowsDialog wall_id={wall_id} on.close={@is_asking = false}/>
+  }
 }
 
 view UseRowsDialog(wall_id: Text, on.close) {
