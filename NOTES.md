@@ -31,7 +31,7 @@ Each bathroom has one homeowner, and at most one plumber and one tiler.
 - An invitation isn't mailed. It waits on the first screen of whoever signs in with that address, until it's answered or withdrawn.
 - An account's address never changes, since invitations go by it. A domain with an accent is invited in its xn-- spelling, and an address with an accent before the @ can't be invited.
 - A plumber or a tiler can leave, or be removed by the homeowner. Their work stays for the next one.
-- All three can write notes on a wall, before and after it's started. A new note stops the first press that would start the wall, remove it or take a suggestion.
+- All three can write notes on a wall, before and after it's started. A new note stops the first press that would start the wall, remove it or take a suggestion, but not one that would copy rows.
 - A wall can't be removed while it has outlets, and a bathroom can't while it has walls. A wall's grid, openings, fittings and history go with it.
 - A wall is a rectangle with no lean, and can't be made so small that something would be off it. Every length is a whole number of millimeters.
 - An opening is a window or a door, and a door stands on the floor. It may touch another opening, a fitting or the square around an outlet's hole. A change that would make them overlap is refused, and names both.
@@ -41,7 +41,7 @@ Each bathroom has one homeowner, and at most one plumber and one tiler.
 - The starting point is the bottom left corner of any one tile, and may be off the wall. In a brick pattern, the rows above and below its row are moved right by half of a tile and a joint, rounded down.
 - A wall's first grid starts from the last grid in that bathroom's list, with the same rows.
 - "Use these rows on all walls" copies a wall's saved tile size, joint, pattern and starting height to the bathroom's other walls, once. Each keeps its start from the left and its two limits. One with no grid gets a start of 0 from the left, and this wall's limits. One that has all four settings already is left alone.
-- It first lists each wall that would change, with its flags now and after, or says that none would. More flags don't stop it. If those rows, that list or a listed wall's grid changes meanwhile, the first press is stopped. Either all of the listed walls change or none does, and each gets one entry in its history, which names the wall that its rows came from.
+- It first lists each wall that would change, with its flags now and after, or says that none would. More flags don't stop it. If anything that it shows changes meanwhile, or this wall's grid or a listed wall's does, the first press is stopped. Either all of the listed walls change or none does, and each gets one entry in its history, which names the wall that its rows came from.
 - The tiler sets the thinnest piece and the limit for holes with each grid. They start at 50 and 20 mm, and a thinnest piece of 0 turns off the flags for slivers.
 - A sliver is any stretch of tile, along a level or an upright line, that's cut to less than the thinnest piece. Upright joints are ignored for heights. Each side of an opening gets one flag, for the narrowest that ends there. A sliver between an opening and the wall's end is flagged at the opening, and the end only gets its own flag if, at some height, its sliver touches no opening.
 - A hole's distance from an opening is from the square around it, and is the larger of the gaps across and up. No shift changes that flag, so it counts for neither direction. A hole that's near two openings gets one flag, for the nearer, and its nudge clears both.

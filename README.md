@@ -1,6 +1,6 @@
 # Where the Tiles Fall
 
-A homeowner, a plumber and a tiler plan a bathroom's walls on one drawing. The homeowner measures the walls with their windows and doors, and places shelves and mirrors, the plumber marks the pipe outlets, and the tiler sets the grid. The app flags slivers and holes that are too close to a tile's edge or an opening, and suggests the smallest shift of the grid that clears them, or else the next best. Each wall also has a list of pieces to cut and holes to drill, which can be printed, and a history with everyone's notes.
+A homeowner, a plumber and a tiler plan a bathroom's walls on one drawing. The homeowner measures the walls with their windows and doors, and places shelves and mirrors, the plumber marks the pipe outlets, and the tiler sets the grid. The app flags slivers and holes that are too close to a tile's edge or an opening, and suggests the smallest shift of the grid that clears them, or else the next best. The tiler can use one wall's rows on all the others, so that they meet at the corners. Each wall also has a list of pieces to cut and holes to drill, which can be printed, and a history with everyone's notes.
 
     stet run --watch    # serves it at http://127.0.0.1:8081, and needs Node 22.15 or later
     stet test           # checks the code and runs its tests
@@ -20,6 +20,7 @@ Of the geometry, for every plan. These proofs stop at the functions that the pag
 - **A suggested shift,** sideways or vertical, leaves no flag on its axis, and every smaller one leaves some. A tie goes left or down. If there's no suggestion, no starting point on that axis would do. A shift moves the tiles by just that much, and changes nothing else in the plan. A sideways one leaves the flags on top and bottom edges, and those for holes near an opening, just as they were.
 - **A next best shift** is only offered when no shift at all would clear that direction's flags. No shift ranks above it, or above staying put if none is offered. That the ranking counts the flags as NOTES.md says is only tested.
 - **A nudge** gives each of its part's holes its margin, from the tiles' edges and from every opening, and puts no part of a fitting in one. That one is found, is the nearest and keeps the part on the wall is only tested.
+- **Rows that are copied meet at the corner.** A wall that's given another's rows gets its tiles, joint, pattern and starting height, and has its level joints at the same heights, as far up as both go. It keeps its start from the left and its limits, or gets 0 and the other's limits if it had no grid.
 - **No plan causes a panic** in working out its rows, sums, flags, shifts or nudges.
 
 Of the server, whichever mutation is called, including one that's added later (src/state.stet):
@@ -31,7 +32,8 @@ Of the server, whichever mutation is called, including one that's added later (s
 
 Of the exports that are named in src/saving_proofs.stet and src/privacy_proofs.stet. A new one isn't covered until it's added there.
 - **Nothing is overwritten unseen.** An edit or a removal of a grid, an outlet, a fitting, an opening or a wall only goes through if that's still as its caller saw it. It then saves what they asked for, and changes nothing else on any wall. The same goes for starting a wall, and for taking a suggestion, which saves just the shift that's offered. Those two, and removing a wall, also need its history to have no new entry. Renaming a bathroom checks its name, and removing one, or a plumber or a tiler, checks all that's shown of them. That this is enough to tell two people apart is only tested.
-- **An outsider sees nothing.** If they ask for a bathroom, its walls or a wall's history, they get the refusal that an empty server would give. Their lists have only their own bathrooms and invitations.
+- **"Use these rows on all walls" changes just the walls that the tiler agreed to,** and only if their grids and the one that's copied are still as the tiler saw them. Those are all of that bathroom's unstarted walls whose rows differ. Each gets the rows, and nothing else changes but their histories. That each gets one entry, what it says, the counts of flags and the names of the started walls are only tested.
+- **An outsider sees nothing.** If they ask for a bathroom, its walls, a wall's history or what its rows would change, they get the refusal that an empty server would give. Their lists have only their own bathrooms and invitations.
 - **A bathroom's query doesn't depend on which addresses were invited,** except for its homeowner.
 
 The server's proofs take Stet's store and sign-in on trust. They say nothing of how long a reply takes, or of what an id gives away about when it was made.
@@ -40,7 +42,7 @@ The server's proofs take Stet's store and sign-in on trust. They say nothing of 
 Three rules are checked at run time, by the saved types: that each outlet, fitting and opening is on its wall, that nothing else is in an opening, and that nobody has two parts in a bathroom. It's proved that those checks are strict enough. The limit on one person's changes and notes in a day is checked on every save. The compiler checks that only src/access.stet, the rules and the history's index can look inside a saved wall or its history.
 
 ## What's only tested
-- That a valid request is accepted, that something new is saved as it was given, that a wall takes only 10 openings, that each change is put in the history, and that a refusal gives its reason. One wall is compared with a plain model over generated steps, and scenes cover races, old screens, lost replies and crashes.
+- That a valid request is accepted, that something new is saved as it was given, that a wall takes only 10 openings, that each change is put in the history, and that a refusal gives its reason. One wall is compared with a plain model over generated steps, rows are copied between generated grids, and scenes cover races, old screens, lost replies and crashes.
 - That no mutation's reply, and nothing else in the two lists, gives a wall or an address away. That's tried for a stranger, a visitor, and a plumber who has been removed or only invited. Those tests can't make up a call to reset a password.
 - The lists of pieces to cut and holes to drill, and the tiles to buy. They're compared with a model that lays every tile, and the pieces around openings with one that paints every millimeter.
 - Everything that the page draws. Its tests read back the figures and the shapes. They also check that the zoom buttons are off the measurements, and that a row of outlets' names don't cover each other, on a screen or on paper. The rest of the printout, and dark mode, have only been looked at.
