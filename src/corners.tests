@@ -387,3 +387,17 @@ test "the first press is stopped if the list changes while the tiler is being as
     expect bath.saved().plan.grid?.start_y == 53
   })
 }
+
+test "a change from before the question was asked again doesn't stop the press" with test_tabs {
+  play(() => {
+    basin = tiled_job(basin_grid)
+    door = next_wall(basin, "Door wall", none)
+    tab = asking(basin)
+    tab.click("Cancel")
+    _ = basin.tom.send(setting(basin, Grid { ..basin_grid, start_y: 60 }))
+    wait(15s)
+    tab.click(button)
+    tab.click("Change 1 wall")
+    expect door.saved().plan.grid?.start_y == 60
+  })
+}
