@@ -11,30 +11,32 @@ Create an account with the code that `stet run` prints, add a bathroom, and invi
 NOTES.md has the rules and the open questions. share/ has the geometry, which both sides use, and starts at line.stet. ways.stet cuts the openings out of those lines, and pieces.stet out of the tiles. src/ is the server, where state.stet and rules.stet say what may be saved, and access.stet who may see it. site/ is the page.
 
 ## What's proved
-Of the geometry, for every plan. These proofs stop at the functions that the page calls, so drawing and wording their answers is only tested.
+Nothing is proved of the page itself. How it draws and words an answer, and that a form sends what was typed, are only tested. REVIEWS.md has a case where a form doesn't.
+
+Of the geometry, for every plan:
 - **The tiles fall where the tiler says.** Their sizes, the joint, the starting point, the pattern and both limits are the grid's.
-- **The sum.** At every height of every row, the tiles, cut pieces, joints and openings add up exactly to the wall's width, and are those of one of the sums that are listed. They have no gap or overlap, and only the wall's ends and its openings make one narrower than it should be. The terms of a sum count just what's along it. Which openings it calls doors is only tested.
+- **The sum.** At every height of every row, the tiles, cut pieces, joints and openings add up exactly to the wall's width, with no gap or overlap. Only the wall's ends and its openings cut a tile or a joint short. "How it adds up" has a sum for each of those heights, which counts just what's there. That it has no extra sums, and which openings it calls doors, are only tested.
 - **No tile is in an opening,** either in a sum or among the pieces to cut.
-- **Every hole is listed,** each outlet's and each screw's, at its place and size, and there are no others.
-- **Every sliver and every tight hole has its flag, and no flag lacks a cause.** That goes for every level line in a row, and every upright line. A side of an opening has a flag for the narrowest sliver that ends there. Any other sliver's flag has its end of the wall and its size, and one covers all the rows that are alike. A hole's has its part, and says whether it's near a side, a top or bottom, or an opening. That no flag is listed twice is only tested, as are the flags' order, the holes' names and the numbers of a sliver's rows.
-- **A suggested shift,** sideways or vertical, leaves no flag on its axis, and every smaller one leaves some. A tie goes left or down. If there's no suggestion, no starting point on that axis would do. A shift moves the tiles by just that much, and changes nothing else in the plan. A sideways one leaves the flags on top and bottom edges, and those for holes near an opening, just as they were.
-- **A next best shift** is only offered when no shift at all would clear that direction's flags. No shift ranks above it, or above staying put if none is offered. That the ranking counts the flags as NOTES.md says is only tested.
-- **A nudge** gives each of its part's holes its margin, from the tiles' edges and from every opening, and puts no part of a fitting in one. That one is found, is the nearest and keeps the part on the wall is only tested.
+- **Every hole is checked,** each outlet's and each screw's, at its true place on the wall and its true size, and there are no others. Which piece it's drilled in, and where on that piece, is only tested.
+- **Every sliver and every tight hole has its flag, and no flag lacks a cause.** A hole is tight if it's too near a tile's edge or an opening, and its flag says which. Holes aren't checked against each other. A side of an opening has a flag for the narrowest sliver that ends there. Any other sliver is flagged at its end of the wall, with its size, and one flag covers all the rows that are alike. That no flag is listed twice is only tested, as are the flags' order, the holes' names and the numbers of a sliver's rows.
+- **A suggested shift is the smallest that clears its direction's flags.** Those are on left and right edges for a sideways shift, and on top and bottom edges for a vertical one. A tie goes left or down. If a direction has flags and none is suggested, no shift would clear them. A shift moves the tiles by just that much, and changes nothing else in the plan. A sideways one leaves all other flags as they were, but a vertical one may bring new flags on left and right edges.
+- **A next best shift** is only offered when no shift at all would clear that direction's flags. It's the best of all shifts by the app's ranking, and if none is offered, staying put is. That this ranking is the one in NOTES.md is only tested.
+- **A nudge,** which is a suggested move of one outlet or fitting, puts all of its holes far enough from the tiles' edges and from every opening, and puts no part of a fitting in an opening. That it keeps the part on the wall, and is found as NOTES.md says, is only tested. It isn't always the shortest move, and there may be a clear place though none is offered.
 - **Rows that are copied meet at the corner.** A wall that's given another's rows gets its tiles, joint, pattern and starting height, and has its level joints at the same heights, as far up as both go. It keeps its start from the left and its limits, or gets 0 and the other's limits if it had no grid.
-- **No plan causes a panic** in working out its rows, sums, flags, shifts or nudges.
+- **No plan causes a panic** in working out its rows, flags, shifts or nudges, or in adding up a sum. For choosing which sums to list, and for the pieces to cut, that's only tested.
 
 Of the server, whichever mutation is called, including one that's added later (src/state.stet):
 - **Each person moves only their own part,** and the openings are the homeowner's. The one exception is that a homeowner who removes an unstarted wall removes its grid too.
 - **A started wall** keeps its grid, its size and its openings, and can't be unmarked or removed.
 - **Nobody joins a bathroom** unless its homeowner invited their address, and nobody changes the address that they joined with. That it's really theirs is only tested.
-- **Nobody edits a wall's history,** writes in it under another's name or another time, or writes in one where they have no part.
+- **Nobody edits a wall's history,** writes in it under another's name or another time, or writes in one where they have no part. But removing an unstarted wall removes its history, with everyone's notes.
 - **Nobody adds a bathroom** once they have 50 of their own. The index that counts them is only tested.
 
-Of the exports that are named in src/saving_proofs.stet and src/privacy_proofs.stet. A new one isn't covered until it's added there.
-- **Nothing is overwritten unseen.** An edit or a removal of a grid, an outlet, a fitting, an opening or a wall only goes through if that's still as its caller saw it. It then saves what they asked for, and changes nothing else on any wall. The same goes for starting a wall, and for taking a suggestion, which saves just the shift that's offered. Those two, and removing a wall, also need its history to have no new entry. Renaming a bathroom checks its name, and removing one, or a plumber or a tiler, checks all that's shown of them. That this is enough to tell two people apart is only tested.
+Of the requests that are named in src/saving_proofs.stet and src/privacy_proofs.stet. A new one isn't covered until it's added there.
+- **Nothing is overwritten unseen.** An edit or a removal of a grid, an outlet, a fitting, an opening or a wall only goes through if that's still as its caller saw it. It then saves what was sent, and changes nothing else on any wall. Starting a wall, removing one and taking a suggestion need the whole wall to be as it was seen, with no new entry in its history. Taking a suggestion saves just the shift that's offered. Renaming a bathroom needs its name to be as it was seen. Removing a bathroom, a plumber or a tiler needs the same of all the details that the page was sent about them. That those tell two people with one name apart is only tested.
 - **"Use these rows on all walls" changes just the walls that the tiler agreed to,** and only if their grids and the one that's copied are still as the tiler saw them. Those are all of that bathroom's unstarted walls whose rows differ. Each gets the rows, and nothing else changes but their histories. That each gets one entry, what it says, the counts of flags and the names of the started walls are only tested.
-- **An outsider sees nothing.** If they ask for a bathroom, its walls, a wall's history or what its rows would change, they get the refusal that an empty server would give. Their lists have only their own bathrooms and invitations.
-- **A bathroom's query doesn't depend on which addresses were invited,** except for its homeowner.
+- **Someone with no part in a bathroom can't look into it.** If they ask for it, its walls, a wall's history or what its rows would change, they get the refusal that an empty server would give. Their first screen lists only their own bathrooms and invitations.
+- **A bathroom's list of people gives the invited addresses only to its homeowner.** That no other reply gives them away is only tested.
 
 The server's proofs take Stet's store and sign-in on trust. They say nothing of how long a reply takes, or of what an id gives away about when it was made.
 
