@@ -22,3 +22,25 @@ Each of these was seen. None breaks a written rule, but each could hurt a user.
 - **In a brick pattern, a flagged part may get no nudge though there's a clear place.** Take a wall of 300 × 1200, with 100 × 100 tiles and a thinnest piece of 0. A 300 × 20 shelf at 0, 140, with two screws set in by 47, gets none, but it's clear at 0, 66.
 - **"Save grid" doesn't save a shift that's being previewed.** On an 1830 wide wall, open the grid's form, press "Preview" and then "Save grid". The form closes with no message, and the 12 mm sliver is back.
 - **The printout follows the screen.** If the drawing is zoomed in, only that part is printed, without its measurements. The grid's settings are only printed from the Grid tab.
+
+## 2027-01-09, of 386a9ce
+A second look at the same code, where the first didn't go. Tried the built server, with its page in Chromium: working on while a request is slow or offline, one outlet edited in two tabs, dragging by mouse and by touch, odd numbers and spellings of an address, and 750 unsaved entries that put parts on edges, off the wall or over each other. Also tried: a session that ends under an open form, a reset link used twice, joining with another's address, a restart under an open page, data saved before there were openings, a journal that's cut short or damaged, two servers on one folder, and removing a wall with 6,000 of the longest notes. With the largest tiles and 200 flags, a keystroke took 0.3 s.
+
+The walls are as in the review above, whose bug is still open.
+
+### Bugs
+**1. A removal that's slow to be answered closes whichever form is open by then, and its change is lost.**
+- Input: a wall has a shelf, and a 600 × 800 mirror at 700, 300. Each request takes 2 s, as on a poor signal. The homeowner opens the shelf, presses "Remove" and "Remove it", and straight away drags the mirror to 795, 300. Its form opens, and shows 795.
+- Right answer: the shelf goes, and the mirror's form stays open with 795. NOTES.md protects a form that has a change, even from its own user's click on another tab or part, and a slow shift of the grid already leaves one open.
+- What it did: when the answer came, the mirror's form closed by itself, and the mirror went back to 700. There was no question and no message.
+- It happens on removing an outlet or an opening too, and to a form for a new part or on another tab. Text that was typed is then quoted in a notice, as in "You had typed: “210”", but the form is gone, with whatever was dragged or chosen.
+- Offline, there's more time to lose work in. The plumber removed one outlet with no connection and dragged another, and that move was dropped when the connection came back.
+
+### For the owner to decide
+Each of these was seen. None breaks a written rule.
+- **On a phone, a pinch that starts on a fitting moves it and doesn't zoom.** Spreading two fingers on a mirror at 600, 300 opened its form with 250, 300. Nothing is saved until "Save", but a mirror is a likely place to zoom in on. A pinch on the tiles does zoom.
+- **A part can be dragged while its "Save" is waiting, and that move is dropped.** An outlet was saved at 495 and dragged on to 590 during a 3 s wait. The form showed 590, and then closed with the outlet at 495 and no message. Typing is blocked during that wait.
+- **Choosing a new fitting's kind replaces a size that's been typed.** Type 450 × 700 and then choose Mirror, and the fields become 600 × 800 with no message.
+- **While a number is out of range, the figures are those of its first digits.** On a wall 1830 wide, typing a tile width of 3300 shows "5 × 330 tiles" and "All clear". Nothing says that the number is out of range until the form is sent.
+- **A fitting can cover an outlet.** A glued mirror right over a cold water outlet is accepted, and the wall is "All clear".
+- **The history doesn't say when the limits are lowered.** The tiler set both to 0, which took a flag away, and the others were told only "Tom changed the grid".
