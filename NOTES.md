@@ -1,8 +1,7 @@
 # Notes
 
 ## Open questions about the spec
-- **Does "Use these rows on all walls" change a wall that's been started?** No. The ticket gives the rows to "the bathroom's other walls", but rule 3 fixes a started wall's grid. So that wall is left out, the others still change, and the tiler is told beforehand that its rows may not meet theirs. A started wall's own rows can be used on the rest.
-- **Does a wall "already have" a starting height that's a whole number of rows away?** No, the number has to be the same. A wall that starts at 356 is changed to 53, even if its level joints then stay where they were.
+None.
 
 ## Rules that must always hold
 Each bathroom has one homeowner, and at most one plumber and one tiler.
@@ -40,7 +39,8 @@ Each bathroom has one homeowner, and at most one plumber and one tiler.
 - "How it adds up" has a line for each different way across the wall. "Floor to top" leaves openings out, as do the measurements up the drawing's side. Those along the drawing take them in.
 - The starting point is the bottom left corner of any one tile, and may be off the wall. In a brick pattern, the rows above and below its row are moved right by half of a tile and a joint, rounded down.
 - A wall's first grid starts from the last grid in that bathroom's list, with the same rows.
-- "Use these rows on all walls" copies a wall's saved tile size, joint, pattern and starting height to the bathroom's other walls, once. Each keeps its start from the left and its two limits. One with no grid gets a start of 0 from the left, and this wall's limits. One that has all four settings already is left alone.
+- "Use these rows on all walls" copies a wall's saved tile size, joint, pattern and starting height to the bathroom's other walls, once. Each keeps its start from the left and its two limits. One with no grid gets a start of 0 from the left, and this wall's limits. One that has all four settings already is left alone. Its starting height has to be the same number, and not just a whole number of rows away.
+- It leaves out a wall that's been started, and tells the tiler beforehand that its rows may not meet the others'. A started wall's own rows can be used on the rest.
 - It first lists each wall that would change, with its flags now and after, or says that none would. More flags don't stop it. If anything that it shows changes meanwhile, or this wall's grid or a listed wall's does, the first press is stopped. Either all of the listed walls change or none does, and each gets one entry in its history, which names the wall that its rows came from.
 - The tiler sets the thinnest piece and the limit for holes with each grid. They start at 50 and 20 mm, and a thinnest piece of 0 turns off the flags for slivers.
 - A sliver is any stretch of tile, along a level or an upright line, that's cut to less than the thinnest piece. Upright joints are ignored for heights. Each side of an opening gets one flag, for the narrowest that ends there. A sliver between an opening and the wall's end is flagged at the opening, and the end only gets its own flag if, at some height, its sliver touches no opening.
