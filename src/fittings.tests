@@ -114,3 +114,24 @@ test "a fitting can be dragged by the homeowner, and by nobody else" with test_t
     expect job.saved().plan.fittings.get(id) == Fitting { ..shelf, x: 660, y: 950 }
   })
 }
+
+test "a mirror that didn't fit is saved where it was typed, once the wall is made higher"
+    with test_tabs {
+  play(() => {
+    job = new_job()
+    tab = job.open_as(job.hana)
+    tab.click("Add a fitting")
+    tab.type("Kind", "mirror")
+    tab.type("Gap to left end", "600")
+    tab.type("Gap to floor", "600")
+    tab.click("Add")
+    expect tab.is_visible("Mirror wouldn't fit on a wall of 1800 × 1200 mm.")
+
+    tab.click("Edit wall")
+    tab.type(css("dialog [aria-label=Height]"), "2400")
+    tab.click("Save")
+    tab.click("Add")
+    expect job.saved().plan.fittings.values()
+      == [Fitting { kind: :mirror, x: 600, y: 600, width: 600, height: 800, screws: :four }]
+  })
+}

@@ -200,6 +200,21 @@ test "the homeowner enters a window, makes it a door and removes it" with test_t
   })
 }
 
+test "a new window is saved where it was typed, though the wall was measured again" with test_tabs {
+  play(() => {
+    job = new_job()
+    tab = job.open_as(job.hana)
+    tab.click("Openings")
+    tab.click("Add an opening")
+    tab.type("Gap to left end", "600")
+    tab.type("Gap to floor", "100")
+    _ = job.hana.send(job.resizing(1_900))
+    expect becomes_true(15s, () => tab.is_visible("1900 × 1200 mm"))
+    tab.click("Add")
+    expect job.saved().plan.openings.values() == [Opening { ..window, x: 600, y: 100 }]
+  })
+}
+
 test "the plumber and the tiler see the openings by name, and have no buttons for them"
     with test_tabs {
   play(() => {

@@ -1,5 +1,5 @@
 import test_tabs { css }
-import server/scenarios { wait }
+import server/scenarios { becomes_true, wait }
 import ../share/plan { Point }
 import ./main { play }
 import ./walls { Job, drag, new_job }
@@ -147,5 +147,19 @@ test "a look at another panel doesn't lose an outlet that's being typed" with te
     tab.click("Grid")
     tab.click("Pipes")
     expect tab.count(css(".panels form")) == 1 and tab.value("Center from left") == "777"
+  })
+}
+
+test "a new outlet is saved where it was typed, though the wall was measured again" with test_tabs {
+  play(() => {
+    job = new_job()
+    tab = job.open_as(job.pat)
+    tab.click("Add an outlet")
+    tab.type("Center from left", "900")
+    tab.type("Center from floor", "500")
+    _ = job.hana.send(job.resizing(1_840))
+    expect becomes_true(15s, () => tab.is_visible("1840 × 1200 mm"))
+    tab.click("Add")
+    expect job.saved().plan.pipes.values() == [Pipe { kind: :cold, x: 900, y: 500, diameter: 25 }]
   })
 }
