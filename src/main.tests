@@ -3,7 +3,7 @@
 import calls { Edit, Seen }
 import json
 import tasks
-import test_tabs { css }
+import test_tabs { BrowserTab, css }
 import server/scenarios { Reply, TestClient, anonymous, becomes_true, kill, wait }
 import ../share/fitting { Fitting }
 import ../share/flags
@@ -322,6 +322,45 @@ test "a shift that's slow to save doesn't close a form that was opened meanwhile
     tab.type("Joint", "4")
     wait(15s)
     expect tab.value("Joint") == "4" and tab.value("Start from left") == "-13"
+  })
+}
+
+// All that's in the open form's fields.
+fn entries(tab: BrowserTab) -> List<Text> {
+  fields = List.filled_by(tab.count(css(".panels .pair > *")), i => {
+    css(".panels .pair > :nth-child({i + 1}) :is(input, select)")
+  })
+
+  fields.filter(field => tab.count(field) == 1).map(field => tab.value(field))
+}
+
+table NewPart | role: Role | panel: Str | opener: Str      | field: Str {
+  grid        | :tiler     | "Grid"     | "Set the grid"   | "Start from left"
+  outlet      | :plumber   | "Pipes"    | "Add an outlet"  | "Center from left"
+  fitting     | :homeowner | "Fittings" | "Add a fitting"  | "Gap to floor"
+  opening     | :homeowner | "Openings" | "Add an opening" | "Width"
+}
+
+test "whatever size a wall is given, no field of a new part's form changes" (
+  part: NewPart,
+  entry: Length?,
+  sizes: [Area; 2],
+) with test_tabs {
+  set_time_limit(5m)
+  play(() => {
+    job = new_job()
+    tab = job.open_as([job.hana, job.pat, job.tom][Int(part.role)])
+    tab.click(part.panel)
+    tab.click(part.opener)
+    if entry is some(number) { tab.type(part.field, "{number}") }
+    before = entries(tab)
+    expect before.size >= 5
+
+    for area in sizes {
+      _ = job.hana.send(job.measuring(area))
+      expect becomes_true(15s, () => tab.is_visible(area.describe()))
+      expect entries(tab) == before
+    }
   })
 }
 

@@ -31,12 +31,13 @@ pub fn Job.open_as(self, person: TestClient) -> BrowserTab {
   person.open_tab("/bathrooms/{@bathroom}/walls/{@wall}")
 }
 
-pub fn Job.resizing(self, width: Length) -> calls.ExportCall<Measurements> {
+pub fn Job.measuring(self, area: Area) -> calls.ExportCall<Measurements> {
   was = Measurements { name: "Basin wall", area: @saved().plan.area }
-  Server.walls.measure(@wall, Edit.of(was, Measurements {
-    ..was,
-    area: Area { ..was.area, width },
-  }))
+  Server.walls.measure(@wall, Edit.of(was, Measurements { ..was, area }))
+}
+
+pub fn Job.resizing(self, width: Length) -> calls.ExportCall<Measurements> {
+  @measuring(Area { ..@saved().plan.area, width })
 }
 
 test "the homeowner adds a wall, measures it again, and removes it" with test_tabs {
