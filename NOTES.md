@@ -24,6 +24,7 @@ Each bathroom has one homeowner, and at most one plumber and one tiler.
 8. Nobody's change silently overwrites one that they haven't seen.
 9. A wall's history is never edited, and each entry has its author's name and its true time.
 10. Every wall that "Use these rows on all walls" changes has its level joints at the same heights from the floor as the wall it was used on, as far up as both go. It changes nothing but grids and their histories, and nothing in another bathroom.
+11. Measuring a wall again changes no field of a new part's open form.
 
 ## Other rules
 - Anyone may create an account, and nobody is in charge of the site. Whoever adds a bathroom is its homeowner.

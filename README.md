@@ -11,7 +11,7 @@ Create an account with the code that `stet run` prints, add a bathroom, and invi
 NOTES.md has the rules and the open questions. share/ has the geometry, which both sides use, and starts at line.stet. ways.stet cuts the openings out of those lines, and pieces.stet out of the tiles. src/ is the server, where state.stet and rules.stet say what may be saved, and access.stet who may see it. site/ is the page.
 
 ## What's proved
-Nothing is proved of the page itself. How it draws and words an answer, and that a form sends what was typed, are only tested. REVIEWS.md has a case where a form doesn't.
+Nothing is proved of the page itself. How it draws and words an answer, and that a form sends what was typed, are only tested.
 
 Of the geometry, for every plan:
 - **The tiles fall where the tiler says.** Their sizes, the joint, the starting point, the pattern and both limits are the grid's.

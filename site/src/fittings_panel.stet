@@ -10,7 +10,8 @@ import ./part_row { EditorButtons, PartRow }
 import ./sketch { Trial, form_id, new_id, sketch }
 
 pub view FittingsPanel(wall: ShownWall, may_edit: Bool, sketch: sketch) {
-  if sketch.editing is some(:fitting(id)) and fitting_to_edit(wall, id) is some(fitting) {
+  if sketch.editing is some(:fitting(id))
+      and fitting_to_edit(wall, id, sketch.first_area) is some(fitting) {
     <FittingForm key={id} wall_id={wall.id} id={id} fitting={fitting} sketch={sketch}/>
   } else {
     if wall.plan.fittings.is_empty() {
@@ -29,9 +30,9 @@ pub view FittingsPanel(wall: ShownWall, may_edit: Bool, sketch: sketch) {
   }
 }
 
-fn fitting_to_edit(wall: ShownWall, id: Str) -> Fitting? {
+fn fitting_to_edit(wall: ShownWall, id: Str, area: Area) -> Fitting? {
   if id != new_id { return wall.plan.fittings.get(id) }
-  Area { width, height } = wall.plan.area
+  Area { width, height } = area
   kind = FittingKind.shelf
   x = max(width - kind.width, 0) / 2
   Fitting { kind, x, y: height / 2, width: kind.width, height: kind.height, screws: kind.screws }

@@ -14,7 +14,7 @@ pub view OpeningsPanel(wall: ShownWall, may_edit: Bool, sketch: sketch) {
 
   if @is_open
       and sketch.editing is some(:opening(id))
-      and opening_to_edit(wall, id) is some(opening) {
+      and opening_to_edit(wall, id, sketch.first_area) is some(opening) {
     <OpeningForm key={id} wall={wall} id={id} opening={opening} sketch={sketch}/>
   } else {
     if wall.plan.openings.is_empty() {
@@ -36,9 +36,8 @@ pub view OpeningsPanel(wall: ShownWall, may_edit: Bool, sketch: sketch) {
   }
 }
 
-fn opening_to_edit(wall: ShownWall, id: Str) -> Opening? {
+fn opening_to_edit(wall: ShownWall, id: Str, area: Area) -> Opening? {
   if id != new_id { return wall.plan.openings.get(id) }
-  area = wall.plan.area
   Area { width, height } = usual_size(:window, area)
   (x, y) = ((area.width - width) / 2, (area.height - height) / 2)
   Opening { kind: :window, x, y, width, height }

@@ -10,7 +10,7 @@ import ./part_row { EditorButtons, PartRow }
 import ./sketch { Trial, form_id, new_id, sketch }
 
 pub view PipesPanel(wall: ShownWall, may_edit: Bool, sketch: sketch) {
-  if sketch.editing is some(:pipe(id)) and pipe_to_edit(wall, id) is some(pipe) {
+  if sketch.editing is some(:pipe(id)) and pipe_to_edit(wall, id, sketch.first_area) is some(pipe) {
     <PipeForm key={id} wall_id={wall.id} id={id} pipe={pipe} sketch={sketch}/>
   } else {
     if wall.plan.pipes.is_empty() {
@@ -29,9 +29,9 @@ pub view PipesPanel(wall: ShownWall, may_edit: Bool, sketch: sketch) {
   }
 }
 
-fn pipe_to_edit(wall: ShownWall, id: Str) -> Pipe? {
+fn pipe_to_edit(wall: ShownWall, id: Str, area: Area) -> Pipe? {
   if id != new_id { return wall.plan.pipes.get(id) }
-  Area { width, height } = wall.plan.area
+  Area { width, height } = area
   Pipe { kind: :cold, x: width / 2, y: height / 2, diameter: PipeKind.cold.usual_diameter }
 }
 

@@ -7,7 +7,7 @@ import ../../share/flags { Axis }
 import ../../share/grid { Grid }
 import ../../share/opening { Opening }
 import ../../share/pipe { Pipe }
-import ../../share/plan { Part, Plan, Point }
+import ../../share/plan { Area, Part, Plan, Point }
 import ../../share/roles { Role }
 import ../../share/shifts
 import ../../src/walls { ShownWall }
@@ -38,9 +38,14 @@ pub helper sketch(wall: ShownWall, role: Role) {
   var shift_axis: Axis? = none
   var wanted_place: Point? = none
   var is_picked_up = false
+  var area_when_opened: Area = wall.plan.area
 
   pub live panel = @open_panel
   pub live editing = @open_part
+
+  // A new part starts in the middle of this. A form follows the value that it starts with, so the
+  // wall's own area would change its fields whenever the wall was measured again.
+  pub live first_area = @area_when_opened
 
   // The open form puts this in its fields, and then calls `move_to(none)`.
   pub live destination = @wanted_place
@@ -101,6 +106,7 @@ pub helper sketch(wall: ShownWall, role: Role) {
   pub fn open(part: Part) {
     if make_way() {
       (@open_panel, @open_part, @is_picked_up) = (panel_of(part), part, false)
+      @area_when_opened = wall.plan.area
     }
   }
 
