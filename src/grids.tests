@@ -1,6 +1,8 @@
 import test_tabs { css }
 import server/scenarios { becomes_true, kill, start, wait }
 import ../share/fitting { Fitting }
+import ../share/grid { Margin }
+import ../share/hole { Position }
 import ../share/pipe { Pipe }
 import ./crew { hired, seen_place }
 import ./fittings { add_fitting, shelf }
@@ -298,6 +300,72 @@ test "a preview that ended with the tiler's shift doesn't come back to hide a ne
     _ = add_pipe(job, Pipe { ..cold_feed, kind: :hot, x: 615 })
     expect becomes_true(15s, () => hana.count(css(".drawing .pipe")) == 2)
     expect hana.texts(css(".flags p")) == ["Hot water is 12 mm from a tile's side"]
+  })
+}
+
+// ## Holes that are near each other
+
+// Its one screw is 25 mm to the right of `x`, and 450 up.
+fn hook_at(x: Position) -> Fitting {
+  Fitting { kind: :hook, x, y: 425, width: 50, height: 50, screws: :one }
+}
+
+test "a screw through an outlet is saved, both are flagged, and either can be nudged clear"
+    with test_tabs {
+  play(() => {
+    job = tiled_job()
+    _ = (add_pipe(job, Pipe { ..cold_feed, diameter: 25 }), add_fitting(job, hook_at(425)))
+    expect job.open_as(job.tom).count(css(".advice")) == 0
+
+    (person, part) = each((job.pat, "it"), (job.hana, "the fitting"))
+    tab = job.open_as(person)
+    expect tab.texts(css(".flags p"))
+      == ["Cold water overlaps Hook, screw", "Hook, screw overlaps Cold water"]
+    expect tab.is_visible("2 flags")
+      and tab.count(css(".pin[transform='translate(450 -450)']")) == 2
+    expect tab.texts(css(".nudge")) == ["Moving {part} 36 mm left would clear it. Try it"]
+    tab.click("Try it 36 mm left")
+    tab.click("Save")
+    expect job.open_as(job.tom).is_visible("All clear")
+  })
+}
+
+test "two parts' holes are flagged if they're nearer than the limit, and not if they're just that"
+    with test_tabs {
+  play(() => {
+    (hole_margin, x, fault): (Margin, Position, Str?) =
+      each((20, 460, "is 19 mm from"), (20, 461, none), (0, 440, "overlaps"), (0, 441, none))
+
+    job = tiled_job(Grid { ..square, hole_margin })
+    _ = (add_pipe(job, Pipe { ..cold_feed, diameter: 25 }), add_fitting(job, hook_at(x)))
+    tab = job.open_as(job.tom)
+    if fault is some(words) {
+      expect tab.texts(css(".flags p"))
+        == ["Cold water {words} Hook, screw", "Hook, screw {words} Cold water"]
+    } else {
+      expect tab.is_visible("All clear")
+    }
+  })
+}
+
+test "two screws of one fitting don't flag each other" with test_tabs {
+  play(() => {
+    job = tiled_job()
+    _ = add_fitting(job, Fitting { ..shelf, x: 400, y: 425, width: 100, height: 50, inset: 45 })
+    expect job.open_as(job.hana).is_visible("All clear")
+  })
+}
+
+test "an outlet isn't nudged into the one beside it" with test_tabs {
+  play(() => {
+    job = tiled_job()
+    for x in [251, 301] { _ = add_pipe(job, Pipe { ..cold_feed, kind: :heating, x }) }
+    tab = job.open_as(job.pat)
+    expect tab.texts(css(".flags p")) == ["Heating pipe breaks through a tile's side"]
+    tab.click("Try it 32 mm right")
+    tab.click("Save")
+    expect job.saved().plan.pipes.values().map(pipe => Int(pipe.x)) == [251, 333]
+    expect tab.is_visible("All clear")
   })
 }
 
