@@ -615,6 +615,23 @@ pub proof fn every_crowded_hole_is_flagged(plan: Plan, part: Part, hole: Hole, i
   }
 }
 
+pub proof fn every_clashing_hole_is_flagged(
+  plan: Plan,
+  part: Part,
+  hole: Hole,
+  other_part: Part,
+  other: Hole,
+) {
+  require plan.has_hole(part, hole) and plan.holes() returns _
+  require plan.has_hole(other_part, other) and other_part != part
+  require plan.grid is some(grid)
+    and not hole.square().is_apart_from(other.square(), grid.hole_margin)
+
+  claim any flag in of_plan(plan) {
+    flag.axis() is none and flag.hole() is some(named) and named.part == part and named.hole == hole
+  }
+}
+
 // ## No sliver's flag lacks a cause
 // `is_due` calls the same two functions as the code, so these say what those find.
 

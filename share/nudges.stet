@@ -36,6 +36,17 @@ pub fn clear_place(plan: Plan, part: Part) -> Point? {
     every _, opening in plan.openings { placed(fitting, to).is_apart_from(opening.rect(), 0) }
   }
 
+  // None of its holes is left too near another part's.
+  claim if result is some(to) and plan.grid is some(grid) and plan.place_of(part) is some(from) {
+    every own in plan.holes() {
+      every other in plan.holes() {
+        own.part != part
+          or other.part == part
+          or moved(own.hole, from, to).square().is_apart_from(other.hole.square(), grid.hole_margin)
+      }
+    }
+  }
+
   laid = try plan.tiling()
   origin = try plan.place_of(part)
   holes = plan.holes().filter(named => named.part == part).map(named => named.hole)
