@@ -17,7 +17,7 @@ Each bathroom has one homeowner, and at most one plumber and one tiler.
 1. Across every wall, at every height of every row, the tiles, cut pieces, joints and openings add up exactly to its width in millimeters.
 2. Each person moves only their own part.
 3. Nobody can shift the grid once that wall is marked as started. Nor can they resize that wall, change its openings, remove it or unmark it.
-4. Every sliver is flagged, at a wall's edge or beside an opening, and so is every hole that's too close to a tile's edge or to an opening.
+4. Every sliver is flagged, at a wall's edge or beside an opening, and so is every hole that's too close to a tile's edge, an opening or another part's hole.
 5. A suggested sideways shift clears the flags on left and right edges, and no smaller one does. A next best shift is never offered when some shift would clear that direction's flags.
 6. Nobody joins a bathroom unless its homeowner invited them, and nobody has two parts in one bathroom.
 7. Every outlet, fitting and opening is wholly on its wall. No tile, outlet, fitting or other opening is ever inside an opening.
@@ -46,6 +46,7 @@ Each bathroom has one homeowner, and at most one plumber and one tiler.
 - The tiler sets the thinnest piece and the limit for holes with each grid. They start at 50 and 20 mm, and a thinnest piece of 0 turns off the flags for slivers.
 - A sliver is any stretch of tile, along a level or an upright line, that's cut to less than the thinnest piece. Upright joints are ignored for heights. Each side of an opening gets one flag, for the narrowest that ends there. A sliver between an opening and the wall's end is flagged at the opening, and the end only gets its own flag if, at some height, its sliver touches no opening.
 - A hole's distance from an opening is from the square around it, and is the larger of the gaps across and up. No shift changes that flag, so it counts for neither direction. A hole that's near two openings gets one flag, for the nearer, and its nudge clears both.
+- A hole's distance from another part's hole is measured in the same way, between the squares around the two, and has the same limit. Each gets one flag for that, which names the nearest other hole, or the first listed of equals. That flag counts for neither direction, and doesn't stop a save. Two screws of one fitting don't flag each other.
 - A piece or a gap that's exactly at its limit isn't flagged. A whole tile is never a sliver, and nor is part of a joint in a corner.
 - A cut edge counts as a tile's edge. A hole on a joint is flagged. Its sides are measured in the row that its center is in, or the one below if that's in a joint, and an odd diameter's radius is rounded up.
 - Flags on top and bottom edges get a suggestion of their own, up or down. Of two shifts that are as small, the one to the left or down is suggested. In a brick pattern, or beside openings, a vertical shift may change the flags on left and right edges.

@@ -27,9 +27,15 @@ pub type Flag =
   | tight(axis: Axis, hole: NamedHole, gap: Int)
   // `gap` is from the square around the hole to the nearest opening. No shift changes it.
   | crowded(hole: NamedHole, opening: Opening, gap: Int)
+  // `gap` is between the squares around it and the nearest hole of another part. No shift changes
+  // it.
+  | clashing(hole: NamedHole, other: NamedHole, gap: Int)
 
 pub fn Flag.hole(self) -> NamedHole? {
-  if self is :tight(_, named, _) | :crowded(named, _, _) { named } else { none }
+  match self {
+    :tight(_, named, _) | :crowded(named, _, _) | :clashing(named, _, _) => named
+    :thin(_, _, _, _) | :beside(_, _, _, _) => none
+  }
 }
 
 pub fn Flag.sliver(self) -> Size? {
@@ -216,7 +222,7 @@ fn tight_holes(laid: Tiling, holes: [NamedHole], axis: Axis) -> List<Flag> {
 fn crowded_holes(laid: Tiling, holes: [NamedHole]) -> List<Flag> {
   claim result.is_empty() == every named in holes { is_clear_of_openings(laid, named.hole) }
   claim every flag: Flag {
-    result.has(flag) == (flag.axis() is none and is_due(laid, holes, flag))
+    result.has(flag) == (flag is :crowded(_, _, _) and is_due(laid, holes, flag))
   }
 
   holes.filter_map(named => crowding(laid, named))
@@ -229,6 +235,36 @@ fn crowding(laid: Tiling, named: NamedHole) -> Flag? {
   if left < laid.hole_margin { Flag.crowded(named, nearest, left) } else { none }
 }
 
+fn clashing_holes(laid: Tiling, holes: [NamedHole]) -> List<Flag> {
+  claim result.is_empty() == every named in holes { is_clear_of_others(laid, holes, named) }
+  claim every flag: Flag {
+    result.has(flag) == (flag is :clashing(_, _, _) and is_due(laid, holes, flag))
+  }
+
+  holes.filter_map(named => clash(laid, holes, named))
+}
+
+fn clash(laid: Tiling, holes: [NamedHole], named: NamedHole) -> Flag? {
+  claim never panics
+  claim (result is none) == is_clear_of_others(laid, holes, named)
+  claim every flag: Flag {
+    (result == flag)
+      == (flag is :clashing(its, other, left)
+        and its == named
+        and is_nearest(holes, named, other, left)
+        and left < laid.hole_margin)
+  }
+
+  square = named.hole.square()
+  var nearest: Int? = none, least: Int = laid.hole_margin
+  for i, other in holes {
+    left = square.gap_to(other.hole.square())
+    if left < least and other.part != named.part { (nearest, least) = (i, left) }
+  }
+
+  Flag.clashing(named, holes[try nearest], least)
+}
+
 // A wall that has no grid yet has no flags.
 pub fn of_plan(plan: Plan) -> List<Flag> {
   claim never panics
@@ -236,7 +272,9 @@ pub fn of_plan(plan: Plan) -> List<Flag> {
     result.is_empty()
       == (is_clear(tiles, plan.holes(), :sideways)
         and is_clear(tiles, plan.holes(), :vertical)
-        and every named in plan.holes() { is_clear_of_openings(tiles, named.hole) })
+        and every named in plan.holes() {
+          is_clear_of_openings(tiles, named.hole) and is_clear_of_others(tiles, plan.holes(), named)
+        })
   }
 
   claim if plan.tiling() is some(tiles) {
@@ -263,7 +301,10 @@ pub fn of_plan(plan: Plan) -> List<Flag> {
   crowded = crowded_holes(laid, holes)
   prove every flag in crowded { flag.axis() is none }
   prove count_on(crowded, :sideways) == 0 and count_on(crowded, :vertical) == 0
-  sideways + vertical + crowded
+  clashing = clashing_holes(laid, holes)
+  prove every flag in clashing { flag.axis() is none }
+  prove count_on(clashing, :sideways) == 0 and count_on(clashing, :vertical) == 0
+  sideways + vertical + crowded + clashing
 }
 
 // Whether the wall has the problem that this flag tells of, at that place and of that size.
@@ -287,6 +328,8 @@ pub spec fn is_due(laid: Tiling, holes: [NamedHole], flag: Flag) -> Bool {
       and not is_clear_of_openings(laid, named.hole)
       and laid.openings.min_by(it => named.hole.square().gap_to(it.rect())) == opening
       and left == named.hole.square().gap_to(opening.rect())
+    :clashing(named, other, left) =>
+      holes.has(named) and is_nearest(holes, named, other, left) and left < laid.hole_margin
   }
 }
 
@@ -294,6 +337,26 @@ pub spec fn is_clear_of_openings(laid: Tiling, hole: Hole) -> Bool {
   every opening in laid.openings {
     hole.square().is_apart_from(opening.rect(), laid.hole_margin)
   }
+}
+
+spec fn is_clear_of_others(laid: Tiling, holes: [NamedHole], named: NamedHole) -> Bool {
+  every other in holes {
+    other.part == named.part
+      or named.hole.square().is_apart_from(other.hole.square(), laid.hole_margin)
+  }
+}
+
+// Whether `other` is another part's hole that's this far away, and the first listed of the nearest.
+spec fn is_nearest(holes: [NamedHole], named: NamedHole, other: NamedHole, left: Int) -> Bool {
+  square = named.hole.square()
+  other.part != named.part
+    and square.gap_to(other.hole.square()) == left
+    and any i in 0..holes.size {
+      holes[i] == other and every j in 0..holes.size {
+        holes[j].part == named.part
+          or square.is_apart_from(holes[j].hole.square(), if j < i { left + 1 } else { left })
+      }
+    }
 }
 
 spec fn beside_at(laid: Tiling, axis: Axis, level: Int, opening: Opening, end: End) -> Int? {
@@ -307,7 +370,7 @@ pub spec fn count_on(found: [Flag], axis: Axis) -> Int { found.count(flag => fla
 pub fn Flag.axis(self) -> Axis? {
   match self {
     :thin(axis, _, _, _) | :beside(axis, _, _, _) | :tight(axis, _, _) => axis
-    :crowded(_, _, _) => none
+    :crowded(_, _, _) | :clashing(_, _, _) => none
   }
 }
 
@@ -628,7 +691,7 @@ pub proof fn every_clashing_hole_is_flagged(
     and not hole.square().is_apart_from(other.square(), grid.hole_margin)
 
   claim any flag in of_plan(plan) {
-    flag.axis() is none and flag.hole() is some(named) and named.part == part and named.hole == hole
+    flag is :clashing(named, _, _) and named.part == part and named.hole == hole
   }
 }
 

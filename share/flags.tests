@@ -58,7 +58,7 @@ test "a cut edge is an edge too, and a hole that's off the wall is flagged" {
   expect gaps(1_000, 450) == [(:sideways, -10)]
 }
 
-test "two outlets in one place, and each screw of a fitting, are flagged once each" {
+test "two outlets in one place, and each screw of a fitting, are flagged once for each fault" {
   var plan = Plan { area: Area { width: 1_000, height: 1_000 }, grid: square }
   for id in ["a", "b"] {
     plan.pipes[id] = Pipe { kind: :cold, x: 320, y: 450, diameter: 20 }
@@ -75,6 +75,7 @@ test "two outlets in one place, and each screw of a fitting, are flagged once ea
 
   found = of_plan(plan).map(flag => match flag {
     :tight(axis, named, left) => "{named.name}: {axis.name} {left}"
+    :clashing(named, other, left) => "{named.name}: {left} from {other.name}"
     else => "something else"
   })
 
@@ -85,6 +86,8 @@ test "two outlets in one place, and each screw of a fitting, are flagged once ea
     "Mirror, top right screw: sideways 11",
     "Mirror, bottom left screw: sideways 7",
     "Mirror, bottom right screw: sideways 11",
+    "Cold water: -20 from Cold water",
+    "Cold water: -20 from Cold water",
   ]
 }
 
@@ -227,4 +230,44 @@ test "a screw's hole is flagged too, and only for the nearest opening" {
   var plan = with_openings(1_800, 1_200, [Opening { ..window, x: 700 }, vent])
   plan.fittings["a"] = Fitting { kind: :hook, x: 990, y: 470, width: 20, height: 20, screws: :one }
   expect crowdings(plan) == ["Hook, screw: 7 from Vent"]
+}
+
+// ## Near other holes
+
+// The outlets are labeled by their places in the list, from 0.
+pub fn with_outlets(centers: [(Int, Int)], grid: Grid = square) -> Plan {
+  var plan = with_openings(1_800, 1_200, [], grid)
+  for i, (x, y) in centers {
+    plan.pipes["{i}"] = Pipe { kind: :cold, label: "{i}", x, y, diameter: 20 }
+  }
+
+  plan
+}
+
+fn clashes(plan: Plan) -> List<Text> {
+  of_plan(plan).map(flag => match flag {
+    :clashing(named, other, left) => "{named.name}: {left} from {other.name}"
+    else => "something else"
+  })
+}
+
+test "two holes are measured between their squares, by the larger of the two gaps" {
+  expect clashes(with_outlets([(450, 450), (each(450, 470, 489), 490)])).is_empty()
+  expect clashes(with_outlets([(450, 450), (each(450, 470, 489), 489)]))
+    == ["0: 19 from 1", "1: 19 from 0"]
+}
+
+test "a hole's one flag names the nearest other hole, or the first listed of equals" {
+  expect clashes(with_outlets([(420, 450), (450, 450), (479, 450)]))
+    == ["0: 10 from 1", "1: 9 from 2", "2: 9 from 1"]
+  expect clashes(with_outlets([(480, 450), (450, 450), (420, 450)]))
+    == ["0: 10 from 1", "1: 10 from 0", "2: 10 from 1"]
+}
+
+test "a hole that's near both an opening and another hole has a flag for each" {
+  var plan = by_window(1_050, 475)
+  plan.pipes["b"] = Pipe { kind: :hot, x: 1_050, y: 440, diameter: 30 }
+  expect clashes(plan)
+    == ["something else", "Cold water: 5 from Hot water", "Hot water: 5 from Cold water"]
+  expect crowdings(plan)[0] == "Cold water: 10 from Window"
 }

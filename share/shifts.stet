@@ -360,7 +360,7 @@ pub proof fn moves_the_rows(grid: Grid, by: Shift, y: Int) {
 }
 
 // A sideways shift neither brings nor clears a flag on a top or a bottom edge, or for a hole near
-// an opening.
+// an opening or another hole.
 pub proof fn brings_no_other_flag(plan: Plan, by: Shift, flag: Flag) {
   require flag.axis() is not some(:sideways)
   claim flags.of_plan(applied(plan, :sideways, by)).has(flag) == flags.of_plan(plan).has(flag)

@@ -68,6 +68,13 @@ test "a hole that's near an opening doesn't stop a suggestion" {
   expect suggested(plan, :sideways) == -38
 }
 
+test "holes that are near each other don't stop a suggestion" {
+  var plan = flags.with_outlets([(450, 450), (460, 450)])
+  expect offer(plan, each(Axis.sideways, Axis.vertical)) == Offer { by: 0, is_next_best: false }
+  plan.area.width = 1_830
+  expect offer(plan, :sideways) == Offer { by: -38, is_next_best: false }
+}
+
 // ## The next best
 
 test "if no shift clears everything, the next best leaves the widest sliver" {
@@ -114,7 +121,7 @@ test "the shift that's offered is the first of all, when they're sorted" (
       match flag {
         :thin(its, _, _, size) | :beside(its, _, _, size) => if its == axis { sizes.push(size) }
         :tight(its, _, _) => if its == axis { holes += 1 }
-        :crowded(_, _, _) => {}
+        :crowded(_, _, _) | :clashing(_, _, _) => {}
       }
     }
 

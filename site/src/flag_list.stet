@@ -73,6 +73,8 @@ fn describe(flag: Flag, course_count: Int) -> Text {
     :tight(axis, named, gap) => "{named.name} is {gap} mm from {edge(axis)}"
     :crowded(named, opening, gap) if gap < 0 => "{named.name} overlaps {opening.title()}"
     :crowded(named, opening, gap) => "{named.name} is {gap} mm from {opening.title()}"
+    :clashing(named, other, gap) if gap < 0 => "{named.name} overlaps {other.name}"
+    :clashing(named, other, gap) => "{named.name} is {gap} mm from {other.name}"
   }
 }
 

@@ -92,7 +92,10 @@ fn spot_of(laid: Tiling, flag: Flag) -> Point {
       edge = if end is :near { ways.from_of(opening, axis) } else { ways.to_of(opening, axis) }
       point_on(axis, level, edge)
     }
-    :tight(_, named, _) | :crowded(named, _, _) => Point { x: named.hole.x, y: named.hole.y }
+    :tight(_, named, _) | :crowded(named, _, _) | :clashing(named, _, _) => Point {
+      x: named.hole.x,
+      y: named.hole.y,
+    }
   }
 }
 
