@@ -17,7 +17,7 @@ Each bathroom has one homeowner, and at most one plumber and one tiler.
 1. Across every wall, at every height of every row, the tiles, cut pieces, joints and openings add up exactly to its width in millimeters.
 2. Each person moves only their own part.
 3. Nobody can shift the grid once that wall is marked as started. Nor can they resize that wall, change its openings, remove it or unmark it.
-4. Every sliver is flagged, at a wall's edge or beside an opening, and so is every hole that's too close to a tile's edge, an opening or another part's hole.
+4. Every sliver is flagged, at a wall's edge or beside an opening, and so is every hole that's too close to a tile's edge, an opening or another part's hole. No nudge leaves its part's holes too near another part's.
 5. A suggested sideways shift clears the flags on left and right edges, and no smaller one does. A next best shift is never offered when some shift would clear that direction's flags.
 6. Nobody joins a bathroom unless its homeowner invited them, and nobody has two parts in one bathroom.
 7. Every outlet, fitting and opening is wholly on its wall. No tile, outlet, fitting or other opening is ever inside an opening.
@@ -53,7 +53,7 @@ Each bathroom has one homeowner, and at most one plumber and one tiler.
 - If no shift clears a direction's flags, the next best is offered. Of those flags, it leaves the fewest for slivers, and then the fewest for holes. Among equals its narrowest sliver is the widest, and then it's the smallest. None is offered if staying put is best. "Try moving a hole" is only said of a wall that has an outlet or a screw.
 - The tiler starts a wall, and nobody can undo that. Its outlets and fittings can still move.
 - A wall can be started while it has flags, after a warning, but not while the drawing or a form shows something that isn't saved.
-- A nudge for a flagged outlet or fitting is to the nearest clear height, and then the nearest clear place along that. In a brick pattern, none is offered if only another row has room. If that place is in an opening or too near one, the nudge is the shortest move that clears everything, adding up its two directions, of up to a tile, a joint and the limit for holes each way.
+- A nudge for a flagged outlet or fitting is to the nearest clear height, and then the nearest clear place along that. In a brick pattern, none is offered if only another row has room. If that place is in an opening, or leaves a hole too near one or another part's hole, the nudge is the shortest move that clears everything, adding up its two directions, of up to a tile, a joint and the limit for holes each way. It may leave a fitting over an outlet, so long as its screws are clear.
 - A screw hole is 6 mm across. Screws are set in equally from a fitting's edges, but are halfway up one that's too shallow for that.
 - A preview of a shift ends when anyone changes the wall's plan.
 - The drawing names each opening and outlet. An outlet that has a label gets its kind too, as in "Basin (hot water)".

@@ -1,7 +1,8 @@
 // A small move of one outlet or fitting that clears its flags. It's the only cure once a wall has
 // been started.
 import ./fitting { Fitting }
-import ./flags { Axis }
+import ./flags { Axis, End }
+import ./grid { Margin }
 import ./hole { Hole }
 import ./plan { Part, Plan, Point }
 import ./rect { Rect }
@@ -50,12 +51,53 @@ pub fn clear_place(plan: Plan, part: Part) -> Point? {
   laid = try plan.tiling()
   origin = try plan.place_of(part)
   holes = plan.holes().filter(named => named.part == part).map(named => named.hole)
-  search = Search { plan, laid, part, origin, holes }
+  search = Search { plan, laid, part, origin, holes, blocks: blocks(plan, laid, part, holes) }
   usual = try search.nearest(try search.nearest(origin, :vertical), :sideways)
-  if search.avoids_openings(usual) { usual } else { search.around_openings() }
+  if search.is_unblocked(usual) { usual } else { search.around_blocks() }
 }
 
-type Search { plan: Plan, laid: Tiling, part: Part, origin: Point, holes: List<Hole> }
+// The moves, to the right and up, that would bring a part too near one thing. They're those that
+// are strictly between these limits.
+data Block { left: Int, right: Int, bottom: Int, top: Int }
+
+fn Block.new(outline: Rect, obstacle: Rect, margin: Margin) -> Block {
+  Block {
+    left: obstacle.left - margin - outline.right,
+    right: obstacle.right + margin - outline.left,
+    bottom: obstacle.bottom - margin - outline.top,
+    top: obstacle.top + margin - outline.bottom,
+  }
+}
+
+fn Block.is_level_with(self, up: Int) -> Bool { @bottom < up < @top }
+
+fn Block.stops(self, across: Int, up: Int) -> Bool {
+  @left < across < @right and @is_level_with(up)
+}
+
+// A part's holes keep their margin from the openings and from other parts' holes. The rest of a
+// fitting only has to stay out of the openings.
+fn blocks(plan: Plan, laid: Tiling, part: Part, holes: [Hole]) -> List<Block> {
+  spaces = laid.openings.map(opening => opening.rect())
+  others = plan.holes().filter(named => named.part != part).map(named => named.hole.square())
+  obstacles = spaces + others
+  var found =
+    holes.flat_map(hole => obstacles.map(it => Block(hole.square(), it, laid.hole_margin)))
+  if part is :fitting(id) and plan.fittings.get(id) is some(fitting) {
+    found.append(spaces.map(space => Block(fitting.rect(), space, 0)))
+  }
+
+  found
+}
+
+type Search {
+  plan: Plan,
+  laid: Tiling,
+  part: Part,
+  origin: Point,
+  holes: List<Hole>,
+  blocks: List<Block>,
+}
   claim @plan.place_of(@part) == @origin
   claim every hole in @holes { @plan.has_hole(@part, hole) }
 
@@ -65,13 +107,12 @@ fn Search.reach(self, axis: Axis) -> Int {
   @laid.hole_margin + if axis is :sideways { @laid.even.pitch() } else { @laid.up.pitch() }
 }
 
-fn Search.nearest(self, from: Point, axis: Axis, minds_openings: Bool = false) -> Point? {
+// This only minds the tiles' edges.
+fn Search.nearest(self, from: Point, axis: Axis) -> Point? {
   require -20_000 <= from.x <= 20_000 and -20_000 <= from.y <= 20_000
   claim never panics
   claim if result is some(to) {
-    @is_clear_at(to, axis)
-      and (axis is :vertical or to.y == from.y)
-      and (not minds_openings or @avoids_openings(to))
+    @is_clear_at(to, axis) and (axis is :vertical or to.y == from.y)
   }
 
   for distance in 0..=@reach(axis) {
@@ -82,33 +123,38 @@ fn Search.nearest(self, from: Point, axis: Axis, minds_openings: Bool = false) -
         Point { ..from, y: from.y + by }
       }
 
-      if @is_clear_at(place, axis) and (not minds_openings or @avoids_openings(place)) {
-        return place
-      }
+      if @is_clear_at(place, axis) { return place }
     }
   }
 
   none
 }
 
-// The way out from beside an opening may be along either axis, so this takes the shortest of all.
-fn Search.around_openings(self) -> Point? {
+// The way out from beside an opening or a hole may be along either axis, so this takes the shortest
+// of all.
+fn Search.around_blocks(self) -> Point? {
   claim never panics
   claim if result is some(to) { @is_good(to) }
 
-  var best: Point? = none, tried = Set<List<Bool>>()
+  levels = @blocks.flat_map(block => [block.bottom + 1, block.top]).sorted()
+  var best: Point? = none, tried = Set<(List<Bool>, Int)>()
   for distance in 0..=@reach(:vertical) {
     invariant if best is some(to) { @is_good(to) }
 
-    for by in [-distance, distance] {
+    for up in [-distance, distance] {
       invariant if best is some(to) { @is_good(to) }
 
-      start = Point { ..@origin, y: @origin.y + by }
-      if not @is_clear_at(start, :vertical) or not tried.add(@outlook(start)) { continue }
-      place = @nearest(start, :sideways, minds_openings: true) else continue
-      proof keeps_its_height(self, start, place)
-      if best is some(other) and @distance_to(other) <= @distance_to(place) { continue }
-      best = place
+      start = Point { ..@origin, y: @origin.y + up }
+      if not @is_clear_at(start, :vertical) or not tried.add(@outlook(start, levels)) { continue }
+      in_the_way = @blocks.filter(block => block.is_level_with(up))
+      for end in End.all {
+        invariant if best is some(to) { @is_good(to) }
+
+        place = @slide(start, end, in_the_way) else continue
+        proof keeps_its_height(self, start, place)
+        if best is some(other) and @distance_to(other) <= @distance_to(place) { continue }
+        best = place
+      }
     }
 
     if best is some(found) and @distance_to(found) <= distance { break }
@@ -117,8 +163,38 @@ fn Search.around_openings(self) -> Point? {
   best
 }
 
+// Returns the first clear place from `start` toward that end of the wall. A crowded wall has
+// hundreds of heights to try, so this leaps over the places that can't be clear.
+fn Search.slide(self, start: Point, end: End, in_the_way: [Block]) -> Point? {
+  require start.x == @origin.x and @keeps_on_wall(start)
+  claim never panics
+  claim if result is some(to) {
+    to.y == start.y
+      and @is_clear_at(to, :sideways)
+      and every block in in_the_way { not (block.left < to.x - start.x < block.right) }
+  }
+
+  var distance = 0
+  while distance <= @reach(:sideways) {
+    across = if end is :near { -distance } else { distance }
+    place = Point { ..start, x: start.x + across }
+    if not @keeps_on_wall(place) { return none }
+
+    // A gap grows by no more than its hole moves.
+    gaps = @holes.map(hole => flags.gap(@laid, moved(hole, @origin, place), :sideways))
+    if gaps.min() is some(gap) and gap < @laid.hole_margin {
+      distance += @laid.hole_margin - gap
+    } else {
+      block = in_the_way.first_where(it => it.left < across < it.right) else return place
+      distance = if end is :near { -block.left } else { block.right }
+    }
+  }
+
+  none
+}
+
 spec fn Search.is_good(self, place: Point) -> Bool {
-  @is_clear_at(place, :vertical) and @is_clear_at(place, :sideways) and @avoids_openings(place)
+  @is_clear_at(place, :vertical) and @is_clear_at(place, :sideways) and @is_unblocked(place)
 }
 
 proof fn keeps_its_height(search: Search, from: Point, to: Point) {
@@ -133,48 +209,22 @@ fn Search.distance_to(self, place: Point) -> Int {
 }
 
 // Two heights have the same clear places along them if they put each hole in the same course, and
-// have the same openings in the way. So only the nearer is searched.
-fn Search.outlook(self, place: Point) -> List<Bool> {
+// no block begins or ends between them, as they do at `levels`. So only the nearer is searched.
+fn Search.outlook(self, place: Point, levels: [Int]) -> (List<Bool>, Int) {
   require @keeps_on_wall(place)
   claim never panics
 
   courses = @holes.map(hole => @laid.course_at(moved(hole, @origin, place).y) == @laid.even)
-  courses + @outlines(place).flat_map(((outline, margin)) => {
-    @laid.openings.map(opening => outline.gap_up_to(opening.rect()) < margin)
-  })
+  (courses, levels.partition_point(level => level <= place.y - @origin.y))
 }
 
-fn Search.avoids_openings(self, place: Point) -> Bool {
-  require @keeps_on_wall(place)
-  claim never panics
-  claim if result {
-    every hole in @holes {
-      flags.is_clear_of_openings(@laid, moved(hole, @origin, place))
-    }
-  }
-
-  claim if result and @part is :fitting(id) and @plan.fittings.get(id) is some(fitting) {
-    every opening in @laid.openings { placed(fitting, place).is_apart_from(opening.rect(), 0) }
-  }
-
-  @outlines(place).all(((outline, margin)) => {
-    @laid.openings.all(opening => outline.gap_to(opening.rect()) >= margin)
-  })
+fn Search.is_unblocked(self, place: Point) -> Bool {
+  not @blocks.any(block => block.stops(place.x - @origin.x, place.y - @origin.y))
 }
 
-// What has to be kept from the openings, and how far.
-fn Search.outlines(self, place: Point) -> List<(Rect, Int)> {
-  require @keeps_on_wall(place)
-
-  var found = @holes.map(hole => (moved(hole, @origin, place).square(), Int(@laid.hole_margin)))
-  if @part is :fitting(id) and @plan.fittings.get(id) is some(fitting) {
-    found.push((placed(fitting, place), 0))
-  }
-
-  found
+spec fn placed(fitting: Fitting, at: Point) -> Rect {
+  Fitting { ..fitting, x: at.x, y: at.y }.rect()
 }
-
-fn placed(fitting: Fitting, at: Point) -> Rect { Fitting { ..fitting, x: at.x, y: at.y }.rect() }
 
 fn Search.keeps_on_wall(self, place: Point) -> Bool { @plan.nearest_place(@part, place) == place }
 

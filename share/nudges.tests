@@ -1,4 +1,4 @@
-import ./flags { by_window, with_openings }
+import ./flags { by_window, with_openings, with_outlets }
 import ./grid { Grid, Pattern }
 import ./opening { Opening }
 import ./pipe { Pipe }
@@ -111,23 +111,50 @@ fn is_fine_at(plan: Plan, fitting: Fitting, x: Int, y: Int) -> Bool {
   tried.fittings["a"] = Fitting { ..fitting, x, y }
   tried.misfit() is none
     and tried.overlap() is none
-    and flags.of_plan(tried).all(flag => flag.hole() is none)
+    and flags.of_plan(tried).all(flag => flag.hole()?.part is not some(:fitting(_)))
 }
 
-test "if an opening is in the way, a nudge is the shortest move that a plain search finds" (
+// ## Near other holes
+
+test "an outlet goes round its neighbors by the shortest way" {
+  expect clear_place(with_outlets([(251, 450), (301, 450)]), :pipe("1")) == Point { x: 333, y: 450 }
+  expect clear_place(with_outlets([(450, 450), (410, 450), (490, 450), (450, 455)]), :pipe("3"))
+    == Point { x: 450, y: 490 }
+}
+
+test "there's no nudge if every clear place within reach is taken" {
+  // Only the very middle of a tile is clear, and an outlet is in each of the nearest four.
+  grid = Grid { ..square, hole_margin: 140 }
+  taken = [(150, 150), (453, 150), (150, 453), (453, 453)]
+  expect clear_place(with_outlets(taken + [(160, 160)], grid), :pipe("4")) is none
+  expect clear_place(with_outlets(taken[..3] + [(160, 160)], grid), :pipe("3"))
+    == Point { x: 453, y: 453 }
+}
+
+test "if an opening or a hole is in the way, a nudge is the shortest move that a plain search finds" (
   seed: u64,
   pattern: Pattern,
   at: (u8, u8),
+  outlets: [(u8, u8)?; 4],
 ) {
   set_time_limit(2m)
   var plan = painted(seed, pattern).plan()
   (x, y) = (Int(at.0) % (plan.area.width - 40), Int(at.1) % (plan.area.height - 30))
   rail = Fitting { kind: :rail, x, y, width: 40, height: 30, screws: :four, inset: 8 }
   plan.fittings["a"] = rail
+  for i, near in outlets {
+    (across, up) = near else continue
+    pipe = Pipe { kind: :cold, x: x + Int(across) % 60, y: y + Int(up) % 50, diameter: 5 + 4 * i }
+    plan.pipes["{i}"] = pipe
+    if not pipe.fits(plan.area) or Plan { ..plan, fittings: Map() }.overlap() is not none {
+      _ = plan.pipes.swap_remove("{i}")
+    }
+  }
+
   found = clear_place(plan, :fitting("a"))
   if found is some(place) { expect is_fine_at(plan, rail, place.x, place.y) }
 
-  usual = clear_place(Plan { ..plan, openings: Map() }, :fitting("a"))
+  usual = clear_place(Plan { ..plan, openings: Map(), pipes: Map() }, :fitting("a"))
   if usual is none or (usual is some(place) and is_fine_at(plan, rail, place.x, place.y)) {
     expect found == usual
     return
