@@ -1,6 +1,6 @@
 # Where the Tiles Fall
 
-A homeowner, a plumber and a tiler plan a bathroom's walls on one drawing. The homeowner measures the walls with their windows and doors, and places shelves and mirrors, the plumber marks the pipe outlets, and the tiler sets the grid. The app flags slivers and holes that are too close to a tile's edge or an opening, and suggests the smallest shift of the grid that clears them, or else the next best. The tiler can use one wall's rows on all the others, so that they meet at the corners. Each wall also has a list of pieces to cut and holes to drill, which can be printed, and a history with everyone's notes.
+A homeowner, a plumber and a tiler plan a bathroom's walls on one drawing. The homeowner measures the walls with their windows and doors, and places shelves and mirrors, the plumber marks the pipe outlets, and the tiler sets the grid. The app flags slivers and holes that are too close to a tile's edge, an opening or each other, and suggests the smallest shift of the grid that clears them, or else the next best. The tiler can use one wall's rows on all the others, so that they meet at the corners. Each wall also has a list of pieces to cut and holes to drill, which can be printed, and a history with everyone's notes.
 
     stet run --watch    # serves it at http://127.0.0.1:8081, and needs Node 22.15 or later
     stet test           # checks the code and runs its tests
@@ -18,10 +18,10 @@ Of the geometry, for every plan:
 - **The sum.** At every height of every row, the tiles, cut pieces, joints and openings add up exactly to the wall's width, with no gap or overlap. Only the wall's ends and its openings cut a tile or a joint short. "How it adds up" has a sum for each of those heights, which counts just what's there. That it has no extra sums, and which openings it calls doors, are only tested.
 - **No tile is in an opening,** either in a sum or among the pieces to cut.
 - **Every hole is checked,** each outlet's and each screw's, at its true place on the wall and its true size, and there are no others. Which piece it's drilled in, and where on that piece, is only tested.
-- **Every sliver and every tight hole has its flag, and no flag lacks a cause.** A hole is tight if it's too near a tile's edge or an opening, and its flag says which. Holes aren't checked against each other. A side of an opening has a flag for the narrowest sliver that ends there. Any other sliver is flagged at its end of the wall, with its size, and one flag covers all the rows that are alike. That no flag is listed twice is only tested, as are the flags' order, the holes' names and the numbers of a sliver's rows.
+- **Every sliver and every tight hole has its flag, and no flag lacks a cause.** A hole is tight if it's too near a tile's edge, an opening or another part's hole, and its flag says which. Of other holes it names the nearest, or the first listed of equals. A side of an opening has a flag for the narrowest sliver that ends there. Any other sliver is flagged at its end of the wall, with its size, and one flag covers all the rows that are alike. That no flag is listed twice is only tested, as are the flags' order, the holes' names and the numbers of a sliver's rows.
 - **A suggested shift is the smallest that clears its direction's flags.** Those are on left and right edges for a sideways shift, and on top and bottom edges for a vertical one. A tie goes left or down. If a direction has flags and none is suggested, no shift would clear them. A shift moves the tiles by just that much, and changes nothing else in the plan. A sideways one leaves all other flags as they were, but a vertical one may bring new flags on left and right edges.
 - **A next best shift** is only offered when no shift at all would clear that direction's flags. It's the best of all shifts by the app's ranking, and if none is offered, staying put is. That this ranking is the one in NOTES.md is only tested.
-- **A nudge,** which is a suggested move of one outlet or fitting, puts all of its holes far enough from the tiles' edges and from every opening, and puts no part of a fitting in an opening. That it keeps the part on the wall, and is found as NOTES.md says, is only tested. It isn't always the shortest move, and there may be a clear place though none is offered.
+- **A nudge,** which is a suggested move of one outlet or fitting, puts all of its holes far enough from the tiles' edges, every opening and every other part's hole, and puts no part of a fitting in an opening. That it keeps the part on the wall, and is found as NOTES.md says, is only tested. It isn't always the shortest move, and there may be a clear place though none is offered.
 - **Rows that are copied meet at the corner.** A wall that's given another's rows gets its tiles, joint, pattern and starting height, and has its level joints at the same heights, as far up as both go. It keeps its start from the left and its limits, or gets 0 and the other's limits if it had no grid.
 - **No plan causes a panic** in working out its rows, flags, shifts or nudges, or in adding up a sum. For choosing which sums to list, and for the pieces to cut, that's only tested.
 

@@ -3,7 +3,7 @@ import ./grid { Margin }
 import ./hole { Hole }
 import ./line { Line, Span, same_span }
 import ./opening { Opening }
-import ./plan { NamedHole, Part, Plan }
+import ./plan { NamedHole, Part, Plan, lists }
 import ./tiling { Tiling }
 import ./ways { Way }
 
@@ -258,6 +258,23 @@ fn clash(laid: Tiling, holes: [NamedHole], named: NamedHole) -> Flag? {
   square = named.hole.square()
   var nearest: Int? = none, least: Int = laid.hole_margin
   for i, other in holes {
+    invariant if nearest is some(k) {
+      0 <= k < i
+        and holes[k].part != named.part
+        and least == square.gap_to(holes[k].hole.square())
+        and least < laid.hole_margin
+    } else {
+      least == laid.hole_margin
+    }
+
+    invariant every j in 0..i {
+      holes[j].part == named.part
+        or square.is_apart_from(
+          holes[j].hole.square(),
+          if j < (nearest else 0) { least + 1 } else { least },
+        )
+    }
+
     left = square.gap_to(other.hole.square())
     if left < least and other.part != named.part { (nearest, least) = (i, left) }
   }
@@ -692,6 +709,13 @@ pub proof fn every_clashing_hole_is_flagged(
 
   claim any flag in of_plan(plan) {
     flag is :clashing(named, _, _) and named.part == part and named.hole == hole
+  }
+
+  if plan.tiling() is some(laid)
+      and plan.holes().first_where(it => it.part == part and it.hole == hole) is some(named) {
+    prove lists(plan.holes(), other_part, other)
+    prove not is_clear_of_others(laid, plan.holes(), named)
+    prove clash(laid, plan.holes(), named) is some(flag) and of_plan(plan).has(flag)
   }
 }
 

@@ -53,12 +53,18 @@ pub fn clear_place(plan: Plan, part: Part) -> Point? {
   holes = plan.holes().filter(named => named.part == part).map(named => named.hole)
   search = Search { plan, laid, part, origin, holes, blocks: blocks(plan, laid, part, holes) }
   usual = try search.nearest(try search.nearest(origin, :vertical), :sideways)
-  if search.is_unblocked(usual) { usual } else { search.around_blocks() }
+  place = if search.is_unblocked(usual) { usual } else { try search.around_blocks() }
+  prove search.is_good(place)
+  prove every named in plan.holes() { named.part != part or search.holes.has(named.hole) }
+  place
 }
+
+// The furthest that one Rect can be from another, with a margin.
+type Move = Int where -31_500 <= it <= 31_500
 
 // The moves, to the right and up, that would bring a part too near one thing. They're those that
 // are strictly between these limits.
-data Block { left: Int, right: Int, bottom: Int, top: Int }
+data Block { left: Move, right: Move, bottom: Move, top: Move }
 
 fn Block.new(outline: Rect, obstacle: Rect, margin: Margin) -> Block {
   Block {
@@ -75,16 +81,42 @@ fn Block.stops(self, across: Int, up: Int) -> Bool {
   @left < across < @right and @is_level_with(up)
 }
 
+fn blocks_between(outlines: [Rect], obstacles: [Rect], margin: Margin) -> List<Block> {
+  claim never panics
+  claim every outline in outlines {
+    every obstacle in obstacles { result.has(Block(outline, obstacle, margin)) }
+  }
+
+  outlines.flat_map(outline => obstacles.map(obstacle => Block(outline, obstacle, margin)))
+}
+
 // A part's holes keep their margin from the openings and from other parts' holes. The rest of a
 // fitting only has to stay out of the openings.
 fn blocks(plan: Plan, laid: Tiling, part: Part, holes: [Hole]) -> List<Block> {
+  claim never panics
+  claim every hole in holes {
+    every opening in laid.openings {
+      result.has(Block(hole.square(), opening.rect(), laid.hole_margin))
+    }
+  }
+
+  claim every hole in holes {
+    every other in plan.holes() {
+      other.part == part or result.has(Block(hole.square(), other.hole.square(), laid.hole_margin))
+    }
+  }
+
+  claim if part is :fitting(id) and plan.fittings.get(id) is some(fitting) {
+    every opening in laid.openings { result.has(Block(fitting.rect(), opening.rect(), 0)) }
+  }
+
+  squares = holes.map(hole => hole.square())
   spaces = laid.openings.map(opening => opening.rect())
   others = plan.holes().filter(named => named.part != part).map(named => named.hole.square())
-  obstacles = spaces + others
-  var found =
-    holes.flat_map(hole => obstacles.map(it => Block(hole.square(), it, laid.hole_margin)))
+  prove every other in plan.holes() { other.part == part or others.has(other.hole.square()) }
+  var found = blocks_between(squares, spaces + others, laid.hole_margin)
   if part is :fitting(id) and plan.fittings.get(id) is some(fitting) {
-    found.append(spaces.map(space => Block(fitting.rect(), space, 0)))
+    found.append(blocks_between([fitting.rect()], spaces, 0))
   }
 
   found
@@ -136,7 +168,7 @@ fn Search.around_blocks(self) -> Point? {
   claim never panics
   claim if result is some(to) { @is_good(to) }
 
-  levels = @blocks.flat_map(block => [block.bottom + 1, block.top]).sorted()
+  levels: List<Int> = @blocks.flat_map(block => [block.bottom + 1, block.top]).sorted()
   var best: Point? = none, tried = Set<(List<Bool>, Int)>()
   for distance in 0..=@reach(:vertical) {
     invariant if best is some(to) { @is_good(to) }
@@ -219,6 +251,19 @@ fn Search.outlook(self, place: Point, levels: [Int]) -> (List<Bool>, Int) {
 }
 
 fn Search.is_unblocked(self, place: Point) -> Bool {
+  require @keeps_on_wall(place)
+  claim never panics
+  claim result
+    == every block in @blocks { not block.stops(place.x - @origin.x, place.y - @origin.y) }
+  claim if result {
+    every hole in @holes {
+      every obstacle: Rect {
+        not @blocks.has(Block(hole.square(), obstacle, @laid.hole_margin))
+          or moved(hole, @origin, place).square().is_apart_from(obstacle, @laid.hole_margin)
+      }
+    }
+  }
+
   not @blocks.any(block => block.stops(place.x - @origin.x, place.y - @origin.y))
 }
 
