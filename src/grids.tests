@@ -2,7 +2,7 @@ import test_tabs { css }
 import server/scenarios { becomes_true, kill, start, wait }
 import ../share/fitting { Fitting }
 import ../share/grid { Margin }
-import ../share/hole { Position }
+import ../share/hole { Diameter, Position }
 import ../share/pipe { Pipe }
 import ./crew { hired, seen_place }
 import ./fittings { add_fitting, shelf }
@@ -499,6 +499,41 @@ test "the pieces and the holes are listed for cutting and drilling" with test_ta
       "Shelf, left screw Row 4, piece 1 6 50 99",
       "Shelf, right screw Row 4, piece 3 6 67 99",
     ]
+  })
+}
+
+test "a hole across a joint is marked out on each piece that it cuts into" with test_tabs {
+  play(() => {
+    (x, y, diameter, expected): (Position, Position, Diameter, List<Text>) = each(
+      (301, 150, 110, ["Waste Row 1, piece 1 110 301 150", "Waste Row 1, piece 2 110 -2 150"]),
+      (900, 150, 110, ["Waste Row 1, piece 3 110 294 150", "Waste Row 1, piece 4 110 -9 150"]),
+      // This one just touches the next piece, and the last one's circle misses the fourth corner.
+      (1_460, 150, 110, ["Waste Row 1, piece 5 110 248 150"]),
+      (
+        285,
+        285,
+        46,
+        [
+          "Waste Row 1, piece 1 46 285 285",
+          "Waste Row 1, piece 2 46 -18 285",
+          "Waste Row 2, piece 1 46 285 -18",
+        ],
+      ),
+    )
+
+    job = tiled_job()
+    _ = add_pipe(job, Pipe { kind: :waste, x, y, diameter })
+    tab = job.open_as(job.tom)
+    expect tab.texts(css(".drill-list tbody tr")) == expected
+    expect tab.has_text(css(".drill-list"), "A negative number means")
+  })
+}
+
+test "a screw that cuts no piece is listed once, as in a joint" with test_tabs {
+  play(() => {
+    job = tiled_job(Grid { ..square, joint: 10 })
+    _ = add_fitting(job, Fitting { ..hook_at(280), y: 125 })
+    expect job.open_as(job.tom).texts(css(".drill-list tbody tr")) == ["Hook, screw In a joint 6"]
   })
 }
 
