@@ -1,7 +1,7 @@
 import ./grid { Grid, Pattern }
 import ./opening { Opening }
 import ./plan { Area }
-import ./ways { Paint, painted }
+import ./ways { painted }
 
 const square = Grid { tile_width: 300, tile_height: 300, joint: 3 }
 
@@ -27,24 +27,12 @@ test "two openings that touch can leave a rectangle between them, or nothing" {
 test "the pieces are those of a model that paints every millimeter" (seed: u64, pattern: Pattern) {
   set_time_limit(2m)
   wall = painted(seed, pattern)
-  var left_of = Map<(Int, Int), List<(Int, Int)>>()
-  for y in 0..wall.area.height {
-    for x in 0..wall.area.width {
-      if wall.at(x, y) is :tile(row, column) {
-        left_of.get_or_insert((row, column), []).push((x, y))
-      }
-    }
-  }
+  (expected, found) = (wall.pieces(), all(wall.laid()))
+  expect found.size == expected.size
 
-  (tiles, found) = (left_of.keys().sorted(), all(wall.laid()))
-  expect found.size == tiles.size
-
-  bare = ways.Painted { ..wall, openings: [] }
-  :tile(first_row, _) = bare.at(0, bare.heights()[0], false) else panic("that's a row's height")
   for i, piece in found {
-    (row, dots) = (tiles[i].0, left_of[tiles[i]])
-    expect piece.row == row - first_row + 1
-    expect piece.number == tiles[..i + 1].count(other => other.0 == row)
+    dots = expected[i].dots
+    expect piece.row == expected[i].row and piece.number == expected[i].number
     expect piece.is_whole == (dots.size == wall.grid.tile_width * wall.grid.tile_height)
 
     (xs, ys, bounds) = (dots.map(dot => dot.0), dots.map(dot => dot.1), piece.bounds)

@@ -1,5 +1,7 @@
 import ./grid { Pattern }
+import ./hole { Diameter }
 import ./shifts { lay, small_wall }
+import ./ways { painted }
 
 test "the pieces to cut and the tiles to buy match a model that lays every tile" (
   sizes: [u8; 9],
@@ -37,4 +39,39 @@ test "a hole is marked on the piece that a model finds under it" (
   })
 
   expect mark(Tiling(area, grid, []), Hole { x, y, diameter: 6 }) == expected
+}
+
+// Whether a point of this square millimeter is inside the rim. Half a diameter may not be whole.
+fn drills_into(hole: Hole, x: Int, y: Int) -> Bool {
+  [(x, y), (x + 1, y), (x, y + 1), (x + 1, y + 1)].any(((corner_x, corner_y)) => {
+    4 * ((corner_x - hole.x).pow(2) + (corner_y - hole.y).pow(2)) < hole.diameter.pow(2)
+  })
+}
+
+// A hole may be anywhere, even in an opening or partly off the wall.
+test "a hole is marked on each piece that loses some tile, in a model that paints every millimeter" (
+  seed: u64,
+  pattern: Pattern,
+  tried: [(u8, u8, Diameter); 12],
+) {
+  set_time_limit(2m)
+  wall = painted(seed, pattern)
+  left = wall.pieces()
+  for (across, up, diameter) in tried {
+    hole = Hole {
+      x: Int(across) * wall.area.width / 250,
+      y: Int(up) * wall.area.height / 250,
+      diameter,
+    }
+
+    drilled = left.filter(piece => piece.dots.any(((x, y)) => drills_into(hole, x, y)))
+    expected = drilled.map(piece => Mark {
+      row: piece.row,
+      piece: piece.number,
+      from_left: hole.x - (piece.dots.map(dot => dot.0).min() else panic("it has a dot")),
+      from_bottom: hole.y - piece.dots[0].1,
+    })
+
+    expect [hole].filter_map(it => mark(wall.laid(), it)) == expected
+  }
 }

@@ -53,6 +53,27 @@ pub fn Painted.runs(self, axis: Axis, level: Int) -> List<Run> {
   found
 }
 
+// `dots` are the square millimeters that are left of one tile, from the bottom up.
+pub data PaintedPiece { row: Int, number: Int, dots: List<(Int, Int)> }
+
+pub fn Painted.pieces(self) -> List<PaintedPiece> {
+  var left_of = Map<(Int, Int), List<(Int, Int)>>()
+  for y in 0..@area.height {
+    for x in 0..@area.width {
+      if @at(x, y) is :tile(row, column) { left_of.get_or_insert((row, column), []).push((x, y)) }
+    }
+  }
+
+  bare = Painted { ..self, openings: [] }
+  :tile(first_row, _) = bare.at(0, bare.heights()[0], false) else panic("that's a row's height")
+  tiles = left_of.keys().sorted()
+  tiles.map(tile => PaintedPiece {
+    row: tile.0 - first_row + 1,
+    number: tiles.count(other => other.0 == tile.0 and other.1 <= tile.1),
+    dots: left_of[tile],
+  })
+}
+
 // Makes a wall with up to four openings, which often touch its edges, a joint or each other.
 pub fn painted(seed: u64, pattern: Pattern) -> Painted {
   var rng = random.new(seed), sizes: [u8; 9] = [0; 9]
