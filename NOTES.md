@@ -25,6 +25,7 @@ Each bathroom has one homeowner, and at most one plumber and one tiler.
 9. A wall's history is never edited, and each entry has its author's name and its true time.
 10. Every wall that "Use these rows on all walls" changes has its level joints at the same heights from the floor as the wall it was used on, as far up as both go. It changes nothing but grids and their histories, and nothing in another bathroom.
 11. Measuring a wall again changes no field of a new part's open form.
+12. Every piece that a hole cuts into is in "Holes to drill", with that hole's true center.
 
 ## Other rules
 - Anyone may create an account, and nobody is in charge of the site. Whoever adds a bathroom is its homeowner.
@@ -37,6 +38,7 @@ Each bathroom has one homeowner, and at most one plumber and one tiler.
 - An opening is a window or a door, and a door stands on the floor. It may touch another opening, a fitting or the square around an outlet's hole. A change that would make them overlap is refused, and names both.
 - The grid runs on behind an opening, and reveals aren't planned. What's left of a tile is one piece and one tile to buy, even if it's in two parts. A tile with nothing left isn't counted or numbered, but a row that's wholly behind an opening keeps its number.
 - A piece that isn't a rectangle is listed by itself, with a cut-out for each opening that reaches into it. Its cut-outs and holes are measured from the left and the bottom of what's left.
+- "Holes to drill" lists a hole once for each piece that its circle cuts into, by row and then from the left. Just touching doesn't count, and an odd diameter isn't rounded for this. Its center may be off the piece, so a measurement may be negative. A hole that cuts no piece is listed once, as "In a joint" or "In an opening".
 - "How it adds up" has a line for each different way across the wall. "Floor to top" leaves openings out, as do the measurements up the drawing's side. Those along the drawing take them in.
 - The starting point is the bottom left corner of any one tile, and may be off the wall. In a brick pattern, the rows above and below its row are moved right by half of a tile and a joint, rounded down.
 - A wall's first grid starts from the last grid in that bathroom's list, with the same rows.

@@ -17,7 +17,7 @@ Of the geometry, for every plan:
 - **The tiles fall where the tiler says.** Their sizes, the joint, the starting point, the pattern and both limits are the grid's.
 - **The sum.** At every height of every row, the tiles, cut pieces, joints and openings add up exactly to the wall's width, with no gap or overlap. Only the wall's ends and its openings cut a tile or a joint short. "How it adds up" has a sum for each of those heights, which counts just what's there. That it has no extra sums, and which openings it calls doors, are only tested.
 - **No tile is in an opening,** either in a sum or among the pieces to cut.
-- **Every hole is checked,** each outlet's and each screw's, at its true place on the wall and its true size, and there are no others. Which piece it's drilled in, and where on that piece, is only tested.
+- **Every hole is checked,** each outlet's and each screw's, at its true place on the wall and its true size, and there are no others. Which pieces it cuts into, and where its center is on each, is only tested.
 - **Every sliver and every tight hole has its flag, and no flag lacks a cause.** A hole is tight if it's too near a tile's edge, an opening or another part's hole, and its flag says which. Of other holes it names the nearest, or the first listed of equals. A side of an opening has a flag for the narrowest sliver that ends there. Any other sliver is flagged at its end of the wall, with its size, and one flag covers all the rows that are alike. That no flag is listed twice is only tested, as are the flags' order, the holes' names and the numbers of a sliver's rows.
 - **A suggested shift is the smallest that clears its direction's flags.** Those are on left and right edges for a sideways shift, and on top and bottom edges for a vertical one. A tie goes left or down. If a direction has flags and none is suggested, no shift would clear them. A shift moves the tiles by just that much, and changes nothing else in the plan. A sideways one leaves all other flags as they were, but a vertical one may bring new flags on left and right edges.
 - **A next best shift** is only offered when no shift at all would clear that direction's flags. It's the best of all shifts by the app's ranking, and if none is offered, staying put is. That this ranking is the one in NOTES.md is only tested.
@@ -46,7 +46,7 @@ Three rules are checked at run time, by the saved types: that each outlet, fitti
 ## What's only tested
 - That a valid request is accepted, that something new is saved as it was given, that a wall takes only 10 openings, that each change is put in the history, and that a refusal gives its reason. One wall is compared with a plain model over generated steps, rows are copied between generated grids, and scenes cover races, old screens, lost replies and crashes.
 - That no mutation's reply, and nothing else in the two lists, gives a wall or an address away. That's tried for a stranger, a visitor, and a plumber who has been removed or only invited. Those tests can't make up a call to reset a password.
-- The lists of pieces to cut and holes to drill, and the tiles to buy. They're compared with a model that lays every tile, and the pieces around openings with one that paints every millimeter.
+- The lists of pieces to cut and holes to drill, and the tiles to buy. They're compared with a model that lays every tile, and the pieces around openings and the pieces that a hole cuts into with one that paints every millimeter.
 - Everything that the page draws. Its tests read back the figures and the shapes. They also check that the zoom buttons are off the measurements, and that a row of outlets' names don't cover each other, on a screen or on paper. The rest of the printout, and dark mode, have only been looked at.
 
 ## Stet's parts

@@ -20,3 +20,10 @@ pub fn Hole.square(self) -> Rect {
   radius = @radius()
   Rect { left: @x - radius, right: @x + radius, bottom: @y - radius, top: @y + radius }
 }
+
+// Whether its circle takes anything out of the rectangle. Just touching doesn't, so this goes by
+// the true diameter and not the rounded radius.
+pub fn Hole.cuts_into(self, rect: Rect) -> Bool {
+  (across, up) = (@x - @x.clamp(rect.left, rect.right), @y - @y.clamp(rect.bottom, rect.top))
+  4 * (across * across + up * up) < @diameter * @diameter
+}

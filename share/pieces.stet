@@ -1,4 +1,5 @@
 // What's left of each tile, once the wall's edges and its openings have cut it.
+import ./hole { Hole }
 import ./line { Span }
 import ./opening { Opening }
 import ./rect { Rect }
@@ -10,6 +11,10 @@ pub data Piece { row: Int, number: Int, bounds: Rect, cut_outs: List<Rect>, is_w
 
 pub fn Piece.covers(self, x: Int, y: Int) -> Bool {
   @bounds.covers(x, y) and not @cut_outs.any(cut_out => cut_out.covers(x, y))
+}
+
+fn Piece.is_cut_by(self, hole: Hole) -> Bool {
+  hole.cuts_into(@bounds) and cells(@bounds, @cut_outs).any(cell => hole.cuts_into(cell))
 }
 
 // Whatever of an opening is within a piece's bounds is one of its cut-outs.
@@ -28,11 +33,17 @@ pub fn all(laid: Tiling) -> List<Piece> {
   found
 }
 
-// The piece that has the square millimeter whose bottom left corner is here.
-pub fn at(laid: Tiling, x: Int, y: Int) -> Piece? {
-  bands = laid.up.spans().filter(band => band.kind is not :joint)
-  i = try bands.find_where(band => band.from <= y < band.to)
-  in_row(laid, i + 1, bands[i], laid.course_at(y).spans()).first_where(piece => piece.covers(x, y))
+// The pieces that lose some tile to this hole, in the same order.
+pub fn cut_by(laid: Tiling, hole: Hole) -> List<Piece> {
+  square = hole.square()
+  var found = List<Piece>()
+  for i, band in laid.up.spans().filter(band => band.kind is not :joint) {
+    if band.to <= square.bottom or square.top <= band.from { continue }
+    row = in_row(laid, i + 1, band, laid.course_at(band.from).spans())
+    found.append(row.filter(piece => piece.is_cut_by(hole)))
+  }
+
+  found
 }
 
 fn in_row(laid: Tiling, row: Int, band: Span, spans: [Span]) -> List<Piece> {

@@ -44,6 +44,6 @@ test "the pieces are those of a model that paints every millimeter" (seed: u64, 
         - piece.cut_outs.sum(cut_out => cut_out.width() * cut_out.height())
 
     (x, y) = dots[dots.size / 2]
-    expect at(wall.laid(), x, y) == piece
+    expect cut_by(wall.laid(), Hole { x, y, diameter: 5 }).filter(it => it.covers(x, y)) == [piece]
   }
 }

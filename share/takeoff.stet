@@ -19,13 +19,17 @@ pub fn batches(all: [Piece]) -> List<Batch> {
   found.values().sorted_by(batch => -batch.width * batch.height)
 }
 
-// A hole's center, on the piece that it's drilled in.
+// A hole's center, measured on a piece that it cuts into. The center may be off that piece.
 pub data Mark { row: Int, piece: Int, from_left: Int, from_bottom: Int }
 
-// Returns none if the center is in a joint or an opening, or off the wall.
-pub fn mark(laid: Tiling, hole: Hole) -> Mark? {
-  Piece { row, number, bounds, .. } = try pieces.at(laid, hole.x, hole.y)
-  Mark { row, piece: number, from_left: hole.x - bounds.left, from_bottom: hole.y - bounds.bottom }
+// There are none for a hole that's wholly in a joint or an opening, or off the wall.
+pub fn marks(laid: Tiling, hole: Hole) -> List<Mark> {
+  pieces.cut_by(laid, hole).map(piece => Mark {
+    row: piece.row,
+    piece: piece.number,
+    from_left: hole.x - piece.bounds.left,
+    from_bottom: hole.y - piece.bounds.bottom,
+  })
 }
 
 // The tiles of one size, whichever way up they're laid. Each cut piece is taken to use up a tile.

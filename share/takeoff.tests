@@ -1,5 +1,6 @@
-import ./grid { Pattern }
+import ./grid { Grid, Pattern }
 import ./hole { Diameter }
+import ./plan { Area }
 import ./shifts { lay, small_wall }
 import ./ways { painted }
 
@@ -22,7 +23,7 @@ test "the pieces to cut and the tiles to buy match a model that lays every tile"
     == [(2 * whole, 2 * (expected.size - whole))]
 }
 
-test "a hole is marked on the piece that a model finds under it" (
+test "a screw is marked on the pieces that a model finds under it" (
   sizes: [u8; 9],
   pattern: Pattern,
   x: u8,
@@ -30,7 +31,11 @@ test "a hole is marked on the piece that a model finds under it" (
 ) {
   (area, grid) = small_wall(sizes, pattern)
   tiles = lay(area, grid, 0, 0)
-  under = tiles.first_where(tile => tile.left <= x < tile.right and tile.bottom <= y < tile.top)
+
+  // Its rim is 3 mm from its center, so it reaches a corner that's 2 mm away each way.
+  under = tiles.filter(
+    tile => tile.left - 2 <= x <= tile.right + 2 and tile.bottom - 2 <= y <= tile.top + 2
+  )
   expected = under.map(tile => Mark {
     row: Set.of(tiles.map(other => other.bottom).filter(bottom => bottom <= tile.bottom)).size,
     piece: tiles.count(other => other.bottom == tile.bottom and other.left <= tile.left),
@@ -38,7 +43,19 @@ test "a hole is marked on the piece that a model finds under it" (
     from_bottom: Int(y) - tile.bottom,
   })
 
-  expect mark(Tiling(area, grid, []), Hole { x, y, diameter: 6 }) == expected
+  expect marks(Tiling(area, grid, []), Hole { x, y, diameter: 6 }) == expected
+}
+
+test "a hole that only touches a piece isn't marked on it, whether its size is odd or even" {
+  // The corner of the fourth piece is at 303, 303.
+  laid = Tiling(
+    Area { width: 600, height: 600 },
+    Grid { tile_width: 300, tile_height: 300, joint: 3 },
+    [],
+  )
+  expect marks(laid, Hole { x: 297, y: 295, diameter: 20 }).size == 3
+  expect marks(laid, Hole { x: 297, y: 295, diameter: 21 }).size == 4
+  expect marks(laid, Hole { x: 294, y: 294, diameter: 25 }).size == 3
 }
 
 // Whether a point of this square millimeter is inside the rim. Half a diameter may not be whole.
@@ -72,6 +89,6 @@ test "a hole is marked on each piece that loses some tile, in a model that paint
       from_bottom: hole.y - piece.dots[0].1,
     })
 
-    expect [hole].filter_map(it => mark(wall.laid(), it)) == expected
+    expect marks(wall.laid(), hole) == expected
   }
 }

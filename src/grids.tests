@@ -495,7 +495,8 @@ test "the pieces and the holes are listed for cutting and drilling" with test_ta
 
     expect tab.texts(css(".drill-list tbody tr")) == [
       "Cold water Row 3, piece 3 20 47 87",
-      "Hot water In a joint 20",
+      "Hot water Row 3, piece 2 20 301 87",
+      "Hot water Row 3, piece 3 20 -2 87",
       "Shelf, left screw Row 4, piece 1 6 50 99",
       "Shelf, right screw Row 4, piece 3 6 67 99",
     ]

@@ -94,22 +94,30 @@ data HoleRow {
 
 HoleRow is fields.Fields
 
-fn HoleRow.new(laid: Tiling, position: Int, named: NamedHole) -> HoleRow {
-  mark = takeoff.mark(laid, named.hole)
+// A hole has a row for each piece that it cuts into, or else one that says where it is.
+fn hole_rows(laid: Tiling, position: Int, named: NamedHole) -> List<HoleRow> {
   is_in_opening = laid.openings.any(it => it.rect().covers(named.hole.x, named.hole.y))
-  HoleRow {
+  unmarked = HoleRow {
     position,
     name: named.name,
     diameter: named.hole.diameter,
-    place: mark.map(it => "Row {it.row}, piece {it.piece}")
-      else (if is_in_opening { "In an opening" } else { "In a joint" }),
-    from_left: mark?.from_left,
-    from_bottom: mark?.from_bottom,
+    place: if is_in_opening { "In an opening" } else { "In a joint" },
+    from_left: none,
+    from_bottom: none,
   }
+
+  marks = takeoff.marks(laid, named.hole)
+  if marks.is_empty() { return [unmarked] }
+  marks.map(mark => HoleRow {
+    ..unmarked,
+    place: "Row {mark.row}, piece {mark.piece}",
+    from_left: mark.from_left,
+    from_bottom: mark.from_bottom,
+  })
 }
 
 pub view DrillList(laid: Tiling, holes: List<NamedHole>) {
-  live rows = List.filled_by(holes.size, i => HoleRow(laid, i, holes[i]))
+  live rows = List.filled_by(holes.size, i => i).flat_map(i => hole_rows(laid, i, holes[i]))
   live columns = [
     data_table.column("name", "Hole"),
     data_table.column("place", "Where"),
@@ -119,13 +127,18 @@ pub view DrillList(laid: Tiling, holes: List<NamedHole>) {
   ]
 
   var query = one_page
-  live table =
-    data_table.table(@rows, row => "{row.position}", @columns, @query, on.query: @query = value)
+  live table = data_table.table(
+    @rows,
+    row => "{row.position} {row.place}",
+    @columns,
+    @query,
+    on.query: @query = value,
+  )
 
   <section class="drill-list">
     <h2>"Holes to drill"</h2>
     <p class="muted">
-      "Rows count from the floor, and pieces from the left. Each center is measured on its own piece, in millimeters."
+      "Rows count from the floor, and pieces from the left. A hole is listed for each piece that it cuts into, with its center measured from that piece's left and bottom, in millimeters. A negative number means that the center is off the piece, that far to its left or below it."
     </p>
     <data_table.Table table={@table} label="Holes to drill"/>
   </section>
