@@ -303,6 +303,29 @@ test "a preview that ended with the tiler's shift doesn't come back to hide a ne
   })
 }
 
+test "a shift that's previewed under the grid's form is in it, and is saved or canceled with it"
+    with test_tabs {
+  play(() => {
+    job = tiled_job()
+    _ = job.hana.send(job.resizing(1_830))
+    tab = job.open_as(job.tom)
+    tab.click("Change the grid")
+    tab.click("Preview the sideways shift")
+    expect tab.is_visible("All clear") and tab.value("Start from left") == "-38"
+
+    is_saved = each(true, false)
+    tab.click(if is_saved { "Save grid" } else { "Cancel" })
+    tab.reload()
+    if is_saved {
+      expect tab.is_visible("All clear")
+      expect tab.texts(css(".chain.across text")) == ["262", "5 × 300", "50"]
+    } else {
+      expect tab.texts(css(".flags p")) == ["12 mm sliver at the right end"]
+      expect job.saved().plan.grid == square
+    }
+  })
+}
+
 // ## Holes that are near each other
 
 // Its one screw is 25 mm to the right of `x`, and 450 up.
