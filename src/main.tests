@@ -6,7 +6,7 @@ import tasks
 import test_tabs { BrowserTab, css }
 import server/scenarios { Reply, TestClient, anonymous, becomes_true, kill, wait }
 import ../share/fitting { Fitting }
-import ../share/flags
+import ../share/flags { Axis }
 import ../share/grid { Grid }
 import ../share/hole { Position }
 import ../share/line { Length }
@@ -259,6 +259,49 @@ test "a screen shows the saved wall, unless a preview was asked for since that l
       expect is_previewing or tab.count(css(".flags li")) == flags.of_plan(saved.plan).size
     }
   })
+}
+
+type GridStep = preview(Axis) | take(Axis) | type_start(u8) | widen_joint | center | resize(Bool)
+
+// The wall begins with a sliver at its right end and another along its top.
+test "whatever is done under the grid's form, it shows the grid that's drawn, and saves that" (
+  steps: [GridStep; 4],
+) with test_tabs {
+  set_time_limit(5m)
+  play(() => {
+    job = tiled_job()
+    _ = job.hana.send(job.measuring(Area { width: 1_830, height: 1_230 }))
+    tab = job.open_as(job.tom)
+    tab.click("Change the grid")
+    for step in steps {
+      match step {
+        :preview(axis) => click_if_shown(tab, "Preview the {axis.name} shift")
+        :take(axis) =>
+          click_if_shown(tab, css(".primary:has(+ [aria-label='Preview the {axis.name} shift'])"))
+        :type_start(x) => tab.type("Start from left", "{x}")
+        :widen_joint => tab.type("Joint", "4")
+        :center => tab.click("Center a tile")
+        :resize(is_wider) => {
+          before = entries(tab)
+          _ = job.hana.send(job.resizing(if is_wider { 1_840 } else { 1_820 }))
+          wait(2s)
+          expect entries(tab) == before
+        }
+      }
+
+      wait(2s)
+      (x, y) = (tab.value("Start from left"), tab.value("Start from floor").to_int() else 0)
+      expect tab.attribute(css(".start-mark"), "transform") == "translate({x} {-y})"
+    }
+
+    drawn = tab.attribute(css(".tiles.cut"), "d")
+    tab.click("Save grid")
+    expect job.open_as(job.hana).attribute(css(".tiles.cut"), "d") == drawn
+  })
+}
+
+fn click_if_shown(tab: BrowserTab, target: Str) {
+  if tab.is_visible(target) { tab.click(target) }
 }
 
 // ## Work that isn't saved
