@@ -58,6 +58,7 @@ Each bathroom has one homeowner, and at most one plumber and one tiler.
 - A nudge for a flagged outlet or fitting is to the nearest clear height, and then the nearest clear place along that. In a brick pattern, none is offered if only another row has room. If that place is in an opening, or leaves a hole too near one or another part's hole, the nudge is the shortest move that clears everything, adding up its two directions, of up to a tile, a joint and the limit for holes each way. It may leave a fitting over an outlet, so long as its screws are clear.
 - A screw hole is 6 mm across. Screws are set in equally from a fitting's edges, but are halfway up one that's too shallow for that.
 - A preview of a shift ends when anyone changes the wall's plan.
+- While the grid's form is open, a preview puts its start in that form, so "Save grid" saves the grid that's drawn. Pressing "Preview" again puts the saved start back. If the preview ends because another field is typed in, or the plan changes, its start stays as a change that isn't saved.
 - The drawing names each opening and outlet. An outlet that has a label gets its kind too, as in "Basin (hot water)".
 - Dragging fills in a part's form, to the nearest 5 mm. Nothing changes for the others until that's saved.
 - While a part's form has a change, the other tabs and parts can't be opened, and leaving the screen asks first.

@@ -326,6 +326,25 @@ test "a shift that's previewed under the grid's form is in it, and is saved or c
   })
 }
 
+test "a preview under the grid's form can still be put back or taken, which leaves no change"
+    with test_tabs {
+  play(() => {
+    job = flagged_job()
+    tab = job.open_as(job.tom)
+    tab.click("Change the grid")
+    tab.click("Preview the sideways shift")
+    tab.click("Pipes")
+    expect tab.is_visible("Save or cancel your other change first.")
+
+    (button, start_x) = each(("Preview the sideways shift", 0), ("Shift 13 mm left", -13))
+    tab.click(button)
+    expect tab.value("Start from left") == "{start_x}" and not tab.is_visible("Preview, not saved")
+    expect job.saved().plan.place_of(:grid)?.x == start_x
+    tab.click("Pipes")
+    expect tab.count(css(".panels form")) == 0
+  })
+}
+
 // ## Holes that are near each other
 
 // Its one screw is 25 mm to the right of `x`, and 450 up.

@@ -38,7 +38,7 @@ pub view Advice(wall: ShownWall, axis: Axis, may_shift: Bool, sketch: sketch) {
         </span>
       </p>
       // While something else is being tried out, this shift isn't the saved wall's.
-      if not sketch.has_change {
+      if not sketch.has_change or sketch.previewed is not none {
         <ShiftButtons wall={wall} axis={axis} by={by} may_shift={may_shift} sketch={sketch}/>
       }
     </div>
@@ -67,12 +67,15 @@ view ShiftButtons(wall: ShownWall, axis: Axis, by: Shift, may_shift: Bool, sketc
   live decision = calls.deciding_on(wall)
   live is_previewed = sketch.previewed == some(axis)
 
+  fn take_shift() {
+    // The grid's form would take a preview's start for an edit, and the shift for someone else's.
+    if sketch.editing is some(:grid) { sketch.preview(none) }
+    await Server.grids.take_suggestion(@decision.seen, axis)
+  }
+
   <div class="row">
     if may_shift {
-      <button
-        class="small primary"
-        on.click={await Server.grids.take_suggestion(@decision.seen, axis)}
-      >
+      <button class="small primary" on.click={await take_shift()}>
         "Shift {shifts.describe(axis, by)}"
       </button>
     }

@@ -53,7 +53,11 @@ pub helper sketch(wall: ShownWall, role: Role) {
   // A form that's opened from the drawing leaves the focus alone, so that the page doesn't scroll.
   pub live wants_focus = not @is_picked_up
 
-  pub live unshifted = if @trial is some(tried) { with_trial(wall, tried) } else { wall.plan }
+  pub live unshifted = if @trial is some(tried) and @previewed is none {
+    with_trial(wall, tried)
+  } else {
+    wall.plan
+  }
 
   // A preview is of one plan's suggestion. If it followed the next, it would hide the new flags.
   task end_preview {
@@ -134,9 +138,18 @@ pub helper sketch(wall: ShownWall, role: Role) {
     (@open_part, @trial, @shift_axis, @wanted_place) = (none, none, none, none)
   }
 
-  pub fn try_out(tried: Trial?) { (@trial, @shift_axis) = (tried, none) }
+  // This ends a preview, unless it's just the grid's form taking up that preview's start.
+  pub fn try_out(tried: Trial) {
+    is_preview = @previewed is not none and tried is :grid(grid) and @plan.grid == grid
+    @trial = tried
+    if not is_preview { @shift_axis = none }
+  }
 
-  pub fn preview(axis: Axis?) { @shift_axis = axis }
+  // The grid's form gets the start that's drawn, so that's the one that it saves.
+  pub fn preview(axis: Axis?) {
+    (@trial, @shift_axis) = (none, axis)
+    if @open_part is some(:grid) { @wanted_place = @plan.place_of(:grid) }
+  }
 }
 
 table own_panel(role: Role) -> Panel {
