@@ -1,6 +1,6 @@
 import email
 import test_tabs { css }
-import server/scenarios { TestClient, anonymous, as_user, checkpoint }
+import server/scenarios { TestClient, anonymous, as_user, checkpoint, wait }
 import ./account { code_mailed_to, joined }
 import ./main { play }
 import ./bathrooms
@@ -158,5 +158,21 @@ test "a domain that's stored as another is mailed its code as that one too" {
   play(() => {
     pat = joined_at("pat@wor\u{212a}.example", "pat@work.example")
     pat.send(Server.crew.accept(invite_as_plumber("pat@work.example"), :plumber))
+  })
+}
+
+test "an acceptance that's slow to be answered doesn't drop a name that's being typed"
+    with test_tabs {
+  play(() => {
+    (hana, pat) = (joined("Hana"), joined("Pat"))
+    id = hana.send(Server.bathrooms.add("Upstairs"))
+    hana.send(Server.crew.invite(id, :plumber, address_of("Pat")))
+    tab = pat.open_tab("/")
+    tab.set_network(:late_request(5s), only: "/_calls/crew/accept")
+    tab.click("Accept")
+    tab.type("Bathroom's name", "My own")
+    wait(15s)
+    expect tab.address() == "/" and tab.value("Bathroom's name") == "My own"
+    expect tab.texts(css(".bathrooms h2")) == ["Upstairs"]
   })
 }

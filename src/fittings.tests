@@ -1,5 +1,5 @@
 import test_tabs { css }
-import server/scenarios
+import server/scenarios { wait }
 import ../share/fitting { Screws }
 import ./main { play }
 import ./walls { Job, drag, new_job }
@@ -133,5 +133,26 @@ test "a mirror that didn't fit is saved where it was typed, once the wall is mad
     tab.click("Add")
     expect job.saved().plan.fittings.values()
       == [Fitting { kind: :mirror, x: 600, y: 600, width: 600, height: 800, screws: :four }]
+  })
+}
+
+test "a shelf that's slow to be removed doesn't take a mirror's move with it" with test_tabs {
+  play(() => {
+    job = new_job()
+    mirror = Fitting { kind: :mirror, x: 200, y: 300, width: 600, height: 800, screws: :four }
+    _ = (add_fitting(job), add_fitting(job, mirror))
+    tab = job.open_as(job.hana)
+    tab.click("Edit Shelf")
+    tab.click("Remove")
+    tab.set_network(each(:late_request(5s), :offline), only: "/_calls/fittings/remove")
+    tab.click("Remove it")
+    drag(tab, (500, 700), (595, 700))
+    expect job.saved().plan.fittings.size == 2
+
+    tab.set_network(:ok)
+    wait(15s)
+    expect tab.count(css(".drawing .fitting")) == 1 and tab.value("Gap to left end") == "295"
+    tab.click("Save")
+    expect job.saved().plan.fittings.values() == [Fitting { ..mirror, x: 295 }]
   })
 }

@@ -163,3 +163,22 @@ test "a new outlet is saved where it was typed, though the wall was measured aga
     expect job.saved().plan.pipes.values() == [Pipe { kind: :cold, x: 900, y: 500, diameter: 25 }]
   })
 }
+
+test "an outlet can't be dragged while it's being saved, and the page says so" with test_tabs {
+  play(() => {
+    job = new_job()
+    id = add_pipe(job)
+    tab = job.open_as(job.pat)
+    drag(tab, (450, 450), (495, 450))
+    tab.set_network(:late_request(5s), only: "/_calls/pipes/change")
+    tab.click("Save")
+    drag(tab, (495, 450), (590, 450))
+    expect tab.value("Center from left") == "495"
+    expect tab.is_visible("Your last change to that is still being saved.")
+
+    wait(15s)
+    drag(tab, (495, 450), (590, 450))
+    tab.click("Save")
+    expect job.saved().plan.place_of(:pipe(id)) == Point { x: 590, y: 450 }
+  })
+}
