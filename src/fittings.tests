@@ -1,7 +1,7 @@
 import test_tabs { css }
 import server/scenarios { wait }
 import ../share/fitting { Screws }
-import ./main { play }
+import ./main { Delay, play }
 import ./walls { Job, drag, new_job }
 
 with scenarios
@@ -144,7 +144,7 @@ test "a shelf that's slow to be removed doesn't take a mirror's move with it" wi
     tab = job.open_as(job.hana)
     tab.click("Edit Shelf")
     tab.click("Remove")
-    tab.set_network(each(:late_request(5s), :offline), only: "/_calls/fittings/remove")
+    each(Delay.late_request, Delay.offline).begin(tab, "fittings", 5s)
     tab.click("Remove it")
     drag(tab, (500, 700), (595, 700))
     expect job.saved().plan.fittings.size == 2

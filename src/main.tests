@@ -407,6 +407,73 @@ test "whatever size a wall is given, no field of a new part's form changes" (
   })
 }
 
+// Each form that can wait for an answer, with a field that its person might type in.
+table Sender | role: Role | exports: Str | panel: Str | opener: Str       | field: Str {
+  grid       | :tiler     | "grids"      | "Grid"     | "Change the grid" | "Start from left"
+  outlet     | :plumber   | "pipes"      | "Pipes"    | "Edit Cold water" | "Center from floor"
+  fitting    | :homeowner | "fittings"   | "Fittings" | "Edit Shelf"      | "Gap to floor"
+  opening    | :homeowner | "openings"   | "Openings" | "Edit Window"     | "Gap to floor"
+  new_outlet | :plumber   | "pipes"      | "Pipes"    | "Add an outlet"   | "Center from floor"
+}
+
+pub type Delay = late_request | late_reply | offline
+
+// Holds up the next call of this module's exports. Going offline holds up every call.
+pub fn Delay.begin(self, tab: BrowserTab, exports: Str, time: Duration) {
+  match self {
+    :late_request => tab.set_network(:late_request(time), only: "/_calls/{exports}/")
+    :late_reply => tab.set_network(:late_reply(time), only: "/_calls/{exports}/")
+    :offline => tab.set_network(:offline)
+  }
+}
+
+// Presses each of these that's on the screen, in a run of its own, and in one run none of them.
+fn press_any(tab: BrowserTab, targets: [Text]) {
+  shown = targets.filter(target => tab.is_visible(target))
+  if shown.get(each(0..=shown.size)) is some(target) { tab.click(target) }
+}
+
+test "a late answer closes only the form that it's for, and only if that's still as it was sent"
+    with test_tabs {
+  set_time_limit(5m)
+  play(() => {
+    job = flagged_job()
+    _ = add_pipe(job, Pipe { ..cold_feed, kind: :hot, x: 325, y: 150 })
+    _ = add_fitting(job, Fitting { ..shelf, x: 886 })
+    _ = add_fitting(job, Fitting { ..shelf, kind: :rail, x: 880, y: 1_050 })
+    _ = add_opening(job, Opening { kind: :window, x: 1_400, y: 400, width: 100, height: 100 })
+    sender = Sender.all[each(0..Sender.all.size)]
+    tab = job.open_as([job.hana, job.pat, job.tom][Int(sender.role)])
+    tab.click(sender.panel)
+    tab.click(sender.opener)
+    is_removal = tab.is_visible("Remove") and each(false, true)
+    if not is_removal and each(false, true) { tab.type(sender.field, "451") }
+    sent = entries(tab)
+
+    if is_removal { tab.click("Remove") }
+    each(Delay.late_request, Delay.late_reply, Delay.offline).begin(tab, sender.exports, 20s)
+    tab.click(if is_removal { "Remove it" } else { css(".panels footer .primary") })
+
+    // Each outlet and each fitting has a nudge, which picks it up as a drag would.
+    nudges = [6, 8, 12, 13].map(by => "Try it {by} mm right")
+    panels = ["Pipes", "Fittings"].map(name => css("[role=tab]", text: name))
+    press_any(
+      tab,
+      nudges
+        + panels
+        + ["Preview the sideways shift", css(".panels form:not([aria-busy]) footer > :last-child")],
+    )
+    press_any(tab, [sender.opener, css("[role=tabpanel] > button")])
+    number = css(".panels form:not([aria-busy]) .pair:not([inert]) > :nth-child(3) input")
+    if tab.count(number) == 1 { tab.type(number, "117") }
+    meanwhile = entries(tab)
+
+    tab.set_network(:ok)
+    wait(1m)
+    expect entries(tab) == if meanwhile == sent { [] } else { meanwhile }
+  })
+}
+
 // ## Faults and strangers
 
 test "an outlet is added once, whatever the network does" with test_tabs {
