@@ -24,7 +24,7 @@ Each bathroom has one homeowner, and at most one plumber and one tiler.
 8. Nobody's change silently overwrites one that they haven't seen.
 9. A wall's history is never edited, and each entry has its author's name and its true time.
 10. Every wall that "Use these rows on all walls" changes has its level joints at the same heights from the floor as the wall it was used on, as far up as both go. It changes nothing but grids and their histories, and nothing in another bathroom.
-11. Measuring a wall again changes no field of a new part's open form.
+11. Neither measuring a wall again nor a late answer changes or drops what someone has put in a form without telling them. Measuring changes no field of a new part's open form.
 12. Every piece that a hole cuts into is in "Holes to drill", with that hole's true center.
 
 ## Other rules
@@ -62,5 +62,7 @@ Each bathroom has one homeowner, and at most one plumber and one tiler.
 - The drawing names each opening and outlet. An outlet that has a label gets its kind too, as in "Basin (hot water)".
 - Dragging fills in a part's form, to the nearest 5 mm. Nothing changes for the others until that's saved.
 - While a part's form has a change, the other tabs and parts can't be opened, and leaving the screen asks first.
+- While a part is being saved or removed, it can't be typed in, dragged, nudged or opened again, and nor can a shift be previewed in the grid's form. The answer closes only that part's form.
+- Accepting an invitation opens its bathroom, unless a name has been typed for a new one.
 - A wall is 100 to 10,000 mm each way, a tile 50 to 3,200, a joint up to 20, and an outlet's hole 5 to 200. A bathroom has up to 30 walls, and a wall up to 40 outlets, 40 fittings and 10 openings, which are at least 100 mm each way.
 - One person can be the homeowner of up to 50 bathrooms, and add up to 2,000 changes and notes to walls in a day, which ends at midnight UTC.

@@ -47,6 +47,7 @@ fieldset[name=code] { display: contents }
 
 .pair { display: grid; grid-template-columns: 1fr 1fr; gap: .75rem }
 .pair > * { min-width: 0 }
+.pair[inert] { opacity: .6 }
 .wall-screen { padding-top: 1rem }
 .wall-screen > header { margin-block: .5rem 0 }
 .wall-screen > .workbench { margin-top: 1rem }

@@ -474,6 +474,30 @@ test "a late answer closes only the form that it's for, and only if that's still
   })
 }
 
+test "a part can be changed again once its save or its removal has failed" with test_tabs {
+  play(() => {
+    job = flagged_job()
+    tab = job.open_as(job.pat)
+    tab.click("Edit Cold water")
+    if each(true, false) {
+      // The page refuses the first of these, and the server the second.
+      tab.type("Center from floor", each("", "5000"))
+      tab.click("Save")
+    } else {
+      tab.click("Remove")
+      tab.set_network(:offline)
+      tab.click("Remove it")
+      wait(2m)
+      tab.set_network(:ok)
+    }
+
+    tab.type("Center from floor", "460")
+    tab.click("Try it 13 mm right")
+    tab.click("Save")
+    expect job.saved().plan.pipes.values() == [Pipe { ..cold_feed, x: 333, y: 460 }]
+  })
+}
+
 // ## Faults and strangers
 
 test "an outlet is added once, whatever the network does" with test_tabs {

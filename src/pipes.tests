@@ -182,3 +182,22 @@ test "an outlet can't be dragged while it's being saved, and the page says so" w
     expect job.saved().plan.place_of(:pipe(id)) == Point { x: 590, y: 450 }
   })
 }
+
+test "a drag that goes on after Enter has sent the form puts nothing more in it" with test_tabs {
+  play(() => {
+    job = new_job()
+    _ = add_pipe(job)
+    tab = job.open_as(job.pat)
+    tab.click("Edit Cold water")
+    tab.set_network(:late_request(5s), only: "/_calls/pipes/change")
+    tab.point_at(css(".drawing"), 450.0, -450.0)
+    tab.pointer_down()
+    tab.point_at(css(".drawing"), 495.0, -450.0)
+    tab.press_in("Label", "enter")
+    tab.point_at(css(".drawing"), 590.0, -450.0)
+    tab.pointer_up()
+    expect tab.value("Center from left") == "495"
+    wait(15s)
+    expect job.saved().plan.pipes.values() == [Pipe { ..cold_feed, x: 495 }]
+  })
+}

@@ -6,7 +6,7 @@ import ../../share/plan { Area }
 import ../../src/fittings
 import ../../src/walls { ShownWall }
 import ./layout { Field, MmField }
-import ./part_row { EditorButtons, PartRow }
+import ./part_row { PartEditor, PartRow }
 import ./sketch { Trial, form_id, new_id, sketch }
 
 pub view FittingsPanel(wall: ShownWall, may_edit: Bool, sketch: sketch) {
@@ -80,6 +80,7 @@ view FittingForm(wall_id: Text, id: Text, fitting: Fitting, sketch: sketch) {
     edits={edit @draft}
     key={id}
     on.submit={
+      _held = sketch.hold(:fitting(id))
       if id == new_id {
         // allow(unchecked-edit): a new fitting replaces nothing.
         _ = await Server.fittings.add(wall_id, form)
@@ -87,10 +88,20 @@ view FittingForm(wall_id: Text, id: Text, fitting: Fitting, sketch: sketch) {
       } else {
         await Server.fittings.change(wall_id, id, form)
       }
-      sketch.close()
+      sketch.close(:fitting(id))
     }
   >
-    <div class="pair">
+    <PartEditor
+      part={:fitting(id)}
+      title={fitting.title()}
+      is_new={id == new_id}
+      sketch={sketch}
+      on.click={
+        form.reset()
+        sketch.close(:fitting(id))
+      }
+      on.remove={await Server.fittings.remove(wall_id, id, @decision.seen)}
+    >
       <label>
         "Kind"
         <select
@@ -115,18 +126,6 @@ view FittingForm(wall_id: Text, id: Text, fitting: Fitting, sketch: sketch) {
       if @draft.screws.value() is not some(:glued) {
         <MmField label="Screws set in by" value={edit @draft.inset}/>
       }
-    </div>
-    <EditorButtons
-      title={fitting.title()}
-      is_new={id == new_id}
-      on.click={
-        form.reset()
-        sketch.close()
-      }
-      on.remove={
-        await Server.fittings.remove(wall_id, id, @decision.seen)
-        sketch.close()
-      }
-    />
+    </PartEditor>
   </form>
 }

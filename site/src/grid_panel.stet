@@ -75,8 +75,9 @@ view GridForm(wall: ShownWall, usual: Grid, sketch: sketch) {
     edits={edit @draft}
     key={wall.id}
     on.submit={
+      _held = sketch.hold(:grid)
       await Server.grids.set(wall.id, form)
-      sketch.close()
+      sketch.close(:grid)
     }
   >
     <div class="pair">
@@ -103,7 +104,7 @@ view GridForm(wall: ShownWall, usual: Grid, sketch: sketch) {
         type="button"
         on.click={
           form.reset()
-          sketch.close()
+          sketch.close(:grid)
         }
       >
         "Cancel"

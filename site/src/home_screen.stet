@@ -1,9 +1,12 @@
 // The first screen: someone's invitations, and the bathrooms that they have a part in.
+import form_state
 import router
 import ../../src/bathrooms { ListedBathroom }
 import ../../src/crew { Invitation }
 import ./drawing { Thumbnail }
 import ./layout { Field, Shell }
+
+const form_id = "new-bathroom"
 
 view HomeScreen() at "/" in Shell {
   live mine = await Server.bathrooms.list()
@@ -26,6 +29,7 @@ view HomeScreen() at "/" in Shell {
     <section>
       <h2>"Plan a bathroom of your own"</h2>
       <form
+        id={form_id}
         class="inline-form"
         on.submit={
           id = await Server.bathrooms.add(form)
@@ -58,7 +62,8 @@ view InvitationCard(invitation: Invitation) {
         on.click={
           bathroom_id = @id
           await Server.crew.accept(bathroom_id, invitation.trade)
-          router.push("/bathrooms/{bathroom_id}")
+          // Leaving would drop a name that's being typed below.
+          if not form_state.is_dirty(form_id) { router.push("/bathrooms/{bathroom_id}") }
         }
       >
         "Accept"

@@ -6,7 +6,7 @@ import ../../share/plan { Area }
 import ../../src/openings
 import ../../src/walls { ShownWall }
 import ./layout { Field, MmField }
-import ./part_row { EditorButtons, PartRow }
+import ./part_row { PartEditor, PartRow }
 import ./sketch { Trial, form_id, new_id, sketch }
 
 pub view OpeningsPanel(wall: ShownWall, may_edit: Bool, sketch: sketch) {
@@ -85,6 +85,7 @@ view OpeningForm(wall: ShownWall, id: Text, opening: Opening, sketch: sketch) {
     edits={edit @draft}
     key={id}
     on.submit={
+      _held = sketch.hold(:opening(id))
       if id == new_id {
         // allow(unchecked-edit): a new opening replaces nothing.
         _ = await Server.openings.add(wall.id, form)
@@ -92,10 +93,20 @@ view OpeningForm(wall: ShownWall, id: Text, opening: Opening, sketch: sketch) {
       } else {
         await Server.openings.change(wall.id, id, form)
       }
-      sketch.close()
+      sketch.close(:opening(id))
     }
   >
-    <div class="pair">
+    <PartEditor
+      part={:opening(id)}
+      title={opening.title()}
+      is_new={id == new_id}
+      sketch={sketch}
+      on.click={
+        form.reset()
+        sketch.close(:opening(id))
+      }
+      on.remove={await Server.openings.remove(wall.id, id, @decision.seen)}
+    >
       <label>
         "Kind"
         <select value={edit @draft.kind} on.change={suit_kind()} autofocus={sketch.wants_focus}>
@@ -107,18 +118,6 @@ view OpeningForm(wall: ShownWall, id: Text, opening: Opening, sketch: sketch) {
       <MmField label="Height" value={edit @draft.height}/>
       <MmField label="Gap to left end" value={edit @draft.x}/>
       <MmField label="Gap to floor" value={edit @draft.y}/>
-    </div>
-    <EditorButtons
-      title={opening.title()}
-      is_new={id == new_id}
-      on.click={
-        form.reset()
-        sketch.close()
-      }
-      on.remove={
-        await Server.openings.remove(wall.id, id, @decision.seen)
-        sketch.close()
-      }
-    />
+    </PartEditor>
   </form>
 }

@@ -6,7 +6,7 @@ import ../../share/plan { Area }
 import ../../src/pipes
 import ../../src/walls { ShownWall }
 import ./layout { Field, MmField }
-import ./part_row { EditorButtons, PartRow }
+import ./part_row { PartEditor, PartRow }
 import ./sketch { Trial, form_id, new_id, sketch }
 
 pub view PipesPanel(wall: ShownWall, may_edit: Bool, sketch: sketch) {
@@ -68,6 +68,7 @@ view PipeForm(wall_id: Text, id: Text, pipe: Pipe, sketch: sketch) {
     edits={edit @draft}
     key={id}
     on.submit={
+      _held = sketch.hold(:pipe(id))
       if id == new_id {
         // allow(unchecked-edit): a new outlet replaces nothing.
         _ = await Server.pipes.add(wall_id, form)
@@ -75,10 +76,20 @@ view PipeForm(wall_id: Text, id: Text, pipe: Pipe, sketch: sketch) {
       } else {
         await Server.pipes.change(wall_id, id, form)
       }
-      sketch.close()
+      sketch.close(:pipe(id))
     }
   >
-    <div class="pair">
+    <PartEditor
+      part={:pipe(id)}
+      title={pipe.title()}
+      is_new={id == new_id}
+      sketch={sketch}
+      on.click={
+        form.reset()
+        sketch.close(:pipe(id))
+      }
+      on.remove={await Server.pipes.remove(wall_id, id, @decision.seen)}
+    >
       <label>
         "Kind"
         <select
@@ -93,18 +104,6 @@ view PipeForm(wall_id: Text, id: Text, pipe: Pipe, sketch: sketch) {
       <MmField label="Center from left" value={edit @draft.x}/>
       <MmField label="Center from floor" value={edit @draft.y}/>
       <MmField label="Hole diameter" value={edit @draft.diameter}/>
-    </div>
-    <EditorButtons
-      title={pipe.title()}
-      is_new={id == new_id}
-      on.click={
-        form.reset()
-        sketch.close()
-      }
-      on.remove={
-        await Server.pipes.remove(wall_id, id, @decision.seen)
-        sketch.close()
-      }
-    />
+    </PartEditor>
   </form>
 }

@@ -1,6 +1,7 @@
 // What someone is trying out on a wall. It's drawn and checked at once, before it's saved.
 import form_state
 import router
+import runs
 import widgets/toasts
 import ../../share/fitting { Fitting }
 import ../../share/flags { Axis }
@@ -38,6 +39,7 @@ pub helper sketch(wall: ShownWall, role: Role) {
   var shift_axis: Axis? = none
   var wanted_place: Point? = none
   var is_picked_up = false
+  var awaited: List<Part> = []
   var area_when_opened: Area = wall.plan.area
 
   pub live panel = @open_panel
@@ -99,8 +101,25 @@ pub helper sketch(wall: ShownWall, role: Role) {
       return false
     }
 
-    close()
+    clear()
     true
+  }
+
+  fn clear() {
+    (@open_part, @trial, @shift_axis, @wanted_place) = (none, none, none, none)
+  }
+
+  // The answer that a part is waiting for will close its form, so nothing more may be put in that.
+  fn is_free(part: Part) -> Bool {
+    if not @awaited.has(part) { return true }
+    toasts.show("Your last change to that is still being saved.")
+    false
+  }
+
+  // Call this before saving or removing a part, and keep the result until the answer has come.
+  pub fn hold(part: Part) -> runs.OnExit {
+    @awaited.push(part)
+    on_exit(() => if @awaited.find(part) is some(i) { _ = @awaited.remove(i) })
   }
 
   pub fn show(chosen: Panel) {
@@ -108,7 +127,7 @@ pub helper sketch(wall: ShownWall, role: Role) {
   }
 
   pub fn open(part: Part) {
-    if make_way() {
+    if is_free(part) and make_way() {
       (@open_panel, @open_part, @is_picked_up) = (panel_of(part), part, false)
       @area_when_opened = wall.plan.area
     }
@@ -116,6 +135,7 @@ pub helper sketch(wall: ShownWall, role: Role) {
 
   // Returns whether the part's form is now open.
   pub fn pick_up(part: Part) -> Bool {
+    if not is_free(part) { return false }
     if @open_part == some(part) { return true }
     if not make_way() { return false }
     (@open_panel, @open_part, @is_picked_up) = (panel_of(part), part, true)
@@ -132,10 +152,14 @@ pub helper sketch(wall: ShownWall, role: Role) {
     }
   }
 
-  pub fn move_to(place: Point?) { @wanted_place = place }
+  // A drag may go on after Enter has sent the form.
+  pub fn move_to(place: Point?) {
+    @wanted_place = if @open_part is some(part) and @awaited.has(part) { none } else { place }
+  }
 
-  pub fn close() {
-    (@open_part, @trial, @shift_axis, @wanted_place) = (none, none, none, none)
+  // By the time that an answer comes, another part's form may be open.
+  pub fn close(part: Part) {
+    if @open_part == some(part) { clear() }
   }
 
   // This ends a preview, unless it's just the grid's form taking up that preview's start.
@@ -147,8 +171,10 @@ pub helper sketch(wall: ShownWall, role: Role) {
 
   // The grid's form gets the start that's drawn, so that's the one that it saves.
   pub fn preview(axis: Axis?) {
+    has_form = @open_part is some(:grid)
+    if has_form and not is_free(:grid) { return }
     (@trial, @shift_axis) = (none, axis)
-    if @open_part is some(:grid) { @wanted_place = @plan.place_of(:grid) }
+    if has_form { @wanted_place = @plan.place_of(:grid) }
   }
 }
 
