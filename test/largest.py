@@ -107,6 +107,10 @@ def plan_largest_bathroom():
     for other in walls[:-1]:
         add_holes(other["id"])
 
+    # Each wall's 200 holes are measured from each other.
+    [listed] = timed("counting flags", lambda: tom.call("bathrooms/list"))
+    assert listed["flags"] > 0
+
     # The smallest tiles are on every wall, both before and after.
     tom.call("grids/set", wall_id=walls[0]["id"], change=dict(was=grid, now=dict(grid, start_y=7)))
     proposal = timed("proposing rows", lambda: tom.call("corners/proposal", wall_id=walls[0]["id"]))
