@@ -1,5 +1,7 @@
 # Reviews
 
+Both bugs below have since been fixed. So have four of the cases for the owner: holes that aren't checked against each other, a hole across a joint, "Save grid" under a preview, and a drag while "Save" is waiting.
+
 ## 2027-01-09, of f224a44
 Tried the built server, with its page in Chromium. For 840 random plans, the page's flags, shifts, next best shifts, pieces and holes matched a separate model, every sum added up, and all 304 nudges cleared their flags. Also tried: rows copied under an open form, a preview or a race with a start, double clicks, a repeated request across a crash, going offline, a stranger, forged history cursors, odd names and addresses, the print layout and a phone. On the largest wall, typing a new start took 0.6 s.
 
