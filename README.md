@@ -47,7 +47,7 @@ Three rules are checked at run time, by the saved types: that each outlet, fitti
 - That a valid request is accepted, that something new is saved as it was given, that a wall takes only 10 openings, that each change is put in the history, and that a refusal gives its reason. One wall is compared with a plain model over generated steps, rows are copied between generated grids, and scenes cover races, old screens, lost replies and crashes.
 - That no mutation's reply, and nothing else in the two lists, gives a wall or an address away. That's tried for a stranger, a visitor, and a plumber who has been removed or only invited. Those tests can't make up a call to reset a password.
 - The lists of pieces to cut and holes to drill, and the tiles to buy. They're compared with a model that lays every tile, and the pieces around openings and the pieces that a hole cuts into with one that paints every millimeter.
-- That a form keeps what was put in it when its wall is measured again or an answer comes late, and that "Save grid" saves the grid that's drawn. Scenes try generated sizes and steps, and each control that could be pressed during a slow save or removal.
+- That a form keeps what was put in it when its wall is measured again or an answer comes late, and that "Save grid" saves the grid that's drawn. Scenes try generated sizes and steps, and opening or filling in a form during a slow save or removal.
 - Everything that the page draws. Its tests read back the figures and the shapes. They also check that the zoom buttons are off the measurements, and that a row of outlets' names don't cover each other, on a screen or on paper. The rest of the printout, and dark mode, have only been looked at.
 
 ## Stet's parts
