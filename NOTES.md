@@ -1,8 +1,5 @@
 # Notes
 
-## Open questions about the spec
-None.
-
 ## Rules that must always hold
 Each bathroom has one homeowner, and at most one plumber and one tiler.
 
@@ -28,41 +25,54 @@ Each bathroom has one homeowner, and at most one plumber and one tiler.
 12. Every piece that a hole cuts into is in "Holes to drill", with that hole's true center.
 
 ## Other rules
-- Anyone may create an account, and nobody is in charge of the site. Whoever adds a bathroom is its homeowner.
-- An invitation isn't mailed. It waits on the first screen of whoever signs in with that address, until it's answered or withdrawn.
+
+### People
+- Whoever adds a bathroom is its homeowner, and nobody is in charge of the site.
+- An invitation isn't mailed. It waits on the first screen of whoever signs in with that address, until it's answered or withdrawn. Accepting it opens its bathroom, unless a name has been typed for a new one.
 - An account's address never changes, since invitations go by it. A domain with an accent is invited in its xn-- spelling, and an address with an accent before the @ can't be invited.
 - A plumber or a tiler can leave, or be removed by the homeowner. Their work stays for the next one.
-- All three can write notes on a wall, before and after it's started. A new note stops the first press that would start the wall, remove it or take a suggestion, but not one that would copy rows.
+- All three can write notes on a wall, even a started one. A new note stops the first press that would start the wall, remove it or take a suggestion, but not one that would copy rows.
+
+### Walls and what's on them
+- A wall is a rectangle with no lean, and every length is a whole number of millimeters.
 - A wall can't be removed while it has outlets, and a bathroom can't while it has walls. A wall's grid, openings, fittings and history go with it.
-- A wall is a rectangle with no lean, and can't be made so small that something would be off it. Every length is a whole number of millimeters.
 - An opening is a window or a door, and a door stands on the floor. It may touch another opening, a fitting or the square around an outlet's hole. A change that would make them overlap is refused, and names both.
-- The grid runs on behind an opening, and reveals aren't planned. What's left of a tile is one piece and one tile to buy, even if it's in two parts. A tile with nothing left isn't counted or numbered, but a row that's wholly behind an opening keeps its number.
-- A piece that isn't a rectangle is listed by itself, with a cut-out for each opening that reaches into it. Its cut-outs and holes are measured from the left and the bottom of what's left.
-- "Holes to drill" lists a hole once for each piece that its circle cuts into, by row and then from the left. Just touching doesn't count, and an odd diameter isn't rounded for this. Its center may be off the piece, so a measurement may be negative. A hole that cuts no piece is listed once, as "In a joint" or "In an opening".
-- "How it adds up" has a line for each different way across the wall. "Floor to top" leaves openings out, as do the measurements up the drawing's side. Those along the drawing take them in.
+- A fitting may cover an outlet. Its screw holes are 6 mm across and set in equally from its edges, but are halfway up one that's too shallow for that.
+- The drawing names each opening and outlet. An outlet that has a label gets its kind too, as in "Basin (hot water)".
+- A wall can be started while it has flags, after a warning, but not while the drawing or a form shows something that isn't saved. Its outlets and fittings can still move afterward.
+- A wall is 100 to 10,000 mm each way, a tile 50 to 3,200, a joint up to 20, and an outlet's hole 5 to 200. A bathroom has up to 30 walls, and a wall up to 40 outlets, 40 fittings and 10 openings, which are at least 100 mm each way.
+- One person can be the homeowner of up to 50 bathrooms, and add up to 2,000 changes and notes to walls in a day, which ends at midnight UTC.
+
+### The grid
 - The starting point is the bottom left corner of any one tile, and may be off the wall. In a brick pattern, the rows above and below its row are moved right by half of a tile and a joint, rounded down.
 - A wall's first grid starts from the last grid in that bathroom's list, with the same rows.
-- "Use these rows on all walls" copies a wall's saved tile size, joint, pattern and starting height to the bathroom's other walls, once. Each keeps its start from the left and its two limits. One with no grid gets a start of 0 from the left, and this wall's limits. One that has all four settings already is left alone. Its starting height has to be the same number, and not just a whole number of rows away.
-- It leaves out a wall that's been started, and tells the tiler beforehand that its rows may not meet the others'. A started wall's own rows can be used on the rest.
-- It first lists each wall that would change, with its flags now and after, or says that none would. More flags don't stop it. If anything that it shows changes meanwhile, or this wall's grid or a listed wall's does, the first press is stopped. Either all of the listed walls change or none does, and each gets one entry in its history, which names the wall that its rows came from.
-- The tiler sets the thinnest piece and the limit for holes with each grid. They start at 50 and 20 mm, and a thinnest piece of 0 turns off the flags for slivers.
-- A sliver is any stretch of tile, along a level or an upright line, that's cut to less than the thinnest piece. Upright joints are ignored for heights. Each side of an opening gets one flag, for the narrowest that ends there. A sliver between an opening and the wall's end is flagged at the opening, and the end only gets its own flag if, at some height, its sliver touches no opening.
-- A hole's distance from an opening is from the square around it, and is the larger of the gaps across and up. No shift changes that flag, so it counts for neither direction. A hole that's near two openings gets one flag, for the nearer, and its nudge clears both.
-- A hole's distance from another part's hole is measured in the same way, between the squares around the two, and has the same limit. Each gets one flag for that, which names the nearest other hole, or the first listed of equals. That flag counts for neither direction, and doesn't stop a save. Two screws of one fitting don't flag each other.
-- A piece or a gap that's exactly at its limit isn't flagged. A whole tile is never a sliver, and nor is part of a joint in a corner.
-- A cut edge counts as a tile's edge. A hole on a joint is flagged. Its sides are measured in the row that its center is in, or the one below if that's in a joint, and an odd diameter's radius is rounded up.
-- Flags on top and bottom edges get a suggestion of their own, up or down. Of two shifts that are as small, the one to the left or down is suggested. In a brick pattern, or beside openings, a vertical shift may change the flags on left and right edges.
+- "Use these rows on all walls" copies a wall's saved tile size, joint, pattern and starting height, once, to each unstarted wall in its bathroom where any of those is a different number or pattern. The wall that they come from may be started.
+  - Each wall keeps its start from the left and its two limits. One with no grid gets a start of 0 from the left, and this wall's limits.
+  - The tiler is first shown each wall that would change, with its flags now and after, and is warned of each started one whose rows may not meet. More flags don't stop it. The first press is stopped if anything that's shown has changed, or this wall's grid or a listed wall's has.
+  - Either all of the listed walls change or none does. Each gets one entry in its history, which names the wall that its rows came from.
+
+### Flags
+- The tiler sets the thinnest piece and the limit for holes with each grid. They start at 50 and 20 mm. A piece or a gap that's exactly at its limit isn't flagged, so a thinnest piece of 0 turns off the flags for slivers.
+- A sliver is any stretch of tile, along a level or an upright line, that's cut to less than the thinnest piece. Upright joints are ignored for heights, and neither a whole tile nor part of a joint is a sliver.
+- Each side of an opening gets one flag, for the narrowest sliver that ends there. An end of the wall only gets its own if, at some height, its sliver touches no opening.
+- A hole is measured from the square around it, with an odd diameter's radius rounded up, and has one limit for all of these:
+  - A tile's edge, which may be a cut one. A hole on a joint is flagged. Its sides are measured in the row that its center is in, or the one below if that's in a joint.
+  - An opening, or the square around another part's hole, by the larger of the gaps across and up. A hole gets one flag for the nearest opening and one for the nearest hole, or the first listed of equals. No shift changes those, so they count for neither direction, and they don't stop a save.
+
+### Shifts and nudges
+- Flags on top and bottom edges get a suggestion of their own, up or down. Of two shifts that are as small, the one to the left or down is suggested.
 - If no shift clears a direction's flags, the next best is offered. Of those flags, it leaves the fewest for slivers, and then the fewest for holes. Among equals its narrowest sliver is the widest, and then it's the smallest. None is offered if staying put is best. "Try moving a hole" is only said of a wall that has an outlet or a screw.
-- The tiler starts a wall, and nobody can undo that. Its outlets and fittings can still move.
-- A wall can be started while it has flags, after a warning, but not while the drawing or a form shows something that isn't saved.
-- A nudge for a flagged outlet or fitting is to the nearest clear height, and then the nearest clear place along that. In a brick pattern, none is offered if only another row has room. If that place is in an opening, or leaves a hole too near one or another part's hole, the nudge is the shortest move that clears everything, adding up its two directions, of up to a tile, a joint and the limit for holes each way. It may leave a fitting over an outlet, so long as its screws are clear.
-- A screw hole is 6 mm across. Screws are set in equally from a fitting's edges, but are halfway up one that's too shallow for that.
-- A preview of a shift ends when anyone changes the wall's plan.
-- While the grid's form is open, a preview puts its start in that form, so "Save grid" saves the grid that's drawn. Pressing "Preview" again puts the saved start back. If the preview ends because another field is typed in, or the plan changes, its start stays as a change that isn't saved.
-- The drawing names each opening and outlet. An outlet that has a label gets its kind too, as in "Basin (hot water)".
+- A preview of a shift ends when anyone changes the wall's plan, or a form's entry is changed. While the grid's form is open, a preview puts its start in that form, so "Save grid" saves the grid that's drawn. Pressing "Preview" again puts the saved start back, but if typing or a new plan ends the preview, its start stays as a change that isn't saved.
+- A nudge for a flagged outlet or fitting is to the nearest clear height, and then the nearest clear place along that. In a brick pattern, none is offered if only another row has room. If that place is in an opening, or leaves a hole too near one or another part's hole, the nudge is the shortest move that clears everything, adding up its two directions, of up to a tile, a joint and the limit for holes each way.
+
+### Forms
+- Choosing a new part's kind gives it that kind's usual size. A saved part keeps its size.
 - Dragging fills in a part's form, to the nearest 5 mm. Nothing changes for the others until that's saved.
 - While a part's form has a change, the other tabs and parts can't be opened, and leaving the screen asks first.
 - While a part is being saved or removed, it can't be typed in, dragged, nudged or opened again, and nor can a shift be previewed in the grid's form. The answer closes only that part's form.
-- Accepting an invitation opens its bathroom, unless a name has been typed for a new one.
-- A wall is 100 to 10,000 mm each way, a tile 50 to 3,200, a joint up to 20, and an outlet's hole 5 to 200. A bathroom has up to 30 walls, and a wall up to 40 outlets, 40 fittings and 10 openings, which are at least 100 mm each way.
-- One person can be the homeowner of up to 50 bathrooms, and add up to 2,000 changes and notes to walls in a day, which ends at midnight UTC.
+
+### Sums, pieces and holes
+- "How it adds up" has a line for each different way across the wall. "Floor to top" leaves openings out, as do the measurements up the drawing's side. Those along the drawing take them in.
+- The grid runs on behind an opening, and reveals aren't planned. What's left of a tile is one piece and one tile to buy, even if it's in two parts. A tile with nothing left isn't counted or numbered, but a row that's wholly behind an opening keeps its number.
+- A piece that isn't a rectangle is listed by itself, with a cut-out for each opening that reaches into it. Its cut-outs and holes are measured from the left and the bottom of what's left.
+- "Holes to drill" lists a hole once for each piece that its circle cuts into, by row and then from the left. Just touching doesn't count, and an odd diameter isn't rounded for this. Its center may be off the piece, so a measurement may be negative. A hole that cuts no piece is listed once, as "In a joint" or "In an opening".

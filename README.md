@@ -8,7 +8,7 @@ A homeowner, a plumber and a tiler plan a bathroom's walls on one drawing. The h
 
 Create an account with the code that `stet run` prints, add a bathroom, and invite two more addresses. Each person has one part, so trying all three takes three accounts.
 
-NOTES.md has the rules and the open questions. share/ has the geometry, which both sides use, and starts at line.stet. ways.stet cuts the openings out of those lines, and pieces.stet out of the tiles. src/ is the server, where state.stet and rules.stet say what may be saved, and access.stet who may see it. site/ is the page.
+NOTES.md has the rules. share/ has the geometry, which both sides use, and starts at line.stet. ways.stet cuts the openings out of those lines, and pieces.stet out of the tiles. src/ is the server, where state.stet and rules.stet say what may be saved, and access.stet who may see it. site/ is the page.
 
 ## What's proved
 Nothing is proved of the page itself. How it draws and words an answer, and that a form sends what was typed, are only tested.
