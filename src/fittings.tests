@@ -1,7 +1,8 @@
 import test_tabs { css }
 import server/scenarios { wait }
 import ../share/fitting { Screws }
-import ./main { Delay, play }
+import ./grids { tiled_job }
+import ./main { Delay, entries, play }
 import ./walls { Job, drag, new_job }
 
 with scenarios
@@ -42,6 +43,46 @@ test "the homeowner places a mirror, changes it and removes it" with test_tabs {
     tab.click("Remove")
     tab.click("Remove it")
     expect tab.count(css(".fitting")) == 0 and job.saved().plan.fittings.is_empty()
+  })
+}
+
+test "a new fitting has its kind's size and screws, and stays where it is" with test_tabs {
+  play(() => {
+    job = tiled_job()
+    tab = job.open_as(job.hana)
+    tab.click("Add a fitting")
+    expect entries(tab) == ["shelf", "", "500", "30", "650", "600", "two", "40"]
+    tab.type("Kind", "cabinet")
+    expect entries(tab) == ["cabinet", "", "500", "650", "650", "600", "two", "40"]
+  })
+}
+
+test "a saved fitting keeps its size when its kind is changed" with test_tabs {
+  play(() => {
+    job = tiled_job()
+    _ = add_fitting(job)
+    tab = job.open_as(job.hana)
+    tab.click("Edit Shelf")
+    tab.type("Kind", "rail")
+    tab.type("Gap to floor", "730")
+    tab.click("Save")
+    expect job.saved().plan.fittings.values()
+      == [Fitting { kind: :rail, x: 960, y: 730, width: 500, height: 30, screws: :two }]
+    expect tab.texts(css(".entries p"))[0] == "Hana changed Towel rail, and moved it 20 mm down."
+  })
+}
+
+test "a fitting that has been removed can't be changed or removed again" {
+  play(() => {
+    job = tiled_job()
+    id = add_fitting(job)
+    removing = Server.fittings.remove(job.wall, id, Seen.of(shelf))
+    moving = Server.fittings.change(job.wall, id, Edit.of(shelf, Fitting { ..shelf, x: 500 }))
+    job.hana.send(removing)
+    before = job.saved()
+    expect job.hana.send(moving) fails e and e.message == "That fitting has been removed."
+    expect job.hana.send(removing) fails e and e.message == "That fitting has been removed."
+    expect job.saved() == before and before.plan.fittings.is_empty()
   })
 }
 

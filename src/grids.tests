@@ -6,7 +6,7 @@ import ../share/hole { Diameter, Position }
 import ../share/pipe { Pipe }
 import ./crew { hired, seen_place }
 import ./fittings { add_fitting, shelf }
-import ./main { play }
+import ./main { entries, play }
 import ./pipes { add_pipe, cold_feed }
 import ./walls { Job, add_wall, drag, new_job }
 
@@ -569,6 +569,24 @@ test "a hole across a joint is marked out on each piece that it cuts into" with 
     tab = job.open_as(job.tom)
     expect tab.texts(css(".drill-list tbody tr")) == expected
     expect tab.has_text(css(".drill-list"), "A negative number means")
+  })
+}
+
+test "a new outlet has its kind's size, and is marked out before it's saved" with test_tabs {
+  play(() => {
+    job = tiled_job()
+    tab = job.open_as(job.pat)
+    tab.click("Add an outlet")
+    expect entries(tab) == ["cold", "", "900", "600", "25"]
+    tab.type("Kind", "shower")
+    expect entries(tab) == ["shower", "", "900", "600", "30"]
+    expect tab.texts(css(".drill-list tbody tr")) == [
+      "Shower outlet Row 2, piece 3 30 294 297",
+      "Shower outlet Row 2, piece 4 30 -9 297",
+      "Shower outlet Row 3, piece 3 30 294 -6",
+      "Shower outlet Row 3, piece 4 30 -9 -6",
+    ]
+    expect job.saved().plan.pipes.is_empty()
   })
 }
 

@@ -369,7 +369,7 @@ test "a shift that's slow to save doesn't close a form that was opened meanwhile
 }
 
 // All that's in the open form's fields.
-fn entries(tab: BrowserTab) -> List<Text> {
+pub fn entries(tab: BrowserTab) -> List<Text> {
   fields = List.filled_by(tab.count(css(".panels .pair > *")), i => {
     css(".panels .pair > :nth-child({i + 1}) :is(input, select)")
   })

@@ -1,13 +1,13 @@
 import tasks
 import test_tabs { css }
-import server/scenarios { becomes_true }
+import server/scenarios { becomes_true, wait }
 import ../share/fitting { Fitting }
 import ../share/grid { Grid }
 import ../share/pipe { Pipe }
 import ../share/plan { Area }
 import ./fittings { add_fitting, shelf }
 import ./grids { square, starting, tiled_job }
-import ./main { play }
+import ./main { entries, play }
 import ./pipes { add_pipe }
 import ./walls { Job, Measurements, drag, new_job, usual_area }
 
@@ -123,6 +123,20 @@ test "an old screen doesn't move or remove an opening that has moved since" {
   })
 }
 
+test "an opening that has been removed can't be changed or removed again" {
+  play(() => {
+    job = tiled_job()
+    id = add_opening(job)
+    removing = Server.openings.remove(job.wall, id, Seen.of(window))
+    job.hana.send(removing)
+    before = job.saved()
+    expect job.hana.send(moving(job, id, window, Opening { ..window, x: 600 })) fails e
+      and e.message == "That opening has been removed."
+    expect job.hana.send(removing) fails e and e.message == "That opening has been removed."
+    expect job.saved() == before and before.plan.openings.is_empty()
+  })
+}
+
 test "a door stands on the floor, and no opening is under 100 mm" {
   play(() => {
     job = new_job()
@@ -200,6 +214,39 @@ test "the homeowner enters a window, makes it a door and removes it" with test_t
   })
 }
 
+test "a new opening has its kind's size, as far as the wall has room" with test_tabs {
+  play(() => {
+    job = tiled_job()
+    tab = job.open_as(job.hana)
+    tab.click("Openings")
+    tab.click("Add an opening")
+    expect entries(tab) == ["window", "", "600", "500", "600", "350"]
+    tab.type("Kind", "door")
+    tab.click("Add")
+    expect job.saved().plan.openings.values()
+      == [Opening { kind: :door, x: 600, y: 0, width: 760, height: 1_200 }]
+  })
+}
+
+test "a window can't be dragged while it's being saved, and the page says so" with test_tabs {
+  play(() => {
+    job = tiled_job()
+    _ = add_opening(job, Opening { ..window, x: 700, y: 355 })
+    tab = job.open_as(job.hana)
+    tab.click("Openings")
+    tab.click("Edit Window")
+    tab.type("Gap to left end", "720")
+    tab.set_network(:late_request(5s), only: "/_calls/openings/change")
+    tab.click("Save")
+    drag(tab, (1_000, 600), (1_100, 600))
+    expect tab.is_visible("Your last change to that is still being saved.")
+
+    wait(15s)
+    expect tab.count(css(".panels form")) == 0 and tab.attribute(css(".opening rect"), "x") == "720"
+    expect job.saved().plan.openings.values() == [Opening { ..window, x: 720, y: 355 }]
+  })
+}
+
 test "a new window is saved where it was typed, though the wall was measured again" with test_tabs {
   play(() => {
     job = new_job()
@@ -269,6 +316,19 @@ test "there's a sum for each different way across the wall" with test_tabs {
       "2 × 300 tiles + 14 cut + 292 cut + 285 cut + 3 × 3 joints + 600 window = 1800 mm",
       "3 × 300 tiles + 291 cut + 3 × 3 joints = 1200 mm",
     ]
+  })
+}
+
+test "one sum stands for two windows that are one above the other" with test_tabs {
+  play(() => {
+    job = tiled_job()
+    _ = add_opening(job, Opening { ..window, x: 700, y: 100, height: 300 })
+    _ = add_opening(job, Opening { ..window, label: "Vent", x: 700, y: 700, height: 100 })
+    tab = job.open_as(job.tom)
+    expect tab.texts(css(".sums dt"))
+      == ["Clear of openings", "Across Window and Vent", "Floor to top"]
+    expect tab.texts(css(".sums dd"))[1]
+      == "2 × 300 tiles + 94 cut + 212 cut + 285 cut + 3 × 3 joints + 600 window = 1800 mm"
   })
 }
 
@@ -447,6 +507,25 @@ test "an outlet that's too near a window is flagged, and the plumber nudges it c
     tab.click("Try it 10 mm down")
     tab.click("Save")
     expect job.saved().plan.pipes.get(id) == outlet and tab.is_visible("All clear")
+  })
+}
+
+test "an outlet between two windows is flagged for the first, and nudged clear of both"
+    with test_tabs {
+  play(() => {
+    job = tiled_job()
+    east = Opening { kind: :window, label: "East", x: 780, y: 400, width: 400, height: 400 }
+    _ = add_opening(job, east)
+    _ = add_opening(job, Opening { ..east, label: "West", x: 380, width: 360 })
+    _ = add_pipe(job, Pipe { kind: :cold, x: 760, y: 450, diameter: 20 })
+    tab = job.open_as(job.pat)
+    expect tab.texts(css(".flags p")) == [
+      "40 mm sliver at the left of East",
+      "29 mm sliver at the right of East",
+      "40 mm sliver at the right of West",
+      "Cold water is 10 mm from East",
+    ]
+    expect tab.texts(css(".nudge")) == ["Moving it 80 mm down would clear it. Try it"]
   })
 }
 

@@ -1,6 +1,7 @@
 import test_tabs { css }
 import server/scenarios { becomes_true, wait }
 import ../share/plan { Point }
+import ./grids { tiled_job }
 import ./main { play }
 import ./walls { Job, drag, new_job }
 
@@ -36,6 +37,34 @@ test "the plumber marks an outlet, moves it and removes it" with test_tabs {
     tab.click("Remove")
     tab.click("Remove it")
     expect tab.count(css(".drawing .pipe")) == 0 and job.saved().plan.pipes.is_empty()
+  })
+}
+
+test "a saved outlet keeps its size when its kind is changed" with test_tabs {
+  play(() => {
+    job = tiled_job()
+    _ = add_pipe(job)
+    tab = job.open_as(job.pat)
+    tab.click("Edit Cold water")
+    tab.type("Kind", "waste")
+    tab.type("Center from left", "470")
+    tab.click("Save")
+    expect job.saved().plan.pipes.values() == [Pipe { kind: :waste, x: 470, y: 450, diameter: 20 }]
+    expect tab.texts(css(".entries p"))[0] == "Pat changed Waste, and moved it 20 mm right."
+  })
+}
+
+test "an outlet that has been removed can't be changed or removed again" {
+  play(() => {
+    job = tiled_job()
+    id = add_pipe(job)
+    removing = Server.pipes.remove(job.wall, id, Seen.of(cold_feed))
+    moving = Server.pipes.change(job.wall, id, Edit.of(cold_feed, Pipe { ..cold_feed, x: 500 }))
+    job.pat.send(removing)
+    before = job.saved()
+    expect job.pat.send(moving) fails e and e.message == "That outlet has been removed."
+    expect job.pat.send(removing) fails e and e.message == "That outlet has been removed."
+    expect job.saved() == before and before.plan.pipes.is_empty()
   })
 }
 
