@@ -1,13 +1,14 @@
 // A wall's shelves and mirrors, and the homeowner's form for each.
-import calls
+import calls { Edit }
 import editing { Draft }
 import ../../share/fitting { Fitting, FittingKind, Screws }
 import ../../share/plan { Area }
 import ../../src/fittings
 import ../../src/walls { ShownWall }
 import ./layout { Field, MmField }
-import ./part_row { PartEditor, PartRow }
-import ./sketch { Trial, form_id, new_id, sketch }
+import ./part_form { PartForm }
+import ./part_row { PartRow }
+import ./sketch { Trial, new_id, sketch }
 
 pub view FittingsPanel(wall: ShownWall, may_edit: Bool, sketch: sketch) {
   if sketch.editing is some(:fitting(id))
@@ -40,24 +41,7 @@ fn fitting_to_edit(wall: ShownWall, id: Str, area: Area) -> Fitting? {
 
 view FittingForm(wall_id: Text, id: Text, fitting: Fitting, sketch: sketch) {
   var draft = Draft.of(fitting)
-  live typed = @draft.value()
   live decision = calls.deciding_on(fitting)
-
-  task follow_drag {
-    restart on sketch.destination
-
-    place = sketch.destination else return
-    await next_draw()  // A form that has just appeared is about to start its draft afresh.
-    @draft.x.set(place.x)
-    @draft.y.set(place.y)
-    sketch.move_to(none)
-  }
-
-  task preview {
-    restart on @typed, id
-
-    if @typed is some(tried) { sketch.try_out(Trial.fitting(id, tried)) }
-  }
 
   fn use_usual_size() {
     if id == new_id and @draft.kind.value() is some(kind) {
@@ -74,58 +58,53 @@ view FittingForm(wall_id: Text, id: Text, fitting: Fitting, sketch: sketch) {
     }
   }
 
-  <form
-    id={form_id}
+  fn add(entered: Fitting) {
+    await sketch.send(:fitting(id), () => _ = await Server.fittings.add(wall_id, entered))
+  }
+
+  fn change(entered: Edit<Fitting>) {
+    await sketch.send(:fitting(id), () => await Server.fittings.change(wall_id, id, entered))
+  }
+
+  <PartForm
     aria-label="Fitting"
     edits={edit @draft}
     key={id}
-    on.submit={
-      _held = sketch.hold(:fitting(id))
-      if id == new_id {
-        // allow(unchecked-edit): a new fitting replaces nothing.
-        _ = await Server.fittings.add(wall_id, form)
-        form.reset()
-      } else {
-        await Server.fittings.change(wall_id, id, form)
-      }
-      sketch.close(:fitting(id))
+    part={:fitting(id)}
+    title={fitting.title()}
+    trial={@draft.value().map(typed => Trial.fitting(id, typed))}
+    sketch={sketch}
+    on.move={
+      @draft.x.set(value.x)
+      @draft.y.set(value.y)
     }
+    on.submit={
+      if id != new_id { return await change(form) }
+      // allow(unchecked-edit): a new fitting replaces nothing.
+      await add(form)
+      form.reset()
+    }
+    on.remove={await Server.fittings.remove(wall_id, id, @decision.seen)}
   >
-    <PartEditor
-      part={:fitting(id)}
-      title={fitting.title()}
-      is_new={id == new_id}
-      sketch={sketch}
-      on.click={
-        form.reset()
-        sketch.close(:fitting(id))
-      }
-      on.remove={await Server.fittings.remove(wall_id, id, @decision.seen)}
-    >
-      <label>
-        "Kind"
-        <select
-          value={edit @draft.kind}
-          on.change={use_usual_size()}
-          autofocus={sketch.wants_focus}
-        >
-          for kind in FittingKind.all { <option value={kind.name}>{kind.title}</option> }
-        </select>
-      </label>
-      <Field label="Label" value={edit @draft.label} placeholder="Optional"/>
-      <MmField label="Width" value={edit @draft.width}/>
-      <MmField label="Height" value={edit @draft.height}/>
-      <MmField label="Gap to left end" value={edit @draft.x}/>
-      <MmField label="Gap to floor" value={edit @draft.y}/>
-      <label>
-        "Screws"
-        <select value={edit @draft.screws} on.change={mend_hidden_inset()}>
-          for screws in Screws.all { <option value={screws.name}>{screws.title}</option> }
-        </select>
-      </label>
-      if @draft.screws.value() is not some(:glued) {
-        <MmField label="Screws set in by" value={edit @draft.inset}/>
-      }
-    </PartEditor>
-  </form>
+    <label>
+      "Kind"
+      <select value={edit @draft.kind} on.change={use_usual_size()} autofocus={sketch.wants_focus}>
+        for kind in FittingKind.all { <option value={kind.name}>{kind.title}</option> }
+      </select>
+    </label>
+    <Field label="Label" value={edit @draft.label} placeholder="Optional"/>
+    <MmField label="Width" value={edit @draft.width}/>
+    <MmField label="Height" value={edit @draft.height}/>
+    <MmField label="Gap to left end" value={edit @draft.x}/>
+    <MmField label="Gap to floor" value={edit @draft.y}/>
+    <label>
+      "Screws"
+      <select value={edit @draft.screws} on.change={mend_hidden_inset()}>
+        for screws in Screws.all { <option value={screws.name}>{screws.title}</option> }
+      </select>
+    </label>
+    if @draft.screws.value() is not some(:glued) {
+      <MmField label="Screws set in by" value={edit @draft.inset}/>
+    }
+  </PartForm>
 }

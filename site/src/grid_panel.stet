@@ -1,10 +1,12 @@
 // A wall's grid in words, and the tiler's form for it.
+import calls { Edit }
 import editing { Draft }
 import ../../share/grid { Grid, Pattern }
 import ../../src/grids
 import ../../src/walls { ShownWall }
 import ./layout { MmField }
-import ./sketch { Trial, form_id, sketch }
+import ./part_form { PartForm }
+import ./sketch { Trial, sketch }
 
 // `usual` is another wall's grid. A new one starts from it, so that the rows meet in the corners.
 pub view GridPanel(wall: ShownWall, usual: Grid?, may_edit: Bool, sketch: sketch) {
@@ -49,66 +51,45 @@ view GridForm(wall: ShownWall, usual: Grid, sketch: sketch) {
 
   live typed: Grid? = @draft.value() else none
 
-  task follow_drag {
-    restart on sketch.destination
-
-    place = sketch.destination else return
-    @draft.start_x.set(place.x)
-    @draft.start_y.set(place.y)
-    sketch.move_to(none)
-  }
-
-  task preview {
-    restart on @typed
-
-    if @typed is some(grid) { sketch.try_out(Trial.grid(grid)) }
-  }
-
   fn center(on_tile: Bool) {
     grid = @typed else return
     @draft.start_x.set(grid.centered_start(wall.plan.area.width, on_tile))
   }
 
-  <form
-    id={form_id}
+  fn save(entered: Edit<Grid?>) {
+    await sketch.send(:grid, () => await Server.grids.set(wall.id, entered))
+  }
+
+  <PartForm
     aria-label="Grid"
     edits={edit @draft}
     key={wall.id}
-    on.submit={
-      _held = sketch.hold(:grid)
-      await Server.grids.set(wall.id, form)
-      sketch.close(:grid)
+    part={:grid}
+    trial={@typed.map(grid => Trial.grid(grid))}
+    sketch={sketch}
+    on.move={
+      @draft.start_x.set(value.x)
+      @draft.start_y.set(value.y)
     }
+    on.submit={await save(form)}
   >
-    <div class="pair">
-      <MmField label="Tile width" value={edit @draft.tile_width} autofocus/>
-      <MmField label="Tile height" value={edit @draft.tile_height}/>
-      <MmField label="Joint" value={edit @draft.joint}/>
-      <label>
-        "Pattern"
-        <select value={edit @draft.pattern}>
-          for pattern in Pattern.all { <option value={pattern.name}>{pattern.title()}</option> }
-        </select>
-      </label>
-      <MmField label="Start from left" value={edit @draft.start_x}/>
-      <MmField label="Start from floor" value={edit @draft.start_y}/>
-      <button type="button" class="small" on.click={center(true)}>"Center a tile"</button>
-      <button type="button" class="small" on.click={center(false)}>"Center a joint"</button>
-      <MmField label="Thinnest piece" value={edit @draft.thinnest_piece}/>
-      <MmField label="Hole to edge" value={edit @draft.hole_margin}/>
-    </div>
-    <small class="muted">"The start is the bottom left corner of any one tile."</small>
-    <footer>
-      <button class="primary">"Save grid"</button>
-      <button
-        type="button"
-        on.click={
-          form.reset()
-          sketch.close(:grid)
-        }
-      >
-        "Cancel"
-      </button>
-    </footer>
-  </form>
+    <MmField label="Tile width" value={edit @draft.tile_width} autofocus/>
+    <MmField label="Tile height" value={edit @draft.tile_height}/>
+    <MmField label="Joint" value={edit @draft.joint}/>
+    <label>
+      "Pattern"
+      <select value={edit @draft.pattern}>
+        for pattern in Pattern.all { <option value={pattern.name}>{pattern.title()}</option> }
+      </select>
+    </label>
+    <MmField label="Start from left" value={edit @draft.start_x}/>
+    <MmField label="Start from floor" value={edit @draft.start_y}/>
+    <button type="button" class="small" on.click={center(true)}>"Center a tile"</button>
+    <button type="button" class="small" on.click={center(false)}>"Center a joint"</button>
+    <MmField label="Thinnest piece" value={edit @draft.thinnest_piece}/>
+    <MmField label="Hole to edge" value={edit @draft.hole_margin}/>
+    view hint() {
+      <small class="muted">"The start is the bottom left corner of any one tile."</small>
+    }
+  </PartForm>
 }

@@ -1,13 +1,14 @@
 // A wall's windows and doors, and the homeowner's form for each.
-import calls
+import calls { Edit }
 import editing { Draft }
 import ../../share/opening { Opening, OpeningKind }
 import ../../share/plan { Area }
 import ../../src/openings
 import ../../src/walls { ShownWall }
 import ./layout { Field, MmField }
-import ./part_row { PartEditor, PartRow }
-import ./sketch { Trial, form_id, new_id, sketch }
+import ./part_form { PartForm }
+import ./part_row { PartRow }
+import ./sketch { Trial, new_id, sketch }
 
 pub view OpeningsPanel(wall: ShownWall, may_edit: Bool, sketch: sketch) {
   live is_open = may_edit and wall.started_at is none
@@ -50,24 +51,7 @@ fn usual_size(kind: OpeningKind, wall: Area) -> Area {
 
 view OpeningForm(wall: ShownWall, id: Text, opening: Opening, sketch: sketch) {
   var draft = Draft.of(opening)
-  live typed = @draft.value()
   live decision = calls.deciding_on(opening)
-
-  task follow_drag {
-    restart on sketch.destination
-
-    place = sketch.destination else return
-    await next_draw()  // A form that has just appeared is about to start its draft afresh.
-    @draft.x.set(place.x)
-    @draft.y.set(place.y)
-    sketch.move_to(none)
-  }
-
-  task preview {
-    restart on @typed, id
-
-    if @typed is some(tried) { sketch.try_out(Trial.opening(id, tried)) }
-  }
 
   fn suit_kind() {
     kind = @draft.kind.value() else return
@@ -79,45 +63,44 @@ view OpeningForm(wall: ShownWall, id: Text, opening: Opening, sketch: sketch) {
     }
   }
 
-  <form
-    id={form_id}
+  fn add(entered: Opening) {
+    await sketch.send(:opening(id), () => _ = await Server.openings.add(wall.id, entered))
+  }
+
+  fn change(entered: Edit<Opening>) {
+    await sketch.send(:opening(id), () => await Server.openings.change(wall.id, id, entered))
+  }
+
+  <PartForm
     aria-label="Opening"
     edits={edit @draft}
     key={id}
-    on.submit={
-      _held = sketch.hold(:opening(id))
-      if id == new_id {
-        // allow(unchecked-edit): a new opening replaces nothing.
-        _ = await Server.openings.add(wall.id, form)
-        form.reset()
-      } else {
-        await Server.openings.change(wall.id, id, form)
-      }
-      sketch.close(:opening(id))
+    part={:opening(id)}
+    title={opening.title()}
+    trial={@draft.value().map(typed => Trial.opening(id, typed))}
+    sketch={sketch}
+    on.move={
+      @draft.x.set(value.x)
+      @draft.y.set(value.y)
     }
+    on.submit={
+      if id != new_id { return await change(form) }
+      // allow(unchecked-edit): a new opening replaces nothing.
+      await add(form)
+      form.reset()
+    }
+    on.remove={await Server.openings.remove(wall.id, id, @decision.seen)}
   >
-    <PartEditor
-      part={:opening(id)}
-      title={opening.title()}
-      is_new={id == new_id}
-      sketch={sketch}
-      on.click={
-        form.reset()
-        sketch.close(:opening(id))
-      }
-      on.remove={await Server.openings.remove(wall.id, id, @decision.seen)}
-    >
-      <label>
-        "Kind"
-        <select value={edit @draft.kind} on.change={suit_kind()} autofocus={sketch.wants_focus}>
-          for kind in OpeningKind.all { <option value={kind.name}>{kind.title}</option> }
-        </select>
-      </label>
-      <Field label="Name" value={edit @draft.label} placeholder="Optional"/>
-      <MmField label="Width" value={edit @draft.width}/>
-      <MmField label="Height" value={edit @draft.height}/>
-      <MmField label="Gap to left end" value={edit @draft.x}/>
-      <MmField label="Gap to floor" value={edit @draft.y}/>
-    </PartEditor>
-  </form>
+    <label>
+      "Kind"
+      <select value={edit @draft.kind} on.change={suit_kind()} autofocus={sketch.wants_focus}>
+        for kind in OpeningKind.all { <option value={kind.name}>{kind.title}</option> }
+      </select>
+    </label>
+    <Field label="Name" value={edit @draft.label} placeholder="Optional"/>
+    <MmField label="Width" value={edit @draft.width}/>
+    <MmField label="Height" value={edit @draft.height}/>
+    <MmField label="Gap to left end" value={edit @draft.x}/>
+    <MmField label="Gap to floor" value={edit @draft.y}/>
+  </PartForm>
 }

@@ -1,7 +1,4 @@
-// What the lists and forms of outlets, fittings and openings share.
-import widgets/dialog
-import ../../share/plan { Part }
-import ./sketch { sketch }
+// A line in the list of outlets, fittings or openings.
 
 pub view PartRow(title: Str, may_edit: Bool, on.edit, children: view()) {
   <li>
@@ -10,40 +7,4 @@ pub view PartRow(title: Str, may_edit: Bool, on.edit, children: view()) {
       <button class="ghost small" aria-label="Edit {title}" on.click={on.edit()}>"Edit"</button>
     }
   </li>
-}
-
-// A form's fields, which are its children, and its buttons. Any other handler goes to Cancel, so
-// that a form can reset itself there.
-pub view PartEditor(
-  part: Part,
-  title: Str,
-  is_new: Bool,
-  sketch: sketch,
-  on.remove,
-  children: view(),
-  ...button,
-) {
-  var is_removing = false
-
-  fn remove() {
-    if await dialog.confirm("Remove {title}?", accept: "Remove it", is_destructive: true) {
-      _held = sketch.hold(part)
-      @is_removing = true
-      on_exit(() => { @is_removing = false })
-      await on.remove()
-      sketch.close(part)
-    }
-  }
-
-  // Stet only stops typing while the form itself is being sent.
-  <div class="pair" inert={@is_removing}>children()</div>
-  <footer>
-    if not is_new {
-      <button type="button" class="ghost danger apart" on.click={await remove()}>"Remove"</button>
-    }
-    <button class="primary">
-      if is_new { "Add" } else { "Save" }
-    </button>
-    <button type="button" ...>"Cancel"</button>
-  </footer>
 }

@@ -1,13 +1,14 @@
 // A wall's pipe outlets, and the plumber's form for each.
-import calls
+import calls { Edit }
 import editing { Draft }
 import ../../share/pipe { Pipe, PipeKind }
 import ../../share/plan { Area }
 import ../../src/pipes
 import ../../src/walls { ShownWall }
 import ./layout { Field, MmField }
-import ./part_row { PartEditor, PartRow }
-import ./sketch { Trial, form_id, new_id, sketch }
+import ./part_form { PartForm }
+import ./part_row { PartRow }
+import ./sketch { Trial, new_id, sketch }
 
 pub view PipesPanel(wall: ShownWall, may_edit: Bool, sketch: sketch) {
   if sketch.editing is some(:pipe(id)) and pipe_to_edit(wall, id, sketch.first_area) is some(pipe) {
@@ -37,24 +38,7 @@ fn pipe_to_edit(wall: ShownWall, id: Str, area: Area) -> Pipe? {
 
 view PipeForm(wall_id: Text, id: Text, pipe: Pipe, sketch: sketch) {
   var draft = Draft.of(pipe)
-  live typed = @draft.value()
   live decision = calls.deciding_on(pipe)
-
-  task follow_drag {
-    restart on sketch.destination
-
-    place = sketch.destination else return
-    await next_draw()  // A form that has just appeared is about to start its draft afresh.
-    @draft.x.set(place.x)
-    @draft.y.set(place.y)
-    sketch.move_to(none)
-  }
-
-  task preview {
-    restart on @typed, id
-
-    if @typed is some(tried) { sketch.try_out(Trial.pipe(id, tried)) }
-  }
 
   fn use_usual_size() {
     if id == new_id and @draft.kind.value() is some(kind) {
@@ -62,48 +46,43 @@ view PipeForm(wall_id: Text, id: Text, pipe: Pipe, sketch: sketch) {
     }
   }
 
-  <form
-    id={form_id}
+  fn add(entered: Pipe) {
+    await sketch.send(:pipe(id), () => _ = await Server.pipes.add(wall_id, entered))
+  }
+
+  fn change(entered: Edit<Pipe>) {
+    await sketch.send(:pipe(id), () => await Server.pipes.change(wall_id, id, entered))
+  }
+
+  <PartForm
     aria-label="Outlet"
     edits={edit @draft}
     key={id}
-    on.submit={
-      _held = sketch.hold(:pipe(id))
-      if id == new_id {
-        // allow(unchecked-edit): a new outlet replaces nothing.
-        _ = await Server.pipes.add(wall_id, form)
-        form.reset()
-      } else {
-        await Server.pipes.change(wall_id, id, form)
-      }
-      sketch.close(:pipe(id))
+    part={:pipe(id)}
+    title={pipe.title()}
+    trial={@draft.value().map(typed => Trial.pipe(id, typed))}
+    sketch={sketch}
+    on.move={
+      @draft.x.set(value.x)
+      @draft.y.set(value.y)
     }
+    on.submit={
+      if id != new_id { return await change(form) }
+      // allow(unchecked-edit): a new outlet replaces nothing.
+      await add(form)
+      form.reset()
+    }
+    on.remove={await Server.pipes.remove(wall_id, id, @decision.seen)}
   >
-    <PartEditor
-      part={:pipe(id)}
-      title={pipe.title()}
-      is_new={id == new_id}
-      sketch={sketch}
-      on.click={
-        form.reset()
-        sketch.close(:pipe(id))
-      }
-      on.remove={await Server.pipes.remove(wall_id, id, @decision.seen)}
-    >
-      <label>
-        "Kind"
-        <select
-          value={edit @draft.kind}
-          on.change={use_usual_size()}
-          autofocus={sketch.wants_focus}
-        >
-          for kind in PipeKind.all { <option value={kind.name}>{kind.title}</option> }
-        </select>
-      </label>
-      <Field label="Label" value={edit @draft.label} placeholder="Optional"/>
-      <MmField label="Center from left" value={edit @draft.x}/>
-      <MmField label="Center from floor" value={edit @draft.y}/>
-      <MmField label="Hole diameter" value={edit @draft.diameter}/>
-    </PartEditor>
-  </form>
+    <label>
+      "Kind"
+      <select value={edit @draft.kind} on.change={use_usual_size()} autofocus={sketch.wants_focus}>
+        for kind in PipeKind.all { <option value={kind.name}>{kind.title}</option> }
+      </select>
+    </label>
+    <Field label="Label" value={edit @draft.label} placeholder="Optional"/>
+    <MmField label="Center from left" value={edit @draft.x}/>
+    <MmField label="Center from floor" value={edit @draft.y}/>
+    <MmField label="Hole diameter" value={edit @draft.diameter}/>
+  </PartForm>
 }

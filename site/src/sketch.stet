@@ -1,7 +1,6 @@
 // What someone is trying out on a wall. It's drawn and checked at once, before it's saved.
 import form_state
 import router
-import runs
 import widgets/toasts
 import ../../share/fitting { Fitting }
 import ../../share/flags { Axis }
@@ -116,10 +115,12 @@ pub helper sketch(wall: ShownWall, role: Role) {
     false
   }
 
-  // Call this before saving or removing a part, and keep the result until the answer has come.
-  pub fn hold(part: Part) -> runs.OnExit {
+  // Makes the request that saves or removes a part, and closes its form if that succeeds.
+  pub fn send<E>(part: Part, request: fn() fails E) {
     @awaited.push(part)
     on_exit(() => if @awaited.find(part) is some(i) { _ = @awaited.remove(i) })
+    await request()
+    close(part)
   }
 
   pub fn show(chosen: Panel) {
