@@ -474,6 +474,17 @@ test "a late answer closes only the form that it's for, and only if that's still
   })
 }
 
+test "a nudge to the same place again replaces what's been typed since" with test_tabs {
+  play(() => {
+    job = flagged_job()
+    tab = job.open_as(job.pat)
+    tab.click("Try it 13 mm right")
+    tab.type("Center from left", "320")
+    tab.click("Try it 13 mm right")
+    expect tab.value("Center from left") == "333"
+  })
+}
+
 test "a part can be changed again once its save or its removal has failed" with test_tabs {
   play(() => {
     job = flagged_job()

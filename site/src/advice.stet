@@ -5,7 +5,6 @@ import ../../share/flags { Axis }
 import ../../share/nudges
 import ../../share/plan { Part, Plan }
 import ../../share/shifts { Shift }
-import ../../src/grids
 import ../../src/walls { ShownWall }
 import ./sketch { sketch }
 
@@ -38,7 +37,7 @@ pub view Advice(wall: ShownWall, axis: Axis, may_shift: Bool, sketch: sketch) {
         </span>
       </p>
       // While something else is being tried out, this shift isn't the saved wall's.
-      if not sketch.has_change or sketch.previewed is not none {
+      if not sketch.has_change or sketch.preview.axis is not none {
         <ShiftButtons wall={wall} axis={axis} by={by} may_shift={may_shift} sketch={sketch}/>
       }
     </div>
@@ -65,17 +64,14 @@ fn outcome(plan: Plan, axis: Axis, by: Shift) -> Text {
 
 view ShiftButtons(wall: ShownWall, axis: Axis, by: Shift, may_shift: Bool, sketch: sketch) {
   live decision = calls.deciding_on(wall)
-  live is_previewed = sketch.previewed == some(axis)
-
-  fn take_shift() {
-    // The grid's form would take a preview's start for an edit, and the shift for someone else's.
-    if sketch.editing is some(:grid) { sketch.preview(none) }
-    await Server.grids.take_suggestion(@decision.seen, axis)
-  }
+  live is_previewed = sketch.preview.axis == some(axis)
 
   <div class="row">
     if may_shift {
-      <button class="small primary" on.click={await take_shift()}>
+      <button
+        class="small primary"
+        on.click={await sketch.preview.take_shift(@decision.seen, axis)}
+      >
         "Shift {shifts.describe(axis, by)}"
       </button>
     }
@@ -83,7 +79,7 @@ view ShiftButtons(wall: ShownWall, axis: Axis, by: Shift, may_shift: Bool, sketc
       class="small"
       aria-label="Preview the {axis.name} shift"
       aria-pressed={@is_previewed}
-      on.click={sketch.preview(if @is_previewed { none } else { some(axis) })}
+      on.click={sketch.preview.show(if @is_previewed { none } else { some(axis) })}
     >
       <Icon name={icons.eye}/>
       "Preview"
@@ -95,7 +91,9 @@ view ShiftButtons(wall: ShownWall, axis: Axis, by: Shift, may_shift: Bool, sketc
 pub view Nudge(part: Part, sketch: sketch) {
   live place = nudges.clear_place(sketch.plan, part)
 
-  if sketch.previewed is none and @place is some(to) and sketch.plan.place_of(part) is some(from) {
+  if sketch.preview.axis is none
+      and @place is some(to)
+      and sketch.plan.place_of(part) is some(from) {
     <small class="nudge muted">
       "Moving {if part is :pipe(_) { "it" } else { "the fitting" }} {shifts.describe_move(from, to)} would clear it. "
       if sketch.may_move(part) {

@@ -8,11 +8,13 @@ import ../../src/walls { ShownWall }
 import ./layout { Field, MmField }
 import ./part_form { PartForm }
 import ./part_row { PartRow }
-import ./sketch { Trial, new_id, sketch }
+import ./sketch { sketch }
+import ./trial { Trial, new_id }
 
 pub view FittingsPanel(wall: ShownWall, may_edit: Bool, sketch: sketch) {
-  if sketch.editing is some(:fitting(id))
-      and fitting_to_edit(wall, id, sketch.first_area) is some(fitting) {
+  if sketch.form is some(open)
+      and open.part is :fitting(id)
+      and fitting_to_edit(wall, id, open.first_area) is some(fitting) {
     <FittingForm key={id} wall_id={wall.id} id={id} fitting={fitting} sketch={sketch}/>
   } else {
     if wall.plan.fittings.is_empty() {

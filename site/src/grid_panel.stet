@@ -6,7 +6,8 @@ import ../../src/grids
 import ../../src/walls { ShownWall }
 import ./layout { MmField }
 import ./part_form { PartForm }
-import ./sketch { Trial, sketch }
+import ./sketch { sketch }
+import ./trial { Trial }
 
 // `usual` is another wall's grid. A new one starts from it, so that the rows meet in the corners.
 pub view GridPanel(wall: ShownWall, usual: Grid?, may_edit: Bool, sketch: sketch) {

@@ -8,14 +8,16 @@ import ../../src/walls { ShownWall }
 import ./layout { Field, MmField }
 import ./part_form { PartForm }
 import ./part_row { PartRow }
-import ./sketch { Trial, new_id, sketch }
+import ./sketch { sketch }
+import ./trial { Trial, new_id }
 
 pub view OpeningsPanel(wall: ShownWall, may_edit: Bool, sketch: sketch) {
   live is_open = may_edit and wall.started_at is none
 
   if @is_open
-      and sketch.editing is some(:opening(id))
-      and opening_to_edit(wall, id, sketch.first_area) is some(opening) {
+      and sketch.form is some(open)
+      and open.part is :opening(id)
+      and opening_to_edit(wall, id, open.first_area) is some(opening) {
     <OpeningForm key={id} wall={wall} id={id} opening={opening} sketch={sketch}/>
   } else {
     if wall.plan.openings.is_empty() {

@@ -1,7 +1,8 @@
 // What the forms of the grid, the outlets, the fittings and the openings share.
 import widgets/dialog
 import ../../share/plan { Part, Point }
-import ./sketch { Trial, form_id, new_id, sketch }
+import ./sketch { form_id, sketch }
+import ./trial { Trial, new_id }
 
 // The children are its fields, and `trial` is what they come to, if that's valid. `on.move` has to
 // put the place that a drag or a nudge gives in them. `title` names the part that "Remove" removes.
@@ -23,12 +24,11 @@ pub view PartForm(
   live is_new = part is :pipe(id) | :fitting(id) | :opening(id) and id == new_id
 
   task follow_moves {
-    restart on sketch.destination
+    restart on sketch.form?.last_move
 
-    place = sketch.destination else return
+    move = sketch.form?.last_move else return
     await next_draw()  // A form that has just appeared is about to start its draft afresh.
-    on.move(place)
-    sketch.move_to(none)
+    on.move(move.to)
   }
 
   task show_trial {

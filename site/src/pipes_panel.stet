@@ -8,10 +8,13 @@ import ../../src/walls { ShownWall }
 import ./layout { Field, MmField }
 import ./part_form { PartForm }
 import ./part_row { PartRow }
-import ./sketch { Trial, new_id, sketch }
+import ./sketch { sketch }
+import ./trial { Trial, new_id }
 
 pub view PipesPanel(wall: ShownWall, may_edit: Bool, sketch: sketch) {
-  if sketch.editing is some(:pipe(id)) and pipe_to_edit(wall, id, sketch.first_area) is some(pipe) {
+  if sketch.form is some(open)
+      and open.part is :pipe(id)
+      and pipe_to_edit(wall, id, open.first_area) is some(pipe) {
     <PipeForm key={id} wall_id={wall.id} id={id} pipe={pipe} sketch={sketch}/>
   } else {
     if wall.plan.pipes.is_empty() {

@@ -11,7 +11,8 @@ import ./grid_panel { GridPanel }
 import ./history_card { HistoryCard }
 import ./openings_panel { OpeningsPanel }
 import ./pipes_panel { PipesPanel }
-import ./sketch { Panel, sketch }
+import ./side_panel { Panel }
+import ./sketch { sketch }
 import ./sums { Sums }
 
 pub view Workbench(wall: ShownWall, role: Role, usual_grid: Grid?, sketch: sketch) {
