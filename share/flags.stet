@@ -1,4 +1,5 @@
 // What would go wrong if a wall were tiled as it's planned.
+import ./axis { Axis }
 import ./grid { Margin }
 import ./hole { Hole }
 import ./line { Line, Span, same_span }
@@ -6,14 +7,6 @@ import ./opening { Opening }
 import ./plan { NamedHole, Part, Plan, lists }
 import ./tiling { Tiling }
 import ./ways { Way }
-
-// The way that the grid has to move to clear a flag.
-pub type Axis = sideways | vertical
-
-pub table Axis.other(self) -> Axis {
-  :sideways => :vertical
-  :vertical => :sideways
-}
 
 // The left or the bottom, and the right or the top, of a wall or an opening.
 pub type End = near | far
@@ -383,7 +376,7 @@ spec fn beside_at(laid: Tiling, axis: Axis, level: Int, opening: Opening, end: E
 
 pub spec fn count_on(found: [Flag], axis: Axis) -> Int { found.count(flag => flag.axis() == axis) }
 
-// The way that a shift could clear it, if any could.
+// The way that the grid has to move to clear it, if any shift could.
 pub fn Flag.axis(self) -> Axis? {
   match self {
     :thin(axis, _, _, _) | :beside(axis, _, _, _) | :tight(axis, _, _) => axis

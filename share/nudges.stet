@@ -1,7 +1,8 @@
 // A small move of one outlet or fitting that clears its flags. It's the only cure once a wall has
 // been started.
+import ./axis { Axis }
 import ./fitting { Fitting }
-import ./flags { Axis, End }
+import ./flags { End }
 import ./grid { Margin }
 import ./hole { Hole }
 import ./plan { Part, Plan, Point }

@@ -1,5 +1,6 @@
 // The smallest shift of a grid that clears its flags, or else the next best.
-import ./flags { Axis, Flag, count_on, is_clear }
+import ./axis { Axis }
+import ./flags { Flag, count_on, is_clear }
 import ./grid { Grid, Start }
 import ./line
 import ./opening { Opening }

@@ -1,5 +1,5 @@
 // What a straight line meets on its way across a wall or up it, once the openings are cut out.
-import ./flags { Axis }
+import ./axis { Axis }
 import ./line { Line, Span, SpanKind }
 import ./opening { Opening, OpeningKind }
 import ./tiling { Tiling }

@@ -1,7 +1,7 @@
 // The tiler's part of a wall.
 import calls { Edit, Seen }
 import server/backend { Tx, User }
-import ../share/flags { Axis }
+import ../share/axis { Axis }
 import ../share/grid { Grid }
 import ../share/plan { Plan, Point }
 import ../share/shifts

@@ -5,8 +5,9 @@ import json
 import tasks
 import test_tabs { BrowserTab, css }
 import server/scenarios { Reply, TestClient, anonymous, becomes_true, kill, wait }
+import ../share/axis { Axis }
 import ../share/fitting { Fitting }
-import ../share/flags { Axis }
+import ../share/flags
 import ../share/grid { Grid }
 import ../share/hole { Position }
 import ../share/line { Length }

@@ -5,8 +5,8 @@
 // `State.rules`. A mutation that's refused saves nothing, so each claim is about one that succeeds.
 import calls { Edit, Seen }
 import server/backend { Tx, User }
+import ../share/axis { Axis }
 import ../share/fitting { Fitting }
-import ../share/flags { Axis }
 import ../share/grid { Grid }
 import ../share/names { Name }
 import ../share/opening { Opening }

@@ -1,7 +1,8 @@
 // The ways to clear a wall's flags: a shift of its grid, or a nudge of one outlet or fitting.
 import calls
 import icons { Icon }
-import ../../share/flags { Axis }
+import ../../share/axis { Axis }
+import ../../share/flags
 import ../../share/nudges
 import ../../share/plan { Part, Plan }
 import ../../share/shifts { Shift }

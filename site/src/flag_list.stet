@@ -1,6 +1,7 @@
 // A wall's flags in words. Their numbers match the pins on the drawing.
 import icons { Icon }
-import ../../share/flags { Axis, End, Flag }
+import ../../share/axis { Axis }
+import ../../share/flags { End, Flag }
 import ../../share/plan { Part, Plan }
 import ../../share/roles { Role }
 import ../../src/walls { ShownWall }

@@ -1,5 +1,6 @@
 // A wall's flags on its drawing, each with its number.
-import ../../share/flags { Axis, Flag }
+import ../../share/axis { Axis }
+import ../../share/flags { Flag }
 import ../../share/plan { NamedHole, Point }
 import ../../share/tiling { Tiling }
 import ../../share/ways { Way }

@@ -3,7 +3,7 @@
 // All that's special about a preview under the grid's form is here. That form always has the start
 // that's drawn, so that's the one that it saves.
 import calls { Seen }
-import ../../share/flags { Axis }
+import ../../share/axis { Axis }
 import ../../share/plan { Plan }
 import ../../share/shifts
 import ../../src/grids
