@@ -17,16 +17,16 @@ pub type Flag =
   // The narrowest sliver that ends at this side of an opening.
   | beside(axis: Axis, opening: Opening, end: End, size: Size)
   // `gap` is from the hole's rim to the tile's edge. It's negative if the hole breaks that edge.
-  | tight(axis: Axis, hole: NamedHole, gap: Int)
+  | near_edge(axis: Axis, hole: NamedHole, gap: Int)
   // `gap` is from the square around the hole to the nearest opening. No shift changes it.
-  | crowded(hole: NamedHole, opening: Opening, gap: Int)
+  | near_opening(hole: NamedHole, opening: Opening, gap: Int)
   // `gap` is between the squares around it and the nearest hole of another part. No shift changes
   // it.
-  | clashing(hole: NamedHole, other: NamedHole, gap: Int)
+  | near_hole(hole: NamedHole, other: NamedHole, gap: Int)
 
 pub fn Flag.hole(self) -> NamedHole? {
   match self {
-    :tight(_, named, _) | :crowded(named, _, _) | :clashing(named, _, _) => named
+    :near_edge(_, named, _) | :near_opening(named, _, _) | :near_hole(named, _, _) => named
     :thin(_, _, _, _) | :beside(_, _, _, _) => none
   }
 }
@@ -110,7 +110,7 @@ spec fn fits_on_a_piece(line: Line, center: Int, size: Int) -> Bool {
     and 2 * center + size <= 2 * piece.to
 }
 
-// This stops at the first tight hole, since a search for a shift asks thousands of times.
+// This stops at the first hole near an edge, since a search for a shift asks thousands of times.
 pub fn is_clear(laid: Tiling, holes: [NamedHole], axis: Axis) -> Bool {
   holes.all(named => gap(laid, named.hole, axis) >= laid.hole_margin)
     and slivers(laid, axis).is_empty()
@@ -118,7 +118,7 @@ pub fn is_clear(laid: Tiling, holes: [NamedHole], axis: Axis) -> Bool {
 
 // `on_axis_is_exact` has what's claimed of this.
 pub fn on_axis(laid: Tiling, holes: [NamedHole], axis: Axis) -> List<Flag> {
-  slivers(laid, axis) + tight_holes(laid, holes, axis)
+  slivers(laid, axis) + holes_near_edges(laid, holes, axis)
 }
 
 fn slivers(laid: Tiling, axis: Axis) -> List<Flag> {
@@ -206,43 +206,43 @@ fn narrowest(all: [Way], opening: Opening, end: End, thinnest: Margin) -> Size? 
   least
 }
 
-fn tight_holes(laid: Tiling, holes: [NamedHole], axis: Axis) -> List<Flag> {
+fn holes_near_edges(laid: Tiling, holes: [NamedHole], axis: Axis) -> List<Flag> {
   holes
     .filter(named => gap(laid, named.hole, axis) < laid.hole_margin)
-    .map(named => Flag.tight(axis, named, gap(laid, named.hole, axis)))
+    .map(named => Flag.near_edge(axis, named, gap(laid, named.hole, axis)))
 }
 
-fn crowded_holes(laid: Tiling, holes: [NamedHole]) -> List<Flag> {
+fn holes_near_openings(laid: Tiling, holes: [NamedHole]) -> List<Flag> {
   claim result.is_empty() == every named in holes { is_clear_of_openings(laid, named.hole) }
   claim every flag: Flag {
-    result.has(flag) == (flag is :crowded(_, _, _) and is_due(laid, holes, flag))
+    result.has(flag) == (flag is :near_opening(_, _, _) and is_due(laid, holes, flag))
   }
 
-  holes.filter_map(named => crowding(laid, named))
+  holes.filter_map(named => near_opening_flag(laid, named))
 }
 
-fn crowding(laid: Tiling, named: NamedHole) -> Flag? {
+fn near_opening_flag(laid: Tiling, named: NamedHole) -> Flag? {
   square = named.hole.square()
   nearest = try laid.openings.min_by(opening => square.gap_to(opening.rect()))
   left = square.gap_to(nearest.rect())
-  if left < laid.hole_margin { Flag.crowded(named, nearest, left) } else { none }
+  if left < laid.hole_margin { Flag.near_opening(named, nearest, left) } else { none }
 }
 
-fn clashing_holes(laid: Tiling, holes: [NamedHole]) -> List<Flag> {
+fn holes_near_holes(laid: Tiling, holes: [NamedHole]) -> List<Flag> {
   claim result.is_empty() == every named in holes { is_clear_of_others(laid, holes, named) }
   claim every flag: Flag {
-    result.has(flag) == (flag is :clashing(_, _, _) and is_due(laid, holes, flag))
+    result.has(flag) == (flag is :near_hole(_, _, _) and is_due(laid, holes, flag))
   }
 
-  holes.filter_map(named => clash(laid, holes, named))
+  holes.filter_map(named => near_hole_flag(laid, holes, named))
 }
 
-fn clash(laid: Tiling, holes: [NamedHole], named: NamedHole) -> Flag? {
+fn near_hole_flag(laid: Tiling, holes: [NamedHole], named: NamedHole) -> Flag? {
   claim never panics
   claim (result is none) == is_clear_of_others(laid, holes, named)
   claim every flag: Flag {
     (result == flag)
-      == (flag is :clashing(its, other, left)
+      == (flag is :near_hole(its, other, left)
         and its == named
         and is_nearest(holes, named, other, left)
         and left < laid.hole_margin)
@@ -272,7 +272,7 @@ fn clash(laid: Tiling, holes: [NamedHole], named: NamedHole) -> Flag? {
     if left < least and other.part != named.part { (nearest, least) = (i, left) }
   }
 
-  Flag.clashing(named, holes[try nearest], least)
+  Flag.near_hole(named, holes[try nearest], least)
 }
 
 // A wall that has no grid yet has no flags.
@@ -308,13 +308,13 @@ pub fn of_plan(plan: Plan) -> List<Flag> {
   prove every flag in vertical { flag.axis() is some(:vertical) }
   prove count_on(sideways, :sideways) == sideways.size and count_on(sideways, :vertical) == 0
   prove count_on(vertical, :vertical) == vertical.size and count_on(vertical, :sideways) == 0
-  crowded = crowded_holes(laid, holes)
-  prove every flag in crowded { flag.axis() is none }
-  prove count_on(crowded, :sideways) == 0 and count_on(crowded, :vertical) == 0
-  clashing = clashing_holes(laid, holes)
-  prove every flag in clashing { flag.axis() is none }
-  prove count_on(clashing, :sideways) == 0 and count_on(clashing, :vertical) == 0
-  sideways + vertical + crowded + clashing
+  near_openings = holes_near_openings(laid, holes)
+  prove every flag in near_openings { flag.axis() is none }
+  prove count_on(near_openings, :sideways) == 0 and count_on(near_openings, :vertical) == 0
+  near_holes = holes_near_holes(laid, holes)
+  prove every flag in near_holes { flag.axis() is none }
+  prove count_on(near_holes, :sideways) == 0 and count_on(near_holes, :vertical) == 0
+  sideways + vertical + near_openings + near_holes
 }
 
 // Whether the wall has the problem that this flag tells of, at that place and of that size.
@@ -331,14 +331,14 @@ pub spec fn is_due(laid: Tiling, holes: [NamedHole], flag: Flag) -> Bool {
       and every level in 0..10_000 {
         (beside_at(laid, axis, level, opening, end) else size) >= size
       }
-    :tight(axis, named, left) => holes.has(named)
+    :near_edge(axis, named, left) => holes.has(named)
       and not has_room(laid, named.hole, axis, laid.hole_margin)
       and left == gap(laid, named.hole, axis)
-    :crowded(named, opening, left) => holes.has(named)
+    :near_opening(named, opening, left) => holes.has(named)
       and not is_clear_of_openings(laid, named.hole)
       and laid.openings.min_by(it => named.hole.square().gap_to(it.rect())) == opening
       and left == named.hole.square().gap_to(opening.rect())
-    :clashing(named, other, left) =>
+    :near_hole(named, other, left) =>
       holes.has(named) and is_nearest(holes, named, other, left) and left < laid.hole_margin
   }
 }
@@ -379,8 +379,8 @@ pub spec fn count_on(found: [Flag], axis: Axis) -> Int { found.count(flag => fla
 // The way that the grid has to move to clear it, if any shift could.
 pub fn Flag.axis(self) -> Axis? {
   match self {
-    :thin(axis, _, _, _) | :beside(axis, _, _, _) | :tight(axis, _, _) => axis
-    :crowded(_, _, _) | :clashing(_, _, _) => none
+    :thin(axis, _, _, _) | :beside(axis, _, _, _) | :near_edge(axis, _, _) => axis
+    :near_opening(_, _, _) | :near_hole(_, _, _) => none
   }
 }
 
@@ -570,7 +570,13 @@ proof fn is_due_at_end(laid: Tiling, axis: Axis, level: Int, at: Int) {
 }
 
 // If nothing is flagged, then the hole and its margin are all on the wall, and on one piece.
-pub proof fn no_tight_hole_is_missed(laid: Tiling, holes: [NamedHole], i: Int, x: Int, y: Int) {
+pub proof fn no_hole_near_an_edge_is_missed(
+  laid: Tiling,
+  holes: [NamedHole],
+  i: Int,
+  x: Int,
+  y: Int,
+) {
   require 0 <= i < holes.size
     and is_clear(laid, holes, :sideways)
     and is_clear(laid, holes, :vertical)
@@ -652,13 +658,13 @@ spec fn ends_at(stretch: Span, axis: Axis, level: Int, opening: Opening, end: En
   }
 }
 
-pub proof fn every_tight_hole_is_flagged(plan: Plan, part: Part, hole: Hole, axis: Axis) {
+pub proof fn every_hole_near_an_edge_is_flagged(plan: Plan, part: Part, hole: Hole, axis: Axis) {
   require plan.has_hole(part, hole) and plan.holes() returns _
   require plan.grid is some(grid)
     and not has_room(Tiling(plan.area, grid, plan.openings.values()), hole, axis, grid.hole_margin)
 
   claim any flag in of_plan(plan) {
-    flag is :tight(its_axis, named, _)
+    flag is :near_edge(its_axis, named, _)
       and its_axis == axis
       and named.part == part
       and named.hole == hole
@@ -666,29 +672,29 @@ pub proof fn every_tight_hole_is_flagged(plan: Plan, part: Part, hole: Hole, axi
 
   if plan.tiling() is some(laid)
       and plan.holes().first_where(it => it.part == part and it.hole == hole) is some(named) {
-    prove of_plan(plan).has(:tight(axis, named, gap(laid, hole, axis)))
+    prove of_plan(plan).has(:near_edge(axis, named, gap(laid, hole, axis)))
   }
 }
 
-pub proof fn every_crowded_hole_is_flagged(plan: Plan, part: Part, hole: Hole, id: Text) {
+pub proof fn every_hole_near_an_opening_is_flagged(plan: Plan, part: Part, hole: Hole, id: Text) {
   require plan.has_hole(part, hole) and plan.holes() returns _
   require plan.grid is some(grid)
     and plan.openings.get(id) is some(opening)
     and not hole.square().is_apart_from(opening.rect(), grid.hole_margin)
 
   claim any flag in of_plan(plan) {
-    flag is :crowded(named, _, _) and named.part == part and named.hole == hole
+    flag is :near_opening(named, _, _) and named.part == part and named.hole == hole
   }
 
   if plan.tiling() is some(laid)
       and plan.holes().first_where(it => it.part == part and it.hole == hole) is some(named) {
     prove plan.openings.get(id) is some(near) and laid.openings.has(near)
     prove not is_clear_of_openings(laid, hole)
-    prove crowding(laid, named) is some(flag) and of_plan(plan).has(flag)
+    prove near_opening_flag(laid, named) is some(flag) and of_plan(plan).has(flag)
   }
 }
 
-pub proof fn every_clashing_hole_is_flagged(
+pub proof fn every_hole_near_another_is_flagged(
   plan: Plan,
   part: Part,
   hole: Hole,
@@ -701,14 +707,14 @@ pub proof fn every_clashing_hole_is_flagged(
     and not hole.square().is_apart_from(other.square(), grid.hole_margin)
 
   claim any flag in of_plan(plan) {
-    flag is :clashing(named, _, _) and named.part == part and named.hole == hole
+    flag is :near_hole(named, _, _) and named.part == part and named.hole == hole
   }
 
   if plan.tiling() is some(laid)
       and plan.holes().first_where(it => it.part == part and it.hole == hole) is some(named) {
     prove lists(plan.holes(), other_part, other)
     prove not is_clear_of_others(laid, plan.holes(), named)
-    prove clash(laid, plan.holes(), named) is some(flag) and of_plan(plan).has(flag)
+    prove near_hole_flag(laid, plan.holes(), named) is some(flag) and of_plan(plan).has(flag)
   }
 }
 
@@ -772,16 +778,16 @@ pub proof fn same_vertical_flags(a: Tiling, b: Tiling, holes: [NamedHole]) {
   claim is_clear(a, holes, :vertical) == is_clear(b, holes, :vertical)
 
   same_slivers(a, b)
-  same_tight_holes(a, b, holes)
+  same_holes_near_edges(a, b, holes)
 }
 
-proof fn same_tight_holes(a: Tiling, b: Tiling, holes: [NamedHole]) {
+proof fn same_holes_near_edges(a: Tiling, b: Tiling, holes: [NamedHole]) {
   require has_same_rows(a, b)
   claim every named in holes {
     gap(a, named.hole, :vertical) == gap(b, named.hole, :vertical)
   }
 
-  claim tight_holes(a, holes, :vertical) == tight_holes(b, holes, :vertical)
+  claim holes_near_edges(a, holes, :vertical) == holes_near_edges(b, holes, :vertical)
 
   prove every hole: Hole { gap(a, hole, :vertical) == gap(b, hole, :vertical) }
 

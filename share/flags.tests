@@ -17,7 +17,8 @@ fn bare(width: Int, height: Int, grid: Grid = square) -> List<Flag> {
 fn gaps(x: Int, y: Int, diameter: Int = 20, grid: Grid = square) -> List<(Axis, Int)> {
   var plan = Plan { area: Area { width: 1_000, height: 1_000 }, grid }
   plan.pipes["a"] = Pipe { kind: :cold, x, y, diameter }
-  of_plan(plan).filter_map(flag => if flag is :tight(axis, _, left) { (axis, left) } else { none })
+  of_plan(plan)
+    .filter_map(flag => if flag is :near_edge(axis, _, left) { (axis, left) } else { none })
 }
 
 test "a piece is thin if it's under the limit, and not if it's just that" {
@@ -74,8 +75,8 @@ test "two outlets in one place, and each screw of a fitting, are flagged once fo
   }
 
   found = of_plan(plan).map(flag => match flag {
-    :tight(axis, named, left) => "{named.name}: {axis.name} {left}"
-    :clashing(named, other, left) => "{named.name}: {left} from {other.name}"
+    :near_edge(axis, named, left) => "{named.name}: {axis.name} {left}"
+    :near_hole(named, other, left) => "{named.name}: {left} from {other.name}"
     else => "something else"
   })
 
@@ -210,26 +211,27 @@ pub fn by_window(x: Int, y: Int, diameter: Int = 30) -> Plan {
   plan
 }
 
-fn crowdings(plan: Plan) -> List<Text> {
+fn near_openings(plan: Plan) -> List<Text> {
   of_plan(plan).map(flag => match flag {
-    :crowded(named, opening, left) => "{named.name}: {left} from {opening.title()}"
+    :near_opening(named, opening, left) => "{named.name}: {left} from {opening.title()}"
     else => "something else"
   })
 }
 
 test "a hole is measured from its square to an opening, by the larger of the two gaps" {
-  expect crowdings(by_window(1_050, 465)).is_empty() and crowdings(by_window(1_335, 484)).is_empty()
-  expect crowdings(by_window(each(1_050, 1_325), 475)) == ["Cold water: 10 from Window"]
-  expect crowdings(by_window(1_050, 485)) == ["Cold water: 0 from Window"]
-  expect crowdings(by_window(1_334, 466)) == ["Cold water: 19 from Window"]
-  expect crowdings(by_window(1_050, 465, diameter: 31)) == ["Cold water: 19 from Window"]
+  expect near_openings(by_window(1_050, 465)).is_empty()
+    and near_openings(by_window(1_335, 484)).is_empty()
+  expect near_openings(by_window(each(1_050, 1_325), 475)) == ["Cold water: 10 from Window"]
+  expect near_openings(by_window(1_050, 485)) == ["Cold water: 0 from Window"]
+  expect near_openings(by_window(1_334, 466)) == ["Cold water: 19 from Window"]
+  expect near_openings(by_window(1_050, 465, diameter: 31)) == ["Cold water: 19 from Window"]
 }
 
 test "a screw's hole is flagged too, and only for the nearest opening" {
   vent = Opening { ..window, label: "Vent", x: 1_010, y: 400, width: 100, height: 100 }
   var plan = with_openings(1_800, 1_200, [Opening { ..window, x: 700 }, vent])
   plan.fittings["a"] = Fitting { kind: :hook, x: 990, y: 470, width: 20, height: 20, screws: :one }
-  expect crowdings(plan) == ["Hook, screw: 7 from Vent"]
+  expect near_openings(plan) == ["Hook, screw: 7 from Vent"]
 }
 
 // ## Near other holes
@@ -244,30 +246,30 @@ pub fn with_outlets(centers: [(Int, Int)], grid: Grid = square) -> Plan {
   plan
 }
 
-fn clashes(plan: Plan) -> List<Text> {
+fn near_holes(plan: Plan) -> List<Text> {
   of_plan(plan).map(flag => match flag {
-    :clashing(named, other, left) => "{named.name}: {left} from {other.name}"
+    :near_hole(named, other, left) => "{named.name}: {left} from {other.name}"
     else => "something else"
   })
 }
 
 test "two holes are measured between their squares, by the larger of the two gaps" {
-  expect clashes(with_outlets([(450, 450), (each(450, 470, 489), 490)])).is_empty()
-  expect clashes(with_outlets([(450, 450), (each(450, 470, 489), 489)]))
+  expect near_holes(with_outlets([(450, 450), (each(450, 470, 489), 490)])).is_empty()
+  expect near_holes(with_outlets([(450, 450), (each(450, 470, 489), 489)]))
     == ["0: 19 from 1", "1: 19 from 0"]
 }
 
 test "a hole's one flag names the nearest other hole, or the first listed of equals" {
-  expect clashes(with_outlets([(420, 450), (450, 450), (479, 450)]))
+  expect near_holes(with_outlets([(420, 450), (450, 450), (479, 450)]))
     == ["0: 10 from 1", "1: 9 from 2", "2: 9 from 1"]
-  expect clashes(with_outlets([(480, 450), (450, 450), (420, 450)]))
+  expect near_holes(with_outlets([(480, 450), (450, 450), (420, 450)]))
     == ["0: 10 from 1", "1: 10 from 0", "2: 10 from 1"]
 }
 
 test "a hole that's near both an opening and another hole has a flag for each" {
   var plan = by_window(1_050, 475)
   plan.pipes["b"] = Pipe { kind: :hot, x: 1_050, y: 440, diameter: 30 }
-  expect clashes(plan)
+  expect near_holes(plan)
     == ["something else", "Cold water: 5 from Hot water", "Hot water: 5 from Cold water"]
-  expect crowdings(plan)[0] == "Cold water: 10 from Window"
+  expect near_openings(plan)[0] == "Cold water: 10 from Window"
 }

@@ -50,8 +50,8 @@ fn slid(plan: Plan, pipe: Pipe, axis: Axis) -> Pipe? {
     if x < 0 or y < 0 { continue }
     var tried = copy plan
     tried.pipes["a"] = Pipe { ..pipe, x, y }
-    is_tight = flags.of_plan(tried).any(flag => flag is :tight(its, _, _) and its == axis)
-    if tried.misfit() is none and not is_tight { return Pipe { ..pipe, x, y } }
+    is_near_edge = flags.of_plan(tried).any(flag => flag is :near_edge(its, _, _) and its == axis)
+    if tried.misfit() is none and not is_near_edge { return Pipe { ..pipe, x, y } }
   }
 
   none

@@ -91,7 +91,7 @@ test "the next best would rather leave a hole's flag than a sliver's" {
   }
 
   expect offer(plan, :sideways) == Offer { by: -38, is_next_best: true }
-  [:tight(:sideways, named, 10)] =
+  [:near_edge(:sideways, named, 10)] =
     flags.of_plan(applied(plan, :sideways, -38)) else panic("one hole is left")
   expect named.hole.x == 540
 }
@@ -120,8 +120,8 @@ test "the shift that's offered is the first of all, when they're sorted" (
     for flag in flags.of_plan(moved) {
       match flag {
         :thin(its, _, _, size) | :beside(its, _, _, size) => if its == axis { sizes.push(size) }
-        :tight(its, _, _) => if its == axis { holes += 1 }
-        :crowded(_, _, _) | :clashing(_, _, _) => {}
+        :near_edge(its, _, _) => if its == axis { holes += 1 }
+        :near_opening(_, _, _) | :near_hole(_, _, _) => {}
       }
     }
 

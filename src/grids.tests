@@ -143,7 +143,7 @@ test "the tiler drags the tiles while the grid's form is open" with test_tabs {
 
 // ## Flags and suggestions
 
-test "slivers and tight holes are listed, drawn and counted" with test_tabs {
+test "slivers and holes near an edge are listed, drawn and counted" with test_tabs {
   play(() => {
     // Tiles begin at 20, 323, 626 and 929 across, and at 0, 303 and 606 up.
     job = tiled_job(Grid { ..square, start_x: 20 })

@@ -70,12 +70,12 @@ fn describe(flag: Flag, course_count: Int) -> Text {
       "{size} mm sliver {place(axis, end)}{rows}"
     }
     :beside(axis, opening, end, size) => "{size} mm sliver {side(axis, end)} {opening.title()}"
-    :tight(axis, named, gap) if gap < 0 => "{named.name} breaks through {edge(axis)}"
-    :tight(axis, named, gap) => "{named.name} is {gap} mm from {edge(axis)}"
-    :crowded(named, opening, gap) if gap < 0 => "{named.name} overlaps {opening.title()}"
-    :crowded(named, opening, gap) => "{named.name} is {gap} mm from {opening.title()}"
-    :clashing(named, other, gap) if gap < 0 => "{named.name} overlaps {other.name}"
-    :clashing(named, other, gap) => "{named.name} is {gap} mm from {other.name}"
+    :near_edge(axis, named, gap) if gap < 0 => "{named.name} breaks through {edge(axis)}"
+    :near_edge(axis, named, gap) => "{named.name} is {gap} mm from {edge(axis)}"
+    :near_opening(named, opening, gap) if gap < 0 => "{named.name} overlaps {opening.title()}"
+    :near_opening(named, opening, gap) => "{named.name} is {gap} mm from {opening.title()}"
+    :near_hole(named, other, gap) if gap < 0 => "{named.name} overlaps {other.name}"
+    :near_hole(named, other, gap) => "{named.name} is {gap} mm from {other.name}"
   }
 }
 

@@ -93,7 +93,7 @@ fn spot_of(laid: Tiling, flag: Flag) -> Point {
       edge = if end is :near { ways.from_of(opening, axis) } else { ways.to_of(opening, axis) }
       point_on(axis, level, edge)
     }
-    :tight(_, named, _) | :crowded(named, _, _) | :clashing(named, _, _) => Point {
+    :near_edge(_, named, _) | :near_opening(named, _, _) | :near_hole(named, _, _) => Point {
       x: named.hole.x,
       y: named.hole.y,
     }
