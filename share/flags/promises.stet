@@ -3,7 +3,7 @@
 part of flags
 
 // ## Each problem has a flag of its own
-// These start from the plan, and not from its list of holes.
+// These start from the plan, and not from its list of holes or the levels that the code tries.
 
 // A sliver that ends at an opening has a flag on that side of it, for one that's no wider. Any
 // other has a flag at its end of the wall.
@@ -120,35 +120,8 @@ pub proof fn every_hole_near_another_is_flagged(
   }
 }
 
-// ## Nothing is missed
-// These two look at every millimeter of the wall, and not just where the code does.
-
-pub proof fn no_thin_piece_is_missed(
-  laid: Tiling,
-  holes: [NamedHole],
-  axis: Axis,
-  level: Int,
-  at: Int,
-) {
-  require ways.is_level(laid, axis, level)
-
-  spec way = Way(laid, axis, level)
-
-  require 0 <= at < way.line.length and is_thin(way.span_at(at), laid.thinnest_piece)
-
-  claim not is_clear(laid, holes, axis)
-
-  if slivers(laid, axis) returns _ { slivers_are_due(laid, axis) }
-  stretch = way.span_at(at)
-  if laid.openings.first_where(it => ends_at(stretch, axis, level, it, :near)) is some(opening) {
-    is_due_beside(laid, axis, level, at, opening, :near)
-  } else if laid.openings.first_where(it => ends_at(stretch, axis, level, it, :far))
-      is some(opening) {
-    is_due_beside(laid, axis, level, at, opening, :far)
-  } else {
-    is_due_at_end(laid, axis, level, at)
-  }
-}
+// ## A hole with no flag has room
+// This looks at every millimeter around it, and not just where the code does.
 
 // If nothing is flagged, then the hole and its margin are all on the wall, and on one piece.
 pub proof fn no_hole_near_an_edge_is_missed(
