@@ -3,11 +3,9 @@ import ./grid { Grid, Pattern }
 import ./opening { Opening }
 import ./pipe { Pipe }
 import ./plan { Area }
-import ./shifts { Tile, lay, small_wall }
-import ./ways { Painted, painted }
-
-// Joints run at 300 to 303, 603 to 606 and so on, both ways.
-const square = Grid { tile_width: 300, tile_height: 300, joint: 3 }
+import ./testing/laid_model { Tile, lay, small_wall }
+import ./testing/painted_model { Painted, painted }
+import ./testing/samples { by_window, square, window, with_openings, with_outlets }
 
 fn bare(width: Int, height: Int, grid: Grid = square) -> List<Flag> {
   of_plan(Plan { area: Area { width, height }, grid })
@@ -119,12 +117,6 @@ test "each sliver is listed once, with its rows, as in a model that lays every t
 
 // ## Beside openings
 
-pub const window = Opening { kind: :window, x: 620, y: 500, width: 600, height: 500 }
-
-pub fn with_openings(width: Int, height: Int, openings: [Opening], grid: Grid = square) -> Plan {
-  Painted { area: Area { width, height }, grid, openings }.plan()
-}
-
 test "a window has a flag for each side at which a sliver ends" {
   expect of_plan(with_openings(1_800, 1_200, [window])) == [:beside(:sideways, window, :near, 14)]
 
@@ -157,7 +149,7 @@ test "a sliver between two openings is flagged at both" {
 }
 
 // Walks along every level line, or every upright one.
-pub fn slivers_in_model(wall: Painted, axis: Axis) -> Set<Flag> {
+fn slivers_in_model(wall: Painted, axis: Axis) -> Set<Flag> {
   is_sideways = axis is :sideways
   levels = if is_sideways { wall.heights() } else { List.filled_by(wall.area.width, x => x) }
   tile = if is_sideways { wall.grid.tile_width } else { wall.grid.tile_height }
@@ -204,13 +196,6 @@ test "each sliver is listed once, as in a model that paints every millimeter" (
   expect Set.of(found) == expected and found.size == expected.size
 }
 
-// The window's bottom right corner is at 1,300, 500.
-pub fn by_window(x: Int, y: Int, diameter: Int = 30) -> Plan {
-  var plan = with_openings(1_800, 1_200, [Opening { ..window, x: 700 }])
-  plan.pipes["a"] = Pipe { kind: :cold, x, y, diameter }
-  plan
-}
-
 fn near_openings(plan: Plan) -> List<Text> {
   of_plan(plan).map(flag => match flag {
     :near_opening(named, opening, left) => "{named.name}: {left} from {opening.title()}"
@@ -235,16 +220,6 @@ test "a screw's hole is flagged too, and only for the nearest opening" {
 }
 
 // ## Near other holes
-
-// The outlets are labeled by their places in the list, from 0.
-pub fn with_outlets(centers: [(Int, Int)], grid: Grid = square) -> Plan {
-  var plan = with_openings(1_800, 1_200, [], grid)
-  for i, (x, y) in centers {
-    plan.pipes["{i}"] = Pipe { kind: :cold, label: "{i}", x, y, diameter: 20 }
-  }
-
-  plan
-}
 
 fn near_holes(plan: Plan) -> List<Text> {
   of_plan(plan).map(flag => match flag {

@@ -1,12 +1,10 @@
-import ./flags { by_window, with_openings, with_outlets }
 import ./grid { Grid, Pattern }
 import ./opening { Opening }
 import ./pipe { Pipe }
 import ./plan { Area }
-import ./shifts
-import ./ways { painted }
-
-const square = Grid { tile_width: 300, tile_height: 300, joint: 3 }
+import ./testing/laid_model { small_wall }
+import ./testing/painted_model { painted }
+import ./testing/samples { by_window, square, with_openings, with_outlets }
 
 fn place_for(x: Int, y: Int, diameter: Int = 20, grid: Grid = square) -> Point? {
   var plan = Plan { area: Area { width: 1_000, height: 1_000 }, grid }
@@ -63,7 +61,7 @@ test "a nudge is to the nearest clear height, and then the nearest clear place a
   pattern: Pattern,
   at: (u8, u8),
 ) {
-  (area, usual) = shifts.small_wall(sizes, pattern)
+  (area, usual) = small_wall(sizes, pattern)
   grid = Grid { ..usual, tile_width: 75, tile_height: 72, hole_margin: 20 + usual.hole_margin % 6 }
   (x, y) = (min(10 + Int(at.0), area.width - 10), min(10 + Int(at.1), area.height - 10))
   pipe = Pipe { kind: :cold, x, y, diameter: 20 }

@@ -1,9 +1,8 @@
-import ./grid { Grid, Pattern }
+import ./grid { Pattern }
 import ./opening { Opening }
 import ./plan { Area }
-import ./ways { painted }
-
-const square = Grid { tile_width: 300, tile_height: 300, joint: 3 }
+import ./testing/painted_model { painted }
+import ./testing/samples { square }
 
 // What's left of a wall that's one tile, with these windows in it.
 fn one_tile(windows: [(Int, Int, Int, Int)]) -> List<Piece> {

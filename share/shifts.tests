@@ -1,10 +1,9 @@
-import ./flags { by_window, window, with_openings }
 import ./grid { Pattern }
 import ./hole { Hole }
 import ./pipe { Pipe }
-import ./ways { painted }
-
-const square = Grid { tile_width: 300, tile_height: 300, joint: 3 }
+import ./testing/laid_model { lay, small_wall }
+import ./testing/painted_model { painted }
+import ./testing/samples { by_window, square, window, with_openings, with_outlets }
 
 fn holes_at(centers: [(Int, Int)], diameter: Int = 20) -> List<NamedHole> {
   centers.map(((x, y)) => NamedHole { part: :grid, name: "", hole: Hole { x, y, diameter } })
@@ -69,7 +68,7 @@ test "a hole that's near an opening doesn't stop a suggestion" {
 }
 
 test "holes that are near each other don't stop a suggestion" {
-  var plan = flags.with_outlets([(450, 450), (460, 450)])
+  var plan = with_outlets([(450, 450), (460, 450)])
   expect offer(plan, each(Axis.sideways, Axis.vertical)) == Offer { by: 0, is_next_best: false }
   plan.area.width = 1_830
   expect offer(plan, :sideways) == Offer { by: -38, is_next_best: false }
@@ -134,26 +133,7 @@ test "the shift that's offered is the first of all, when they're sorted" (
     == if is_next_best and by == 0 { none } else { Offer { by, is_next_best } }
 }
 
-// ## A slow, plain model
-// This lays every tile as a rectangle, and shares no code with what it checks.
-
-pub data Tile { left: Int, right: Int, bottom: Int, top: Int }
-
-pub fn lay(area: Area, grid: Grid, dx: Int, dy: Int) -> List<Tile> {
-  (across, up) = (grid.tile_width + grid.joint, grid.tile_height + grid.joint)
-  var tiles = List<Tile>()
-  for row in -8..10 {
-    for column in -8..10 {
-      stagger = if grid.pattern is :brick and row % 2 != 0 { across / 2 } else { 0 }
-      (x, y) = (grid.start_x + dx + column * across + stagger, grid.start_y + dy + row * up)
-      (left, right) = (max(x, 0), min(x + grid.tile_width, area.width))
-      (bottom, top) = (max(y, 0), min(y + grid.tile_height, area.height))
-      if left < right and bottom < top { tiles.push(Tile { left, right, bottom, top }) }
-    }
-  }
-
-  tiles
-}
+// ## Against the model that lays every tile
 
 // Lengths are doubled here, so that half of a diameter is exact.
 fn is_clear_in_model(area: Area, grid: Grid, holes: [NamedHole], axis: Axis, by: Int) -> Bool {
@@ -173,24 +153,6 @@ fn is_clear_in_model(area: Area, grid: Grid, holes: [NamedHole], axis: Axis, by:
         and 2 * min(named.hole.x - it.left, it.right - named.hole.x)
           >= named.hole.diameter + 2 * grid.hole_margin
     }))
-}
-
-// Makes a wall that's small enough for the model out of any nine numbers.
-pub fn small_wall(sizes: [u8; 9], pattern: Pattern) -> (Area, Grid) {
-  n = sizes.map(size => Int(size))
-  area = Area { width: 100 + n[0], height: 100 + n[1] }
-  grid = Grid {
-    tile_width: 70 + n[2] % 60,
-    tile_height: 70 + n[3] % 60,
-    joint: n[4] % 6,
-    pattern,
-    start_x: n[5] - 128,
-    start_y: n[6] - 128,
-    thinnest_piece: n[7] % 40,
-    hole_margin: n[8] % 12,
-  }
-
-  (area, grid)
 }
 
 test "suggestions match a model that lays every tile" (

@@ -1,8 +1,9 @@
-import ./grid { Grid, Pattern }
+import ./grid { Pattern }
 import ./hole { Diameter }
 import ./plan { Area }
-import ./shifts { lay, small_wall }
-import ./ways { painted }
+import ./testing/laid_model { lay, small_wall }
+import ./testing/painted_model { painted }
+import ./testing/samples { square }
 
 test "the pieces to cut and the tiles to buy match a model that lays every tile" (
   sizes: [u8; 9],
@@ -48,11 +49,7 @@ test "a screw is marked on the pieces that a model finds under it" (
 
 test "a hole that only touches a piece isn't marked on it, whether its size is odd or even" {
   // The corner of the fourth piece is at 303, 303.
-  laid = Tiling(
-    Area { width: 600, height: 600 },
-    Grid { tile_width: 300, tile_height: 300, joint: 3 },
-    [],
-  )
+  laid = Tiling(Area { width: 600, height: 600 }, square, [])
   expect marks(laid, Hole { x: 297, y: 295, diameter: 20 }).size == 3
   expect marks(laid, Hole { x: 297, y: 295, diameter: 21 }).size == 4
   expect marks(laid, Hole { x: 294, y: 294, diameter: 25 }).size == 3

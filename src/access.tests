@@ -5,16 +5,17 @@ import server/two_worlds
 import ../share/fitting { Fitting }
 import ../share/opening { Opening }
 import ../share/pipe { Pipe }
+import ../share/testing/samples { cold_feed, shelf, square, usual_area, window }
 import ./account { joined }
 import ./corners { Proposal, using_rows }
 import ./crew { address_of, hired, seen_place }
-import ./fittings { add_fitting, shelf }
-import ./grids { setting, square, starting }
+import ./fittings { add_fitting }
+import ./grids { setting, starting }
 import ./history
 import ./main { play }
-import ./openings { add_opening, window }
-import ./pipes { add_pipe, cold_feed }
-import ./walls { Job, Measurements, add_wall, new_job, usual_area }
+import ./openings { add_opening }
+import ./pipes { add_pipe }
+import ./walls { Job, Measurements, add_wall, new_job }
 import ./bathrooms
 
 // This finds each export by itself, and fails if one lets a user see or change what's another's.

@@ -1,9 +1,10 @@
 import test_tabs { css, open_tab }
 import server/scenarios
 import ../share/opening { Opening }
+import ../share/testing/samples { square }
 import ./account { join_by_form, joined }
 import ./crew { Team, address_of, hired, new_team }
-import ./grids { flagged_job, square, starting }
+import ./grids { flagged_job, starting }
 import ./main { play }
 import ./walls { add_wall }
 import ./history

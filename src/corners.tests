@@ -5,14 +5,15 @@ import server/scenarios { wait }
 import ../share/fitting { Fitting }
 import ../share/pipe { Pipe }
 import ../share/plan { Area }
+import ../share/testing/samples { cold_feed, shelf, square }
 import ./bathrooms
 import ./crew { address_of }
-import ./fittings { add_fitting, shelf }
-import ./grids { setting, square, starting, tiled_job }
+import ./fittings { add_fitting }
+import ./grids { setting, starting, tiled_job }
 import ./history
 import ./main { play }
 import ./openings { add_opening }
-import ./pipes { add_pipe, cold_feed }
+import ./pipes { add_pipe }
 import ./walls { Job, Measurements, ShownWall, new_job }
 
 with scenarios

@@ -1,14 +1,12 @@
 import test_tabs { css }
 import server/scenarios { wait }
 import ../share/fitting { Screws }
+import ../share/testing/samples { shelf }
 import ./grids { tiled_job }
 import ./main { Delay, entries, play }
 import ./walls { Job, drag, new_job }
 
 with scenarios
-
-// Its screws are at 1,000 and 1,420 from the left, and 765 up.
-pub const shelf = Fitting { kind: :shelf, x: 960, y: 750, width: 500, height: 30, screws: :two }
 
 pub fn add_fitting(job: Job, fitting: Fitting = shelf) -> Text {
   job.hana.send(Server.fittings.add(job.wall, fitting))

@@ -4,16 +4,14 @@ import ../share/fitting { Fitting }
 import ../share/grid { Margin }
 import ../share/hole { Diameter, Position }
 import ../share/pipe { Pipe }
+import ../share/testing/samples { cold_feed, shelf, square }
 import ./crew { hired, seen_place }
-import ./fittings { add_fitting, shelf }
+import ./fittings { add_fitting }
 import ./main { entries, play }
-import ./pipes { add_pipe, cold_feed }
+import ./pipes { add_pipe }
 import ./walls { Job, add_wall, drag, new_job }
 
 with scenarios
-
-// On the usual wall, this has five tiles and a cut of 285 across, and three and one of 291 up.
-pub const square = Grid { tile_width: 300, tile_height: 300, joint: 3 }
 
 pub fn setting(job: Job, grid: Grid) -> calls.ExportCall<Grid?> {
   Server.grids.set(job.wall, Edit.of(job.saved().plan.grid, some(grid)))

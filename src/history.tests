@@ -6,11 +6,12 @@ import ../share/grid { Grid }
 import ../share/names { Name }
 import ../share/pipe { Pipe }
 import ../share/plan { Area }
-import ./fittings { add_fitting, shelf }
-import ./grids { setting, square, starting, tiled_job }
+import ../share/testing/samples { cold_feed, shelf, square, usual_area }
+import ./fittings { add_fitting }
+import ./grids { setting, starting, tiled_job }
 import ./main { play }
-import ./pipes { add_pipe, cold_feed }
-import ./walls { Job, Measurements, new_job, usual_area }
+import ./pipes { add_pipe }
+import ./walls { Job, Measurements, new_job }
 
 with scenarios
 

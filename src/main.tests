@@ -15,13 +15,14 @@ import ../share/opening { Opening }
 import ../share/pipe { Pipe }
 import ../share/plan { Area, Plan }
 import ../share/roles { Role }
+import ../share/testing/samples { cold_feed, shelf, square }
 import ./account { joined }
 import ./crew { address_of, seen_place }
-import ./fittings { add_fitting, shelf }
-import ./grids { flagged_job, setting, square, starting, tiled_job }
+import ./fittings { add_fitting }
+import ./grids { flagged_job, setting, starting, tiled_job }
 import ./history
 import ./openings { add_opening }
-import ./pipes { add_pipe, cold_feed }
+import ./pipes { add_pipe }
 import ./walls { Job, Measurements, ShownWall, new_job }
 import ./bathrooms
 

@@ -5,15 +5,15 @@ import ../share/fitting { Fitting }
 import ../share/grid { Grid }
 import ../share/pipe { Pipe }
 import ../share/plan { Area }
-import ./fittings { add_fitting, shelf }
-import ./grids { square, starting, tiled_job }
+import ../share/testing/samples { shelf, square, usual_area, window }
+import ./fittings { add_fitting }
+import ./grids { starting, tiled_job }
 import ./main { entries, play }
 import ./pipes { add_pipe }
-import ./walls { Job, Measurements, drag, new_job, usual_area }
+import ./walls { Job, Measurements, drag, new_job }
 
 with scenarios
 
-pub const window = Opening { kind: :window, x: 620, y: 500, width: 600, height: 500 }
 const vent = Opening { kind: :window, label: "Vent", x: 1_220, y: 500, width: 100, height: 100 }
 const outlet = Pipe { kind: :hot, x: 1_050, y: 465, diameter: 30 }
 

@@ -1,13 +1,12 @@
 import test_tabs { css }
 import server/scenarios { becomes_true, wait }
 import ../share/plan { Point }
+import ../share/testing/samples { cold_feed }
 import ./grids { tiled_job }
 import ./main { play }
 import ./walls { Job, drag, new_job }
 
 with scenarios
-
-pub const cold_feed = Pipe { kind: :cold, x: 450, y: 450, diameter: 20 }
 
 pub fn add_pipe(job: Job, pipe: Pipe = cold_feed) -> Text {
   job.pat.send(Server.pipes.add(job.wall, pipe))

@@ -6,6 +6,7 @@ import ../share/grid { Grid }
 import ../share/opening { Opening }
 import ../share/pipe { Pipe }
 import ../share/plan { Area }
+import ../share/testing/samples { square }
 
 // Hana's bathroom has Pat as its plumber, and Tom is its tiler. Di is invited to her attic.
 fn sample_state() -> State {
@@ -112,8 +113,6 @@ test "a wall stays in its bathroom, which stays too" {
   expect allowed(db => db.walls.put("new", Private("nowhere", bare))).is_empty()
   expect allowed(db => db.bathrooms.remove("upstairs")).is_empty()
 }
-
-const square = Grid { tile_width: 300, tile_height: 300, joint: 3 }
 
 test "only the tiler sets a grid" {
   expect allowed_wall("north", wall => wall.plan.grid = square) == ["tom"]

@@ -1,13 +1,12 @@
 import test_tabs { BrowserTab, css }
 import server/scenarios { TestClient }
 import ../share/line { Length }
+import ../share/testing/samples { usual_area }
 import ./bathrooms
 import ./crew { Team, new_team }
 import ./main { play }
 
 with scenarios
-
-pub const usual_area = Area { width: 1_800, height: 1_200 }
 
 pub fn add_wall(owner: TestClient, bathroom: Str, name: Name = "Basin wall") -> Text {
   owner.send(Server.walls.add(bathroom, Measurements { name, area: usual_area }))
