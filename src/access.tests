@@ -6,16 +6,19 @@ import ../share/fitting { Fitting }
 import ../share/opening { Opening }
 import ../share/pipe { Pipe }
 import ../share/testing/samples { cold_feed, shelf, square, usual_area, window }
-import ./account { joined }
-import ./corners { Proposal, using_rows }
-import ./crew { address_of, hired, seen_place }
-import ./fittings { add_fitting }
-import ./grids { setting, starting }
+import ./corners { Proposal }
+import ./crew
+import ./fittings
+import ./grids
 import ./history
-import ./main { play }
-import ./openings { add_opening }
-import ./pipes { add_pipe }
-import ./walls { Job, Measurements, add_wall, new_job }
+import ./openings
+import ./pipes
+import ./testing/job {
+  Job, add_fitting, add_opening, add_pipe, add_wall, new_job, setting, starting, using_rows,
+}
+import ./testing/people { address_of, hired, joined, seen_place }
+import ./testing/scene { play }
+import ./walls { Measurements }
 import ./bathrooms
 
 // This finds each export by itself, and fails if one lets a user see or change what's another's.

@@ -2,11 +2,11 @@ import test_tabs { css, open_tab }
 import server/scenarios
 import ../share/opening { Opening }
 import ../share/testing/samples { square }
-import ./account { join_by_form, joined }
-import ./crew { Team, address_of, hired, new_team }
-import ./grids { flagged_job, starting }
-import ./main { play }
-import ./walls { add_wall }
+import ./crew
+import ./grids
+import ./testing/job { add_wall, flagged_job, starting }
+import ./testing/people { Team, address_of, hired, join_by_form, joined, new_team }
+import ./testing/scene { play }
 import ./history
 import ./openings
 

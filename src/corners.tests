@@ -7,14 +7,16 @@ import ../share/pipe { Pipe }
 import ../share/plan { Area }
 import ../share/testing/samples { cold_feed, shelf, square }
 import ./bathrooms
-import ./crew { address_of }
-import ./fittings { add_fitting }
-import ./grids { setting, starting, tiled_job }
+import ./crew
+import ./grids
 import ./history
-import ./main { play }
-import ./openings { add_opening }
-import ./pipes { add_pipe }
-import ./walls { Job, Measurements, ShownWall, new_job }
+import ./pipes
+import ./testing/job {
+  Job, add_fitting, add_opening, add_pipe, setting, starting, tiled_job, using_rows,
+}
+import ./testing/people { address_of }
+import ./testing/scene { play }
+import ./walls { Measurements, ShownWall }
 
 with scenarios
 
@@ -34,10 +36,6 @@ fn next_wall(job: Job, name: Name, grid: Grid?, height: Int = 1_200) -> Job {
 }
 
 fn proposed(job: Job) -> Proposal { job.tom.send(Server.corners.proposal(job.wall)) }
-
-pub fn using_rows(job: Job) -> calls.ExportCall<List<Name>> {
-  Server.corners.use_rows(Seen.of(proposed(job)))
-}
 
 fn listed(job: Job) -> List<(Text, Int, Int)> {
   proposed(job).changes.map(it => (it.name, it.flags_now, it.flags_after))

@@ -1,36 +1,12 @@
 import email
 import test_tabs { css }
 import server/scenarios { TestClient, anonymous, as_user, checkpoint, wait }
-import ./account { code_mailed_to, joined }
-import ./main { play }
+import ./account
 import ./bathrooms
+import ./testing/people { Team, address_of, code_mailed_to, hired, joined, new_team, seen_place }
+import ./testing/scene { play }
 
 with scenarios
-
-// Hana's bathroom, with Pat as its plumber and Tom as its tiler.
-pub data Team { bathroom: Text, hana: TestClient, pat: TestClient, tom: TestClient }
-
-pub fn new_team() -> Team {
-  hana = joined("Hana")
-  bathroom = hana.send(Server.bathrooms.add("Upstairs"))
-  (pat, tom) = (hired(hana, bathroom, "Pat", :plumber), hired(hana, bathroom, "Tom", :tiler))
-  Team { bathroom, hana, pat, tom }
-}
-
-pub fn hired(owner: TestClient, bathroom: Str, name: Str, trade: Trade) -> TestClient {
-  person = joined(name)
-  owner.send(Server.crew.invite(bathroom, trade, address_of(name)))
-  person.send(Server.crew.accept(bathroom, trade))
-  person
-}
-
-pub fn address_of(name: Str) -> Email {
-  Email.read("{name}@example.com") else panic("that's an address")
-}
-
-pub fn seen_place(owner: TestClient, bathroom: Str, trade: Trade) -> Seen<Place> {
-  Seen.of(owner.send(Server.bathrooms.get(bathroom)).crew[Int(trade)])
-}
 
 test "a plumber is invited before they have an account, accepts, and leaves" with test_tabs {
   play(() => {

@@ -2,15 +2,11 @@ import test_tabs { css }
 import server/scenarios { wait }
 import ../share/fitting { Screws }
 import ../share/testing/samples { shelf }
-import ./grids { tiled_job }
-import ./main { Delay, entries, play }
-import ./walls { Job, drag, new_job }
+import ./testing/job { add_fitting, new_job, tiled_job }
+import ./testing/page { Delay, drag, entries }
+import ./testing/scene { play }
 
 with scenarios
-
-pub fn add_fitting(job: Job, fitting: Fitting = shelf) -> Text {
-  job.hana.send(Server.fittings.add(job.wall, fitting))
-}
 
 test "the homeowner places a mirror, changes it and removes it" with test_tabs {
   play(() => {

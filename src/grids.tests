@@ -5,23 +5,16 @@ import ../share/grid { Margin }
 import ../share/hole { Diameter, Position }
 import ../share/pipe { Pipe }
 import ../share/testing/samples { cold_feed, shelf, square }
-import ./crew { hired, seen_place }
-import ./fittings { add_fitting }
-import ./main { entries, play }
-import ./pipes { add_pipe }
-import ./walls { Job, add_wall, drag, new_job }
+import ./crew
+import ./testing/job {
+  add_fitting, add_pipe, add_wall, flagged_job, new_job, setting, starting, tiled_job,
+}
+import ./testing/page { drag, entries }
+import ./testing/people { hired, seen_place }
+import ./testing/scene { play }
+import ./walls
 
 with scenarios
-
-pub fn setting(job: Job, grid: Grid) -> calls.ExportCall<Grid?> {
-  Server.grids.set(job.wall, Edit.of(job.saved().plan.grid, some(grid)))
-}
-
-pub fn tiled_job(grid: Grid = square) -> Job {
-  job = new_job()
-  _ = job.tom.send(setting(job, grid))
-  job
-}
 
 test "the tiler sets a grid, and everyone sees how it adds up" with test_tabs {
   play(() => {
@@ -194,13 +187,6 @@ test "in a brick pattern, pins and holes are placed by their own row's joints" w
     expect tab.count(css(".alarm")) == 1 and tab.count(css(".alarm[cx='340'][cy='-450']")) == 1
     expect tab.texts(css(".drill-list tbody tr")) == ["Cold water Row 2, piece 3 20 19 177"]
   })
-}
-
-// The outlet's rim is 7 mm from its tile's left side, and that tile begins at 303.
-pub fn flagged_job() -> Job {
-  job = tiled_job()
-  _ = add_pipe(job, Pipe { ..cold_feed, x: 320 })
-  job
 }
 
 test "anyone can preview the suggested shift, and only the tiler can take it" with test_tabs {
@@ -410,10 +396,6 @@ test "an outlet isn't nudged into the one beside it" with test_tabs {
 }
 
 // ## Starting a wall
-
-pub fn starting(job: Job) -> calls.ExportCall<()> {
-  Server.grids.mark_started(Seen.of(job.saved()))
-}
 
 test "the tiler is warned of flags, starts the wall, and has no more buttons for its grid"
     with test_tabs {

@@ -7,11 +7,12 @@ import ../share/names { Name }
 import ../share/pipe { Pipe }
 import ../share/plan { Area }
 import ../share/testing/samples { cold_feed, shelf, square, usual_area }
-import ./fittings { add_fitting }
-import ./grids { setting, starting, tiled_job }
-import ./main { play }
-import ./pipes { add_pipe }
-import ./walls { Job, Measurements, new_job }
+import ./fittings
+import ./grids
+import ./pipes
+import ./testing/job { Job, add_fitting, add_pipe, new_job, setting, starting, tiled_job }
+import ./testing/scene { play }
+import ./walls { Measurements }
 
 with scenarios
 

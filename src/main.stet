@@ -22,7 +22,7 @@ import ./state { database }
 claim never uses private_rows.read_as except [access.wall, access.history, state.State.rules]
 claim never uses private_rows.Private.read_for_index except [state.EntryIndexes.add_keys]
 
-fn main() {
+pub fn main() {
   system.private_file_modes()  // so that this machine's other users can't read what it saves
   host = settings.host("HOST") else "127.0.0.1"
   port = settings.port("PORT") else 8080

@@ -16,28 +16,22 @@ import ../share/pipe { Pipe }
 import ../share/plan { Area, Plan }
 import ../share/roles { Role }
 import ../share/testing/samples { cold_feed, shelf, square }
-import ./account { joined }
-import ./crew { address_of, seen_place }
-import ./fittings { add_fitting }
-import ./grids { flagged_job, setting, starting, tiled_job }
+import ./crew
+import ./fittings
+import ./grids
 import ./history
-import ./openings { add_opening }
-import ./pipes { add_pipe }
-import ./walls { Job, Measurements, ShownWall, new_job }
+import ./openings
+import ./pipes
+import ./testing/job {
+  Job, add_fitting, add_opening, add_pipe, flagged_job, new_job, setting, starting, tiled_job,
+}
+import ./testing/page { Delay, click_if_shown, entries, press_any }
+import ./testing/people { address_of, joined, seen_place }
+import ./testing/scene { play }
+import ./walls { Measurements, ShownWall }
 import ./bathrooms
 
 with scenarios
-
-// Starts the server and runs a scene.
-pub fn play(scene: fn()) {
-  settings: [Str] = [
-    "SMTP={scenarios.mail_relay_address("smtp")}",
-    "MAIL_FROM=app@example.com",
-    "SITE_URL=https://app.example",
-  ]
-
-  scenarios.run(main, settings: settings, scene)
-}
 
 // ## At the same time
 
@@ -302,10 +296,6 @@ test "whatever is done under the grid's form, it shows the grid that's drawn, an
   })
 }
 
-fn click_if_shown(tab: BrowserTab, target: Str) {
-  if tab.is_visible(target) { tab.click(target) }
-}
-
 // ## Work that isn't saved
 
 // `fits` and `misfit` are entries for `field`.
@@ -323,7 +313,7 @@ test "nothing outside a form drops its change, or starts the wall without it" wi
     _ = (add_pipe(job, Pipe { ..cold_feed, kind: :hot }), add_fitting(job))
     _ = add_fitting(job, Fitting { ..shelf, kind: :rail, x: 880 })
     editor = each(Editor.grid, Editor.outlet, Editor.fitting)
-    (tab, before) = (job.open_as([job.hana, job.pat, job.tom][Int(editor.role)]), job.saved())
+    (tab, before) = (job.open_as(job.person(editor.role)), job.saved())
     entry = each(editor.fits, editor.misfit)
     tab.click(editor.opener)
     tab.type(editor.field, entry)
@@ -348,7 +338,7 @@ test "the screen can be left once a change has been saved or canceled" with test
     job = flagged_job()
     _ = (add_pipe(job, Pipe { ..cold_feed, kind: :hot }), add_fitting(job))
     editor = each(Editor.grid, Editor.outlet, Editor.fitting)
-    tab = job.open_as([job.hana, job.pat, job.tom][Int(editor.role)])
+    tab = job.open_as(job.person(editor.role))
     tab.click(editor.opener)
     tab.type(editor.field, editor.fits)
     tab.click(css(".panels footer > {each(".primary", ":last-child")}"))
@@ -370,15 +360,6 @@ test "a shift that's slow to save doesn't close a form that was opened meanwhile
   })
 }
 
-// All that's in the open form's fields.
-pub fn entries(tab: BrowserTab) -> List<Text> {
-  fields = List.filled_by(tab.count(css(".panels .pair > *")), i => {
-    css(".panels .pair > :nth-child({i + 1}) :is(input, select)")
-  })
-
-  fields.filter(field => tab.count(field) == 1).map(field => tab.value(field))
-}
-
 table NewPart | role: Role | panel: Str | opener: Str      | field: Str {
   grid        | :tiler     | "Grid"     | "Set the grid"   | "Start from left"
   outlet      | :plumber   | "Pipes"    | "Add an outlet"  | "Center from left"
@@ -394,7 +375,7 @@ test "whatever size a wall is given, no field of a new part's form changes" (
   set_time_limit(5m)
   play(() => {
     job = new_job()
-    tab = job.open_as([job.hana, job.pat, job.tom][Int(part.role)])
+    tab = job.open_as(job.person(part.role))
     tab.click(part.panel)
     tab.click(part.opener)
     if entry is some(number) { tab.type(part.field, "{number}") }
@@ -418,23 +399,6 @@ table Sender | role: Role | exports: Str | panel: Str | opener: Str       | fiel
   new_outlet | :plumber   | "pipes"      | "Pipes"    | "Add an outlet"   | "Center from floor"
 }
 
-pub type Delay = late_request | late_reply | offline
-
-// Holds up the next call of this module's exports. Going offline holds up every call.
-pub fn Delay.begin(self, tab: BrowserTab, exports: Str, time: Duration) {
-  match self {
-    :late_request => tab.set_network(:late_request(time), only: "/_calls/{exports}/")
-    :late_reply => tab.set_network(:late_reply(time), only: "/_calls/{exports}/")
-    :offline => tab.set_network(:offline)
-  }
-}
-
-// Presses each of these that's on the screen, in a run of its own, and in one run none of them.
-fn press_any(tab: BrowserTab, targets: [Text]) {
-  shown = targets.filter(target => tab.is_visible(target))
-  if shown.get(each(0..=shown.size)) is some(target) { tab.click(target) }
-}
-
 test "a late answer closes only the form that it's for, and only if that's still as it was sent"
     with test_tabs {
   set_time_limit(5m)
@@ -445,7 +409,7 @@ test "a late answer closes only the form that it's for, and only if that's still
     _ = add_fitting(job, Fitting { ..shelf, kind: :rail, x: 880, y: 1_050 })
     _ = add_opening(job, Opening { kind: :window, x: 1_400, y: 400, width: 100, height: 100 })
     sender = Sender.all[each(0..Sender.all.size)]
-    tab = job.open_as([job.hana, job.pat, job.tom][Int(sender.role)])
+    tab = job.open_as(job.person(sender.role))
     tab.click(sender.panel)
     tab.click(sender.opener)
     is_removal = tab.is_visible("Remove") and each(false, true)
@@ -715,7 +679,7 @@ test "the server accepts, refuses, saves and records just as a plain model does"
         }
       }
 
-      reply = send(job, [job.hana, job.pat, job.tom][Int(role)], act, screen)
+      reply = send(job, job.person(role), act, screen)
       expected = model.after(act, screen.plan, json.try_decode<Text>(reply.body) else "")
       if role != act.owner() {
         expect reply.status() == 403

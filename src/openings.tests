@@ -6,20 +6,17 @@ import ../share/grid { Grid }
 import ../share/pipe { Pipe }
 import ../share/plan { Area }
 import ../share/testing/samples { shelf, square, usual_area, window }
-import ./fittings { add_fitting }
-import ./grids { starting, tiled_job }
-import ./main { entries, play }
-import ./pipes { add_pipe }
-import ./walls { Job, Measurements, drag, new_job }
+import ./grids
+import ./pipes
+import ./testing/job { Job, add_fitting, add_opening, add_pipe, new_job, starting, tiled_job }
+import ./testing/page { drag, entries }
+import ./testing/scene { play }
+import ./walls { Measurements }
 
 with scenarios
 
 const vent = Opening { kind: :window, label: "Vent", x: 1_220, y: 500, width: 100, height: 100 }
 const outlet = Pipe { kind: :hot, x: 1_050, y: 465, diameter: 30 }
-
-pub fn add_opening(job: Job, opening: Opening = window) -> Text {
-  job.hana.send(Server.openings.add(job.wall, opening))
-}
 
 fn moving(job: Job, id: Str, from: Opening, to: Opening) -> calls.ExportCall<Opening> {
   Server.openings.change(job.wall, id, Edit.of(from, to))

@@ -2,15 +2,12 @@ import test_tabs { css }
 import server/scenarios { becomes_true, wait }
 import ../share/plan { Point }
 import ../share/testing/samples { cold_feed }
-import ./grids { tiled_job }
-import ./main { play }
-import ./walls { Job, drag, new_job }
+import ./testing/job { add_pipe, new_job, tiled_job }
+import ./testing/page { drag }
+import ./testing/scene { play }
+import ./walls
 
 with scenarios
-
-pub fn add_pipe(job: Job, pipe: Pipe = cold_feed) -> Text {
-  job.pat.send(Server.pipes.add(job.wall, pipe))
-}
 
 test "the plumber marks an outlet, moves it and removes it" with test_tabs {
   play(() => {

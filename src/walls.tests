@@ -1,43 +1,11 @@
 import test_tabs { BrowserTab, css }
 import server/scenarios { TestClient }
-import ../share/line { Length }
-import ../share/testing/samples { usual_area }
 import ./bathrooms
-import ./crew { Team, new_team }
-import ./main { play }
+import ./testing/job { add_wall, new_job }
+import ./testing/people { Team, new_team }
+import ./testing/scene { play }
 
 with scenarios
-
-pub fn add_wall(owner: TestClient, bathroom: Str, name: Name = "Basin wall") -> Text {
-  owner.send(Server.walls.add(bathroom, Measurements { name, area: usual_area }))
-}
-
-// A team whose bathroom has one bare wall, of 1,800 by 1,200 mm.
-pub data Job { bathroom: Text, wall: Text, hana: TestClient, pat: TestClient, tom: TestClient }
-
-pub fn new_job() -> Job {
-  Team { bathroom, hana, pat, tom } = new_team()
-  wall = add_wall(hana, bathroom)
-  Job { bathroom, wall, hana, pat, tom }
-}
-
-pub fn Job.saved(self) -> ShownWall {
-  walls = @hana.send(Server.walls.list(@bathroom))
-  walls.first_where(wall => wall.id == @wall) else panic("the job's wall has been removed")
-}
-
-pub fn Job.open_as(self, person: TestClient) -> BrowserTab {
-  person.open_tab("/bathrooms/{@bathroom}/walls/{@wall}")
-}
-
-pub fn Job.measuring(self, area: Area) -> calls.ExportCall<Measurements> {
-  was = Measurements { name: "Basin wall", area: @saved().plan.area }
-  Server.walls.measure(@wall, Edit.of(was, Measurements { ..was, area }))
-}
-
-pub fn Job.resizing(self, width: Length) -> calls.ExportCall<Measurements> {
-  @measuring(Area { ..@saved().plan.area, width })
-}
 
 test "the homeowner adds a wall, measures it again, and removes it" with test_tabs {
   play(() => {
@@ -89,12 +57,4 @@ test "a bathroom isn't removed while it has walls, and has no more than 30" {
     expect add_wall(job.hana, job.bathroom) fails e
       and e.message == "A bathroom can have up to 30 walls."
   })
-}
-
-// Drags between two points of the wall, which are in millimeters from its bottom left corner.
-pub fn drag(tab: BrowserTab, from: (Int, Int), to: (Int, Int)) {
-  tab.point_at(css(".drawing"), F64(from.0), F64(-from.1))
-  tab.pointer_down()
-  tab.point_at(css(".drawing"), F64(to.0), F64(-to.1))
-  tab.pointer_up()
 }
