@@ -2,21 +2,14 @@ import tasks
 import test_tabs { css }
 import server/scenarios { becomes_true, wait }
 import ../share/fitting { Fitting }
-import ../share/grid { Grid }
 import ../share/pipe { Pipe }
-import ../share/plan { Area }
-import ../share/testing/samples { shelf, square, usual_area, window }
-import ./grids
+import ../share/testing/samples { hot_feed, shelf, vent, window }
 import ./pipes
 import ./testing/job { Job, add_fitting, add_opening, add_pipe, new_job, starting, tiled_job }
 import ./testing/page { drag, entries }
 import ./testing/scene { play }
-import ./walls { Measurements }
 
 with scenarios
-
-const vent = Opening { kind: :window, label: "Vent", x: 1_220, y: 500, width: 100, height: 100 }
-const outlet = Pipe { kind: :hot, x: 1_050, y: 465, diameter: 30 }
 
 fn moving(job: Job, id: Str, from: Opening, to: Opening) -> calls.ExportCall<Opening> {
   Server.openings.change(job.wall, id, Edit.of(from, to))
@@ -92,14 +85,14 @@ test "an opening may touch the square around an outlet's hole, whichever of them
     was = Opening { ..window, x: 700 }
     id = add_opening(job, was)
     for pipe in [
-      Pipe { ..outlet, y: 486 },
-      Pipe { ..outlet, y: 485, diameter: 31 },
-      Pipe { ..outlet, x: 1_314, y: 486 },
+      Pipe { ..hot_feed, y: 486 },
+      Pipe { ..hot_feed, y: 485, diameter: 31 },
+      Pipe { ..hot_feed, x: 1_314, y: 486 },
     ] {
       expect add_pipe(job, pipe) fails e and e.message == "Hot water would overlap Window."
     }
 
-    _ = add_pipe(job, outlet)
+    _ = add_pipe(job, hot_feed)
     expect job.hana.send(moving(job, id, was, Opening { ..was, y: 479 })) fails e
       and e.message == "Hot water would overlap Window."
     _ = job.hana.send(moving(job, id, was, Opening { ..was, y: 480 }))
@@ -166,7 +159,7 @@ test "if a window races an outlet for its place, or a start, just one of the two
         0 => job.hana.post_call(Server.openings.add(job.wall, window)).status() == 200
         _ if is_start => job.tom.post_call(start).status() == 200
         else =>
-          job.pat.post_call(Server.pipes.add(job.wall, Pipe { ..outlet, y: 700 })).status() == 200
+          job.pat.post_call(Server.pipes.add(job.wall, Pipe { ..hot_feed, y: 700 })).status() == 200
       })
     })
 
@@ -297,281 +290,5 @@ test "a dragged door stays on the floor" with test_tabs {
     drag(tab, (700, 100), (900, 400))
     tab.click("Save")
     expect job.saved().plan.openings.values() == [Opening { ..door, x: 820 }]
-  })
-}
-
-// ## Sums and pieces
-
-test "there's a sum for each different way across the wall" with test_tabs {
-  play(() => {
-    job = tiled_job()
-    _ = add_opening(job)
-    tab = job.open_as(job.tom)
-    expect tab.texts(css(".sums dt")) == ["Clear of openings", "Across Window", "Floor to top"]
-    expect tab.texts(css(".sums dd")) == [
-      "5 × 300 tiles + 285 cut + 5 × 3 joints = 1800 mm",
-      "2 × 300 tiles + 14 cut + 292 cut + 285 cut + 3 × 3 joints + 600 window = 1800 mm",
-      "3 × 300 tiles + 291 cut + 3 × 3 joints = 1200 mm",
-    ]
-  })
-}
-
-test "one sum stands for two windows that are one above the other" with test_tabs {
-  play(() => {
-    job = tiled_job()
-    _ = add_opening(job, Opening { ..window, x: 700, y: 100, height: 300 })
-    _ = add_opening(job, Opening { ..window, label: "Vent", x: 700, y: 700, height: 100 })
-    tab = job.open_as(job.tom)
-    expect tab.texts(css(".sums dt"))
-      == ["Clear of openings", "Across Window and Vent", "Floor to top"]
-    expect tab.texts(css(".sums dd"))[1]
-      == "2 × 300 tiles + 94 cut + 212 cut + 285 cut + 3 × 3 joints + 600 window = 1800 mm"
-  })
-}
-
-test "in a brick pattern, a sum says which rows it's for" with test_tabs {
-  play(() => {
-    // The door is as high as the first row, and the vent is in the second.
-    job = tiled_job(Grid { ..square, pattern: :brick })
-    _ = add_opening(job, Opening { kind: :door, x: 0, y: 0, width: 700, height: 300 })
-    _ = add_opening(job, vent)
-    expect job.open_as(job.tom).texts(css(".sums dt")) == [
-      "Across Door, rows 1, 3, 5…",
-      "Clear of openings, rows 2, 4, 6…",
-      "Across Vent, rows 2, 4, 6…",
-      "Clear of openings, rows 1, 3, 5…",
-      "Floor to top",
-    ]
-  })
-}
-
-test "rectangles are listed by size, and shaped pieces one by one" with test_tabs {
-  play(() => {
-    job = tiled_job()
-    _ = add_opening(job)
-    _ = add_pipe(job, Pipe { ..outlet, x: 1_400, y: 750 })
-    _ = add_pipe(job, Pipe { ..outlet, kind: :cold, x: 700, y: 1_100 })
-    _ = add_pipe(job, Pipe { ..outlet, kind: :waste, y: 1_100 })
-    tab = job.open_as(job.tom)
-    expect tab.texts(css(".cut-list tbody tr")) == [
-      "Whole tile 300 300 9",
-      "Cut piece 292 300 1",
-      "Cut piece 300 291 2",
-      "Cut piece 285 300 3",
-      "Cut piece 285 291 1",
-      "Cut piece 300 200 1",
-      "Cut piece 300 197 1",
-      "Cut piece 14 300 1",
-    ]
-
-    expect tab.texts(css(".shape-list tbody tr")) == [
-      "Row 2, piece 3 300 300 286 × 103 at 14, 197",
-      "Row 2, piece 5 300 300 8 × 103 at 0, 197",
-      "Row 4, piece 3 300 291 286 × 91 at 14, 0",
-      "Row 4, piece 5 300 291 8 × 91 at 0, 0",
-    ]
-
-    expect tab.texts(css(".drill-list tbody tr")) == [
-      "Hot water Row 3, piece 4 30 180 144",
-      "Cold water Row 4, piece 3 30 94 191",
-      "Waste Row 4, piece 4 30 141 100",
-    ]
-
-    tab.click("Upstairs")
-    expect tab.texts(css(".order-list tbody tr")) == ["300 × 300 mm 9 14 26"]
-  })
-}
-
-test "the drawing leaves out what's cut away, and shades only a piece's thin leg" with test_tabs {
-  play(() => {
-    job = tiled_job()
-    _ = add_opening(job)
-    tab = job.open_as(job.tom)
-    expect tab.attribute(css(".drawing .tiles.thin"), "d")
-      == "M606 -500h14v-103h-14zM606 -606h14v-300h-14zM606 -909h14v-91h-14z"
-
-    cuts = tab.attribute(css(".drawing .tiles.cut"), "d") else ""
-    expect cuts.contains("M606 -303h300v-300h-300zM620 -500h286v-103h-286z")
-    expect cuts.contains("M1220 -606h292v-300h-292z") and not cuts.contains("M909 -606")
-  })
-}
-
-test "a door that takes a wall's sliver leaves it all clear, and is measured" with test_tabs {
-  play(() => {
-    job = tiled_job()
-    _ = job.hana.send(job.resizing(1_830))
-    tab = job.open_as(job.tom)
-    expect tab.texts(css(".flags p")) == ["12 mm sliver at the right end"]
-    _ = add_opening(job, Opening { kind: :door, x: 1_100, y: 0, width: 730, height: 1_200 })
-    expect becomes_true(15s, () => tab.is_visible("All clear"))
-    expect tab.texts(css(".cut-list tbody tr")) == [
-      "Whole tile 300 300 9",
-      "Cut piece 300 291 3",
-      "Cut piece 191 300 3",
-      "Cut piece 191 291 1",
-    ]
-
-    expect tab.count(css(".shape-list")) == 0
-    expect tab.texts(css(".sums dt")) == ["Across Door", "Floor to top"]
-    expect tab.texts(css(".chain.across text")) == ["3 × 300", "191", "730"]
-  })
-}
-
-test "the measurements of two narrow cuts beside a door don't cover each other" with test_tabs {
-  play(() => {
-    job = tiled_job()
-    _ = job.hana.send(job.resizing(1_830))
-    _ = add_opening(job, Opening { kind: :door, x: 1_400, y: 0, width: 400, height: 1_100 })
-    tab = job.open_as(job.tom)
-    tab.resize(each(1_280, 390), 800)
-    expect tab.texts(css(".chain.across text")) == ["4 × 300", "188", "400", "15", "12"]
-    (labels, drawing) =
-      (tab.bounding_boxes(css(".chain.across text")), tab.bounding_box(css(".drawing")))
-    for i in 1..labels.size { expect labels[i - 1].x + labels[i - 1].width < labels[i].x }
-    expect labels[4].x + labels[4].width < drawing.x + drawing.width
-  })
-}
-
-test "the longest list of shaped pieces is all on the page" with test_tabs {
-  set_time_limit(2m)
-  play(() => {
-    job = tiled_job(Grid { tile_width: 1_000, tile_height: 50, joint: 0 })
-    was = Measurements { name: "Basin wall", area: usual_area }
-    largest = Measurements { ..was, area: Area { width: 10_000, height: 10_000 } }
-    _ = job.hana.send(Server.walls.measure(job.wall, Edit.of(was, largest)))
-    for i in 0..10 {
-      _ = add_opening(job, Opening { ..vent, x: 1_000 * i + 400, y: 0, height: 10_000 })
-    }
-
-    expect job.open_as(job.tom).count(css(".shape-list tbody tr")) == 2_000
-  })
-}
-
-// ## Flags and suggestions
-
-test "a sliver beside a window is flagged and pinned, and the suggestion clears it" with test_tabs {
-  play(() => {
-    job = tiled_job()
-    _ = add_opening(job)
-    tab = job.open_as(job.tom)
-    expect tab.texts(css(".flags p")) == ["14 mm sliver at the left of Window"]
-    expect tab.attribute(css(".pin"), "transform") == "translate(620 -750)"
-    expect tab.texts(css(".advice p")) == ["Shift the grid 61 mm right. That clears every flag."]
-    tab.click("Shift 61 mm right")
-    expect tab.is_visible("All clear") and job.saved().plan.grid == Grid { ..square, start_x: 61 }
-  })
-}
-
-test "slivers below and above a window get a vertical suggestion, and no other" with test_tabs {
-  play(() => {
-    job = tiled_job()
-    _ = add_opening(job, Opening { ..window, label: "Skylight", x: 700, y: 320, height: 560 })
-    tab = job.open_as(job.pat)
-    expect tab.texts(css(".flags p"))
-      == ["17 mm sliver below Skylight", "26 mm sliver above Skylight"]
-    expect tab.attribute(css(".pin", text: "2"), "transform") == "translate(1000 -880)"
-    expect tab.texts(css(".advice p")) == ["Shift the grid 53 mm up. That clears every flag."]
-  })
-}
-
-test "a pin is on what's left of its sliver, and not in a door" with test_tabs {
-  play(() => {
-    job = tiled_job()
-    _ = job.hana.send(job.resizing(1_830))
-    _ = add_opening(job, Opening { kind: :door, x: 1_100, y: 0, width: 730, height: 1_100 })
-    tab = job.open_as(job.tom)
-    expect tab.texts(css(".flags p")) == ["12 mm sliver at the right end"]
-    expect tab.attribute(css(".pin"), "transform") == "translate(1818 -1149)"
-  })
-}
-
-test "an outlet that's too near a window is flagged, and the plumber nudges it clear"
-    with test_tabs {
-  play(() => {
-    job = tiled_job()
-    _ = add_opening(job, Opening { ..window, x: 700 })
-    id = add_pipe(job, Pipe { ..outlet, y: 485 })
-    tab = job.open_as(job.pat)
-    expect tab.texts(css(".flags p")) == ["Hot water is 0 mm from Window"]
-    expect tab.count(css(".advice")) == 0 and tab.count(css(".alarm[cx='1050'][cy='-485']")) == 1
-
-    tab.click("Edit Hot water")
-    tab.type("Center from floor", "560")
-    expect tab.texts(css(".flags p")) == ["Hot water overlaps Window"]
-    expect tab.texts(css(".drill-list tbody tr")) == ["Hot water In an opening 30"]
-    tab.type("Center from floor", "475")
-    expect tab.texts(css(".flags p")) == ["Hot water is 10 mm from Window"]
-    tab.click("Try it 10 mm down")
-    tab.click("Save")
-    expect job.saved().plan.pipes.get(id) == outlet and tab.is_visible("All clear")
-  })
-}
-
-test "an outlet between two windows is flagged for the first, and nudged clear of both"
-    with test_tabs {
-  play(() => {
-    job = tiled_job()
-    east = Opening { kind: :window, label: "East", x: 780, y: 400, width: 400, height: 400 }
-    _ = add_opening(job, east)
-    _ = add_opening(job, Opening { ..east, label: "West", x: 380, width: 360 })
-    _ = add_pipe(job, Pipe { kind: :cold, x: 760, y: 450, diameter: 20 })
-    tab = job.open_as(job.pat)
-    expect tab.texts(css(".flags p")) == [
-      "40 mm sliver at the left of East",
-      "29 mm sliver at the right of East",
-      "40 mm sliver at the right of West",
-      "Cold water is 10 mm from East",
-    ]
-    expect tab.texts(css(".nudge")) == ["Moving it 80 mm down would clear it. Try it"]
-  })
-}
-
-test "the next best shift is previewed and taken like any other, and then none is offered"
-    with test_tabs {
-  play(() => {
-    job = tiled_job()
-    was = Measurements { name: "Basin wall", area: usual_area }
-    larger = Measurements { ..was, area: Area { width: 1_830, height: 2_400 } }
-    _ = job.hana.send(Server.walls.measure(job.wall, Edit.of(was, larger)))
-    _ = add_opening(job, Opening { kind: :door, x: 30, y: 0, width: 760, height: 2_000 })
-    tab = job.open_as(job.tom)
-    expect tab.texts(css(".flags p"))
-      == ["12 mm sliver at the right end", "30 mm sliver at the left of Door"]
-
-    none_clears: Text =
-      "No sideways shift clears all the flags on left and right edges. Try another size of tile."
-    expect tab.texts(css(".advice:not(.stack), .suggestion"))
-      == [none_clears, "The next best is 38 mm left. That leaves 1 flag."]
-
-    tab.click("Preview the sideways shift")
-    expect tab.texts(css(".flags p")) == ["30 mm sliver at the left of Door"]
-    expect tab.is_visible("Preview, not saved") and job.saved().plan.grid == square
-
-    tab.click("Shift 38 mm left")
-    expect job.saved().plan.grid == Grid { ..square, start_x: -38 }
-    expect tab.texts(css(".flags p")) == ["30 mm sliver at the left of Door"]
-    expect tab.texts(css(".advice")) == [none_clears]
-    expect job.tom.send(Server.grids.take_suggestion(Seen.of(job.saved()), :sideways)) fails e
-      and e.message == "No shift would clear those flags."
-  })
-}
-
-test "a bare wall gets a next best too, which counts its own direction's flags apart"
-    with test_tabs {
-  play(() => {
-    job = tiled_job()
-    _ = job.hana.send(job.resizing(1_830))
-    for x in 300..=540 by 60 {
-      _ = add_pipe(job, Pipe { ..outlet, label: "At {x}", x, y: 450 })
-    }
-
-    tab = job.open_as(job.hana)
-    expect tab.texts(css(".suggestion")) == ["The next best is 38 mm left. That leaves 1 flag."]
-    tab.click("Preview the sideways shift")
-    expect tab.texts(css(".flags p")) == ["At 540 is 10 mm from a tile's side"]
-
-    _ = add_pipe(job, Pipe { ..outlet, y: 600 })
-    expect job.open_as(job.pat).texts(css(".suggestion"))[0]
-      == "The next best is 38 mm left. That leaves 1 flag on left and right edges, and 1 other."
   })
 }
