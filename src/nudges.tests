@@ -110,3 +110,14 @@ test "an outlet between two windows is flagged for the first, and nudged clear o
     expect tab.texts(css(".nudge")) == ["Moving it 80 mm down would clear it. Try it"]
   })
 }
+
+test "a nudge to the same place again replaces what's been typed since" with test_tabs {
+  play(() => {
+    job = flagged_job()
+    tab = job.open_as(job.pat)
+    tab.click("Try it 13 mm right")
+    tab.type("Center from left", "320")
+    tab.click("Try it 13 mm right")
+    expect tab.value("Center from left") == "333"
+  })
+}

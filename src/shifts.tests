@@ -3,14 +3,18 @@
 import calls { Edit, Seen }
 import test_tabs { css }
 import server/scenarios { becomes_true, wait }
+import ../share/axis { Axis }
 import ../share/fitting { Fitting }
+import ../share/flags
 import ../share/grid { Grid }
+import ../share/hole { Position }
 import ../share/opening { Opening }
 import ../share/pipe { Pipe }
 import ../share/plan { Area }
 import ../share/testing/samples { cold_feed, hot_feed, square, usual_area, window }
 import ./grids
 import ./testing/job { add_fitting, add_opening, add_pipe, flagged_job, tiled_job }
+import ./testing/page { click_if_shown, entries }
 import ./testing/scene { play }
 import ./walls { Measurements }
 
@@ -221,5 +225,79 @@ test "a preview under the grid's form can still be put back or taken, which leav
     expect job.saved().plan.place_of(:grid)?.x == start_x
     tab.click("Pipes")
     expect tab.count(css(".panels form")) == 0
+  })
+}
+
+type Event = press_preview | take_shift | add_outlet
+
+// Each new outlet is too near a joint of the grid as it then is.
+test "a screen shows the saved wall, unless a preview was asked for since that last changed" (
+  events: [Event; 6],
+) with test_tabs {
+  set_time_limit(5m)
+  play(() => {
+    job = flagged_job()
+    tab = job.open_as(job.hana)
+    var is_previewing = false
+    for event in events {
+      before = job.saved()
+      match event {
+        :press_preview => if tab.is_visible("Preview the sideways shift") {
+          tab.click("Preview the sideways shift")
+          is_previewing = not is_previewing
+        }
+        :take_shift =>
+          _ = job.tom.post_call(Server.grids.take_suggestion(Seen.of(before), :sideways))
+        :add_outlet => {
+          joint = (before.plan.grid else square).start_x + 606
+          _ = add_pipe(job, Pipe { ..cold_feed, x: Position(joint + 20) })
+        }
+      }
+
+      wait(2s)
+      saved = job.saved()
+      if saved.plan != before.plan { is_previewing = false }
+      expect tab.is_visible("Preview, not saved") == is_previewing
+      expect is_previewing or tab.count(css(".flags li")) == flags.of_plan(saved.plan).size
+    }
+  })
+}
+
+type GridStep = preview(Axis) | take(Axis) | type_start(u8) | widen_joint | center | resize(Bool)
+
+// The wall begins with a sliver at its right end and another along its top.
+test "whatever is done under the grid's form, it shows the grid that's drawn, and saves that" (
+  steps: [GridStep; 4],
+) with test_tabs {
+  set_time_limit(5m)
+  play(() => {
+    job = tiled_job()
+    _ = job.hana.send(job.measuring(Area { width: 1_830, height: 1_230 }))
+    tab = job.open_as(job.tom)
+    tab.click("Change the grid")
+    for step in steps {
+      match step {
+        :preview(axis) => click_if_shown(tab, "Preview the {axis.name} shift")
+        :take(axis) =>
+          click_if_shown(tab, css(".primary:has(+ [aria-label='Preview the {axis.name} shift'])"))
+        :type_start(x) => tab.type("Start from left", "{x}")
+        :widen_joint => tab.type("Joint", "4")
+        :center => tab.click("Center a tile")
+        :resize(is_wider) => {
+          before = entries(tab)
+          _ = job.hana.send(job.resizing(if is_wider { 1_840 } else { 1_820 }))
+          wait(2s)
+          expect entries(tab) == before
+        }
+      }
+
+      wait(2s)
+      (x, y) = (tab.value("Start from left"), tab.value("Start from floor").to_int() else 0)
+      expect tab.attribute(css(".start-mark"), "transform") == "translate({x} {-y})"
+    }
+
+    drawn = tab.attribute(css(".tiles.cut"), "d")
+    tab.click("Save grid")
+    expect job.open_as(job.hana).attribute(css(".tiles.cut"), "d") == drawn
   })
 }
