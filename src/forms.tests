@@ -1,5 +1,5 @@
 // What holds for every part's form: nothing drops or changes work that isn't saved.
-import test_tabs { css }
+import test_tabs { BrowserTab, css }
 import server/scenarios { becomes_true, wait }
 import ../share/fitting { Fitting }
 import ../share/line { Length }
@@ -8,31 +8,64 @@ import ../share/pipe { Pipe }
 import ../share/plan { Area }
 import ../share/roles { Role }
 import ../share/testing/samples { cold_feed, shelf }
-import ./testing/job { add_fitting, add_opening, add_pipe, flagged_job, new_job }
+import ./testing/job { Job, add_fitting, add_opening, add_pipe, flagged_job, new_job, tiled_job }
 import ./testing/page { Delay, entries, press_any }
 import ./testing/scene { play }
 
 with scenarios
 
-// `fits` and `misfit` are entries for `field`.
-table Editor | role: Role | opener: Str       | field: Str         | fits: Str | misfit: Str {
-  grid       | :tiler     | "Change the grid" | "Joint"            | "4"       | "3.5"
-  outlet     | :plumber   | "Edit Hot water"  | "Center from left" | "455"     | "450.5"
-  fitting    | :homeowner | "Edit Shelf"      | "Gap to floor"     | "760"     | "750.5"
+// `exports` is the server's module for it. `to_add` and `to_edit` are the buttons that open it.
+table Form | role: Role | exports: Str | panel: Str | to_add: Str      | to_edit: Str {
+  grid     | :tiler     | "grids"      | "Grid"     | "Set the grid"   | "Change the grid"
+  outlet   | :plumber   | "pipes"      | "Pipes"    | "Add an outlet"  | "Edit Cold water"
+  fitting  | :homeowner | "fittings"   | "Fittings" | "Add a fitting"  | "Edit Shelf"
+  opening  | :homeowner | "openings"   | "Openings" | "Add an opening" | "Edit Window"
 }
 
-// Each person has another part that's flagged, and so a button that would pick that up.
+// Two fields that its person might type in. The first says where the part is.
+table Form.fields(self) -> (Str, Str) {
+  :grid                => ("Start from left", "Joint")
+  :outlet              => ("Center from floor", "Center from left")
+  :fitting or :opening => ("Gap to floor", "Width")
+}
+
+// A label alone could also be a column's heading.
+fn Form.each_field(self) -> Text { css("input[aria-label='{each(@fields().0, @fields().1)}']") }
+
+fn Form.opener(self, is_new: Bool) -> Str {
+  if is_new { @to_add } else { @to_edit }
+}
+
+fn Form.open(self, job: Job, is_new: Bool = false) -> BrowserTab {
+  tab = job.open_as(job.person(@role))
+  tab.click(@panel)
+  tab.click(@opener(is_new))
+  tab
+}
+
+fn each_form() -> Form { Form.all[each(0..Form.all.size)] }
+
+// Each form has a part to edit. Each person has another part that's flagged, and so a button that
+// would pick that up.
+fn job_to_edit() -> Job {
+  job = tiled_job()
+  _ = (add_pipe(job, Pipe { ..cold_feed, kind: :hot, x: 320 }), add_pipe(job))
+  _ = (add_fitting(job), add_fitting(job, Fitting { ..shelf, kind: :rail, x: 880 }))
+  _ = add_opening(job, Opening { kind: :window, x: 1_300, y: 100, width: 100, height: 100 })
+  job
+}
+
+fn one_more(entry: Str) -> Text { "{(entry.to_int() else panic("it's a number")) + 1}" }
+
 test "nothing outside a form drops its change, or starts the wall without it" with test_tabs {
   set_time_limit(5m)
   play(() => {
-    job = flagged_job()
-    _ = (add_pipe(job, Pipe { ..cold_feed, kind: :hot }), add_fitting(job))
-    _ = add_fitting(job, Fitting { ..shelf, kind: :rail, x: 880 })
-    editor = each(Editor.grid, Editor.outlet, Editor.fitting)
-    (tab, before) = (job.open_as(job.person(editor.role)), job.saved())
-    entry = each(editor.fits, editor.misfit)
-    tab.click(editor.opener)
-    tab.type(editor.field, entry)
+    (job, form) = (job_to_edit(), each_form())
+    (tab, field, before) = (form.open(job), form.each_field(), job.saved())
+
+    // The first of these is valid, and the second isn't.
+    entry: Text = each(one_more(tab.value(field)), "{tab.value(field)}.5")
+    tab.type(field, entry)
 
     for kind in ["[role=tab]", ".flags button", ".advice button", "header button", "nav a"] {
       for text in tab.texts(css(kind)) {
@@ -41,7 +74,7 @@ test "nothing outside a form drops its change, or starts the wall without it" wi
         if tab.count(css("dialog[open]")) > 0 { tab.press("escape") }
         wait(1s)
         expect tab.count(css(".panels form")) == 1
-        expect tab.value(editor.field) == entry
+        expect tab.value(field) == entry
       }
     }
 
@@ -50,13 +83,11 @@ test "nothing outside a form drops its change, or starts the wall without it" wi
 }
 
 test "the screen can be left once a change has been saved or canceled" with test_tabs {
+  set_time_limit(2m)
   play(() => {
-    job = flagged_job()
-    _ = (add_pipe(job, Pipe { ..cold_feed, kind: :hot }), add_fitting(job))
-    editor = each(Editor.grid, Editor.outlet, Editor.fitting)
-    tab = job.open_as(job.person(editor.role))
-    tab.click(editor.opener)
-    tab.type(editor.field, editor.fits)
+    (job, form) = (job_to_edit(), each_form())
+    (tab, field) = (form.open(job), form.each_field())
+    tab.type(field, one_more(tab.value(field)))
     tab.click(css(".panels footer > {each(".primary", ":last-child")}"))
     tab.click("Upstairs")
     expect tab.address() == "/bathrooms/{job.bathroom}"
@@ -76,25 +107,16 @@ test "a shift that's slow to save doesn't close a form that was opened meanwhile
   })
 }
 
-table NewPart | role: Role | panel: Str | opener: Str      | field: Str {
-  grid        | :tiler     | "Grid"     | "Set the grid"   | "Start from left"
-  outlet      | :plumber   | "Pipes"    | "Add an outlet"  | "Center from left"
-  fitting     | :homeowner | "Fittings" | "Add a fitting"  | "Gap to floor"
-  opening     | :homeowner | "Openings" | "Add an opening" | "Width"
-}
-
 test "whatever size a wall is given, no field of a new part's form changes" (
-  part: NewPart,
+  form: Form,
   entry: Length?,
   sizes: [Area; 2],
 ) with test_tabs {
   set_time_limit(5m)
   play(() => {
     job = new_job()
-    tab = job.open_as(job.person(part.role))
-    tab.click(part.panel)
-    tab.click(part.opener)
-    if entry is some(number) { tab.type(part.field, "{number}") }
+    tab = form.open(job, is_new: true)
+    if entry is some(number) { tab.type(form.each_field(), "{number}") }
     before = entries(tab)
     expect before.size >= 5
 
@@ -106,15 +128,6 @@ test "whatever size a wall is given, no field of a new part's form changes" (
   })
 }
 
-// Each form that can wait for an answer, with a field that its person might type in.
-table Sender | role: Role | exports: Str | panel: Str | opener: Str       | field: Str {
-  grid       | :tiler     | "grids"      | "Grid"     | "Change the grid" | "Start from left"
-  outlet     | :plumber   | "pipes"      | "Pipes"    | "Edit Cold water" | "Center from floor"
-  fitting    | :homeowner | "fittings"   | "Fittings" | "Edit Shelf"      | "Gap to floor"
-  opening    | :homeowner | "openings"   | "Openings" | "Edit Window"     | "Gap to floor"
-  new_outlet | :plumber   | "pipes"      | "Pipes"    | "Add an outlet"   | "Center from floor"
-}
-
 test "a late answer closes only the form that it's for, and only if that's still as it was sent"
     with test_tabs {
   set_time_limit(5m)
@@ -124,16 +137,15 @@ test "a late answer closes only the form that it's for, and only if that's still
     _ = add_fitting(job, Fitting { ..shelf, x: 886 })
     _ = add_fitting(job, Fitting { ..shelf, kind: :rail, x: 880, y: 1_050 })
     _ = add_opening(job, Opening { kind: :window, x: 1_400, y: 400, width: 100, height: 100 })
-    sender = Sender.all[each(0..Sender.all.size)]
-    tab = job.open_as(job.person(sender.role))
-    tab.click(sender.panel)
-    tab.click(sender.opener)
+    form = each_form()
+    is_new = form is :outlet and each(false, true)
+    tab = form.open(job, is_new: is_new)
     is_removal = tab.is_visible("Remove") and each(false, true)
-    if not is_removal and each(false, true) { tab.type(sender.field, "451") }
+    if not is_removal and each(false, true) { tab.type(form.fields().0, "451") }
     sent = entries(tab)
 
     if is_removal { tab.click("Remove") }
-    each(Delay.late_request, Delay.late_reply, Delay.offline).begin(tab, sender.exports, 20s)
+    each(Delay.late_request, Delay.late_reply, Delay.offline).begin(tab, form.exports, 20s)
     tab.click(if is_removal { "Remove it" } else { css(".panels footer .primary") })
 
     // Each outlet and each fitting has a nudge, which picks it up as a drag would.
@@ -145,7 +157,7 @@ test "a late answer closes only the form that it's for, and only if that's still
         + panels
         + ["Preview the sideways shift", css(".panels form:not([aria-busy]) footer > :last-child")],
     )
-    press_any(tab, [sender.opener, css("[role=tabpanel] > button")])
+    press_any(tab, [form.opener(is_new), css("[role=tabpanel] > button")])
     number = css(".panels form:not([aria-busy]) .pair:not([inert]) > :nth-child(3) input")
     if tab.count(number) == 1 { tab.type(number, "117") }
     meanwhile = entries(tab)
