@@ -5,6 +5,7 @@ import ../share/fitting { Fitting }
 import ../share/plan { Plan, Point }
 import ./access { OpenWall }
 import ./history
+import ./parts
 import ./state { State }
 import ./walls
 
@@ -12,24 +13,6 @@ const max_fittings = 40
 
 fn saved_fitting(open: OpenWall, id: Str) -> Fitting {
   open.wall.plan.fittings.get(id) else fail calls.not_found("That fitting has been removed.")
-}
-
-fn with_fitting(open: OpenWall, id: Str, fitting: Fitting) -> Plan {
-  var plan = copy open.wall.plan
-  plan.fittings[id] = fitting
-  plan
-}
-
-fn without(plan: Plan, id: Str) -> Plan {
-  claim identical(result, Plan { ..plan, fittings: result.fittings })
-    and not result.fittings.has(id)
-  claim every other: Text {
-    other == id or result.fittings.get(other) == plan.fittings.get(other)
-  }
-
-  var rest = copy plan
-  rest.fittings.retain((other, _) => other != id)
-  rest
 }
 
 export mutation add(
@@ -45,13 +28,8 @@ export mutation add(
   }
 
   id = tx.new_id()
-  walls.save_plan(
-    edit db,
-    edit tx,
-    open,
-    with_fitting(open, id, fitting),
-    "added {fitting.title()}",
-  )
+  plan = Plan { ..open.wall.plan, fittings: parts.with_one(open.wall.plan.fittings, id, fitting) }
+  walls.save_plan(edit db, edit tx, open, plan, "added {fitting.title()}")
   id
 }
 
@@ -66,13 +44,8 @@ export mutation change(
   open = access.wall(db, user, wall_id, :fit)
   was = saved_fitting(open, id)
   changed = fitting.over(was)
-  walls.save_plan(
-    edit db,
-    edit tx,
-    open,
-    with_fitting(open, id, changed),
-    describe_change(was, changed),
-  )
+  plan = Plan { ..open.wall.plan, fittings: parts.with_one(open.wall.plan.fittings, id, changed) }
+  walls.save_plan(edit db, edit tx, open, plan, describe_change(was, changed))
   changed
 }
 
@@ -91,11 +64,6 @@ export mutation remove(
 ) {
   open = access.wall(db, user, wall_id, :fit)
   seen.check_unchanged(saved_fitting(open, id))
-  walls.save_plan(
-    edit db,
-    edit tx,
-    open,
-    without(open.wall.plan, id),
-    "removed {seen.value.title()}",
-  )
+  plan = Plan { ..open.wall.plan, fittings: parts.without(open.wall.plan.fittings, id) }
+  walls.save_plan(edit db, edit tx, open, plan, "removed {seen.value.title()}")
 }

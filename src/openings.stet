@@ -5,6 +5,7 @@ import ../share/opening { Opening }
 import ../share/plan { Plan, Point }
 import ./access { OpenWall }
 import ./history
+import ./parts
 import ./state { State }
 import ./walls
 
@@ -20,30 +21,6 @@ fn saved_opening(open: OpenWall, id: Str) -> Opening {
   open.wall.plan.openings.get(id) else fail calls.not_found("That opening has been removed.")
 }
 
-fn with_opening(open: OpenWall, id: Str, opening: Opening) -> Plan {
-  claim identical(result, Plan { ..open.wall.plan, openings: result.openings })
-    and result.openings.get(id) == opening
-  claim every other: Text {
-    other == id or result.openings.get(other) == open.wall.plan.openings.get(other)
-  }
-
-  var plan = copy open.wall.plan
-  plan.openings[id] = opening
-  plan
-}
-
-fn without(plan: Plan, id: Str) -> Plan {
-  claim identical(result, Plan { ..plan, openings: result.openings })
-    and not result.openings.has(id)
-  claim every other: Text {
-    other == id or result.openings.get(other) == plan.openings.get(other)
-  }
-
-  var rest = copy plan
-  rest.openings.retain((other, _) => other != id)
-  rest
-}
-
 export mutation add(
   user: User,
   edit db: State,
@@ -57,7 +34,7 @@ export mutation add(
   }
 
   id = tx.new_id()
-  plan = with_opening(open, id, opening)
+  plan = Plan { ..open.wall.plan, openings: parts.with_one(open.wall.plan.openings, id, opening) }
   walls.save_plan(edit db, edit tx, open, plan, "added {opening.title()}")
   id
 }
@@ -73,7 +50,7 @@ export mutation change(
   open = unstarted_wall(db, user, wall_id)
   was = saved_opening(open, id)
   changed = opening.over(was)
-  plan = with_opening(open, id, changed)
+  plan = Plan { ..open.wall.plan, openings: parts.with_one(open.wall.plan.openings, id, changed) }
   walls.save_plan(edit db, edit tx, open, plan, describe_change(was, changed))
   changed
 }
@@ -95,6 +72,6 @@ export mutation remove(
 ) {
   open = unstarted_wall(db, user, wall_id)
   seen.check_unchanged(saved_opening(open, id))
-  plan = without(open.wall.plan, id)
+  plan = Plan { ..open.wall.plan, openings: parts.without(open.wall.plan.openings, id) }
   walls.save_plan(edit db, edit tx, open, plan, "removed {seen.value.title()}")
 }

@@ -5,6 +5,7 @@ import ../share/pipe { Pipe }
 import ../share/plan { Plan, Point }
 import ./access { OpenWall }
 import ./history
+import ./parts
 import ./state { State }
 import ./walls
 
@@ -14,23 +15,6 @@ fn saved_pipe(open: OpenWall, id: Str) -> Pipe {
   open.wall.plan.pipes.get(id) else fail calls.not_found("That outlet has been removed.")
 }
 
-fn with_pipe(open: OpenWall, id: Str, pipe: Pipe) -> Plan {
-  var plan = copy open.wall.plan
-  plan.pipes[id] = pipe
-  plan
-}
-
-fn without(plan: Plan, id: Str) -> Plan {
-  claim identical(result, Plan { ..plan, pipes: result.pipes }) and not result.pipes.has(id)
-  claim every other: Text {
-    other == id or result.pipes.get(other) == plan.pipes.get(other)
-  }
-
-  var rest = copy plan
-  rest.pipes.retain((other, _) => other != id)
-  rest
-}
-
 export mutation add(user: User, edit db: State, edit tx: Tx, wall_id: Text, pipe: Pipe) -> Text {
   open = access.wall(db, user, wall_id, :plumb)
   if open.wall.plan.pipes.size >= max_pipes {
@@ -38,7 +22,8 @@ export mutation add(user: User, edit db: State, edit tx: Tx, wall_id: Text, pipe
   }
 
   id = tx.new_id()
-  walls.save_plan(edit db, edit tx, open, with_pipe(open, id, pipe), "added {pipe.title()}")
+  plan = Plan { ..open.wall.plan, pipes: parts.with_one(open.wall.plan.pipes, id, pipe) }
+  walls.save_plan(edit db, edit tx, open, plan, "added {pipe.title()}")
   id
 }
 
@@ -53,13 +38,8 @@ export mutation change(
   open = access.wall(db, user, wall_id, :plumb)
   was = saved_pipe(open, id)
   changed = pipe.over(was)
-  walls.save_plan(
-    edit db,
-    edit tx,
-    open,
-    with_pipe(open, id, changed),
-    describe_change(was, changed),
-  )
+  plan = Plan { ..open.wall.plan, pipes: parts.with_one(open.wall.plan.pipes, id, changed) }
+  walls.save_plan(edit db, edit tx, open, plan, describe_change(was, changed))
   changed
 }
 
@@ -78,11 +58,6 @@ export mutation remove(
 ) {
   open = access.wall(db, user, wall_id, :plumb)
   seen.check_unchanged(saved_pipe(open, id))
-  walls.save_plan(
-    edit db,
-    edit tx,
-    open,
-    without(open.wall.plan, id),
-    "removed {seen.value.title()}",
-  )
+  plan = Plan { ..open.wall.plan, pipes: parts.without(open.wall.plan.pipes, id) }
+  walls.save_plan(edit db, edit tx, open, plan, "removed {seen.value.title()}")
 }
