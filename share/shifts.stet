@@ -4,7 +4,7 @@ import ./flags { Flag, count_on, is_clear }
 import ./grid { Grid, Start }
 import ./line
 import ./opening { Opening }
-import ./plan { Area, NamedHole, Plan, Point }
+import ./plan { Area, NamedHole, Plan }
 import ./tiling { Tiling }
 
 // Millimeters to the right or up. A negative one is to the left or down.
@@ -209,22 +209,6 @@ pub fn applied(plan: Plan, axis: Axis, by: Shift) -> Plan {
   }
 
   Plan { ..plan, grid: plan.grid.map(grid => shifted(grid, axis, by)) }
-}
-
-pub fn describe(axis: Axis, by: Int) -> Text { "{by.abs()} mm {direction(axis, by < 0)}" }
-
-pub fn describe_move(from: Point, to: Point) -> Text {
-  [(Axis.sideways, to.x - from.x), (Axis.vertical, to.y - from.y)]
-    .filter(((_, by)) => by != 0)
-    .map(((axis, by)) => describe(axis, by))
-    .join(" and ")
-}
-
-table direction(axis: Axis, is_negative: Bool) -> Str {
-  :sideways | true  => "left"
-  :sideways | false => "right"
-  :vertical | true  => "down"
-  :vertical | false => "up"
 }
 
 // ## What follows

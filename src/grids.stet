@@ -3,6 +3,7 @@ import calls { Edit, Seen }
 import server/backend { Tx, User }
 import ../share/axis { Axis }
 import ../share/grid { Grid }
+import ../share/moves
 import ../share/plan { Plan, Point }
 import ../share/shifts
 import ./access { OpenWall }
@@ -61,7 +62,7 @@ export mutation take_suggestion(
     edit tx,
     open,
     shifts.applied(plan, axis, by),
-    "moved the grid {shifts.describe(axis, by)}",
+    "moved the grid {moves.describe(axis, by)}",
   )
 }
 

@@ -1,9 +1,9 @@
 // A wall's history: each change to it, and the notes that people leave for each other.
 import server/backend { Tx, User }
 import server/private_rows { Private }
+import ../share/moves
 import ../share/plan { Point }
 import ../share/roles { Role }
-import ../share/shifts
 import ./access { OpenWall }
 import ./account
 import ./state { Entry, State }
@@ -34,7 +34,7 @@ pub fn record(edit db: State, edit tx: Tx, open: OpenWall, text: Str, is_note: B
 // Says how a part was edited. `is_alike` is whether its place is all that changed.
 pub fn describe_edit(title: Str, from: Point, to: Point, is_alike: Bool) -> Text {
   if from == to { return "changed {title}" }
-  move = shifts.describe_move(from, to)
+  move = moves.describe_between(from, to)
   if is_alike { "moved {title} {move}" } else { "changed {title}, and moved it {move}" }
 }
 

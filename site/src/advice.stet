@@ -3,6 +3,7 @@ import calls
 import icons { Icon }
 import ../../share/axis { Axis }
 import ../../share/flags
+import ../../share/moves
 import ../../share/nudges
 import ../../share/plan { Part, Plan }
 import ../../share/shifts { Shift }
@@ -32,7 +33,7 @@ pub view Advice(wall: ShownWall, axis: Axis, may_shift: Bool, sketch: sketch) {
         <span>
           <strong>
             if offer.is_next_best { "The next best is" } else { "Shift the grid" }
-            " {shifts.describe(axis, by)}."
+            " {moves.describe(axis, by)}."
           </strong>
           " {outcome(@plan, axis, by)}"
         </span>
@@ -73,7 +74,7 @@ view ShiftButtons(wall: ShownWall, axis: Axis, by: Shift, may_shift: Bool, sketc
         class="small primary"
         on.click={await sketch.preview.take_shift(@decision.seen, axis)}
       >
-        "Shift {shifts.describe(axis, by)}"
+        "Shift {moves.describe(axis, by)}"
       </button>
     }
     <button
@@ -96,11 +97,11 @@ pub view Nudge(part: Part, sketch: sketch) {
       and @place is some(to)
       and sketch.plan.place_of(part) is some(from) {
     <small class="nudge muted">
-      "Moving {if part is :pipe(_) { "it" } else { "the fitting" }} {shifts.describe_move(from, to)} would clear it. "
+      "Moving {if part is :pipe(_) { "it" } else { "the fitting" }} {moves.describe_between(from, to)} would clear it. "
       if sketch.may_move(part) {
         <button
           class="link"
-          aria-label="Try it {shifts.describe_move(from, to)}"
+          aria-label="Try it {moves.describe_between(from, to)}"
           on.click={if sketch.pick_up(part) { sketch.move_to(to) }}
         >
           "Try it"

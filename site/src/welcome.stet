@@ -1,6 +1,7 @@
 // What a visitor sees: a small wall to try the idea on, and the form to sign in.
 import ../../share/fitting { Fitting }
 import ../../share/grid { Grid }
+import ../../share/moves
 import ../../share/pipe { Pipe }
 import ../../share/plan { Area, Plan }
 import ../../share/shifts
@@ -31,7 +32,7 @@ view Example() {
     <div class="row">
       <FlagBadge plan={@plan}/>
       <button class="small end" on.click={@is_shifted = not @is_shifted}>
-        if @is_shifted { "Put it back" } else { "Shift the grid {shifts.describe(:sideways, @by)}" }
+        if @is_shifted { "Put it back" } else { "Shift the grid {moves.describe(:sideways, @by)}" }
       </button>
     </div>
   </div>
