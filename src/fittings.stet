@@ -2,9 +2,8 @@
 import calls { Edit, Seen }
 import server/backend { Tx, User }
 import ../share/fitting { Fitting }
-import ../share/plan { Plan, Point }
+import ../share/plan { Plan }
 import ./access { OpenWall }
-import ./history
 import ./parts
 import ./state { State }
 import ./walls
@@ -45,13 +44,9 @@ export mutation change(
   was = saved_fitting(open, id)
   changed = fitting.over(was)
   plan = Plan { ..open.wall.plan, fittings: parts.with_one(open.wall.plan.fittings, id, changed) }
-  walls.save_plan(edit db, edit tx, open, plan, describe_change(was, changed))
+  text = parts.describe_change(changed.title(), was, changed)
+  walls.save_plan(edit db, edit tx, open, plan, text)
   changed
-}
-
-fn describe_change(was: Fitting, now: Fitting) -> Text {
-  (from, to) = (Point { x: was.x, y: was.y }, Point { x: now.x, y: now.y })
-  history.describe_edit(now.title(), from, to, now == Fitting { ..was, x: now.x, y: now.y })
 }
 
 export mutation remove(

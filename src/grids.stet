@@ -4,10 +4,10 @@ import server/backend { Tx, User }
 import ../share/axis { Axis }
 import ../share/grid { Grid }
 import ../share/moves
-import ../share/plan { Plan, Point }
+import ../share/plan { Plan }
 import ../share/shifts
 import ./access { OpenWall }
-import ./history
+import ./parts
 import ./state { State, Wall }
 import ./walls { ShownWall }
 
@@ -39,10 +39,7 @@ export mutation set(
 
 fn describe_change(saved: Grid?, grid: Grid) -> Text {
   was = saved else return "set the grid"
-  (from, to) =
-    (Point { x: was.start_x, y: was.start_y }, Point { x: grid.start_x, y: grid.start_y })
-  is_alike = grid == Grid { ..was, start_x: grid.start_x, start_y: grid.start_y }
-  history.describe_edit("the grid", from, to, is_alike)
+  parts.describe_change("the grid", was, grid)
 }
 
 // A suggestion depends on every hole, so this is refused if anything has changed since it was seen.

@@ -1,8 +1,6 @@
 // A wall's history: each change to it, and the notes that people leave for each other.
 import server/backend { Tx, User }
 import server/private_rows { Private }
-import ../share/moves
-import ../share/plan { Point }
 import ../share/roles { Role }
 import ./access { OpenWall }
 import ./account
@@ -29,13 +27,6 @@ const page_size = 15
 pub fn record(edit db: State, edit tx: Tx, open: OpenWall, text: Str, is_note: Bool = false) {
   entry = Entry { author_id: tx.user_id, role: open.role, at: tx.now, text, is_note }
   db.history.insert((open.id, tx.new_id()), Private(open.bathroom_id, entry))
-}
-
-// Says how a part was edited. `is_alike` is whether its place is all that changed.
-pub fn describe_edit(title: Str, from: Point, to: Point, is_alike: Bool) -> Text {
-  if from == to { return "changed {title}" }
-  move = moves.describe_between(from, to)
-  if is_alike { "moved {title} {move}" } else { "changed {title}, and moved it {move}" }
 }
 
 // The newest come first.

@@ -2,9 +2,8 @@
 import calls { Edit, Seen }
 import server/backend { Tx, User }
 import ../share/opening { Opening }
-import ../share/plan { Plan, Point }
+import ../share/plan { Plan }
 import ./access { OpenWall }
-import ./history
 import ./parts
 import ./state { State }
 import ./walls
@@ -51,15 +50,9 @@ export mutation change(
   was = saved_opening(open, id)
   changed = opening.over(was)
   plan = Plan { ..open.wall.plan, openings: parts.with_one(open.wall.plan.openings, id, changed) }
-  walls.save_plan(edit db, edit tx, open, plan, describe_change(was, changed))
+  text = parts.describe_change(changed.title(), was, changed)
+  walls.save_plan(edit db, edit tx, open, plan, text)
   changed
-}
-
-// Moving `was` to compare the two could lift a door off the floor, so they're both put in a corner.
-fn describe_change(was: Opening, now: Opening) -> Text {
-  (from, to) = (Point { x: was.x, y: was.y }, Point { x: now.x, y: now.y })
-  is_alike = Opening { ..was, x: 0, y: 0 } == Opening { ..now, x: 0, y: 0 }
-  history.describe_edit(now.title(), from, to, is_alike)
 }
 
 export mutation remove(

@@ -8,6 +8,7 @@ import ./pipes
 import ./testing/job { Job, add_fitting, add_opening, add_pipe, new_job, starting, tiled_job }
 import ./testing/page { drag, entries }
 import ./testing/scene { play }
+import ./history
 
 with scenarios
 

@@ -2,9 +2,8 @@
 import calls { Edit, Seen }
 import server/backend { Tx, User }
 import ../share/pipe { Pipe }
-import ../share/plan { Plan, Point }
+import ../share/plan { Plan }
 import ./access { OpenWall }
-import ./history
 import ./parts
 import ./state { State }
 import ./walls
@@ -39,13 +38,9 @@ export mutation change(
   was = saved_pipe(open, id)
   changed = pipe.over(was)
   plan = Plan { ..open.wall.plan, pipes: parts.with_one(open.wall.plan.pipes, id, changed) }
-  walls.save_plan(edit db, edit tx, open, plan, describe_change(was, changed))
+  text = parts.describe_change(changed.title(), was, changed)
+  walls.save_plan(edit db, edit tx, open, plan, text)
   changed
-}
-
-fn describe_change(was: Pipe, now: Pipe) -> Text {
-  (from, to) = (Point { x: was.x, y: was.y }, Point { x: now.x, y: now.y })
-  history.describe_edit(now.title(), from, to, now == Pipe { ..was, x: now.x, y: now.y })
 }
 
 export mutation remove(
