@@ -47,35 +47,36 @@ spec fn stands_for(at: Int, wanted: Int, step: Int) -> Bool {
   at.floor_mod(2 * step) == wanted.floor_mod(2 * step)
 }
 
-fn clears(area: Area, grid: Grid, openings: [Opening], holes: [NamedHole], axis: Axis) -> Bool {
-  is_clear(Tiling(area, grid, openings), holes, axis)
+// All that a search for a shift along one axis depends on.
+data Search { area: Area, grid: Grid, openings: List<Opening>, holes: List<NamedHole>, axis: Axis }
+
+fn Search.new(plan: Plan, grid: Grid, axis: Axis) -> Search {
+  Search { area: plan.area, grid, openings: plan.openings.values(), holes: plan.holes(), axis }
 }
 
-// Returns the smallest shift along `axis` that clears all the flags on that axis, or none if there
-// isn't one. It's 0 if there are no such flags. Of two that are as small, it's the negative one.
-pub fn smallest(
-  area: Area,
-  grid: Grid,
-  openings: [Opening],
-  holes: [NamedHole],
-  axis: Axis,
-) -> Shift? {
-  claim if result is some(by) { clears(area, shifted(grid, axis, by), openings, holes, axis) }
-  spec limit = if result is some(by) { by.abs() } else { pitch(grid, axis) / 2 + 1 }
+// The grid repeats, so half a tile each way covers every place that it can be in.
+fn Search.reach(self) -> Int { pitch(@grid, @axis) / 2 }
+
+fn Search.laid_after(self, by: Shift) -> Tiling {
+  Tiling(@area, shifted(@grid, @axis, by), @openings)
+}
+
+fn Search.is_clear_after(self, by: Shift) -> Bool { is_clear(@laid_after(by), @holes, @axis) }
+
+// Returns the smallest shift that clears all the flags on this axis, or none if there isn't one.
+// It's 0 if there are no such flags. Of two that are as small, it's the negative one.
+fn Search.smallest(self) -> Shift? {
+  claim if result is some(by) { @is_clear_after(by) }
+  spec limit = if result is some(by) { by.abs() } else { @reach() + 1 }
   claim every less: Shift {
-    if less.abs() < limit {
-      not clears(area, shifted(grid, axis, less), openings, holes, axis)
-    }
+    if less.abs() < limit { not @is_clear_after(less) }
   }
 
-  claim if result is some(by) and by > 0 {
-    not clears(area, shifted(grid, axis, -by), openings, holes, axis)
-  }
+  claim if result is some(by) and by > 0 { not @is_clear_after(-by) }
 
-  // The grid repeats, so half a tile each way covers every place that it can be in.
-  for distance in 0..=pitch(grid, axis) / 2 {
-    if clears(area, shifted(grid, axis, -distance), openings, holes, axis) { return -distance }
-    if clears(area, shifted(grid, axis, distance), openings, holes, axis) { return distance }
+  for distance in 0..=@reach() {
+    if @is_clear_after(-distance) { return -distance }
+    if @is_clear_after(distance) { return distance }
   }
 
   none
@@ -92,12 +93,10 @@ pub fn suggested(plan: Plan, axis: Axis) -> Shift? {
       count_on(flags.of_plan(applied(plan, axis, other)), axis) > 0
     }
   } by {
-    if plan.grid is some(grid) {
-      none_is_better(plan.area, grid, plan.openings.values(), plan.holes(), axis, other)
-    }
+    if plan.grid is some(grid) { none_is_better(Search(plan, grid, axis), other) }
   }
 
-  smallest(plan.area, try plan.grid, plan.openings.values(), plan.holes(), axis)
+  Search(plan, try plan.grid, axis).smallest()
 }
 
 // Whether it's smaller, or as small and to the left or down.
@@ -114,39 +113,27 @@ fn badness(found: [Flag]) -> (Int, Int, Int) {
 }
 
 // Returns the smallest of the shifts that leave the least bad flags on this axis.
-fn least_bad(area: Area, grid: Grid, openings: [Opening], holes: [NamedHole], axis: Axis) -> Shift {
-  claim result.abs() <= pitch(grid, axis) / 2
+fn Search.least_bad(self) -> Shift {
+  claim result.abs() <= @reach()
   claim every other: Shift {
-    if other.abs() <= pitch(grid, axis) / 2 {
-      badness_after(area, grid, openings, holes, axis, other) returns _
-        and is_no_worse(
-          badness_after(area, grid, openings, holes, axis, result),
-          result,
-          badness_after(area, grid, openings, holes, axis, other),
-          other,
-        )
+    if other.abs() <= @reach() {
+      @badness_after(other) returns _
+        and is_no_worse(@badness_after(result), result, @badness_after(other), other)
     }
   }
 
-  var best: Shift = 0, least = badness_after(area, grid, openings, holes, axis, 0)
-  for distance in 1..pitch(grid, axis) / 2 + 1 {
-    invariant best.abs() < distance
-      and least == badness_after(area, grid, openings, holes, axis, best)
+  var best: Shift = 0, least = @badness_after(0)
+  for distance in 1..@reach() + 1 {
+    invariant best.abs() < distance and least == @badness_after(best)
     invariant every other: Shift {
       if other.abs() < distance {
-        badness_after(area, grid, openings, holes, axis, other) returns _
-          and is_no_worse(
-            least,
-            best,
-            badness_after(area, grid, openings, holes, axis, other),
-            other,
-          )
+        @badness_after(other) returns _ and is_no_worse(least, best, @badness_after(other), other)
       }
     }
 
-    back = badness_after(area, grid, openings, holes, axis, -distance)
+    back = @badness_after(-distance)
     if back < least { (best, least) = (-distance, back) }
-    ahead = badness_after(area, grid, openings, holes, axis, distance)
+    ahead = @badness_after(distance)
     if ahead < least { (best, least) = (distance, ahead) }
   }
 
@@ -163,15 +150,8 @@ spec fn is_no_worse(
   left < others or (left == others and not is_better(other, by))
 }
 
-fn badness_after(
-  area: Area,
-  grid: Grid,
-  openings: [Opening],
-  holes: [NamedHole],
-  axis: Axis,
-  by: Shift,
-) -> (Int, Int, Int) {
-  badness(flags.on_axis(Tiling(area, shifted(grid, axis, by), openings), holes, axis))
+fn Search.badness_after(self, by: Shift) -> (Int, Int, Int) {
+  badness(flags.on_axis(@laid_after(by), @holes, @axis))
 }
 
 // A shift to preview or take. It's 0 if there are no flags on its axis.
@@ -191,12 +171,11 @@ pub fn offer(plan: Plan, axis: Axis) -> Offer? {
 
   // No shift is better than the next best, or than staying put if none is offered.
   claim if suggested(plan, axis) is none and plan.grid is some(grid) {
-    (result?.by else 0) == least_bad(plan.area, grid, plan.openings.values(), plan.holes(), axis)
-      and result?.is_next_best != false
+    (result?.by else 0) == Search(plan, grid, axis).least_bad() and result?.is_next_best != false
   }
 
   if suggested(plan, axis) is some(by) { return Offer { by, is_next_best: false } }
-  by = least_bad(plan.area, try plan.grid, plan.openings.values(), plan.holes(), axis)
+  by = Search(plan, try plan.grid, axis).least_bad()
   if by == 0 { none } else { Offer { by, is_next_best: true } }
 }
 
@@ -214,24 +193,19 @@ pub fn applied(plan: Plan, axis: Axis, by: Shift) -> Plan {
 // ## What follows
 
 // If no shift is suggested, then no starting point at all would clear those flags.
-pub proof fn none_is_overlooked(
-  area: Area,
-  grid: Grid,
-  openings: [Opening],
-  holes: [NamedHole],
-  axis: Axis,
-  at: Start,
-) {
-  require smallest(area, grid, openings, holes, axis) is none
+pub proof fn none_is_overlooked(search: Search, at: Start) {
+  require search.smallest() is none
 
-  spec other = if axis is :sideways {
-    Grid { ..grid, start_x: at }
+  spec other = if search.axis is :sideways {
+    Grid { ..search.grid, start_x: at }
   } else {
-    Grid { ..grid, start_y: at }
+    Grid { ..search.grid, start_y: at }
   }
 
-  claim not is_clear(Tiling(area, other, openings), holes, axis)
+  spec laid = Tiling(search.area, other, search.openings)
+  claim not is_clear(laid, search.holes, search.axis)
 
+  (grid, axis) = (search.grid, search.axis)
   step = pitch(grid, axis)
   ahead = (at - start(grid, axis)).floor_mod(step)
   by = if ahead <= step / 2 { ahead } else { ahead - step }
@@ -239,81 +213,51 @@ pub proof fn none_is_overlooked(
   moves_the_rows(grid, by, 0)
   prove (start(grid, axis) + by).floor_mod(step) == at.floor_mod(step)
   if axis is :sideways {
-    prove Tiling(area, shifted(grid, axis, by), openings) == Tiling(area, other, openings)
+    prove search.laid_after(by) == laid
   } else {
-    prove Tiling(area, shifted(grid, axis, by), openings).up == Tiling(area, other, openings).up
-    flags.same_vertical_flags(
-      Tiling(area, other, openings),
-      Tiling(area, shifted(grid, axis, by), openings),
-      holes,
-    )
+    prove search.laid_after(by).up == laid.up
+    flags.same_vertical_flags(laid, search.laid_after(by), search.holes)
   }
 }
 
-proof fn none_is_better(
-  area: Area,
-  grid: Grid,
-  openings: [Opening],
-  holes: [NamedHole],
-  axis: Axis,
-  other: Shift,
-) {
-  require is_better(other, smallest(area, grid, openings, holes, axis))
-  claim not clears(area, shifted(grid, axis, other), openings, holes, axis)
+proof fn none_is_better(search: Search, other: Shift) {
+  require is_better(other, search.smallest())
+  claim not search.is_clear_after(other)
 
-  if smallest(area, grid, openings, holes, axis) is none {
-    none_is_overlooked(area, grid, openings, holes, axis, start(shifted(grid, axis, other), axis))
+  if search.smallest() is none {
+    none_is_overlooked(search, start(shifted(search.grid, search.axis, other), search.axis))
   }
 }
 
 // `least_bad` looks half a tile each way, and no shift beyond that is any better.
-pub proof fn none_is_less_bad(
-  area: Area,
-  grid: Grid,
-  openings: [Opening],
-  holes: [NamedHole],
-  axis: Axis,
-  other: Shift,
-) {
-  spec best = least_bad(area, grid, openings, holes, axis)
-  claim is_no_worse(
-    badness_after(area, grid, openings, holes, axis, best),
-    best,
-    badness_after(area, grid, openings, holes, axis, other),
-    other,
-  )
+pub proof fn none_is_less_bad(search: Search, other: Shift) {
+  spec best = search.least_bad()
+  claim is_no_worse(search.badness_after(best), best, search.badness_after(other), other)
 
-  step = pitch(grid, axis)
+  step = pitch(search.grid, search.axis)
   if other.abs() > step / 2 {
     ahead = other.floor_mod(step)
     by = if ahead <= step / 2 { ahead } else { ahead - step }
-    (near, far) = (shifted(grid, axis, by), shifted(grid, axis, other))
-    falls_alike(area, grid, openings, axis, by, other)
-    if axis is :vertical {
-      flags.same_vertical_flags(Tiling(area, near, openings), Tiling(area, far, openings), holes)
+    falls_alike(search, by, other)
+    if search.axis is :vertical {
+      flags.same_vertical_flags(search.laid_after(by), search.laid_after(other), search.holes)
     }
 
-    prove badness_after(area, grid, openings, holes, axis, by)
-      == badness_after(area, grid, openings, holes, axis, other)
+    prove search.badness_after(by) == search.badness_after(other)
   }
 }
 
 // Two shifts that differ by whole tiles give the same tiling, or going up, the same rows.
-proof fn falls_alike(
-  area: Area,
-  grid: Grid,
-  openings: [Opening],
-  axis: Axis,
-  by: Shift,
-  other: Shift,
-) {
-  require by.floor_mod(pitch(grid, axis)) == other.floor_mod(pitch(grid, axis))
+proof fn falls_alike(search: Search, by: Shift, other: Shift) {
+  spec step = pitch(search.grid, search.axis)
 
-  spec near = Tiling(area, shifted(grid, axis, by), openings)
-  spec far = Tiling(area, shifted(grid, axis, other), openings)
-  claim if axis is :sideways { identical(near, far) } else { flags.has_same_rows(near, far) }
+  require by.floor_mod(step) == other.floor_mod(step)
 
-  step = pitch(grid, axis)
+  spec near = search.laid_after(by)
+  spec far = search.laid_after(other)
+  claim if search.axis is :sideways { identical(near, far) } else { flags.has_same_rows(near, far) }
+
+  (grid, axis) = (search.grid, search.axis)
   moves_the_tiles(grid, by)
   moves_the_tiles(grid, other)
   moves_the_rows(grid, by, 0)

@@ -10,7 +10,8 @@ fn holes_at(centers: [(Int, Int)], diameter: Int = 20) -> List<NamedHole> {
 }
 
 fn sideways(width: Int, grid: Grid, centers: [(Int, Int)] = []) -> Shift? {
-  smallest(Area { width, height: 900 }, grid, [], holes_at(centers), :sideways)
+  area = Area { width, height: 900 }
+  Search { area, grid, openings: [], holes: holes_at(centers), axis: :sideways }.smallest()
 }
 
 test "a wall with no flags needs no shift" { expect sideways(1_000, square) == 0 }
@@ -168,5 +169,5 @@ test "suggestions match a model that lays every tile" (
   holes = holes_at(few, diameter: 5 + Int(sizes[0]) % 10)
   by_size = List.filled_by(140, i => i).flat_map(distance => [-distance, distance])
   expected = by_size.first_where(by => is_clear_in_model(area, grid, holes, axis, by))
-  expect smallest(area, grid, [], holes, axis).map(by => Int(by)) == expected
+  expect Search { area, grid, openings: [], holes, axis }.smallest().map(by => Int(by)) == expected
 }
