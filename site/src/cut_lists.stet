@@ -5,10 +5,7 @@ import ../../share/pieces { Piece }
 import ../../share/plan { NamedHole, Plan }
 import ../../share/takeoff
 import ../../share/tiling { Tiling }
-
-// A list is all on one page, so that it's all printed. The longest is of shaped pieces: each of ten
-// openings may cut into as many as 201 tiles.
-pub const one_page = data_table.Query { page_size: 5_000 }
+import ./one_page_table { OnePageTable }
 
 data PieceRow { kind: Text, width: Int, height: Int, count: Int }
 PieceRow is fields.Fields
@@ -29,18 +26,15 @@ pub view CutList(laid: Tiling) {
     data_table.column("height", "Height"),
     data_table.column("count", "Count"),
   ]
-  var query = one_page
-  live table = data_table.table(
-    @rows,
-    row => "{row.width} {row.height}",
-    @columns,
-    @query,
-    on.query: @query = value,
-  )
 
   <section class="cut-list">
     <h2>"Pieces, in millimeters"</h2>
-    <data_table.Table table={@table} label="Pieces" cards={false}/>
+    <OnePageTable
+      label="Pieces"
+      rows={@rows}
+      id_of={row => "{row.width} {row.height}"}
+      columns={@columns}
+    />
   </section>
   if not @shaped.is_empty() { <ShapeList shaped={@shaped}/> }
 }
@@ -71,15 +65,18 @@ view ShapeList(shaped: List<Piece>) {
     data_table.column("cut_outs", "Cut out"),
   ]
 
-  var query = one_page
-  live table = data_table.table(@rows, row => row.place, @columns, @query, on.query: @query = value)
-
   <section class="shape-list">
     <h2>"Shaped pieces, in millimeters"</h2>
     <p class="muted">
       "Rows count from the floor, and pieces from the left. Each cut-out has its size, and then its distance from the piece's left and bottom."
     </p>
-    <data_table.Table table={@table} label="Shaped pieces"/>
+    <OnePageTable
+      label="Shaped pieces"
+      rows={@rows}
+      id_of={row => row.place}
+      columns={@columns}
+      cards
+    />
   </section>
 }
 
@@ -126,21 +123,18 @@ pub view DrillList(laid: Tiling, holes: List<NamedHole>) {
     data_table.column("from_bottom", "From bottom"),
   ]
 
-  var query = one_page
-  live table = data_table.table(
-    @rows,
-    row => "{row.position} {row.place}",
-    @columns,
-    @query,
-    on.query: @query = value,
-  )
-
   <section class="drill-list">
     <h2>"Holes to drill"</h2>
     <p class="muted">
       "Rows count from the floor, and pieces from the left. A hole is listed for each piece that it cuts into, with its center measured from that piece's left and bottom, in millimeters. A negative number means that the center is off the piece, that far to its left or below it."
     </p>
-    <data_table.Table table={@table} label="Holes to drill"/>
+    <OnePageTable
+      label="Holes to drill"
+      rows={@rows}
+      id_of={row => "{row.position} {row.place}"}
+      columns={@columns}
+      cards
+    />
   </section>
 }
 
@@ -161,8 +155,6 @@ pub view OrderList(plans: List<Plan>) {
     data_table.column("cut", "Cut"),
     data_table.column("to_buy", "To buy"),
   ]
-  var query = one_page
-  live table = data_table.table(@rows, row => row.size, @columns, @query, on.query: @query = value)
   live left_out = plans.count(plan => plan.grid is none)
 
   if not @rows.is_empty() {
@@ -174,7 +166,7 @@ pub view OrderList(plans: List<Plan>) {
           " It leaves out {@left_out.with_noun("wall", "walls")} with no grid yet."
         }
       </p>
-      <data_table.Table table={@table} label="Tiles to buy" cards={false}/>
+      <OnePageTable label="Tiles to buy" rows={@rows} id_of={row => row.size} columns={@columns}/>
     </section>
   }
 }

@@ -7,7 +7,7 @@ import extra/data_table
 import widgets/dialog
 import widgets/toasts
 import ../../src/corners { Proposal, WallChange }
-import ./cut_lists { one_page }
+import ./one_page_table { OnePageTable }
 
 pub view UseRowsButton(wall_id: Text) {
   var is_asking = false
@@ -92,8 +92,10 @@ view ChangeList(changes: List<WallChange>) {
     data_table.column("flags_after", "Flags after", sortable: false),
   ]
 
-  var query = one_page
-  live table = data_table.table(@rows, row => row.id, @columns, @query, on.query: @query = value)
-
-  <data_table.Table table={@table} label="Walls that would change" cards={false}/>
+  <OnePageTable
+    label="Walls that would change"
+    rows={@rows}
+    id_of={row => row.id}
+    columns={@columns}
+  />
 }
