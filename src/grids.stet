@@ -5,7 +5,7 @@ import ../share/axis { Axis }
 import ../share/grid { Grid }
 import ../share/moves
 import ../share/plan { Plan }
-import ../share/shifts
+import ../share/shifts { Shift }
 import ./access { OpenWall }
 import ./parts
 import ./state { State, Wall }
@@ -53,7 +53,7 @@ export mutation take_suggestion(
   open = unstarted_wall(db, user, seen.value.id)
   seen.check_unchanged(walls.shown(db, open))
   plan = open.wall.plan
-  by = shifts.offer(plan, axis)?.by else fail calls.invalid("No shift would clear those flags.")
+  by = offered_shift(plan, axis) else fail calls.invalid("No shift would clear those flags.")
   walls.save_plan(
     edit db,
     edit tx,
@@ -61,6 +61,20 @@ export mutation take_suggestion(
     shifts.applied(plan, axis, by),
     "moved the grid {moves.describe(axis, by)}",
   )
+}
+
+// The proofs of `State.rules` get lost in all that's claimed of an offer, so this keeps that out of
+// their way.
+fn offered_shift(plan: Plan, axis: Axis) -> Shift? {
+  claim is_offered(plan, axis, result)
+
+  shifts.offer(plan, axis)?.by
+}
+
+spec fn is_offered(plan: Plan, axis: Axis, by: Shift?) -> Bool {
+  opaque
+
+  shifts.offer(plan, axis)?.by == by
 }
 
 // This can't be undone, so it's refused if the plan isn't the one that the tiler was looking at.
