@@ -11,7 +11,7 @@ pub data Hole { x: Int, y: Int, diameter: Diameter } where 0 <= x <= 20_000 and 
 // This is rounded up, so that a hole is never taken for smaller than it is.
 pub fn Hole.radius(self) -> Int { @diameter.ceil_div(2) }
 
-// The square around it, by which it's measured from an opening.
+// The square around it, by which it's measured from an opening or from another hole.
 pub fn Hole.square(self) -> Rect {
   claim result.left + result.right == 2 * @x and result.bottom + result.top == 2 * @y
   claim result.top - result.bottom == result.right - result.left

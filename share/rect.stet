@@ -14,10 +14,9 @@ pub fn Rect.gap_to(self, other: Rect) -> Int {
   claim every margin: Int { (result >= margin) == @is_apart_from(other, margin) }
 
   across = max(other.left - @right, @left - other.right)
-  max(across, @gap_up_to(other))
+  up = max(other.bottom - @top, @bottom - other.top)
+  max(across, up)
 }
-
-pub fn Rect.gap_up_to(self, other: Rect) -> Int { max(other.bottom - @top, @bottom - other.top) }
 
 // Whether one of them is at least this far to the left of the other, or this far below it.
 pub spec fn Rect.is_apart_from(self, other: Rect, margin: Int) -> Bool {
