@@ -191,3 +191,17 @@ test "a part can be changed again once its save or its removal has failed" with 
     expect job.saved().plan.pipes.values() == [Pipe { ..cold_feed, x: 333, y: 460 }]
   })
 }
+
+test "a reload doesn't warn of a change that was saved, though its answer was lost" with test_tabs {
+  play(() => {
+    (job, form) = (job_to_edit(), each_form())
+    (tab, field, before) = (form.open(job), form.each_field(), job.saved())
+    tab.set_allowed(:dialogs, true)
+    tab.type(field, one_more(tab.value(field)))
+    tab.set_network(:lost_reply(1), only: "/_calls/{form.exports}/")
+    tab.click(css(".panels footer .primary"))
+    tab.reload()
+    wait(1m)
+    expect job.saved().plan != before.plan and not tab.has_text(css("body"), "before you left")
+  })
+}

@@ -7,6 +7,7 @@ import ../../src/fittings
 import ../../src/walls { ShownWall }
 import ./layout { Field, MmField }
 import ./part_form { PartForm }
+import ./part_requests { part_requests }
 import ./part_row { PartRow }
 import ./sketch { sketch }
 import ./trial { Trial, new_id }
@@ -44,6 +45,13 @@ fn fitting_to_edit(wall: ShownWall, id: Str, area: Area) -> Fitting? {
 view FittingForm(wall_id: Text, id: Text, fitting: Fitting, sketch: sketch) {
   var draft = Draft.of(fitting)
   live decision = calls.deciding_on(fitting)
+  live requests = part_requests<Fitting>(
+    :fitting(id),
+    sketch,
+    on.add: _ = await Server.fittings.add(wall_id, value),
+    on.change: await Server.fittings.change(wall_id, id, value),
+    on.remove: await Server.fittings.remove(wall_id, id, @decision.seen),
+  )
 
   fn use_usual_size() {
     if id == new_id and @draft.kind.value() is some(kind) {
@@ -60,13 +68,8 @@ view FittingForm(wall_id: Text, id: Text, fitting: Fitting, sketch: sketch) {
     }
   }
 
-  fn add(entered: Fitting) {
-    await sketch.send(:fitting(id), () => _ = await Server.fittings.add(wall_id, entered))
-  }
-
-  fn change(entered: Edit<Fitting>) {
-    await sketch.send(:fitting(id), () => await Server.fittings.change(wall_id, id, entered))
-  }
+  fn add(entered: Fitting) { await @requests.add(entered) }
+  fn change(entered: Edit<Fitting>) { await @requests.change(entered) }
 
   <PartForm
     aria-label="Fitting"
@@ -86,7 +89,7 @@ view FittingForm(wall_id: Text, id: Text, fitting: Fitting, sketch: sketch) {
       await add(form)
       form.reset()
     }
-    on.remove={await Server.fittings.remove(wall_id, id, @decision.seen)}
+    on.remove={await @requests.remove()}
   >
     <label>
       "Kind"

@@ -6,6 +6,7 @@ import ../../src/grids
 import ../../src/walls { ShownWall }
 import ./layout { MmField }
 import ./part_form { PartForm }
+import ./part_requests { part_requests }
 import ./sketch { sketch }
 import ./trial { Trial }
 
@@ -51,15 +52,15 @@ view GridForm(wall: ShownWall, usual: Grid, sketch: sketch) {
   })
 
   live typed: Grid? = @draft.value() else none
+  live requests =
+    part_requests<Grid?>(:grid, sketch, on.change: await Server.grids.set(wall.id, value))
 
   fn center(on_tile: Bool) {
     grid = @typed else return
     @draft.start_x.set(grid.centered_start(wall.plan.area.width, on_tile))
   }
 
-  fn save(entered: Edit<Grid?>) {
-    await sketch.send(:grid, () => await Server.grids.set(wall.id, entered))
-  }
+  fn change(entered: Edit<Grid?>) { await @requests.change(entered) }
 
   <PartForm
     aria-label="Grid"
@@ -72,7 +73,7 @@ view GridForm(wall: ShownWall, usual: Grid, sketch: sketch) {
       @draft.start_x.set(value.x)
       @draft.start_y.set(value.y)
     }
-    on.submit={await save(form)}
+    on.submit={await change(form)}
   >
     <MmField label="Tile width" value={edit @draft.tile_width} autofocus/>
     <MmField label="Tile height" value={edit @draft.tile_height}/>

@@ -7,6 +7,7 @@ import ../../src/openings
 import ../../src/walls { ShownWall }
 import ./layout { Field, MmField }
 import ./part_form { PartForm }
+import ./part_requests { part_requests }
 import ./part_row { PartRow }
 import ./sketch { sketch }
 import ./trial { Trial, new_id }
@@ -54,6 +55,13 @@ fn usual_size(kind: OpeningKind, wall: Area) -> Area {
 view OpeningForm(wall: ShownWall, id: Text, opening: Opening, sketch: sketch) {
   var draft = Draft.of(opening)
   live decision = calls.deciding_on(opening)
+  live requests = part_requests<Opening>(
+    :opening(id),
+    sketch,
+    on.add: _ = await Server.openings.add(wall.id, value),
+    on.change: await Server.openings.change(wall.id, id, value),
+    on.remove: await Server.openings.remove(wall.id, id, @decision.seen),
+  )
 
   fn suit_kind() {
     kind = @draft.kind.value() else return
@@ -65,13 +73,8 @@ view OpeningForm(wall: ShownWall, id: Text, opening: Opening, sketch: sketch) {
     }
   }
 
-  fn add(entered: Opening) {
-    await sketch.send(:opening(id), () => _ = await Server.openings.add(wall.id, entered))
-  }
-
-  fn change(entered: Edit<Opening>) {
-    await sketch.send(:opening(id), () => await Server.openings.change(wall.id, id, entered))
-  }
+  fn add(entered: Opening) { await @requests.add(entered) }
+  fn change(entered: Edit<Opening>) { await @requests.change(entered) }
 
   <PartForm
     aria-label="Opening"
@@ -91,7 +94,7 @@ view OpeningForm(wall: ShownWall, id: Text, opening: Opening, sketch: sketch) {
       await add(form)
       form.reset()
     }
-    on.remove={await Server.openings.remove(wall.id, id, @decision.seen)}
+    on.remove={await @requests.remove()}
   >
     <label>
       "Kind"

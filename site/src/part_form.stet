@@ -8,7 +8,8 @@ import ./trial { Trial, new_id }
 // put the place that a drag or a nudge gives in them. `title` names the part that "Remove" removes.
 //
 // Stet only keeps a draft, and reads `form`, where their type is known. So each caller passes its
-// own `edits`, and an `on.submit` that makes its request through `sketch.send`.
+// own `edits`, and an `on.submit` that gives `form` to a function of its own. That function and
+// `on.remove` make their requests through `part_requests`.
 pub view PartForm(
   part: Part,
   trial: Trial?,
@@ -41,7 +42,7 @@ pub view PartForm(
     if await dialog.confirm("Remove {title}?", accept: "Remove it", is_destructive: true) {
       @is_removing = true
       on_exit(() => { @is_removing = false })
-      await sketch.send(part, () => await on.remove())
+      await on.remove()
     }
   }
 

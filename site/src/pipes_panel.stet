@@ -7,6 +7,7 @@ import ../../src/pipes
 import ../../src/walls { ShownWall }
 import ./layout { Field, MmField }
 import ./part_form { PartForm }
+import ./part_requests { part_requests }
 import ./part_row { PartRow }
 import ./sketch { sketch }
 import ./trial { Trial, new_id }
@@ -42,6 +43,13 @@ fn pipe_to_edit(wall: ShownWall, id: Str, area: Area) -> Pipe? {
 view PipeForm(wall_id: Text, id: Text, pipe: Pipe, sketch: sketch) {
   var draft = Draft.of(pipe)
   live decision = calls.deciding_on(pipe)
+  live requests = part_requests<Pipe>(
+    :pipe(id),
+    sketch,
+    on.add: _ = await Server.pipes.add(wall_id, value),
+    on.change: await Server.pipes.change(wall_id, id, value),
+    on.remove: await Server.pipes.remove(wall_id, id, @decision.seen),
+  )
 
   fn use_usual_size() {
     if id == new_id and @draft.kind.value() is some(kind) {
@@ -49,13 +57,8 @@ view PipeForm(wall_id: Text, id: Text, pipe: Pipe, sketch: sketch) {
     }
   }
 
-  fn add(entered: Pipe) {
-    await sketch.send(:pipe(id), () => _ = await Server.pipes.add(wall_id, entered))
-  }
-
-  fn change(entered: Edit<Pipe>) {
-    await sketch.send(:pipe(id), () => await Server.pipes.change(wall_id, id, entered))
-  }
+  fn add(entered: Pipe) { await @requests.add(entered) }
+  fn change(entered: Edit<Pipe>) { await @requests.change(entered) }
 
   <PartForm
     aria-label="Outlet"
@@ -75,7 +78,7 @@ view PipeForm(wall_id: Text, id: Text, pipe: Pipe, sketch: sketch) {
       await add(form)
       form.reset()
     }
-    on.remove={await Server.pipes.remove(wall_id, id, @decision.seen)}
+    on.remove={await @requests.remove()}
   >
     <label>
       "Kind"

@@ -1,6 +1,7 @@
 // What someone is trying out on a wall. It's drawn and checked at once, before it's saved.
 import form_state
 import router
+import runs
 import widgets/toasts
 import ../../share/flags
 import ../../share/plan { Part, Point }
@@ -87,12 +88,8 @@ pub helper sketch(wall: ShownWall, role: Role) {
     @side.show_list(@panel)
   }
 
-  // Makes the request that saves or removes a part, and closes its form if that succeeds.
-  pub fn send<E>(part: Part, request: fn() fails E) {
-    _held = @awaited.hold(part)
-    await request()
-    close(part)
-  }
+  // `part_requests` keeps the result until its answer has come.
+  pub fn hold(part: Part) -> runs.OnExit { @awaited.hold(part) }
 
   // ## Filling in the open form
 
